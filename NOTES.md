@@ -1,0 +1,52 @@
+# Notes
+
+## Open questions
+- **May a sample of an older version lead to a new one?** The brief doesn't say. A correction is
+  taken to be the successor of the version that was knitted, so once that has a successor, the
+  sample can't be used for another. The programmer still sees its scaled counts, and sends the
+  current version to be knitted. That can cost a sample, but never undoes a colleague's work.
+- **Must the checker who reported a panel be the one to close it?** Here any checker may, since the
+  next shift often knits the new version. The history says who did.
+- **Do edge stitches and rows knit at the same tension as the pattern?** They're taken to, so the
+  whole count is scaled. A deep rib will make the expected length a little off.
+
+## Rules that always hold
+Who may do what:
+- Only people whom an admin has invited can see anything. They all see every panel and request.
+- Only a **checker** enters a measurement, or closes, reopens or withdraws a request.
+- Only a **programmer** adds or renames a panel, issues a version, or sends one to be knitted.
+- An **admin** may do both jobs. Only an admin invites people, gives roles or sees email addresses.
+
+Counts and versions:
+- Every count that's offered or saved is a whole number of pattern repeats, at least one, plus the
+  fixed edge stitches or rows.
+- The choices are the nearest workable counts below and above the scaled one, and the count that
+  was knitted. A correction uses one of them, and keeps the repeats and the edges.
+- A measurement is always scaled from the version that was knitted.
+- Two programmers can't both issue a successor to one version.
+- A version that has been issued is never changed or removed.
+
+Requests:
+- A sample is always of a version that its panel has.
+- A panel has at most one open request.
+- A request is only closed after it has been sent for knitting, on a sample of the panel's current
+  version.
+- Every step of a request is in its history, under the name of whoever took it, and the history is
+  never rewritten.
+- Nobody decides on a request that has changed since they saw it.
+
+## Other rules
+- Sizes are in centimeters, to one decimal place, from 0.1 to 999.9. A count is at most 9,999, and
+  a repeat or an edge at most 999. Edge stitches are those of both sides together.
+- The scaled count is the knitted count × the intended size ÷ the measured size.
+- The checker gives a tolerance with the intended size. A size exactly at its limit is within it.
+- The desk suggests keeping a count whose size is within tolerance. Otherwise it suggests the nearer
+  choice, and the larger of two that are equally near.
+- A sample that's exactly the intended size can't be sent for correction.
+- A version has to differ from the one that it follows.
+- A programmer can also revise a panel by hand, as when its pattern changes, and has to say why.
+- Closing on a sample that's outside tolerance takes a reason. So does withdrawing a request, or
+  sending it for knitting with no correction.
+- A checker can replace a sample's figures until a programmer has answered.
+- A closed request can be reopened. A withdrawn one can't.
+- No two panels have the same style, name and size, whatever their capitals or spacing.
