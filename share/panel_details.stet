@@ -1,0 +1,25 @@
+// What tells one panel from another. A form shows the message that follows each `where`.
+import unicode
+
+pub type Label = Text
+  where not unicode.trim(it).is_empty() and it.char_count() <= 60, "Enter up to 60 characters."
+
+pub type Yarn = Text where it.char_count() <= 120, "Keep this to 120 characters."
+
+// This only chooses how a panel is drawn.
+pub table Outline | label: Str {
+  body            | "Body"
+  sleeve          | "Sleeve"
+  rectangle       | "Rectangle"
+}
+
+pub data Details { style: Label, name: Label, size: Label, yarn: Yarn, outline: Outline = :body }
+
+pub fn Details.title(self) -> Text { "{@style} · {@name} · {@size}" }
+
+// Two panels that have the same key would be mistaken for each other.
+pub fn Details.name_key(self) -> (Text, Text, Text) {
+  (label_key(@style), label_key(@name), label_key(@size))
+}
+
+fn label_key(label: Str) -> Text { unicode.name_key(unicode.words(label).join(" ")) }
