@@ -1,0 +1,116 @@
+// Turns a sample's measurement into the counts that would have come out right. The page offers
+// these and the server checks them, so both use this file. The scaled count is seldom whole, and
+// it's compared by multiplying out, so that nothing is lost to rounding.
+import ./counts { Count, Direction, Program, Total }
+import ./samples { Cm, Reading, Sample }
+
+pub type Tenths = Decimal(1)
+
+// One direction of a sample, beside the count that it was knitted with.
+pub data Scaling { knitted: Count, reading: Reading }
+
+pub fn of(knitted: Program, sample: Sample, direction: Direction) -> Scaling {
+  Scaling { knitted: knitted.along(direction), reading: sample.along(direction) }
+}
+
+// The scaled count is `numerator / denominator`.
+fn Scaling.numerator(self) -> Int { @knitted.total * @reading.intended.units }
+fn Scaling.denominator(self) -> Int { @reading.measured.units }
+
+// How far over the intended size `total` would knit, times the knitted count.
+spec fn Scaling.overshoot(self, total: Int) -> Int {
+  total * @reading.measured.units - @knitted.total * @reading.intended.units
+}
+
+// Returns the largest workable count that wouldn't come out too big.
+pub fn Scaling.below(self) -> Total? {
+  claim if result is some(found) { @knitted.pattern.fits(found) and @overshoot(found) <= 0 }
+  claim every other: Int {
+    if @knitted.pattern.fits(other) and @overshoot(other) <= 0 {
+      result is some(found) and other <= found
+    }
+  }
+
+  @knitted.pattern.fit_down(@numerator() / @denominator())
+}
+
+// Returns the smallest workable count that wouldn't come out too small.
+pub fn Scaling.above(self) -> Total? {
+  claim if result is some(found) { @knitted.pattern.fits(found) and @overshoot(found) >= 0 }
+  claim every other: Int {
+    if @knitted.pattern.fits(other) and @overshoot(other) >= 0 {
+      result is some(found) and found <= other
+    }
+  }
+
+  @knitted.pattern.fit_up(@numerator().ceil_div(@denominator()))
+}
+
+// The knitted count is a choice too, since a sample is often wrong in only one direction.
+pub fn Scaling.offers(self, total: Int) -> Bool {
+  claim if result { @knitted.pattern.fits(total) }
+
+  total == @knitted.total or @below() == total or @above() == total
+}
+
+// Returns each count that's offered, smallest first.
+pub fn Scaling.choices(self) -> List<Total> {
+  claim every total in result { @offers(total) }
+  claim every total: Total {
+    if @offers(total) { result.has(total) }
+  }
+
+  var totals = List<Total>()
+  (below, above, knitted) = (@below(), @above(), @knitted.total)
+  if below is some(total) and knitted < total { totals.push(knitted) }
+  if below is some(total) { totals.push(total) }
+  if above is some(total) and above != below { totals.push(total) }
+  if not totals.has(knitted) { totals.push(knitted) }
+  totals
+}
+
+// Keeps a count that's within tolerance, and otherwise returns the nearer choice. A tie goes to the
+// larger, since a garment that's a little roomy can still be worn.
+pub fn Scaling.suggested(self) -> Total {
+  claim @offers(result)
+  claim if @reading.is_within_tolerance() { result == @knitted.total }
+  claim every other: Int {
+    if @knitted.pattern.fits(other) and not @reading.is_within_tolerance() {
+      @overshoot(result).abs() <= @overshoot(other).abs()
+    }
+  }
+
+  // A sleeve that came out long is never made longer, or a short one shorter.
+  claim if @reading.measured >= @reading.intended { result <= @knitted.total }
+  claim if @reading.measured <= @reading.intended { result >= @knitted.total }
+
+  if @reading.is_within_tolerance() { return @knitted.total }
+  below = @below() else return @above() else @knitted.total
+  above = @above() else return below
+  if 2 * @numerator() < (below + above) * @denominator() { below } else { above }
+}
+
+// The scaled count to one decimal place, for showing.
+pub fn Scaling.scaled(self) -> Tenths { Tenths.units(rounded(10 * @numerator(), @denominator())) }
+
+// The size that `total` should come out at, if it's knitted as the sample was.
+pub fn Scaling.expected(self, total: Total) -> Cm {
+  Cm.units(rounded(total * @reading.measured.units, @knitted.total))
+}
+
+fn rounded(numerator: Int, denominator: Int) -> Int {
+  (2 * numerator + denominator) / (2 * denominator)
+}
+
+// Returns the program with these counts, or none if either isn't offered for this sample.
+pub fn corrected(knitted: Program, sample: Sample, stitches: Total, rows: Total) -> Program? {
+  if not (of(knitted, sample, :width).offers(stitches)
+      and of(knitted, sample, :length).offers(rows)) {
+    return none
+  }
+
+  Program {
+    stitches: Count { total: stitches, pattern: knitted.stitches.pattern },
+    rows: Count { total: rows, pattern: knitted.rows.pattern },
+  }
+}

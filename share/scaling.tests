@@ -1,0 +1,92 @@
+import ./counts { max_total, Pattern, Repeat, Edge }
+import ./samples { Dimensions, Span }
+
+fn knitted_at(total: Total, repeat: Repeat, edge: Edge, measured: Span, intended: Span) -> Scaling {
+  Scaling {
+    knitted: Count { total, pattern: Pattern { repeat, edge } },
+    reading: Reading { measured, intended, tolerance: 0.5 },
+  }
+}
+
+test "a long sleeve is offered the counts on either side of the scaled one" {
+  sleeve = knitted_at(212, 12, 20, 53.0, 49.0)  // 212 × 49 ÷ 53 is 196.
+  expect sleeve.scaled() == 196.0 and sleeve.choices() == [188, 200, 212]
+  expect sleeve.expected(188) == 47.0 and sleeve.expected(200) == 50.0
+  expect sleeve.suggested() == 200
+}
+
+test "a narrow panel's choices start with the count that was knitted" {
+  front = knitted_at(100, 8, 4, 40.0, 45.0)
+  expect front.scaled() == 112.5 and front.choices() == [100, 108, 116]
+  expect front.suggested() == 116
+}
+
+test "a scaled count that fits the pattern is offered once" {
+  expect knitted_at(212, 12, 20, 53.0, 50.0).choices() == [200, 212]
+  expect knitted_at(212, 12, 20, 53.0, 53.0).choices() == [212]
+}
+
+test "a tie goes to the larger count" {
+  expect knitted_at(212, 12, 20, 53.0, 48.5).suggested() == 200  // 194 is midway from 188.
+}
+
+test "a count is kept up to the very limit of the tolerance" {
+  expect knitted_at(200, 1, 0, each(49.5, 50.5), 50.0).suggested() == 200
+  expect knitted_at(200, 1, 0, 50.6, 50.0).suggested() == 198
+  expect knitted_at(200, 1, 0, 49.4, 50.0).suggested() == 202
+}
+
+test "there's no choice under one repeat, or over the largest count" {
+  expect knitted_at(44, 12, 20, 999.9, 0.1).choices() == [32, 44]
+  expect knitted_at(44, 12, 20, 0.1, 999.9).choices() == [44, 9_992]
+}
+
+test "figures are rounded to the nearest tenth" {
+  cuff = knitted_at(30, 1, 0, 7.0, 6.0)
+  expect cuff.scaled() == 25.7 and cuff.expected(25) == 5.8 and cuff.expected(26) == 6.1
+}
+
+// Any more might not fit in a count.
+type FewRepeats = Int where 1 <= it <= 9
+
+test "the choices are those that trying every number of repeats finds" (
+  repeat: Repeat,
+  edge: Edge,
+  repeats: FewRepeats,
+  measured: Span,
+  intended: Span,
+) {
+  knitted = edge + repeats * repeat
+  var too_small = List<Int>(), too_big = List<Int>(), total = edge + repeat
+  while total <= max_total {
+    if measured * total <= intended * knitted { too_small.push(total) }
+    if measured * total >= intended * knitted { too_big.push(total) }
+    total += repeat
+  }
+
+  expected = Set.of([too_small.last() else knitted, too_big.first() else knitted, knitted])
+  found = knitted_at(knitted, repeat, edge, measured, intended).choices()
+  expect found.map(it => Int(it)) == expected.keys().sorted()
+}
+
+test "a correction takes stitches from the width and rows from the length" {
+  knitted = Program {
+    stitches: Count { total: 100, pattern: Pattern { repeat: 8, edge: 4 } },
+    rows: Count { total: 212, pattern: Pattern { repeat: 12, edge: 20 } },
+  }
+
+  sample = Sample {
+    version: 1,
+    measured: Dimensions { width: 40.0, length: 53.0 },
+    intended: Dimensions { width: 45.0, length: 49.0 },
+    tolerance: 0.5,
+  }
+
+  expect corrected(knitted, sample, 116, 188) is some(program)
+    and program.stitches == Count { ..knitted.stitches, total: 116 }
+    and program.rows == Count { ..knitted.rows, total: 188 }
+
+  // 124 and 176 fit the pattern, but aren't the nearest. 112 and 196 don't fit it.
+  expect corrected(knitted, sample, each(124, 112), 188) is none
+  expect corrected(knitted, sample, 116, each(176, 196)) is none
+}
