@@ -3,7 +3,7 @@
 import calls
 import server/backend { Tx, User }
 import ./roles { Job }
-import ./state { Panel, State }
+import ./state { Panel, State, Version }
 
 pub fn does(user: User, job: Job) -> Bool { roles.with_rank(user.role).does(job) }
 
@@ -21,4 +21,18 @@ table refusal(job: Job) -> Str {
 
 pub fn all_panels(db: State, _user: User) -> List<(Text, Panel)> {
   db.panels.all().map(row => (row.key(), row.value()))
+}
+
+pub fn panel(db: State, _user: User, id: Str) -> Panel {
+  db.panels.get(id) else fail calls.not_found("There's no such panel.")
+}
+
+pub fn version(db: State, _user: User, panel_id: Str, number: Int) -> Version {
+  db.versions.get((panel_id, number))
+    else fail calls.not_found("That panel has no version {number}.")
+}
+
+// Returns a panel's versions with their numbers, newest first.
+pub fn versions(db: State, _user: User, panel_id: Str) -> List<(Int, Version)> {
+  db.versions.all().under(panel_id).reversed().map(row => (row.key().1, row.value()))
 }

@@ -1,38 +1,94 @@
-// The factory's panels, which programmers add.
-import calls
+// The factory's panels, which programmers add and rename.
+import calls { Edit }
 import fields
 import text_search
 import extra/data_table { Query, ServerPage }
 import extra/text_order
 import server/backend { Tx, User }
+import ../share/counts { Program }
 import ../share/panel_details { Details }
+import ../share/typed_counts { TypedProgram }
 import ./access
-import ./state { Panel, State }
+import ./state { Panel, State, Version }
+import ./versions { ShownVersion }
 
-pub data PanelRow { key id: Text, details: Details }
+pub data PanelRow { key id: Text, details: Details, current: Int, program: Program }
 
 pub PanelRow is fields.Fields
 
 export query list(user: User, db: State, query: Query) -> ServerPage<PanelRow> {
-  var rows =
-    access.all_panels(db, user).map(((id, panel)) => PanelRow { id, details: panel.details })
   words = query.search_words()
-  rows.retain(row => {
-    words.all(word => text_search.contains("{row.details.title()} {row.details.yarn}", word))
+  var found = access.all_panels(db, user)
+  found.retain(((_, panel)) => {
+    words.all(word => text_search.contains("{panel.details.title()} {panel.details.yarn}", word))
   })
 
-  text_order.sort_by(edit rows, row => row.details.title())
-  if query.order("panel").is_descending { rows.reverse() }
-  query.page_of(rows)
+  text_order.sort_by(edit found, ((_, panel)) => panel.details.title())
+  if query.order("panel").is_descending { found.reverse() }
+  page = query.page_of(found)
+  rows = page.rows.map(((id, panel)) => listed(db, user, id, panel))
+  ServerPage { rows, total: page.total, query: page.query }
 }
 
-// Returns the new panel's id.
-export mutation add(_user: User, edit db: State, edit tx: Tx, details: Details) -> Text {
+fn listed(db: State, user: User, id: Str, panel: Panel) -> PanelRow {
+  program = access.version(db, user, id, panel.current).program
+  PanelRow { id, details: panel.details, current: panel.current, program }
+}
+
+// `versions` has them all, newest first.
+pub data ShownPanel {
+  id: Text,
+  details: Details,
+  current: ShownVersion,
+  versions: List<ShownVersion>,
+}
+
+export query one(user: User, db: State, id: Text) -> ShownPanel { shown(db, user, id) }
+
+pub fn shown(db: State, user: User, id: Str) -> ShownPanel {
+  panel = access.panel(db, user, id)
+  ShownPanel {
+    id,
+    details: panel.details,
+    current: versions.shown(db, panel.current, access.version(db, user, id, panel.current)),
+    versions: access.versions(db, user, id)
+      .map(((number, saved)) => versions.shown(db, number, saved)),
+  }
+}
+
+pub data NewPanel { details: Details, program: TypedProgram }
+
+// Adds a panel with its first version, and returns its id.
+export mutation add(_user: User, edit db: State, edit tx: Tx, panel: NewPanel) -> Text {
   access.permit(tx, :programming)
   id = tx.new_id()
-  check_name_is_free(db, id, details)
-  db.panels.insert(id, Panel { details })
+  check_name_is_free(db, id, panel.details)
+  program = versions.checked(panel.program)
+  db.panels.insert(id, Panel { details: panel.details, current: 1 })
+  db.versions.insert((id, 1), Version {
+    program,
+    origin: :first,
+    note: "",
+    author_id: tx.user_id,
+    issued_at: tx.now,
+  })
+
   id
+}
+
+export mutation update(
+  user: User,
+  edit db: State,
+  edit tx: Tx,
+  id: Text,
+  change: Edit<Details>,
+) -> Details {
+  access.permit(tx, :programming)
+  panel = access.panel(db, user, id)
+  details = change.over(panel.details)
+  check_name_is_free(db, id, details)
+  db.panels.put(id, Panel { ..panel, details })
+  details
 }
 
 fn check_name_is_free(db: State, id: Str, details: Details) {

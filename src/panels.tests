@@ -1,5 +1,7 @@
 import test_tabs { css }
-import server/scenarios { anonymous }
+import server/scenarios { TestClient, anonymous }
+import ../share/counts { Total }
+import ../share/typed_counts { TypedCount }
 import ./main { play }
 import ./people { checker, programmer }
 
@@ -7,9 +9,25 @@ pub fn sleeve(size: Str = "M") -> Details {
   Details { style: "Aran crew", name: "Sleeve", size, yarn: "Lambswool", outline: :sleeve }
 }
 
+// The sleeve has 4 edge stitches and a repeat of 8, and 20 edge rows and a repeat of 12.
+pub fn sleeve_counts(stitches: Total = 100, rows: Total = 212) -> TypedProgram {
+  TypedProgram {
+    stitches: TypedCount { total: stitches, repeat: 8, edge: 4 },
+    rows: TypedCount { total: rows, repeat: 12, edge: 20 },
+  }
+}
+
+pub fn new_sleeve(size: Str = "M") -> NewPanel {
+  NewPanel { details: sleeve(size), program: sleeve_counts() }
+}
+
+pub fn add_sleeve(by: TestClient, size: Str = "M") -> Text {
+  by.send(Server.panels.add(new_sleeve(size)))
+}
+
 test "only a programmer adds a panel, and a visitor sees none" with scenarios {
   play(() => {
-    expect checker("cy").send(Server.panels.add(sleeve())) fails e
+    expect checker("cy").send(Server.panels.add(new_sleeve())) fails e
       and e.message == "Only a programmer can do that."
     expect anonymous().send(Server.panels.list(Query {})) fails e and e.kind is :signed_out
   })
@@ -18,8 +36,9 @@ test "only a programmer adds a panel, and a visitor sees none" with scenarios {
 test "a panel's name can't be taken twice, however it's typed" with scenarios {
   play(() => {
     pia = programmer("pia")
-    _ = pia.send(Server.panels.add(sleeve()))
-    expect pia.send(Server.panels.add(Details { ..sleeve(), style: " ARAN  crew" })) fails e
+    _ = pia.send(Server.panels.add(new_sleeve()))
+    twin = NewPanel { ..new_sleeve(), details: Details { ..sleeve(), style: " ARAN  crew" } }
+    expect pia.send(Server.panels.add(twin)) fails e
       and e.message == "There's already a panel called Aran crew · Sleeve · M."
   })
 }
@@ -28,11 +47,24 @@ test "panels are listed by name, and can be searched" with scenarios, test_tabs 
   play(() => {
     (pia, tab) = (programmer("pia"), checker("cy").open_tab("/"))
     expect tab.is_visible("No panels have been added yet.")
-    for size in ["XL", "M"] { _ = pia.send(Server.panels.add(sleeve(size))) }
+    for size in ["XL", "M"] { _ = pia.send(Server.panels.add(new_sleeve(size))) }
     tab.reload()
     names = css("tbody td:first-child")
     expect tab.texts(names) == ["Aran crew · Sleeve · M", "Aran crew · Sleeve · XL"]
     tab.type("Search panels", "xl aran")
     expect scenarios.becomes_true(2s, () => tab.texts(names) == ["Aran crew · Sleeve · XL"])
+  })
+}
+
+test "a panel is renamed only by a programmer, and not to another's name" with scenarios {
+  play(() => {
+    pia = programmer("pia")
+    (id, _) = (add_sleeve(pia), add_sleeve(pia, "L"))
+    to_small = Server.panels.update(id, Edit.of(sleeve(), sleeve("S")))
+    expect checker("cy").send(to_small) fails e and e.kind is :forbidden
+    expect pia.send(Server.panels.update(id, Edit.of(sleeve(), sleeve("l")))) fails e
+      and e.message == "There's already a panel called Aran crew · Sleeve · L."
+    _ = pia.send(to_small)
+    expect pia.send(Server.panels.one(id)).details.size == "S"
   })
 }

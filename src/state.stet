@@ -3,14 +3,18 @@
 import server/members
 import server/saved_state
 import server/store
+import ../share/counts { Program }
+import ../share/notes { Note }
 import ../share/panel_details { Details }
+import ../share/samples { VersionNumber }
 import ./roles { Role }
 import ./rules
 
 pub type UserName = Text
   where not it.is_blank() and it.char_count() <= 100, "Enter a name of up to 100 characters."
 
-pub data Panel { details: Details }
+// `current` is its newest version.
+pub data Panel { details: Details, current: VersionNumber }
 
 pub data PanelIndexes { name: store.Index<(Text, Text, Text)> }
 
@@ -18,10 +22,22 @@ pub PanelIndexes is store.Indexes<Text, Panel> {
   fn add_keys(edit self, _id: Text, panel: Panel) { @name.add_unique(panel.details.name_key()) }
 }
 
+// Why a version was issued.
+pub type Origin = first | revised
+
+pub data Version {
+  program: Program,
+  origin: Origin,
+  note: Note,
+  author_id: Text,
+  issued_at: Moment,
+}
+
 pub type State {
   // By user id. Show these to others, and not email addresses.
   pub names: store.Table<Text, UserName> = store.Table(),
   pub panels: store.Table<Text, Panel, store.InMemory, PanelIndexes> = store.Table(),  // by id
+  pub versions: store.Table<(Text, Int), Version> = store.Table(),  // by panel and number
 }
 
 pub State is store.Tables
@@ -46,7 +62,7 @@ pub State is saved_state.Stored {
   // has `stet prove` show that no mutation can break that rule, including any that's added later.
   fn rules(before: State, after: State, edit tx: saved_state.Tx) {
     // A new table won't compile until it's listed here, as a reminder to give it a rule.
-    State { names: _, panels: _ } = after
+    State { names: _, panels: _, versions: _ } = after
     role = roles.with_rank(tx.role)
 
     tx.guard_rule(
@@ -55,9 +71,19 @@ pub State is saved_state.Stored {
     )
 
     kept_programming = tx.keeps_rule(
-      "only a programmer changes a panel",
+      "only a programmer changes a panel or issues a version",
       role.does(:programming) or rules.leaves_panels_alone(before, after),
     )
     proved require kept_programming
+
+    kept_versions = tx.keeps_rule(
+      "a version is signed by its author, and never changed or removed",
+      rules.only_adds_versions(before, after, tx.user_id),
+    )
+    proved require kept_versions
+
+    kept_succession =
+      tx.keeps_rule("a version has only one successor", rules.keeps_succession(before, after))
+    proved require kept_succession
   }
 }

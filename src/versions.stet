@@ -1,0 +1,90 @@
+// A panel's versions. They form one line, in which each is the only successor of the one before.
+import calls
+import server/backend { Tx, User }
+import ../share/counts { Count, Direction, Program }
+import ../share/notes { Note }
+import ../share/samples { VersionNumber }
+import ../share/typed_counts { TypedCount, TypedProgram }
+import ./access
+import ./account
+import ./state { Origin, Panel, State, Version }
+
+pub data ShownVersion {
+  key number: Int,
+  program: Program,
+  origin: Origin,
+  note: Text,
+  author: Text,
+  issued_at: Moment,
+}
+
+pub fn shown(db: State, number: Int, version: Version) -> ShownVersion {
+  ShownVersion {
+    number,
+    program: version.program,
+    origin: version.origin,
+    note: version.note,
+    author: account.name_of(db, version.author_id),
+    issued_at: version.issued_at,
+  }
+}
+
+// Issues a version by hand. `follows` is the one that the programmer started from.
+export mutation revise(
+  user: User,
+  edit db: State,
+  edit tx: Tx,
+  panel_id: Text,
+  follows: VersionNumber,
+  program: TypedProgram,
+  note: Note,
+) -> VersionNumber {
+  access.permit(tx, :programming)
+  check_is_current(db, user, panel_id, follows)
+  fitted = checked(program)
+  if note.is_blank() { fail calls.invalid("Say why it's changing.", field: "note") }
+  add_successor(edit db, tx, user, panel_id, fitted, :revised, note)
+}
+
+// This is what stops the second of two programmers who both started from one version.
+pub fn check_is_current(db: State, user: User, panel_id: Str, number: VersionNumber) {
+  _ = access.version(db, user, panel_id, number)
+  current = access.panel(db, user, panel_id).current
+  if number == current { return }
+  author = account.name_of(db, access.version(db, user, panel_id, current).author_id)
+  fail calls.invalid("{author} has issued version {current}, so version {number} is out of date.")
+}
+
+// Makes `program` the panel's current version, and returns its number.
+pub fn add_successor(
+  edit db: State,
+  tx: Tx,
+  user: User,
+  panel_id: Str,
+  program: Program,
+  origin: Origin,
+  note: Note,
+) -> VersionNumber {
+  panel = access.panel(db, user, panel_id)
+  if program == access.version(db, user, panel_id, panel.current).program {
+    fail calls.invalid("Those are the same counts as version {panel.current}.")
+  }
+
+  number = VersionNumber.of(panel.current + 1)
+    else fail calls.invalid("This panel can't have any more versions.")
+  version = Version { program, origin, note, author_id: tx.user_id, issued_at: tx.now }
+  db.versions.insert((panel_id, number), version)
+  db.panels.put(panel_id, Panel { ..panel, current: number })
+  number
+}
+
+pub fn checked(typed: TypedProgram) -> Program {
+  Program {
+    stitches: checked_count(typed.stitches, :width),
+    rows: checked_count(typed.rows, :length),
+  }
+}
+
+fn checked_count(typed: TypedCount, direction: Direction) -> Count {
+  typed.count() else fail calls.invalid(typed.misfit(direction))
+}

@@ -1,0 +1,62 @@
+import calls { ExportCall }
+import tasks
+import server/scenarios
+import ./main { play }
+import ./panels { add_sleeve, sleeve_counts }
+import ./people { checker, programmer }
+
+pub fn revision(panel_id: Str, follows: Int, rows: Int) -> ExportCall<VersionNumber> {
+  Server.versions.revise(panel_id, follows, sleeve_counts(100, rows), "A new spec sheet")
+}
+
+test "a revision becomes the current version, and the old one is kept" with scenarios {
+  play(() => {
+    pia = programmer("pia")
+    id = add_sleeve(pia)
+    expect programmer("raj").send(revision(id, 1, 200)) == 2
+    panel = pia.send(Server.panels.one(id))
+    expect panel.current.number == 2
+    expect panel.versions.map(it => "{it.number} {it.author} {it.program.rows.total}")
+      == ["2 raj 200", "1 pia 212"]
+  })
+}
+
+test "a revision has to fit the pattern, change something and say why" with scenarios {
+  play(() => {
+    pia = programmer("pia")
+    id = add_sleeve(pia)
+    expect pia.send(revision(id, 1, 196)) fails e
+      and e.message == "The pattern doesn't fit 196 rows. Try 188 or 200."
+    expect pia.send(revision(id, 1, 20)) fails e
+      and e.message == "The pattern doesn't fit 20 rows. Try 32."
+    expect pia.send(revision(id, 1, 212)) fails e
+      and e.message == "Those are the same counts as version 1."
+    expect pia.send(Server.versions.revise(id, 1, sleeve_counts(108), " ")) fails e
+      and e.message == "Say why it's changing."
+    expect pia.send(revision(id, 2, 200)) fails e and e.message == "That panel has no version 2."
+    expect checker("cy").send(revision(id, 1, 200)) fails e and e.kind is :forbidden
+  })
+}
+
+test "a programmer who started from an old version is told who got there first" with scenarios {
+  play(() => {
+    (pia, raj) = (programmer("pia"), programmer("raj"))
+    id = add_sleeve(pia)
+    _ = pia.send(revision(id, 1, 200))
+    expect raj.send(revision(id, 1, 188)) fails e
+      and e.message == "pia has issued version 2, so version 1 is out of date."
+  })
+}
+
+test "three programmers revise one version at once, and only one succeeds" with scenarios {
+  play(() => {
+    programmers = ["pia", "raj", "sam"].map(name => programmer(name))
+    id = add_sleeve(programmers[0])
+    simulate(only: [], () => {
+      replies = tasks.map_index(3, i => programmers[i].post_call(revision(id, 1, 176 + 12 * i)))
+      expect replies.count(reply => reply.status() == 200) == 1
+    })
+
+    expect programmers[0].send(Server.panels.one(id)).versions.size == 2
+  })
+}
