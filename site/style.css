@@ -3,12 +3,26 @@
 /* Indigo dye on undyed wool. The build works out the page's other colors from this one. */
 @palette { color: #3f4a9c; gray: warm }
 
-:root { --font-heading: "Iowan Old Style", "Palatino Linotype", Palatino, Georgia, serif }
+:root {
+  --font-heading: "Iowan Old Style", "Palatino Linotype", Palatino, Georgia, serif;
+  --pale-yarn: color-mix(in oklab, var(--primary) 45%, var(--background));
+  --edge-yarn: #d9b36c;
+}
 
 /* The frame */
 .me { display: flex; align-items: center; gap: .5rem; color: inherit; text-decoration: none; line-height: 1.15 }
 .me small { display: block; color: var(--muted-foreground); text-transform: capitalize }
+.back { display: inline-flex; align-items: center; color: inherit; text-decoration: none }
+.back:hover { color: var(--primary-text) }
+td small { display: block; color: var(--muted-foreground) }
+.note { white-space: pre-line; overflow-wrap: anywhere }
+
+/* Forms */
 .short-form { max-width: 30rem }
+.long-form { max-width: 46rem }
+.fields { display: grid; grid-template-columns: repeat(auto-fit, minmax(8rem, 1fr)); gap: .75rem; align-items: start }
+.fit { display: grid; gap: .375rem }
+.fit:empty { display: none }
 
 /* Signing in */
 .welcome { display: flex; flex-wrap: wrap; place-content: center; align-items: center; gap: 2rem 5rem; min-height: 100dvh; padding: 1.5rem }

@@ -1,4 +1,4 @@
-import test_tabs { css }
+import test_tabs { BrowserTab, css }
 import server/scenarios { TestClient, anonymous }
 import ../share/counts { Total }
 import ../share/typed_counts { TypedCount }
@@ -45,7 +45,7 @@ test "a panel's name can't be taken twice, however it's typed" with scenarios {
 
 test "panels are listed by name, and can be searched" with scenarios, test_tabs {
   play(() => {
-    (pia, tab) = (programmer("pia"), checker("cy").open_tab("/"))
+    (pia, tab) = (programmer("pia"), checker("cy").open_tab("/panels"))
     expect tab.is_visible("No panels have been added yet.")
     for size in ["XL", "M"] { _ = pia.send(Server.panels.add(new_sleeve(size))) }
     tab.reload()
@@ -66,5 +66,65 @@ test "a panel is renamed only by a programmer, and not to another's name" with s
       and e.message == "There's already a panel called Aran crew · Sleeve · L."
     _ = pia.send(to_small)
     expect pia.send(Server.panels.one(id)).details.size == "S"
+  })
+}
+
+fn type_count(tab: BrowserTab, units: Str, total: Int, repeat: Int, edge: Int) {
+  tab.type("Total {units}", "{total}")
+  tab.type("Repeat, in {units}", "{repeat}")
+  tab.type("Edge {units}, in all", "{edge}")
+}
+
+test "a programmer adds a panel, once its counts fit the pattern" with scenarios, test_tabs {
+  play(() => {
+    tab = programmer("pia").open_tab("/panels")
+    tab.click("Add a panel")
+    for (label, text) in [("Style", "Guernsey"), ("Panel", "Back"), ("Size", "L")] {
+      tab.type(label, text)
+    }
+
+    type_count(tab, "stitches", 150, 14, 2)
+    type_count(tab, "rows", 240, 6, 30)
+    misfit = "The pattern doesn't fit 150 stitches. Try 142 or 156."
+    expect tab.texts(css(".fit")) == [misfit, "35 repeats of 6 + 30 edge rows"]
+    tab.click("Add panel")
+    expect tab.has_text(css(".form-error"), misfit)
+
+    tab.type("Total stitches", "156")
+    tab.click("Add panel")
+    expect tab.texts(css("h1")) == ["Guernsey · Back · L"]
+    expect tab.texts(css(".count p")) == [
+      "156 stitches",
+      "11 repeats of 14 + 2 edge stitches",
+      "240 rows",
+      "35 repeats of 6 + 30 edge rows",
+    ]
+    stitches = css(".count:first-child .alternate")
+    expect ["x1", "x2", "stroke-dasharray"].map(name => tab.attribute(stitches, name) else "")
+      == ["1", "155", "14"]
+  })
+}
+
+test "another size starts with the same pattern, and a panel can be renamed"
+    with scenarios, test_tabs {
+  play(() => {
+    pia = programmer("pia")
+    tab = pia.open_tab("/panels/{add_sleeve(pia)}")
+    tab.click("Add another size")
+    expect ["Style", "Size", "Total rows", "Repeat, in rows"].map(it => tab.value(it))
+      == ["Aran crew", "", "", "12"]
+    for (label, text) in [("Size", "L"), ("Total stitches", "108"), ("Total rows", "224")] {
+      tab.type(label, text)
+    }
+
+    tab.click("Add panel")
+    tab.click("Edit details")
+    tab.type("Size", "XL")
+    tab.click("Save")
+    tab.visit("/panels")
+    expect tab.texts(css("tbody td:nth-child(-n+2)")) == [
+      "Aran crew · Sleeve · M", "v1 100 stitches × 212 rows",
+      "Aran crew · Sleeve · XL", "v1 108 stitches × 224 rows",
+    ]
   })
 }

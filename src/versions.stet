@@ -29,6 +29,10 @@ pub fn shown(db: State, number: Int, version: Version) -> ShownVersion {
   }
 }
 
+export query one(user: User, db: State, panel_id: Text, number: Int) -> ShownVersion {
+  shown(db, number, access.version(db, user, panel_id, number))
+}
+
 // Issues a version by hand. `follows` is the one that the programmer started from.
 export mutation revise(
   user: User,

@@ -1,6 +1,7 @@
 import calls { ExportCall }
 import tasks
-import server/scenarios
+import test_tabs { css }
+import server/scenarios { wait }
 import ./main { play }
 import ./panels { add_sleeve, sleeve_counts }
 import ./people { checker, programmer }
@@ -58,5 +59,32 @@ test "three programmers revise one version at once, and only one succeeds" with 
     })
 
     expect programmers[0].send(Server.panels.one(id)).versions.size == 2
+  })
+}
+
+test "a form that a colleague has overtaken is refused, and offers their version"
+    with scenarios, test_tabs {
+  play(() => {
+    (pia, raj) = (programmer("pia"), programmer("raj"))
+    id = add_sleeve(pia)
+    tab = raj.open_tab("/panels/{id}")
+    tab.click("Revise by hand")
+    tab.type("Total stitches", "108")
+    tab.type("Why it's changing", "Roomier")
+    _ = pia.send(revision(id, 1, 200))
+    wait(15s)
+    tab.click("Issue version 2")
+    expect tab.is_visible("pia has issued version 2, so version 1 is out of date.")
+
+    tab.click("Start from that one")
+    expect tab.value("Total rows") == "200"
+    tab.type("Total stitches", "108")
+    tab.type("Why it's changing", "Roomier")
+    tab.click("Issue version 3")
+    expect tab.is_visible("Version 3 is current")
+    expect tab.texts(css("td b")) == ["v3", "108", "200", "v2", "100", "200", "v1", "100", "212"]
+    expect tab.texts(css("td .badge")) == ["+8", "−12"]
+    expect tab.texts(css("td .note")) == ["Roomier", "A new spec sheet"]
+    expect not checker("cy").open_tab("/panels/{id}").is_visible("Revise by hand")
   })
 }

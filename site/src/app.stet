@@ -4,6 +4,9 @@ import calls { CallError }
 import site
 import ./layout { Layout }
 import ./account_screen
+import ./desk_screen
+import ./panel_forms
+import ./panel_screen
 import ./panels_screen
 import ./people_screen
 import ./reset_screens

@@ -34,7 +34,7 @@ pub view Shell(children: view()) in Layout {
     <header>
       <a class="brand" href="/"><Icon name={icons.ruler}/>"Correction desk"</a>
       <nav>
-        <a href="/" aria-current={if @section == "" { "page" }}>
+        <a href="/panels" aria-current={if @section == "panels" { "page" }}>
           <Icon name={icons.shirt}/>
           "Panels"
         </a>
@@ -61,3 +61,20 @@ pub view Shell(children: view()) in Layout {
 // An input and its label. If what's typed is refused, Stet puts the reason after the label, inside
 // the div.
 pub view Field(label: Str, ...input) {<div><label>{label} <input .../></label></div>}
+
+pub view NoteField(label: Str, ...textarea) {
+  <div><label>{label} <textarea name="note" rows="2" ...></textarea></label></div>
+}
+
+// The top of a screen that belongs under another. `children` are its buttons.
+pub view Heading(title: Str, detail: Str = "", back: Href, back_to: Str, children: view()) {
+  <title>{title}</title>
+  <header>
+    <hgroup>
+      <p><a class="back" href={back}><Icon name={icons.chevron_left}/>{back_to}</a></p>
+      <h1>{title}</h1>
+      if not detail.is_blank() { <p>{detail}</p> }
+    </hgroup>
+    <div class="row">children()</div>
+  </header>
+}

@@ -1,11 +1,15 @@
 // The list of every panel.
+import icons { Icon }
 import extra/data_table { Query }
+import ../../src/account
 import ../../src/panels
 import ./layout { Shell }
+import ./wording
 
 const columns = [
   data_table.column("panel", "Panel"),
-  data_table.column("yarn", "Yarn and machine", sortable: false),
+  data_table.column("counts", "Current version", sortable: false),
+  data_table.column("yarn", "Yarn and machine", sortable: false, cell_class: "wrap"),
 ]
 
 view PanelsScreen(
@@ -13,7 +17,8 @@ view PanelsScreen(
   edit sort: Text = "",
   edit page: Int = 1,
   edit page_size: Int = 25,
-) at "/" in Shell {
+) at "/panels" in Shell {
+  live me = await Server.account.me()
   live found = await Server.panels.list(Query {
     search: @search,
     sort: @sort,
@@ -34,12 +39,20 @@ view PanelsScreen(
   )
 
   <title>"Panels"</title>
-  <header><h1>"Panels"</h1></header>
+  <header>
+    <h1>"Panels"</h1>
+    if @me.may_program {
+      <a class="button primary" href="/panels/new"><Icon name={icons.plus}/>"Add a panel"</a>
+    }
+  </header>
   <data_table.Search table={@table} label="Search panels"/>
   <data_table.Table table={@table} label="Panels" empty="No panels have been added yet.">
     view cell(row, field) {
       match field {
-        "panel" => "{row.details.title()}"
+        "panel" => <a class="row-link" href="/panels/{row.id}">{row.details.title()}</a>
+        "counts" => <span>
+          <span class="badge">"v{row.current}"</span> " {wording.totals(row.program)}"
+        </span>
         else => "{row.details.yarn}"
       }
     }

@@ -1,0 +1,117 @@
+// One panel, with its current counts and every version that it has had.
+import fields
+import icons { Icon }
+import locale
+import extra/data_table
+import ../../share/counts { Count, Direction }
+import ../../src/account
+import ../../src/panels
+import ../../src/versions { ShownVersion }
+import ./layout { Heading, Shell }
+import ./program_cards { ProgramCards }
+import ./wording
+
+view PanelScreen(id: Text) at "/panels/{id}" in Shell {
+  live me = await Server.account.me()
+  live panel = await Server.panels.one(id)
+
+  <Heading
+    title={@panel.details.title()}
+    detail={@panel.details.yarn}
+    back="/panels"
+    back_to="Panels"
+  >
+    if @me.may_program {
+      <a class="button ghost" href="/panels/{id}/details">"Edit details"</a>
+      <a class="button ghost" href="/panels/{id}/copy">"Add another size"</a>
+      <a class="button" href="/panels/{id}/versions/{@panel.current.number}/revise">
+        <Icon name={icons.pencil}/>
+        "Revise by hand"
+      </a>
+    }
+  </Heading>
+  <section>
+    <h2>"Version {@panel.current.number} is current"</h2>
+    <ProgramCards program={@panel.current.program}/>
+  </section>
+  <section>
+    <h2>"Versions"</h2>
+    <VersionTable newest_first={@panel.versions}/>
+  </section>
+}
+
+// Each change is from the version before.
+data VersionRow { version: ShownVersion, stitch_change: Int, row_change: Int }
+
+VersionRow is fields.Fields
+
+fn version_rows(newest_first: [ShownVersion]) -> List<VersionRow> {
+  var rows = List<VersionRow>()
+  for i, version in newest_first {
+    previous = (newest_first.get(i + 1) else version).program
+    rows.push(VersionRow {
+      version,
+      stitch_change: version.program.stitches.total - previous.stitches.total,
+      row_change: version.program.rows.total - previous.rows.total,
+    })
+  }
+
+  rows
+}
+
+const columns = [
+  data_table.column("version.number", "Version", sortable: false),
+  data_table.column("stitches", "Stitches", has_data: false),
+  data_table.column("rows", "Rows", has_data: false),
+  data_table.column("why", "Why", cell_class: "wrap", has_data: false),
+  data_table.column("issued", "Issued", has_data: false),
+]
+
+view VersionTable(newest_first: List<ShownVersion>) {
+  live rows = version_rows(newest_first)
+  live table = data_table.table(@rows, row => "{row.version.number}", columns)
+
+  <data_table.Table table={@table} label="Versions">
+    view cell(row, field) {
+      version = row.version
+      match field {
+        "stitches" => <CountCell
+          count={version.program.stitches}
+          change={row.stitch_change}
+          direction={:width}
+        />
+        "rows" => <CountCell
+          count={version.program.rows}
+          change={row.row_change}
+          direction={:length}
+        />
+        "why" => <Reason version={version}/>
+        "issued" => <div>
+          {version.author} <small>{locale.moment_date(version.issued_at)}</small>
+        </div>
+        else => <b>"v{version.number}"</b>
+      }
+    }
+  </data_table.Table>
+  if @table.page_count > 1 { <data_table.Footer table={@table}/> }
+}
+
+view CountCell(count: Count, change: Int, direction: Direction) {
+  <div>
+    <b>{count.total.with_commas()}</b>
+    if change != 0 {
+      " " <span class="badge primary">{wording.signed(change)}</span>
+    }
+    <small>{wording.make_up(count, direction)}</small>
+  </div>
+}
+
+view Reason(version: ShownVersion) {
+  <div>
+    match version.origin {
+      :first => "First version"
+      :revised => "Revised by hand"
+    }
+    if not version.note.is_blank() { <small class="note">{version.note}</small> }
+  </div>
+}
