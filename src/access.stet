@@ -3,7 +3,7 @@
 import calls
 import server/backend { Tx, User }
 import ./roles { Job }
-import ./state { Panel, State, Version }
+import ./state { Entry, Panel, Request, State, Version }
 
 pub fn does(user: User, job: Job) -> Bool { roles.with_rank(user.role).does(job) }
 
@@ -35,4 +35,22 @@ pub fn version(db: State, _user: User, panel_id: Str, number: Int) -> Version {
 // Returns a panel's versions with their numbers, newest first.
 pub fn versions(db: State, _user: User, panel_id: Str) -> List<(Int, Version)> {
   db.versions.all().under(panel_id).reversed().map(row => (row.key().1, row.value()))
+}
+
+pub fn request(db: State, _user: User, number: Int) -> Request {
+  db.requests.get(number) else fail calls.not_found("There's no request {number}.")
+}
+
+// Returns the number of the request that's open for a panel, if there is one.
+pub fn open_request(db: State, _user: User, panel_id: Str) -> Int? {
+  db.requests.find(it => it.open, panel_id)?.0
+}
+
+// Returns a request's steps, oldest first.
+pub fn history(db: State, _user: User, number: Int) -> List<Entry> {
+  db.history.all().under(number).values()
+}
+
+pub fn last_entry(db: State, user: User, number: Int) -> Entry {
+  db.history.get((number, request(db, user, number).revision)) else panic("every step is recorded")
 }

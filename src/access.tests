@@ -12,7 +12,9 @@ test "each route keeps users apart" with scenarios {
   access_test.run(play, set_up_users, [
     :shared("/_calls/account/join"),
     :shared("/_calls/reset/*"),
+    :shared("/_calls/checking/*"),
     :shared("/_calls/panels/*"),
+    :shared("/_calls/requests/*"),
     :shared("/_calls/versions/*"),
   ])
 }

@@ -3,8 +3,10 @@ import server/backend
 import server/http
 import ./account
 import ./account_mail
+import ./checking
 import ./panels
 import ./people
+import ./requests
 import ./reset
 import ./state { database }
 import ./versions
@@ -19,8 +21,10 @@ pub fn config() -> http.Config {
 // A file's add_routes serves its queries and mutations.
 pub fn add(edit router: backend.Router) {
   account.add_routes(edit router)
+  checking.add_routes(edit router)
   panels.add_routes(edit router)
   people.add_routes(edit router)
+  requests.add_routes(edit router)
   reset.add_routes(edit router)
   versions.add_routes(edit router)
   backend.add_sign_out(edit router, database)

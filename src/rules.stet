@@ -1,5 +1,6 @@
 // The tests behind `State.rules`. Each compares the State before a change with the State after it,
 // and reads only the rows that changed.
+import ./roles { Role }
 import ./state { State }
 
 pub fn only_names(before: State, after: State, user_id: Str) -> Bool {
@@ -33,4 +34,38 @@ pub fn keeps_succession(before: State, after: State) -> Bool {
   })
 
   follows_current and only_moves_on
+}
+
+pub fn samples_have_versions(before: State, after: State) -> Bool {
+  after.requests.all_new_values(
+    before.requests,
+    request => (request.panel_id, Int(request.sample.version)),
+    key => after.versions.has(key),
+  )
+}
+
+pub fn only_takes_steps(before: State, after: State, role: Role) -> Bool {
+  after.requests.all_changes(before.requests, (number, old_request, new_request) => {
+    request = new_request else return false
+    entry = after.history.get((number, request.revision)) else return false
+    not before.history.has((number, request.revision))
+      and (old_request is none or old_request?.panel_id == request.panel_id)
+      and entry.sample == request.sample
+      and entry.step.leads_to == request.status
+      and entry.step.may_follow(old_request?.status)
+      and role.does(entry.step.job)
+  })
+}
+
+// This doesn't go by the tables in workflow.stet, so it would notice a slip in them.
+pub fn leaves_samples_alone(before: State, after: State) -> Bool {
+  after.requests.all_changes(before.requests, (_, old_request, new_request) => {
+    old_request?.sample == new_request?.sample and new_request?.status == :to_knit
+  })
+}
+
+pub fn only_adds_history(before: State, after: State, user_id: Str) -> Bool {
+  after.history.all_changes(before.history, (_, old_entry, new_entry) => {
+    old_entry is none and new_entry?.author_id == user_id
+  })
 }

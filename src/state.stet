@@ -6,9 +6,10 @@ import server/store
 import ../share/counts { Program }
 import ../share/notes { Note }
 import ../share/panel_details { Details }
-import ../share/samples { VersionNumber }
+import ../share/samples { Sample, VersionNumber }
 import ./roles { Role }
 import ./rules
+import ./workflow { Status, Step }
 
 pub type UserName = Text
   where not it.is_blank() and it.char_count() <= 100, "Enter a name of up to 100 characters."
@@ -33,11 +34,43 @@ pub data Version {
   issued_at: Moment,
 }
 
+// `sample` is the latest, and `revision` counts the steps that it has been through.
+pub data Request {
+  panel_id: Text,
+  status: Status,
+  sample: Sample,
+  revision: Int,
+  changed_at: Moment,
+}
+
+// Both are by the panel's id.
+pub data RequestIndexes { panel: store.Index<Text>, open: store.Index<Text> }
+
+pub RequestIndexes is store.Indexes<Int, Request> {
+  fn add_keys(edit self, _number: Int, request: Request) {
+    @panel.add(request.panel_id)
+    if request.status.is_open() { @open.add_unique(request.panel_id) }
+  }
+}
+
+// One step of a request, with the sample and the panel's current version as that step left them.
+pub data Entry {
+  step: Step,
+  sample: Sample,
+  current: VersionNumber,
+  note: Note,
+  author_id: Text,
+  at: Moment,
+}
+
 pub type State {
   // By user id. Show these to others, and not email addresses.
   pub names: store.Table<Text, UserName> = store.Table(),
   pub panels: store.Table<Text, Panel, store.InMemory, PanelIndexes> = store.Table(),  // by id
   pub versions: store.Table<(Text, Int), Version> = store.Table(),  // by panel and number
+  // By number, from 1.
+  pub requests: store.Table<Int, Request, store.InMemory, RequestIndexes> = store.Table(),
+  pub history: store.Table<(Int, Int), Entry> = store.Table(),  // by request and revision
 }
 
 pub State is store.Tables
@@ -62,7 +95,7 @@ pub State is saved_state.Stored {
   // has `stet prove` show that no mutation can break that rule, including any that's added later.
   fn rules(before: State, after: State, edit tx: saved_state.Tx) {
     // A new table won't compile until it's listed here, as a reminder to give it a rule.
-    State { names: _, panels: _, versions: _ } = after
+    State { names: _, panels: _, versions: _, requests: _, history: _ } = after
     role = roles.with_rank(tx.role)
 
     tx.guard_rule(
@@ -85,5 +118,29 @@ pub State is saved_state.Stored {
     kept_succession =
       tx.keeps_rule("a version has only one successor", rules.keeps_succession(before, after))
     proved require kept_succession
+
+    kept_samples = tx.keeps_rule(
+      "a sample is of a version that its panel has",
+      rules.samples_have_versions(before, after),
+    )
+    proved require kept_samples
+
+    kept_steps = tx.keeps_rule(
+      "a request only changes by a recorded step, in its turn and by someone whose job it is",
+      rules.only_takes_steps(before, after, role),
+    )
+    proved require kept_steps
+
+    kept_checking = tx.keeps_rule(
+      "only a checker enters a measurement or ends a request",
+      role.does(:checking) or rules.leaves_samples_alone(before, after),
+    )
+    proved require kept_checking
+
+    kept_history = tx.keeps_rule(
+      "the history is signed, and never rewritten",
+      rules.only_adds_history(before, after, tx.user_id),
+    )
+    proved require kept_history
   }
 }

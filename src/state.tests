@@ -1,5 +1,6 @@
 // These tests break each rule on purpose. The mutations never do, so nothing else would notice if a
 // rule were weakened or removed.
+import ./checking { sample_of }
 import ./panels { sleeve, sleeve_counts }
 import ./versions
 
@@ -62,4 +63,64 @@ test "a version has only one successor" {
   moved = Panel { details: sleeve(), current: each(1, 3) }
   expect broken_rule(before, :admin, db => db.panels.put("sleeve", moved)) == rule
   expect broken_rule(before, :admin, db => db.panels.remove("sleeve")) == rule
+}
+
+fn entry_for(step: Step, sample: Sample) -> Entry {
+  Entry { step, sample, current: 2, note: "", author_id: "ann", at: Moment.epoch() }
+}
+
+// Takes request 1 through a step, with none of the mutations' checks.
+fn force_step(edit db: State, step: Step, sample: Sample = sample_of(2)) {
+  revision = (db.requests.get(1)?.revision else 0) + 1
+  db.requests.put(1, Request {
+    panel_id: "sleeve",
+    status: step.leads_to,
+    sample,
+    revision,
+    changed_at: Moment.epoch(),
+  })
+
+  db.history.put((1, revision), entry_for(step, sample))
+}
+
+fn after_steps(steps: [Step]) -> State {
+  var db = with_two_versions()
+  for step in steps { force_step(edit db, step) }
+  db
+}
+
+test "a sample is of a version that its panel has" {
+  before = with_two_versions()
+  expect broken_rule(before, :checker, db => force_step(edit db, :report, sample_of(1))) == ""
+  expect broken_rule(before, :checker, db => force_step(edit db, :report, sample_of(3)))
+    == "a sample is of a version that its panel has"
+}
+
+test "a request only changes by a recorded step, in its turn and by someone whose job it is" {
+  before = after_steps([:report])
+  rule = "a request only changes by a recorded step, in its turn and by someone whose job it is"
+  expect broken_rule(before, :programmer, db => force_step(edit db, :send_back)) == ""
+  expect broken_rule(before, :checker, db => force_step(edit db, :send_back)) == rule
+  expect broken_rule(before, :admin, db => force_step(edit db, :close)) == rule
+  expect broken_rule(before, :admin, db => db.requests.remove(1)) == rule
+  expect broken_rule(before, :admin, db => {
+    _ = db.requests.update(1, request => { request.sample = sample_of(1) })
+  }) == rule
+}
+
+test "only a checker enters a measurement or ends a request" {
+  before = after_steps([:report])
+  expect broken_rule(before, :programmer, db => force_step(edit db, :send_back, sample_of(2, 50.0)))
+    == "only a checker enters a measurement or ends a request"
+}
+
+test "the history is signed, and never rewritten" {
+  (before, rule) = (after_steps([:report]), "the history is signed, and never rewritten")
+  entry = entry_for(:report, sample_of(1))
+  expect broken_rule(before, :admin, db => db.history.put((1, 1), entry)) == rule
+  expect broken_rule(before, :admin, db => db.history.remove((1, 1))) == rule
+  expect broken_rule(before, :admin, db => db.history.put((1, 2), Entry {
+    ..entry,
+    author_id: "bo",
+  })) == rule
 }

@@ -1,0 +1,72 @@
+// A sample checker's side of a request.
+import calls { Edit, Seen }
+import server/backend { Tx, User }
+import ../share/notes { Note }
+import ../share/samples { Sample }
+import ./access
+import ./state { Request, State }
+import ./steps { Standing }
+
+// Opens a request, and returns its number.
+export mutation report(
+  user: User,
+  edit db: State,
+  edit tx: Tx,
+  panel_id: Text,
+  sample: Sample,
+  note: Note,
+) -> Int {
+  access.permit(tx, :checking)
+  check_needs_correcting(db, user, panel_id, sample)
+  check_none_is_open(db, user, panel_id)
+  number = db.requests.size() + 1
+  if db.requests.has(number) { panic("requests are numbered in order, and never removed") }
+  request = Request { panel_id, status: :to_correct, sample, revision: 0, changed_at: tx.now }
+  steps.record(edit db, tx, user, number, request, :report, sample, note)
+  number
+}
+
+// Replaces the sample's figures, as after a slip of the tape. The history keeps the old ones.
+export mutation remeasure(
+  user: User,
+  edit db: State,
+  edit tx: Tx,
+  number: Int,
+  change: Edit<Sample>,
+  note: Note,
+) -> Sample {
+  request = steps.begin(db, tx, user, number, :remeasure)
+  sample = change.over(request.sample)
+  check_needs_correcting(db, user, request.panel_id, sample)
+  if sample == request.sample {
+    fail calls.invalid("Those are the figures that it already has.")
+  }
+
+  steps.record(edit db, tx, user, number, request, :remeasure, sample, note)
+  sample
+}
+
+export mutation withdraw(
+  user: User,
+  edit db: State,
+  edit tx: Tx,
+  seen: Seen<Standing>,
+  note: Note,
+) {
+  request = steps.decide(db, tx, user, seen, :withdraw)
+  steps.check_has_reason(note, "Say why it's being withdrawn.")
+  steps.record(edit db, tx, user, seen.value.number, request, :withdraw, request.sample, note)
+}
+
+fn check_needs_correcting(db: State, user: User, panel_id: Str, sample: Sample) {
+  _ = access.version(db, user, panel_id, sample.version)
+  if sample.measured == sample.intended {
+    fail calls.invalid("That's exactly the intended size, so there's nothing to correct.")
+  }
+}
+
+fn check_none_is_open(db: State, user: User, panel_id: Str) {
+  if access.open_request(db, user, panel_id) is some(number) {
+    fail calls.invalid("Request {number} is already open for this panel.")
+  }
+}

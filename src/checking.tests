@@ -1,0 +1,94 @@
+import calls { ExportCall }
+import tasks
+import server/scenarios { TestClient, anonymous }
+import ../share/samples { Dimensions, Span }
+import ./main { play }
+import ./panels { add_sleeve }
+import ./people { checker, programmer }
+import ./requests
+
+// The sleeve is meant to be 40 by 49 cm. This one is the right width.
+pub fn sample_of(version: Int, length: Span = 53.0, width: Span = 40.0) -> Sample {
+  Sample {
+    version,
+    measured: Dimensions { width, length },
+    intended: Dimensions { width: 40.0, length: 49.0 },
+    tolerance: 1.0,
+  }
+}
+
+pub fn reporting(panel_id: Str, sample: Sample = sample_of(1)) -> ExportCall<Int> {
+  Server.checking.report(panel_id, sample, "")
+}
+
+pub data Desk { pia: TestClient, cy: TestClient, panel_id: Text }
+
+// Pia is a programmer and Cy is a checker. Cy has reported a long sleeve, which is request 1.
+pub fn desk_with_long_sleeve() -> Desk {
+  (pia, cy) = (programmer("pia"), checker("cy"))
+  panel_id = add_sleeve(pia)
+  _ = cy.send(reporting(panel_id))
+  Desk { pia, cy, panel_id }
+}
+
+// Request 1, as this person would see it now.
+pub fn as_seen(by: TestClient) -> Seen<Standing> {
+  Seen.of(by.send(Server.requests.one(1)).standing)
+}
+
+test "a report is of a real version that came out wrong, and comes from a checker" with scenarios {
+  play(() => {
+    (pia, cy) = (programmer("pia"), checker("cy"))
+    id = add_sleeve(pia)
+    expect pia.send(reporting(id)) fails e and e.message == "Only a sample checker can do that."
+    expect cy.send(reporting(id, sample_of(2))) fails e
+      and e.message == "That panel has no version 2."
+    expect cy.send(reporting(id, sample_of(1, 49.0))) fails e
+      and e.message == "That's exactly the intended size, so there's nothing to correct."
+    expect cy.send(reporting(id)) == 1
+    expect cy.send(reporting(id)) fails e
+      and e.message == "Request 1 is already open for this panel."
+    expect cy.send(reporting(add_sleeve(pia, "L"))) == 2
+    expect anonymous().send(Server.requests.one(1)) fails e and e.kind is :signed_out
+  })
+}
+
+test "two checkers report one panel at once, and only one request is opened" with scenarios {
+  play(() => {
+    (id, checkers) = (add_sleeve(programmer("pia")), [checker("cy"), checker("di")])
+    simulate(only: [], () => {
+      replies = tasks.map_index(2, i => checkers[i].post_call(reporting(id)))
+      expect replies.count(reply => reply.status() == 200) == 1
+    })
+  })
+}
+
+test "a checker replaces a sample's figures, and the history keeps both" with scenarios {
+  play(() => {
+    Desk { pia, cy, .. } = desk_with_long_sleeve()
+    measuring = Server.checking.remeasure(1, Edit.of(sample_of(1), sample_of(1, 52.0)), "")
+    expect pia.send(measuring) fails e and e.kind is :forbidden
+    _ = checker("di").send(measuring)
+    late = Server.checking.remeasure(1, Edit.of(sample_of(1), sample_of(1, 54.0)), "")
+    expect cy.send(late) fails e and e.code == "changed_elsewhere"
+
+    request = pia.send(Server.requests.one(1))
+    expect request.sample == sample_of(1, 52.0)
+    expect request.history.map(it => "{it.author} {it.step.name} {it.sample.measured.length}")
+      == ["cy report 53.0", "di remeasure 52.0"]
+  })
+}
+
+test "withdrawing takes a reason, is final, and frees the panel for a new report" with scenarios {
+  play(() => {
+    Desk { pia, cy, panel_id } = desk_with_long_sleeve()
+    withdrawing = Server.checking.withdraw(as_seen(cy), "Wrong panel")
+    expect pia.send(withdrawing) fails e and e.kind is :forbidden
+    expect cy.send(Server.checking.withdraw(as_seen(cy), "")) fails e
+      and e.message == "Say why it's being withdrawn."
+    cy.send(withdrawing)
+    expect checker("di").send(withdrawing) fails e and e.message == "cy has withdrawn this request."
+    expect cy.send(Server.requests.one(1)).allowed.is_empty()
+    expect cy.send(reporting(panel_id)) == 2
+  })
+}

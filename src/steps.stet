@@ -1,0 +1,83 @@
+// What every step of a request does: it checks that it's still this step's turn, and then saves the
+// request together with a line of its history.
+import calls { Seen }
+import server/backend { Tx, User }
+import ../share/notes { Note }
+import ../share/samples { Sample }
+import ./access
+import ./account
+import ./state { Entry, Request, State }
+import ./workflow { Step }
+
+// All that a decision rests on. Each step raises `revision`, and `current` is the panel's version.
+pub data Standing { number: Int, revision: Int, current: Int }
+
+pub fn standing(db: State, user: User, number: Int) -> Standing {
+  request = access.request(db, user, number)
+  Standing {
+    number,
+    revision: request.revision,
+    current: access.panel(db, user, request.panel_id).current,
+  }
+}
+
+// Returns the request, if the caller may take this step now.
+pub fn begin(db: State, tx: Tx, user: User, number: Int, step: Step) -> Request {
+  access.permit(tx, step.job)
+  request = access.request(db, user, number)
+  if not step.may_follow(request.status) { fail calls.invalid(why_not(db, user, number, request)) }
+  request
+}
+
+// The same, for a step that's only right if the request is still as the caller saw it.
+pub fn decide(db: State, tx: Tx, user: User, seen: Seen<Standing>, step: Step) -> Request {
+  request = begin(db, tx, user, seen.value.number, step)
+  seen.check_unchanged(standing(db, user, seen.value.number))
+  request
+}
+
+fn why_not(db: State, user: User, number: Int, request: Request) -> Text {
+  last = access.last_entry(db, user, number)
+  author = account.name_of(db, last.author_id)
+  match request.status {
+    :to_correct => "{author} has sent this request to the programmers, who haven't answered yet."
+    :to_knit => "{author} has already sent version {last.current} to be knitted."
+    :closed => "{author} has closed this request."
+    :withdrawn => "{author} has withdrawn this request."
+  }
+}
+
+// Saves the request as `step` leaves it, with `sample` as its latest.
+pub fn record(
+  edit db: State,
+  tx: Tx,
+  user: User,
+  number: Int,
+  request: Request,
+  step: Step,
+  sample: Sample,
+  note: Note,
+) {
+  current = access.panel(db, user, request.panel_id).current
+  revision = request.revision + 1
+  db.requests.put(number, Request {
+    ..request,
+    status: step.leads_to,
+    sample,
+    revision,
+    changed_at: tx.now,
+  })
+
+  db.history.insert((number, revision), Entry {
+    step,
+    sample,
+    current,
+    note,
+    author_id: tx.user_id,
+    at: tx.now,
+  })
+}
+
+pub fn check_has_reason(note: Note, question: Str) {
+  if note.is_blank() { fail calls.invalid(question, field: "note") }
+}
