@@ -1,5 +1,7 @@
 // The tests behind `State.rules`. Each compares the State before a change with the State after it,
 // and reads only the rows that changed.
+import ../share/counts { Program }
+import ../share/scaling
 import ./roles { Role }
 import ./state { State }
 
@@ -34,6 +36,20 @@ pub fn keeps_succession(before: State, after: State) -> Bool {
   })
 
   follows_current and only_moves_on
+}
+
+pub fn scales_from_knitted(before: State, after: State) -> Bool {
+  after.versions.all_changes(before.versions, (key, _, new_version) => {
+    version = new_version else return true
+    :corrected(request_number) = version.origin else return true
+    request = before.requests.get(request_number) else return false
+    knitted = before.versions.get((request.panel_id, request.sample.version)) else return false
+    Program { stitches, rows } = version.program
+    key.0 == request.panel_id
+      and key.1 == request.sample.version + 1
+      and scaling.corrected(knitted.program, request.sample, stitches.total, rows.total)
+        == version.program
+  })
 }
 
 pub fn samples_have_versions(before: State, after: State) -> Bool {

@@ -24,7 +24,7 @@ pub PanelIndexes is store.Indexes<Text, Panel> {
 }
 
 // Why a version was issued.
-pub type Origin = first | revised
+pub type Origin = first | revised | corrected(request: Int)
 
 pub data Version {
   program: Program,
@@ -118,6 +118,12 @@ pub State is saved_state.Stored {
     kept_succession =
       tx.keeps_rule("a version has only one successor", rules.keeps_succession(before, after))
     proved require kept_succession
+
+    kept_scaling = tx.keeps_rule(
+      "a correction is scaled from the version that was knitted",
+      rules.scales_from_knitted(before, after),
+    )
+    proved require kept_scaling
 
     kept_samples = tx.keeps_rule(
       "a sample is of a version that its panel has",

@@ -124,3 +124,19 @@ test "the history is signed, and never rewritten" {
     author_id: "bo",
   })) == rule
 }
+
+test "a correction is scaled from the version that was knitted" {
+  rule = "a correction is scaled from the version that was knitted"
+
+  // At 53 cm, version 2's 200 rows scale to between 176 and 188. Version 1's 212 would give 200.
+  before = after_steps([:report])
+  for (rows, broken) in [(176, ""), (188, ""), (164, rule), (212, rule)] {
+    correction = version_with(rows, :corrected(1))
+    expect broken_rule(before, :admin, db => force_version(edit db, 3, correction)) == broken
+  }
+
+  var knitted_earlier = with_two_versions()
+  force_step(edit knitted_earlier, :report, sample_of(1))
+  correction = version_with(188, :corrected(each(1, 2)))
+  expect broken_rule(knitted_earlier, :admin, db => force_version(edit db, 3, correction)) == rule
+}

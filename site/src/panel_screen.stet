@@ -111,6 +111,7 @@ view Reason(version: ShownVersion) {
     match version.origin {
       :first => "First version"
       :revised => "Revised by hand"
+      :corrected(request) => <a href="/requests/{request}">"Corrected for request {request}"</a>
     }
     if not version.note.is_blank() { <small class="note">{version.note}</small> }
   </div>

@@ -1,0 +1,91 @@
+import calls { ExportCall }
+import tasks
+import server/scenarios { TestClient, kill, start }
+import ./checking { as_seen, Desk, desk_with_long_sleeve, reporting, sample_of }
+import ./main { play }
+import ./panels { add_sleeve }
+import ./people { checker, programmer }
+import ./versions { revision }
+import ./requests
+
+// Corrects request 1, as this person would see it now.
+pub fn issuing(by: TestClient, rows: Int, stitches: Int = 100) -> ExportCall<VersionNumber> {
+  Server.correcting.issue(as_seen(by), stitches, rows, "")
+}
+
+// Gives each version's rows, newest first.
+pub fn row_counts(by: TestClient, panel_id: Str) -> List<Int> {
+  by.send(Server.panels.one(panel_id)).versions.map(version => Int(version.program.rows.total))
+}
+
+test "a correction is one of the choices, and goes to the checkers" with scenarios {
+  play(() => {
+    Desk { pia, cy, panel_id } = desk_with_long_sleeve()
+    expect cy.send(issuing(cy, 200)) fails e and e.message == "Only a programmer can do that."
+    for rows in [196, 176] {
+      expect pia.send(issuing(pia, rows)) fails e
+        and e.message == "Those counts aren't among the choices for this sample."
+    }
+
+    expect pia.send(issuing(pia, 212)) fails e
+      and e.message == "Those are the same counts as version 1."
+    expect pia.send(issuing(pia, 200)) == 2
+    expect row_counts(pia, panel_id) == [200, 212]
+    expect cy.send(Server.requests.one(1)).allowed == [:close, :reopen, :withdraw]
+    expect pia.send(Server.requests.one(1)).allowed.is_empty()
+  })
+}
+
+test "a sample of a version that has a successor can only be sent back" with scenarios {
+  play(() => {
+    (pia, cy) = (programmer("pia"), checker("cy"))
+    id = add_sleeve(pia)
+    _ = programmer("raj").send(revision(id, 1, 224))
+    _ = cy.send(reporting(id, sample_of(1)))
+    expect pia.send(Server.requests.one(1)).knitted.program.rows.total == 212
+    expect pia.send(issuing(pia, 200)) fails e
+      and e.message == "raj has issued version 2, so version 1 is out of date."
+
+    sending = Server.correcting.send_back(as_seen(pia), "Try Raj's")
+    expect cy.send(sending) fails e and e.kind is :forbidden
+    expect pia.send(Server.correcting.send_back(as_seen(pia), " ")) fails e and e.field == "note"
+    pia.send(sending)
+    expect pia.send(Server.requests.one(1)).status is :to_knit and row_counts(pia, id) == [224, 212]
+  })
+}
+
+test "a correction isn't issued from figures that have since been replaced" with scenarios {
+  play(() => {
+    Desk { pia, cy, .. } = desk_with_long_sleeve()
+    stale = issuing(pia, 200)  // That's a choice for both measurements.
+    _ = cy.send(Server.checking.remeasure(1, calls.Edit.of(sample_of(1), sample_of(1, 51.0)), ""))
+    expect pia.send(stale) fails e and e.code == "changed_elsewhere"
+  })
+}
+
+test "of two corrections and a revision that are sent at once, only one is issued" with scenarios {
+  play(() => {
+    Desk { pia, panel_id, .. } = desk_with_long_sleeve()
+    programmers = [programmer("raj"), programmer("sam"), copy pia]
+    attempts = [issuing(pia, 188), issuing(pia, 200), revision(panel_id, 1, 224)]
+    simulate(only: [], () => {
+      replies = tasks.map_index(3, i => programmers[i].post_call(attempts[i]))
+      winners = replies.map(reply => reply.status() == 200)
+      expect winners.count(won => won) == 1
+      expect row_counts(pia, panel_id) == [[188, 200, 224][winners.find(true) else 0], 212]
+    })
+  })
+}
+
+test "a correction is issued once, even if the server crashes or its disk fails" with scenarios {
+  play(() => {
+    Desk { pia, panel_id, .. } = desk_with_long_sleeve()
+    (same_call, correction) = (pia.with_header("idempotency-key", "k1"), issuing(pia, 200))
+    _ = simulate(() => same_call.post_call(correction))
+    expect same_call.send(correction) == 2
+    kill()
+    start([])
+    expect row_counts(pia, panel_id) == [200, 212]
+    expect pia.send(Server.requests.one(1)).history.map(entry => entry.step) == [:report, :issue]
+  })
+}
