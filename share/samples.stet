@@ -25,6 +25,13 @@ pub data Sample {
   tolerance: Tolerance,
 }
 
+// A later sample for the same request, which is meant to be the same size as the first.
+pub data Measurement { version: VersionNumber, measured: Dimensions }
+
+pub fn Sample.followed_by(self, later: Measurement) -> Sample {
+  Sample { ..self, version: later.version, measured: later.measured }
+}
+
 // A sample's figures in one direction.
 pub data Reading { measured: Span, intended: Span, tolerance: Tolerance }
 

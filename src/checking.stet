@@ -2,10 +2,11 @@
 import calls { Edit, Seen }
 import server/backend { Tx, User }
 import ../share/notes { Note }
-import ../share/samples { Sample }
+import ../share/samples { Measurement, Sample }
 import ./access
 import ./state { Request, State }
 import ./steps { Standing }
+import ./versions
 
 // Opens a request, and returns its number.
 export mutation report(
@@ -44,6 +45,41 @@ export mutation remeasure(
 
   steps.record(edit db, tx, user, number, request, :remeasure, sample, note)
   sample
+}
+
+// Passes the panel's current version.
+export mutation close(
+  user: User,
+  edit db: State,
+  edit tx: Tx,
+  seen: Seen<Standing>,
+  knitted: Measurement,
+  note: Note,
+) {
+  request = steps.decide(db, tx, user, seen, :close)
+  versions.check_is_current(db, user, request.panel_id, knitted.version)
+  sample = request.sample.followed_by(knitted)
+  if not sample.is_within_tolerance() {
+    steps.check_has_reason(note, "It's outside tolerance, so say why it's acceptable.")
+  }
+
+  steps.record(edit db, tx, user, seen.value.number, request, :close, sample, note)
+}
+
+// Sends a new sample to the programmers. The next correction is scaled from that one.
+export mutation reopen(
+  user: User,
+  edit db: State,
+  edit tx: Tx,
+  seen: Seen<Standing>,
+  knitted: Measurement,
+  note: Note,
+) {
+  request = steps.decide(db, tx, user, seen, :reopen)
+  sample = request.sample.followed_by(knitted)
+  check_needs_correcting(db, user, request.panel_id, sample)
+  if not request.status.is_open() { check_none_is_open(db, user, request.panel_id) }
+  steps.record(edit db, tx, user, seen.value.number, request, :reopen, sample, note)
 }
 
 export mutation withdraw(

@@ -2,9 +2,11 @@ import calls { ExportCall }
 import tasks
 import server/scenarios { TestClient, anonymous }
 import ../share/samples { Dimensions, Span }
+import ./correcting { issuing, row_counts }
 import ./main { play }
 import ./panels { add_sleeve }
 import ./people { checker, programmer }
+import ./versions { revision }
 import ./requests
 
 // The sleeve is meant to be 40 by 49 cm. This one is the right width.
@@ -90,5 +92,85 @@ test "withdrawing takes a reason, is final, and frees the panel for a new report
     expect checker("di").send(withdrawing) fails e and e.message == "cy has withdrawn this request."
     expect cy.send(Server.requests.one(1)).allowed.is_empty()
     expect cy.send(reporting(panel_id)) == 2
+  })
+}
+
+fn knitted(version: Int, length: Span) -> Measurement {
+  Measurement { version, measured: Dimensions { width: 40.0, length } }
+}
+
+pub fn closing(by: TestClient, version: Int, length: Span, note: Str = "") -> ExportCall<()> {
+  Server.checking.close(as_seen(by), knitted(version, length), note)
+}
+
+pub fn reopening(by: TestClient, version: Int, length: Span) -> ExportCall<()> {
+  Server.checking.reopen(as_seen(by), knitted(version, length), "")
+}
+
+test "a checker closes a request once the new version has been knitted" with scenarios {
+  play(() => {
+    Desk { pia, cy, .. } = desk_with_long_sleeve()
+    expect cy.send(closing(cy, 1, 49.0)) fails e
+      and e.message == "cy has sent this request to the programmers, who haven't answered yet."
+    _ = pia.send(issuing(pia, 200))
+    expect pia.send(closing(pia, 2, 49.0)) fails e and e.kind is :forbidden
+    expect pia.send(reopening(pia, 2, 52.0)) fails e and e.kind is :forbidden
+    expect cy.send(closing(cy, 1, 49.0)) fails e
+      and e.message == "pia has issued version 2, so version 1 is out of date."
+    expect cy.send(closing(cy, 2, 50.1)) fails e
+      and e.message == "It's outside tolerance, so say why it's acceptable."
+
+    cy.send(each(closing(cy, 2, 50.0), closing(cy, 2, 50.1, "The buyer agreed")))
+    expect cy.send(Server.requests.one(1)).status is :closed
+  })
+}
+
+test "a second correction is scaled from the second sample's version" with scenarios {
+  play(() => {
+    Desk { pia, cy, panel_id } = desk_with_long_sleeve()
+    _ = pia.send(issuing(pia, 188))
+    cy.send(reopening(cy, 2, 45.0))
+
+    // 188 × 49 ÷ 45 is about 205. From version 1 it would be 231, between 224 and 236.
+    expect pia.send(issuing(pia, each(224, 236))) fails e and e.kind is :invalid
+    expect pia.send(issuing(pia, 200)) == 3
+    expect row_counts(pia, panel_id) == [200, 188, 212]
+  })
+}
+
+test "a version that was revised while it was being knitted can't be passed" with scenarios {
+  play(() => {
+    Desk { pia, cy, panel_id } = desk_with_long_sleeve()
+    _ = pia.send(issuing(pia, 200))
+    stale = closing(cy, 2, 49.0)
+    _ = pia.send(revision(panel_id, 2, 188))
+    expect cy.send(stale) fails e and e.code == "changed_elsewhere"
+    expect cy.send(closing(cy, 2, 49.0)) fails e
+      and e.message == "pia has issued version 3, so version 2 is out of date."
+  })
+}
+
+test "a late close doesn't undo a whole round that came after it" with scenarios {
+  play(() => {
+    Desk { pia, cy, .. } = desk_with_long_sleeve()
+    _ = pia.send(issuing(pia, 200))
+    late = closing(cy, 2, 49.0)
+    cy.send(reopening(cy, 2, 52.0))
+    pia.send(Server.correcting.send_back(as_seen(pia), "The tension was off"))
+    expect cy.send(late) fails e and e.code == "changed_elsewhere"
+  })
+}
+
+test "a closed request can be reopened, unless its panel has another" with scenarios {
+  play(() => {
+    Desk { pia, cy, panel_id } = desk_with_long_sleeve()
+    _ = pia.send(issuing(pia, 200))
+    cy.send(closing(cy, 2, 49.0))
+    _ = cy.send(reporting(panel_id, sample_of(2)))
+    expect cy.send(reopening(cy, 2, 52.0)) fails e
+      and e.message == "Request 2 is already open for this panel."
+    cy.send(Server.checking.withdraw(Seen.of(cy.send(Server.requests.one(2)).standing), "A twin"))
+    cy.send(reopening(cy, 2, 52.0))
+    expect cy.send(Server.requests.one(1)).status is :to_correct
   })
 }

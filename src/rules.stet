@@ -80,6 +80,15 @@ pub fn leaves_samples_alone(before: State, after: State) -> Bool {
   })
 }
 
+pub fn closes_on_current(before: State, after: State) -> Bool {
+  after.requests.all_changes(before.requests, (_, old_request, new_request) => {
+    request = new_request else return true
+    request.status != :closed
+      or (old_request?.status == :to_knit
+        and after.panels.get(request.panel_id)?.current == request.sample.version)
+  })
+}
+
 pub fn only_adds_history(before: State, after: State, user_id: Str) -> Bool {
   after.history.all_changes(before.history, (_, old_entry, new_entry) => {
     old_entry is none and new_entry?.author_id == user_id

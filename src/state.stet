@@ -143,6 +143,12 @@ pub State is saved_state.Stored {
     )
     proved require kept_checking
 
+    kept_closing = tx.keeps_rule(
+      "a request is only closed after knitting, on a sample of the current version",
+      rules.closes_on_current(before, after),
+    )
+    proved require kept_closing
+
     kept_history = tx.keeps_rule(
       "the history is signed, and never rewritten",
       rules.only_adds_history(before, after, tx.user_id),

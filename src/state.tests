@@ -140,3 +140,10 @@ test "a correction is scaled from the version that was knitted" {
   correction = version_with(188, :corrected(each(1, 2)))
   expect broken_rule(knitted_earlier, :admin, db => force_version(edit db, 3, correction)) == rule
 }
+
+test "a request is only closed after knitting, on a sample of the current version" {
+  before = after_steps([:report, :send_back])
+  expect broken_rule(before, :checker, db => force_step(edit db, :close, sample_of(2))) == ""
+  expect broken_rule(before, :checker, db => force_step(edit db, :close, sample_of(1)))
+    == "a request is only closed after knitting, on a sample of the current version"
+}
