@@ -7,6 +7,7 @@
   --font-heading: "Iowan Old Style", "Palatino Linotype", Palatino, Georgia, serif;
   --pale-yarn: color-mix(in oklab, var(--primary) 45%, var(--background));
   --edge-yarn: #d9b36c;
+  --chalk: #d2572b;
 }
 
 /* The frame */
@@ -23,6 +24,16 @@ td small { display: block; color: var(--muted-foreground) }
 .fields { display: grid; grid-template-columns: repeat(auto-fit, minmax(8rem, 1fr)); gap: .75rem; align-items: start }
 .fit { display: grid; gap: .375rem }
 .fit:empty { display: none }
+
+.picker [role=option] { display: flex; justify-content: space-between; gap: 1rem }
+
+/* A task, with its sample beside it */
+.work { display: grid; grid-template-columns: minmax(0, 1fr) 22rem; gap: 1.25rem; align-items: start }
+@media (width < 60rem) { .work { grid-template-columns: minmax(0, 1fr) } }
+.readings { display: grid; grid-template-columns: 1fr 1fr; gap: 1rem; margin: 0; padding-top: .875rem; border-top: 1px solid var(--border) }
+.readings dt { color: var(--muted-foreground) }
+.readings dd { margin: 0 }
+.readings dt + dd { font-size: 1.2rem; font-weight: 600 }
 
 /* Signing in */
 .welcome { display: flex; flex-wrap: wrap; place-content: center; align-items: center; gap: 2rem 5rem; min-height: 100dvh; padding: 1.5rem }

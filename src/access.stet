@@ -54,3 +54,8 @@ pub fn history(db: State, _user: User, number: Int) -> List<Entry> {
 pub fn last_entry(db: State, user: User, number: Int) -> Entry {
   db.history.get((number, request(db, user, number).revision)) else panic("every step is recorded")
 }
+
+// Returns a panel's requests with their numbers, newest first.
+pub fn requests_of(db: State, _user: User, panel_id: Str) -> List<(Int, Request)> {
+  db.requests.all_with_key(it => it.panel, panel_id).reversed().map(row => (row.key(), row.value()))
+}

@@ -9,6 +9,8 @@ import ./panel_forms
 import ./panel_screen
 import ./panels_screen
 import ./people_screen
+import ./report_screens
+import ./request_screen
 import ./reset_screens
 import ./sign_in { Welcome }
 

@@ -70,7 +70,8 @@ view EditDetails(id: Text) at "/panels/{id}/details" in Shell {
 view Revise(id: Text, number: Int) at "/panels/{id}/versions/{number}/revise" in Shell {
   live panel = await Server.panels.one(id)
   live followed = await Server.versions.one(id, number)
-  var draft = Draft<TypedProgram>.blank().preset((edit new) => new.set(typed_counts.of(@followed.program)))
+  var draft =
+    Draft<TypedProgram>.blank().preset((edit new) => new.set(typed_counts.of(@followed.program)))
 
   <Heading title="Revise version {number}" back="/panels/{id}" back_to={@panel.details.title()}/>
   if @panel.current.number != number {

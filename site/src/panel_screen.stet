@@ -6,14 +6,17 @@ import extra/data_table
 import ../../share/counts { Count, Direction }
 import ../../src/account
 import ../../src/panels
+import ../../src/requests { PanelRequest }
 import ../../src/versions { ShownVersion }
 import ./layout { Heading, Shell }
 import ./program_cards { ProgramCards }
+import ./status_badge { StatusBadge }
 import ./wording
 
 view PanelScreen(id: Text) at "/panels/{id}" in Shell {
   live me = await Server.account.me()
   live panel = await Server.panels.one(id)
+  live panel_requests = await Server.requests.of_panel(id)
 
   <Heading
     title={@panel.details.title()}
@@ -29,6 +32,11 @@ view PanelScreen(id: Text) at "/panels/{id}" in Shell {
         "Revise by hand"
       </a>
     }
+    if @me.may_check and not @panel_requests.any(request => request.is_open) {
+      <a class="button primary" href="/panels/{id}/report">
+        <Icon name={icons.ruler}/>"Report a sample"
+      </a>
+    }
   </Heading>
   <section>
     <h2>"Version {@panel.current.number} is current"</h2>
@@ -38,6 +46,25 @@ view PanelScreen(id: Text) at "/panels/{id}" in Shell {
     <h2>"Versions"</h2>
     <VersionTable newest_first={@panel.versions}/>
   </section>
+  <section>
+    <h2>"Requests"</h2>
+    if @panel_requests.is_empty() {
+      <p class="muted">"No sample of this panel has been reported."</p>
+    }
+    <ul class="list">
+      for request in @panel_requests { <RequestItem request={request}/> }
+    </ul>
+  </section>
+}
+
+view RequestItem(request: PanelRequest) {
+  <li>
+    <div>
+      <a href="/requests/{request.number}">"Request {request.number}"</a>
+      <small>"{wording.faults(request.sample)}, from version {request.sample.version}"</small>
+    </div>
+    <StatusBadge status={request.status}/>
+  </li>
 }
 
 // Each change is from the version before.

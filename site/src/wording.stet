@@ -1,5 +1,6 @@
 // How figures are put into words, so that every screen says them in the same way.
 import ../../share/counts { Count, Direction, Program }
+import ../../share/samples { Cm, Dimensions, Sample }
 
 // Gives "212 rows".
 pub fn amount(total: Int, direction: Direction) -> Text {
@@ -21,4 +22,20 @@ pub fn totals(program: Program) -> Text {
 // Gives "+8" or "−12".
 pub fn signed(change: Int) -> Text {
   if change < 0 { "−{change.abs().with_commas()}" } else { "+{change.with_commas()}" }
+}
+
+// Gives "40.0 × 49.0 cm".
+pub fn size(dimensions: Dimensions) -> Text { "{dimensions.width} × {dimensions.length} cm" }
+
+// Gives "4.0 cm long", for a size that's over the intended one by `excess`.
+pub fn miss(excess: Cm, direction: Direction) -> Text {
+  if excess == 0 { return "Spot on" }
+  "{excess.abs()} cm {if excess > 0 { direction.too_much } else { direction.too_little }}"
+}
+
+// Gives "2.0 cm narrow and 4.0 cm long", leaving out a direction that's within tolerance.
+pub fn faults(sample: Sample) -> Text {
+  wrong = Direction.all.filter(direction => not sample.along(direction).is_within_tolerance())
+  if wrong.is_empty() { return "Within tolerance" }
+  wrong.map(direction => miss(sample.along(direction).excess(), direction)).join(" and ")
 }

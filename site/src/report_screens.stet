@@ -1,0 +1,122 @@
+// The screens where a checker reports a sample, or replaces its figures.
+import editing { Draft }
+import icons { Icon }
+import router
+import extra/data_table { Query }
+import widgets/combobox
+import ../../share/panel_details { Outline }
+import ../../share/samples { Sample }
+import ../../src/checking
+import ../../src/panels
+import ../../src/requests
+import ./layout { Heading, NoteField, Shell }
+import ./sample_card { SampleCard }
+import ./sample_fields { SampleFields }
+
+const most_offered = 12
+
+view ChoosePanel() at "/report" in Shell {
+  var search = ""
+  live found = Server.panels.list(Query { search: @search, page_size: most_offered })
+
+  <Heading title="Which panel came out wrong?" back="/" back_to="Desk"/>
+  <div class="card stack long-form picker">
+    <combobox.Combobox
+      aria-label="Find a panel"
+      placeholder="Type its style, name or size"
+      autofocus
+      mode={:always_open}
+      text={@search}
+      options={@found?.rows else []}
+      no_options={if @found is none { "" } else { "No panel was found. A programmer can add one." }}
+      on.input={@search = value}
+      on.pick={router.push("/panels/{value.id}/report")}
+    >
+      view row(panel) {
+        <span>{panel.details.title()}</span> <small class="muted">{panel.details.yarn}</small>
+      }
+    </combobox.Combobox>
+    if @found is some(found) and found.total > most_offered {
+      <p class="muted">"Keep typing to find one of the other {found.total - most_offered}."</p>
+    }
+  </div>
+}
+
+// A panel's intended size seldom changes, so it comes from the panel's last request.
+fn prefill(edit draft: Draft<Sample>, current: Int, last: Sample?) {
+  if current == 1 { draft.version.set(1) }
+  draft.tolerance.set(last?.tolerance else 1.0)
+  if last is some(sample) { draft.intended.set(sample.intended) }
+}
+
+view Report(id: Text) at "/panels/{id}/report" in Shell {
+  live panel = await Server.panels.one(id)
+  live earlier = await Server.requests.of_panel(id)
+  var draft = Draft<Sample>.blank()
+    .preset((edit new) => prefill(edit new, @panel.current.number, @earlier.first()?.sample))
+
+  <Heading title="Report a sample" back="/panels/{id}" back_to={@panel.details.title()}/>
+  if @earlier.first_where(request => request.is_open) is some(open) {
+    <p class="alert warning">
+      <span>
+        <a href="/requests/{open.number}">"Request {open.number}"</a>
+        " is already open for this panel. Add your measurement there."
+      </span>
+    </p>
+  }
+  <div class="work">
+    <form
+      class="card"
+      edits={edit @draft}
+      key={id}
+      on.submit={
+        number = await Server.checking.report(id, form)
+        router.push("/requests/{number}")
+      }
+    >
+      <SampleFields sample={edit @draft} versions={@panel.versions}/>
+      <NoteField label="Note for the programmer" placeholder="Optional, such as how it was washed"/>
+      <footer><button class="primary">"Send to the programmers"</button></footer>
+    </form>
+    <Preview sample={@draft.value()} outline={@panel.details.outline}/>
+  </div>
+}
+
+view Remeasure(number: Int) at "/requests/{number}/measure" in Shell {
+  live request = await Server.requests.one(number)
+  var draft = Draft.of(@request.sample)
+
+  <Heading
+    title="Change the figures"
+    detail={@request.panel.details.title()}
+    back="/requests/{number}"
+    back_to="Request {number}"
+  />
+  <div class="work">
+    <form
+      class="card"
+      edits={edit @draft}
+      key={number}
+      on.submit={
+        await Server.checking.remeasure(number, form)
+        router.push("/requests/{number}")
+      }
+    >
+      <SampleFields sample={edit @draft} versions={@request.panel.versions}/>
+      <NoteField label="Note for the programmer" placeholder="Optional"/>
+      <footer><button class="primary">"Save the new figures"</button></footer>
+    </form>
+    <Preview sample={@draft.value()} outline={@request.panel.details.outline}/>
+  </div>
+}
+
+view Preview(sample: Sample?, outline: Outline) {
+  if sample is some(entered) {
+    <SampleCard sample={entered} outline={outline}/>
+  } else {
+    <aside class="empty wide-only">
+      <Icon name={icons.ruler}/>
+      <p>"The sample is drawn here once its figures are in."</p>
+    </aside>
+  }
+}
