@@ -33,7 +33,7 @@ td small { display: block; color: var(--muted-foreground) }
 .readings { display: grid; grid-template-columns: 1fr 1fr; gap: 1rem; margin: 0; padding-top: .875rem; border-top: 1px solid var(--border) }
 .readings dt { color: var(--muted-foreground) }
 .readings dd { margin: 0 }
-.readings dt + dd { font-size: 1.2rem; font-weight: 600 }
+.readings dt + dd { font-size: 1.05rem; font-weight: 600 }
 
 /* Signing in */
 .welcome { display: flex; flex-wrap: wrap; place-content: center; align-items: center; gap: 2rem 5rem; min-height: 100dvh; padding: 1.5rem }

@@ -1,7 +1,9 @@
 // A request's screens, as checkers and programmers use them.
+import calls { Edit }
 import test_tabs { BrowserTab, css }
 import server/scenarios { wait }
-import ./checking { Desk, desk_with_long_sleeve }
+import ./checking { Desk, desk_with_long_sleeve, reporting, sample_of }
+import ./correcting { issuing, row_counts }
 import ./main { play }
 import ./panels { add_sleeve }
 import ./people { checker, programmer }
@@ -34,10 +36,10 @@ test "a checker finds a panel and reports its sample" with scenarios, test_tabs 
     wait(45s)
     expect tab.texts(css("h1")) == ["Request 1: Aran crew · Sleeve · XL"]
     expect tab.texts(css(".readings dd"))
-      == ["2.0 cm narrow", "Outside ±1.0 cm", "4.0 cm long", "Outside ±1.0 cm"]
+      == ["2.0 cm too narrow", "Outside ±1.0 cm", "4.0 cm too long", "Outside ±1.0 cm"]
     expect tab.texts(css("ol p")) == [
       "cy reported a sample of version 1",
-      "2.0 cm narrow and 4.0 cm long: 38.0 × 53.0 cm against 40.0 × 49.0 cm",
+      "2.0 cm too narrow and 4.0 cm too long: 38.0 × 53.0 cm against 40.0 × 49.0 cm",
       "Washed once",
     ]
   })
@@ -49,7 +51,7 @@ test "a report has to say which version was knitted, if there's a choice"
     Desk { pia, cy, panel_id } = desk_with_long_sleeve()
     _ = pia.send(revision(panel_id, 1, 200))
     tab = cy.open_tab("/panels/{panel_id}")
-    expect tab.texts(css(".list li")) == ["Request 1 4.0 cm long, from version 1 To correct"]
+    expect tab.texts(css(".list li")) == ["Request 1 4.0 cm too long, from version 1 To correct"]
     tab.visit("/panels/{panel_id}/report")
     expect tab.value("Version that was knitted") == ""
       and tab.value("Intended length, cm") == "49.0"
@@ -67,7 +69,7 @@ test "a checker changes the figures, and the drawing follows them to scale"
     type_size(tab, "Measured", "40.5", "60")
     tab.click("Save the new figures")
     expect tab.texts(css(".readings dd"))
-      == ["0.5 cm wide", "Within ±1.0 cm", "11.0 cm long", "Outside ±1.0 cm"]
+      == ["0.5 cm too wide", "Within ±1.0 cm", "11.0 cm too long", "Outside ±1.0 cm"]
     expect tab.texts(css("figcaption span"))
       == ["Measured 40.5 × 60.0 cm", "Intended 40.0 × 49.0 cm"]
 
@@ -77,5 +79,98 @@ test "a checker changes the figures, and the drawing follows them to scale"
       ["measured", "intended"].map(name => tab.attribute(css("polygon.{name}"), "points") else "")
     expect corners[0].contains("201.0,57.6") and corners[0].contains("139.4,0.0")
     expect corners[1].contains("200.0,91.0") and corners[1].contains("139.2,44.0")
+  })
+}
+
+// ## Correcting
+
+test "a programmer sees the choices on either side, and issues one" with scenarios, test_tabs {
+  play(() => {
+    (pia, cy) = (programmer("pia"), checker("cy"))
+    id = add_sleeve(pia)
+    _ = cy.send(reporting(id, sample_of(1, length: 53.0, width: 36.0)))
+    expect not cy.open_tab("/requests/1").is_visible("200 rows")
+    tab = pia.open_tab("/requests/1")
+    expect tab.texts(css(".sum"))
+      == ["100 stitches × 40.0 ÷ 36.0 = 111.1", "212 rows × 49.0 ÷ 53.0 = 196.0"]
+    expect tab.texts(css(".width .option > :is(span, small)")) == [
+      "No change",
+      "100 stitches (as knitted)",
+      "12 repeats of 8 + 4 edge stitches",
+      "36.0 cm · 4.0 cm too narrow (outside tolerance)",
+      "Nearest below Suggested",
+      "108 stitches (+8)",
+      "13 repeats of 8 + 4 edge stitches",
+      "38.9 cm · 1.1 cm too narrow (outside tolerance)",
+      "Nearest above",
+      "116 stitches (+16)",
+      "14 repeats of 8 + 4 edge stitches",
+      "41.8 cm · 1.8 cm too wide (outside tolerance)",
+    ]
+    expect tab.texts(css(".length .total"))
+      == ["188 rows (−24)", "200 rows (−12)", "212 rows (as knitted)"]
+    expect tab.texts(css(".length .success")) == ["50.0 cm · 1.0 cm too long"]
+
+    // The tape runs from 46 to 54 cm, so 47 is an eighth of the way along, and 48 to 50 a quarter.
+    expect tab.is_checked("200 rows")
+      and tab.attribute(css(".length .chosen circle"), "cx") == "50.0%"
+    tab.click("188 rows")
+    expect tab.attribute(css(".length .chosen circle"), "cx") == "12.5%"
+    expect ["x", "width"].map(it => tab.attribute(css(".length .acceptable"), it) else "")
+      == ["25.0%", "25.0%"]
+
+    tab.set_network(each(:ok, :lost_request(1), :lost_reply(1), :repeat(5s)))
+    tab.click("Issue version 2: 108 × 188")
+    wait(45s)
+    expect tab.is_visible("pia issued version 2") and tab.is_visible("108 stitches × 188 rows")
+    expect row_counts(pia, id) == [188, 212]
+  })
+}
+
+test "the second of two programmers is told that the first got there" with scenarios, test_tabs {
+  play(() => {
+    Desk { pia, panel_id, .. } = desk_with_long_sleeve()
+    tab = programmer("raj").open_tab("/requests/1")
+    tab.set_network(:late_request(2s))
+    tab.click("Issue version 2: 100 × 200")
+    _ = pia.send(issuing(pia, 188))
+    wait(10s)
+    expect tab.has_text(css("body"), "pia has already sent version 2 to be knitted.")
+    expect row_counts(pia, panel_id) == [188, 212]
+  })
+}
+
+test "new figures replace the choices, and stop a press that was meant for the old ones"
+    with scenarios, test_tabs {
+  play(() => {
+    Desk { pia, cy, panel_id } = desk_with_long_sleeve()
+    tab = pia.open_tab("/requests/1")
+    tab.click("188 rows")
+    _ = cy.send(Server.checking.remeasure(1, Edit.of(sample_of(1), sample_of(1, 45.0)), ""))
+    wait(15s)
+    tab.click("Issue version 2: 100 × 236")
+    expect tab.has_text(css("body"), "changed since") and row_counts(pia, panel_id) == [212]
+    tab.click("Issue version 2: 100 × 236")
+    expect row_counts(pia, panel_id) == [236, 212]
+  })
+}
+
+test "an old version's sample is scaled from that version, and is sent back"
+    with scenarios, test_tabs {
+  play(() => {
+    Desk { pia, panel_id, .. } = desk_with_long_sleeve()
+    _ = programmer("raj").send(revision(panel_id, 1, 176))
+    tab = pia.open_tab("/requests/1")
+    expect tab.texts(css(".length .sum")) == ["212 rows × 49.0 ÷ 53.0 = 196.0"]
+    expect tab.has_text(
+      css(".alert"),
+      "raj has since issued version 2, with 100 stitches × 176 rows",
+    )
+    expect tab.texts(css("footer button")) == ["Send version 2 to be knitted"]
+    tab.click("Send version 2 to be knitted")
+    tab.type("Why is there no correction?", "Raj has shortened it")
+    tab.click("Send to the checkers")
+    expect tab.is_visible("pia sent version 2 to be knitted, with no correction")
+    expect tab.is_visible("Raj has shortened it") and tab.count(css("dialog")) == 0
   })
 }

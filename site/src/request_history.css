@@ -1,5 +1,6 @@
 ol { display: grid; gap: 1rem; margin: 0; padding: 0; list-style: none }
 li { display: grid; grid-template-columns: auto minmax(0, 1fr) auto; gap: .75rem; align-items: start; margin: 0 }
+p { margin: 0 }
 .note { width: fit-content; margin-top: .375rem; padding: .375rem .625rem; border-radius: var(--radius); background: var(--muted) }
 
 @media (width < 40rem) {

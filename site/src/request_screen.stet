@@ -1,5 +1,6 @@
 // One request: its latest sample, what can be done about it now, and how it got here.
 import ../../src/requests
+import ./correction_card { CorrectionCard }
 import ./layout { Heading, Shell }
 import ./request_history { History }
 import ./sample_card { SampleCard }
@@ -23,6 +24,7 @@ view RequestScreen(number: Int) at "/requests/{number}" in Shell {
   </Heading>
   <div class="work">
     <div class="stack">
+      if @request.allowed.has(:issue) { <CorrectionCard request={@request}/> }
       <History request={@request}/>
     </div>
     <SampleCard sample={@request.sample} outline={@panel.details.outline}/>

@@ -27,13 +27,13 @@ pub fn signed(change: Int) -> Text {
 // Gives "40.0 × 49.0 cm".
 pub fn size(dimensions: Dimensions) -> Text { "{dimensions.width} × {dimensions.length} cm" }
 
-// Gives "4.0 cm long", for a size that's over the intended one by `excess`.
+// Gives "4.0 cm too long", for a size that's over the intended one by `excess`.
 pub fn miss(excess: Cm, direction: Direction) -> Text {
   if excess == 0 { return "Spot on" }
-  "{excess.abs()} cm {if excess > 0 { direction.too_much } else { direction.too_little }}"
+  "{excess.abs()} cm too {if excess > 0 { direction.too_much } else { direction.too_little }}"
 }
 
-// Gives "2.0 cm narrow and 4.0 cm long", leaving out a direction that's within tolerance.
+// Gives "2.0 cm too narrow and 4.0 cm too long", leaving out a direction that's within tolerance.
 pub fn faults(sample: Sample) -> Text {
   wrong = Direction.all.filter(direction => not sample.along(direction).is_within_tolerance())
   if wrong.is_empty() { return "Within tolerance" }

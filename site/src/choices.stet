@@ -1,0 +1,66 @@
+// The counts that a sample leads to in one direction, with the sum that gave them.
+import icons { Icon }
+import ../../share/counts { Count, Direction, Total }
+import ../../share/scaling { Scaling }
+import ./tape { Tape }
+import ./wording
+
+// If `chosen` is none, they're only for reading.
+pub view Choices(scaling: Scaling, direction: Direction, chosen: Total?, on.choose: Total) {
+  live reading = scaling.reading
+
+  <fieldset class="choices {direction.name}" disabled={chosen is none}>
+    <legend>
+      <b>{direction.label}</b>
+      <span class="sum muted">
+        "{wording.amount(scaling.knitted.total, direction)} × {@reading.intended} ÷ {@reading.measured} = {scaling.scaled().text().with_commas()}"
+      </span>
+    </legend>
+    <div class="options">
+      for total in scaling.choices() {
+        <label class="option">
+          <input
+            type="radio"
+            name="choice-{direction.name}"
+            aria-label={wording.amount(total, direction)}
+            checked={chosen == total}
+            on.change={on.choose(total)}
+          />
+          <Choice scaling={scaling} direction={direction} total={total}/>
+        </label>
+      }
+    </div>
+    <Tape scaling={scaling} chosen={chosen}/>
+  </fieldset>
+}
+
+fn kind(scaling: Scaling, total: Total) -> Str {
+  match (scaling.below() == total, scaling.above() == total) {
+    (true, true) => "Exact"
+    (true, false) => "Nearest below"
+    (false, true) => "Nearest above"
+    (false, false) => "No change"
+  }
+}
+
+view Choice(scaling: Scaling, direction: Direction, total: Total) {
+  expected = scaling.expected(total)
+  change = total - scaling.knitted.total
+  is_fine = scaling.reading.accepts(expected)
+
+  <span class="kind">
+    {kind(scaling, total)}
+    if total == scaling.suggested() { " " <span class="badge primary">"Suggested"</span> }
+  </span>
+  <span class="total">
+    <strong>{total.with_commas()}</strong>
+    " {direction.units}"
+    if change == 0 { " (as knitted)" } else { " ({wording.signed(change)})" }
+  </span>
+  <small>{wording.make_up(Count { ..scaling.knitted, total }, direction)}</small>
+  <span class="outcome" class.success={is_fine} class.danger={not is_fine}>
+    <Icon name={if is_fine { icons.check } else { icons.x }}/>
+    "{expected} cm · {wording.miss(expected - scaling.reading.intended, direction)}"
+    if not is_fine { <span class="sr-only">" (outside tolerance)"</span> }
+  </span>
+}
