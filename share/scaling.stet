@@ -114,3 +114,15 @@ pub fn corrected(knitted: Program, sample: Sample, stitches: Total, rows: Total)
     rows: Count { total: rows, pattern: knitted.rows.pattern },
   }
 }
+
+// Returns the width and length that `next` should come out at. A sample says nothing about another
+// pattern, and one that's being knitted again is hoped to come out differently, so those give none.
+pub fn forecast(knitted: Program, sample: Sample, next: Program) -> (Cm, Cm)? {
+  has_same_pattern =
+    next.stitches.pattern == knitted.stitches.pattern and next.rows.pattern == knitted.rows.pattern
+  if next == knitted or not has_same_pattern { return none }
+  (
+    of(knitted, sample, :width).expected(next.stitches.total),
+    of(knitted, sample, :length).expected(next.rows.total),
+  )
+}

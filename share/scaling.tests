@@ -69,24 +69,37 @@ test "the choices are those that trying every number of repeats finds" (
   expect found.map(it => Int(it)) == expected.keys().sorted()
 }
 
+const first_sleeve = Program {
+  stitches: Count { total: 100, pattern: Pattern { repeat: 8, edge: 4 } },
+  rows: Count { total: 212, pattern: Pattern { repeat: 12, edge: 20 } },
+}
+
+const narrow_and_long = Sample {
+  version: 1,
+  measured: Dimensions { width: 40.0, length: 53.0 },
+  intended: Dimensions { width: 45.0, length: 49.0 },
+  tolerance: 0.5,
+}
+
 test "a correction takes stitches from the width and rows from the length" {
-  knitted = Program {
-    stitches: Count { total: 100, pattern: Pattern { repeat: 8, edge: 4 } },
-    rows: Count { total: 212, pattern: Pattern { repeat: 12, edge: 20 } },
-  }
-
-  sample = Sample {
-    version: 1,
-    measured: Dimensions { width: 40.0, length: 53.0 },
-    intended: Dimensions { width: 45.0, length: 49.0 },
-    tolerance: 0.5,
-  }
-
-  expect corrected(knitted, sample, 116, 188) is some(program)
-    and program.stitches == Count { ..knitted.stitches, total: 116 }
-    and program.rows == Count { ..knitted.rows, total: 188 }
+  expect corrected(first_sleeve, narrow_and_long, 116, 188) is some(program)
+    and program.stitches == Count { ..first_sleeve.stitches, total: 116 }
+    and program.rows == Count { ..first_sleeve.rows, total: 188 }
 
   // 124 and 176 fit the pattern, but aren't the nearest. 112 and 196 don't fit it.
-  expect corrected(knitted, sample, each(124, 112), 188) is none
-  expect corrected(knitted, sample, 116, each(176, 196)) is none
+  expect corrected(first_sleeve, narrow_and_long, each(124, 112), 188) is none
+  expect corrected(first_sleeve, narrow_and_long, 116, each(176, 196)) is none
+}
+
+test "a size is only forecast for new counts of the same pattern" {
+  shorter = Program { ..first_sleeve, rows: Count { ..first_sleeve.rows, total: 200 } }
+  expect forecast(first_sleeve, narrow_and_long, shorter) is some((width, length))
+    and width == 40.0
+    and length == 50.0
+  plain = Program {
+    ..first_sleeve,
+    rows: Count { total: 200, pattern: Pattern { repeat: 1, edge: 20 } },
+  }
+
+  expect forecast(first_sleeve, narrow_and_long, each(first_sleeve, plain)) is none
 }

@@ -2,7 +2,7 @@
 import calls { Edit }
 import test_tabs { BrowserTab, css }
 import server/scenarios { wait }
-import ./checking { Desk, desk_with_long_sleeve, reporting, sample_of }
+import ./checking { closing, Desk, desk_with_long_sleeve, reporting, sample_of }
 import ./correcting { issuing, row_counts }
 import ./main { play }
 import ./panels { add_sleeve }
@@ -172,5 +172,84 @@ test "an old version's sample is scaled from that version, and is sent back"
     tab.click("Send to the checkers")
     expect tab.is_visible("pia sent version 2 to be knitted, with no correction")
     expect tab.is_visible("Raj has shortened it") and tab.count(css("dialog")) == 0
+  })
+}
+
+// ## Knitting it
+
+test "a checker reopens a short sample, and closes the next one" with scenarios, test_tabs {
+  play(() => {
+    Desk { pia, cy, .. } = desk_with_long_sleeve()
+    tab = cy.open_tab("/requests/1")
+    _ = pia.send(issuing(pia, 188))
+    wait(15s)
+    expect tab.is_visible("Knit version 2") and tab.is_visible("14 repeats of 12 + 20 edge rows")
+    expect tab.is_visible("Going by the last sample, it should come out at 40.0 × 47.0 cm.")
+    expect not pia.open_tab("/requests/1").is_visible("How did it come out?")
+
+    tab.type("Version that was knitted", "2")
+    type_size(tab, "Measured", "40", "46")
+    expect tab.texts(css(".result dt + dd")) == ["Spot on", "3.0 cm too short"]
+    tab.click("Reopen the request")
+
+    office = pia.open_tab("/requests/1")
+    expect office.texts(css(".length .sum")) == ["188 rows × 49.0 ÷ 46.0 = 200.3"]
+    office.click("Issue version 3: 100 × 200")
+    wait(15s)
+    expect tab.value("Version that was knitted") == "" and tab.value("Measured length, cm") == ""
+    tab.type("Version that was knitted", "3")
+    type_size(tab, "Measured", "40.2", "48.9")
+    tab.click("Close the request")
+    expect tab.is_visible("Version 3 was knitted and passed.")
+    expect tab.texts(css(".deed")) == [
+      "cy reported a sample of version 1",
+      "pia issued version 2",
+      "cy reopened this with a sample of version 2",
+      "pia issued version 3",
+      "cy closed this on a sample of version 3",
+    ]
+    expect tab.texts(css(".figures")) == [
+      "4.0 cm too long: 40.0 × 53.0 cm against 40.0 × 49.0 cm",
+      "100 stitches × 188 rows",
+      "3.0 cm too short: 40.0 × 46.0 cm against 40.0 × 49.0 cm",
+      "100 stitches × 200 rows",
+      "Within tolerance: 40.2 × 48.9 cm against 40.0 × 49.0 cm",
+    ]
+  })
+}
+
+test "a checker can pass a sample that's outside tolerance, with a reason"
+    with scenarios, test_tabs {
+  play(() => {
+    Desk { pia, cy, .. } = desk_with_long_sleeve()
+    _ = pia.send(issuing(pia, 200))
+    tab = cy.open_tab("/requests/1")
+    tab.type("Version that was knitted", "2")
+    type_size(tab, "Measured", "40", "50.4")
+    tab.click("It's right")
+    tab.click("Close the request")
+    expect tab.is_visible("It's outside tolerance, so say why it's acceptable.")
+    tab.type("Note", "The buyer agreed")
+    tab.click("Close the request")
+    expect tab.is_visible("Version 2 was knitted and passed.")
+  })
+}
+
+test "a checker reopens a closed request, and then withdraws it" with scenarios, test_tabs {
+  play(() => {
+    Desk { pia, cy, .. } = desk_with_long_sleeve()
+    _ = pia.send(issuing(pia, 200))
+    cy.send(closing(cy, 2, 49.0))
+    tab = cy.open_tab("/requests/1")
+    tab.click("Has a later sample come out wrong?")
+    tab.type("Version that was knitted", "2")
+    type_size(tab, "Measured", "40", "49.5")
+    tab.click("Reopen the request")
+    expect tab.is_visible("To correct")
+
+    tab.click("Withdraw")
+    tab.type("Why isn't it needed?", "The style was dropped")
+    tab.click("Withdraw it for good")
+    expect tab.is_visible("This request was withdrawn.") and not tab.is_visible("Withdraw")
   })
 }

@@ -8,6 +8,7 @@ import ../../src/requests { ShownRequest }
 import ./choices { Choices }
 import ./layout { NoteField }
 import ./reason_dialog { ReasonDialog }
+import ./request_history { LastNote }
 import ./wording
 
 fn scaling_of(request: ShownRequest, direction: Direction) -> Scaling {
@@ -41,9 +42,7 @@ pub view CorrectionCard(request: ShownRequest) {
     }
   >
     <h2>"New counts, scaled from version {request.sample.version}"</h2>
-    if request.history.last() is some(last) and not last.note.is_blank() {
-      <blockquote class="note">"{last.author}: {last.note}"</blockquote>
-    }
+    <LastNote request={request}/>
     if @is_outdated { <Outdated request={request}/> }
     <Choices
       scaling={@width}

@@ -55,7 +55,12 @@ view Report(id: Text) at "/panels/{id}/report" in Shell {
   var draft = Draft<Sample>.blank()
     .preset((edit new) => prefill(edit new, @panel.current.number, @earlier.first()?.sample))
 
-  <Heading title="Report a sample" detail={@panel.details.title()} back="/panels/{id}" back_to="Panel"/>
+  <Heading
+    title="Report a sample"
+    detail={@panel.details.title()}
+    back="/panels/{id}"
+    back_to="Panel"
+  />
   if @earlier.first_where(request => request.is_open) is some(open) {
     <p class="alert warning">
       <span>

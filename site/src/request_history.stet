@@ -48,3 +48,10 @@ pub view History(request: ShownRequest) {
     </ol>
   </section>
 }
+
+// What was said in handing the request over, for whoever has it now.
+pub view LastNote(request: ShownRequest) {
+  if request.history.last() is some(last) and not last.note.is_blank() {
+    <p class="note"><b>"{last.author}: "</b> {last.note}</p>
+  }
+}

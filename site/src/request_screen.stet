@@ -1,8 +1,15 @@
 // One request: its latest sample, what can be done about it now, and how it got here.
-import ../../src/requests
+import calls
+import icons { Icon }
+import ../../share/scaling
+import ../../src/checking
+import ../../src/requests { ShownRequest }
 import ./correction_card { CorrectionCard }
 import ./layout { Heading, Shell }
-import ./request_history { History }
+import ./program_cards { ProgramCards }
+import ./reason_dialog { ReasonDialog }
+import ./request_history { History, LastNote }
+import ./result_form { ResultForm }
 import ./sample_card { SampleCard }
 import ./status_badge { StatusBadge }
 
@@ -18,15 +25,83 @@ view RequestScreen(number: Int) at "/requests/{number}" in Shell {
   >
     <StatusBadge status={@request.status}/>
     <a class="button ghost" href="/panels/{@panel.id}">"All versions"</a>
+    if @request.allowed.has(:withdraw) { <WithdrawButton request={@request}/> }
     if @request.allowed.has(:remeasure) {
       <a class="button" href="/requests/{number}/measure">"Change the figures"</a>
     }
   </Heading>
   <div class="work">
     <div class="stack">
-      if @request.allowed.has(:issue) { <CorrectionCard request={@request}/> }
+      match @request.status {
+        :to_correct => <ToCorrect request={@request}/>
+        :to_knit => <ToKnit request={@request}/>
+        :closed => <Closed request={@request}/>
+        :withdrawn => <p class="alert">"This request was withdrawn."</p>
+      }
       <History request={@request}/>
     </div>
     <SampleCard sample={@request.sample} outline={@panel.details.outline}/>
   </div>
+}
+
+view ToCorrect(request: ShownRequest) {
+  if request.allowed.has(:issue) {
+    <CorrectionCard request={request}/>
+  } else {
+    <p class="alert">
+      <Icon name={icons.hourglass}/>
+      <span>"This is with the programmers. It will move to “To knit” when they've answered."</span>
+    </p>
+  }
+}
+
+view ToKnit(request: ShownRequest) {
+  live current = request.panel.current
+
+  <section class="card stack">
+    <h2>"Knit version {@current.number}"</h2>
+    <LastNote request={request}/>
+    <ProgramCards program={@current.program}/>
+    if scaling.forecast(request.knitted.program, request.sample, @current.program)
+        is some((width, length)) {
+      <p class="forecast muted">
+        "Going by the last sample, it should come out at {width} × {length} cm."
+      </p>
+    }
+  </section>
+  if request.allowed.has(:close) {
+    <section class="card stack">
+      <h2>"How did it come out?"</h2>
+      <ResultForm request={request}/>
+    </section>
+  }
+}
+
+view Closed(request: ShownRequest) {
+  <p class="alert success">
+    <Icon name={icons.circle_check}/>
+    <span>"Version {request.sample.version} was knitted and passed."</span>
+  </p>
+  if request.allowed.has(:reopen) {
+    <details class="card">
+      <summary>"Has a later sample come out wrong?"</summary>
+      <ResultForm request={request}/>
+    </details>
+  }
+}
+
+view WithdrawButton(request: ShownRequest) {
+  live decision = calls.deciding_on(request.standing)
+  var is_asking = false
+
+  <button class="ghost" on.click={@is_asking = true}>"Withdraw"</button>
+  if @is_asking {
+    <ReasonDialog
+      title="Withdraw request {request.standing.number}"
+      question="Why isn't it needed?"
+      accept="Withdraw it for good"
+      on.accept={await Server.checking.withdraw(@decision.seen, value)}
+      on.close={@is_asking = false}
+    />
+  }
 }

@@ -1,0 +1,77 @@
+// Where a checker enters a new sample, and either passes it or sends it back.
+import calls
+import editing { Draft }
+import widgets/toasts
+import ../../share/notes { Note }
+import ../../share/samples { Measurement }
+import ../../src/checking
+import ../../src/requests { ShownRequest }
+import ./layout { NoteField }
+import ./sample_card { Readings }
+import ./sample_fields { SizeFields, VersionField }
+import ./wording
+
+pub view ResultForm(request: ShownRequest) {
+  live decision = calls.deciding_on(request.standing)
+  var draft = Draft<Measurement>.blank()
+  var wants_to_close: Bool? = none  // until they overrule the tolerance
+
+  live sample = @draft.value().map(knitted => request.sample.followed_by(knitted))
+  live is_good = @sample?.is_within_tolerance() else true
+  live may_close = request.allowed.has(:close)
+  live is_closing = @may_close and (@wants_to_close else @is_good)
+
+  fn send(knitted: Measurement, note: Note) {
+    if @is_closing {
+      await Server.checking.close(@decision.seen, knitted, note)
+      toasts.show("The request has been closed.", kind: :success)
+    } else {
+      await Server.checking.reopen(@decision.seen, knitted, note)
+      toasts.show("The request has gone back to the programmers.")
+    }
+  }
+
+  <form
+    class="result"
+    edits={edit @draft}
+    key={request.standing.number}
+    on.submit={await send(form)}
+  >
+    <p class="muted">
+      "It should be {wording.size(request.sample.intended)}, to within {request.sample.tolerance} cm."
+    </p>
+    <VersionField version={edit @draft.version} versions={request.panel.versions}/>
+    <SizeFields kind="Measured" size={edit @draft.measured}/>
+    if @sample is some(entered) {
+      <Readings sample={entered}/>
+      if @may_close {
+        <Verdict is_closing={@is_closing} on.choose={@wants_to_close = value}/>
+      }
+    }
+    <NoteField
+      label="Note"
+      placeholder={
+        if @is_closing and not @is_good { "Say why it's acceptable" } else { "Optional" }
+      }
+    />
+    <footer>
+      <button class="primary">
+        if @is_closing { "Close the request" } else { "Reopen the request" }
+      </button>
+    </footer>
+  </form>
+}
+
+view Verdict(is_closing: Bool, on.choose: Bool) {
+  <fieldset>
+    <legend>"Your verdict"</legend>
+    <label>
+      <input type="radio" name="outcome" checked={is_closing} on.change={on.choose(true)}/>
+      "It's right"
+    </label>
+    <label>
+      <input type="radio" name="outcome" checked={not is_closing} on.change={on.choose(false)}/>
+      "It needs another correction"
+    </label>
+  </fieldset>
+}
