@@ -59,3 +59,15 @@ pub fn last_entry(db: State, user: User, number: Int) -> Entry {
 pub fn requests_of(db: State, _user: User, panel_id: Str) -> List<(Int, Request)> {
   db.requests.all_with_key(it => it.panel, panel_id).reversed().map(row => (row.key(), row.value()))
 }
+
+pub fn all_requests(db: State, _user: User) -> List<(Int, Request)> {
+  db.requests.all().map(row => (row.key(), row.value()))
+}
+
+pub fn open_requests(db: State, _user: User) -> List<(Int, Request)> {
+  db.requests.all_by(it => it.open).map(row => (row.key(), row.value()))
+}
+
+pub fn latest_closed(db: State, _user: User, most: Size) -> List<(Int, Request)> {
+  db.requests.all_by(it => it.closed_at).reversed().limit(most).map(row => (row.key(), row.value()))
+}

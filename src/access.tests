@@ -14,6 +14,7 @@ test "each route keeps users apart" with scenarios {
     :shared("/_calls/reset/*"),
     :shared("/_calls/checking/*"),
     :shared("/_calls/correcting/*"),
+    :shared("/_calls/desk/*"),
     :shared("/_calls/panels/*"),
     :shared("/_calls/requests/*"),
     :shared("/_calls/versions/*"),

@@ -51,15 +51,3 @@ fn shown_entry(db: State, entry: Entry) -> ShownEntry {
   Entry { step, sample, current, note, author_id, at } = entry
   ShownEntry { step, sample, current, note, author: account.name_of(db, author_id), at }
 }
-
-pub data PanelRequest { key number: Int, status: Status, is_open: Bool, sample: Sample }
-
-// Gives the newest first.
-export query of_panel(user: User, db: State, panel_id: Text) -> List<PanelRequest> {
-  access.requests_of(db, user, panel_id).map(((number, request)) => PanelRequest {
-    number,
-    status: request.status,
-    is_open: request.status.is_open(),
-    sample: request.sample,
-  })
-}

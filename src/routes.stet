@@ -5,6 +5,7 @@ import ./account
 import ./account_mail
 import ./checking
 import ./correcting
+import ./desk
 import ./panels
 import ./people
 import ./requests
@@ -24,6 +25,7 @@ pub fn add(edit router: backend.Router) {
   account.add_routes(edit router)
   checking.add_routes(edit router)
   correcting.add_routes(edit router)
+  desk.add_routes(edit router)
   panels.add_routes(edit router)
   people.add_routes(edit router)
   requests.add_routes(edit router)

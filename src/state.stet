@@ -43,13 +43,17 @@ pub data Request {
   changed_at: Moment,
 }
 
-// Both are by the panel's id.
-pub data RequestIndexes { panel: store.Index<Text>, open: store.Index<Text> }
+pub data RequestIndexes {
+  panel: store.Index<Text>,
+  open: store.Index<Text>,  // by panel too, so that it can only have one
+  closed_at: store.Index<Moment>,
+}
 
 pub RequestIndexes is store.Indexes<Int, Request> {
   fn add_keys(edit self, _number: Int, request: Request) {
     @panel.add(request.panel_id)
     if request.status.is_open() { @open.add_unique(request.panel_id) }
+    if request.status is :closed { @closed_at.add(request.changed_at) }
   }
 }
 

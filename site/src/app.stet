@@ -11,6 +11,7 @@ import ./panels_screen
 import ./people_screen
 import ./report_screens
 import ./request_screen
+import ./requests_screen
 import ./reset_screens
 import ./sign_in { Welcome }
 

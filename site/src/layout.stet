@@ -25,7 +25,6 @@ pub view PlainLayout(children: view()) in Layout { <main class="flow narrow">chi
 // Goes around the screens that need an account.
 pub view Shell(children: view()) in Layout {
   live me = await Server.account.me()
-  live section = router.segments().first() else ""
 
   // Shows what the rest of the desk has done meanwhile.
   task live { await Server.follow_changes() }
@@ -34,15 +33,11 @@ pub view Shell(children: view()) in Layout {
     <header>
       <a class="brand" href="/"><Icon name={icons.ruler}/>"Correction desk"</a>
       <nav>
-        <a href="/panels" aria-current={if @section == "panels" { "page" }}>
-          <Icon name={icons.shirt}/>
-          "Panels"
-        </a>
+        <NavLink section=""><Icon name={icons.inbox}/>"Desk"</NavLink>
+        <NavLink section="requests"><Icon name={icons.list}/>"Requests"</NavLink>
+        <NavLink section="panels"><Icon name={icons.shirt}/>"Panels"</NavLink>
         if @me.role is :admin {
-          <a href="/people" aria-current={if @section == "people" { "page" }}>
-            <Icon name={icons.users}/>
-            "People"
-          </a>
+          <NavLink section="people"><Icon name={icons.users}/>"People"</NavLink>
         }
       </nav>
       <div class="row">
@@ -56,6 +51,15 @@ pub view Shell(children: view()) in Layout {
     </header>
     <main class="flow">children()</main>
   </div>
+}
+
+view NavLink(section: Str, children: view()) {
+  live is_here = (router.segments().first() else "") == section
+  live address: Href = if section == "" { "/" } else { "/{section}" }
+
+  <a href={@address} aria-current={if @is_here { "page" }}>
+    children()
+  </a>
 }
 
 // An input and its label. If what's typed is refused, Stet puts the reason after the label, inside

@@ -5,8 +5,8 @@ import locale
 import extra/data_table
 import ../../share/counts { Count, Direction }
 import ../../src/account
+import ../../src/desk { RequestRow }
 import ../../src/panels
-import ../../src/requests { PanelRequest }
 import ../../src/versions { ShownVersion }
 import ./layout { Heading, Shell }
 import ./program_cards { ProgramCards }
@@ -16,7 +16,7 @@ import ./wording
 view PanelScreen(id: Text) at "/panels/{id}" in Shell {
   live me = await Server.account.me()
   live panel = await Server.panels.one(id)
-  live panel_requests = await Server.requests.of_panel(id)
+  live panel_requests = await Server.desk.of_panel(id)
 
   <Heading
     title={@panel.details.title()}
@@ -57,7 +57,7 @@ view PanelScreen(id: Text) at "/panels/{id}" in Shell {
   </section>
 }
 
-view RequestItem(request: PanelRequest) {
+view RequestItem(request: RequestRow) {
   <li>
     <div>
       <a href="/requests/{request.number}">"Request {request.number}"</a>

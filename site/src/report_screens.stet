@@ -7,6 +7,7 @@ import widgets/combobox
 import ../../share/panel_details { Outline }
 import ../../share/samples { Sample }
 import ../../src/checking
+import ../../src/desk
 import ../../src/panels
 import ../../src/requests
 import ./layout { Heading, NoteField, Shell }
@@ -51,7 +52,7 @@ fn prefill(edit draft: Draft<Sample>, current: Int, last: Sample?) {
 
 view Report(id: Text) at "/panels/{id}/report" in Shell {
   live panel = await Server.panels.one(id)
-  live earlier = await Server.requests.of_panel(id)
+  live earlier = await Server.desk.of_panel(id)
   var draft = Draft<Sample>.blank()
     .preset((edit new) => prefill(edit new, @panel.current.number, @earlier.first()?.sample))
 

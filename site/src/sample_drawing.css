@@ -7,6 +7,9 @@ polygon { stroke-linejoin: round }
 .measured { stroke: var(--primary-text); stroke-width: 1.2 }
 .intended { fill: none; stroke: var(--chalk); stroke-width: 2; stroke-dasharray: 6 4 }
 
+.thumbnail .measured { fill: var(--pale-yarn); stroke: none }
+.thumbnail .intended { stroke-width: 6; stroke-dasharray: 14 9 }
+
 figcaption { display: grid; gap: .125rem; color: var(--foreground); font-variant-numeric: tabular-nums }
 figcaption span { display: flex; align-items: center; gap: .5rem }
 figcaption span::before { content: ""; width: 1.25rem }

@@ -33,12 +33,23 @@ fn points(outline: Outline, size: Dimensions, scale: F64) -> Text {
     .join(" ")
 }
 
-pub view SampleDrawing(outline: Outline, measured: Dimensions, intended: Dimensions) {
-  live scale = min(
+view Outlines(outline: Outline, measured: Dimensions, intended: Dimensions) {
+  scale = min(
     box_width / F64(max(measured.width, intended.width).units),
     box_height / F64(max(measured.length, intended.length).units),
   )
 
+  <polygon class="measured" points={points(outline, measured, scale)}/>
+  <polygon class="intended" points={points(outline, intended, scale)}/>
+}
+
+pub view Thumbnail(outline: Outline, measured: Dimensions, intended: Dimensions) {
+  <svg class="thumbnail" viewBox="-4 -4 248 248" aria-hidden="true">
+    <Outlines outline={outline} measured={measured} intended={intended}/>
+  </svg>
+}
+
+pub view SampleDrawing(outline: Outline, measured: Dimensions, intended: Dimensions) {
   <figure>
     <svg viewBox="-4 -4 248 248" role="img" aria-label="The sample beside its intended size">
       <defs>
@@ -47,12 +58,9 @@ pub view SampleDrawing(outline: Outline, measured: Dimensions, intended: Dimensi
           <path class="stitch" d="M1 0.5 L4 5.5 L7 0.5"/>
         </pattern>
       </defs>
-      <polygon
-        class="measured"
-        fill="url(#stockinette)"
-        points={points(outline, measured, @scale)}
-      />
-      <polygon class="intended" points={points(outline, intended, @scale)}/>
+      <g fill="url(#stockinette)">
+        <Outlines outline={outline} measured={measured} intended={intended}/>
+      </g>
     </svg>
     <figcaption>
       <span class="key-measured">"Measured {wording.size(measured)}"</span>

@@ -1,0 +1,94 @@
+import calls { Seen }
+import test_tabs { BrowserTab, css }
+import server/scenarios { TestClient, wait }
+import ../share/samples { Measurement }
+import ./checking { reporting, sample_of }
+import ./main { play }
+import ./panels { add_sleeve }
+import ./people { checker, programmer }
+import ./steps { Standing }
+import ./requests
+import ./correcting
+
+fn seen(by: TestClient, number: Int) -> Seen<Standing> {
+  Seen.of(by.send(Server.requests.one(number)).standing)
+}
+
+// There's a request for each size. XS and L are still to correct, M and then S have been corrected,
+// XL is closed, and XXL is withdrawn. Returns a checker.
+fn busy_desk() -> TestClient {
+  (pia, cy) = (programmer("pia"), checker("cy"))
+  for size in ["XS", "S", "M", "L", "XL", "XXL"] {
+    _ = cy.send(
+      reporting(add_sleeve(pia, size), sample_of(1, if size == "L" { 47.5 } else { 53.0 }))
+    )
+  }
+
+  for number in [3, 2, 5] {
+    wait(1m)
+    _ = pia.send(Server.correcting.issue(seen(pia, number), 100, 200, ""))
+  }
+
+  knitted = Measurement { version: 2, measured: sample_of(2, 49.5).measured }
+  cy.send(Server.checking.close(seen(cy, 5), knitted, ""))
+  cy.send(Server.checking.withdraw(seen(cy, 6), "Dropped"))
+  cy
+}
+
+fn tray(tab: BrowserTab, title: Str) -> List<Text> {
+  tab.texts(css("[aria-label='{title}'] :is(.badge, b, .summary)"))
+}
+
+test "the desk has each open request in its tray, longest waiting first" with scenarios, test_tabs {
+  play(() => {
+    tab = busy_desk().open_tab("/")
+    expect tray(tab, "To correct") == [
+      "2",
+      "Aran crew · Sleeve · XS",
+      "4.0 cm too long",
+      "Aran crew · Sleeve · L",
+      "1.5 cm too short",
+    ]
+    expect tray(tab, "To knit") == [
+      "2",
+      "Aran crew · Sleeve · M",
+      "Knit version 2",
+      "Aran crew · Sleeve · S",
+      "Knit version 2",
+    ]
+    expect tray(tab, "Lately closed") == ["Aran crew · Sleeve · XL", "Version 2 passed"]
+    expect tab.texts(css(".mine h2")) == ["To knit"] and not tab.is_visible("Add a panel")
+    tab.click("Request 4: Aran crew · Sleeve · L")
+    expect tab.address() == "/requests/4"
+  })
+}
+
+test "an empty desk says so, and a report arrives without a reload" with scenarios, test_tabs {
+  play(() => {
+    pia = programmer("pia")
+    tab = pia.open_tab("/")
+    expect tab.is_visible("No sample is waiting for new counts.")
+      and not tab.is_visible("Report a sample")
+    _ = checker("cy").send(reporting(add_sleeve(pia)))
+    wait(15s)
+    expect tray(tab, "To correct") == ["1", "Aran crew · Sleeve · M", "4.0 cm too long"]
+  })
+}
+
+test "every request can be found by its panel, its number or its status" with scenarios, test_tabs {
+  play(() => {
+    tab = busy_desk().open_tab("/requests")
+    expect tab.texts(css("td .badge"))
+      == ["Withdrawn", "Closed", "To correct", "To knit", "To knit", "To correct"]
+    for (address, numbers) in [
+      ("search=xl", "#6 #5"),
+      ("search=3", "#3"),
+      ("filter=status:to_knit", "#3 #2"),
+      ("sort=changed_at", "#1 #4 #3 #2 #5 #6"),
+      ("page=2&page_size=4", "#2 #1"),
+    ] {
+      tab.visit("/requests?{address}")
+      expect tab.texts(css("td:nth-child(2)")).join(" ") == numbers
+    }
+  })
+}
