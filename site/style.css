@@ -15,6 +15,7 @@
 .me small { display: block; color: var(--muted-foreground); text-transform: capitalize }
 .back { display: inline-flex; align-items: center; color: inherit; text-decoration: none }
 .back:hover { color: var(--primary-text) }
+@media print { .back, .buttons, .me, .me + button { display: none } }
 td small { display: block; color: var(--muted-foreground) }
 .note { white-space: pre-line; overflow-wrap: anywhere }
 

@@ -88,3 +88,20 @@ test "a form that a colleague has overtaken is refused, and offers their version
     expect not checker("cy").open_tab("/panels/{id}").is_visible("Revise by hand")
   })
 }
+
+test "a ticket has its own version's counts, and says if that's an old one"
+    with scenarios, test_tabs {
+  play(() => {
+    pia = programmer("pia")
+    id = add_sleeve(pia)
+    _ = pia.send(revision(id, 1, 200))
+    tab = checker("cy").open_tab("/panels/{id}")
+    tab.click("Knitting ticket")
+    expect tab.texts(css(".ticket strong")) == ["v2", "100", "200"]
+      and tab.count(css(".alert")) == 0
+    tab.back()
+    tab.click("v1")
+    expect tab.texts(css(".ticket strong")) == ["v1", "100", "212"]
+    expect tab.is_visible("This is an old version. The current one is 2.")
+  })
+}

@@ -14,6 +14,7 @@ import ./request_screen
 import ./requests_screen
 import ./reset_screens
 import ./sign_in { Welcome }
+import ./ticket_screen
 
 // The page's settings, which an ordinary app leaves as they are.
 const config = site.Config {}

@@ -79,6 +79,6 @@ pub view Heading(title: Str, detail: Str = "", back: Href, back_to: Str, childre
       <h1>{title}</h1>
       if not detail.is_blank() { <p>{detail}</p> }
     </hgroup>
-    <div class="row">children()</div>
+    <div class="row buttons">children()</div>
   </header>
 }

@@ -9,7 +9,7 @@ import ../../src/desk { RequestRow }
 import ../../src/panels
 import ../../src/versions { ShownVersion }
 import ./layout { Heading, Shell }
-import ./program_cards { ProgramCards }
+import ./program_cards { ProgramCards, TicketLink }
 import ./status_badge { StatusBadge }
 import ./wording
 
@@ -39,12 +39,15 @@ view PanelScreen(id: Text) at "/panels/{id}" in Shell {
     }
   </Heading>
   <section>
-    <h2>"Version {@panel.current.number} is current"</h2>
+    <div class="row">
+      <h2>"Version {@panel.current.number} is current"</h2>
+      <TicketLink panel_id={id} number={@panel.current.number}/>
+    </div>
     <ProgramCards program={@panel.current.program}/>
   </section>
   <section>
     <h2>"Versions"</h2>
-    <VersionTable newest_first={@panel.versions}/>
+    <VersionTable panel_id={id} newest_first={@panel.versions}/>
   </section>
   <section>
     <h2>"Requests"</h2>
@@ -87,14 +90,14 @@ fn version_rows(newest_first: [ShownVersion]) -> List<VersionRow> {
 }
 
 const columns = [
-  data_table.column("version.number", "Version", sortable: false),
+  data_table.column("number", "Version", has_data: false),
   data_table.column("stitches", "Stitches", has_data: false),
   data_table.column("rows", "Rows", has_data: false),
   data_table.column("why", "Why", cell_class: "wrap", has_data: false),
   data_table.column("issued", "Issued", has_data: false),
 ]
 
-view VersionTable(newest_first: List<ShownVersion>) {
+view VersionTable(panel_id: Str, newest_first: List<ShownVersion>) {
   live rows = version_rows(newest_first)
   live table = data_table.table(@rows, row => "{row.version.number}", columns)
 
@@ -116,7 +119,9 @@ view VersionTable(newest_first: List<ShownVersion>) {
         "issued" => <div>
           {version.author} <small>{locale.moment_date(version.issued_at)}</small>
         </div>
-        else => <b>"v{version.number}"</b>
+        else => <a href="/panels/{panel_id}/versions/{version.number}">
+          <b>"v{version.number}"</b>
+        </a>
       }
     }
   </data_table.Table>

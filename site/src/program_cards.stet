@@ -1,4 +1,5 @@
 // A version's stitch and row counts, each with a strip that shows its repeats and edges.
+import icons { Icon }
 import ../../share/counts { Count, Direction, Pattern, Program }
 import ./wording
 
@@ -26,4 +27,11 @@ pub view RepeatStrip(count: Count, direction: Direction) {
     <line class="repeats" x1={start} x2={end} y1="1" y2="1"/>
     <line class="alternate" x1={start} x2={end} y1="1" y2="1" stroke-dasharray={repeat}/>
   </svg>
+}
+
+pub view TicketLink(panel_id: Str, number: Int) {
+  <a class="button small end" href="/panels/{panel_id}/versions/{number}">
+    <Icon name={icons.printer}/>
+    "Knitting ticket"
+  </a>
 }

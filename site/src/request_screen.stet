@@ -6,7 +6,7 @@ import ../../src/checking
 import ../../src/requests { ShownRequest }
 import ./correction_card { CorrectionCard }
 import ./layout { Heading, Shell }
-import ./program_cards { ProgramCards }
+import ./program_cards { ProgramCards, TicketLink }
 import ./reason_dialog { ReasonDialog }
 import ./request_history { History, LastNote }
 import ./result_form { ResultForm }
@@ -59,7 +59,10 @@ view ToKnit(request: ShownRequest) {
   live current = request.panel.current
 
   <section class="card stack">
-    <h2>"Knit version {@current.number}"</h2>
+    <div class="row">
+      <h2>"Knit version {@current.number}"</h2>
+      <TicketLink panel_id={request.panel.id} number={@current.number}/>
+    </div>
     <LastNote request={request}/>
     <ProgramCards program={@current.program}/>
     if scaling.forecast(request.knitted.program, request.sample, @current.program)
