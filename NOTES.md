@@ -48,5 +48,6 @@ Requests:
 - Closing on a sample that's outside tolerance takes a reason. So does withdrawing a request, or
   sending it for knitting with no correction.
 - A checker can replace a sample's figures until a programmer has answered.
+- Anyone can comment on any request. A comment can't be edited or removed.
 - A closed request can be reopened. A withdrawn one can't.
 - No two panels have the same style, name and size, whatever their capitals or spacing.

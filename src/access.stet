@@ -3,7 +3,7 @@
 import calls
 import server/backend { Tx, User }
 import ./roles { Job }
-import ./state { Entry, Panel, Request, State, Version }
+import ./state { Comment, Entry, Panel, Request, State, Version }
 
 pub fn does(user: User, job: Job) -> Bool { roles.with_rank(user.role).does(job) }
 
@@ -49,6 +49,10 @@ pub fn open_request(db: State, _user: User, panel_id: Str) -> Int? {
 // Returns a request's steps, oldest first.
 pub fn history(db: State, _user: User, number: Int) -> List<Entry> {
   db.history.all().under(number).values()
+}
+
+pub fn comments(db: State, _user: User, number: Int) -> List<Comment> {
+  db.comments.all().under(number).values()
 }
 
 pub fn last_entry(db: State, user: User, number: Int) -> Entry {

@@ -1,15 +1,19 @@
-// A request as the page shows it.
-import server/backend { User }
+// A request as the page shows it, and what people say about it.
+import calls
+import server/backend { Tx, User }
+import ../share/notes { Note }
 import ../share/samples { Sample }
 import ./access
 import ./account
 import ./panels { ShownPanel }
-import ./state { Entry, State }
+import ./state { Comment, Entry, State }
 import ./steps { Standing }
 import ./versions { ShownVersion }
 import ./workflow { Status, Step }
 
-// `current` is the version that the panel had once the step had been taken.
+pub data ShownComment { text: Text, author: Text, at: Moment }
+
+// `current` is the version that the step left the panel at, and `comments` came before the next.
 pub data ShownEntry {
   step: Step,
   sample: Sample,
@@ -17,6 +21,7 @@ pub data ShownEntry {
   note: Text,
   author: Text,
   at: Moment,
+  comments: List<ShownComment>,
 }
 
 // `knitted` is the version that the sample is of, `allowed` has the steps that this user can take
@@ -43,11 +48,35 @@ export query one(user: User, db: State, number: Int) -> ShownRequest {
     allowed: Step.all.filter(
       step => access.does(user, step.job) and step.may_follow(request.status)
     ),
-    history: access.history(db, user, number).map(entry => shown_entry(db, entry)),
+    history: shown_history(db, user, number),
   }
 }
 
-fn shown_entry(db: State, entry: Entry) -> ShownEntry {
-  Entry { step, sample, current, note, author_id, at } = entry
-  ShownEntry { step, sample, current, note, author: account.name_of(db, author_id), at }
+fn shown_history(db: State, user: User, number: Int) -> List<ShownEntry> {
+  comments = access.comments(db, user, number)
+  var history = List<ShownEntry>()
+  for i, entry in access.history(db, user, number) {
+    Entry { step, sample, current, note, author_id, at } = entry
+    replies = comments.filter(it => it.revision == i + 1).map(it => shown_comment(db, it))
+    author = account.name_of(db, author_id)
+    history.push(ShownEntry { step, sample, current, note, author, at, comments: replies })
+  }
+
+  history
+}
+
+fn shown_comment(db: State, saved: Comment) -> ShownComment {
+  ShownComment { text: saved.text, author: account.name_of(db, saved.author_id), at: saved.at }
+}
+
+// Anyone at the desk may comment. That isn't a step, so it doesn't stop someone who is deciding.
+export mutation comment(user: User, edit db: State, edit tx: Tx, number: Int, note: Note) {
+  revision = access.request(db, user, number).revision
+  if note.is_blank() { fail calls.invalid("Write something first.", field: "note") }
+  db.comments.insert((number, tx.new_id()), Comment {
+    text: note,
+    revision,
+    author_id: tx.user_id,
+    at: tx.now,
+  })
 }

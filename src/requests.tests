@@ -253,3 +253,28 @@ test "a checker reopens a closed request, and then withdraws it" with scenarios,
     expect tab.is_visible("This request was withdrawn.") and not tab.is_visible("Withdraw")
   })
 }
+
+test "comments go between the steps, and don't stop a decision" with scenarios, test_tabs {
+  play(() => {
+    Desk { pia, cy, .. } = desk_with_long_sleeve()
+    tab = pia.open_tab("/requests/1")
+    tab.type("Comment", "Was it washed?")
+    tab.click("Post")
+    cy.send(Server.requests.comment(1, "Yes, twice"))
+    wait(15s)
+    tab.click("Issue version 2: 100 × 200")
+    cy.send(Server.requests.comment(1, "Thanks"))
+    tab.reload()
+    expect tab.texts(css(".deed")) == [
+      "cy reported a sample of version 1",
+      "pia wrote",
+      "cy wrote",
+      "pia issued version 2",
+      "cy wrote",
+    ]
+    expect tab.texts(css("ol .note")) == ["Was it washed?", "Yes, twice", "Thanks"]
+    expect cy.send(Server.requests.comment(1, " ")) fails e
+      and e.message == "Write something first."
+    expect cy.send(Server.requests.comment(2, "Hello")) fails e and e.kind is :not_found
+  })
+}

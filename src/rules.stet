@@ -90,7 +90,14 @@ pub fn closes_on_current(before: State, after: State) -> Bool {
 }
 
 pub fn only_adds_history(before: State, after: State, user_id: Str) -> Bool {
-  after.history.all_changes(before.history, (_, old_entry, new_entry) => {
+  only_adds_steps = after.history.all_changes(before.history, (_, old_entry, new_entry) => {
     old_entry is none and new_entry?.author_id == user_id
   })
+
+  only_adds_comments = after.comments.all_changes(
+    before.comments,
+    (_, old_comment, new_comment) => { old_comment is none and new_comment?.author_id == user_id },
+  )
+
+  only_adds_steps and only_adds_comments
 }

@@ -67,6 +67,9 @@ pub data Entry {
   at: Moment,
 }
 
+// `revision` is the step of the request that it came after.
+pub data Comment { text: Note, revision: Int, author_id: Text, at: Moment }
+
 pub type State {
   // By user id. Show these to others, and not email addresses.
   pub names: store.Table<Text, UserName> = store.Table(),
@@ -74,7 +77,8 @@ pub type State {
   pub versions: store.Table<(Text, Int), Version> = store.Table(),  // by panel and number
   // By number, from 1.
   pub requests: store.Table<Int, Request, store.InMemory, RequestIndexes> = store.Table(),
-  pub history: store.Table<(Int, Int), Entry> = store.Table(),  // by request and revision
+  pub history: store.Table<(Int, Int), Entry> = store.Table(),      // by request and revision
+  pub comments: store.Table<(Int, Text), Comment> = store.Table(),  // by request and id
 }
 
 pub State is store.Tables
@@ -99,7 +103,7 @@ pub State is saved_state.Stored {
   // has `stet prove` show that no mutation can break that rule, including any that's added later.
   fn rules(before: State, after: State, edit tx: saved_state.Tx) {
     // A new table won't compile until it's listed here, as a reminder to give it a rule.
-    State { names: _, panels: _, versions: _, requests: _, history: _ } = after
+    State { names: _, panels: _, versions: _, requests: _, history: _, comments: _ } = after
     role = roles.with_rank(tx.role)
 
     tx.guard_rule(

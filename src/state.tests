@@ -119,6 +119,8 @@ test "the history is signed, and never rewritten" {
   entry = entry_for(:report, sample_of(1))
   expect broken_rule(before, :admin, db => db.history.put((1, 1), entry)) == rule
   expect broken_rule(before, :admin, db => db.history.remove((1, 1))) == rule
+  forged = Comment { text: "Fine by me", revision: 1, author_id: "bo", at: Moment.epoch() }
+  expect broken_rule(before, :admin, db => db.comments.put((1, "a"), forged)) == rule
   expect broken_rule(before, :admin, db => db.history.put((1, 2), Entry {
     ..entry,
     author_id: "bo",

@@ -33,20 +33,53 @@ pub view History(request: ShownRequest) {
     <h2>"History"</h2>
     <ol>
       for i, entry in request.history key i {
-        <li>
-          <Avatar name={entry.author}/>
-          <div>
-            <p class="deed"><b>{entry.author}</b> " {deed(entry)}"</p>
-            if figures(entry, request.panel.versions) is some(line) {
-              <p class="figures muted">{line}</p>
-            }
-            if not entry.note.is_blank() { <p class="note">{entry.note}</p> }
-          </div>
-          <small class="muted"><RelativeTime at={entry.at} is_past={true}/></small>
-        </li>
+        <Item
+          author={entry.author}
+          deed={deed(entry)}
+          figures={figures(entry, request.panel.versions)}
+          note={entry.note}
+          at={entry.at}
+        />
+        for j, comment in entry.comments key j {
+          <Item author={comment.author} deed="wrote" note={comment.text} at={comment.at}/>
+        }
       }
     </ol>
+    <CommentForm number={request.standing.number}/>
   </section>
+}
+
+view Item(author: Str, deed: Str, figures: Text? = none, note: Str, at: Moment) {
+  <li>
+    <Avatar name={author}/>
+    <div>
+      <p class="deed"><b>{author}</b> " {deed}"</p>
+      if figures is some(line) { <p class="figures muted">{line}</p> }
+      if not note.is_blank() { <p class="note">{note}</p> }
+    </div>
+    <small class="muted"><RelativeTime at={at} is_past={true}/></small>
+  </li>
+}
+
+view CommentForm(number: Int) {
+  <form
+    class="row"
+    on.submit={
+      await Server.requests.comment(number, form)
+      form.reset()
+    }
+  >
+    <div>
+      <input
+        name="note"
+        aria-label="Comment"
+        placeholder="Ask or answer a question"
+        autocomplete="off"
+        required
+      />
+    </div>
+    <button>"Post"</button>
+  </form>
 }
 
 // What was said in handing the request over, for whoever has it now.
