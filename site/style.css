@@ -5,7 +5,7 @@
 
 :root {
   --font-heading: "Iowan Old Style", "Palatino Linotype", Palatino, Georgia, serif;
-  --pale-yarn: color-mix(in oklab, var(--primary) 45%, var(--background));
+  --pale-yarn: color-mix(in oklab, var(--primary-text) 50%, var(--background));
   --edge-yarn: #d9b36c;
   --chalk: #d2572b;
 }
@@ -23,14 +23,24 @@ td small { display: block; color: var(--muted-foreground) }
 .short-form { max-width: 30rem }
 .long-form { max-width: 46rem }
 .fields { display: grid; grid-template-columns: repeat(auto-fit, minmax(8rem, 1fr)); gap: .75rem; align-items: start }
+legend { font-weight: 600 }
 .fit { display: grid; gap: .375rem }
 .fit:empty { display: none }
 
 .picker [role=option] { display: flex; justify-content: space-between; gap: 1rem }
 
 /* A task, with its sample beside it */
-.work { display: grid; grid-template-columns: minmax(0, 1fr) 22rem; gap: 1.25rem; align-items: start }
-@media (width < 60rem) { .work { grid-template-columns: minmax(0, 1fr) } }
+.work { display: grid; grid-template-columns: minmax(0, 1fr) 22rem; grid-template-rows: auto 1fr; gap: 1.25rem; align-items: start }
+.work :is(form, .alert) { max-width: none }
+.work > aside { position: sticky; top: 4.5rem; grid-area: 1 / 2 / span 2 }
+.work > :not(aside) { grid-column: 1 }
+.work details.card { padding-block: .25rem }
+.work details.card[open] { padding-bottom: 1.25rem }
+@media (width < 60rem) {
+  .work { grid-template-columns: minmax(0, 1fr) }
+  .work > aside { position: static; grid-area: auto }
+}
+.result .segmented { justify-self: start }
 .readings { display: grid; grid-template-columns: 1fr 1fr; gap: 1rem; margin: 0; padding-top: .875rem; border-top: 1px solid var(--border) }
 .readings dt { color: var(--muted-foreground) }
 .readings dd { margin: 0 }

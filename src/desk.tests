@@ -7,6 +7,7 @@ import ./main { play }
 import ./panels { add_sleeve }
 import ./people { checker, programmer }
 import ./steps { Standing }
+import ./versions { revision }
 import ./requests
 import ./correcting
 
@@ -69,9 +70,13 @@ test "an empty desk says so, and a report arrives without a reload" with scenari
     tab = pia.open_tab("/")
     expect tab.is_visible("No sample is waiting for new counts.")
       and not tab.is_visible("Report a sample")
-    _ = checker("cy").send(reporting(add_sleeve(pia)))
+    id = add_sleeve(pia)
+    _ = checker("cy").send(reporting(id))
     wait(15s)
     expect tray(tab, "To correct") == ["1", "Aran crew · Sleeve · M", "4.0 cm too long"]
+    _ = pia.send(revision(id, 1, 200))
+    wait(15s)
+    expect tab.is_visible("A sample of an old version")
   })
 }
 

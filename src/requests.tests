@@ -107,6 +107,7 @@ test "a programmer sees the choices on either side, and issues one" with scenari
       "14 repeats of 8 + 4 edge stitches",
       "41.8 cm · 1.8 cm too wide (outside tolerance)",
     ]
+    expect tab.count(css(".width .no-fit")) == 1 and tab.count(css(".length .no-fit")) == 0
     expect tab.texts(css(".length .total"))
       == ["188 rows (−24)", "200 rows (−12)", "212 rows (as knitted)"]
     expect tab.texts(css(".length .success")) == ["50.0 cm · 1.0 cm too long"]
@@ -218,6 +219,19 @@ test "a checker reopens a short sample, and closes the next one" with scenarios,
   })
 }
 
+test "a checker is warned if the version that they were sent is replaced"
+    with scenarios, test_tabs {
+  play(() => {
+    Desk { pia, cy, panel_id } = desk_with_long_sleeve()
+    _ = pia.send(issuing(pia, 200))
+    _ = pia.send(revision(panel_id, 2, 188))
+    tab = cy.open_tab("/requests/1")
+    expect tab.is_visible("Knit version 3") and tab.texts(css(".count strong")) == ["100", "188"]
+    expect tab.texts(css(".alert"))
+      == ["Version 2 was sent to be knitted, but pia has replaced it: A new spec sheet"]
+  })
+}
+
 test "a checker can pass a sample that's outside tolerance, with a reason"
     with scenarios, test_tabs {
   play(() => {
@@ -241,7 +255,7 @@ test "a checker reopens a closed request, and then withdraws it" with scenarios,
     _ = pia.send(issuing(pia, 200))
     cy.send(closing(cy, 2, 49.0))
     tab = cy.open_tab("/requests/1")
-    tab.click("Has a later sample come out wrong?")
+    tab.click("Reopen it with a later sample")
     tab.type("Version that was knitted", "2")
     type_size(tab, "Measured", "40", "49.5")
     tab.click("Reopen the request")

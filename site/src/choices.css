@@ -1,6 +1,6 @@
 .choices { display: grid; gap: .625rem }
 legend { display: flex; flex-wrap: wrap; gap: 0 .75rem; width: 100% }
-.sum { font-variant-numeric: tabular-nums }
+.sum { font-weight: 400; font-variant-numeric: tabular-nums }
 
 .options { display: grid; grid-template-columns: repeat(auto-fill, minmax(12.5rem, 1fr)); gap: .625rem }
 .option { position: relative; display: grid; grid-template-columns: 1fr; align-content: start; gap: .125rem; padding: .625rem .75rem; border: 1px solid var(--border); border-radius: var(--radius); cursor: pointer; opacity: 1 }

@@ -31,6 +31,11 @@ pub view Choices(scaling: Scaling, direction: Direction, chosen: Total?, on.choo
       }
     </div>
     <Tape scaling={scaling} chosen={chosen}/>
+    if not scaling.choices().any(total => @reading.accepts(scaling.expected(total))) {
+      <p class="no-fit warning">
+        "No whole number of repeats is within tolerance. To change the repeat or the edge, revise the panel by hand."
+      </p>
+    }
   </fieldset>
 }
 

@@ -70,6 +70,7 @@ view Tray(
 
 fn summary(row: RequestRow) -> Text {
   match row.status {
+    :to_correct if row.sample.version != row.current => "A sample of an old version"
     :to_correct => wording.faults(row.sample)
     :to_knit => "Knit version {row.current}"
     :closed => "Version {row.sample.version} passed"

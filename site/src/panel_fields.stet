@@ -27,6 +27,9 @@ pub view DetailsFields(edit details: Draft<Details>) {
 pub view ProgramFields(edit program: Draft<TypedProgram>) {
   <CountFields count={edit @program.stitches} direction={:width}/>
   <CountFields count={edit @program.rows} direction={:length}/>
+  <p class="muted">
+    "Each total is a whole number of repeats plus its edge. Count the selvedges at both sides as edge stitches, and the rib and cast-off as edge rows. Plain knitting has a repeat of 1."
+  </p>
 }
 
 view CountFields(edit count: Draft<TypedCount>, direction: Direction) {

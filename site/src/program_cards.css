@@ -4,4 +4,4 @@
 .strip { display: block; width: 100%; height: 1.25rem; border-radius: .25rem; background: var(--edge-yarn) }
 .strip line { stroke-width: 2 }
 .repeats { stroke: var(--pale-yarn) }
-.alternate { stroke: var(--primary) }
+.alternate { stroke: var(--primary-text) }

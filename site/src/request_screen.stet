@@ -38,9 +38,9 @@ view RequestScreen(number: Int) at "/requests/{number}" in Shell {
         :closed => <Closed request={@request}/>
         :withdrawn => <p class="alert">"This request was withdrawn."</p>
       }
-      <History request={@request}/>
     </div>
     <SampleCard sample={@request.sample} outline={@panel.details.outline}/>
+    <History request={@request}/>
   </div>
 }
 
@@ -63,7 +63,13 @@ view ToKnit(request: ShownRequest) {
       <h2>"Knit version {@current.number}"</h2>
       <TicketLink panel_id={request.panel.id} number={@current.number}/>
     </div>
-    <LastNote request={request}/>
+    if request.history.last() is some(sent) and sent.current != @current.number {
+      <p class="alert warning">
+        "Version {sent.current} was sent to be knitted, but {@current.author} has replaced it: {@current.note}"
+      </p>
+    } else {
+      <LastNote request={request}/>
+    }
     <ProgramCards program={@current.program}/>
     if scaling.forecast(request.knitted.program, request.sample, @current.program)
         is some((width, length)) {
@@ -87,7 +93,7 @@ view Closed(request: ShownRequest) {
   </p>
   if request.allowed.has(:reopen) {
     <details class="card">
-      <summary>"Has a later sample come out wrong?"</summary>
+      <summary>"Reopen it with a later sample"</summary>
       <ResultForm request={request}/>
     </details>
   }

@@ -63,15 +63,10 @@ pub view ResultForm(request: ShownRequest) {
 }
 
 view Verdict(is_closing: Bool, on.choose: Bool) {
-  <fieldset>
-    <legend>"Your verdict"</legend>
-    <label>
-      <input type="radio" name="outcome" checked={is_closing} on.change={on.choose(true)}/>
-      "It's right"
-    </label>
-    <label>
-      <input type="radio" name="outcome" checked={not is_closing} on.change={on.choose(false)}/>
-      "It needs another correction"
-    </label>
-  </fieldset>
+  <div class="segmented" role="group" aria-label="Your verdict">
+    <button type="button" aria-pressed={is_closing} on.click={on.choose(true)}>"It's right"</button>
+    <button type="button" aria-pressed={not is_closing} on.click={on.choose(false)}>
+      "It needs correcting"
+    </button>
+  </div>
 }

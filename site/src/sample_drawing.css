@@ -1,7 +1,7 @@
 figure { display: grid; gap: .75rem; justify-items: center; margin: 0 }
 svg { width: 100%; max-width: 18rem }
 
-.yarn { fill: color-mix(in oklab, var(--primary) 28%, var(--card)) }
+.yarn { fill: color-mix(in oklab, var(--primary-text) 28%, var(--card)) }
 .stitch { fill: none; stroke: var(--pale-yarn); stroke-width: 1.4; stroke-linecap: round }
 polygon { stroke-linejoin: round }
 .measured { stroke: var(--primary-text); stroke-width: 1.2 }

@@ -3,9 +3,8 @@ import ../../share/panel_details { Outline }
 import ../../share/samples { Dimensions }
 import ./wording
 
-// The larger of the two panels fills this box, and both stand on its bottom edge.
-const box_width = 240.0
-const box_height = 240.0
+// The two panels share a hem, and together fill the middle of a square this big.
+const box_size = 240.0
 
 // The right half of a panel from the hem up, as fractions of its width and length.
 fn half_outline(outline: Outline) -> List<(F64, F64)> {
@@ -18,29 +17,28 @@ fn half_outline(outline: Outline) -> List<(F64, F64)> {
   }
 }
 
-// `scale` is the drawing's units to a millimeter.
-fn points(outline: Outline, size: Dimensions, scale: F64) -> Text {
-  (width, length) = (F64(size.width.units) * scale, F64(size.length.units) * scale)
+// `scale` is the drawing's units to a millimeter, and `hem` is how far down the panels end.
+data Placing { scale: F64, hem: F64 }
+
+fn placing_of(a: Dimensions, b: Dimensions) -> Placing {
+  (width, length) = (F64(max(a.width, b.width).units), F64(max(a.length, b.length).units))
+  scale = box_size / max(width, length)
+  Placing { scale, hem: (box_size + length * scale) / 2.0 }
+}
+
+fn points(outline: Outline, size: Dimensions, placing: Placing) -> Text {
+  (width, length) = (F64(size.width.units) * placing.scale, F64(size.length.units) * placing.scale)
   right = half_outline(outline)
   corners = right + right.reversed().map(((x, y)) => (-x, y))
-  corners
-    .map(
-      ((
-        x,
-        y,
-      )) => "{(box_width / 2.0 + x * width).to_fixed(1)},{(box_height - y * length).to_fixed(1)}"
-    )
-    .join(" ")
+  placed = corners.map(((x, y)) => (box_size / 2.0 + x * width, placing.hem - y * length))
+  placed.map(((x, y)) => "{x.to_fixed(1)},{y.to_fixed(1)}").join(" ")
 }
 
 view Outlines(outline: Outline, measured: Dimensions, intended: Dimensions) {
-  scale = min(
-    box_width / F64(max(measured.width, intended.width).units),
-    box_height / F64(max(measured.length, intended.length).units),
-  )
+  placing = placing_of(measured, intended)
 
-  <polygon class="measured" points={points(outline, measured, scale)}/>
-  <polygon class="intended" points={points(outline, intended, scale)}/>
+  <polygon class="measured" points={points(outline, measured, placing)}/>
+  <polygon class="intended" points={points(outline, intended, placing)}/>
 }
 
 pub view Thumbnail(outline: Outline, measured: Dimensions, intended: Dimensions) {

@@ -5,13 +5,11 @@ import ../../share/scaling { Scaling }
 // The part of the tape that's drawn, in millimeters. `step` is the distance between its numbers.
 data Stretch { from: Int, to: Int, step: Int }
 
+const steps = [10, 20, 50, 100, 200, 500, 1_000, 2_000]
+
 fn stretch_around(sizes: [Int]) -> Stretch {
   (least, most) = (sizes.min() else 0, sizes.max() else 0)
-  var step = 10
-  while step * 8 < most - least {
-    step = if "{step}".starts_with("2") { step / 2 * 5 } else { step * 2 }
-  }
-
+  step = steps.first_where(size => size * 8 >= most - least) else 5_000
   margin = step / 2
   Stretch {
     from: (least - margin).floor_div(step) * step,
