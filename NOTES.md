@@ -50,4 +50,5 @@ Requests:
 - A checker can replace a sample's figures until a programmer has answered.
 - Anyone can comment on any request. A comment can't be edited or removed.
 - A closed request can be reopened. A withdrawn one can't.
+- In a search, a word that's a panel's size, such as “m”, only matches a whole word.
 - No two panels have the same style, name and size, whatever their capitals or spacing.

@@ -1,12 +1,12 @@
 // The lists of requests: those on the desk now, and all that there have been.
 import fields
-import text_search
 import extra/data_table { Query, ServerPage }
 import server/backend { User }
 import ../share/panel_details { Details }
 import ../share/samples { Sample }
 import ./access
 import ./account
+import ./search { Search }
 import ./state { Request, State }
 import ./workflow { Status }
 
@@ -56,12 +56,14 @@ export query trays(user: User, db: State) -> Trays {
 }
 
 export query list(user: User, db: State, query: Query) -> ServerPage<RequestRow> {
-  (words, statuses) = (query.search_words(), query.filter_values("status"))
+  statuses = query.filter_values("status")
+  wanted =
+    Search(query.search_words(), access.all_panels(db, user).map(((_, panel)) => panel.details))
   var found = access.all_requests(db, user)
   found.retain(((number, request)) => {
     title = access.panel(db, user, request.panel_id).details.title()
     (statuses.is_empty() or statuses.has(request.status.name))
-      and words.all(word => word == "{number}" or text_search.contains(title, word))
+      and wanted.matches("#{number} {number} {title}")
   })
 
   order = query.order("-number")

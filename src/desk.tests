@@ -86,8 +86,10 @@ test "every request can be found by its panel, its number or its status" with sc
     expect tab.texts(css("td .badge"))
       == ["Withdrawn", "Closed", "To correct", "To knit", "To knit", "To correct"]
     for (address, numbers) in [
-      ("search=xl", "#6 #5"),
+      ("search=xl", "#5"),
+      ("search=ara+sleeve+s", "#2"),
       ("search=3", "#3"),
+      ("search=%233", "#3"),
       ("filter=status:to_knit", "#3 #2"),
       ("sort=changed_at", "#1 #4 #3 #2 #5 #6"),
       ("page=2&page_size=4", "#2 #1"),

@@ -1,7 +1,6 @@
 // The factory's panels, which programmers add and rename.
 import calls { Edit }
 import fields
-import text_search
 import extra/data_table { Query, ServerPage }
 import extra/text_order
 import server/backend { Tx, User }
@@ -9,6 +8,7 @@ import ../share/counts { Program }
 import ../share/panel_details { Details }
 import ../share/typed_counts { TypedProgram }
 import ./access
+import ./search { Search }
 import ./state { Panel, State, Version }
 import ./versions { ShownVersion }
 
@@ -17,12 +17,9 @@ pub data PanelRow { key id: Text, details: Details, current: Int, program: Progr
 pub PanelRow is fields.Fields
 
 export query list(user: User, db: State, query: Query) -> ServerPage<PanelRow> {
-  words = query.search_words()
   var found = access.all_panels(db, user)
-  found.retain(((_, panel)) => {
-    words.all(word => text_search.contains("{panel.details.title()} {panel.details.yarn}", word))
-  })
-
+  wanted = Search(query.search_words(), found.map(((_, panel)) => panel.details))
+  found.retain(((_, panel)) => wanted.matches("{panel.details.title()} {panel.details.yarn}"))
   text_order.sort_by(edit found, ((_, panel)) => panel.details.title())
   if query.order("panel").is_descending { found.reverse() }
   page = query.page_of(found)
