@@ -16,6 +16,14 @@ pub table Direction | label: Str | unit: Str | units: Str | too_much: Str | too_
 pub data Pattern { repeat: Repeat, edge: Edge }
 
 pub fn Pattern.fits(self, total: Int) -> Bool {
+  claim if result {
+    total <= 9_999 and any repeats: Int { repeats >= 1 and total == repeats * @repeat + @edge }
+  }
+
+  claim every repeats: Int {
+    if repeats >= 1 and total == repeats * @repeat + @edge and total <= 9_999 { result }
+  }
+
   @edge + @repeat <= total <= max_total and (total - @edge) % @repeat == 0
 }
 

@@ -50,7 +50,11 @@ pub fn Sample.is_within_tolerance(self) -> Bool {
 // This is positive if the sample is too big.
 pub fn Reading.excess(self) -> Cm { @measured - @intended }
 
-pub fn Reading.is_within_tolerance(self) -> Bool { @accepts(@measured) }
+pub fn Reading.is_within_tolerance(self) -> Bool {
+  claim result == ((@measured.units - @intended.units).abs() <= @tolerance.units)
+
+  @accepts(@measured)
+}
 
 pub fn Reading.accepts(self, size: Cm) -> Bool {
   @intended - @tolerance <= size <= @intended + @tolerance

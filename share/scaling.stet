@@ -2,7 +2,7 @@
 // these and the server checks them, so both use this file. The scaled count is seldom whole, and
 // it's compared by multiplying out, so that nothing is lost to rounding.
 import ./counts { Count, Direction, Program, Total }
-import ./samples { Cm, Reading, Sample }
+import ./samples { Cm, Reading, Sample, Span }
 
 pub type Tenths = Decimal(1)
 
@@ -102,8 +102,33 @@ fn rounded(numerator: Int, denominator: Int) -> Int {
   (2 * numerator + denominator) / (2 * denominator)
 }
 
+// What may be issued, in the brief's terms: the knitted count, or a workable one that has no other
+// between it and the scaled count.
+spec fn is_choice(total: Int, knitted: Count, measured: Span, intended: Span) -> Bool {
+  (size, wanted) = (total * measured.units, knitted.total * intended.units)
+  is_nearest = every other: Int {
+    if knitted.pattern.fits(other) {
+      not (size < other * measured.units <= wanted)
+        and not (wanted <= other * measured.units < size)
+    }
+  }
+
+  total == knitted.total or (knitted.pattern.fits(total) and is_nearest)
+}
+
 // Returns the program with these counts, or none if either isn't offered for this sample.
 pub fn corrected(knitted: Program, sample: Sample, stitches: Total, rows: Total) -> Program? {
+  // `State.rules` calls this too, so only these claims would notice a slip in it.
+  claim (result is not none)
+    == (is_choice(stitches, knitted.stitches, sample.measured.width, sample.intended.width)
+      and is_choice(rows, knitted.rows, sample.measured.length, sample.intended.length))
+  claim if result is some(program) {
+    program.stitches.total == stitches
+      and program.stitches.pattern == knitted.stitches.pattern
+      and program.rows.total == rows
+      and program.rows.pattern == knitted.rows.pattern
+  }
+
   if not (of(knitted, sample, :width).offers(stitches)
       and of(knitted, sample, :length).offers(rows)) {
     return none

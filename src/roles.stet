@@ -11,6 +11,10 @@ pub table Role.rank(self) -> Int {
 }
 
 pub fn with_rank(rank: Int) -> Role {
+  claim every role: Role {
+    if rank == role.rank() { result == role }
+  }
+
   if rank >= Role.admin.rank() { return :admin }
   if rank >= Role.programmer.rank() { :programmer } else { :checker }
 }
@@ -25,7 +29,7 @@ pub table Role.does(self, job: Job) -> Bool {
   _           | _            => false
 }
 
-// Only an admin can both issue a version and pass it.
-claim every role: Role {
-  (role.does(:checking) and role.does(:programming)) == (role is :admin)
-}
+// Only an admin can both issue a version and pass it. The rules and the mutations both go by the
+// table above, so only these would notice a slip in it.
+claim every role: Role { role.does(:checking) == (role is not :programmer) }
+claim every role: Role { role.does(:programming) == (role is not :checker) }
