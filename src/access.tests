@@ -2,11 +2,13 @@ import server/access_test { Customer }
 import server/scenarios { anonymous }
 import server/two_worlds
 import ./account { joined, signed_in }
+import ./checking { reporting }
 import ./main { play }
-import ./people { invited, programmer }
+import ./panels { add_sleeve }
+import ./people { checker, invited, programmer }
 
-// This fails if a user can see or change what's another's, or use what's only for admins. It finds
-// each export by itself. The whole desk shares its panels, so those are listed here.
+// This finds each export by itself, and fails if anyone can use one that isn't for them. The whole
+// desk shares its panels and requests, so those are listed here.
 test "each route keeps users apart" with scenarios {
   set_time_limit(5m)
   access_test.run(play, set_up_users, [
@@ -26,27 +28,44 @@ test "each route keeps users apart" with scenarios {
 test "only an admin can tell what a member's email address is" with scenarios {
   set_time_limit(5m)
   two_worlds.run(play, worlds => {
-    (admin, (bo, _)) = (signed_in("admin"), invited("bo"))
+    (admin, bo) = (signed_in("admin"), programmer("bo"))
     _ = worlds.secretly_either(
       owner: admin,
       outsiders: [bo, anonymous()],
       () => admin.post_call(Server.people.invite("Ann", "ann@example.com", :checker)),
       () => admin.post_call(Server.people.invite("Ann", "amy@example.com", :checker)),
     )
+    _ = add_sleeve(bo)
   })
 }
+
+// What a role may use comes after `except`, so that a route that's added later is refused too.
+const not_for_checkers: List<Text> = [
+  "/_calls/correcting/*",
+  "/_calls/panels/* except /_calls/panels/list /_calls/panels/one",
+  "/_calls/versions/* except /_calls/versions/one",
+]
+
+const not_for_visitors = """
+  /_calls/* except /_calls/account/join /_calls/account/sign_in /_calls/reset/* /_calls/sign_out
+  """
 
 // This is called for each of two users, on one server. If the test can't make an export work, it
 // prints a line to add here, and a release waits for that.
 fn set_up_users(name: Str) -> Customer {
   (user, signed_out, admin) = (programmer(name), joined("old-{name}"), signed_in("admin"))
   expect signed_out.post("/_calls/sign_out", "").status() == 204
-  (leaver, leaver_id) = invited("left-{name}", :programmer)
+  (measurer, (leaver, leaver_id)) = (checker("checker-{name}"), invited("left-{name}", :programmer))
+  _ = measurer.send(reporting(add_sleeve(user, name)))
+  admin.send(Server.people.set_disabled(leaver_id, true))
+
+  var refused = not_for_checkers.map(routes => (copy measurer, copy routes))
+  refused.push((copy user, "/_calls/checking/*"))
+  for outsider in [signed_out, leaver, anonymous()] { refused.push((outsider, not_for_visitors)) }
   Customer {
-    people: [user],
+    people: [user, measurer],
     staff: [copy admin],
     staff_only: ["/_calls/people/*"],
-    refused: [(signed_out, "/_calls/account/me")],
-    leavers: [(leaver, admin.new_call(Server.people.set_disabled(leaver_id, true)))],
+    refused,
   }
 }
