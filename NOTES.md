@@ -40,6 +40,8 @@ Requests:
   a repeat or an edge at most 999. Edge stitches are those of both sides together.
 - The scaled count is the knitted count × the intended size ÷ the measured size.
 - The checker gives a tolerance with the intended size. A size exactly at its limit is within it.
+- A report starts with the intended size and tolerance of the panel's last request, or else with a
+  tolerance of 1 cm. A size that's more than a quarter out gets a warning, but is accepted.
 - The desk suggests keeping a count whose size is within tolerance. Otherwise it suggests the nearer
   choice, and the larger of two that are equally near.
 - A sample that's exactly the intended size can't be sent for correction.
@@ -48,6 +50,7 @@ Requests:
 - Closing on a sample that's outside tolerance takes a reason. So does withdrawing a request, or
   sending it for knitting with no correction.
 - A checker can replace a sample's figures until a programmer has answered.
+- People can change their own names, and the history shows the name that they have now.
 - Anyone can comment on any request. A comment can't be edited or removed.
 - A closed request can be reopened. A withdrawn one can't.
 - In a search, a word that's a panel's size, such as “m”, only matches a whole word.
