@@ -52,6 +52,16 @@ pub fn scales_from_knitted(before: State, after: State) -> Bool {
   })
 }
 
+// Without this, a mutation could get round the test above by calling its version a revision.
+pub fn issues_only_corrections(before: State, after: State) -> Bool {
+  after.history.all_changes(before.history, (key, _, new_entry) => {
+    entry = new_entry else return true
+    request = after.requests.get(key.0) else return entry.step != :issue
+    successor = after.versions.get((request.panel_id, entry.sample.version + 1))
+    entry.step != :issue or successor?.origin == :corrected(key.0)
+  })
+}
+
 pub fn samples_have_versions(before: State, after: State) -> Bool {
   after.requests.all_new_values(
     before.requests,

@@ -129,7 +129,7 @@ pub State is saved_state.Stored {
 
     kept_scaling = tx.keeps_rule(
       "a correction is scaled from the version that was knitted",
-      rules.scales_from_knitted(before, after),
+      rules.scales_from_knitted(before, after) and rules.issues_only_corrections(before, after),
     )
     proved require kept_scaling
 

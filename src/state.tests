@@ -149,3 +149,15 @@ test "a request is only closed after knitting, on a sample of the current versio
   expect broken_rule(before, :checker, db => force_step(edit db, :close, sample_of(1)))
     == "a request is only closed after knitting, on a sample of the current version"
 }
+
+test "a request can't be answered by a revision that's passed off as its correction" {
+  for (origin, broken) in [
+    (Origin.corrected(1), ""),
+    (Origin.revised, "a correction is scaled from the version that was knitted"),
+  ] {
+    expect broken_rule(after_steps([:report]), :programmer, db => {
+      force_version(edit db, 3, version_with(188, origin))
+      force_step(edit db, :issue)
+    }) == broken
+  }
+}
