@@ -58,9 +58,23 @@ test "the desk has each open request in its tray, longest waiting first" with sc
       "Knit version 2",
     ]
     expect tray(tab, "Lately closed") == ["Aran crew · Sleeve · XL", "Version 2 passed"]
+    expect tab.has_text(css("[aria-label='To knit']"), "#3 · pia")
     expect tab.texts(css(".mine h2")) == ["To knit"] and not tab.is_visible("Add a panel")
     tab.click("Request 4: Aran crew · Sleeve · L")
     expect tab.address() == "/requests/4"
+  })
+}
+
+test "the last request to be closed comes first" with scenarios {
+  play(() => {
+    cy = busy_desk()
+    knitted = Measurement { version: 2, measured: sample_of(2, 49.5).measured }
+    for number in [2, 3] {
+      wait(1m)
+      cy.send(Server.checking.close(seen(cy, number), knitted, ""))
+    }
+
+    expect cy.send(Server.desk.trays()).closed.map(row => row.number) == [3, 2, 5]
   })
 }
 

@@ -99,6 +99,8 @@ test "a programmer adds a panel, once its counts fit the pattern" with scenarios
       "240 rows",
       "35 repeats of 6 + 30 edge rows",
     ]
+    rows = css(".count:last-child .alternate")
+    expect ["x1", "x2"].map(name => tab.attribute(rows, name) else "") == ["30", "240"]
     stitches = css(".count:first-child .alternate")
     expect ["x1", "x2", "stroke-dasharray"].map(name => tab.attribute(stitches, name) else "")
       == ["1", "155", "14"]

@@ -2,7 +2,8 @@
 import calls { Edit }
 import test_tabs { BrowserTab, css }
 import server/scenarios { wait }
-import ./checking { closing, Desk, desk_with_long_sleeve, reporting, sample_of }
+import ../share/samples { Dimensions }
+import ./checking { as_seen, closing, Desk, desk_with_long_sleeve, reporting, sample_of }
 import ./correcting { issuing, row_counts }
 import ./main { play }
 import ./panels { add_sleeve }
@@ -82,6 +83,24 @@ test "a checker changes the figures, and the drawing follows them to scale"
   })
 }
 
+test "a report starts from the intended size of the panel's latest request"
+    with scenarios, test_tabs {
+  play(() => {
+    Desk { cy, panel_id, .. } = desk_with_long_sleeve()
+    cy.send(Server.checking.withdraw(as_seen(cy), "A new spec sheet"))
+    longer = Sample {
+      ..sample_of(1),
+      intended: Dimensions { width: 41.0, length: 51.0 },
+      tolerance: 0.5,
+    }
+
+    _ = cy.send(reporting(panel_id, longer))
+    tab = cy.open_tab("/panels/{panel_id}/report")
+    expect ["Intended width, cm", "Intended length, cm", "Tolerance, ± cm"].map(it => tab.value(it))
+      == ["41.0", "51.0", "0.5"]
+  })
+}
+
 // ## Correcting
 
 test "a programmer sees the choices on either side, and issues one" with scenarios, test_tabs {
@@ -115,6 +134,7 @@ test "a programmer sees the choices on either side, and issues one" with scenari
     // The tape runs from 46 to 54 cm, so 47 is an eighth of the way along, and 48 to 50 a quarter.
     expect tab.is_checked("200 rows")
       and tab.attribute(css(".length .chosen circle"), "cx") == "50.0%"
+    expect tab.attribute(css(".length .intended"), "x1") == "37.5%"
     tab.click("188 rows")
     expect tab.attribute(css(".length .chosen circle"), "cx") == "12.5%"
     expect ["x", "width"].map(it => tab.attribute(css(".length .acceptable"), it) else "")
@@ -182,8 +202,9 @@ test "a checker reopens a short sample, and closes the next one" with scenarios,
   play(() => {
     Desk { pia, cy, .. } = desk_with_long_sleeve()
     tab = cy.open_tab("/requests/1")
-    _ = pia.send(issuing(pia, 188))
+    _ = pia.send(Server.correcting.issue(as_seen(pia), 100, 188, "Steam it lightly"))
     wait(15s)
+    expect tab.is_visible("pia: Steam it lightly")
     expect tab.is_visible("Knit version 2") and tab.is_visible("14 repeats of 12 + 20 edge rows")
     expect tab.is_visible("Going by the last sample, it should come out at 40.0 × 47.0 cm.")
     expect not pia.open_tab("/requests/1").is_visible("How did it come out?")
