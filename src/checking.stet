@@ -56,6 +56,8 @@ export mutation close(
   knitted: Measurement,
   note: Note,
 ) {
+  claim if succeeds { steps.is_as_seen(old db, seen.value) }
+
   request = steps.decide(db, tx, user, seen, :close)
   versions.check_is_current(db, user, request.panel_id, knitted.version)
   sample = request.sample.followed_by(knitted)
@@ -75,6 +77,8 @@ export mutation reopen(
   knitted: Measurement,
   note: Note,
 ) {
+  claim if succeeds { steps.is_as_seen(old db, seen.value) }
+
   request = steps.decide(db, tx, user, seen, :reopen)
   sample = request.sample.followed_by(knitted)
   check_needs_correcting(db, user, request.panel_id, sample)
@@ -89,6 +93,8 @@ export mutation withdraw(
   seen: Seen<Standing>,
   note: Note,
 ) {
+  claim if succeeds { steps.is_as_seen(old db, seen.value) }
+
   request = steps.decide(db, tx, user, seen, :withdraw)
   steps.check_has_reason(note, "Say why it's being withdrawn.")
   steps.record(edit db, tx, user, seen.value.number, request, :withdraw, request.sample, note)

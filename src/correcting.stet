@@ -21,6 +21,8 @@ export mutation issue(
   rows: Total,
   note: Note,
 ) -> VersionNumber {
+  claim if succeeds { steps.is_as_seen(old db, seen.value) }
+
   number = seen.value.number
   request = steps.decide(db, tx, user, seen, :issue)
   (panel_id, sample) = (request.panel_id, request.sample)
@@ -43,6 +45,8 @@ export mutation send_back(
   seen: Seen<Standing>,
   note: Note,
 ) {
+  claim if succeeds { steps.is_as_seen(old db, seen.value) }
+
   request = steps.decide(db, tx, user, seen, :send_back)
   steps.check_has_reason(note, "Tell the checker why there's no correction.")
   steps.record(edit db, tx, user, seen.value.number, request, :send_back, request.sample, note)

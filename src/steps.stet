@@ -21,6 +21,13 @@ pub fn standing(db: State, user: User, number: Int) -> Standing {
   }
 }
 
+// Whether the request and its panel's current version are still as they were shown.
+pub spec fn is_as_seen(db: State, seen: Standing) -> Bool {
+  db.requests.row(seen.number) is some(request)
+    and request.revision == seen.revision
+    and db.panels.row(request.panel_id)?.current == seen.current
+}
+
 // Returns the request, if the caller may take this step now.
 pub fn begin(db: State, tx: Tx, user: User, number: Int, step: Step) -> Request {
   access.permit(tx, step.job)
@@ -31,6 +38,10 @@ pub fn begin(db: State, tx: Tx, user: User, number: Int, step: Step) -> Request 
 
 // The same, for a step that's only right if the request is still as the caller saw it.
 pub fn decide(db: State, tx: Tx, user: User, seen: Seen<Standing>, step: Step) -> Request {
+  claim if succeeds {
+    is_as_seen(db, seen.value) and db.requests.row(seen.value.number) == result
+  }
+
   request = begin(db, tx, user, seen.value.number, step)
   seen.check_unchanged(standing(db, user, seen.value.number))
   request

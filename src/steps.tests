@@ -1,0 +1,100 @@
+// Nobody decides on a request that has changed since they saw it. In each of these it's still the
+// step's turn, so only the comparison with what was seen can refuse it.
+import calls { Edit }
+import test_tabs { css }
+import server/scenarios { TestClient, wait }
+import ./checking { as_seen, closing, Desk, desk_with_long_sleeve, reopening, sample_of }
+import ./correcting { issuing }
+import ./main { play }
+import ./requests
+import ./versions { revision }
+
+fn steps_taken(by: TestClient) -> List<Step> {
+  by.send(Server.requests.one(1)).history.map(entry => entry.step)
+}
+
+fn measure_again(by: TestClient) {
+  _ = by.send(Server.checking.remeasure(1, Edit.of(sample_of(1), sample_of(1, 51.0)), ""))
+}
+
+test "a request isn't withdrawn by someone who hasn't seen its correction" with scenarios {
+  play(() => {
+    Desk { pia, cy, .. } = desk_with_long_sleeve()
+    late = Server.checking.withdraw(as_seen(cy), "Nobody is answering")
+    _ = pia.send(issuing(pia, 200))
+    expect cy.send(late) fails e and e.code == "changed_elsewhere"
+    cy.send(Server.checking.withdraw(as_seen(cy), "The style was dropped"))
+    expect steps_taken(cy) == [:report, :issue, :withdraw]
+  })
+}
+
+test "a request isn't reopened by someone who hasn't seen it closed" with scenarios {
+  play(() => {
+    Desk { pia, cy, .. } = desk_with_long_sleeve()
+    _ = pia.send(issuing(pia, 200))
+    late = reopening(cy, 2, 52.0)
+    cy.send(closing(cy, 2, 49.0))
+    expect cy.send(late) fails e and e.code == "changed_elsewhere"
+    cy.send(reopening(cy, 2, 52.0))
+    expect steps_taken(cy) == [:report, :issue, :close, :reopen]
+  })
+}
+
+test "a request isn't sent back by someone who hasn't seen its new figures or its new version"
+    with scenarios {
+  play(() => {
+    Desk { pia, cy, panel_id } = desk_with_long_sleeve()
+    late = Server.correcting.send_back(as_seen(pia), "The tension was off")
+    if each(true, false) { measure_again(cy) } else { _ = pia.send(revision(panel_id, 1, 200)) }
+    expect pia.send(late) fails e and e.code == "changed_elsewhere"
+    pia.send(Server.correcting.send_back(as_seen(pia), "The tension was off"))
+    expect steps_taken(cy).count(step => step is :send_back) == 1
+  })
+}
+
+// ## On the page
+// A screen follows other people's changes, so it could send what it has only just been given.
+
+test "a change stops the first press in a dialog that was already open" with scenarios, test_tabs {
+  play(() => {
+    Desk { pia, cy, .. } = desk_with_long_sleeve()
+    (person, opener, question, accept, step) = each(
+      (copy cy, "Withdraw", "Why isn't it needed?", "Withdraw it for good", Step.withdraw),
+      (
+        copy pia,
+        "Send version 1 to be knitted",
+        "Why is there no correction?",
+        "Send to the checkers",
+        Step.send_back,
+      ),
+    )
+
+    tab = person.open_tab("/requests/1")
+    tab.click(opener)
+    tab.type(question, "It was the yarn")
+    measure_again(cy)
+    wait(15s)
+    tab.click(accept)
+    expect tab.has_text(css("body"), "changed since") and steps_taken(cy) == [:report, :remeasure]
+    tab.click(accept)
+    expect steps_taken(cy) == [:report, :remeasure, step]
+  })
+}
+
+test "a new version stops the first press of a checker who was entering a result"
+    with scenarios, test_tabs {
+  play(() => {
+    Desk { pia, cy, panel_id } = desk_with_long_sleeve()
+    _ = pia.send(issuing(pia, 200))
+    tab = cy.open_tab("/requests/1")
+    tab.type("Version that was knitted", "2")
+    tab.type("Measured width, cm", "40")
+    tab.type("Measured length, cm", "52")
+    _ = pia.send(revision(panel_id, 2, 188))
+    wait(15s)
+    tab.click("Reopen the request")
+    expect tab.has_text(css("body"), "changed since") and steps_taken(cy) == [:report, :issue]
+    tab.click("Reopen the request")
+    expect steps_taken(cy) == [:report, :issue, :reopen]
+  })
+}
