@@ -111,3 +111,26 @@ pub fn only_adds_history(before: State, after: State, user_id: Str) -> Bool {
 
   only_adds_steps and only_adds_comments
 }
+
+// `only_takes_steps` gives each change to a request a new step. This is the other way round: a new
+// step has to raise its request's revision by one, so it's the very step that was tested there.
+pub fn only_records_what_happened(before: State, after: State, now: Moment) -> Bool {
+  after.history.all_changes(before.history, (key, _, new_entry) => {
+    entry = new_entry else return true
+    (number, revision) = key
+    request = after.requests.get(number) else return false
+    revision == (before.requests.get(number)?.revision else 0) + 1
+      and request.revision == revision
+      and after.panels.get(request.panel_id)?.current == entry.current
+      and entry.at == now
+      and request.changed_at == now
+  })
+}
+
+// A comment is shown under the step that it names, so one that named no step would never be seen.
+pub fn comments_follow_steps(before: State, after: State) -> Bool {
+  after.comments.all_changes(before.comments, (key, _, new_comment) => {
+    comment = new_comment else return true
+    after.requests.get(key.0)?.revision == comment.revision
+  })
+}

@@ -162,5 +162,17 @@ pub State is saved_state.Stored {
       rules.only_adds_history(before, after, tx.user_id),
     )
     proved require kept_history
+
+    kept_record = tx.keeps_rule(
+      "a step in the history is the next one that its request took",
+      rules.only_records_what_happened(before, after, tx.now),
+    )
+    proved require kept_record
+
+    kept_comments = tx.keeps_rule(
+      "a comment follows its request's latest step",
+      rules.comments_follow_steps(before, after),
+    )
+    proved require kept_comments
   }
 }

@@ -80,7 +80,8 @@ fn force_step(edit db: State, step: Step, sample: Sample = sample_of(2)) {
     changed_at: Moment.epoch(),
   })
 
-  db.history.put((1, revision), entry_for(step, sample))
+  current = db.panels.get("sleeve")?.current else panic("there's no sleeve")
+  db.history.put((1, revision), Entry { ..entry_for(step, sample), current })
 }
 
 fn after_steps(steps: [Step]) -> State {
@@ -159,5 +160,57 @@ test "a request can't be answered by a revision that's passed off as its correct
       force_version(edit db, 3, version_with(188, origin))
       force_step(edit db, :issue)
     }) == broken
+  }
+}
+
+const unrecorded = "a step in the history is the next one that its request took"
+
+test "no step is added to the history of a request that doesn't take it" {
+  (before, passed) = (after_steps([:report, :send_back]), entry_for(:close, sample_of(2, 49.0)))
+  for key in [(1, 3), (1, 0), (1, 9), (2, 1)] {
+    expect broken_rule(before, :programmer, db => db.history.put(key, passed)) == unrecorded
+  }
+
+  // Nor can it come in beside a step that is taken.
+  expect broken_rule(before, :admin, db => {
+    force_step(edit db, :reopen)
+    db.history.put((1, 4), passed)
+  }) == unrecorded
+}
+
+test "a request's revision only goes up, and by one" {
+  before = after_steps([:report, :send_back])
+  for (revision, broken) in [(3, ""), (0, unrecorded), (-1, unrecorded), (4, unrecorded)] {
+    expect broken_rule(before, :checker, db => {
+      _ = db.requests.update(1, request => { request.revision = revision - 1 })
+      force_step(edit db, :reopen)
+    }) == broken
+  }
+}
+
+test "a step names the panel's current version, and the time that it was taken" {
+  (before, entry) = (after_steps([:report]), entry_for(:send_back, sample_of(2)))
+  later = Moment.epoch() + 1s
+  for (saved, changed_at, broken) in [
+    (copy entry, Moment.epoch(), ""),
+    (Entry { ..entry, current: 1 }, Moment.epoch(), unrecorded),
+    (Entry { ..entry, current: 3 }, Moment.epoch(), unrecorded),
+    (Entry { ..entry, at: later }, Moment.epoch(), unrecorded),
+    (copy entry, later, unrecorded),
+  ] {
+    expect broken_rule(before, :programmer, db => {
+      force_step(edit db, :send_back)
+      db.history.put((1, 2), saved)
+      _ = db.requests.update(1, request => { request.changed_at = changed_at })
+    }) == broken
+  }
+}
+
+test "a comment follows its request's latest step" {
+  (before, rule) =
+    (after_steps([:report, :send_back]), "a comment follows its request's latest step")
+  for (number, revision, broken) in [(1, 2, ""), (1, 1, rule), (1, 3, rule), (2, 2, rule)] {
+    comment = Comment { text: "Fine by me", revision, author_id: "ann", at: Moment.epoch() }
+    expect broken_rule(before, :checker, db => db.comments.put((number, "a"), comment)) == broken
   }
 }
