@@ -4,6 +4,7 @@ import ../share/counts { Program }
 import ../share/scaling
 import ./roles { Role }
 import ./state { State }
+import ./workflow { Step }
 
 pub fn only_names(before: State, after: State, user_id: Str) -> Bool {
   after.names.all_changes(before.names, (id, _, _) => id == user_id)
@@ -52,13 +53,40 @@ pub fn scales_from_knitted(before: State, after: State) -> Bool {
   })
 }
 
-// Without this, a mutation could get round the test above by calling its version a revision.
+// Without this, a mutation could get round the test above by calling its version a revision, or by
+// pointing to a correction from an earlier round.
 pub fn issues_only_corrections(before: State, after: State) -> Bool {
   after.history.all_changes(before.history, (key, _, new_entry) => {
     entry = new_entry else return true
     request = after.requests.get(key.0) else return entry.step != :issue
-    successor = after.versions.get((request.panel_id, entry.sample.version + 1))
-    entry.step != :issue or successor?.origin == :corrected(key.0)
+    successor = (copy request.panel_id, entry.sample.version + 1)
+    entry.step != :issue
+      or (after.versions.get(successor)?.origin == :corrected(key.0)
+        and not before.versions.has(successor))
+  })
+}
+
+pub fn origins_are_true(before: State, after: State) -> Bool {
+  after.versions.all_changes(before.versions, (key, _, new_version) => {
+    version = new_version else return true
+    match version.origin {
+      :first => key.1 == 1
+      :revised => key.1 > 1 and not version.note.is_blank()
+      :corrected(number) => step_taken(before, after, number) == :issue
+    }
+  })
+}
+
+// Returns the step that this change added to a request's history, if it added one.
+fn step_taken(before: State, after: State, number: Int) -> Step? {
+  key = (number, (try after.requests.get(number)).revision)
+  if before.history.has(key) { none } else { after.history.get(key)?.step }
+}
+
+pub fn versions_differ(before: State, after: State) -> Bool {
+  after.versions.all_changes(before.versions, (key, _, new_version) => {
+    (panel_id, number) = key
+    number <= 1 or after.versions.get((panel_id, number - 1))?.program != new_version?.program
   })
 }
 

@@ -133,6 +133,18 @@ pub State is saved_state.Stored {
     )
     proved require kept_scaling
 
+    kept_origins = tx.keeps_rule(
+      "a version is its panel's first, a revision that says why, or the answer to a request",
+      rules.origins_are_true(before, after),
+    )
+    proved require kept_origins
+
+    kept_difference = tx.keeps_rule(
+      "a version differs from the one that it follows",
+      rules.versions_differ(before, after),
+    )
+    proved require kept_difference
+
     kept_samples = tx.keeps_rule(
       "a sample is of a version that its panel has",
       rules.samples_have_versions(before, after),

@@ -21,7 +21,7 @@ test "only an admin sets someone else's name" {
 
 fn version_with(rows: Int, origin: Origin = :revised) -> Version {
   program = versions.checked(sleeve_counts(100, rows)) catch _ { panic("those don't fit") }
-  Version { program, origin, note: "", author_id: "ann", issued_at: Moment.epoch() }
+  Version { program, origin, note: "Roomier", author_id: "ann", issued_at: Moment.epoch() }
 }
 
 // Saves a version of the sleeve as its current one, with none of the mutations' checks.
@@ -32,7 +32,7 @@ fn force_version(edit db: State, number: Int, version: Version) {
 
 fn with_two_versions() -> State {
   var db = State {}
-  force_version(edit db, 1, version_with(212))
+  force_version(edit db, 1, version_with(212, :first))
   force_version(edit db, 2, version_with(200))
   db
 }
@@ -82,6 +82,12 @@ fn force_step(edit db: State, step: Step, sample: Sample = sample_of(2)) {
 
   current = db.panels.get("sleeve")?.current else panic("there's no sleeve")
   db.history.put((1, revision), Entry { ..entry_for(step, sample), current })
+}
+
+// Answers request 1 with version 3.
+fn force_correction(edit db: State, rows: Int) {
+  force_version(edit db, 3, version_with(rows, :corrected(1)))
+  force_step(edit db, :issue)
 }
 
 fn after_steps(steps: [Step]) -> State {
@@ -134,8 +140,7 @@ test "a correction is scaled from the version that was knitted" {
   // At 53 cm, version 2's 200 rows scale to between 176 and 188. Version 1's 212 would give 200.
   before = after_steps([:report])
   for (rows, broken) in [(176, ""), (188, ""), (164, rule), (212, rule)] {
-    correction = version_with(rows, :corrected(1))
-    expect broken_rule(before, :admin, db => force_version(edit db, 3, correction)) == broken
+    expect broken_rule(before, :admin, db => force_correction(edit db, rows)) == broken
   }
 
   var knitted_earlier = with_two_versions()
@@ -212,5 +217,63 @@ test "a comment follows its request's latest step" {
   for (number, revision, broken) in [(1, 2, ""), (1, 1, rule), (1, 3, rule), (2, 2, rule)] {
     comment = Comment { text: "Fine by me", revision, author_id: "ann", at: Moment.epoch() }
     expect broken_rule(before, :checker, db => db.comments.put((number, "a"), comment)) == broken
+  }
+}
+
+test "a request can't be answered by the correction from an earlier round" {
+  var before = after_steps([:report])
+  force_correction(edit before, 188)
+  force_step(edit before, :reopen)
+  expect broken_rule(before, :programmer, db => force_step(edit db, :issue))
+    == "a correction is scaled from the version that was knitted"
+}
+
+const false_origin =
+  "a version is its panel's first, a revision that says why, or the answer to a request"
+
+test "a version is only a correction if its request takes the step that issues it" {
+  correction = version_with(188, :corrected(1))
+  for last in [Step.remeasure, :send_back, :withdraw, :issue] {
+    before = after_steps([:report, last])
+    expect broken_rule(before, :admin, db => force_version(edit db, 3, correction)) == false_origin
+  }
+
+  expect broken_rule(after_steps([:report]), :admin, db => {
+    force_version(edit db, 3, correction)
+    force_step(edit db, :send_back)
+  }) == false_origin
+
+  expect broken_rule(
+    after_steps([:report, :withdraw]),
+    :admin,
+    db => force_correction(edit db, 188),
+  ) == "a request only changes by a recorded step, in its turn and by someone whose job it is"
+}
+
+test "version 1 is its panel's first, and no other is" {
+  for (origin, as_first, as_third) in [
+    (Origin.first, "", false_origin),
+    (Origin.revised, false_origin, ""),
+  ] {
+    version = version_with(188, origin)
+    expect broken_rule(State {}, :admin, db => force_version(edit db, 1, version)) == as_first
+    expect broken_rule(with_two_versions(), :admin, db => force_version(edit db, 3, version))
+      == as_third
+  }
+}
+
+test "a revision says why" {
+  unexplained = Version { ..version_with(188), note: each("", " \n") }
+  expect broken_rule(with_two_versions(), :admin, db => force_version(edit db, 3, unexplained))
+    == false_origin
+}
+
+test "a version differs from the one that it follows, but may go back to an earlier one" {
+  for (rows, broken) in [(212, ""), (200, "a version differs from the one that it follows")] {
+    expect broken_rule(
+      with_two_versions(),
+      :admin,
+      db => force_version(edit db, 3, version_with(rows)),
+    ) == broken
   }
 }
