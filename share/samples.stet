@@ -44,6 +44,11 @@ pub fn Sample.along(self, direction: Direction) -> Reading {
 }
 
 pub fn Sample.is_within_tolerance(self) -> Bool {
+  // `State.rules` calls this too, so only this claim would notice a slip in it.
+  claim result
+    == ((@measured.width.units - @intended.width.units).abs() <= @tolerance.units
+      and (@measured.length.units - @intended.length.units).abs() <= @tolerance.units)
+
   @along(:width).is_within_tolerance() and @along(:length).is_within_tolerance()
 }
 

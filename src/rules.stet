@@ -3,7 +3,7 @@
 import ../share/counts { Program }
 import ../share/scaling
 import ./roles { Role }
-import ./state { State }
+import ./state { Entry, State }
 import ./workflow { Step }
 
 pub fn only_names(before: State, after: State, user_id: Str) -> Bool {
@@ -124,6 +124,34 @@ pub fn closes_on_current(before: State, after: State) -> Bool {
     request.status != :closed
       or (old_request?.status == :to_knit
         and after.panels.get(request.panel_id)?.current == request.sample.version)
+  })
+}
+
+// Otherwise a close could widen the tolerance, or move the intended size, until its sample passed.
+pub fn steps_keep_figures(before: State, after: State) -> Bool {
+  after.history.all_changes(before.history, (key, _, new_entry) => {
+    entry = new_entry else return true
+    Entry { step, sample, .. } = entry
+    previous = before.requests.get(key.0)?.sample else return step is :report
+    match step {
+      :report | :remeasure => true
+      :close | :reopen =>
+        sample.intended == previous.intended and sample.tolerance == previous.tolerance
+      :issue | :send_back | :withdraw => sample == previous
+    }
+  })
+}
+
+pub fn steps_have_reasons(before: State, after: State) -> Bool {
+  after.history.all_changes(before.history, (_, _, new_entry) => {
+    entry = new_entry else return true
+    Entry { step, sample, note, .. } = entry
+    match step {
+      :report | :remeasure | :reopen => sample.measured != sample.intended
+      :issue => true
+      :close => sample.is_within_tolerance() or not note.is_blank()
+      :send_back | :withdraw => not note.is_blank()
+    }
   })
 }
 

@@ -181,6 +181,18 @@ pub State is saved_state.Stored {
     )
     proved require kept_record
 
+    kept_figures = tx.keeps_rule(
+      "a step only changes the figures that it's there to enter",
+      rules.steps_keep_figures(before, after),
+    )
+    proved require kept_figures
+
+    kept_reasons = tx.keeps_rule(
+      "a step has its reason, in its sample or in its note",
+      rules.steps_have_reasons(before, after),
+    )
+    proved require kept_reasons
+
     kept_comments = tx.keeps_rule(
       "a comment follows its request's latest step",
       rules.comments_follow_steps(before, after),

@@ -1,5 +1,6 @@
 // These tests break each rule on purpose. The mutations never do, so nothing else would notice if a
 // rule were weakened or removed.
+import ../share/samples { Dimensions }
 import ./checking { sample_of }
 import ./panels { sleeve, sleeve_counts }
 import ./versions
@@ -66,7 +67,7 @@ test "a version has only one successor" {
 }
 
 fn entry_for(step: Step, sample: Sample) -> Entry {
-  Entry { step, sample, current: 2, note: "", author_id: "ann", at: Moment.epoch() }
+  Entry { step, sample, current: 2, note: "It was the yarn", author_id: "ann", at: Moment.epoch() }
 }
 
 // Takes request 1 through a step, with none of the mutations' checks.
@@ -275,5 +276,76 @@ test "a version differs from the one that it follows, but may go back to an earl
       :admin,
       db => force_version(edit db, 3, version_with(rows)),
     ) == broken
+  }
+}
+
+const moved_figures = "a step only changes the figures that it's there to enter"
+
+test "a close or a reopening keeps the intended size and the tolerance" {
+  (before, step) = (after_steps([:report, :send_back]), each(Step.close, Step.reopen))
+  sample = sample_of(2, 52.0)
+  for (entered, broken) in [
+    (sample, ""),
+    (Sample { ..sample, tolerance: 3.0 }, moved_figures),
+    (Sample { ..sample, intended: Dimensions { width: 40.0, length: 51.5 } }, moved_figures),
+    (Sample { ..sample, intended: Dimensions { width: 40.5, length: 49.0 } }, moved_figures),
+  ] {
+    expect broken_rule(before, :checker, db => force_step(edit db, step, entered)) == broken
+  }
+}
+
+test "not even an admin changes a sample while answering or withdrawing its request" {
+  (before, other) = (after_steps([:report]), sample_of(2, 52.0))
+  for step in [Step.send_back, :withdraw] {
+    expect broken_rule(before, :admin, db => force_step(edit db, step, other)) == moved_figures
+  }
+
+  expect broken_rule(before, :admin, db => {
+    force_version(edit db, 3, version_with(188, :corrected(1)))
+    force_step(edit db, :issue, other)
+  }) == moved_figures
+
+  tighter = Sample { ..other, tolerance: 0.5 }
+  expect broken_rule(before, :admin, db => force_step(edit db, :remeasure, tighter)) == ""
+}
+
+const no_reason = "a step has its reason, in its sample or in its note"
+
+fn force_blank_step(edit db: State, step: Step, sample: Sample = sample_of(2)) {
+  force_step(edit db, step, sample)
+  revision = db.history.count_under(1)
+  _ = db.history.update((1, revision), entry => { entry.note = " " })
+}
+
+test "a sample that's outside tolerance in either direction is only passed with a reason" {
+  before = after_steps([:report, :send_back])
+  for (sample, broken) in [
+    (sample_of(2, length: 50.0, width: 39.0), ""),
+    (sample_of(2, length: 48.0, width: 41.0), ""),
+    (sample_of(2, length: 50.1), no_reason),
+    (sample_of(2, length: 47.9), no_reason),
+    (sample_of(2, length: 49.0, width: 41.1), no_reason),
+    (sample_of(2, length: 49.0, width: 38.9), no_reason),
+  ] {
+    expect broken_rule(before, :checker, db => force_blank_step(edit db, :close, sample)) == broken
+    expect broken_rule(before, :checker, db => force_step(edit db, :close, sample)) == ""
+  }
+}
+
+test "withdrawing a request or sending it back takes a reason" {
+  (before, step) = (after_steps([:report]), each(Step.withdraw, Step.send_back))
+  expect broken_rule(before, :admin, db => force_step(edit db, step)) == ""
+  expect broken_rule(before, :admin, db => force_blank_step(edit db, step)) == no_reason
+}
+
+test "a sample that's exactly the intended size isn't sent for correction" {
+  for (before, step) in [
+    (with_two_versions(), Step.report),
+    (after_steps([:report]), Step.remeasure),
+    (after_steps([:report, :send_back]), Step.reopen),
+  ] {
+    for (sample, broken) in [(sample_of(2, 49.1), ""), (sample_of(2, 49.0), no_reason)] {
+      expect broken_rule(before, :checker, db => force_step(edit db, step, sample)) == broken
+    }
   }
 }
