@@ -10,6 +10,12 @@ pub type Tenths = Decimal(1)
 pub data Scaling { knitted: Count, reading: Reading }
 
 pub fn of(knitted: Program, sample: Sample, direction: Direction) -> Scaling {
+  claim result.reading.tolerance == sample.tolerance
+  claim (result.knitted, result.reading.measured, result.reading.intended) == match direction {
+    :width => (knitted.stitches, sample.measured.width, sample.intended.width)
+    :length => (knitted.rows, sample.measured.length, sample.intended.length)
+  }
+
   Scaling { knitted: knitted.along(direction), reading: sample.along(direction) }
 }
 
@@ -60,6 +66,8 @@ pub fn Scaling.choices(self) -> List<Total> {
     if @offers(total) { result.has(total) }
   }
 
+  claim every i in 1..result.size { result[i - 1] < result[i] }
+
   var totals = List<Total>()
   (below, above, knitted) = (@below(), @above(), @knitted.total)
   if below is some(total) and knitted < total { totals.push(knitted) }
@@ -91,15 +99,77 @@ pub fn Scaling.suggested(self) -> Total {
 }
 
 // The scaled count to one decimal place, for showing.
-pub fn Scaling.scaled(self) -> Tenths { Tenths.units(rounded(10 * @numerator(), @denominator())) }
+pub fn Scaling.scaled(self) -> Tenths {
+  claim is_rounded(
+    result.units,
+    10 * @knitted.total * @reading.intended.units,
+    @reading.measured.units,
+  )
+
+  Tenths.units(rounded(10 * @numerator(), @denominator()))
+}
 
 // The size that `total` should come out at, if it's knitted as the sample was.
 pub fn Scaling.expected(self, total: Total) -> Cm {
+  claim is_rounded(result.units, total * @reading.measured.units, @knitted.total)
+
+  // More stitches or rows never promise a smaller panel, or fewer a larger one.
+  claim if total >= @knitted.total { result >= @reading.measured }
+  claim if total <= @knitted.total { result <= @reading.measured }
+
   Cm.units(rounded(total * @reading.measured.units, @knitted.total))
+}
+
+// Whether `total` gets a tick, and not a cross. That goes by the size that's shown beside it.
+pub fn Scaling.would_pass(self, total: Total) -> Bool {
+  spec slack = @reading.tolerance.units
+  spec knitted = @knitted.total
+  claim result == ((@expected(total).units - @reading.intended.units).abs() <= slack)
+
+  // Before rounding, a tick is never more than half a millimeter out, and a cross is always out.
+  claim result == (-(2 * slack + 1) * knitted <= 2 * @overshoot(total) < (2 * slack + 1) * knitted)
+  claim if total == knitted { result == @reading.is_within_tolerance() }
+
+  @reading.accepts(@expected(total))
+}
+
+// A programmer is never steered to a cross when some workable count would get a tick.
+pub proof fn suggests_a_tick(scaling: Scaling, other: Total) {
+  claim if scaling.knitted.pattern.fits(other) and scaling.would_pass(other) {
+    scaling.would_pass(scaling.suggested())
+  }
+
+  // Halves are rounded up, so only a tie at the very ends of the band could tick the smaller count
+  // and cross the larger. The steps show that no sample gives that tie.
+  (suggested, pattern) = (scaling.suggested(), scaling.knitted.pattern)
+  if pattern.fits(other) and scaling.would_pass(other) and not scaling.would_pass(suggested) {
+    (knitted, reading) = (scaling.knitted.total, scaling.reading)
+    band = 2 * reading.tolerance.units + 1
+    prove 2 * scaling.overshoot(suggested) == band * knitted
+      and 2 * scaling.overshoot(other) == -band * knitted
+
+    // The two are a repeat apart, so a repeat knits as long as the band is wide.
+    other_repeats = (other - pattern.edge) / pattern.repeat
+    knitted_repeats = (knitted - pattern.edge) / pattern.repeat
+    prove other == other_repeats * pattern.repeat + pattern.edge
+    prove knitted == knitted_repeats * pattern.repeat + pattern.edge
+    prove pattern.fits(other + pattern.repeat)
+    prove other + pattern.repeat == suggested
+
+    // Twice the measured size would then be an odd number of millimeters.
+    prove 2 * reading.measured.units * knitted
+      == (2 * reading.intended.units - band + 2 * (knitted_repeats - other_repeats) * band)
+        * knitted
+  }
 }
 
 fn rounded(numerator: Int, denominator: Int) -> Int {
   (2 * numerator + denominator) / (2 * denominator)
+}
+
+// Whether no whole number is nearer to the fraction than `whole` is.
+spec fn is_rounded(whole: Int, numerator: Int, denominator: Int) -> Bool {
+  2 * (whole * denominator - numerator).abs() <= denominator
 }
 
 // What may be issued, in the brief's terms: the knitted count, or a workable one that has no other
@@ -143,6 +213,23 @@ pub fn corrected(knitted: Program, sample: Sample, stitches: Total, rows: Total)
 // Returns the width and length that `next` should come out at. A sample says nothing about another
 // pattern, and one that's being knitted again is hoped to come out differently, so those give none.
 pub fn forecast(knitted: Program, sample: Sample, next: Program) -> (Cm, Cm)? {
+  claim (result is not none)
+    == (next.stitches.pattern == knitted.stitches.pattern
+      and next.rows.pattern == knitted.rows.pattern
+      and (next.stitches.total, next.rows.total) != (knitted.stitches.total, knitted.rows.total))
+  claim if result is some((width, length)) {
+    is_rounded(
+      width.units,
+      next.stitches.total * sample.measured.width.units,
+      knitted.stitches.total,
+    )
+      and is_rounded(
+        length.units,
+        next.rows.total * sample.measured.length.units,
+        knitted.rows.total,
+      )
+  }
+
   has_same_pattern =
     next.stitches.pattern == knitted.stitches.pattern and next.rows.pattern == knitted.rows.pattern
   if next == knitted or not has_same_pattern { return none }

@@ -46,6 +46,20 @@ test "figures are rounded to the nearest tenth" {
   expect cuff.scaled() == 25.7 and cuff.expected(25) == 5.8 and cuff.expected(26) == 6.1
 }
 
+test "a count is ticked if the size that's shown beside it is within tolerance" {
+  sleeve = knitted_at(200, 1, 0, 50.0, 40.2)  // Each row is 0.25 cm, and 39.7 to 40.7 would pass.
+  expect [158, 159, 162, 163].map(total => (sleeve.expected(total), sleeve.would_pass(total)))
+    == [(39.5, false), (39.8, true), (40.5, true), (40.8, false)]
+  cuff = knitted_at(300, 1, 0, 10.0, 9.0)  // 286 rows are 9.53 cm, and 254 are 8.47.
+  expect [253, 254, 286, 287].map(total => cuff.would_pass(total)) == [false, true, true, false]
+}
+
+test "the largest and smallest figures are scaled exactly" {
+  expect knitted_at(9_999, 1, 0, 0.1, 999.9).scaled() == 99_980_001.0
+  expect knitted_at(1, 1, 0, 999.9, 0.1).expected(9_999) == 9_998_000.1
+  expect knitted_at(9_999, 1, 0, 0.1, 999.9).expected(1) == 0.0
+}
+
 // Any more might not fit in a count.
 type FewRepeats = Int where 1 <= it <= 9
 

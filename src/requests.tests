@@ -103,6 +103,10 @@ test "a report starts from the intended size of the panel's latest request"
 
 // ## Correcting
 
+// The strokes of the two icons.
+const tick = "M20 6 9 17l-5-5"
+const cross = "M18 6 6 18M6 6l12 12"
+
 test "a programmer sees the choices on either side, and issues one" with scenarios, test_tabs {
   play(() => {
     (pia, cy) = (programmer("pia"), checker("cy"))
@@ -130,6 +134,12 @@ test "a programmer sees the choices on either side, and issues one" with scenari
     expect tab.texts(css(".length .total"))
       == ["188 rows (−24)", "200 rows (−12)", "212 rows (as knitted)"]
     expect tab.texts(css(".length .success")) == ["50.0 cm · 1.0 cm too long"]
+
+    marks = [1, 2, 3].map(i => {
+      tab.attribute(css(".length .option:nth-child({i}) .outcome path"), "d") else ""
+    })
+
+    expect marks == [cross, tick, cross]
 
     // The tape runs from 46 to 54 cm, so 47 is an eighth of the way along, and 48 to 50 a quarter.
     expect tab.is_checked("200 rows")

@@ -31,7 +31,7 @@ pub view Choices(scaling: Scaling, direction: Direction, chosen: Total?, on.choo
       }
     </div>
     <Tape scaling={scaling} chosen={chosen}/>
-    if not scaling.choices().any(total => @reading.accepts(scaling.expected(total))) {
+    if not scaling.choices().any(total => scaling.would_pass(total)) {
       <p class="no-fit warning">
         "No whole number of repeats is within tolerance. To change the repeat or the edge, revise the panel by hand."
       </p>
@@ -51,7 +51,7 @@ fn kind(scaling: Scaling, total: Total) -> Str {
 view Choice(scaling: Scaling, direction: Direction, total: Total) {
   expected = scaling.expected(total)
   change = total - scaling.knitted.total
-  is_fine = scaling.reading.accepts(expected)
+  is_fine = scaling.would_pass(total)
 
   <span class="kind">
     {kind(scaling, total)}
