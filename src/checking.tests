@@ -1,9 +1,9 @@
 import calls { ExportCall }
-import tasks
 import server/scenarios { TestClient, anonymous }
 import ../share/samples { Dimensions, Span }
 import ./correcting { issuing, row_counts }
-import ./main { play }
+import ./desk
+import ./main { Lag, only_winner, play, race }
 import ./panels { add_sleeve }
 import ./people { checker, programmer }
 import ./versions { revision }
@@ -55,13 +55,13 @@ test "a report is of a real version that came out wrong, and comes from a checke
   })
 }
 
-test "two checkers report one panel at once, and only one request is opened" with scenarios {
+test "two checkers report one panel at once, and only one request is opened" (lags: [Lag; 2])
+    with scenarios {
   play(() => {
     (id, checkers) = (add_sleeve(programmer("pia")), [checker("cy"), checker("di")])
-    simulate(only: [], () => {
-      replies = tasks.map_index(2, i => checkers[i].post_call(reporting(id)))
-      expect replies.count(reply => reply.status() == 200) == 1
-    })
+    samples = [sample_of(1, 53.0), sample_of(1, 52.0)]
+    winner = only_winner(race(lags, i => checkers[i].post_call(reporting(id, samples[i]))))
+    expect checkers[0].send(Server.desk.of_panel(id)).map(row => row.sample) == [samples[winner]]
   })
 }
 

@@ -1,8 +1,7 @@
 import calls { ExportCall }
-import tasks
 import server/scenarios { TestClient, kill, start }
 import ./checking { as_seen, Desk, desk_with_long_sleeve, reporting, sample_of }
-import ./main { play }
+import ./main { Lag, only_winner, play, race }
 import ./panels { add_sleeve }
 import ./people { checker, programmer }
 import ./versions { revision }
@@ -63,17 +62,16 @@ test "a correction isn't issued from figures that have since been replaced" with
   })
 }
 
-test "of two corrections and a revision that are sent at once, only one is issued" with scenarios {
+test "of two corrections and a revision that are sent at once, only one is issued" (lags: [Lag; 3])
+    with scenarios {
   play(() => {
     Desk { pia, panel_id, .. } = desk_with_long_sleeve()
     programmers = [programmer("raj"), programmer("sam"), copy pia]
     attempts = [issuing(pia, 188), issuing(pia, 200), revision(panel_id, 1, 224)]
-    simulate(only: [], () => {
-      replies = tasks.map_index(3, i => programmers[i].post_call(attempts[i]))
-      winners = replies.map(reply => reply.status() == 200)
-      expect winners.count(won => won) == 1
-      expect row_counts(pia, panel_id) == [[188, 200, 224][winners.find(true) else 0], 212]
-    })
+    winner = only_winner(race(lags, i => programmers[i].post_call(attempts[i])))
+    expect row_counts(pia, panel_id) == [[188, 200, 224][winner], 212]
+    expect pia.send(Server.requests.one(1)).status
+      == if winner == 2 { :to_correct } else { :to_knit }
   })
 }
 

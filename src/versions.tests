@@ -1,8 +1,8 @@
 import calls { ExportCall }
-import tasks
 import test_tabs { css }
 import server/scenarios { wait }
-import ./main { play }
+import ./correcting { row_counts }
+import ./main { Lag, only_winner, play, race }
 import ./panels { add_sleeve, sleeve_counts }
 import ./people { checker, programmer }
 
@@ -49,16 +49,13 @@ test "a programmer who started from an old version is told who got there first" 
   })
 }
 
-test "three programmers revise one version at once, and only one succeeds" with scenarios {
+test "three programmers revise one version at once, and only one succeeds" (lags: [Lag; 3])
+    with scenarios {
   play(() => {
     programmers = ["pia", "raj", "sam"].map(name => programmer(name))
     id = add_sleeve(programmers[0])
-    simulate(only: [], () => {
-      replies = tasks.map_index(3, i => programmers[i].post_call(revision(id, 1, 176 + 12 * i)))
-      expect replies.count(reply => reply.status() == 200) == 1
-    })
-
-    expect programmers[0].send(Server.panels.one(id)).versions.size == 2
+    winner = only_winner(race(lags, i => programmers[i].post_call(revision(id, 1, 176 + 12 * i))))
+    expect row_counts(programmers[0], id) == [176 + 12 * winner, 212]
   })
 }
 
