@@ -17,6 +17,14 @@ export mutation report(
   sample: Sample,
   note: Note,
 ) -> Int {
+  claim if succeeds {
+    (old db).requests.row(result) is none
+      and db.requests.row(result) is some(saved)
+      and saved.panel_id == panel_id
+      and saved.sample == sample
+      and steps.has_taken(db, result, :report, note)
+  }
+
   access.permit(tx, :checking)
   check_needs_correcting(db, user, panel_id, sample)
   check_none_is_open(db, user, panel_id)
@@ -36,6 +44,14 @@ export mutation remeasure(
   change: Edit<Sample>,
   note: Note,
 ) -> Sample {
+  // `over` fails unless the saved figures are the ones that the form started from.
+  claim if succeeds {
+    (old db).requests.row(number) is some(earlier)
+      and result == change.over(earlier.sample)
+      and db.requests.row(number)?.sample == result
+      and steps.has_taken(db, number, :remeasure, note)
+  }
+
   request = steps.begin(db, tx, user, number, :remeasure)
   sample = change.over(request.sample)
   check_needs_correcting(db, user, request.panel_id, sample)
@@ -57,6 +73,8 @@ export mutation close(
   note: Note,
 ) {
   claim if succeeds { steps.is_as_seen(old db, seen.value) }
+  claim if succeeds { steps.has_taken(db, seen.value.number, :close, note) }
+  claim if succeeds { has_measurement(db, seen.value.number, knitted) }
 
   request = steps.decide(db, tx, user, seen, :close)
   versions.check_is_current(db, user, request.panel_id, knitted.version)
@@ -78,6 +96,8 @@ export mutation reopen(
   note: Note,
 ) {
   claim if succeeds { steps.is_as_seen(old db, seen.value) }
+  claim if succeeds { steps.has_taken(db, seen.value.number, :reopen, note) }
+  claim if succeeds { has_measurement(db, seen.value.number, knitted) }
 
   request = steps.decide(db, tx, user, seen, :reopen)
   sample = request.sample.followed_by(knitted)
@@ -94,10 +114,18 @@ export mutation withdraw(
   note: Note,
 ) {
   claim if succeeds { steps.is_as_seen(old db, seen.value) }
+  claim if succeeds { steps.has_taken(db, seen.value.number, :withdraw, note) }
 
   request = steps.decide(db, tx, user, seen, :withdraw)
   steps.check_has_reason(note, "Say why it's being withdrawn.")
   steps.record(edit db, tx, user, seen.value.number, request, :withdraw, request.sample, note)
+}
+
+// The next correction is scaled from these, so they have to be what the checker entered.
+spec fn has_measurement(db: State, number: Int, knitted: Measurement) -> Bool {
+  db.requests.row(number) is some(request)
+    and request.sample.version == knitted.version
+    and request.sample.measured == knitted.measured
 }
 
 fn check_needs_correcting(db: State, user: User, panel_id: Str, sample: Sample) {

@@ -22,6 +22,15 @@ export mutation issue(
   note: Note,
 ) -> VersionNumber {
   claim if succeeds { steps.is_as_seen(old db, seen.value) }
+  claim if succeeds { steps.has_taken(db, seen.value.number, :issue, note) }
+  claim if succeeds {
+    (old db).requests.row(seen.value.number) is some(answered)
+      and versions.was_succeeded(old db, db, answered.panel_id, answered.sample.version)
+      and result == answered.sample.version + 1
+      and db.versions.row((answered.panel_id, result)) is some(saved)
+      and saved.program.stitches.total == stitches
+      and saved.program.rows.total == rows
+  }
 
   number = seen.value.number
   request = steps.decide(db, tx, user, seen, :issue)
@@ -46,6 +55,7 @@ export mutation send_back(
   note: Note,
 ) {
   claim if succeeds { steps.is_as_seen(old db, seen.value) }
+  claim if succeeds { steps.has_taken(db, seen.value.number, :send_back, note) }
 
   request = steps.decide(db, tx, user, seen, :send_back)
   steps.check_has_reason(note, "Tell the checker why there's no correction.")

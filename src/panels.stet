@@ -57,6 +57,11 @@ pub data NewPanel { details: Details, program: TypedProgram }
 
 // Adds a panel with its first version, and returns its id.
 export mutation add(_user: User, edit db: State, edit tx: Tx, panel: NewPanel) -> Text {
+  claim if succeeds {
+    db.panels.row(result)?.details == panel.details
+      and versions.has_counts(db, result, 1, panel.program)
+  }
+
   access.permit(tx, :programming)
   id = tx.new_id()
   check_name_is_free(db, id, panel.details)

@@ -28,6 +28,14 @@ pub spec fn is_as_seen(db: State, seen: Standing) -> Bool {
     and db.panels.row(request.panel_id)?.current == seen.current
 }
 
+// Whether a request's latest step is this one, with this note.
+pub spec fn has_taken(db: State, number: Int, step: Step, note: Note) -> Bool {
+  db.requests.row(number) is some(request)
+    and db.history.row((number, request.revision)) is some(entry)
+    and entry.step == step
+    and entry.note == note
+}
+
 // Returns the request, if the caller may take this step now.
 pub fn begin(db: State, tx: Tx, user: User, number: Int, step: Step) -> Request {
   access.permit(tx, step.job)

@@ -43,11 +43,37 @@ export mutation revise(
   program: TypedProgram,
   note: Note,
 ) -> VersionNumber {
+  claim if succeeds {
+    was_succeeded(old db, db, panel_id, follows)
+      and result == follows + 1
+      and has_counts(db, panel_id, result, program)
+  }
+
   access.permit(tx, :programming)
   check_is_current(db, user, panel_id, follows)
   fitted = checked(program)
   if note.is_blank() { fail calls.invalid("Say why it's changing.", field: "note") }
   add_successor(edit db, tx, user, panel_id, fitted, :revised, note)
+}
+
+// Whether `number` was the panel's current version, and the next one now is. `State.rules` never
+// lets a panel go back, so that can only happen once for each version.
+pub spec fn was_succeeded(before: State, after: State, panel_id: Text, number: Int) -> Bool {
+  before.panels.row(panel_id)?.current == number
+    and after.panels.row(panel_id)?.current == number + 1
+}
+
+// Whether a version is saved with the figures that were typed.
+pub spec fn has_counts(db: State, panel_id: Text, number: Int, typed: TypedProgram) -> Bool {
+  db.versions.row((panel_id, number)) is some(version)
+    and is_as_typed(version.program.stitches, typed.stitches)
+    and is_as_typed(version.program.rows, typed.rows)
+}
+
+spec fn is_as_typed(count: Count, typed: TypedCount) -> Bool {
+  count.total == typed.total
+    and count.pattern.repeat == typed.repeat
+    and count.pattern.edge == typed.edge
 }
 
 // This is what stops the second of two programmers who both started from one version.
