@@ -1,0 +1,264 @@
+// The real server against a plain model of one sleeve, which is written from NOTES.md and shares no
+// code with it. A server that refused everything would keep every rule, but wouldn't match this.
+import calls { Edit, Seen }
+import server/scenarios { Reply, TestClient }
+import ../share/samples { Measurement, Sample, Span }
+import ./account { signed_in }
+import ./checking { sample_of }
+import ./correcting { row_counts }
+import ./desk
+import ./main { Lag, play, race }
+import ./panels { add_sleeve, sleeve_counts }
+import ./people { checker, programmer }
+import ./requests
+import ./steps { Standing }
+import ./versions
+import ./workflow { Status }
+
+// ## The model
+
+type Deed = report | remeasure | issue | send_back | close | reopen | withdraw | revise
+
+table Person | shown: Str {
+  cy         | "cy"
+  pia        | "pia"
+  admin      | "Admin"
+}
+
+// `history` has a line such as "cy report" for each step.
+data PlainRequest { status: Status, sample: Sample, history: List<Text> }
+
+// `rows` has each version's count. Both lists start with number 1.
+data Model { rows: List<Int> = [212], requests: List<PlainRequest> = [] }
+
+// `seen` and `seen_sample` are what the caller's screen shows. A deed uses only the fields it
+// needs.
+data Call {
+  deed: Deed,
+  by: Person,
+  seen: Standing,
+  seen_sample: Sample,
+  sample: Sample,
+  rows: Int,
+  note: Text,
+}
+
+// Returns the workable row counts just below and above the scaled one, by trying each in turn.
+fn nearest_rows(knitted: Int, length: Span) -> (Int, Int) {
+  var below = 32, above = 32
+  while length * (below + 12) <= Span(49.0) * knitted { below += 12 }
+  while length * above < Span(49.0) * knitted { above += 12 }
+  (below, above)
+}
+
+fn Model.has_open_request(self) -> Bool {
+  @requests.any(request => request.status is :to_correct | :to_knit)
+}
+
+fn Model.allows(self, call: Call) -> Bool {
+  is_programming = call.deed is :issue | :send_back | :revise
+  if call.by == if is_programming { :cy } else { :pia } { return false }
+
+  (current, has_note, length) = (@rows.size, call.note != "", call.sample.measured.length)
+  needs_correcting = call.sample.version <= current and length != 49.0
+  if call.deed is :report { return needs_correcting and not @has_open_request() }
+  if call.deed is :revise {
+    return call.sample.version == current and call.rows != @rows[current - 1] and has_note
+  }
+
+  request = @requests.get(call.seen.number - 1) else return false
+  is_as_seen = call.seen.revision == request.history.size and call.seen.current == current
+  (below, above) = nearest_rows(@rows[request.sample.version - 1], request.sample.measured.length)
+  match (call.deed, request.status) {
+    (:remeasure, :to_correct) =>
+      needs_correcting and call.seen_sample == request.sample and call.sample != request.sample
+    (:issue, :to_correct) => is_as_seen
+      and request.sample.version == current
+      and (call.rows == below or call.rows == above)
+      and call.rows != @rows[current - 1]
+    (:send_back, :to_correct) | (:withdraw, :to_correct | :to_knit) => is_as_seen and has_note
+    (:close, :to_knit) =>
+      is_as_seen and call.sample.version == current and (48.0 <= length <= 50.0 or has_note)
+    (:reopen, :to_knit) => is_as_seen and needs_correcting
+    (:reopen, :closed) => is_as_seen and needs_correcting and not @has_open_request()
+    else => false
+  }
+}
+
+// Returns false, and changes nothing, if the call should be refused.
+fn Model.apply(edit self, call: Call) -> Bool {
+  if not @allows(call) { return false }
+  if call.deed is :issue | :revise { @rows.push(call.rows) }
+  if call.deed is :revise { return true }
+
+  line: Text = "{call.by.shown} {call.deed.name}"
+  if call.deed is :report {
+    @requests.push(PlainRequest { status: :to_correct, sample: call.sample, history: [line] })
+    return true
+  }
+
+  edit request = @requests[call.seen.number - 1]
+  request.history.push(line)
+  if call.deed is :remeasure | :close | :reopen { request.sample = call.sample }
+  request.status = match call.deed {
+    :issue | :send_back => :to_knit
+    :close => :closed
+    :withdraw => :withdrawn
+    else => :to_correct
+  }
+
+  true
+}
+
+// ## What people try
+
+// The sleeve should be 48 to 50 cm long.
+table Length | cm: Span {
+  long       | 53.0
+  short      | 45.0
+  just_out   | 50.1
+  just_in    | 48.0
+  exact      | 49.0
+}
+
+// Each call has at most one thing odd about it, so that plenty of them succeed.
+type Twist =
+  | plain
+  | larger_count
+  | far_count
+  | by_admin
+  | wrong_job
+  | old_screen
+  | earlier_request
+  | earlier_version
+  | unissued_version
+  | no_note
+
+data Action { deed: Deed, twist: Twist, length: Length }
+
+// Returns the call that someone who is looking at this model would make.
+fn Model.call_for(self, action: Action) -> Call {
+  Action { deed, twist, length } = action
+  number = max(1, @requests.size - if twist is :earlier_request { 1 } else { 0 })
+  (request, current) = (@requests.get(number - 1), @rows.size)
+  seen_sample = request?.sample else sample_of(1)
+  (below, above) = nearest_rows(@rows[seen_sample.version - 1], seen_sample.measured.length)
+  version = match twist {
+    :earlier_version => max(1, current - 1)
+    :unissued_version => current + 1
+    else => current
+  }
+
+  is_by_pia = (deed is :issue | :send_back | :revise) != (twist is :wrong_job)
+  Call {
+    deed,
+    by: if twist is :by_admin { :admin } else if is_by_pia { :pia } else { :cy },
+    seen: Standing { number, revision: request?.history.size else 0, current },
+    seen_sample,
+    sample: sample_of(version, length.cm),
+    rows: match twist {
+      :larger_count => above
+      :far_count => above + 12
+      else => below
+    },
+    note: if twist is :no_note { "" } else { "It was the yarn" },
+  }
+}
+
+// ## The server
+
+// `people` are in the order of `Person`.
+data Factory { people: List<TestClient>, panel_id: Text }
+
+fn open_factory() -> Factory {
+  pia = programmer("pia")
+  Factory { panel_id: add_sleeve(pia), people: [checker("cy"), pia, signed_in("admin")] }
+}
+
+fn Factory.send(self, call: Call) -> Reply {
+  Call { deed, by, seen, seen_sample, sample, rows, note } = call
+  (client, decision) = (@people[Int(by)], Seen.of(seen))
+  knitted = Measurement { version: sample.version, measured: sample.measured }
+  match deed {
+    :report => client.post_call(Server.checking.report(@panel_id, sample, note))
+    :remeasure =>
+      client.post_call(Server.checking.remeasure(seen.number, Edit.of(seen_sample, sample), note))
+    :issue => client.post_call(Server.correcting.issue(decision, 100, rows, note))
+    :send_back => client.post_call(Server.correcting.send_back(decision, note))
+    :close => client.post_call(Server.checking.close(decision, knitted, note))
+    :reopen => client.post_call(Server.checking.reopen(decision, knitted, note))
+    :withdraw => client.post_call(Server.checking.withdraw(decision, note))
+    :revise => client.post_call(
+      Server.versions.revise(@panel_id, sample.version, sleeve_counts(100, rows), note)
+    )
+  }
+}
+
+// A 500 would mean that a mutation had left it to `State.rules` to stop the call.
+fn was_accepted(reply: Reply) -> Bool {
+  expect reply.status() is 200 | 400 | 403 | 404
+  reply.status() == 200
+}
+
+// Returns what the server shows, in the model's terms.
+fn Factory.shown(self) -> Model {
+  cy = @people[0]
+  requests = cy.send(Server.desk.of_panel(@panel_id)).reversed().map(row => {
+    request = cy.send(Server.requests.one(row.number))
+    history = request.history.map(entry => "{entry.author} {entry.step.name}")
+    PlainRequest { status: request.status, sample: request.sample, history }
+  })
+
+  Model { rows: row_counts(cy, @panel_id).reversed(), requests }
+}
+
+// Takes each action in both the server and a model, and returns the model.
+fn Factory.work_through(self, actions: [Action]) -> Model {
+  var model = Model {}, previous = Model {}
+  for action in actions {
+    call = if action.twist is :old_screen {
+      previous.call_for(action)
+    } else {
+      model.call_for(action)
+    }
+
+    if model.allows(call) { previous = model }
+    expect was_accepted(@send(call)) == model.apply(call)
+  }
+
+  expect @shown() == model
+  model
+}
+
+test "the server accepts just what a plain model does, and shows the same" (actions: [Action; 40])
+    with scenarios {
+  set_time_limit(2m)
+  play(() => { _ = open_factory().work_through(actions) })
+}
+
+const orders_of_three = [[0, 1, 2], [0, 2, 1], [1, 0, 2], [1, 2, 0], [2, 0, 1], [2, 1, 0]]
+
+test "any three calls at once end as if they had taken turns" (
+  earlier: [Action; 12],
+  rivals: [Action; 24],
+  lags: [Lag; 3],
+) with scenarios {
+  set_time_limit(2m)
+  play(() => {
+    factory = open_factory()
+    start = factory.work_through(earlier)
+
+    // Calls that would each succeed alone come first, since those are the ones that can collide.
+    calls = rivals.map(action => start.call_for(action)).sorted_by(call => not start.allows(call))
+    accepted = race(lags, i => factory.send(calls[i])).map(reply => was_accepted(reply))
+    shown = factory.shown()
+    expect orders_of_three.any(order => {
+      var model = copy start
+      for i in order {
+        if model.apply(calls[i]) != accepted[i] { return false }
+      }
+
+      model == shown
+    })
+  })
+}
