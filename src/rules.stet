@@ -118,6 +118,15 @@ pub fn leaves_samples_alone(before: State, after: State) -> Bool {
   })
 }
 
+pub fn opens_one_at_a_time(before: State, after: State) -> Bool {
+  after.requests.all_changes(before.requests, (_, old_request, new_request) => {
+    request = new_request else return true
+    not request.status.is_open()
+      or old_request?.status.is_open() == true
+      or after.requests.count_by(it => it.open, request.panel_id) == 1
+  })
+}
+
 pub fn closes_on_current(before: State, after: State) -> Bool {
   after.requests.all_changes(before.requests, (_, old_request, new_request) => {
     request = new_request else return true

@@ -51,6 +51,9 @@ pub data RequestIndexes {
 
 pub RequestIndexes is store.Indexes<Int, Request> {
   fn add_keys(edit self, _number: Int, request: Request) {
+    // The rule that a panel has one open request counts them by this index.
+    claim if request.status.is_open() { @open.has(request.panel_id) }
+
     @panel.add(request.panel_id)
     if request.status.is_open() { @open.add_unique(request.panel_id) }
     if request.status is :closed { @closed_at.add(request.changed_at) }
@@ -106,10 +109,11 @@ pub State is saved_state.Stored {
     State { names: _, panels: _, versions: _, requests: _, history: _, comments: _ } = after
     role = roles.with_rank(tx.role)
 
-    tx.guard_rule(
+    kept_names = tx.keeps_rule(
       "only an admin sets someone else's name",
       role is :admin or rules.only_names(before, after, tx.user_id),
     )
+    proved require kept_names
 
     kept_programming = tx.keeps_rule(
       "only a programmer changes a panel or issues a version",
@@ -198,5 +202,11 @@ pub State is saved_state.Stored {
       rules.comments_follow_steps(before, after),
     )
     proved require kept_comments
+
+    kept_one_open = tx.keeps_rule(
+      "a panel has at most one open request",
+      rules.opens_one_at_a_time(before, after),
+    )
+    proved require kept_one_open
   }
 }

@@ -70,10 +70,10 @@ fn entry_for(step: Step, sample: Sample) -> Entry {
   Entry { step, sample, current: 2, note: "It was the yarn", author_id: "ann", at: Moment.epoch() }
 }
 
-// Takes request 1 through a step, with none of the mutations' checks.
-fn force_step(edit db: State, step: Step, sample: Sample = sample_of(2)) {
-  revision = (db.requests.get(1)?.revision else 0) + 1
-  db.requests.put(1, Request {
+// Takes a request through a step, with none of the mutations' checks.
+fn force_step(edit db: State, step: Step, sample: Sample = sample_of(2), number: Int = 1) {
+  revision = (db.requests.get(number)?.revision else 0) + 1
+  db.requests.put(number, Request {
     panel_id: "sleeve",
     status: step.leads_to,
     sample,
@@ -82,7 +82,7 @@ fn force_step(edit db: State, step: Step, sample: Sample = sample_of(2)) {
   })
 
   current = db.panels.get("sleeve")?.current else panic("there's no sleeve")
-  db.history.put((1, revision), Entry { ..entry_for(step, sample), current })
+  db.history.put((number, revision), Entry { ..entry_for(step, sample), current })
 }
 
 // Answers request 1 with version 3.
@@ -347,5 +347,35 @@ test "a sample that's exactly the intended size isn't sent for correction" {
     for (sample, broken) in [(sample_of(2, 49.1), ""), (sample_of(2, 49.0), no_reason)] {
       expect broken_rule(before, :checker, db => force_step(edit db, step, sample)) == broken
     }
+  }
+}
+
+test "a panel has at most one open request" {
+  rule = "a panel has at most one open request"
+  for (before, broken) in [
+    (after_steps([:report]), rule),
+    (after_steps([:report, :send_back]), rule),
+    (after_steps([:report, :send_back, :close]), ""),
+    (after_steps([:report, :withdraw]), ""),
+  ] {
+    expect broken_rule(before, :checker, db => force_step(edit db, :report, number: 2)) == broken
+  }
+
+  var replaced = after_steps([:report, :send_back, :close])
+  force_step(edit replaced, :report, number: 2)
+  expect broken_rule(replaced, :checker, db => force_step(edit db, :reopen)) == rule
+}
+
+test "the store itself refuses a second panel of one name, whatever its capitals or spacing" {
+  panels = with_two_versions().panels
+  for (details, is_taken) in [
+    (Details { ..sleeve(), style: " ARAN \u{a0}crew" }, true),
+    (Details { ..sleeve(), name: "sleeve " }, true),
+    (Details { ..sleeve(" m"), yarn: "Cotton" }, true),
+    (Details { ..sleeve(), style: "Aran vee" }, false),
+    (Details { ..sleeve(), name: "Back" }, false),
+    (sleeve("L"), false),
+  ] {
+    expect panels.has_conflict("other", Panel { details, current: 1 }) == is_taken
   }
 }

@@ -25,3 +25,27 @@ pub table Step.may_follow(self, status: Status?) -> Bool {
   :withdraw                          | some(:to_correct) or some(:to_knit) => true
   _                                  | _                                   => false
 }
+
+// The rules and the mutations both go by the tables above, so only these would notice a slip in
+// them.
+claim every step: Step { (step.job is :programming) == (step is :issue | :send_back) }
+
+claim every step: Step {
+  (step.leads_to is :to_knit) == (step is :issue | :send_back)
+    and (step.leads_to is :closed) == (step is :close)
+    and (step.leads_to is :withdrawn) == (step is :withdraw)
+}
+
+// A request starts with its report, a withdrawal is final, and a closed one can only be reopened.
+claim every step: Step {
+  step.may_follow(none) == (step is :report)
+    and not step.may_follow(some(:withdrawn))
+    and step.may_follow(some(:closed)) == (step is :reopen)
+}
+
+// Once a programmer has answered, the figures can't be replaced, and nobody can answer again.
+claim every step: Step {
+  step.may_follow(some(:to_knit)) == (step is :close | :reopen | :withdraw)
+}
+
+claim every status: Status { status.is_open() == (status is not :closed | :withdrawn) }
