@@ -104,16 +104,18 @@ test "a sample is of a version that its panel has" {
     == "a sample is of a version that its panel has"
 }
 
+const out_of_turn =
+  "a request only changes by a recorded step, in its turn and by someone whose job it is"
+
 test "a request only changes by a recorded step, in its turn and by someone whose job it is" {
   before = after_steps([:report])
-  rule = "a request only changes by a recorded step, in its turn and by someone whose job it is"
   expect broken_rule(before, :programmer, db => force_step(edit db, :send_back)) == ""
-  expect broken_rule(before, :checker, db => force_step(edit db, :send_back)) == rule
-  expect broken_rule(before, :admin, db => force_step(edit db, :close)) == rule
-  expect broken_rule(before, :admin, db => db.requests.remove(1)) == rule
+  expect broken_rule(before, :checker, db => force_step(edit db, :send_back)) == out_of_turn
+  expect broken_rule(before, :admin, db => force_step(edit db, :close)) == out_of_turn
+  expect broken_rule(before, :admin, db => db.requests.remove(1)) == out_of_turn
   expect broken_rule(before, :admin, db => {
     _ = db.requests.update(1, request => { request.sample = sample_of(1) })
-  }) == rule
+  }) == out_of_turn
 }
 
 test "only a checker enters a measurement or ends a request" {
@@ -248,7 +250,7 @@ test "a version is only a correction if its request takes the step that issues i
     after_steps([:report, :withdraw]),
     :admin,
     db => force_correction(edit db, 188),
-  ) == "a request only changes by a recorded step, in its turn and by someone whose job it is"
+  ) == out_of_turn
 }
 
 test "version 1 is its panel's first, and no other is" {
@@ -378,4 +380,73 @@ test "the store itself refuses a second panel of one name, whatever its capitals
   ] {
     expect panels.has_conflict("other", Panel { details, current: 1 }) == is_taken
   }
+}
+
+test "a request and its step have to agree, and it stays with its panel" {
+  var before = after_steps([:report])
+  before.versions.put(("back", 2), version_with(200))
+  var sent = copy before
+  force_step(edit sent, :send_back)
+  request = sent.requests.get(1) else panic("it has just been sent back")
+  for (saved, broken) in [
+    (copy request, ""),
+    (Request { ..request, panel_id: "back" }, out_of_turn),
+    (Request { ..request, sample: sample_of(2, 52.0) }, out_of_turn),
+    (Request { ..request, status: :withdrawn }, out_of_turn),
+    (Request { ..request, revision: 3 }, out_of_turn),
+  ] {
+    expect broken_rule(before, :admin, db => {
+      force_step(edit db, :send_back)
+      db.requests.put(1, saved)
+    }) == broken
+  }
+}
+
+test "a step that's already in the history doesn't cover another change" {
+  expect broken_rule(after_steps([:report, :remeasure]), :admin, db => {
+    _ = db.requests.update(1, request => { request.changed_at = Moment.epoch() + 1s })
+  }) == out_of_turn
+}
+
+test "not even its author edits or removes a comment" {
+  var before = after_steps([:report])
+  comment = Comment { text: "Fine by me", revision: 1, author_id: "ann", at: Moment.epoch() }
+  before.comments.put((1, "a"), comment)
+  rule = "the history is signed, and never rewritten"
+  edited = Comment { ..comment, text: "I said it was wrong" }
+  expect broken_rule(before, :admin, db => db.comments.put((1, "a"), edited)) == rule
+  expect broken_rule(before, :admin, db => db.comments.remove((1, "a"))) == rule
+}
+
+test "one panel's sample doesn't correct another panel" {
+  var before = after_steps([:report])
+  before.panels.put("large", Panel { details: sleeve("L"), current: 2 })
+  expect broken_rule(before, :programmer, db => {
+    force_correction(edit db, 188)
+    db.panels.put("large", Panel { details: sleeve("L"), current: 3 })
+    db.versions.put(("large", 3), version_with(188, :corrected(1)))
+  }) == "a correction is scaled from the version that was knitted"
+}
+
+test "a version can't be slipped in under a panel's current number" {
+  var before = with_two_versions()
+  before.versions.remove(("sleeve", 2))
+  expect broken_rule(before, :admin, db => db.versions.put(("sleeve", 2), version_with(188)))
+    == "a version has only one successor"
+}
+
+test "a checker can't add a version, even if they leave its panel alone" {
+  expect broken_rule(
+    with_two_versions(),
+    :checker,
+    db => db.versions.put(("sleeve", 3), version_with(188)),
+  ) == "only a programmer changes a panel or issues a version"
+}
+
+// The rule on turns stops these first, so they're put to the rules that stand behind it.
+test "the rules on ending a request hold without the workflow's tables" {
+  before = after_steps([:report])
+  expect not rules.leaves_samples_alone(before, after_steps([:report, each(:close, :withdraw)]))
+  expect rules.leaves_samples_alone(before, after_steps([:report, :send_back]))
+  expect not rules.closes_on_current(before, after_steps([:report, :close]))
 }
