@@ -67,3 +67,9 @@ pub fn Reading.accepts(self, size: Cm) -> Bool {
 
 // Tension seldom drifts by a quarter, so that's more likely a slip of the tape or the keyboard.
 pub fn Reading.is_suspect(self) -> Bool { @excess().abs() * 4 > @intended }
+
+test "a size is suspect once it's more than a quarter out, either way" {
+  sizes: [Span] = [29.9, 30.0, 50.0, 50.1]
+  expect sizes.map(measured => Reading { measured, intended: 40.0, tolerance: 1.0 }.is_suspect())
+    == [true, false, false, true]
+}

@@ -28,14 +28,14 @@ test "each route keeps users apart" with scenarios {
 test "only an admin can tell what a member's email address is" with scenarios {
   set_time_limit(5m)
   two_worlds.run(play, worlds => {
-    (admin, bo) = (signed_in("admin"), programmer("bo"))
+    (admin, bo, cy) = (signed_in("admin"), programmer("bo"), checker("cy"))
     _ = worlds.secretly_either(
       owner: admin,
-      outsiders: [bo, anonymous()],
+      outsiders: [bo, cy, anonymous()],
       () => admin.post_call(Server.people.invite("Ann", "ann@example.com", :checker)),
       () => admin.post_call(Server.people.invite("Ann", "amy@example.com", :checker)),
     )
-    _ = add_sleeve(bo)
+    _ = cy.send(reporting(add_sleeve(bo)))
   })
 }
 

@@ -69,6 +69,18 @@ test "a panel is renamed only by a programmer, and not to another's name" with s
   })
 }
 
+test "a panel keeps its name through a change of yarn, which a late edit doesn't undo"
+    with scenarios {
+  play(() => {
+    pia = programmer("pia")
+    (id, cotton) = (add_sleeve(pia), Details { ..sleeve(), yarn: "Cotton" })
+    _ = pia.send(Server.panels.update(id, Edit.of(sleeve(), cotton)))
+    expect pia.send(Server.panels.update(id, Edit.of(sleeve(), sleeve("S")))) fails e
+      and e.code == "changed_elsewhere"
+    expect pia.send(Server.panels.one(id)).details == cotton
+  })
+}
+
 fn type_count(tab: BrowserTab, units: Str, total: Int, repeat: Int, edge: Int) {
   tab.type("Total {units}", "{total}")
   tab.type("Repeat, in {units}", "{repeat}")
