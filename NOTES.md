@@ -9,6 +9,10 @@
   next shift often knits the new version. The history says who did.
 - **Do edge stitches and rows knit at the same tension as the pattern?** They're taken to, so the
   whole count is scaled. A deep rib will make the expected length a little off.
+- **Is replacing a sample's figures a decision?** It's taken to be an edit, which is only refused if
+  the figures themselves have changed. So if a request is answered and then reopened with exactly
+  the same figures, a form that was open all that time can still replace them. The history keeps
+  both.
 
 ## Rules that always hold
 Who may do what:
@@ -25,6 +29,8 @@ Counts and versions:
 - A measurement is always scaled from the version that was knitted.
 - Two programmers can't both issue a successor to one version.
 - A version that has been issued is never changed or removed.
+- A version says truly why it was issued: as its panel's first, as a revision, or as the answer to a
+  request.
 
 Requests:
 - A sample is always of a version that its panel has.
@@ -32,13 +38,16 @@ Requests:
 - A request is only closed after it has been sent for knitting, on a sample of the panel's current
   version.
 - Every step of a request is in its history, under the name of whoever took it, and the history is
-  never rewritten.
+  never rewritten. It has no step that the request didn't take.
+- Closing or reopening a request keeps its intended size and tolerance.
 - Nobody decides on a request that has changed since they saw it.
 
 ## Other rules
 - Sizes are in centimeters, to one decimal place, from 0.1 to 999.9. A count is at most 9,999, and
   a repeat or an edge at most 999. Edge stitches are those of both sides together.
 - The scaled count is the knitted count × the intended size ÷ the measured size.
+- An expected size is rounded to the nearest millimeter, and a half goes up. Its tick or cross goes
+  by that rounded size.
 - The checker gives a tolerance with the intended size. A size exactly at its limit is within it.
 - A report starts with the intended size and tolerance of the panel's last request, or else with a
   tolerance of 1 cm. A size that's more than a quarter out gets a warning, but is accepted.

@@ -7,26 +7,46 @@ A correction desk for a knitwear factory. A checker reports that a sample panel 
 Open http://127.0.0.1:8081, sign in, and add a panel. An admin can do both jobs, and invites checkers and programmers under People. `stet run` prints the invitations in place of mailing them, and so does a built server if you set SMTP=log. Any admin can demote or disable another. You need Node 22.15 or later.
 
 ## What's proved
-`stet prove` shows these for every input:
-- Every count that's offered or saved is one or more whole repeats plus its edge.
-- The choices are exactly the nearest workable counts below and above the scaled one, and the count that was knitted.
+`stet prove` shows these of the arithmetic, for every input:
+- Every count that's offered is one or more whole repeats plus its edge.
+- The choices are exactly the nearest workable counts below and above the scaled one, and the count that was knitted. They come smallest first, and none comes twice.
 - The suggestion keeps a count that's within tolerance, and is otherwise the nearest workable one. It never lengthens a panel that came out long or shortens a short one, and likewise for width.
+- The scaled count, each choice's expected size and the forecast for a new version are the exact figures, rounded to the nearest tenth. There's a forecast just when the counts are new and the pattern isn't.
+- A choice gets a tick just when its expected size is within tolerance. The suggestion never has a cross while another workable count would have a tick.
 
-It shows these for every mutation, and they're also checked on each write:
-- A version that's issued as a correction has the pattern of the version that was knitted, uses counts that its request's sample offers, and directly follows that version. A revision by hand only has to fit its own pattern.
-- A version has at most one successor, and is never changed or removed.
-- Only a programmer or an admin changes a panel or issues a version. Only a checker or an admin enters a measurement, or closes, reopens or withdraws a request.
-- A sample is of a version that its panel has. A request is only closed after it was sent for knitting, on a sample of the current version.
-- Every change to a request adds a step to its history in the caller's name, and no step or comment is ever changed or removed.
+It shows these for every mutation, including any that's added later, and they're also checked on each write:
+- A correction has the pattern of the version that was knitted, uses counts that its request's sample offers, and directly follows that version. It's only saved together with its request's `issue` step, and that step only with a new correction.
+- Version 1 is its panel's first, and no other is. A revision by hand says why, and only has to fit its own pattern.
+- A version has at most one successor, differs from the one before, and is never changed or removed.
+- Only a programmer or an admin changes a panel, issues a version or sends one to be knitted. Only a checker or an admin enters a measurement, or closes, reopens or withdraws a request. Only an admin sets someone else's name.
+- A sample is of a version that its panel has, and one that's exactly the intended size isn't sent for correction. A request isn't opened or reopened while its panel has another open.
+- A request is only closed after it was sent for knitting, on a sample of the current version. A withdrawn one never changes again.
+- Closing or reopening keeps the intended size and the tolerance. Answering or withdrawing keeps the whole sample.
+- Passing a sample that's outside tolerance takes a note that isn't blank, and so do withdrawing and sending back.
+- Every change to a request adds one step to its history, and nothing else adds one. The step has the next number, the caller's name, the time, the request's sample and the panel's current version. No step or comment is ever changed or removed.
 
-The proofs take the word of Stet's store for what its tables do.
+It shows these of the mutations that there are today, whenever one succeeds:
+- Nobody issues, sends back, closes, reopens or withdraws if the request has taken a step, or its panel has a new version, since the screen that they sent. A new mutation is held to this too, if it goes through `steps.record`.
+- A correction or a revision follows the very version that it started from, which was still current. So the second of two programmers is refused.
+- A new panel's or version's counts, a sample's figures and a step's note are saved as they were sent.
+
+The proofs stop here:
+- They take the word of Stet's libraries for what a table does, that changes happen one at a time, and who is calling.
+- The rules are about changes. They don't look at rows that were already saved, as by an earlier release.
+- They don't show that a good call is accepted, or that a query or the page shows what was saved or worked out.
+
+## What's checked as it runs
+- A count that doesn't fit its pattern can't be made, sent or saved, since that's a condition of its type.
+- No two panels have one name. The store's index checks that on each write.
 
 ## What's only tested
-- That a mutation saves the figures that were sent, and accepts what it should.
-- That someone whose screen is out of date is refused, including the second of two programmers, and that a lost reply or a crash doesn't issue a version twice.
-- That a panel has one open request and a name of its own. The store's indexes check those on each write.
-- That a visitor or someone who has left can see nothing, and that only an admin sees email addresses. Everyone at the desk sees all of its other data, so no table is private.
-- Everything on the page, including the expected sizes, the drawings and the searches.
+- That the server accepts each step and revision that it should, and shows the result. src/model.tests compares it with a plain model, on generated calls.
+- That calls which arrive at once end as if they had taken turns. The gate runs each of four races about 200 times, with generated timing.
+- That a lost reply or a crash doesn't issue a version twice.
+- That a late edit of a sample's figures or a panel's details is refused, and that a change stops the next press on a screen that was already open.
+- That a visitor or someone who has left can see nothing, and that only an admin manages people or sees email addresses. Everyone at the desk sees all of its other data, so no table is private.
+- Everything on the page, including the drawings, the searches, and that it shows the proved figures in the right places.
+- That the rules themselves refuse a bad change. src/state.tests breaks each on purpose.
 
 Nothing can check that a checker picked the version that was really knitted. So the page never guesses it when there's a choice, and each version has a ticket to print and pin to its sample.
 
