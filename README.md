@@ -41,7 +41,7 @@ The proofs stop here:
 
 ## What's only tested
 - That the server accepts each step and revision that it should, and shows the result. src/model.tests compares it with a plain model, on generated calls.
-- That calls which arrive at once end as if they had taken turns. The gate runs each of four races about 200 times, with generated timing.
+- That steps and revisions which arrive at once end as if they had taken turns. The gate runs each of four races about 200 times, with generated timing.
 - That a lost reply or a crash doesn't issue a version twice.
 - That a late edit of a sample's figures or a panel's details is refused, and that a change stops the next press on a screen that was already open.
 - That a visitor or someone who has left can see nothing, and that only an admin manages people or sees email addresses. Everyone at the desk sees all of its other data, so no table is private.
