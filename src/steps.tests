@@ -1,11 +1,12 @@
 // Nobody decides on a request that has changed since they saw it. In each of these it's still the
 // step's turn, so only the comparison with what was seen can refuse it.
 import calls { Edit }
-import test_tabs { css }
+import test_tabs { BrowserTab, css }
 import server/scenarios { TestClient, wait }
 import ./checking { as_seen, closing, Desk, desk_with_long_sleeve, reopening, sample_of }
 import ./correcting { issuing }
 import ./main { play }
+import ./people { checker }
 import ./requests
 import ./versions { revision }
 
@@ -96,5 +97,33 @@ test "a new version stops the first press of a checker who was entering a result
     expect tab.has_text(css("body"), "changed since") and steps_taken(cy) == [:report, :issue]
     tab.click("Reopen the request")
     expect steps_taken(cy) == [:report, :issue, :reopen]
+  })
+}
+
+// A change only stops one press in some forms, so this presses twice.
+fn insist_on_saving(tab: BrowserTab) {
+  for _ in 0..2 {
+    if tab.is_visible("Save the new figures") { tab.press_in("Measured width, cm", "enter") }
+  }
+}
+
+test "figures that were typed for one sample aren't saved on the next" with scenarios, test_tabs {
+  play(() => {
+    Desk { pia, cy, .. } = desk_with_long_sleeve()
+    (di, tab) = (checker("di"), cy.open_tab("/requests/1/measure"))
+    tab.type("Measured width, cm", "36")
+
+    // The next sample is of a new version, or else it happens to measure just what the first did.
+    next = each(sample_of(2, 46.0), sample_of(1))
+    if next.version == 2 {
+      _ = pia.send(issuing(pia, 188))
+    } else {
+      pia.send(Server.correcting.send_back(as_seen(pia), "The tension was off"))
+    }
+
+    di.send(reopening(di, next.version, next.measured.length))
+    wait(15s)
+    insist_on_saving(tab)
+    expect cy.send(Server.requests.one(1)).sample == next
   })
 }
