@@ -3,6 +3,7 @@
 import calls { Edit }
 import test_tabs { BrowserTab, css }
 import server/scenarios { TestClient, wait }
+import ../share/samples { Span }
 import ./checking { as_seen, closing, Desk, desk_with_long_sleeve, reopening, sample_of }
 import ./correcting { issuing }
 import ./main { play }
@@ -14,8 +15,9 @@ fn steps_taken(by: TestClient) -> List<Step> {
   by.send(Server.requests.one(1)).history.map(entry => entry.step)
 }
 
-fn measure_again(by: TestClient) {
-  _ = by.send(Server.checking.remeasure(1, Edit.of(sample_of(1), sample_of(1, 51.0)), ""))
+fn measure_again(by: TestClient, sample: Sample = sample_of(1, 51.0)) {
+  earlier = by.send(Server.requests.one(1)).sample
+  _ = by.send(Server.checking.remeasure(1, Edit.of(earlier, sample), ""))
 }
 
 test "a request isn't withdrawn by someone who hasn't seen its correction" with scenarios {
@@ -125,5 +127,46 @@ test "figures that were typed for one sample aren't saved on the next" with scen
     wait(15s)
     insist_on_saving(tab)
     expect cy.send(Server.requests.one(1)).sample == next
+  })
+}
+
+// What the rest of the desk may do to a request that's waiting for the programmers.
+type Interruption = comment | other_length | other_version | same_figures_again | next_round
+
+fn interrupt(desk: Desk, di: TestClient, interruption: Interruption) {
+  request = di.send(Server.requests.one(1))
+  (sample, current) = (request.sample, request.standing.current)
+  length = if sample.measured.length == 53.0 { Span(52.0) } else { Span(53.0) }
+  if interruption is :other_version | :next_round {
+    _ = desk.pia.send(revision(desk.panel_id, current, 212 + 12 * current))
+  }
+
+  if interruption is :same_figures_again | :next_round {
+    desk.pia.send(Server.correcting.send_back(as_seen(desk.pia), "Knit it again"))
+  }
+
+  match interruption {
+    :comment => di.send(Server.requests.comment(1, "Was it washed?"))
+    :other_length => measure_again(di, sample: sample_of(sample.version, length))
+    :other_version => measure_again(di, sample: sample_of(current + 1, length))
+    :same_figures_again => di.send(reopening(di, sample.version, sample.measured.length))
+    :next_round => di.send(reopening(di, current + 1, length))
+  }
+}
+
+test "new figures are saved just when the request has taken no step since their form was opened"
+    with scenarios, test_tabs {
+  play(() => {
+    (desk, di) = (desk_with_long_sleeve(), checker("di"))
+    tab = desk.cy.open_tab("/requests/1/measure")
+    tab.type("Measured width, cm", "36")
+    interruptions = [each(Interruption.all), each(Interruption.all)]
+    for interruption in interruptions { interrupt(desk, di, interruption) }
+    latest = di.send(Server.requests.one(1)).sample
+    if each(true, false) { wait(15s) }  // for the screen to hear of them
+    insist_on_saving(tab)
+    is_untouched = interruptions.all(it => it is :comment)
+    expect di.send(Server.requests.one(1)).sample
+      == if is_untouched { sample_of(1, width: 36.0) } else { latest }
   })
 }
