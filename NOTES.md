@@ -9,10 +9,6 @@
   next shift often knits the new version. The history says who did.
 - **Do edge stitches and rows knit at the same tension as the pattern?** They're taken to, so the
   whole count is scaled. A deep rib will make the expected length a little off.
-- **Is replacing a sample's figures a decision?** It's taken to be an edit, which is only refused if
-  the figures themselves have changed. So if a request is answered and then reopened with exactly
-  the same figures, a form that was open all that time can still replace them. The history keeps
-  both.
 
 ## Rules that always hold
 Who may do what:
@@ -40,7 +36,7 @@ Requests:
 - Every step of a request is in its history, under the name of whoever took it, and the history is
   never rewritten. It has no step that the request didn't take.
 - Closing or reopening a request keeps its intended size and tolerance.
-- Nobody decides on a request that has changed since they saw it.
+- Nobody decides on a request, or replaces its figures, if it has changed since they saw it.
 
 ## Other rules
 - Sizes are in centimeters, to one decimal place, from 0.1 to 999.9. A count is at most 9,999, and
@@ -58,7 +54,8 @@ Requests:
 - A programmer can also revise a panel by hand, as when its pattern changes, and has to say why.
 - Closing on a sample that's outside tolerance takes a reason. So does withdrawing a request, or
   sending it for knitting with no correction.
-- A checker can replace a sample's figures until a programmer has answered.
+- A checker can replace a sample's figures until a programmer has answered. If the request takes a
+  step or its panel gets a new version meanwhile, they have to open the form again.
 - People can change their own names, and the history shows the name that they have now.
 - Anyone can comment on any request. A comment can't be edited or removed.
 - A closed request can be reopened. A withdrawn one can't.

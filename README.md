@@ -26,7 +26,7 @@ It shows these for every mutation, including any that's added later, and they're
 - Every change to a request adds one step to its history, and nothing else adds one. The step has the next number, the caller's name, the time, the request's sample and the panel's current version. No step or comment is ever changed or removed.
 
 It shows these of the mutations that there are today, whenever one succeeds:
-- Nobody issues, sends back, closes, reopens or withdraws if the request has taken a step, or its panel has a new version, since the screen that they sent. A new mutation is held to this too, if it goes through `steps.record`.
+- Nobody replaces the figures, issues, sends back, closes, reopens or withdraws if the request has taken a step, or its panel has a new version, since the screen that they sent. A new mutation is held to this too, if it goes through `steps.record`.
 - A correction or a revision follows the very version that it started from, which was still current. So the second of two programmers is refused.
 - A new panel's or version's counts, a sample's figures and a step's note are saved as they were sent.
 
@@ -43,7 +43,7 @@ The proofs stop here:
 - That the server accepts each step and revision that it should, and shows the result. src/model.tests compares it with a plain model, on generated calls.
 - That steps and revisions which arrive at once end as if they had taken turns. The gate runs each of four races about 200 times, with generated timing.
 - That a lost reply or a crash doesn't issue a version twice.
-- That a late edit of a sample's figures or a panel's details is refused, and that a change stops the next press on a screen that was already open.
+- That a late edit of a panel's details is refused, that a change stops the next press on a screen that was already open, and that a form never mixes one sample's figures with another's.
 - That a visitor or someone who has left can see nothing, and that only an admin manages people or sees email addresses. Everyone at the desk sees all of its other data, so no table is private.
 - Everything on the page, including the drawings, the searches, and that it shows the proved figures in the right places.
 - That the rules themselves refuse a bad change. src/state.tests breaks each on purpose.

@@ -1,5 +1,5 @@
 // A sample checker's side of a request.
-import calls { Edit, Seen }
+import calls { Seen }
 import server/backend { Tx, User }
 import ../share/notes { Note }
 import ../share/samples { Measurement, Sample }
@@ -40,27 +40,21 @@ export mutation remeasure(
   user: User,
   edit db: State,
   edit tx: Tx,
-  number: Int,
-  change: Edit<Sample>,
+  seen: Seen<Standing>,
+  sample: Sample,
   note: Note,
-) -> Sample {
-  // `over` fails unless the saved figures are the ones that the form started from.
-  claim if succeeds {
-    (old db).requests.row(number) is some(earlier)
-      and result == change.over(earlier.sample)
-      and db.requests.row(number)?.sample == result
-      and steps.has_taken(db, number, :remeasure, note)
-  }
+) {
+  claim if succeeds { steps.is_as_seen(old db, seen.value) }
+  claim if succeeds { steps.has_taken(db, seen.value.number, :remeasure, note) }
+  claim if succeeds { db.requests.row(seen.value.number)?.sample == sample }
 
-  request = steps.begin(db, tx, user, number, :remeasure)
-  sample = change.over(request.sample)
+  request = steps.decide(db, tx, user, seen, :remeasure)
   check_needs_correcting(db, user, request.panel_id, sample)
   if sample == request.sample {
     fail calls.invalid("Those are the figures that it already has.")
   }
 
-  steps.record(edit db, tx, user, number, request, :remeasure, sample, note)
-  sample
+  steps.record(edit db, tx, user, seen.value.number, request, :remeasure, sample, note)
 }
 
 // Passes the panel's current version.

@@ -65,13 +65,16 @@ test "two checkers report one panel at once, and only one request is opened" (la
   })
 }
 
+pub fn remeasuring(by: TestClient, sample: Sample) -> ExportCall<()> {
+  Server.checking.remeasure(as_seen(by), sample, "")
+}
+
 test "a checker replaces a sample's figures, and the history keeps both" with scenarios {
   play(() => {
     Desk { pia, cy, .. } = desk_with_long_sleeve()
-    measuring = Server.checking.remeasure(1, Edit.of(sample_of(1), sample_of(1, 52.0)), "")
+    (measuring, late) = (remeasuring(cy, sample_of(1, 52.0)), remeasuring(cy, sample_of(1, 54.0)))
     expect pia.send(measuring) fails e and e.kind is :forbidden
-    _ = checker("di").send(measuring)
-    late = Server.checking.remeasure(1, Edit.of(sample_of(1), sample_of(1, 54.0)), "")
+    checker("di").send(measuring)
     expect cy.send(late) fails e and e.code == "changed_elsewhere"
 
     request = pia.send(Server.requests.one(1))

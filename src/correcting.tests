@@ -1,6 +1,6 @@
 import calls { ExportCall }
 import server/scenarios { TestClient, kill, start }
-import ./checking { as_seen, Desk, desk_with_long_sleeve, reporting, sample_of }
+import ./checking { as_seen, Desk, desk_with_long_sleeve, remeasuring, reporting, sample_of }
 import ./main { Lag, only_winner, play, race }
 import ./panels { add_sleeve }
 import ./people { checker, programmer }
@@ -57,7 +57,7 @@ test "a correction isn't issued from figures that have since been replaced" with
   play(() => {
     Desk { pia, cy, .. } = desk_with_long_sleeve()
     stale = issuing(pia, 200)  // That's a choice for both measurements.
-    _ = cy.send(Server.checking.remeasure(1, calls.Edit.of(sample_of(1), sample_of(1, 51.0)), ""))
+    cy.send(remeasuring(cy, sample_of(1, 51.0)))
     expect pia.send(stale) fails e and e.code == "changed_elsewhere"
   })
 }

@@ -1,6 +1,6 @@
 // The real server against a plain model of one sleeve, which is written from NOTES.md and shares no
 // code with it. A server that refused everything would keep every rule, but wouldn't match this.
-import calls { Edit, Seen }
+import calls { Seen }
 import server/scenarios { Reply, TestClient }
 import ../share/samples { Measurement, Sample, Span }
 import ./account { signed_in }
@@ -31,17 +31,8 @@ data PlainRequest { status: Status, sample: Sample, history: List<Text> }
 // `rows` has each version's count. Both lists start with number 1.
 data Model { rows: List<Int> = [212], requests: List<PlainRequest> = [] }
 
-// `seen` and `seen_sample` are what the caller's screen shows. A deed uses only the fields it
-// needs.
-data Call {
-  deed: Deed,
-  by: Person,
-  seen: Standing,
-  seen_sample: Sample,
-  sample: Sample,
-  rows: Int,
-  note: Text,
-}
+// `seen` is what the caller's screen shows. A deed uses only the fields it needs.
+data Call { deed: Deed, by: Person, seen: Standing, sample: Sample, rows: Int, note: Text }
 
 // Returns the workable row counts just below and above the scaled one, by trying each in turn.
 fn nearest_rows(knitted: Int, length: Span) -> (Int, Int) {
@@ -70,8 +61,7 @@ fn Model.allows(self, call: Call) -> Bool {
   is_as_seen = call.seen.revision == request.history.size and call.seen.current == current
   (below, above) = nearest_rows(@rows[request.sample.version - 1], request.sample.measured.length)
   match (call.deed, request.status) {
-    (:remeasure, :to_correct) =>
-      needs_correcting and call.seen_sample == request.sample and call.sample != request.sample
+    (:remeasure, :to_correct) => is_as_seen and needs_correcting and call.sample != request.sample
     (:issue, :to_correct) => is_as_seen
       and request.sample.version == current
       and (call.rows == below or call.rows == above)
@@ -154,7 +144,6 @@ fn Model.call_for(self, action: Action) -> Call {
     deed,
     by: if twist is :by_admin { :admin } else if is_by_pia { :pia } else { :cy },
     seen: Standing { number, revision: request?.history.size else 0, current },
-    seen_sample,
     sample: sample_of(version, length.cm),
     rows: match twist {
       :larger_count => above
@@ -176,13 +165,12 @@ fn open_factory() -> Factory {
 }
 
 fn Factory.send(self, call: Call) -> Reply {
-  Call { deed, by, seen, seen_sample, sample, rows, note } = call
+  Call { deed, by, seen, sample, rows, note } = call
   (client, decision) = (@people[Int(by)], Seen.of(seen))
   knitted = Measurement { version: sample.version, measured: sample.measured }
   match deed {
     :report => client.post_call(Server.checking.report(@panel_id, sample, note))
-    :remeasure =>
-      client.post_call(Server.checking.remeasure(seen.number, Edit.of(seen_sample, sample), note))
+    :remeasure => client.post_call(Server.checking.remeasure(decision, sample, note))
     :issue => client.post_call(Server.correcting.issue(decision, 100, rows, note))
     :send_back => client.post_call(Server.correcting.send_back(decision, note))
     :close => client.post_call(Server.checking.close(decision, knitted, note))

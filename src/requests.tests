@@ -1,9 +1,10 @@
 // A request's screens, as checkers and programmers use them.
-import calls { Edit }
 import test_tabs { BrowserTab, css }
 import server/scenarios { wait }
 import ../share/samples { Dimensions }
-import ./checking { as_seen, closing, Desk, desk_with_long_sleeve, reporting, sample_of }
+import ./checking {
+  as_seen, closing, Desk, desk_with_long_sleeve, remeasuring, reporting, sample_of,
+}
 import ./correcting { issuing, row_counts }
 import ./main { play }
 import ./panels { add_sleeve }
@@ -177,7 +178,7 @@ test "new figures replace the choices, and stop a press that was meant for the o
     Desk { pia, cy, panel_id } = desk_with_long_sleeve()
     tab = pia.open_tab("/requests/1")
     tab.click("188 rows")
-    _ = cy.send(Server.checking.remeasure(1, Edit.of(sample_of(1), sample_of(1, 45.0)), ""))
+    cy.send(remeasuring(cy, sample_of(1, 45.0)))
     wait(15s)
     tab.click("Issue version 2: 100 × 236")
     expect tab.has_text(css("body"), "changed since") and row_counts(pia, panel_id) == [212]

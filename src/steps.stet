@@ -36,22 +36,17 @@ pub spec fn has_taken(db: State, number: Int, step: Step, note: Note) -> Bool {
     and entry.note == note
 }
 
-// Returns the request, if the caller may take this step now.
-pub fn begin(db: State, tx: Tx, user: User, number: Int, step: Step) -> Request {
-  access.permit(tx, step.job)
-  request = access.request(db, user, number)
-  if not step.may_follow(request.status) { fail calls.invalid(why_not(db, user, number, request)) }
-  request
-}
-
-// The same, for a step that's only right if the request is still as the caller saw it.
+// Returns the request, if the caller may take this step now, and it's still as they saw it.
 pub fn decide(db: State, tx: Tx, user: User, seen: Seen<Standing>, step: Step) -> Request {
   claim if succeeds {
     is_as_seen(db, seen.value) and db.requests.row(seen.value.number) == result
   }
 
-  request = begin(db, tx, user, seen.value.number, step)
-  seen.check_unchanged(standing(db, user, seen.value.number))
+  access.permit(tx, step.job)
+  number = seen.value.number
+  request = access.request(db, user, number)
+  if not step.may_follow(request.status) { fail calls.invalid(why_not(db, user, number, request)) }
+  seen.check_unchanged(standing(db, user, number))
   request
 }
 

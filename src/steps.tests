@@ -1,10 +1,11 @@
 // Nobody decides on a request that has changed since they saw it. In each of these it's still the
 // step's turn, so only the comparison with what was seen can refuse it.
-import calls { Edit }
 import test_tabs { BrowserTab, css }
 import server/scenarios { TestClient, wait }
 import ../share/samples { Span }
-import ./checking { as_seen, closing, Desk, desk_with_long_sleeve, reopening, sample_of }
+import ./checking {
+  as_seen, closing, Desk, desk_with_long_sleeve, remeasuring, reopening, sample_of,
+}
 import ./correcting { issuing }
 import ./main { play }
 import ./people { checker }
@@ -16,8 +17,7 @@ fn steps_taken(by: TestClient) -> List<Step> {
 }
 
 fn measure_again(by: TestClient, sample: Sample = sample_of(1, 51.0)) {
-  earlier = by.send(Server.requests.one(1)).sample
-  _ = by.send(Server.checking.remeasure(1, Edit.of(earlier, sample), ""))
+  by.send(remeasuring(by, sample))
 }
 
 test "a request isn't withdrawn by someone who hasn't seen its correction" with scenarios {
@@ -127,6 +127,26 @@ test "figures that were typed for one sample aren't saved on the next" with scen
     wait(15s)
     insist_on_saving(tab)
     expect cy.send(Server.requests.one(1)).sample == next
+  })
+}
+
+test "an overtaken form keeps its typing, and leads to one for the new figures"
+    with scenarios, test_tabs {
+  play(() => {
+    Desk { pia, cy, panel_id } = desk_with_long_sleeve()
+    tab = cy.open_tab("/requests/1/measure")
+    tab.type("Measured width, cm", "36")
+    length = each(Span(51.0), Span(53.0))
+    if length == 51.0 { measure_again(cy) } else { _ = pia.send(revision(panel_id, 1, 200)) }
+    wait(15s)
+    expect tab.is_disabled("Save the new figures") and tab.value("Measured width, cm") == "36"
+    tab.click("See what's new")
+    tab.click("Change the figures")
+    expect tab.value("Measured length, cm") == "{length}"
+    tab.type("Version that was knitted", "1")
+    tab.type("Measured width, cm", "37")
+    tab.click("Save the new figures")
+    expect cy.send(Server.requests.one(1)).sample == sample_of(1, length, width: 37.0)
   })
 }
 

@@ -1,4 +1,5 @@
 // The screens where a checker reports a sample, or replaces its figures.
+import calls
 import editing { Draft }
 import icons { Icon }
 import router
@@ -9,7 +10,7 @@ import ../../share/samples { Sample }
 import ../../src/checking
 import ../../src/desk
 import ../../src/panels
-import ../../src/requests
+import ../../src/requests { ShownRequest }
 import ./layout { Heading, NoteField, Shell }
 import ./sample_card { SampleCard }
 import ./sample_fields { SampleFields }
@@ -90,7 +91,6 @@ view Report(id: Text) at "/panels/{id}/report" in Shell {
 
 view Remeasure(number: Int) at "/requests/{number}/measure" in Shell {
   live request = await Server.requests.one(number)
-  var draft = Draft.of(@request.sample)
 
   <Heading
     title="Change the figures"
@@ -98,21 +98,43 @@ view Remeasure(number: Int) at "/requests/{number}/measure" in Shell {
     back="/requests/{number}"
     back_to="Request {number}"
   />
+  <FiguresForm request={@request}/>
+}
+
+// A sample's figures belong together, so the form stays with the request as it was opened. If it
+// took in a colleague's, one sample's width could be saved under another's version.
+view FiguresForm(request: ShownRequest) {
+  var opened = request
+  var draft = Draft<Sample>.blank().preset((edit new) => new.set(@opened.sample))
+  live decision = calls.deciding_on(@opened.standing)
+  live number = request.standing.number
+  live is_overtaken = request.standing != @opened.standing
+
+  if @is_overtaken {
+    <p class="alert warning" role="alert">
+      <span>
+        "This request has changed since you opened the form, so these figures can't be saved. "
+        <a href="/requests/{@number}">"See what's new"</a>
+      </span>
+    </p>
+  }
   <div class="work">
     <form
       class="card"
       edits={edit @draft}
-      key={number}
+      key={@opened.standing.revision}
       on.submit={
-        await Server.checking.remeasure(number, form)
-        router.push("/requests/{number}")
+        await Server.checking.remeasure(@decision.seen, form)
+        router.push("/requests/{@number}")
       }
     >
-      <SampleFields sample={edit @draft} versions={@request.panel.versions}/>
+      <SampleFields sample={edit @draft} versions={request.panel.versions}/>
       <NoteField label="Note for the programmer" placeholder="Optional"/>
-      <footer><button class="primary">"Save the new figures"</button></footer>
+      <footer>
+        <button class="primary" disabled={@is_overtaken}>"Save the new figures"</button>
+      </footer>
     </form>
-    <Preview sample={@draft.value()} outline={@request.panel.details.outline}/>
+    <Preview sample={@draft.value()} outline={request.panel.details.outline}/>
   </div>
 }
 
