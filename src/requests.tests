@@ -61,6 +61,27 @@ test "a report has to say which version was knitted, if there's a choice"
   })
 }
 
+test "a measurement that's added to an open request isn't taken to be of the same version"
+    with scenarios, test_tabs {
+  play(() => {
+    (pia, cy) = (programmer("pia"), checker("cy"))
+    id = add_sleeve(pia)
+    _ = pia.send(revision(id, 1, 176))
+    _ = cy.send(reporting(id, sample_of(2, 45.0)))
+
+    // Di has a sample of version 1, and is sent to the request that's open.
+    tab = checker("di").open_tab("/panels/{id}/report")
+    tab.click("Request 1")
+    tab.click("Change the figures")
+    type_size(tab, "Measured", "40", "53")
+    tab.click("Save the new figures")
+    expect cy.send(Server.requests.one(1)).sample == sample_of(2, 45.0)
+    tab.type("Version that was knitted", "1")
+    tab.click("Save the new figures")
+    expect cy.send(Server.requests.one(1)).sample == sample_of(1, 53.0)
+  })
+}
+
 test "a checker changes the figures, and the drawing follows them to scale"
     with scenarios, test_tabs {
   play(() => {
