@@ -6,6 +6,7 @@ import ./checking {
   as_seen, closing, Desk, desk_with_long_sleeve, remeasuring, reporting, sample_of,
 }
 import ./correcting { issuing, row_counts }
+import ./desk
 import ./main { play }
 import ./panels { add_sleeve }
 import ./people { checker, programmer }
@@ -79,6 +80,44 @@ test "a measurement that's added to an open request isn't taken to be of the sam
     tab.type("Version that was knitted", "1")
     tab.click("Save the new figures")
     expect cy.send(Server.requests.one(1)).sample == sample_of(1, 53.0)
+  })
+}
+
+type SampleForm = report | remeasure | close | reopen
+type Arrival = before_opening | before_typing | while_typing
+
+test "no form saves a sample of a panel that has two versions until it's told which was knitted"
+    with scenarios, test_tabs {
+  play(() => {
+    Desk { pia, cy, panel_id } = desk_with_long_sleeve()
+    (kind, arrival) = (each(SampleForm.all), each(Arrival.all))
+    if kind is :report {
+      cy.send(Server.checking.withdraw(as_seen(cy), "A new spec sheet"))
+    }
+
+    if kind is :close | :reopen {
+      pia.send(Server.correcting.send_back(as_seen(pia), "The yarn"))
+    }
+
+    second_version = revision(panel_id, 1, 200)
+    if arrival is :before_opening { _ = pia.send(second_version) }
+    tab = cy.open_tab(match kind {
+      :report => Text("/panels/{panel_id}/report")
+      :remeasure => "/requests/1/measure"
+      :close | :reopen => "/requests/1"
+    })
+
+    if arrival is :before_typing { _ = pia.send(second_version) }
+    wait(15s)
+    type_size(tab, "Measured", "40", if kind is :close { "49" } else { "52" })
+    if arrival is :while_typing { _ = pia.send(second_version) }
+    wait(15s)
+    saved = cy.send(Server.desk.of_panel(panel_id))
+    for _ in 0..2 {
+      if tab.is_visible("Measured length, cm") { tab.press_in("Measured length, cm", "enter") }
+    }
+
+    expect cy.send(Server.desk.of_panel(panel_id)) == saved
   })
 }
 
