@@ -47,6 +47,8 @@ Requests:
 - The checker gives a tolerance with the intended size. A size exactly at its limit is within it.
 - A report starts with the intended size and tolerance of the panel's last request, or else with a
   tolerance of 1 cm. A size that's more than a quarter out gets a warning, but is accepted.
+- The version that was knitted is only filled in while its panel has no other. So a checker chooses
+  it again when replacing a sample's figures.
 - The desk suggests keeping a count whose size is within tolerance. Otherwise it suggests the nearer
   choice, and the larger of two that are equally near.
 - A sample that's exactly the intended size can't be sent for correction.

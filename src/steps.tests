@@ -104,6 +104,7 @@ test "a new version stops the first press of a checker who was entering a result
 
 // A change only stops one press in some forms, so this presses twice.
 fn insist_on_saving(tab: BrowserTab) {
+  tab.type("Version that was knitted", "1")
   for _ in 0..2 {
     if tab.is_visible("Save the new figures") { tab.press_in("Measured width, cm", "enter") }
   }

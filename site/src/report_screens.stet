@@ -101,11 +101,17 @@ view Remeasure(number: Int) at "/requests/{number}/measure" in Shell {
   <FiguresForm request={@request}/>
 }
 
+// The new figures may be of another sample, so its version isn't carried over if there's a choice.
+fn fill_from(edit draft: Draft<Sample>, request: ShownRequest) {
+  draft.set(request.sample)
+  if request.panel.versions.size > 1 { draft.version = Draft.blank() }
+}
+
 // A sample's figures belong together, so the form stays with the request as it was opened. If it
 // took in a colleague's, one sample's width could be saved under another's version.
 view FiguresForm(request: ShownRequest) {
   var opened = request
-  var draft = Draft<Sample>.blank().preset((edit new) => new.set(@opened.sample))
+  var draft = Draft<Sample>.blank().preset((edit new) => fill_from(edit new, @opened))
   live decision = calls.deciding_on(@opened.standing)
   live number = request.standing.number
   live is_overtaken = request.standing != @opened.standing

@@ -6,6 +6,15 @@ import ./layout { Field }
 import ./wording
 
 pub view SampleFields(edit sample: Draft<Sample>, versions: List<ShownVersion>) {
+  var had_only_one = versions.size == 1
+
+  // A panel's only version is filled in, which becomes a guess once there's a second.
+  task ask_for_version {
+    run while @had_only_one and versions.size > 1
+
+    @sample.version = Draft.blank()
+  }
+
   <VersionField version={edit @sample.version} versions={versions}/>
   <SizeFields kind="Measured" size={edit @sample.measured}/>
   <SizeFields kind="Intended" size={edit @sample.intended}/>
