@@ -7,7 +7,11 @@ import ./versions
 
 // Returns the name of the rule that this edit breaks, or "" if it's allowed. It's made by Ann.
 fn broken_rule(before: State, role: Role, make_edit: fn(edit State)) -> Text {
-  var after = copy before, tx = saved_state.fake_tx("ann", Moment.epoch(), role.rank())
+  broken_by("ann", before, role, make_edit)
+}
+
+fn broken_by(caller: Str, before: State, role: Role, make_edit: fn(edit State)) -> Text {
+  var after = copy before, tx = saved_state.fake_tx(caller, Moment.epoch(), role.rank())
   make_edit(edit after)
   saved_state.run_rules(before, after, edit tx)
   if tx.broken_rule is some(broken) { "{broken.text()}" } else { "" }
@@ -122,6 +126,27 @@ test "only a checker enters a measurement or ends a request" {
   before = after_steps([:report])
   expect broken_rule(before, :programmer, db => force_step(edit db, :send_back, sample_of(2, 50.0)))
     == "only a checker enters a measurement or ends a request"
+}
+
+// A visitor's change, or a job's, has no caller and the lowest rank, which is a checker's.
+test "only someone who is signed in takes a step or comments" {
+  rule = "only someone who is signed in takes a step or comments"
+  for (before, step) in [
+    (with_two_versions(), Step.report),
+    (after_steps([:report]), Step.remeasure),
+    (after_steps([:report]), Step.withdraw),
+    (after_steps([:report, :send_back]), Step.close),
+    (after_steps([:report, :send_back]), Step.reopen),
+  ] {
+    expect broken_by("", before, :checker, db => {
+      force_step(edit db, step)
+      _ = db.history.update((1, db.history.count_under(1)), entry => { entry.author_id = "" })
+    }) == rule
+  }
+
+  comment = Comment { text: "Fine by me", revision: 1, author_id: "", at: Moment.epoch() }
+  expect broken_by("", after_steps([:report]), :checker, db => db.comments.put((1, "a"), comment))
+    == rule
 }
 
 test "the history is signed, and never rewritten" {
