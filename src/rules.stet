@@ -15,6 +15,11 @@ pub fn leaves_panels_alone(before: State, after: State) -> Bool {
     and after.versions.all_changes(before.versions, (_, _, _) => false)
 }
 
+pub fn leaves_requests_alone(before: State, after: State) -> Bool {
+  after.requests.all_changes(before.requests, (_, _, _) => false)
+    and after.comments.all_changes(before.comments, (_, _, _) => false)
+}
+
 pub fn only_adds_versions(before: State, after: State, user_id: Str) -> Bool {
   after.versions.all_changes(before.versions, (_, old_version, new_version) => {
     old_version is none and new_version?.author_id == user_id

@@ -167,6 +167,13 @@ pub State is saved_state.Stored {
     )
     proved require kept_checking
 
+    // A visitor's change, or a job's, has rank 0, so the rules above take it for a checker's.
+    kept_signing_in = tx.keeps_rule(
+      "only someone who is signed in takes a step or comments",
+      tx.caller_id != "" or rules.leaves_requests_alone(before, after),
+    )
+    proved require kept_signing_in
+
     kept_closing = tx.keeps_rule(
       "a request is only closed after knitting, on a sample of the current version",
       rules.closes_on_current(before, after),
