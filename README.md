@@ -18,7 +18,7 @@ It shows these for every mutation, including any that's added later, and they're
 - A correction has the pattern of the version that was knitted, uses counts that its request's sample offers, and directly follows that version. It's only saved together with its request's `issue` step, and that step only with a new correction.
 - Version 1 is its panel's first, and no other is. A revision by hand says why, and only has to fit its own pattern.
 - A version has at most one successor, differs from the one before, and is never changed or removed.
-- Only a programmer or an admin changes a panel, issues a version or sends one to be knitted. Only a checker or an admin enters a measurement, or closes, reopens or withdraws a request. Only an admin sets someone else's name.
+- Only a programmer or an admin changes a panel, issues a version or sends one to be knitted. Only a checker or an admin enters a measurement, or closes, reopens or withdraws a request. Only someone who is signed in takes a step or comments. Only an admin sets someone else's name.
 - A sample is of a version that its panel has, and one that's exactly the intended size isn't sent for correction. A request isn't opened or reopened while its panel has another open.
 - A request is only closed after it was sent for knitting, on a sample of the current version. A withdrawn one never changes again.
 - Closing or reopening keeps the intended size and the tolerance. Answering or withdrawing keeps the whole sample.

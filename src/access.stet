@@ -7,10 +7,18 @@ import ./state { Comment, Entry, Panel, Request, State, Version }
 
 pub fn does(user: User, job: Job) -> Bool { roles.with_rank(user.role).does(job) }
 
+// A visitor has the same rank as a checker, so a role alone doesn't show that there's a caller.
+pub fn check_signed_in(tx: Tx) {
+  claim succeeds == (tx.caller_id != "")
+
+  if tx.caller_id == "" { fail calls.forbidden("Sign in first.") }
+}
+
 // This takes the role from the change itself, which is where `State.rules` looks for it.
 pub fn permit(tx: Tx, job: Job) {
-  claim succeeds == roles.with_rank(tx.role).does(job)
+  claim succeeds == (tx.caller_id != "" and roles.with_rank(tx.role).does(job))
 
+  check_signed_in(tx)
   if not roles.with_rank(tx.role).does(job) { fail calls.forbidden(refusal(job)) }
 }
 

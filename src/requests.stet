@@ -71,6 +71,7 @@ fn shown_comment(db: State, saved: Comment) -> ShownComment {
 
 // Anyone at the desk may comment. That isn't a step, so it doesn't stop someone who is deciding.
 export mutation comment(user: User, edit db: State, edit tx: Tx, number: Int, note: Note) {
+  access.check_signed_in(tx)
   revision = access.request(db, user, number).revision
   if note.is_blank() { fail calls.invalid("Write something first.", field: "note") }
   db.comments.insert((number, tx.new_id()), Comment {
