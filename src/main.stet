@@ -1,6 +1,7 @@
 // Starts the server, which embeds the built page. Its settings are HOST, PORT, HOSTS, DATA,
 // STET_BEHIND_PROXY, ADMIN_EMAIL, ADMIN_PASSWORD and those in mail_settings.stet.
 
+import calls
 import cores
 import settings
 import system
@@ -23,6 +24,9 @@ claim before steps.record(_, _, _, number, _, step, _, _) {
     seen.value.number == number and decided == step
   }
 }
+
+// What was seen has to come from the page. The server's own view would always be up to date.
+claim never uses calls.Seen.of
 
 fn main() {
   system.private_file_modes()  // so that this machine's other users can't read what it saves
