@@ -62,4 +62,5 @@ Requests:
 - Anyone can comment on any request. A comment can't be edited or removed.
 - A closed request can be reopened. A withdrawn one can't.
 - In a search, a word that's a panel's size, such as “m”, only matches a whole word.
-- No two panels have the same style, name and size, whatever their capitals or spacing.
+- A panel can't be given another's style, name and size, whatever their capitals, spacing or
+  invisible characters. Two that already match can still be used, until someone renames one.

@@ -37,7 +37,7 @@ The proofs stop here:
 
 ## What's checked as it runs
 - A count that doesn't fit its pattern can't be made, sent or saved, since that's a condition of its type.
-- No two panels have one name. The store's index checks that on each write.
+- No panel is given another's name. A rule checks that on each write. Which names count as the same is only tested.
 
 ## What's only tested
 - That the server accepts each step and revision that it should, and shows the result. src/model.tests compares it with a plain model, on generated calls.

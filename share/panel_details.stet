@@ -22,4 +22,11 @@ pub fn Details.name_key(self) -> (Text, Text, Text) {
   (label_key(@style), label_key(@name), label_key(@size))
 }
 
-fn label_key(label: Str) -> Text { unicode.name_key(unicode.words(label).join(" ")) }
+pub fn Details.labels(self) -> (Text, Text, Text) { (@style, @name, @size) }
+
+fn label_key(label: Str) -> Text { unicode.words(visible(unicode.name_key(label))).join("") }
+
+// Pasted text can bring characters that show as nothing, such as a zero-width space.
+pub fn visible(text: Str) -> Text {
+  unicode.split_where(text, c => unicode.is_default_ignorable(c)).join("")
+}

@@ -88,14 +88,15 @@ export mutation update(
   access.permit(tx, :programming)
   panel = access.panel(db, user, id)
   details = change.over(panel.details)
-  check_name_is_free(db, id, details)
+  if details.labels() != panel.details.labels() { check_name_is_free(db, id, details) }
   db.panels.put(id, Panel { ..panel, details })
   details
 }
 
 fn check_name_is_free(db: State, id: Str, details: Details) {
-  (other_id, other) = db.panels.find(it => it.name, details.name_key()) else return
-  if other_id != id {
-    fail calls.invalid("There's already a panel called {other.details.title()}.")
+  for row in db.panels.all_with_key(it => it.name, details.name_key()) {
+    if row.key() != id {
+      fail calls.invalid("There's already a panel called {row.value().details.title()}.")
+    }
   }
 }

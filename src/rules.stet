@@ -20,6 +20,14 @@ pub fn leaves_requests_alone(before: State, after: State) -> Bool {
     and after.comments.all_changes(before.comments, (_, _, _) => false)
 }
 
+pub fn takes_free_names(before: State, after: State) -> Bool {
+  after.panels.all_changes(before.panels, (_, old_panel, new_panel) => {
+    details = new_panel?.details else return true
+    old_panel?.details.labels() == details.labels()
+      or after.panels.count_by(it => it.name, details.name_key()) == 1
+  })
+}
+
 pub fn only_adds_versions(before: State, after: State, user_id: Str) -> Bool {
   after.versions.all_changes(before.versions, (_, old_version, new_version) => {
     old_version is none and new_version?.author_id == user_id

@@ -20,7 +20,8 @@ pub data Panel { details: Details, current: VersionNumber }
 pub data PanelIndexes { name: store.Index<(Text, Text, Text)> }
 
 pub PanelIndexes is store.Indexes<Text, Panel> {
-  fn add_keys(edit self, _id: Text, panel: Panel) { @name.add_unique(panel.details.name_key()) }
+  // With `add_unique`, the server wouldn't start on twins that an earlier release let in.
+  fn add_keys(edit self, _id: Text, panel: Panel) { @name.add(panel.details.name_key()) }
 }
 
 // Why a version was issued.
@@ -215,5 +216,7 @@ pub State is saved_state.Stored {
       rules.opens_one_at_a_time(before, after),
     )
     proved require kept_one_open
+
+    tx.guard_rule("a panel isn't given another's name", rules.takes_free_names(before, after))
   }
 }

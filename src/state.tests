@@ -393,8 +393,11 @@ test "a panel has at most one open request" {
   expect broken_rule(replaced, :checker, db => force_step(edit db, :reopen)) == rule
 }
 
-test "the store itself refuses a second panel of one name, whatever its capitals or spacing" {
-  panels = with_two_versions().panels
+const name_taken = "a panel isn't given another's name"
+
+test "a panel isn't added or renamed with another's name, whatever its capitals or spacing" {
+  var with_other = with_two_versions()
+  with_other.panels.put("other", Panel { details: sleeve("XS"), current: 1 })
   for (details, is_taken) in [
     (Details { ..sleeve(), style: " ARAN \u{a0}crew" }, true),
     (Details { ..sleeve(), name: "sleeve " }, true),
@@ -403,7 +406,22 @@ test "the store itself refuses a second panel of one name, whatever its capitals
     (Details { ..sleeve(), name: "Back" }, false),
     (sleeve("L"), false),
   ] {
-    expect panels.has_conflict("other", Panel { details, current: 1 }) == is_taken
+    (panel, broken) = (Panel { details, current: 1 }, if is_taken { name_taken } else { "" })
+    expect broken_rule(with_other, :admin, db => db.panels.put("other", panel)) == broken
+    expect broken_rule(with_two_versions(), :admin, db => {
+      db.panels.put("other", panel)
+      db.versions.put(("other", 1), version_with(212, :first))
+    }) == broken
+  }
+}
+
+test "twins that an earlier release let in can still be revised, and renamed apart" {
+  var before = with_two_versions()
+  before.panels.put("twin", Panel { details: sleeve("M\u{200b}"), current: 1 })
+  expect broken_rule(before, :admin, db => force_version(edit db, 3, version_with(188))) == ""
+  for (size, broken) in [("L", ""), ("M", name_taken)] {
+    renamed = Panel { details: sleeve(size), current: 1 }
+    expect broken_rule(before, :admin, db => db.panels.put("twin", renamed)) == broken
   }
 }
 
