@@ -113,3 +113,17 @@ test "every request can be found by its panel, its number or its status" with sc
     }
   })
 }
+
+test "a call that's far larger than any form's is refused unread, and the longest note isn't"
+    with scenarios {
+  play(() => {
+    cy = busy_desk()
+    filter = List.filled_by(10_000, i => Text("status:x{i}")).join(",")
+    expect cy.post_call(Server.desk.list(Query { filter })).status() == 413
+
+    // JSON takes six bytes for a control character, and four for an emoji.
+    note = each("\u{1}", "🧶").repeat(2_000)
+    cy.send(Server.checking.withdraw(seen(cy, 1), note))
+    expect cy.send(Server.requests.one(1)).history.last()?.note == note
+  })
+}
