@@ -56,14 +56,14 @@ export query trays(user: User, db: State) -> Trays {
 }
 
 export query list(user: User, db: State, query: Query) -> ServerPage<RequestRow> {
-  statuses = query.filter_values("status")
+  ticked = query.filter_values("status")
+  statuses = Status.all.filter(status => ticked.is_empty() or ticked.has(status.name))
   wanted =
     Search(query.search_words(), access.all_panels(db, user).map(((_, panel)) => panel.details))
   var found = access.all_requests(db, user)
   found.retain(((number, request)) => {
     title = access.panel(db, user, request.panel_id).details.title()
-    (statuses.is_empty() or statuses.has(request.status.name))
-      and wanted.matches("#{number} {number} {title}")
+    statuses.has(request.status) and wanted.matches("#{number} {number} {title}")
   })
 
   order = query.order("-number")

@@ -17,6 +17,7 @@ import ./versions
 pub fn config() -> http.Config {
   http.Config {
     logged_params: ["id"],  // The log shows each mutation's id, so it mustn't be a secret.
+    max_body: 64 << 10,  // The longest note takes 12 KB, and a longer filter could hold up a core.
   }
 }
 
