@@ -341,6 +341,22 @@ test "a checker can pass a sample that's outside tolerance, with a reason"
   })
 }
 
+test "calling a good sample right doesn't pass the bad figures that replace it"
+    with scenarios, test_tabs {
+  play(() => {
+    Desk { pia, cy, .. } = desk_with_long_sleeve()
+    _ = pia.send(issuing(pia, 200))
+    tab = cy.open_tab("/requests/1")
+    tab.type("Version that was knitted", "2")
+    type_size(tab, "Measured", "40", "49")
+    tab.click("It's right")
+    tab.type("Note", "Washed once")
+    tab.type("Measured length, cm", "59")
+    tab.press_in("Measured length, cm", "enter")
+    expect cy.send(Server.requests.one(1)).status is :to_correct
+  })
+}
+
 test "a checker reopens a closed request, and then withdraws it" with scenarios, test_tabs {
   play(() => {
     Desk { pia, cy, .. } = desk_with_long_sleeve()
