@@ -357,6 +357,41 @@ test "calling a good sample right doesn't pass the bad figures that replace it"
   })
 }
 
+table Touch   | length: Str {
+  types_good  | "49.5"
+  types_long  | "52"
+  types_short | "47"
+  says_right  | ""
+  says_wrong  | ""
+}
+
+test "the verdict only goes against the tolerance if the checker's last press did" (
+  touches: [Touch; 12],
+) with scenarios, test_tabs {
+  set_time_limit(2m)
+  play(() => {
+    Desk { pia, cy, .. } = desk_with_long_sleeve()
+    _ = pia.send(issuing(pia, 200))
+    tab = cy.open_tab("/requests/1")
+    tab.type("Version that was knitted", "2")
+    type_size(tab, "Measured", "40", "49")
+    var is_good = true, passes_anyway = false, fails_anyway = false
+    for touch in touches {
+      if touch is :says_right | :says_wrong {
+        tab.click(if touch is :says_right { "It's right" } else { "It needs correcting" })
+        passes_anyway = touch is :says_right and not is_good
+        fails_anyway = touch is :says_wrong and is_good
+      } else {
+        tab.type("Measured length, cm", touch.length)
+        is_good = touch is :types_good
+      }
+
+      expect tab.is_visible("Close the request")
+        == if is_good { not fails_anyway } else { passes_anyway }
+    }
+  })
+}
+
 test "a checker reopens a closed request, and then withdraws it" with scenarios, test_tabs {
   play(() => {
     Desk { pia, cy, .. } = desk_with_long_sleeve()
