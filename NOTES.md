@@ -56,6 +56,7 @@ Requests:
 - A programmer can also revise a panel by hand, as when its pattern changes, and has to say why.
 - Closing on a sample that's outside tolerance takes a reason. So does withdrawing a request, or
   sending it for knitting with no correction.
+- The verdict on a new sample follows its figures, unless the checker has pressed the other one.
 - A checker can replace a sample's figures until a programmer has answered. If the request takes a
   step or its panel gets a new version meanwhile, they have to open the form again.
 - People can change their own names, and the history shows the name that they have now.
