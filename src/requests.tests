@@ -144,6 +144,17 @@ test "a checker changes the figures, and the drawing follows them to scale"
   })
 }
 
+test "the history shows that a tolerance was changed" with scenarios, test_tabs {
+  play(() => {
+    Desk { pia, cy, .. } = desk_with_long_sleeve()
+    cy.send(remeasuring(cy, Sample { ..sample_of(1), tolerance: 3.5 }))
+    expect pia.open_tab("/requests/1").texts(css(".figures")) == [
+      "4.0 cm too long: 40.0 × 53.0 cm against 40.0 × 49.0 cm, ±1.0 cm",
+      "4.0 cm too long: 40.0 × 53.0 cm against 40.0 × 49.0 cm, ±3.5 cm",
+    ]
+  })
+}
+
 test "a report starts from the intended size of the panel's latest request"
     with scenarios, test_tabs {
   play(() => {
