@@ -42,7 +42,7 @@ test "a checker finds a panel and reports its sample" with scenarios, test_tabs 
       == ["2.0 cm too narrow", "Outside ±1.0 cm", "4.0 cm too long", "Outside ±1.0 cm"]
     expect tab.texts(css("ol p")) == [
       "cy reported a sample of version 1",
-      "2.0 cm too narrow and 4.0 cm too long: 38.0 × 53.0 cm against 40.0 × 49.0 cm",
+      "2.0 cm too narrow and 4.0 cm too long: 38.0 × 53.0 cm against 40.0 × 49.0 cm, ±1.0 cm",
       "Washed once",
     ]
   })
@@ -313,11 +313,11 @@ test "a checker reopens a short sample, and closes the next one" with scenarios,
       "cy closed this on a sample of version 3",
     ]
     expect tab.texts(css(".figures")) == [
-      "4.0 cm too long: 40.0 × 53.0 cm against 40.0 × 49.0 cm",
+      "4.0 cm too long: 40.0 × 53.0 cm against 40.0 × 49.0 cm, ±1.0 cm",
       "100 stitches × 188 rows",
-      "3.0 cm too short: 40.0 × 46.0 cm against 40.0 × 49.0 cm",
+      "3.0 cm too short: 40.0 × 46.0 cm against 40.0 × 49.0 cm, ±1.0 cm",
       "100 stitches × 200 rows",
-      "Within tolerance: 40.2 × 48.9 cm against 40.0 × 49.0 cm",
+      "Within tolerance: 40.2 × 48.9 cm against 40.0 × 49.0 cm, ±1.0 cm",
     ]
   })
 }

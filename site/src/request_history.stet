@@ -21,7 +21,7 @@ fn deed(entry: ShownEntry) -> Text {
 fn figures(entry: ShownEntry, versions: [ShownVersion]) -> Text? {
   sample = entry.sample
   match entry.step {
-    :report | :remeasure | :close | :reopen => "{wording.faults(sample)}: {wording.size(sample.measured)} against {wording.size(sample.intended)}"
+    :report | :remeasure | :close | :reopen => "{wording.faults(sample)}: {wording.size(sample.measured)} against {wording.size(sample.intended)}, ±{sample.tolerance} cm"
     :issue | :send_back =>
       wording.totals((try versions.first_where(version => version.number == entry.current)).program)
     :withdraw => none

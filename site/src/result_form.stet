@@ -45,7 +45,10 @@ pub view ResultForm(request: ShownRequest) {
     if @sample is some(entered) {
       <Readings sample={entered}/>
       if @may_close {
-        <Verdict is_closing={@is_closing} on.choose={@wants_to_close = if value == @is_good { none } else { value }}/>
+        <Verdict
+          is_closing={@is_closing}
+          on.choose={@wants_to_close = if value == @is_good { none } else { value }}
+        />
       }
     }
     <NoteField
