@@ -1,6 +1,20 @@
 # Notes
 
 ## Open questions
+- **May someone take a colleague's name?** Anyone can change their own to anything, and the history
+  shows today's names. So Di can pass a sample and become “Cy”, and it then reads as Cy's. The saved
+  step still has Di's id, but no screen shows that. Names could be unique, or set only by an admin.
+- **Which intended size should an old request reopen with?** It keeps its own, even if a later
+  request for the panel had another. So a sleeve that has since passed at 55 cm can be reopened
+  against 49, and the desk suggests shortening it. Only a panel's latest request could be allowed
+  to reopen.
+- **May a panel that has been sampled be renamed as another size or style?** It may, and its old
+  requests and tickets then show the new name, with no record of the change. Renames could be
+  recorded, or refused once there's a request.
+- **Should there be a limit on what one request holds?** There's none, and its screen loads every
+  comment and step. With 10,000 of the longest comments it's 80 MB. With 20,000 it won't load, so
+  nobody can end the request on the page, or open another for its panel. That takes a member with a
+  script, and only seconds. The history could be capped, or loaded a page at a time.
 - **May a sample of an older version lead to a new one?** The brief doesn't say. A correction is
   taken to be the successor of the version that was knitted, so once that has a successor, the
   sample can't be used for another. The programmer still sees its scaled counts, and sends the
@@ -53,6 +67,7 @@ Requests:
   choice, and the larger of two that are equally near.
 - A sample that's exactly the intended size can't be sent for correction.
 - A version has to differ from the one that it follows.
+- A call of over 64 KiB is refused. No form comes near that.
 - A programmer can also revise a panel by hand, as when its pattern changes, and has to say why.
 - Closing on a sample that's outside tolerance takes a reason. So does withdrawing a request, or
   sending it for knitting with no correction.

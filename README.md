@@ -45,7 +45,7 @@ The proofs stop here:
 - That a lost reply or a crash doesn't issue a version twice.
 - That a late edit of a panel's details is refused, that a change stops the next press on a screen that was already open, and that a form never mixes one sample's figures with another's.
 - That a visitor or someone who has left can see nothing, and that only an admin manages people or sees email addresses. Everyone at the desk sees all of its other data, so no table is private.
-- Everything on the page, including the drawings, the searches, and that it shows the proved figures in the right places.
+- Everything on the page, including the drawings and the searches, that it shows the proved figures in the right places, and that it sends the version and the verdict that the checker chose.
 - That the rules themselves refuse a bad change. src/state.tests breaks each on purpose.
 
 Nothing can check that a checker picked the version that was really knitted. So the page never guesses it when there's a choice, and each version has a ticket to print and pin to its sample.
