@@ -15,14 +15,6 @@
   comment and step. With 10,000 of the longest comments it's 80 MB. With 20,000 it won't load, so
   nobody can end the request on the page, or open another for its panel. That takes a member with a
   script, and only seconds. The history could be capped, or loaded a page at a time.
-- **May a sample of an older version lead to a new one?** The brief doesn't say. A correction is
-  taken to be the successor of the version that was knitted, so once that has a successor, the
-  sample can't be used for another. The programmer still sees its scaled counts, and sends the
-  current version to be knitted. That can cost a sample, but never undoes a colleague's work.
-- **Must the checker who reported a panel be the one to close it?** Here any checker may, since the
-  next shift often knits the new version. The history says who did.
-- **Do edge stitches and rows knit at the same tension as the pattern?** They're taken to, so the
-  whole count is scaled. A deep rib will make the expected length a little off.
 
 ## Rules that always hold
 Who may do what:
@@ -38,6 +30,8 @@ Counts and versions:
   was knitted. A correction uses one of them, and keeps the repeats and the edges.
 - A measurement is always scaled from the version that was knitted.
 - Two programmers can't both issue a successor to one version.
+- A sample of a version that has a successor can't lead to another. The programmer still sees its
+  scaled counts, and sends the current version to be knitted.
 - A version that has been issued is never changed or removed.
 - A version says truly why it was issued: as its panel's first, as a revision, or as the answer to a
   request.
@@ -55,7 +49,8 @@ Requests:
 ## Other rules
 - Sizes are in centimeters, to one decimal place, from 0.1 to 999.9. A count is at most 9,999, and
   a repeat or an edge at most 999. Edge stitches are those of both sides together.
-- The scaled count is the knitted count × the intended size ÷ the measured size.
+- The scaled count is the knitted count × the intended size ÷ the measured size. The edges are
+  part of that count, so they're scaled at the pattern's tension.
 - An expected size is rounded to the nearest millimeter, and a half goes up. Its tick or cross goes
   by that rounded size.
 - The checker gives a tolerance with the intended size. A size exactly at its limit is within it.
@@ -69,6 +64,7 @@ Requests:
 - A version has to differ from the one that it follows.
 - A call of over 64 KiB is refused. No form comes near that.
 - A programmer can also revise a panel by hand, as when its pattern changes, and has to say why.
+- Any checker may close a request, whoever reported it.
 - Closing on a sample that's outside tolerance takes a reason. So does withdrawing a request, or
   sending it for knitting with no correction.
 - The verdict on a new sample follows its figures, unless the checker has pressed the other one.

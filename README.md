@@ -6,6 +6,9 @@ A correction desk for a knitwear factory. A checker reports that a sample panel 
 
 Open http://127.0.0.1:8081, sign in, and add a panel. An admin can do both jobs, and invites checkers and programmers under People. `stet run` prints the invitations in place of mailing them, and so does a built server if you set SMTP=log. Any admin can demote or disable another. You need Node 22.15 or later.
 
+## Limits
+- Edge stitches and rows are scaled at the pattern's tension, so a deep rib makes the expected length a little off.
+
 ## What's proved
 `stet prove` shows these of the arithmetic, for every input:
 - Every count that's offered is one or more whole repeats plus its edge.
