@@ -1,5 +1,6 @@
 import calls { ExportCall }
-import server/scenarios { TestClient, anonymous }
+import test_tabs { css }
+import server/scenarios { TestClient, anonymous, wait }
 import ../share/samples { Dimensions, Span }
 import ./correcting { issuing, row_counts }
 import ./desk
@@ -33,9 +34,9 @@ pub fn desk_with_long_sleeve() -> Desk {
   Desk { pia, cy, panel_id }
 }
 
-// Request 1, as this person would see it now.
-pub fn as_seen(by: TestClient) -> Seen<Standing> {
-  Seen.of(by.send(Server.requests.one(1)).standing)
+// A request, as this person would see it now.
+pub fn as_seen(by: TestClient, number: Int = 1) -> Seen<Standing> {
+  Seen.of(by.send(Server.requests.one(number)).standing)
 }
 
 test "a report is of a real version that came out wrong, and comes from a checker" with scenarios {
@@ -175,5 +176,78 @@ test "a closed request can be reopened, unless its panel has another" with scena
     cy.send(Server.checking.withdraw(Seen.of(cy.send(Server.requests.one(2)).standing), "A twin"))
     cy.send(reopening(cy, 2, 52.0))
     expect cy.send(Server.requests.one(1)).status is :to_correct
+  })
+}
+
+// ## Reopening an old request
+
+// Request 1 shortens the sleeve to 49 cm, and Di passes version 2.
+fn pass_at_49(desk: Desk, di: TestClient) {
+  _ = desk.pia.send(issuing(desk.pia, 200))
+  di.send(closing(di, 2, 50.0))
+}
+
+// Request 2 lengthens it to 56 cm, and Di passes version 3.
+fn pass_at_56(desk: Desk, di: TestClient) {
+  longer = Sample { ..sample_of(2, 50.0), intended: Dimensions { width: 40.0, length: 56.0 } }
+  _ = desk.cy.send(reporting(desk.panel_id, longer))
+  _ = desk.pia.send(Server.correcting.issue(as_seen(desk.pia, number: 2), 100, 224, ""))
+  di.send(Server.checking.close(as_seen(di, number: 2), knitted(3, 56.0), ""))
+}
+
+const superseded = "Request 2 came later for this panel, so this one can't be reopened."
+
+test "an old request isn't reopened past a later one, which can be" with scenarios {
+  play(() => {
+    (desk, di) = (desk_with_long_sleeve(), checker("di"))
+    pass_at_49(desk, di)
+    from_old_form = reopening(di, 3, 56.0)
+    pass_at_56(desk, di)
+    for attempt in [reopening(di, 3, 56.0), from_old_form] {
+      expect di.send(attempt) fails e and e.message == superseded
+    }
+
+    expect di.send(Server.requests.one(1)).history.size == 3
+    di.send(Server.checking.reopen(as_seen(di, number: 2), knitted(3, 59.0), ""))
+    latest = di.send(Server.requests.one(2))
+    expect latest.status is :to_correct
+    expect latest.sample.intended == Dimensions { width: 40.0, length: 56.0 }
+  })
+}
+
+test "an old request's screen links to the later one, in place of its form"
+    with scenarios, test_tabs {
+  play(() => {
+    (desk, di) = (desk_with_long_sleeve(), checker("di"))
+    pass_at_49(desk, di)
+    tab = desk.cy.open_tab("/requests/1")
+    tab.click("Reopen it with a later sample")
+    tab.type("Version that was knitted", "2")
+    tab.type("Measured width, cm", "40")
+    tab.type("Measured length, cm", "56")
+    tab.set_network(:late_request(5s))
+    tab.click("Reopen the request")
+    pass_at_56(desk, di)
+    wait(10s)
+    expect tab.has_text(css("body"), superseded)
+    expect di.send(Server.requests.one(1)).history.size == 3
+
+    tab.set_network(:ok)
+    tab.reload()
+    expect not tab.is_visible("Reopen it with a later sample")
+    tab.click("Request 2")
+    expect tab.address() == "/requests/2" and tab.is_visible("Reopen it with a later sample")
+  })
+}
+
+test "a later request that was withdrawn doesn't stop a reopening" with scenarios {
+  play(() => {
+    (desk, di) = (desk_with_long_sleeve(), checker("di"))
+    pass_at_49(desk, di)
+    wider = Sample { ..sample_of(2), intended: Dimensions { width: 44.0, length: 56.0 } }
+    _ = di.send(reporting(desk.panel_id, wider))
+    di.send(Server.checking.withdraw(as_seen(di, number: 2), "Wrong panel"))
+    di.send(reopening(di, 2, 52.0))
+    expect di.send(Server.requests.one(1)).sample == sample_of(2, 52.0)
   })
 }
