@@ -70,7 +70,10 @@ fn Model.allows(self, call: Call) -> Bool {
     (:close, :to_knit) =>
       is_as_seen and call.sample.version == current and (48.0 <= length <= 50.0 or has_note)
     (:reopen, :to_knit) => is_as_seen and needs_correcting
-    (:reopen, :closed) => is_as_seen and needs_correcting and not @has_open_request()
+    (:reopen, :closed) => is_as_seen
+      and needs_correcting
+      and not @has_open_request()
+      and @requests[call.seen.number..].all(later => later.status is :withdrawn)
     else => false
   }
 }
@@ -222,6 +225,20 @@ test "the server accepts just what a plain model does, and shows the same" (acti
     with scenarios {
   set_time_limit(2m)
   play(() => { _ = open_factory().work_through(actions) })
+}
+
+fn plain(deeds: [Deed]) -> List<Action> {
+  deeds.map(deed => Action { deed, twist: :plain, length: :long })
+}
+
+// Generated actions seldom get as far as ending two requests.
+test "the server agrees with the model about a request that another has followed" with scenarios {
+  play(() => {
+    later = [Deed.report, :send_back, each(Deed.close, :withdraw, :reopen)]
+    on_earlier =
+      Deed.all.reversed().map(deed => Action { deed, twist: :earlier_request, length: :long })
+    _ = open_factory().work_through(plain([:report, :issue, :close]) + plain(later) + on_earlier)
+  })
 }
 
 const orders_of_three = [[0, 1, 2], [0, 2, 1], [1, 0, 2], [1, 2, 0], [2, 0, 1], [2, 1, 0]]

@@ -140,6 +140,17 @@ pub fn opens_one_at_a_time(before: State, after: State) -> Bool {
   })
 }
 
+// A request keeps its intended size, so an old one could undo a later one's correction.
+pub fn reopens_only_latest(before: State, after: State) -> Bool {
+  after.requests.all_changes(before.requests, (number, old_request, _) => {
+    request = old_request else return true
+    request.status != :closed
+      or before.requests.all_with_key(it => it.panel, request.panel_id)
+        .to_list()
+        .all(((other, saved)) => other <= number or saved.status is :withdrawn)
+  })
+}
+
 pub fn closes_on_current(before: State, after: State) -> Bool {
   after.requests.all_changes(before.requests, (_, old_request, new_request) => {
     request = new_request else return true

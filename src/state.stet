@@ -52,7 +52,8 @@ pub data RequestIndexes {
 
 pub RequestIndexes is store.Indexes<Int, Request> {
   fn add_keys(edit self, _number: Int, request: Request) {
-    // The rule that a panel has one open request counts them by this index.
+    // The rules on opening and reopening find a panel's other requests by these.
+    claim @panel.has(request.panel_id)
     claim if request.status.is_open() { @open.has(request.panel_id) }
 
     @panel.add(request.panel_id)
@@ -216,6 +217,12 @@ pub State is saved_state.Stored {
       rules.opens_one_at_a_time(before, after),
     )
     proved require kept_one_open
+
+    kept_latest = tx.keeps_rule(
+      "a closed request isn't reopened past a later one that wasn't withdrawn",
+      rules.reopens_only_latest(before, after),
+    )
+    proved require kept_latest
 
     tx.guard_rule("a panel isn't given another's name", rules.takes_free_names(before, after))
   }

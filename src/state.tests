@@ -393,6 +393,28 @@ test "a panel has at most one open request" {
   expect broken_rule(replaced, :checker, db => force_step(edit db, :reopen)) == rule
 }
 
+test "a closed request isn't reopened past a later one that wasn't withdrawn" {
+  rule = "a closed request isn't reopened past a later one that wasn't withdrawn"
+  endings = [Step.close, each(Step.close, :withdraw), each(Step.close, :withdraw)]
+  var before = with_two_versions()
+  for i, ending in endings {
+    for step in [Step.report, :send_back, ending] { force_step(edit before, step, number: i + 1) }
+  }
+
+  for i, ending in endings {
+    if ending is :withdraw { continue }
+    expect broken_rule(before, :checker, db => force_step(edit db, :reopen, number: i + 1))
+      == if endings[i + 1..].has(:close) { rule } else { "" }
+  }
+}
+
+test "a request that an earlier release reopened past a later one goes on as before" {
+  var before = after_steps([:report, :send_back, :close])
+  for step in [Step.report, :send_back, :close] { force_step(edit before, step, number: 2) }
+  for step in [Step.reopen, :send_back] { force_step(edit before, step) }
+  expect broken_rule(before, :checker, db => force_step(edit db, each(:reopen, :close))) == ""
+}
+
 const name_taken = "a panel isn't given another's name"
 
 test "a panel isn't added or renamed with another's name, whatever its capitals or spacing" {
