@@ -4,10 +4,6 @@
 - **May someone take a colleague's name?** Anyone can change their own to anything, and the history
   shows today's names. So Di can pass a sample and become “Cy”, and it then reads as Cy's. The saved
   step still has Di's id, but no screen shows that. Names could be unique, or set only by an admin.
-- **Which intended size should an old request reopen with?** It keeps its own, even if a later
-  request for the panel had another. So a sleeve that has since passed at 55 cm can be reopened
-  against 49, and the desk suggests shortening it. Only a panel's latest request could be allowed
-  to reopen.
 - **May a panel that has been sampled be renamed as another size or style?** It may, and its old
   requests and tickets then show the new name, with no record of the change. Renames could be
   recorded, or refused once there's a request.
@@ -39,6 +35,7 @@ Counts and versions:
 Requests:
 - A sample is always of a version that its panel has.
 - A panel has at most one open request.
+- A closed request is never reopened past a later one for its panel that wasn't withdrawn.
 - A request is only closed after it has been sent for knitting, on a sample of the panel's current
   version.
 - Every step of a request is in its history, under the name of whoever took it, and the history is
@@ -72,7 +69,9 @@ Requests:
   step or its panel gets a new version meanwhile, they have to open the form again.
 - People can change their own names, and the history shows the name that they have now.
 - Anyone can comment on any request. A comment can't be edited or removed.
-- A closed request can be reopened. A withdrawn one can't.
+- A closed request can be reopened, until its panel has a higher-numbered one that wasn't withdrawn.
+  The refusal and its screen then name the highest. One that's already open goes on as usual, and a
+  withdrawn one can't be reopened.
 - In a search, a word that's a panel's size, such as “m”, only matches a whole word.
 - A panel can't be given another's style, name and size, whatever their capitals, spacing or
   invisible characters. Two that already match can still be used, until someone renames one.

@@ -23,6 +23,7 @@ It shows these for every mutation, including any that's added later, and they're
 - A version has at most one successor, differs from the one before, and is never changed or removed.
 - Only a programmer or an admin changes a panel, issues a version or sends one to be knitted. Only a checker or an admin enters a measurement, or closes, reopens or withdraws a request. Only someone who is signed in takes a step or comments. Only an admin sets someone else's name.
 - A sample is of a version that its panel has, and one that's exactly the intended size isn't sent for correction. A request isn't opened or reopened while its panel has another open.
+- A closed request isn't reopened once its panel has a higher-numbered one that wasn't withdrawn.
 - A request is only closed after it was sent for knitting, on a sample of the current version. A withdrawn one never changes again.
 - Closing or reopening keeps the intended size and the tolerance. Answering or withdrawing keeps the whole sample.
 - Passing a sample that's outside tolerance takes a note that isn't blank, and so do withdrawing and sending back.

@@ -54,6 +54,15 @@ pub fn open_request(db: State, _user: User, panel_id: Str) -> Int? {
   db.requests.find(it => it.open, panel_id)?.0
 }
 
+// Returns the highest number among a panel's requests that weren't withdrawn.
+pub fn latest_request(db: State, _user: User, panel_id: Str) -> Int? {
+  db.requests.all_with_key(it => it.panel, panel_id)
+    .to_list()
+    .filter(((_, saved)) => saved.status is not :withdrawn)
+    .map(((number, _)) => number)
+    .max()
+}
+
 // Returns a request's steps, oldest first.
 pub fn history(db: State, _user: User, number: Int) -> List<Entry> {
   db.history.all().under(number).values()

@@ -171,8 +171,7 @@ test "a closed request can be reopened, unless its panel has another" with scena
     _ = pia.send(issuing(pia, 200))
     cy.send(closing(cy, 2, 49.0))
     _ = cy.send(reporting(panel_id, sample_of(2)))
-    expect cy.send(reopening(cy, 2, 52.0)) fails e
-      and e.message == "Request 2 is already open for this panel."
+    expect cy.send(reopening(cy, 2, 52.0)) fails e and e.message == superseded
     cy.send(Server.checking.withdraw(Seen.of(cy.send(Server.requests.one(2)).standing), "A twin"))
     cy.send(reopening(cy, 2, 52.0))
     expect cy.send(Server.requests.one(1)).status is :to_correct
@@ -249,5 +248,31 @@ test "a later request that was withdrawn doesn't stop a reopening" with scenario
     di.send(Server.checking.withdraw(as_seen(di, number: 2), "Wrong panel"))
     di.send(reopening(di, 2, 52.0))
     expect di.send(Server.requests.one(1)).sample == sample_of(2, 52.0)
+  })
+}
+
+test "the refusal names the panel's highest request that wasn't withdrawn" with scenarios {
+  play(() => {
+    (desk, di) = (desk_with_long_sleeve(), checker("di"))
+    pass_at_49(desk, di)
+    pass_at_56(desk, di)
+    for _ in 3..=4 {
+      number = di.send(reporting(desk.panel_id, sample_of(3)))
+      desk.pia.send(Server.correcting.send_back(as_seen(di, number: number), "The yarn"))
+      seen = as_seen(di, number: number)
+      di.send(
+        if number == 3 {
+          Server.checking.close(seen, knitted(3, 49.0), "")
+        } else {
+          Server.checking.withdraw(seen, "A twin")
+        }
+      )
+    }
+
+    expect di.send(reporting(add_sleeve(desk.pia, "L"))) == 5
+    expect di.send(reopening(di, 3, 52.0)) fails e
+      and e.message == "Request 3 came later for this panel, so this one can't be reopened."
+    expect [1, 2, 3, 4, 5].map(number => di.send(Server.requests.one(number)).superseded_by)
+      == [3, 3, none, none, none]
   })
 }

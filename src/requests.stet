@@ -25,7 +25,7 @@ pub data ShownEntry {
 }
 
 // `knitted` is the version that the sample is of, `allowed` has the steps that this user can take
-// now, and `history` starts with the report.
+// now, and `history` starts with the report. `superseded_by` keeps it from being reopened.
 pub data ShownRequest {
   standing: Standing,
   status: Status,
@@ -33,6 +33,7 @@ pub data ShownRequest {
   sample: Sample,
   knitted: ShownVersion,
   allowed: List<Step>,
+  superseded_by: Int?,
   history: List<ShownEntry>,
 }
 
@@ -46,8 +47,9 @@ export query one(user: User, db: State, number: Int) -> ShownRequest {
     sample: request.sample,
     knitted: versions.shown(db, request.sample.version, knitted),
     allowed: Step.all.filter(
-      step => access.does(user, step.job) and step.may_follow(request.status)
+      step => access.does(user, step.job) and steps.refusal(db, user, number, request, step) is none
     ),
+    superseded_by: steps.superseded_by(db, user, number, request),
     history: shown_history(db, user, number),
   }
 }

@@ -45,12 +45,29 @@ pub fn decide(db: State, tx: Tx, user: User, seen: Seen<Standing>, step: Step) -
   access.permit(tx, step.job)
   number = seen.value.number
   request = access.request(db, user, number)
-  if not step.may_follow(request.status) { fail calls.invalid(why_not(db, user, number, request)) }
+  if refusal(db, user, number, request, step) is some(reason) { fail calls.invalid(reason) }
   seen.check_unchanged(standing(db, user, number))
   request
 }
 
-fn why_not(db: State, user: User, number: Int, request: Request) -> Text {
+// Says why nobody can take this step now. The page only offers the steps that get none.
+pub fn refusal(db: State, user: User, number: Int, request: Request, step: Step) -> Text? {
+  if not step.may_follow(request.status) { return whose_turn(db, user, number, request) }
+  if superseded_by(db, user, number, request) is some(later) {
+    return "Request {later} came later for this panel, so this one can't be reopened."
+  }
+
+  none
+}
+
+// Returns the later request that keeps a closed one from being reopened.
+pub fn superseded_by(db: State, user: User, number: Int, request: Request) -> Int? {
+  if request.status is not :closed { return none }
+  latest = try access.latest_request(db, user, request.panel_id)
+  if latest > number { latest } else { none }
+}
+
+fn whose_turn(db: State, user: User, number: Int, request: Request) -> Text {
   last = access.last_entry(db, user, number)
   author = account.name_of(db, last.author_id)
   match request.status {

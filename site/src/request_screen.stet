@@ -91,6 +91,14 @@ view Closed(request: ShownRequest) {
     <Icon name={icons.circle_check}/>
     <span>"Version {request.sample.version} was knitted and passed."</span>
   </p>
+  if request.superseded_by is some(later) {
+    <p class="alert">
+      <span>
+        <a href="/requests/{later}">"Request {later}"</a>
+        " came later for this panel, so this one can't be reopened."
+      </span>
+    </p>
+  }
   if request.allowed.has(:reopen) {
     <details class="card">
       <summary>"Reopen it with a later sample"</summary>
