@@ -1,5 +1,6 @@
-import test_tabs { open_tab }
-import server/scenarios { TestClient, anonymous, checkpoint }
+import calls { Edit, ExportCall }
+import test_tabs { css, open_tab }
+import server/scenarios { TestClient, anonymous, becomes_true, checkpoint, start }
 import ./account { mailed_code, signed_in }
 import ./main { play }
 import ./people
@@ -8,10 +9,10 @@ import ./roles { Role }
 
 // Returns someone whom the admin has invited, and their account's id.
 pub fn invited(name: Str, role: Role = :checker) -> (TestClient, Text) {
-  (admin, since) = (signed_in("admin"), checkpoint())
-  admin.send(Server.people.invite(name, "{name}@example.com", role))
-  anonymous().send(Server.reset.set_password(mailed_code(name, since), "a-password"))
-  (signed_in(name), id_of(admin, name))
+  (admin, since, login) = (signed_in("admin"), checkpoint(), name.lower_ascii())
+  admin.send(Server.people.invite(name, "{login}@example.com", role))
+  anonymous().send(Server.reset.set_password(mailed_code(login, since), "a-password"))
+  (signed_in(login), id_of(admin, login))
 }
 
 fn id_of(staff: TestClient, name: Str) -> Text {
@@ -59,5 +60,86 @@ test "an admin can disable another, even the first, but not themselves" with sce
     ann.send(Server.people.set_disabled(id_of(ann, "admin"), true))
     expect first.send(Server.people.list()) fails e and e.kind is :signed_out
     expect ann.send(Server.people.set_disabled(ann_id, true)) fails e and e.kind is :forbidden
+  })
+}
+
+// ## Names
+
+fn renaming(by: TestClient, name: Str) -> ExportCall<UserName> {
+  Server.account.rename(Edit.of(by.send(Server.account.me()).name, name))
+}
+
+fn names_listed(admin: TestClient) -> List<Text> {
+  admin.send(Server.people.list()).map(person => copy person.name).sorted()
+}
+
+const taken = "Someone else already has that name."
+
+test "nobody takes a colleague's name, even once they've left, but may respell their own"
+    with scenarios {
+  play(() => {
+    ((_, cy_id), di, admin) = (invited("Cy"), checker("Di"), signed_in("admin"))
+    for has_left in [false, true] {
+      if has_left { admin.send(Server.people.set_disabled(cy_id, true)) }
+      for name in ["Cy", "cy", "C y", "C\u{200b}y"] {
+        expect di.send(renaming(di, name)) fails e and e.message == taken
+      }
+    }
+
+    for name in ["DI", "Di B"] { expect di.send(renaming(di, name)) == name }
+    expect names_listed(admin) == ["Admin", "Cy", "Di B"]
+  })
+}
+
+test "an invitation needs a free name, and holds it until it's withdrawn" with scenarios {
+  play(() => {
+    (_, di, admin) = (programmer("Pia"), checker("Di"), signed_in("admin"))
+    since = checkpoint()
+    expect admin.send(Server.people.invite("pia", "new@example.com", :checker)) fails e
+      and e.message == taken
+    for sent in 1..=2 {
+      admin.send(Server.people.invite("Eve", "eve@example.com", :checker))
+      expect becomes_true(20s, () => since.outgoing_calls("MAIL eve@example.com").size == sent)
+    }
+
+    expect admin.send(Server.people.invite("Di", "eve@example.com", :checker)) fails e
+      and e.message == taken
+    expect since.outgoing_calls("MAIL new@example.com").is_empty()
+    expect names_listed(admin) == ["Admin", "Di", "Eve", "Pia"]
+    expect di.send(renaming(di, "Eve")) fails e and e.message == taken
+    admin.send(Server.people.withdraw(id_of(admin, "eve")))
+    expect di.send(renaming(di, "Eve")) == "Eve"
+  })
+}
+
+test "an admin from the server's settings gets the first free name" with scenarios {
+  play(() => {
+    start(["ADMIN_EMAIL=second@example.com"])
+    second = signed_in("second")
+    expect names_listed(second) == ["Admin", "Admin 2"]
+
+    second.send(Server.people.set_disabled(id_of(second, "admin"), true))
+    second.send(Server.people.invite("admin3", "eve@example.com", :checker))
+    start(["ADMIN_EMAIL=third@example.com"])
+    expect signed_in("third").send(Server.account.me()).name == "Admin 4"
+
+    _ = second.send(renaming(second, "Morag"))
+    start(["ADMIN_EMAIL=fourth@example.com"])
+    expect signed_in("fourth").send(Server.account.me()).name == "Admin 2"
+  })
+}
+
+test "both forms say that a name is taken" with scenarios, test_tabs {
+  play(() => {
+    _ = checker("Cy")
+    tab = signed_in("admin").open_tab("/account")
+    tab.type("Your name", "cy")
+    tab.click("Change name")
+    expect tab.is_visible(taken) and tab.has_text(css(".shell > header"), "Admin")
+    tab.visit("/people")
+    tab.type("Their name", "CY")
+    tab.type("Their email", "new@example.com")
+    tab.click("Invite")
+    expect tab.is_visible(taken) and tab.count(css(".list li")) == 2
   })
 }
