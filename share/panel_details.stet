@@ -24,7 +24,8 @@ pub fn Details.name_key(self) -> (Text, Text, Text) {
 
 pub fn Details.labels(self) -> (Text, Text, Text) { (@style, @name, @size) }
 
-fn label_key(label: Str) -> Text { unicode.words(visible(unicode.name_key(label))).join("") }
+// Leaves out capitals, spacing and invisible characters. People's names are compared by this too.
+pub fn label_key(label: Str) -> Text { unicode.words(visible(unicode.name_key(label))).join("") }
 
 // Pasted text can bring characters that show as nothing, such as a zero-width space.
 pub fn visible(text: Str) -> Text {

@@ -2,7 +2,7 @@ import calls { Edit, ExportCall }
 import test_tabs { css, open_tab }
 import server/scenarios { TestClient, anonymous, becomes_true, checkpoint, start }
 import ./account { mailed_code, signed_in }
-import ./main { play }
+import ./main { Lag, only_winner, play, race }
 import ./people
 import ./reset
 import ./roles { Role }
@@ -141,5 +141,29 @@ test "both forms say that a name is taken" with scenarios, test_tabs {
     tab.type("Their email", "new@example.com")
     tab.click("Invite")
     expect tab.is_visible(taken) and tab.count(css(".list li")) == 2
+  })
+}
+
+test "of two renames and an invitation that want one name at once, only one gets it" (
+  lags: [Lag; 3],
+) with scenarios {
+  play(() => {
+    (cy, di, admin) = (checker("Cy"), checker("Di"), signed_in("admin"))
+    (renames, inviting) = (
+      [renaming(cy, "Eve"), renaming(di, "EVE")],
+      Server.people.invite("eve", "eve@example.com", :checker),
+    )
+
+    winner = only_winner(race(lags, i => match i {
+      0 => cy.post_call(renames[0])
+      1 => di.post_call(renames[1])
+      else => admin.post_call(inviting)
+    }))
+
+    expect names_listed(admin) == match winner {
+      0 => ["Admin", "Di", "Eve"]
+      1 => ["Admin", "Cy", "EVE"]
+      else => ["Admin", "Cy", "Di", "eve"]
+    }
   })
 }

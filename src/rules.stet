@@ -1,6 +1,7 @@
 // The tests behind `State.rules`. Each compares the State before a change with the State after it,
 // and reads only the rows that changed.
 import ../share/counts { Program }
+import ../share/panel_details { label_key }
 import ../share/scaling
 import ./roles { Role }
 import ./state { Entry, State }
@@ -8,6 +9,15 @@ import ./workflow { Step }
 
 pub fn only_names(before: State, after: State, user_id: Str) -> Bool {
   after.names.all_changes(before.names, (id, _, _) => id == user_id)
+}
+
+// Another spelling of the name that someone has isn't a new name.
+pub fn keeps_people_apart(before: State, after: State) -> Bool {
+  after.names.all_changes(before.names, (_, old_name, new_name) => {
+    name = new_name else return true
+    (old_name is some(previous) and label_key(previous) == label_key(name))
+      or after.names.count_by(it => it.name, label_key(name)) == 1
+  })
 }
 
 pub fn leaves_panels_alone(before: State, after: State) -> Bool {

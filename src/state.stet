@@ -5,7 +5,7 @@ import server/saved_state
 import server/store
 import ../share/counts { Program }
 import ../share/notes { Note }
-import ../share/panel_details { Details }
+import ../share/panel_details { Details, label_key }
 import ../share/samples { Sample, VersionNumber }
 import ./roles { Role }
 import ./rules
@@ -13,6 +13,17 @@ import ./workflow { Status, Step }
 
 pub type UserName = Text
   where not it.is_blank() and it.char_count() <= 100, "Enter a name of up to 100 characters."
+
+pub data NameIndexes { name: store.Index<Text> }
+
+pub NameIndexes is store.Indexes<Text, UserName> {
+  // With `add_unique`, the server wouldn't start on namesakes that an earlier release let in.
+  fn add_keys(edit self, _id: Text, name: UserName) {
+    claim @name.has(label_key(name))
+
+    @name.add(label_key(name))
+  }
+}
 
 // `current` is its newest version.
 pub data Panel { details: Details, current: VersionNumber }
@@ -77,7 +88,7 @@ pub data Comment { text: Note, revision: Int, author_id: Text, at: Moment }
 
 pub type State {
   // By user id. Show these to others, and not email addresses.
-  pub names: store.Table<Text, UserName> = store.Table(),
+  pub names: store.Table<Text, UserName, store.InMemory, NameIndexes> = store.Table(),
   pub panels: store.Table<Text, Panel, store.InMemory, PanelIndexes> = store.Table(),  // by id
   pub versions: store.Table<(Text, Int), Version> = store.Table(),  // by panel and number
   // By number, from 1.
@@ -116,6 +127,12 @@ pub State is saved_state.Stored {
       role is :admin or rules.only_names(before, after, tx.user_id),
     )
     proved require kept_names
+
+    kept_names_apart = tx.keeps_rule(
+      "nobody is given a name that someone else has",
+      rules.keeps_people_apart(before, after),
+    )
+    proved require kept_names_apart
 
     kept_programming = tx.keeps_rule(
       "only a programmer changes a panel or issues a version",

@@ -24,6 +24,47 @@ test "only an admin sets someone else's name" {
     == "only an admin sets someone else's name"
 }
 
+const namesake = "nobody is given a name that someone else has"
+
+test "nobody is given a name that someone else has, however it's spelled" {
+  var before = State {}
+  before.names.put("ann", "Ann")
+  before.names.put("cy", "Cy")
+  id = each("ann", "newcomer")
+  for name in ["Cy", "CY", " c\u{a0}y", "Cy\u{200b}"] {
+    expect broken_rule(before, :admin, db => db.names.put(id, name)) == namesake
+  }
+
+  // The last has a Cyrillic letter, which only looks like a C.
+  for name in ["Cy B", "Cyd", "\u{421}y"] {
+    expect broken_rule(before, :admin, db => db.names.put(id, name)) == ""
+  }
+
+  expect broken_rule(before, :admin, db => {
+    db.names.put(id, "Eve")
+    db.names.put("cy", "eve")
+  }) == namesake
+}
+
+// Ann and Bo have one name, which an earlier release allowed.
+pub fn with_namesakes() -> State {
+  var db = State {}
+  for (id, name) in [("ann", "Cy"), ("bo", "cy"), ("di", "Di")] { db.names.put(id, name) }
+  db
+}
+
+test "namesakes from an earlier release can respell their name or leave it, but not be joined" {
+  for (id, name, broken) in [
+    ("ann", "CY", ""),
+    ("ann", "Ann", ""),
+    ("di", "Di B", ""),
+    ("ann", "Di", namesake),
+    ("di", "Cy", namesake),
+  ] {
+    expect broken_rule(with_namesakes(), :admin, db => db.names.put(id, name)) == broken
+  }
+}
+
 fn version_with(rows: Int, origin: Origin = :revised) -> Version {
   program = versions.checked(sleeve_counts(100, rows)) catch _ { panic("those don't fit") }
   Version { program, origin, note: "Roomier", author_id: "ann", issued_at: Moment.epoch() }
