@@ -1,9 +1,6 @@
 # Notes
 
 ## Open questions
-- **May someone take a colleague's name?** Anyone can change their own to anything, and the history
-  shows today's names. So Di can pass a sample and become “Cy”, and it then reads as Cy's. The saved
-  step still has Di's id, but no screen shows that. Names could be unique, or set only by an admin.
 - **May a panel that has been sampled be renamed as another size or style?** It may, and its old
   requests and tickets then show the new name, with no record of the change. Renames could be
   recorded, or refused once there's a request.
@@ -18,6 +15,7 @@ Who may do what:
 - Only a **checker** enters a measurement, or closes, reopens or withdraws a request.
 - Only a **programmer** adds or renames a panel, issues a version, or sends one to be knitted.
 - An **admin** may do both jobs. Only an admin invites people, gives roles or sees email addresses.
+- Nobody is given a name that someone else has.
 
 Counts and versions:
 - Every count that's offered or saved is a whole number of pattern repeats, at least one, plus the
@@ -68,6 +66,11 @@ Requests:
 - A checker can replace a sample's figures until a programmer has answered. If the request takes a
   step or its panel gets a new version meanwhile, they have to open the form again.
 - People can change their own names, and the history shows the name that they have now.
+- People's names are compared as panels' are. Someone who is only invited, or has been disabled,
+  still has theirs, and withdrawing an invitation frees it. Anyone may respell their own, and an
+  invitation can be sent again. That goes for two people who already match, too.
+- An admin who's added from the server's settings gets the first free name of “Admin”, “Admin 2”
+  and so on.
 - Anyone can comment on any request. A comment can't be edited or removed.
 - A closed request can be reopened, until its panel has a higher-numbered one that wasn't withdrawn.
   The refusal and its screen then name the highest. One that's already open goes on as usual, and a

@@ -8,6 +8,7 @@ Open http://127.0.0.1:8081, sign in, and add a panel. An admin can do both jobs,
 
 ## Limits
 - Edge stitches and rows are scaled at the pattern's tension, so a deep rib makes the expected length a little off.
+- Names, of people and of panels, are compared without their capitals, spacing or invisible characters. Letters that only look alike, such as a Latin C and a Cyrillic С, count as different.
 
 ## What's proved
 `stet prove` shows these of the arithmetic, for every input:
@@ -22,6 +23,7 @@ It shows these for every mutation, including any that's added later, and they're
 - Version 1 is its panel's first, and no other is. A revision by hand says why, and only has to fit its own pattern.
 - A version has at most one successor, differs from the one before, and is never changed or removed.
 - Only a programmer or an admin changes a panel, issues a version or sends one to be knitted. Only a checker or an admin enters a measurement, or closes, reopens or withdraws a request. Only someone who is signed in takes a step or comments. Only an admin sets someone else's name.
+- Nobody is given a name that someone else has, though they may respell the one that they have. Which names count as the same is only tested.
 - A sample is of a version that its panel has, and one that's exactly the intended size isn't sent for correction. A request isn't opened or reopened while its panel has another open.
 - A closed request isn't reopened once its panel has a higher-numbered one that wasn't withdrawn.
 - A request is only closed after it was sent for knitting, on a sample of the current version. A withdrawn one never changes again.
@@ -70,5 +72,5 @@ For a hosting service, run `stet release --verify --target x86_64-linux-gnu` and
 - HOST=0.0.0.0 serves other machines, and PORT is 8080 by default. HOSTS lists the names that people call it by, separated by commas, such as notes.example.com or a router's nas.lan or nas.fritz.box. The server refuses any other, apart from an address or a local name such as localhost.
 - STET_BEHIND_PROXY=https says that a proxy in front of it handles TLS. With no proxy, as on a local network, set it to `none`. Passwords and cookies then travel unencrypted.
 - DATA is the folder that it saves in, which has to be on a disk that lasts. After the first start, set DATA_THERE=1, so that it won't start empty if that disk is missing. Back it up with `out/backup --from FOLDER --to NEW_FOLDER`, and never with cp.
-- ADMIN_EMAIL and ADMIN_PASSWORD add an admin. Use an address that's yours, since its mail can reset the password. If no admin can sign in, a new address adds another.
+- ADMIN_EMAIL and ADMIN_PASSWORD add an admin. Use an address that's yours, since its mail can reset the password. If no admin can sign in, a new address adds another, who gets the first free name of “Admin”, “Admin 2” and so on.
 - SMTP is the mail relay's HOST:PORT, and SMTP_LOGIN is user:password@HOST if it needs a login. MAIL_FROM is the sender's address, and SITE_URL is where a mail's links lead.

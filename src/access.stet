@@ -56,7 +56,8 @@ pub fn open_request(db: State, _user: User, panel_id: Str) -> Int? {
 
 // Returns the highest number among a panel's requests that weren't withdrawn.
 pub fn latest_request(db: State, _user: User, panel_id: Str) -> Int? {
-  db.requests.all_with_key(it => it.panel, panel_id)
+  db.requests
+    .all_with_key(it => it.panel, panel_id)
     .to_list()
     .filter(((_, saved)) => saved.status is not :withdrawn)
     .map(((number, _)) => number)

@@ -1,7 +1,9 @@
 // Joining, signing in, and a user's own account.
 import calls { Edit }
+import error
 import server/backend { Password, Session, User }
 import ../share/joining { anyone_may_join }
+import ../share/panel_details { label_key }
 import ./access
 import ./account_mail
 import ./roles { Role }
@@ -10,6 +12,20 @@ import ./state { database, State }
 pub type UserName = state.UserName
 
 pub fn name_of(db: State, user_id: Str) -> Text { db.names.get(user_id) else "" }
+
+// Someone who is only invited, or has been disabled, still has their name.
+pub fn is_name_taken(db: State, name: Str) -> Bool {
+  db.names.count_by(it => it.name, label_key(name)) > 0
+}
+
+pub fn set_name(edit db: State, user_id: Str, name: UserName) {
+  is_their_own = db.names.get(user_id) is some(own) and label_key(own) == label_key(name)
+  if not is_their_own and is_name_taken(db, name) {
+    fail calls.invalid("Someone else already has that name.", field: "name")
+  }
+
+  db.names.put(user_id, name)
+}
 
 // The page goes by `may_check` and `may_program` to offer only what the server would allow.
 pub data Me { name: Text, role: Role, may_check: Bool, may_program: Bool }
@@ -25,7 +41,7 @@ export query me(user: User, db: State) -> Me {
 
 export mutation rename(user: User, edit db: State, name: Edit<UserName>) -> UserName {
   new_name = name.over(db.names.get(user.id) else fail calls.not_found())
-  db.names.put(user.id, new_name)
+  set_name(edit db, user.id, new_name)
   new_name
 }
 
@@ -45,7 +61,9 @@ export mutation join(
   if not anyone_may_join { fail calls.forbidden("You need an invitation to join.") }
   account_mail.check_can_send()
   backend.sign_up_with_code(edit session, email, password, code, database, (draft, user) => {
-    draft.state.names.insert(user.id, name)
+    set_name(edit draft.state, user.id, name) catch _ {
+      fail error.bad_request("That name is taken.")
+    }
   })
 }
 

@@ -5,6 +5,7 @@ import server/scenarios {
 }
 import ./main { play }
 import ./people { invited }
+import ./state { with_namesakes }
 
 // `Server.FILE.NAME(…)` makes the call that the page would. A client's `send` sends it and returns
 // the result, or fails as it would on the page. `post_call` returns the whole reply.
@@ -72,4 +73,12 @@ test "someone changes the name that the desk shows for them" with scenarios, tes
     tab.click("Change name")
     expect tab.has_text(css(".shell > header"), "Morag")
   })
+}
+
+test "namesakes from an earlier release can keep or respell their name, and nobody can join them" {
+  var db = with_namesakes()
+  expect set_name(edit db, "bo", each("cy", "CY")) succeeds
+  expect set_name(edit db, "di", "Cy") fails _
+  set_name(edit db, "ann", "Ann")
+  expect set_name(edit db, "ann", "Cy") fails _
 }

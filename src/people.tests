@@ -167,3 +167,12 @@ test "of two renames and an invitation that want one name at once, only one gets
     }
   })
 }
+
+test "the longest name can be saved, though its key is far longer" with scenarios {
+  play(() => {
+    (cy, di, name) = (checker("Cy"), checker("Di"), each("\u{fdfa}", "\u{0}").repeat(100))
+    expect cy.send(renaming(cy, name)) == name
+    start([])
+    expect di.send(renaming(di, name)) fails e and e.message == taken
+  })
+}
