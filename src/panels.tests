@@ -1,7 +1,8 @@
 import test_tabs { BrowserTab, css }
-import server/scenarios { TestClient, anonymous }
+import server/scenarios { TestClient, anonymous, kill, start }
 import ../share/counts { Total }
 import ../share/typed_counts { TypedCount }
+import ./checking { reporting }
 import ./main { play }
 import ./people { checker, programmer }
 
@@ -160,5 +161,73 @@ test "another size starts with the same pattern, and a panel can be renamed"
       "Aran crew · Sleeve · M", "v1 100 stitches × 212 rows",
       "Aran crew · Sleeve · XL", "v1 108 stitches × 224 rows",
     ]
+  })
+}
+
+// ## The record of changes
+
+const aran = Details { style: "Aran", name: "Sleeve", size: "M", yarn: "", outline: :sleeve }
+
+fn add_aran(by: TestClient) -> Text {
+  by.send(Server.panels.add(NewPanel { details: aran, program: sleeve_counts() }))
+}
+
+fn set_details(by: TestClient, id: Str, details: Details) {
+  saved = by.send(Server.panels.one(id)).details
+  _ = by.send(Server.panels.update(id, Edit.of(saved, details)))
+}
+
+fn changes_listed(by: TestClient, id: Str) -> List<Text> {
+  by.open_tab("/panels/{id}").texts(css(".changes .change"))
+}
+
+test "a panel's screen lists who changed its size and yarn, newest first"
+    with scenarios, test_tabs {
+  play(() => {
+    (pia, cy) = (programmer("Pia"), checker("Cy"))
+    id = add_aran(pia)
+    _ = cy.send(reporting(id))
+    set_details(pia, id, Details { ..aran, size: "XL" })
+    set_details(pia, id, Details { ..aran, size: "XL", outline: :body })
+    set_details(pia, id, Details { ..aran, size: "XL", outline: :body, yarn: "Merino" })
+    listed: List<Text> = [
+      "Pia changed the yarn from none to “Merino”",
+      "Pia changed the size from “M” to “XL”",
+    ]
+    expect changes_listed(cy, id) == listed
+
+    set_details(pia, id, Details { ..aran, outline: :body, yarn: "Merino" })
+    for _ in 0..2 {
+      expect changes_listed(cy, id) == ["Pia changed the size from “XL” to “M”"] + listed
+      kill()
+      start([])
+    }
+  })
+}
+
+// Returns the heading of a request's screen, and any other title that it gives.
+fn titles(by: TestClient, number: Int) -> List<Text> {
+  by.open_tab("/requests/{number}").texts(css("h1, .former-title"))
+}
+
+test "a request gives the title that it was reported under, while its panel has another"
+    with scenarios, test_tabs {
+  play(() => {
+    (pia, cy) = (programmer("Pia"), checker("Cy"))
+    id = add_aran(pia)
+    _ = cy.send(reporting(id))
+    cases: List<(Text, List<Text>)> = [
+      ("XL", ["Request 1: Aran · Sleeve · XL", "This was reported as “Aran · Sleeve · M”."]),
+      ("M", ["Request 1: Aran · Sleeve · M"]),
+    ]
+
+    for (size, expected) in cases {
+      set_details(pia, id, Details { ..aran, size })
+      set_details(pia, id, Details { ..aran, size, outline: :body, yarn: "Merino" })
+      expect titles(cy, 1) == expected
+      kill()
+      start([])
+      expect titles(cy, 1) == expected
+    }
   })
 }
