@@ -30,7 +30,15 @@ export mutation report(
   check_none_is_open(db, user, panel_id)
   number = db.requests.size() + 1
   if db.requests.has(number) { panic("requests are numbered in order, and never removed") }
-  request = Request { panel_id, status: :to_correct, sample, revision: 0, changed_at: tx.now }
+  request = Request {
+    panel_id,
+    status: :to_correct,
+    sample,
+    revision: 0,
+    changed_at: tx.now,
+    changes_before: db.changes.count_under(panel_id),
+  }
+
   steps.record(edit db, tx, user, number, request, :report, sample, note)
   number
 }

@@ -1,7 +1,7 @@
 // The tests behind `State.rules`. Each compares the State before a change with the State after it,
 // and reads only the rows that changed.
 import ../share/counts { Program }
-import ../share/panel_details { label_key }
+import ../share/panel_details { Details, label_key }
 import ../share/scaling
 import ./roles { Role }
 import ./state { Entry, State }
@@ -35,6 +35,42 @@ pub fn takes_free_names(before: State, after: State) -> Bool {
     details = new_panel?.details else return true
     old_panel?.details.labels() == details.labels()
       or after.panels.count_by(it => it.name, details.name_key()) == 1
+  })
+}
+
+pub fn records_panel_changes(before: State, after: State) -> Bool {
+  after.panels.all_changes(before.panels, (id, old_panel, new_panel) => {
+    (some(was), some(became)) = (old_panel?.details, new_panel?.details) else return true
+    key = (copy id, before.changes.count_under(id) + 1)
+    only_outline_differs(was, became) or (after.changes.has(key) and not before.changes.has(key))
+  })
+}
+
+// The other way round: a new row is its panel's next, and says just what this change did to it.
+pub fn only_adds_true_changes(before: State, after: State, user_id: Str, now: Moment) -> Bool {
+  after.changes.all_changes(before.changes, (key, old_change, new_change) => {
+    change = new_change else return false
+    (panel_id, number) = key
+    old_change is none
+      and number == before.changes.count_under(panel_id) + 1
+      and before.panels.get(panel_id)?.details == change.was
+      and after.panels.get(panel_id)?.details == change.became
+      and not only_outline_differs(change.was, change.became)
+      and change.author_id == user_id
+      and change.at == now
+  })
+}
+
+fn only_outline_differs(was: Details, became: Details) -> Bool {
+  Details { ..was, outline: became.outline } == became
+}
+
+// The title that a request was reported under is read from its panel's next change.
+pub fn requests_keep_their_place(before: State, after: State) -> Bool {
+  after.requests.all_changes(before.requests, (_, old_request, new_request) => {
+    request = new_request else return true
+    if old_request is some(previous) { return request.changes_before == previous.changes_before }
+    request.changes_before == before.changes.count_under(request.panel_id)
   })
 }
 

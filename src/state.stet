@@ -35,6 +35,9 @@ pub PanelIndexes is store.Indexes<Text, Panel> {
   fn add_keys(edit self, _id: Text, panel: Panel) { @name.add(panel.details.name_key()) }
 }
 
+// An edit of a panel's style, name, size or yarn.
+pub data Change { was: Details, became: Details, author_id: Text, at: Moment }
+
 // Why a version was issued.
 pub type Origin = first | revised | corrected(request: Int)
 
@@ -53,6 +56,8 @@ pub data Request {
   sample: Sample,
   revision: Int,
   changed_at: Moment,
+  // How many changes its panel had when it was reported, or none if they weren't yet recorded.
+  changes_before: Int? = none,
 }
 
 pub data RequestIndexes {
@@ -91,6 +96,7 @@ pub type State {
   pub names: store.Table<Text, UserName, store.InMemory, NameIndexes> = store.Table(),
   pub panels: store.Table<Text, Panel, store.InMemory, PanelIndexes> = store.Table(),  // by id
   pub versions: store.Table<(Text, Int), Version> = store.Table(),  // by panel and number
+  pub changes: store.Table<(Text, Int), Change> = store.Table(),  // by panel and number, from 1
   // By number, from 1.
   pub requests: store.Table<Int, Request, store.InMemory, RequestIndexes> = store.Table(),
   pub history: store.Table<(Int, Int), Entry> = store.Table(),      // by request and revision
@@ -119,7 +125,8 @@ pub State is saved_state.Stored {
   // has `stet prove` show that no mutation can break that rule, including any that's added later.
   fn rules(before: State, after: State, edit tx: saved_state.Tx) {
     // A new table won't compile until it's listed here, as a reminder to give it a rule.
-    State { names: _, panels: _, versions: _, requests: _, history: _, comments: _ } = after
+    State { names: _, panels: _, versions: _, changes: _, requests: _, history: _, comments: _ } =
+      after
     role = roles.with_rank(tx.role)
 
     kept_names = tx.keeps_rule(
@@ -139,6 +146,13 @@ pub State is saved_state.Stored {
       role.does(:programming) or rules.leaves_panels_alone(before, after),
     )
     proved require kept_programming
+
+    kept_changes = tx.keeps_rule(
+      "a change to a panel's style, name, size or yarn is on record, which is never rewritten",
+      rules.records_panel_changes(before, after)
+        and rules.only_adds_true_changes(before, after, tx.user_id, tx.now),
+    )
+    proved require kept_changes
 
     kept_versions = tx.keeps_rule(
       "a version is signed by its author, and never changed or removed",
@@ -240,6 +254,12 @@ pub State is saved_state.Stored {
       rules.reopens_only_latest(before, after),
     )
     proved require kept_latest
+
+    kept_titles = tx.keeps_rule(
+      "a request remembers which of its panel's changes came before it",
+      rules.requests_keep_their_place(before, after),
+    )
+    proved require kept_titles
 
     tx.guard_rule("a panel isn't given another's name", rules.takes_free_names(before, after))
   }

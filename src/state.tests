@@ -83,11 +83,18 @@ fn with_two_versions() -> State {
   db
 }
 
+// Changes a panel's details, and records that, with none of the mutations' checks.
+fn force_details(edit db: State, id: Str, details: Details) {
+  panel = db.panels.get(id) else panic("there's no such panel")
+  change = Change { was: panel.details, became: details, author_id: "ann", at: Moment.epoch() }
+  db.changes.put((id, db.changes.count_under(id) + 1), change)
+  db.panels.put(id, Panel { ..panel, details })
+}
+
 test "only a programmer changes a panel or issues a version" {
   (before, rule) = (with_two_versions(), "only a programmer changes a panel or issues a version")
-  renamed = Panel { details: sleeve("L"), current: 2 }
-  expect broken_rule(before, :programmer, db => db.panels.put("sleeve", renamed)) == ""
-  expect broken_rule(before, :checker, db => db.panels.put("sleeve", renamed)) == rule
+  expect broken_rule(before, :programmer, db => force_details(edit db, "sleeve", sleeve("L"))) == ""
+  expect broken_rule(before, :checker, db => force_details(edit db, "sleeve", sleeve("L"))) == rule
   expect broken_rule(before, :programmer, db => force_version(edit db, 3, version_with(188))) == ""
   expect broken_rule(before, :checker, db => force_version(edit db, 3, version_with(188))) == rule
 }
@@ -124,6 +131,7 @@ fn force_step(edit db: State, step: Step, sample: Sample = sample_of(2), number:
     sample,
     revision,
     changed_at: Moment.epoch(),
+    changes_before: 0,
   })
 
   current = db.panels.get("sleeve")?.current else panic("there's no sleeve")
@@ -470,7 +478,7 @@ test "a panel isn't added or renamed with another's name, whatever its capitals 
     (sleeve("L"), false),
   ] {
     (panel, broken) = (Panel { details, current: 1 }, if is_taken { name_taken } else { "" })
-    expect broken_rule(with_other, :admin, db => db.panels.put("other", panel)) == broken
+    expect broken_rule(with_other, :admin, db => force_details(edit db, "other", details)) == broken
     expect broken_rule(with_two_versions(), :admin, db => {
       db.panels.put("other", panel)
       db.versions.put(("other", 1), version_with(212, :first))
@@ -483,8 +491,7 @@ test "twins that an earlier release let in can still be revised, and renamed apa
   before.panels.put("twin", Panel { details: sleeve("M\u{200b}"), current: 1 })
   expect broken_rule(before, :admin, db => force_version(edit db, 3, version_with(188))) == ""
   for (size, broken) in [("L", ""), ("M", name_taken)] {
-    renamed = Panel { details: sleeve(size), current: 1 }
-    expect broken_rule(before, :admin, db => db.panels.put("twin", renamed)) == broken
+    expect broken_rule(before, :admin, db => force_details(edit db, "twin", sleeve(size))) == broken
   }
 }
 
@@ -555,4 +562,69 @@ test "the rules on ending a request hold without the workflow's tables" {
   expect not rules.leaves_samples_alone(before, after_steps([:report, each(:close, :withdraw)]))
   expect rules.leaves_samples_alone(before, after_steps([:report, :send_back]))
   expect not rules.closes_on_current(before, after_steps([:report, :close]))
+}
+
+const off_record =
+  "a change to a panel's style, name, size or yarn is on record, which is never rewritten"
+
+test "a change to a panel's style, name, size or yarn is recorded, and no other is" {
+  for (details, is_recorded) in [
+    (Details { ..sleeve(), style: "Aran Crew" }, true),
+    (Details { ..sleeve(), name: "Back" }, true),
+    (sleeve("XL"), true),
+    (Details { ..sleeve(), yarn: "" }, true),
+    (Details { ..sleeve(), outline: :body }, false),
+    (sleeve(), false),
+  ] {
+    (before, panel) = (with_two_versions(), Panel { details, current: 2 })
+    expect broken_rule(before, :admin, db => db.panels.put("sleeve", panel))
+      == if is_recorded { off_record } else { "" }
+    expect broken_rule(before, :admin, db => force_details(edit db, "sleeve", details))
+      == if is_recorded { "" } else { off_record }
+  }
+}
+
+test "a recorded change is its panel's next, and says truly who did what, and when" {
+  before = with_two_versions()
+  change = Change { was: sleeve(), became: sleeve("L"), author_id: "ann", at: Moment.epoch() }
+  for (number, saved, broken) in [
+    (1, copy change, ""),
+    (2, copy change, off_record),
+    (1, Change { ..change, was: sleeve("S") }, off_record),
+    (1, Change { ..change, became: sleeve("S") }, off_record),
+    (1, Change { ..change, author_id: "bo" }, off_record),
+    (1, Change { ..change, at: Moment.epoch() + 1s }, off_record),
+  ] {
+    expect broken_rule(before, :admin, db => {
+      force_details(edit db, "sleeve", sleeve("L"))
+      db.changes.put(("sleeve", number), saved)
+    }) == broken
+  }
+
+  expect broken_rule(before, :admin, db => db.changes.put(("sleeve", 1), change)) == off_record
+}
+
+test "not even its author edits or removes a recorded change" {
+  var before = with_two_versions()
+  force_details(edit before, "sleeve", sleeve("L"))
+  expect broken_rule(before, :admin, db => db.changes.remove(("sleeve", 1))) == off_record
+  expect broken_rule(before, :admin, db => {
+    db.changes.remove(("sleeve", 1))
+    force_details(edit db, "sleeve", sleeve("XL"))
+  }) == off_record
+}
+
+test "a request remembers which of its panel's changes came before it" {
+  rule = "a request remembers which of its panel's changes came before it"
+  var renamed = with_two_versions(), reported = after_steps([:report])
+  force_details(edit renamed, "sleeve", sleeve("L"))
+  force_details(edit reported, "sleeve", sleeve("L"))
+  for (before, step, right) in [(renamed, Step.report, 1), (reported, Step.withdraw, 0)] {
+    for count in [none, some(0), some(1), some(2)] {
+      expect broken_rule(before, :checker, db => {
+        force_step(edit db, step)
+        _ = db.requests.update(1, request => { request.changes_before = count })
+      }) == if count == right { "" } else { rule }
+    }
+  }
 }
