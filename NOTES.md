@@ -1,9 +1,6 @@
 # Notes
 
 ## Open questions
-- **May a panel that has been sampled be renamed as another size or style?** It may, and its old
-  requests and tickets then show the new name, with no record of the change. Renames could be
-  recorded, or refused once there's a request.
 - **Should there be a limit on what one request holds?** There's none, and its screen loads every
   comment and step. With 10,000 of the longest comments it's 80 MB. With 20,000 it won't load, so
   nobody can end the request on the page, or open another for its panel. That takes a member with a
@@ -29,6 +26,10 @@ Counts and versions:
 - A version that has been issued is never changed or removed.
 - A version says truly why it was issued: as its panel's first, as a revision, or as the answer to a
   request.
+
+Panels:
+- Every change to a panel's style, name, size or yarn is on record under whoever made it, and that
+  record is never rewritten.
 
 Requests:
 - A sample is always of a version that its panel has.
@@ -78,3 +79,8 @@ Requests:
 - In a search, a word that's a panel's size, such as “m”, only matches a whole word.
 - A panel can't be given another's style, name and size, whatever their capitals, spacing or
   invisible characters. Two that already match can still be used, until someone renames one.
+- A panel's screen lists its changes, newest first, with who, when, and the old and new values. One
+  edit is one change, and a respelling counts. A refused edit, or one of only the outline, is none.
+- While a panel's style, name or size differs from what it was when a request was reported, that
+  request's screen also gives the title that it had then. For a request that's older than the record
+  of changes, it gives the earliest title on record, and says that that's all it is.

@@ -24,6 +24,7 @@ It shows these for every mutation, including any that's added later, and they're
 - A version has at most one successor, differs from the one before, and is never changed or removed.
 - Only a programmer or an admin changes a panel, issues a version or sends one to be knitted. Only a checker or an admin enters a measurement, or closes, reopens or withdraws a request. Only someone who is signed in takes a step or comments. Only an admin sets someone else's name.
 - Nobody is given a name that someone else has, though they may respell the one that they have. Which names count as the same is only tested.
+- Every change to a panel's style, name, size or yarn adds one line to its record, with the caller, the time, and the details before and after. Nothing else adds one, and none is ever changed or removed. A request keeps count of the lines that came before its report. Finding its former title from that is only tested.
 - A sample is of a version that its panel has, and one that's exactly the intended size isn't sent for correction. A request isn't opened or reopened while its panel has another open.
 - A closed request isn't reopened once its panel has a higher-numbered one that wasn't withdrawn.
 - A request is only closed after it was sent for knitting, on a sample of the current version. A withdrawn one never changes again.

@@ -3,7 +3,7 @@
 import calls
 import server/backend { Tx, User }
 import ./roles { Job }
-import ./state { Comment, Entry, Panel, Request, State, Version }
+import ./state { Change, Comment, Entry, Panel, Request, State, Version }
 
 pub fn does(user: User, job: Job) -> Bool { roles.with_rank(user.role).does(job) }
 
@@ -43,6 +43,15 @@ pub fn version(db: State, _user: User, panel_id: Str, number: Int) -> Version {
 // Returns a panel's versions with their numbers, newest first.
 pub fn versions(db: State, _user: User, panel_id: Str) -> List<(Int, Version)> {
   db.versions.all().under(panel_id).reversed().map(row => (row.key().1, row.value()))
+}
+
+// Returns a panel's changes, newest first.
+pub fn changes(db: State, _user: User, panel_id: Str) -> List<Change> {
+  db.changes.all().under(panel_id).reversed().values()
+}
+
+pub fn change(db: State, _user: User, panel_id: Str, number: Int) -> Change? {
+  db.changes.get((panel_id, number))
 }
 
 pub fn request(db: State, _user: User, number: Int) -> Request {

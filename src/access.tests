@@ -42,7 +42,7 @@ test "only an admin can tell what a member's email address is" with scenarios {
 // What a role may use comes after `except`, so that a route that's added later is refused too.
 const not_for_checkers: List<Text> = [
   "/_calls/correcting/*",
-  "/_calls/panels/* except /_calls/panels/list /_calls/panels/one",
+  "/_calls/panels/* except /_calls/panels/changes /_calls/panels/list /_calls/panels/one",
   "/_calls/versions/* except /_calls/versions/one",
 ]
 

@@ -8,8 +8,9 @@ import ../share/counts { Program }
 import ../share/panel_details { Details }
 import ../share/typed_counts { TypedProgram }
 import ./access
+import ./account
 import ./search { Search }
-import ./state { Panel, State, Version }
+import ./state { Change, Panel, State, Version }
 import ./versions { ShownVersion }
 
 pub data PanelRow { key id: Text, details: Details, current: Int, program: Program }
@@ -53,6 +54,16 @@ pub fn shown(db: State, user: User, id: Str) -> ShownPanel {
   }
 }
 
+pub data ShownChange { was: Details, became: Details, author: Text, at: Moment }
+
+// Gives the newest first. They aren't in `ShownPanel`, since a request's screen loads that too.
+export query changes(user: User, db: State, id: Text) -> List<ShownChange> {
+  access.changes(db, user, id).map(change => {
+    Change { was, became, author_id, at } = change
+    ShownChange { was, became, author: account.name_of(db, author_id), at }
+  })
+}
+
 pub data NewPanel { details: Details, program: TypedProgram }
 
 // Adds a panel with its first version, and returns its id.
@@ -88,7 +99,17 @@ export mutation update(
   access.permit(tx, :programming)
   panel = access.panel(db, user, id)
   details = change.over(panel.details)
-  if details.labels() != panel.details.labels() { check_name_is_free(db, id, details) }
+  is_renamed = details.labels() != panel.details.labels()
+  if is_renamed { check_name_is_free(db, id, details) }
+  if is_renamed or details.yarn != panel.details.yarn {
+    db.changes.insert((id, db.changes.count_under(id) + 1), Change {
+      was: panel.details,
+      became: details,
+      author_id: tx.user_id,
+      at: tx.now,
+    })
+  }
+
   db.panels.put(id, Panel { ..panel, details })
   details
 }

@@ -2,9 +2,10 @@ import test_tabs { BrowserTab, css }
 import server/scenarios { TestClient, anonymous, kill, start }
 import ../share/counts { Total }
 import ../share/typed_counts { TypedCount }
-import ./checking { reporting }
-import ./main { play }
+import ./checking { as_seen, reporting }
+import ./main { Lag, play, race }
 import ./people { checker, programmer }
+import ./requests
 
 pub fn sleeve(size: Str = "M") -> Details {
   Details { style: "Aran crew", name: "Sleeve", size, yarn: "Lambswool", outline: :sleeve }
@@ -229,5 +230,78 @@ test "a request gives the title that it was reported under, while its panel has 
       start([])
       expect titles(cy, 1) == expected
     }
+  })
+}
+
+test "one edit is one change, with its time, and a refused edit is none" with scenarios, test_tabs {
+  play(() => {
+    (pia, raj, cy) = (programmer("Pia"), programmer("Raj"), checker("Cy"))
+    (id, other) = (add_aran(pia), add_sleeve(pia))
+    for (by, edit_made) in [
+      (copy pia, Edit.of(aran, sleeve())),
+      (copy cy, Edit.of(aran, sleeve("S"))),
+      (copy pia, Edit.of(sleeve("L"), sleeve("S"))),
+    ] {
+      expect by.send(Server.panels.update(id, edit_made)) fails e and e.kind != :failed
+    }
+
+    set_details(pia, id, aran)
+    tab = cy.open_tab("/panels/{id}")
+    expect tab.is_visible("No change to its style, name, size or yarn has been recorded.")
+
+    scenarios.move_clock(26h)
+    set_details(raj, id, Details { style: "ARAN", name: "Back", size: "L", yarn: "Silk" })
+    tab.reload()
+    expect tab.texts(css(".changes .change")) == [
+      "Raj changed the style from “Aran” to “ARAN”, and the name from “Sleeve” to “Back”, and the size from “M” to “L”, and the yarn from none to “Silk”",
+    ]
+    expect tab.has_text(css(".changes small"), "Mar 2, 2027, 11:00")
+    expect changes_listed(cy, other).is_empty()
+  })
+}
+
+test "each request keeps its own title, through any changes before and after it" with scenarios {
+  play(() => {
+    (pia, cy) = (programmer("Pia"), checker("Cy"))
+    id = add_aran(pia)
+    var reported = List<Details>()
+    for details in [
+      copy aran,
+      Details { ..aran, size: "XL" },
+      Details { ..aran, size: "XL", yarn: "Silk" },
+      Details { ..aran, name: "Back" },
+      Details { ..aran, style: "ARAN" },
+      Details { ..aran, yarn: "Silk" },
+    ] {
+      set_details(pia, id, details)
+      number = cy.send(reporting(id))
+      cy.send(Server.checking.withdraw(as_seen(cy, number: number), "A new spec sheet"))
+      reported.push(details)
+      for i, then in reported {
+        expect cy.send(Server.requests.one(i + 1)).former_title
+          == if then.title() == details.title() { none } else { some(:reported_as(then.title())) }
+      }
+    }
+  })
+}
+
+test "two edits and a report that arrive at once leave an unbroken record" (lags: [Lag; 3])
+    with scenarios {
+  play(() => {
+    (programmers, cy) = ([programmer("Pia"), programmer("Raj")], checker("Cy"))
+    id = add_aran(programmers[0])
+    edits = [Details { ..aran, size: "XL" }, Details { ..aran, size: "S" }]
+    replies = race(lags, i => if i == 2 {
+      cy.post_call(reporting(id))
+    } else {
+      programmers[i].post_call(Server.panels.update(id, Edit.of(aran, edits[i])))
+    })
+
+    winner = if replies[0].status() == 200 { 0 } else { 1 }
+    expect replies[winner].status() == 200 and replies[1 - winner].contains("changed_elsewhere")
+    expect cy.send(Server.panels.changes(id)).map(it => (it.author, it.was, it.became))
+      == [(["Pia", "Raj"][winner], aran, edits[winner])]
+    former = cy.send(Server.requests.one(1)).former_title
+    expect former is none or former == :reported_as(aran.title())
   })
 }

@@ -6,7 +6,7 @@ import ../share/samples { Sample }
 import ./access
 import ./account
 import ./panels { ShownPanel }
-import ./state { Comment, Entry, State }
+import ./state { Comment, Entry, Request, State }
 import ./steps { Standing }
 import ./versions { ShownVersion }
 import ./workflow { Status, Step }
@@ -24,12 +24,16 @@ pub data ShownEntry {
   comments: List<ShownComment>,
 }
 
+// A request that's older than the record of changes may have been reported under yet another title.
+pub type FormerTitle = reported_as(Text) | earliest_known(Text)
+
 // `knitted` is the version that the sample is of, `allowed` has the steps that this user can take
 // now, and `history` starts with the report. `superseded_by` keeps it from being reopened.
 pub data ShownRequest {
   standing: Standing,
   status: Status,
   panel: ShownPanel,
+  former_title: FormerTitle?,
   sample: Sample,
   knitted: ShownVersion,
   allowed: List<Step>,
@@ -44,6 +48,7 @@ export query one(user: User, db: State, number: Int) -> ShownRequest {
     standing: steps.standing(db, user, number),
     status: request.status,
     panel: panels.shown(db, user, request.panel_id),
+    former_title: former_title(db, user, request),
     sample: request.sample,
     knitted: versions.shown(db, request.sample.version, knitted),
     allowed: Step.all.filter(
@@ -52,6 +57,14 @@ export query one(user: User, db: State, number: Int) -> ShownRequest {
     superseded_by: steps.superseded_by(db, user, number, request),
     history: shown_history(db, user, number),
   }
+}
+
+// Returns none while the panel has the style, name and size that it had then.
+fn former_title(db: State, user: User, request: Request) -> FormerTitle? {
+  next = try access.change(db, user, request.panel_id, (request.changes_before else 0) + 1)
+  if next.was.labels() == access.panel(db, user, request.panel_id).details.labels() { return none }
+  title = next.was.title()
+  if request.changes_before is none { :earliest_known(title) } else { :reported_as(title) }
 }
 
 fn shown_history(db: State, user: User, number: Int) -> List<ShownEntry> {

@@ -8,8 +8,9 @@ import ./checking {
 import ./correcting { issuing, row_counts }
 import ./desk
 import ./main { play }
-import ./panels { add_sleeve }
+import ./panels { add_sleeve, sleeve }
 import ./people { checker, programmer }
+import ./state { force_details, with_older_request }
 import ./versions { revision }
 
 fn type_size(tab: BrowserTab, kind: Str, width: Str, length: Str) {
@@ -445,4 +446,19 @@ test "comments go between the steps, and don't stop a decision" with scenarios, 
       and e.message == "Write something first."
     expect cy.send(Server.requests.comment(2, "Hello")) fails e and e.kind is :not_found
   })
+}
+
+// ## Requests that an earlier release saved
+
+test "an older request gives its panel's earliest known title, and doesn't guess at its own" {
+  var db = with_older_request()
+  user = backend.fake_user("ann")
+  expect one(user, db, 1).former_title is none
+  for size in ["XL", "L"] {
+    force_details(edit db, "sleeve", sleeve(size))
+    expect one(user, db, 1).former_title == :earliest_known("Aran crew · Sleeve · M")
+  }
+
+  force_details(edit db, "sleeve", sleeve("M"))
+  expect one(user, db, 1).former_title is none
 }

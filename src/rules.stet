@@ -191,7 +191,8 @@ pub fn reopens_only_latest(before: State, after: State) -> Bool {
   after.requests.all_changes(before.requests, (number, old_request, _) => {
     request = old_request else return true
     request.status != :closed
-      or before.requests.all_with_key(it => it.panel, request.panel_id)
+      or before.requests
+        .all_with_key(it => it.panel, request.panel_id)
         .to_list()
         .all(((other, saved)) => other <= number or saved.status is :withdrawn)
   })

@@ -84,7 +84,7 @@ fn with_two_versions() -> State {
 }
 
 // Changes a panel's details, and records that, with none of the mutations' checks.
-fn force_details(edit db: State, id: Str, details: Details) {
+pub fn force_details(edit db: State, id: Str, details: Details) {
   panel = db.panels.get(id) else panic("there's no such panel")
   change = Change { was: panel.details, became: details, author_id: "ann", at: Moment.epoch() }
   db.changes.put((id, db.changes.count_under(id) + 1), change)
@@ -627,4 +627,11 @@ test "a request remembers which of its panel's changes came before it" {
       }) == if count == right { "" } else { rule }
     }
   }
+}
+
+// A sleeve whose request 1 was reported before changes were recorded.
+pub fn with_older_request() -> State {
+  var db = after_steps([:report])
+  _ = db.requests.update(1, request => { request.changes_before = none })
+  db
 }

@@ -6,7 +6,7 @@ import extra/data_table
 import ../../share/counts { Count, Direction }
 import ../../src/account
 import ../../src/desk { RequestRow }
-import ../../src/panels
+import ../../src/panels { ShownChange }
 import ../../src/versions { ShownVersion }
 import ./layout { Heading, Shell }
 import ./program_cards { ProgramCards, TicketLink }
@@ -17,6 +17,7 @@ view PanelScreen(id: Text) at "/panels/{id}" in Shell {
   live me = await Server.account.me()
   live panel = await Server.panels.one(id)
   live panel_requests = await Server.desk.of_panel(id)
+  live changes = await Server.panels.changes(id)
 
   <Heading
     title={@panel.details.title()}
@@ -58,6 +59,26 @@ view PanelScreen(id: Text) at "/panels/{id}" in Shell {
       for request in @panel_requests { <RequestItem request={request}/> }
     </ul>
   </section>
+  <section>
+    <h2>"Changes"</h2>
+    if @changes.is_empty() {
+      <p class="muted">"No change to its style, name, size or yarn has been recorded."</p>
+    }
+    <ul class="list changes">
+      for i, change in @changes key i { <ChangeItem change={change}/> }
+    </ul>
+  </section>
+}
+
+view ChangeItem(change: ShownChange) {
+  <li>
+    <div>
+      <span class="change note">
+        "{change.author} changed {wording.differences(change.was, change.became)}"
+      </span>
+      <small>{locale.date_time(change.at)}</small>
+    </div>
+  </li>
 }
 
 view RequestItem(request: RequestRow) {

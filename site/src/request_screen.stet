@@ -3,7 +3,7 @@ import calls
 import icons { Icon }
 import ../../share/scaling
 import ../../src/checking
-import ../../src/requests { ShownRequest }
+import ../../src/requests { FormerTitle, ShownRequest }
 import ./correction_card { CorrectionCard }
 import ./layout { Heading, Shell }
 import ./program_cards { ProgramCards, TicketLink }
@@ -32,6 +32,7 @@ view RequestScreen(number: Int) at "/requests/{number}" in Shell {
   </Heading>
   <div class="work">
     <div class="stack">
+      if @request.former_title is some(former) { <FormerTitleNotice former={former}/> }
       match @request.status {
         :to_correct => <ToCorrect request={@request}/>
         :to_knit => <ToKnit request={@request}/>
@@ -42,6 +43,17 @@ view RequestScreen(number: Int) at "/requests/{number}" in Shell {
     <SampleCard sample={@request.sample} outline={@panel.details.outline}/>
     <History request={@request}/>
   </div>
+}
+
+view FormerTitleNotice(former: FormerTitle) {
+  <p class="alert warning former-title">
+    match former {
+      :reported_as(title) => "This was reported as “{title}”."
+      :earliest_known(
+        title
+      ) => "This was reported before changes were recorded. The panel's earliest known title is “{title}”."
+    }
+  </p>
 }
 
 view ToCorrect(request: ShownRequest) {

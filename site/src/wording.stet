@@ -1,5 +1,6 @@
 // How figures are put into words, so that every screen says them in the same way.
 import ../../share/counts { Count, Direction, Program }
+import ../../share/panel_details { Details }
 import ../../share/samples { Cm, Dimensions, Sample }
 
 // Gives "212 rows".
@@ -38,4 +39,24 @@ pub fn faults(sample: Sample) -> Text {
   wrong = Direction.all.filter(direction => not sample.along(direction).is_within_tolerance())
   if wrong.is_empty() { return "Within tolerance" }
   wrong.map(direction => miss(sample.along(direction).excess(), direction)).join(" and ")
+}
+
+// Gives "the size from “M” to “XL”, and the yarn from none to “Merino”".
+pub fn differences(was: Details, became: Details) -> Text {
+  [
+    difference("style", was.style, became.style),
+    difference("name", was.name, became.name),
+    difference("size", was.size, became.size),
+    difference("yarn", was.yarn, became.yarn),
+  ]
+    .filter_map(it => it)
+    .join(", and ")
+}
+
+fn difference(field: Str, was: Str, became: Str) -> Text? {
+  if was == became { none } else { "the {field} from {quoted(was)} to {quoted(became)}" }
+}
+
+fn quoted(value: Str) -> Text {
+  if value.is_empty() { "none" } else { "“{value}”" }
 }
