@@ -1,15 +1,17 @@
 // A request's screens, as checkers and programmers use them.
+import calls { Seen }
 import test_tabs { BrowserTab, css }
-import server/scenarios { wait }
+import server/scenarios { TestClient, wait }
 import ../share/samples { Dimensions }
 import ./checking {
-  as_seen, closing, Desk, desk_with_long_sleeve, remeasuring, reporting, sample_of,
+  as_seen, closing, Desk, desk_with_long_sleeve, remeasuring, reopening, reporting, sample_of,
 }
 import ./correcting { issuing, row_counts }
 import ./desk
-import ./main { play }
+import ./main { Lag, only_winner, play, race }
 import ./panels { add_sleeve, sleeve }
 import ./people { checker, programmer }
+import ./requests
 import ./state { force_details, with_older_request }
 import ./versions { revision }
 
@@ -445,6 +447,123 @@ test "comments go between the steps, and don't stop a decision" with scenarios, 
     expect cy.send(Server.requests.comment(1, " ")) fails e
       and e.message == "Write something first."
     expect cy.send(Server.requests.comment(2, "Hello")) fails e and e.kind is :not_found
+  })
+}
+
+// ## Limits
+
+fn post_comments(by: TestClient, count: Int) {
+  for i in 1..=count { by.send(Server.requests.comment(1, "Comment {i}")) }
+}
+
+const comments_full = "This request has reached its limit of 200 comments."
+
+test "of two comments that are posted at once, only one can be the 200th" (lags: [Lag; 2])
+    with scenarios {
+  set_time_limit(5m)
+  play(() => {
+    checkers = [desk_with_long_sleeve().cy, checker("di")]
+    post_comments(checkers[0], 199)
+    replies = race(lags, i => checkers[i].post_call(Server.requests.comment(1, "Last word")))
+    winner = only_winner(replies)
+    expect replies[1 - winner].contains(comments_full)
+    comments = checkers[0].send(Server.requests.one(1)).history[0].comments
+    expect comments.size == 200 and comments.last()?.author == ["cy", "di"][winner]
+  })
+}
+
+test "a request with 200 comments says that it takes no more, but still takes steps"
+    with scenarios, test_tabs {
+  play(() => {
+    Desk { pia, cy, .. } = desk_with_long_sleeve()
+    post_comments(cy, 199)
+    tab = pia.open_tab("/requests/1")
+    expect not tab.is_visible(comments_full)
+    tab.type("Comment", "Last word")
+    tab.click("Post")
+    expect tab.count(css("ol .note")) == 200
+    expect tab.is_visible(comments_full) and not tab.is_visible("Post")
+
+    tab.type("Note for the checker", "Steam it lightly")
+    tab.click("Issue version 2: 100 × 200")
+    expect tab.is_visible("pia: Steam it lightly") and tab.is_visible(comments_full)
+    expect cy.send(Server.requests.comment(1, "Thanks")) fails e and e.message == comments_full
+    expect cy.send(reporting(add_sleeve(pia, "L"))) == 2
+    cy.send(Server.requests.comment(2, "This one has room"))
+  })
+}
+
+// Changes the figures of request 1, which has only been reported. They end at 52 or 53 cm.
+fn change_figures(by: TestClient, times: Int) {
+  for revision_seen in 1..=times {
+    seen = Seen.of(Standing { number: 1, revision: revision_seen, current: 1 })
+    sample = sample_of(1, if revision_seen % 2 == 1 { 52.0 } else { 53.0 })
+    by.send(Server.checking.remeasure(seen, sample, ""))
+  }
+}
+
+fn steps_full(ending: Str) -> Text {
+  "This request has reached its limit of 200 steps, so it {ending}."
+}
+
+test "a request that's corrected at step 200 can be closed, and never reopened"
+    with scenarios, test_tabs {
+  play(() => {
+    Desk { pia, cy, panel_id } = desk_with_long_sleeve()
+    change_figures(cy, 198)
+    expect pia.send(issuing(pia, 200)) == 2
+    only_ends = steps_full("can only be closed or withdrawn")
+    expect cy.send(reopening(cy, 2, 52.0)) fails e and e.message == only_ends
+    expect cy.send(Server.requests.one(1)).allowed == [:close, :withdraw]
+
+    // A bad sample can't go back, but that doesn't make Enter pass it.
+    tab = cy.open_tab("/requests/1")
+    tab.type("Version that was knitted", "2")
+    type_size(tab, "Measured", "40", "52")
+    tab.type("Note", "Washed once")
+    tab.press_in("Measured length, cm", "enter")
+    expect tab.is_visible(only_ends) and tab.is_disabled("Close the request")
+    expect not tab.is_visible("Reopen the request") and not tab.is_visible("It needs correcting")
+    if each(true, false) {
+      tab.type("Measured length, cm", "49.5")
+    } else {
+      tab.click("It's right")
+    }
+
+    tab.click("Close the request")
+
+    stays_closed = steps_full("can't be reopened")
+    expect tab.is_visible("Version 2 was knitted and passed.") and tab.is_visible(stays_closed)
+    expect tab.count(css(".deed")) == 201 and not tab.is_visible("Reopen it with a later sample")
+    expect cy.send(reopening(cy, 2, 52.0)) fails e and e.message == stays_closed
+    cy.send(Server.requests.comment(1, "See the next request"))
+    expect cy.send(reporting(panel_id, sample_of(2))) == 2
+  })
+}
+
+test "a request that's still with the programmers at step 200 can only be withdrawn"
+    with scenarios, test_tabs {
+  play(() => {
+    Desk { pia, cy, panel_id } = desk_with_long_sleeve()
+    change_figures(cy, 199)
+    full = steps_full("can only be withdrawn")
+    expect pia.send(issuing(pia, 200)) fails e and e.message == full
+    expect pia.send(Server.correcting.send_back(as_seen(pia), "The yarn")) fails e
+      and e.message == full
+    expect cy.send(remeasuring(cy, sample_of(1, 51.0))) fails e and e.message == full
+    expect cy.send(closing(cy, 1, 49.0)) fails e and e.kind is :invalid
+    expect row_counts(pia, panel_id) == [212]
+
+    office = pia.open_tab("/requests/1")
+    expect office.texts(css(".alert")) == [full] and office.texts(css("main button")) == ["Post"]
+    tab = cy.open_tab("/requests/1/measure")
+    expect tab.is_visible(full) and not tab.is_visible("Save the new figures")
+    tab.visit("/requests/1")
+    expect tab.texts(css(".alert")) == [full] and not tab.is_visible("Change the figures")
+    tab.click("Withdraw")
+    tab.type("Why isn't it needed?", "Starting afresh")
+    tab.click("Withdraw it for good")
+    expect tab.texts(css(".alert")) == ["This request was withdrawn."]
   })
 }
 
