@@ -58,6 +58,7 @@ fn Model.allows(self, call: Call) -> Bool {
   }
 
   request = @requests.get(call.seen.number - 1) else return false
+  if request.history.size >= 200 and call.deed is not :close | :withdraw { return false }
   is_as_seen = call.seen.revision == request.history.size and call.seen.current == current
   (below, above) = nearest_rows(@rows[request.sample.version - 1], request.sample.measured.length)
   match (call.deed, request.status) {
@@ -238,6 +239,19 @@ test "the server agrees with the model about a request that another has followed
     on_earlier =
       Deed.all.reversed().map(deed => Action { deed, twist: :earlier_request, length: :long })
     _ = open_factory().work_through(plain([:report, :issue, :close]) + plain(later) + on_earlier)
+  })
+}
+
+test "the server agrees with the model on either side of a request's 200th step" with scenarios {
+  set_time_limit(2m)
+  play(() => {
+    changes = List.filled_by(each(196..200), i => {
+      Action { deed: :remeasure, twist: :plain, length: if i % 2 == 0 { :short } else { :long } }
+    })
+
+    later =
+      plain([:send_back, :close, :reopen, :issue, :reopen, :close, :reopen, :withdraw, :report])
+    _ = open_factory().work_through(plain([:report]) + changes + later)
   })
 }
 

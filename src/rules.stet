@@ -270,3 +270,17 @@ pub fn comments_follow_steps(before: State, after: State) -> Bool {
     after.requests.get(key.0)?.revision == comment.revision
   })
 }
+
+// A request's screen loads all of its steps and comments. This has the limits a second time, so it
+// would notice a slip in the ones that the mutations go by.
+pub fn requests_stay_small(before: State, after: State) -> Bool {
+  has_few_steps = after.history.all_changes(before.history, (key, _, new_entry) => {
+    key.1 <= 200 or new_entry?.step is some(:close | :withdraw)
+  })
+
+  has_few_comments = after.comments.all_changes(before.comments, (key, _, _) => {
+    after.comments.count_under(key.0) <= 200
+  })
+
+  has_few_steps and has_few_comments
+}

@@ -243,6 +243,12 @@ pub State is saved_state.Stored {
     )
     proved require kept_comments
 
+    kept_limits = tx.keeps_rule(
+      "a request takes at most 200 comments, and after 200 steps can only be ended",
+      rules.requests_stay_small(before, after),
+    )
+    proved require kept_limits
+
     kept_one_open = tx.keeps_rule(
       "a panel has at most one open request",
       rules.opens_one_at_a_time(before, after),

@@ -635,3 +635,46 @@ pub fn with_older_request() -> State {
   _ = db.requests.update(1, request => { request.changes_before = none })
   db
 }
+
+const too_large = "a request takes at most 200 comments, and after 200 steps can only be ended"
+
+fn force_comment(edit db: State) {
+  revision = db.history.count_under(1)
+  comment = Comment { text: "Fine by me", revision, author_id: "ann", at: Moment.epoch() }
+  db.comments.put((1, "{db.comments.size().zero_pad(3)}"), comment)
+}
+
+// Request 1 is with the programmers, unless `last` has answered it. An earlier release may have let
+// it have any number of steps and comments.
+pub fn with_long_request(steps: Int, comments: Int = 0, last: Step = :remeasure) -> State {
+  var db = after_steps([Step.report] + List.filled(steps - 2, Step.remeasure) + [last])
+  for _ in 0..comments { force_comment(edit db) }
+  db
+}
+
+test "a request takes at most 200 comments, which never stop a step" {
+  for (comments, broken) in [(199, ""), (200, too_large), (250, too_large)] {
+    before = with_long_request(2, comments: comments)
+    expect broken_rule(before, :checker, db => force_comment(edit db)) == broken
+    expect broken_rule(before, :programmer, db => force_correction(edit db, 188)) == ""
+  }
+}
+
+test "after 200 steps a request can only be closed or withdrawn, and commented on" {
+  for (steps, broken) in [(199, ""), (200, too_large), (250, too_large)] {
+    (to_correct, to_knit) = (with_long_request(steps), with_long_request(steps, last: :send_back))
+    expect broken_rule(to_correct, :admin, db => force_correction(edit db, 188)) == broken
+    for (before, step, expected) in [
+      (copy to_correct, Step.remeasure, broken),
+      (copy to_correct, Step.send_back, broken),
+      (copy to_knit, Step.reopen, broken),
+      (copy to_correct, Step.withdraw, ""),
+      (copy to_knit, Step.withdraw, ""),
+      (copy to_knit, Step.close, ""),
+    ] {
+      expect broken_rule(before, :admin, db => force_step(edit db, step)) == expected
+    }
+
+    expect broken_rule(to_knit, :admin, db => force_comment(edit db)) == ""
+  }
+}
