@@ -1,10 +1,9 @@
 # Notes
 
 ## Open questions
-- **Should there be a limit on what one request holds?** There's none, and its screen loads every
-  comment and step. With 10,000 of the longest comments it's 80 MB. With 20,000 it won't load, so
-  nobody can end the request on the page, or open another for its panel. That takes a member with a
-  script, and only seconds. The history could be capped, or loaded a page at a time.
+- **Does any saved request already have thousands of long comments or steps?** The limits only stop
+  more being added, and nothing is removed or hidden. So a screen that wouldn't load before still
+  won't. If there's such a request, its history could be loaded a page at a time.
 
 ## Rules that always hold
 Who may do what:
@@ -39,6 +38,7 @@ Requests:
   version.
 - Every step of a request is in its history, under the name of whoever took it, and the history is
   never rewritten. It has no step that the request didn't take.
+- A request takes at most 200 comments. Once it has 200 steps, it can only be closed or withdrawn.
 - Closing or reopening a request keeps its intended size and tolerance.
 - Nobody decides on a request, or replaces its figures, if it has changed since they saw it.
 
@@ -72,7 +72,12 @@ Requests:
   invitation can be sent again. That goes for two people who already match, too.
 - An admin who's added from the server's settings gets the first free name of “Admin”, “Admin 2”
   and so on.
-- Anyone can comment on any request. A comment can't be edited or removed.
+- Anyone can comment on any request that has room. A comment can't be edited or removed.
+- A request that has reached a limit says so, and its screen doesn't offer what would be refused.
+  Full comments never stop a step, nor full steps a comment. One that an earlier release let past a
+  limit keeps all that it has.
+- A request with 200 steps ends by the usual rules. So if it's with the programmers it can only be
+  withdrawn, and a bad sample is only passed by pressing “It's right” and giving a reason.
 - A closed request can be reopened, until its panel has a higher-numbered one that wasn't withdrawn.
   The refusal and its screen then name the highest. One that's already open goes on as usual, and a
   withdrawn one can't be reopened.

@@ -7,6 +7,8 @@ A correction desk for a knitwear factory. A checker reports that a sample panel 
 Open http://127.0.0.1:8081, sign in, and add a panel. An admin can do both jobs, and invites checkers and programmers under People. `stet run` prints the invitations in place of mailing them, and so does a built server if you set SMTP=log. Any admin can demote or disable another. You need Node 22.15 or later.
 
 ## Limits
+- A request takes at most 200 comments. Once it has 200 steps, it can only be closed or withdrawn, by the usual rules, and a new one can then be reported. A request that was already past either limit keeps all that it has, even if that's too much for its screen to load.
+- A panel's versions and changes can still grow until its screens won't load.
 - Edge stitches and rows are scaled at the pattern's tension, so a deep rib makes the expected length a little off.
 - Names, of people and of panels, are compared without their capitals, spacing or invisible characters. Letters that only look alike, such as a Latin C and a Cyrillic С, count as different.
 
@@ -28,6 +30,7 @@ It shows these for every mutation, including any that's added later, and they're
 - A sample is of a version that its panel has, and one that's exactly the intended size isn't sent for correction. A request isn't opened or reopened while its panel has another open.
 - A closed request isn't reopened once its panel has a higher-numbered one that wasn't withdrawn.
 - A request is only closed after it was sent for knitting, on a sample of the current version. A withdrawn one never changes again.
+- No comment is added to a request that has 200. Once it has 200 steps, it only takes one that closes or withdraws it.
 - Closing or reopening keeps the intended size and the tolerance. Answering or withdrawing keeps the whole sample.
 - Passing a sample that's outside tolerance takes a note that isn't blank, and so do withdrawing and sending back.
 - Every change to a request adds one step to its history, and nothing else adds one. The step has the next number, the caller's name, the time, the request's sample and the panel's current version. No step or comment is ever changed or removed.

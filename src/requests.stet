@@ -11,6 +11,9 @@ import ./steps { Standing }
 import ./versions { ShownVersion }
 import ./workflow { Status, Step }
 
+// A request's screen loads all of its comments.
+const most_comments = 200
+
 pub data ShownComment { text: Text, author: Text, at: Moment }
 
 // `current` is the version that the step left the panel at, and `comments` came before the next.
@@ -29,6 +32,7 @@ pub type FormerTitle = reported_as(Text) | earliest_known(Text)
 
 // `knitted` is the version that the sample is of, `allowed` has the steps that this user can take
 // now, and `history` starts with the report. `superseded_by` keeps it from being reopened.
+// `step_limit` and `comment_limit` say so once it has reached either.
 pub data ShownRequest {
   standing: Standing,
   status: Status,
@@ -38,6 +42,8 @@ pub data ShownRequest {
   knitted: ShownVersion,
   allowed: List<Step>,
   superseded_by: Int?,
+  step_limit: Text?,
+  comment_limit: Text?,
   history: List<ShownEntry>,
 }
 
@@ -55,6 +61,8 @@ export query one(user: User, db: State, number: Int) -> ShownRequest {
       step => access.does(user, step.job) and steps.refusal(db, user, number, request, step) is none
     ),
     superseded_by: steps.superseded_by(db, user, number, request),
+    step_limit: steps.limit_reached(request),
+    comment_limit: comment_limit_reached(db, number),
     history: shown_history(db, user, number),
   }
 }
@@ -84,10 +92,16 @@ fn shown_comment(db: State, saved: Comment) -> ShownComment {
   ShownComment { text: saved.text, author: account.name_of(db, saved.author_id), at: saved.at }
 }
 
+fn comment_limit_reached(db: State, number: Int) -> Text? {
+  if db.comments.count_under(number) < most_comments { return none }
+  "This request has reached its limit of {most_comments} comments."
+}
+
 // Anyone at the desk may comment. That isn't a step, so it doesn't stop someone who is deciding.
 export mutation comment(user: User, edit db: State, edit tx: Tx, number: Int, note: Note) {
   access.check_signed_in(tx)
   revision = access.request(db, user, number).revision
+  if comment_limit_reached(db, number) is some(reason) { fail calls.invalid(reason) }
   if note.is_blank() { fail calls.invalid("Write something first.", field: "note") }
   db.comments.insert((number, tx.new_id()), Comment {
     text: note,

@@ -1,6 +1,7 @@
 // A request's screens, as checkers and programmers use them.
 import calls { Seen }
 import test_tabs { BrowserTab, css }
+import server/saved_state
 import server/scenarios { TestClient, wait }
 import ../share/samples { Dimensions }
 import ./checking {
@@ -12,7 +13,7 @@ import ./main { Lag, only_winner, play, race }
 import ./panels { add_sleeve, sleeve }
 import ./people { checker, programmer }
 import ./requests
-import ./state { force_details, with_older_request }
+import ./state { force_details, with_long_request, with_older_request }
 import ./versions { revision }
 
 fn type_size(tab: BrowserTab, kind: Str, width: Str, length: Str) {
@@ -580,4 +581,15 @@ test "an older request gives its panel's earliest known title, and doesn't guess
 
   force_details(edit db, "sleeve", sleeve("M"))
   expect one(user, db, 1).former_title is none
+}
+
+test "a request that's already over the limits shows all that it has, and can be ended" {
+  var db = with_long_request(250, comments: 300)
+  var tx = saved_state.fake_tx("ann", Moment.epoch())
+  user = backend.fake_user("ann")
+  shown = one(user, db, 1)
+  expect shown.history.size == 250 and shown.history.sum(entry => entry.comments.size) == 300
+  expect shown.allowed == [:withdraw] and shown.comment_limit == comments_full
+  checking.withdraw(user, edit db, edit tx, Seen.of(shown.standing), "Starting afresh")
+  expect one(user, db, 1).status is :withdrawn
 }

@@ -9,6 +9,9 @@ import ./account
 import ./state { Entry, Request, State }
 import ./workflow { Step }
 
+// A request's screen loads all of its steps. One more can end it.
+const most_steps = 200
+
 // All that a decision rests on. Each step raises `revision`, and `current` is the panel's version.
 pub data Standing { number: Int, revision: Int, current: Int }
 
@@ -52,12 +55,30 @@ pub fn decide(db: State, tx: Tx, user: User, seen: Seen<Standing>, step: Step) -
 
 // Says why nobody can take this step now. The page only offers the steps that get none.
 pub fn refusal(db: State, user: User, number: Int, request: Request, step: Step) -> Text? {
+  // No limit keeps a request open for good.
+  claim if step is :close | :withdraw and step.may_follow(request.status) {
+    succeeds and result is none
+  }
+
   if not step.may_follow(request.status) { return whose_turn(db, user, number, request) }
   if superseded_by(db, user, number, request) is some(later) {
     return "Request {later} came later for this panel, so this one can't be reopened."
   }
 
-  none
+  if step is :close | :withdraw { none } else { limit_reached(request) }
+}
+
+// Says what's left for a request that has all the steps that it can take.
+pub fn limit_reached(request: Request) -> Text? {
+  if request.revision < most_steps { return none }
+  outcome = match request.status {
+    :to_correct => "can only be withdrawn"
+    :to_knit => "can only be closed or withdrawn"
+    :closed => "can't be reopened"
+    :withdrawn => return none
+  }
+
+  "This request has reached its limit of {most_steps} steps, so it {outcome}."
 }
 
 // Returns the later request that keeps a closed one from being reopened.

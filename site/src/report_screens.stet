@@ -98,7 +98,11 @@ view Remeasure(number: Int) at "/requests/{number}/measure" in Shell {
     back="/requests/{number}"
     back_to="Request {number}"
   />
-  <FiguresForm request={@request}/>
+  if @request.step_limit is some(reason) {
+    <p class="alert warning">{reason}</p>
+  } else {
+    <FiguresForm request={@request}/>
+  }
 }
 
 // The new figures may be of another sample, so its version isn't carried over if there's a choice.

@@ -45,7 +45,11 @@ pub view History(request: ShownRequest) {
         }
       }
     </ol>
-    <CommentForm number={request.standing.number}/>
+    if request.comment_limit is some(reason) {
+      <p class="muted">{reason}</p>
+    } else {
+      <CommentForm number={request.standing.number}/>
+    }
   </section>
 }
 

@@ -33,6 +33,7 @@ view RequestScreen(number: Int) at "/requests/{number}" in Shell {
   <div class="work">
     <div class="stack">
       if @request.former_title is some(former) { <FormerTitleNotice former={former}/> }
+      if @request.step_limit is some(reason) { <p class="alert warning">{reason}</p> }
       match @request.status {
         :to_correct => <ToCorrect request={@request}/>
         :to_knit => <ToKnit request={@request}/>
@@ -59,7 +60,7 @@ view FormerTitleNotice(former: FormerTitle) {
 view ToCorrect(request: ShownRequest) {
   if request.allowed.has(:issue) {
     <CorrectionCard request={request}/>
-  } else {
+  } else if request.step_limit is none {
     <p class="alert">
       <Icon name={icons.hourglass}/>
       <span>"This is with the programmers. It will move to “To knit” when they've answered."</span>

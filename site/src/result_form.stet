@@ -19,6 +19,7 @@ pub view ResultForm(request: ShownRequest) {
   live sample = @draft.value().map(knitted => request.sample.followed_by(knitted))
   live is_good = @sample?.is_within_tolerance() else true
   live may_close = request.allowed.has(:close)
+  live may_reopen = request.allowed.has(:reopen)
   live is_closing = @may_close and (@wants_to_close else @is_good)
 
   fn send(knitted: Measurement, note: Note) {
@@ -47,6 +48,7 @@ pub view ResultForm(request: ShownRequest) {
       if @may_close {
         <Verdict
           is_closing={@is_closing}
+          may_reopen={@may_reopen}
           on.choose={@wants_to_close = if value == @is_good { none } else { value }}
         />
       }
@@ -58,18 +60,21 @@ pub view ResultForm(request: ShownRequest) {
       }
     />
     <footer>
-      <button class="primary">
-        if @is_closing { "Close the request" } else { "Reopen the request" }
+      // Even if it can't be reopened, a bad sample is only passed once the checker has said so.
+      <button class="primary" disabled={not @is_closing and not @may_reopen}>
+        if @is_closing or not @may_reopen { "Close the request" } else { "Reopen the request" }
       </button>
     </footer>
   </form>
 }
 
-view Verdict(is_closing: Bool, on.choose: Bool) {
+view Verdict(is_closing: Bool, may_reopen: Bool, on.choose: Bool) {
   <div class="segmented" role="group" aria-label="Your verdict">
     <button type="button" aria-pressed={is_closing} on.click={on.choose(true)}>"It's right"</button>
-    <button type="button" aria-pressed={not is_closing} on.click={on.choose(false)}>
-      "It needs correcting"
-    </button>
+    if may_reopen {
+      <button type="button" aria-pressed={not is_closing} on.click={on.choose(false)}>
+        "It needs correcting"
+      </button>
+    }
   </div>
 }
