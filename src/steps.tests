@@ -84,6 +84,22 @@ test "a change stops the first press in a dialog that was already open" with sce
   })
 }
 
+test "a withdrawal from a screen that's older than the correction leaves it to be knitted"
+    with scenarios, test_tabs {
+  play(() => {
+    Desk { pia, cy, .. } = desk_with_long_sleeve()
+    tab = cy.open_tab("/requests/1")
+    tab.click("Withdraw")
+    tab.type("Why isn't it needed?", "Nobody is answering")
+    tab.set_network(:late_request(2s))
+    tab.click("Withdraw it for good")
+    _ = pia.send(issuing(pia, 200))
+    wait(10s)
+    expect tab.has_text(css("body"), "changed")
+    expect cy.send(Server.requests.one(1)).status is :to_knit
+  })
+}
+
 test "a new version stops the first press of a checker who was entering a result"
     with scenarios, test_tabs {
   play(() => {
