@@ -36,7 +36,7 @@ It shows these for every mutation, including any that's added later, and they're
 - Every change to a request adds one step to its history, and nothing else adds one. The step has the next number, the caller's name, the time, the request's sample and the panel's current version. No step or comment is ever changed or removed.
 
 It shows these of the mutations that there are today, whenever one succeeds:
-- Nobody replaces the figures, issues, sends back, closes, reopens or withdraws if the request has taken a step, or its panel has a new version, since the screen that they sent. A new mutation is held to this too, if it goes through `steps.record`.
+- Nobody replaces the figures, issues, sends back, closes, reopens or withdraws if the request has taken a step, or its panel has a new version, since the screen that they sent. A new mutation is held to this too, since only `steps.record` can save a step, unless another way to write those tables is added to src/state.stet itself.
 - A correction or a revision follows the very version that it started from, which was still current. So the second of two programmers is refused.
 - A new panel's or version's counts, a sample's figures and a step's note are saved as they were sent.
 
@@ -56,7 +56,7 @@ The proofs stop here:
 - That a late edit of a panel's details is refused, that a change stops the next press on a screen that was already open, and that a form never mixes one sample's figures with another's.
 - That a visitor or someone who has left can see nothing, and that only an admin manages people or sees email addresses. Everyone at the desk sees all of its other data, so no table is private.
 - Everything on the page, including the drawings and the searches, that it shows the proved figures in the right places, and that it sends the version and the verdict that the checker chose.
-- That the rules themselves refuse a bad change. src/state.tests breaks each on purpose.
+- That the rules themselves refuse a bad change. src/state.tests breaks each on purpose, and test/stale_decision.sh checks that a mutation which goes round `steps.record` doesn't compile.
 
 Nothing can check that a checker picked the version that was really knitted. So the page never guesses it when there's a choice, and each version has a ticket to print and pin to its sample.
 

@@ -25,6 +25,9 @@ claim before steps.record(_, _, _, number, _, step, _, _) {
   }
 }
 
+// There's no way round `steps.record`, since the tables of requests and steps are `readonly`.
+claim never uses state.State.save_step except [steps.record]
+
 // What was seen has to come from the page. The server's own view would always be up to date.
 claim never uses calls.Seen.of
 

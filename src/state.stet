@@ -97,13 +97,18 @@ pub type State {
   pub panels: store.Table<Text, Panel, store.InMemory, PanelIndexes> = store.Table(),  // by id
   pub versions: store.Table<(Text, Int), Version> = store.Table(),  // by panel and number
   pub changes: store.Table<(Text, Int), Change> = store.Table(),  // by panel and number, from 1
-  // By number, from 1.
-  pub requests: store.Table<Int, Request, store.InMemory, RequestIndexes> = store.Table(),
-  pub history: store.Table<(Int, Int), Entry> = store.Table(),      // by request and revision
-  pub comments: store.Table<(Int, Text), Comment> = store.Table(),  // by request and id
+  // By number, from 1. Only `save_step` writes these two, so that main.stet can limit who does.
+  pub readonly requests: store.Table<Int, Request, store.InMemory, RequestIndexes> = store.Table(),
+  pub readonly history: store.Table<(Int, Int), Entry> = store.Table(),  // by request and revision
+  pub comments: store.Table<(Int, Text), Comment> = store.Table(),       // by request and id
 }
 
 pub State is store.Tables
+
+pub fn State.save_step(edit self, number: Int, take request: Request, take entry: Entry) {
+  @history.insert((number, request.revision), entry)
+  @requests.put(number, request)
+}
 
 pub const database = saved_state.Database<State>.new()
 

@@ -111,23 +111,17 @@ pub fn record(
   note: Note,
 ) {
   current = access.panel(db, user, request.panel_id).current
-  revision = request.revision + 1
-  db.requests.put(number, Request {
-    ..request,
-    status: step.leads_to,
-    sample,
-    revision,
-    changed_at: tx.now,
-  })
-
-  db.history.insert((number, revision), Entry {
-    step,
-    sample,
-    current,
-    note,
-    author_id: tx.user_id,
-    at: tx.now,
-  })
+  db.save_step(
+    number,
+    Request {
+      ..request,
+      status: step.leads_to,
+      sample,
+      revision: request.revision + 1,
+      changed_at: tx.now,
+    },
+    Entry { step, sample, current, note, author_id: tx.user_id, at: tx.now },
+  )
 }
 
 pub fn check_has_reason(note: Note, question: Str) {

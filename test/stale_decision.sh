@@ -1,6 +1,6 @@
 #!/bin/sh
-# Nobody decides on a request that has changed since they saw it. This adds a mutation that would let
-# them to a copy of the project, and fails unless stet refuses it.
+# Nobody decides on a request that has changed since they saw it. In a copy of the project, this adds
+# a mutation that skips that check, in each of several ways, and fails unless stet refuses them all.
 project=$(cd "$(dirname "$0")/.." && pwd) || exit
 copy=$(mktemp -d) || exit
 trap 'rm -rf "$copy"' EXIT
@@ -29,4 +29,11 @@ END
 }
 
 expect_refused 'db.requests.put(number, withdrawn)
-  db.history.insert((number, revision), entry)' readonly
+  db.history.insert((number, revision), entry)' private-field
+expect_refused 'var requests = copy db.requests, history = copy db.history
+  requests.put(number, withdrawn)
+  history.insert((number, revision), entry)
+  db = State { ..db, requests, history }' private-field
+expect_refused 'db.save_step(number, withdrawn, entry)' other-route
+expect_refused '_ = (withdrawn, entry)
+  withdraw(user, edit db, edit tx, Seen.of(steps.standing(db, user, number)), note)' other-route
