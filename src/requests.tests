@@ -524,6 +524,7 @@ test "a request that's corrected at step 200 can be closed, and never reopened"
     tab.type("Note", "Washed once")
     tab.press_in("Measured length, cm", "enter")
     expect tab.is_visible(only_ends) and tab.is_disabled("Close the request")
+    expect tab.has_text(css(".result"), "To pass it anyway, press “It's right”.")
     expect not tab.is_visible("Reopen the request") and not tab.is_visible("It needs correcting")
     if each(true, false) {
       tab.type("Measured length, cm", "49.5")
