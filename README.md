@@ -51,7 +51,8 @@ The proofs stop here:
 
 ## What's only tested
 - That the server accepts each step and revision that it should, and shows the result. src/model.tests compares it with a plain model, on generated calls.
-- That steps and revisions which arrive at once end as if they had taken turns. The gate runs each of four races about 200 times, with generated timing.
+- That steps, revisions, edits, comments and new names which arrive at once end as if they had taken turns. The gate runs each of seven races many times, with generated timing.
+- That a refused reopening names the right request, that an admin from the settings gets the first free name, and that a screen doesn't offer what a limit would refuse.
 - That a lost reply or a crash doesn't issue a version twice.
 - That a late edit of a panel's details is refused, that a change stops the next press on a screen that was already open, and that a form never mixes one sample's figures with another's.
 - That a visitor or someone who has left can see nothing, and that only an admin manages people or sees email addresses. Everyone at the desk sees all of its other data, so no table is private.
@@ -65,7 +66,7 @@ Nothing can check that a checker picked the version that was really knitted. So 
 - src/ is the server. state.stet has the data, rules.stet what every change has to obey, workflow.stet a request's steps, and access.stet who may do what. The .tests files beside them play the real page against the real server.
 - site/src/ is the page, which starts in app.stet.
 
-The page uses Stet's look, data_table, combobox, dialog, toasts, icons, avatar and relative_time. It leaves out diff_view, which compares text where versions differ by a few numbers, and zoomable, since a drawing has no detail that isn't also given in figures.
+The page uses Stet's look, data_table, combobox, dialog, toasts, icons, avatar and relative_time. It leaves out diff_view, which compares text where versions differ by a few numbers and a panel's changes by a word or two, and zoomable, since a drawing has no detail that isn't also given in figures.
 
 Before a change lands, run `stet prove --thorough` and `stet test --thorough --scripts`. Run `stet accept` if a saved type has changed.
 
