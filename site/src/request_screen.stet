@@ -50,9 +50,10 @@ view FormerTitleNotice(former: FormerTitle) {
   <p class="alert warning former-title">
     match former {
       :reported_as(title) => "This was reported as “{title}”."
-      :earliest_known(
-        title
-      ) => "This was reported before changes were recorded. The panel's earliest known title is “{title}”."
+      :earliest_known(title) => {
+        "This was reported before changes were recorded. "
+        "The panel's earliest known title is “{title}”."
+      }
     }
   </p>
 }

@@ -46,7 +46,9 @@ pub view ResultForm(request: ShownRequest) {
     if @sample is some(entered) {
       <Readings sample={entered}/>
       if not @may_reopen and not @is_closing {
-        <p>"To pass it anyway, press “It's right”. Otherwise withdraw this request, and report it afresh."</p>
+        <p>
+          "To pass it anyway, press “It's right”. Otherwise withdraw this request, and report it afresh."
+        </p>
       }
       if @may_close {
         <Verdict
