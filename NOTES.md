@@ -1,15 +1,20 @@
 # Notes
 
 ## Open questions
-- **Does any saved request already have thousands of long comments or steps?** The limits only stop
-  more being added, and nothing is removed or hidden. So a screen that wouldn't load before still
-  won't. If there's such a request, its history could be loaded a page at a time.
+- **Does a pass still count once its request has been reopened and then withdrawn?** For now it
+  doesn't, since that request is no longer closed. So a grading may replace that version.
+- **Should a tie go to the count that has a tick?** If a size's edges differ from the sample's, both
+  choices can be exactly half a millimeter outside tolerance, and rounding then ticks only the
+  smaller. The larger is still suggested, as the ticket says.
+- **Should grading again clear a size's warning when its counts stay the same?** For now it doesn't,
+  since that size gets no new version. It warns until it's passed or gets one.
 
 ## Rules that always hold
 Who may do what:
 - Only people whom an admin has invited can see anything. They all see every panel and request.
 - Only a **checker** enters a measurement, or closes, reopens or withdraws a request.
-- Only a **programmer** adds or renames a panel, issues a version, or sends one to be knitted.
+- Only a **programmer** adds or renames a panel, issues or grades a version, or sends one to be
+  knitted.
 - An **admin** may do both jobs. Only an admin invites people, gives roles or sees email addresses.
 - Nobody is given a name that someone else has.
 
@@ -23,8 +28,21 @@ Counts and versions:
 - A sample of a version that has a successor can't lead to another. The programmer still sees its
   scaled counts, and sends the current version to be knitted.
 - A version that has been issued is never changed or removed.
-- A version says truly why it was issued: as its panel's first, as a revision, or as the answer to a
-  request.
+- A version says truly why it was issued: as its panel's first, as a revision, as the answer to a
+  request, or graded from one.
+
+Grading:
+- Every graded count fits its own panel's pattern, and is one of the choices scaled from a passed
+  sample and the version that was knitted for it.
+- A size is only graded from another panel that has its style, name, yarn and repeats.
+- Nothing is graded from a request unless it's closed, its passed version is current, its panel has
+  no later request that wasn't withdrawn, and the record shows the yarn that it was reported in.
+- Grading never replaces a version that has been passed, or whose panel has an open request.
+- A grading issues all of its versions or none, and no version ever gets two successors.
+- Nothing is graded if the request, its panel or a picked size has changed since the programmer saw
+  it.
+- Grading opens no request, and isn't a step.
+- A graded version keeps its request, the sample that it came from, and its intended size.
 
 Panels:
 - Every change to a panel's style, name, size or yarn is on record under whoever made it, and that
@@ -50,8 +68,11 @@ Requests:
 - An expected size is rounded to the nearest millimeter, and a half goes up. Its tick or cross goes
   by that rounded size.
 - The checker gives a tolerance with the intended size. A size exactly at its limit is within it.
-- A report starts with the intended size and tolerance of the panel's last request, or else with a
-  tolerance of 1 cm. A size that's more than a quarter out gets a warning, but is accepted.
+- A report starts with the panel's latest intended size and tolerance, or else with a tolerance of
+  1 cm. A size that's more than a quarter out gets a warning, but is accepted.
+- A panel's latest intended size is that of its last request, even a withdrawn one. Once it has a
+  graded version, only requests that have taken a step since the last of those count. If none has,
+  it's that version's, with the tolerance of the request that it was graded from.
 - The version that was knitted is only filled in while its panel has no other. So a checker chooses
   it again when replacing a sample's figures.
 - The desk suggests keeping a count whose size is within tolerance. Otherwise it suggests the nearer
@@ -89,3 +110,32 @@ Requests:
 - While a panel's style, name or size differs from what it was when a request was reported, that
   request's screen also gives the title that it had then. For a request that's older than the record
   of changes, it gives the earliest title on record, and says that that's all it is.
+
+Grading:
+- Every closed request offers it to programmers and admins, and its screen says why if it's refused.
+  A request's 200 steps don't stop it.
+- Style, name and yarn are compared as names are. For a request that's older than the record of
+  changes, the earliest yarn on record stands for the one that it was reported in.
+- The screen lists every other panel of the same style and name, by current stitches, then rows,
+  then size. One that can't be graded gives the first reason of these: its yarn differs, a repeat
+  differs, it has an open request, or a request that's closed now passed its current version.
+- The scaled count is the passed version's count × the size's intended size ÷ the passed sample's
+  measured size. The choices are the nearest workable counts below and above that, with the size's
+  own edges, and its current count. Their ticks go by the request's tolerance.
+- The current count is suggested if it has a tick. Otherwise it's the nearer choice, and the larger
+  of two that are equally near.
+- Each size starts unpicked, with its latest intended size. Typing in it or choosing a count picks it.
+- A picked size whose counts stay the same gets no version, and its intended size isn't saved. If
+  that's all of them, or a size is sent twice, the grading is refused.
+- A panel has changed if it has a new version, if any request of its own has taken a step, or if its
+  details were edited, even if that was then undone. A comment is no change. The refusal names all
+  that have changed, as the programmer saw them.
+- The screen follows other people's changes, until one touches the request, its panel or a picked
+  size while something is picked. It then stays as it was, and says so, until the programmer asks for
+  the latest.
+- A graded version's row on its panel's screen, and its ticket, link to its request and give its
+  intended and expected sizes. A request lists the latest version that it gave each size, whatever
+  has become of either.
+- A graded version that's current and hasn't been passed warns, on its panel's screen and its ticket,
+  if its request has been reopened since, or that request's panel has a later one that wasn't
+  withdrawn. Closing or withdrawing the reopened request doesn't clear that.
