@@ -3,7 +3,8 @@ import ./samples { Dimensions, Span }
 
 fn knitted_at(total: Total, repeat: Repeat, edge: Edge, measured: Span, intended: Span) -> Scaling {
   Scaling {
-    knitted: Count { total, pattern: Pattern { repeat, edge } },
+    knitted: total,
+    current: Count { total, pattern: Pattern { repeat, edge } },
     reading: Reading { measured, intended, tolerance: 0.5 },
   }
 }
@@ -116,4 +117,82 @@ test "a size is only forecast for new counts of the same pattern" {
   }
 
   expect forecast(first_sleeve, narrow_and_long, each(first_sleeve, plain)) is none
+}
+
+// ## Grading
+
+fn sleeve_of(stitches: Total, rows: Total, edge_rows: Edge = 20) -> Program {
+  Program {
+    stitches: Count { ..first_sleeve.stitches, total: stitches },
+    rows: Count { total: rows, pattern: Pattern { repeat: 12, edge: edge_rows } },
+  }
+}
+
+// The M sleeve passed with 100 stitches and 200 rows.
+const passed = Sample {
+  version: 2,
+  measured: Dimensions { width: 40.0, length: 50.0 },
+  intended: Dimensions { width: 40.0, length: 49.0 },
+  tolerance: 1.0,
+}
+
+// Gives the scaled count, the choices and the suggestion, for stitches and then for rows.
+fn offered(current: Program, width: Span, length: Span, sample: Sample = passed) -> List<Text> {
+  Direction.all.map(direction => {
+    size = for_size(sleeve_of(100, 200), sample, current, Dimensions { width, length }, direction)
+    choices = size.choices().map(total => {
+      "{total} ({size.expected(total)}, {if size.would_pass(total) { "tick" } else { "cross" }})"
+    })
+
+    "{size.scaled()} | {choices.join(", ")} | {size.suggested()}"
+  })
+}
+
+test "another size is scaled from the passed sample, and keeps its own edges" {
+  expect offered(sleeve_of(92, 200), 37.0, 46.5) == [
+    "92.5 | 92 (36.8, tick), 100 (40.0, cross) | 92",
+    "186.0 | 176 (44.0, cross), 188 (47.0, tick), 200 (50.0, cross) | 188",
+  ]
+  expect offered(sleeve_of(108, 228, edge_rows: 24), 46.0, 52.5) == [
+    "115.0 | 108 (43.2, cross), 116 (46.4, tick) | 116",
+    "210.0 | 204 (51.0, cross), 216 (54.0, cross), 228 (57.0, cross) | 216",
+  ]
+}
+
+test "a size's current count is suggested if it has a tick, though another is nearer" {
+  expect offered(sleeve_of(92, 200), 37.0, 48.0, sample: Sample { ..passed, tolerance: 2.0 })[1]
+    == "192.0 | 188 (47.0, tick), 200 (50.0, tick) | 200"
+}
+
+test "a tiny size is offered one repeat, or its current count" {
+  expect offered(sleeve_of(92, 200), 1.0, 1.0) == [
+    "2.5 | 12 (4.8, cross), 92 (36.8, cross) | 12",
+    "4.0 | 32 (8.0, cross), 200 (50.0, cross) | 32",
+  ]
+}
+
+test "a tie goes to the larger count, even where rounding only ticks the smaller" {
+  // Each row is 0.25 cm, so 195 and 197 are both 0.25 cm from 49.0.
+  size = Scaling {
+    knitted: 200,
+    reading: Reading { measured: 50.0, intended: 49.0, tolerance: 0.2 },
+    current: Count { total: 211, pattern: Pattern { repeat: 2, edge: 1 } },
+  }
+
+  expect size.choices().map(total => (total, size.would_pass(total)))
+    == [(195, true), (197, false), (211, false)]
+  expect size.suggested() == 197
+}
+
+test "a graded program has its own size's pattern, and counts that are offered for it" {
+  (knitted, large) = (sleeve_of(100, 200), sleeve_of(108, 228, edge_rows: 24))
+  intended = Dimensions { width: 46.0, length: 52.5 }
+  for rows in [204, 216, 228] {
+    expect graded(knitted, passed, large, intended, 116, rows)
+      == sleeve_of(116, rows, edge_rows: 24)
+  }
+
+  // 212 and 200 only fit the M's edges, and 192 and 124 aren't the nearest.
+  expect graded(knitted, passed, large, intended, 116, each(212, 200, 192)) is none
+  expect graded(knitted, passed, large, intended, each(124, 100), 216) is none
 }

@@ -13,7 +13,7 @@ pub view Choices(scaling: Scaling, direction: Direction, chosen: Total?, on.choo
     <legend>
       <b>{direction.label}</b>
       <span class="sum muted">
-        "{wording.amount(scaling.knitted.total, direction)} × {@reading.intended} ÷ {@reading.measured} = {scaling.scaled().text().with_commas()}"
+        "{wording.amount(scaling.knitted, direction)} × {@reading.intended} ÷ {@reading.measured} = {scaling.scaled().text().with_commas()}"
       </span>
     </legend>
     <div class="options">
@@ -50,7 +50,7 @@ fn kind(scaling: Scaling, total: Total) -> Str {
 
 view Choice(scaling: Scaling, direction: Direction, total: Total) {
   expected = scaling.expected(total)
-  change = total - scaling.knitted.total
+  change = total - scaling.current.total
   is_fine = scaling.would_pass(total)
 
   <span class="kind">
@@ -62,7 +62,7 @@ view Choice(scaling: Scaling, direction: Direction, total: Total) {
     " {direction.units}"
     if change == 0 { " (as knitted)" } else { " ({wording.signed(change)})" }
   </span>
-  <small>{wording.make_up(Count { ..scaling.knitted, total }, direction)}</small>
+  <small>{wording.make_up(Count { ..scaling.current, total }, direction)}</small>
   <span class="outcome" class.success={is_fine} class.danger={not is_fine}>
     <Icon name={if is_fine { icons.check } else { icons.x }}/>
     "{expected} cm · {wording.miss(expected - scaling.reading.intended, direction)}"

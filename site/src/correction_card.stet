@@ -32,7 +32,7 @@ pub view CorrectionCard(request: ShownRequest) {
   live rows = choice(@length, @picked_rows)
   live current = request.panel.current.number
   live is_outdated = request.sample.version != @current
-  live is_unchanged = @stitches == @width.knitted.total and @rows == @length.knitted.total
+  live is_unchanged = @stitches == @width.current.total and @rows == @length.current.total
 
   <form
     class="card"
