@@ -69,3 +69,9 @@ pub fn Program.along(self, direction: Direction) -> Count {
     :length => @rows
   }
 }
+
+// Their edges may differ.
+pub fn Program.has_repeats_of(self, other: Program) -> Bool {
+  @stitches.pattern.repeat == other.stitches.pattern.repeat
+    and @rows.pattern.repeat == other.rows.pattern.repeat
+}

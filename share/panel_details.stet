@@ -24,6 +24,10 @@ pub fn Details.name_key(self) -> (Text, Text, Text) {
 
 pub fn Details.labels(self) -> (Text, Text, Text) { (@style, @name, @size) }
 
+pub fn Details.has_yarn_of(self, other: Details) -> Bool {
+  label_key(@yarn) == label_key(other.yarn)
+}
+
 // Leaves out capitals, spacing and invisible characters. People's names are compared by this too.
 pub fn label_key(label: Str) -> Text { unicode.words(visible(unicode.name_key(label))).join("") }
 

@@ -2,10 +2,16 @@
 // reading a row only takes a signed-in `User`. Changing one takes the right job.
 import calls
 import server/backend { Tx, User }
+import ../share/counts { Program }
 import ./roles { Job }
 import ./state { Change, Comment, Entry, Panel, Request, State, Version }
 
 pub fn does(user: User, job: Job) -> Bool { roles.with_rank(user.role).does(job) }
+
+// This is for a query, which has no Tx to give to `permit`.
+pub fn check_does(user: User, job: Job) {
+  if not does(user, job) { fail calls.forbidden(refusal(job)) }
+}
 
 // A visitor has the same rank as a checker, so a role alone doesn't show that there's a caller.
 pub fn check_signed_in(tx: Tx) {
@@ -35,9 +41,19 @@ pub fn panel(db: State, _user: User, id: Str) -> Panel {
   db.panels.get(id) else fail calls.not_found("There's no such panel.")
 }
 
+// Returns the ids of the other panels that have this one's style and name.
+pub fn other_sizes(db: State, user: User, id: Str) -> List<Text> {
+  (style, name, _) = panel(db, user, id).details.name_key()
+  db.panels.all_by(it => it.name).under((style, name)).keys().filter(other => other != id)
+}
+
 pub fn version(db: State, _user: User, panel_id: Str, number: Int) -> Version {
   db.versions.get((panel_id, number))
     else fail calls.not_found("That panel has no version {number}.")
+}
+
+pub fn current_program(db: State, user: User, panel_id: Str) -> Program {
+  version(db, user, panel_id, panel(db, user, panel_id).current).program
 }
 
 // Returns a panel's versions with their numbers, newest first.
@@ -50,8 +66,9 @@ pub fn changes(db: State, _user: User, panel_id: Str) -> List<Change> {
   db.changes.all().under(panel_id).reversed().values()
 }
 
-pub fn change(db: State, _user: User, panel_id: Str, number: Int) -> Change? {
-  db.changes.get((panel_id, number))
+// Returns the first change on record that came after a request's report, to its panel.
+pub fn first_change_since(db: State, _user: User, request: Request) -> Change? {
+  db.changes.get((request.panel_id, (request.changes_before else 0) + 1))
 }
 
 pub fn request(db: State, _user: User, number: Int) -> Request {
@@ -71,6 +88,15 @@ pub fn latest_request(db: State, _user: User, panel_id: Str) -> Int? {
     .filter(((_, saved)) => saved.status is not :withdrawn)
     .map(((number, _)) => number)
     .max()
+}
+
+// Returns the number of a closed request that passed a panel's current version.
+pub fn passed_by(db: State, user: User, panel_id: Str) -> Int? {
+  current = panel(db, user, panel_id).current
+  db.requests
+    .all_with_key(it => it.panel, panel_id)
+    .to_list()
+    .last_where(((_, saved)) => saved.status is :closed and saved.sample.version == current)?.0
 }
 
 // Returns a request's steps, oldest first.

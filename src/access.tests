@@ -17,6 +17,7 @@ test "each route keeps users apart" with scenarios {
     :shared("/_calls/checking/*"),
     :shared("/_calls/correcting/*"),
     :shared("/_calls/desk/*"),
+    :shared("/_calls/grading/*"),
     :shared("/_calls/panels/*"),
     :shared("/_calls/requests/*"),
     :shared("/_calls/versions/*"),
@@ -42,6 +43,7 @@ test "only an admin can tell what a member's email address is" with scenarios {
 // What a role may use comes after `except`, so that a route that's added later is refused too.
 const not_for_checkers: List<Text> = [
   "/_calls/correcting/*",
+  "/_calls/grading/*",
   "/_calls/panels/* except /_calls/panels/changes /_calls/panels/list /_calls/panels/one",
   "/_calls/versions/* except /_calls/versions/one",
 ]

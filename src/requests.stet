@@ -69,7 +69,7 @@ export query one(user: User, db: State, number: Int) -> ShownRequest {
 
 // Returns none while the panel has the style, name and size that it had then.
 fn former_title(db: State, user: User, request: Request) -> FormerTitle? {
-  next = try access.change(db, user, request.panel_id, (request.changes_before else 0) + 1)
+  next = try access.first_change_since(db, user, request)
   if next.was.labels() == access.panel(db, user, request.panel_id).details.labels() { return none }
   title = next.was.title()
   if request.changes_before is none { :earliest_known(title) } else { :reported_as(title) }

@@ -6,6 +6,7 @@ import ./account_mail
 import ./checking
 import ./correcting
 import ./desk
+import ./grading
 import ./panels
 import ./people
 import ./requests
@@ -27,6 +28,7 @@ pub fn add(edit router: backend.Router) {
   checking.add_routes(edit router)
   correcting.add_routes(edit router)
   desk.add_routes(edit router)
+  grading.add_routes(edit router)
   panels.add_routes(edit router)
   people.add_routes(edit router)
   requests.add_routes(edit router)

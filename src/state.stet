@@ -38,6 +38,10 @@ pub PanelIndexes is store.Indexes<Text, Panel> {
 // An edit of a panel's style, name, size or yarn.
 pub data Change { was: Details, became: Details, author_id: Text, at: Moment }
 
+// What other sizes are graded from: a request's sample as of one of its steps, and the counts that
+// were knitted for it.
+pub data Basis { request: Int, revision: Int, sample: Sample, knitted: Program }
+
 // Why a version was issued.
 pub type Origin = first | revised | corrected(request: Int)
 
