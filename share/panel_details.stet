@@ -24,6 +24,10 @@ pub fn Details.name_key(self) -> (Text, Text, Text) {
 
 pub fn Details.labels(self) -> (Text, Text, Text) { (@style, @name, @size) }
 
+pub fn Details.is_size_of(self, other: Details) -> Bool {
+  label_key(@style) == label_key(other.style) and label_key(@name) == label_key(other.name)
+}
+
 pub fn Details.has_yarn_of(self, other: Details) -> Bool {
   label_key(@yarn) == label_key(other.yarn)
 }

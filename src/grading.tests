@@ -1,14 +1,17 @@
 // The numbered cases are the ticket's.
-import calls { Edit, Seen }
-import server/scenarios { TestClient }
+import calls { Edit, ExportCall }
+import server/scenarios { TestClient, kill, start }
 import ../share/counts { Edge, Repeat, Total }
 import ../share/samples { Dimensions, Measurement, Sample, Span, Tolerance }
 import ../share/typed_counts { TypedCount, TypedProgram }
+import ./account { signed_in }
 import ./checking { as_seen, closing, reopening, reporting, sample_of }
-import ./correcting { issuing }
-import ./main { play }
+import ./correcting { issuing, row_counts }
+import ./desk
+import ./main { Lag, only_winner, play, race }
 import ./panels { NewPanel, sleeve_counts }
 import ./people { checker, programmer }
+import ./requests
 import ./state { force_details, with_older_request }
 import ./versions { revision }
 
@@ -81,6 +84,34 @@ pub fn Sleeves.pass(self, number: Int) {
   seen = as_seen(@di, number)
   knitted = Measurement { version: seen.value.current, measured: sample_of(1).intended }
   @di.send(Server.checking.close(seen, knitted, "It looks right"))
+}
+
+fn Sheet.pick(self, size: Str, width: Span, length: Span, stitches: Total, rows: Total) -> Pick {
+  found = @sizes.first_where(it => it.standing.details.size == size) else panic("it isn't listed")
+  Pick { seen: found.standing, intended: Dimensions { width, length }, stitches, rows }
+}
+
+// These two are case 1's.
+fn Sheet.small(self, rows: Total = 188) -> Pick { @pick("S", 37.0, 46.5, 92, rows) }
+fn Sheet.large(self, rows: Total = 216) -> Pick { @pick("L", 46.0, 52.5, 116, rows) }
+
+pub fn grading(sheet: Sheet, picks: List<Pick>, note: Str = "") -> ExportCall<Int> {
+  seen = SeenRequest {
+    number: sheet.basis.request,
+    revision: sheet.basis.revision,
+    panel: sheet.sampled,
+  }
+
+  Server.grading.issue(seen, picks, note)
+}
+
+pub fn grading_both(sheet: Sheet) -> ExportCall<Int> {
+  grading(sheet, [sheet.small(), sheet.large()])
+}
+
+// Gives the rows of each version of the S and of the L, newest first.
+pub fn Sleeves.rows(self) -> (List<Int>, List<Int>) {
+  (row_counts(@cy, @small), row_counts(@cy, @large))
 }
 
 // Gives each size, and why it can't be graded.
@@ -173,7 +204,14 @@ test "a pass outlasts a later request that's withdrawn, but not a new version" w
 
 // ## When
 
-fn Sleeves.expect_refusal(self, reason: Str?) { expect @sheet().refusal == reason }
+// The screen has to give the reason, and a press has to be refused for it.
+fn Sleeves.expect_refusal(self, reason: Str?) {
+  sheet = @sheet()
+  expect sheet.refusal == reason
+  if reason is some(message) {
+    expect @pia.send(grading(sheet, [sheet.small()])) fails e and e.message == message
+  }
+}
 
 test "case 6: nothing is graded once the passed version has been replaced" with scenarios {
   play(() => {
@@ -239,4 +277,216 @@ test "a request that's older than the record of changes goes by the earliest yar
     force_details(edit db, "sleeve", Details { ..details, yarn })
     expect (refusal(db, user, 1, request) is none) == (yarn == "Lambswool")
   }
+}
+
+// ## Issuing
+
+test "case 1: a grading gives each size its next version, and leaves the request alone"
+    with scenarios {
+  play(() => {
+    desk = passed_sleeve()
+    sheet = desk.sheet()
+    expect desk.pia.send(grading(sheet, [sheet.small(), sheet.large()], note: "As the M")) == 2
+    kill()
+    start([])
+    for (id, typed, pick) in [
+      (copy desk.small, counts(92, 188), sheet.small()),
+      (copy desk.large, counts(116, 216, edge_rows: 24), sheet.large()),
+    ] {
+      version = desk.cy.send(Server.panels.one(id)).current
+      expect version.number == 2 and version.program == versions.checked(typed)
+      expect version.author == "pia" and version.note == "As the M"
+      basis = Basis {
+        request: 1,
+        revision: 3,
+        sample: sample_of(2, 50.0),
+        knitted: versions.checked(counts(100, 200)),
+      }
+
+      expect version.origin == :graded(Grade { basis, intended: pick.intended })
+      expect desk.cy.send(Server.desk.of_panel(id)).is_empty()
+    }
+
+    expect desk.cy.send(Server.requests.one(1)).history.map(it => it.step)
+      == [:report, :issue, :close]
+  })
+}
+
+test "case 2: a size that keeps its counts gets no version, and that can't be all of them"
+    with scenarios {
+  play(() => {
+    desk = passed_sleeve()
+    _ = desk.pia.send(grading_both(desk.sheet()))
+    sheet = desk.sheet()
+    expect desk.raj.send(grading_both(sheet)) fails e
+      and e.message == "Every size that's picked already has those counts."
+    expect desk.raj.send(grading(sheet, [sheet.small(), sheet.large(rows: 204)])) == 1
+    expect desk.rows() == ([188, 200], [204, 216, 228])
+  })
+}
+
+test "case 4: one size that can't be graded stops them all" with scenarios {
+  play(() => {
+    desk = passed_sleeve()
+    desk.add_odd_sizes()
+    back = add_size(desk.pia, Details { ..aran("S"), name: "Back" }, counts(92, 200))
+    sheet = desk.sheet()
+    for size in sheet.sizes {
+      reason = size.refusal else continue
+      (name, rows) = (size.standing.details.size, size.program.rows.total)
+
+      // That's so even if it would have kept its counts.
+      for stitches in [size.program.stitches.total, 92] {
+        expect desk.pia.send(grading(sheet, [
+          sheet.small(),
+          sheet.pick(name, 37.0, 46.5, stitches, rows),
+        ])) fails e and e.message == "Size {name} can't be graded. {reason}"
+      }
+    }
+
+    of_back = PanelStanding {
+      ..sheet.small().seen,
+      id: back,
+      details: Details { ..aran("S"), name: "Back" },
+    }
+
+    for seen in [of_back, copy sheet.sampled] {
+      expect desk.pia.send(grading(sheet, [sheet.small(), Pick { ..sheet.small(), seen }])) fails e
+        and e.message == "{seen.details.title()} isn't another size of Aran · Sleeve · M."
+    }
+
+    expect desk.rows() == ([200], [228])
+    expect desk.pia.send(grading(sheet, [sheet.pick("4XL", 56.0, 56.0, 140, 224)])) == 1
+  })
+}
+
+test "case 4: a grading is a programmer's, and takes one of the choices for each size"
+    with scenarios {
+  play(() => {
+    desk = passed_sleeve()
+    sheet = desk.sheet()
+    expect desk.cy.send(grading_both(sheet)) fails e
+      and e.message == "Only a programmer can do that."
+    refused: [(List<Pick>, Str)] = [
+      (
+        [sheet.large(), sheet.small(rows: 164)],
+        "Those counts aren't among the choices for size S.",
+      ),
+      (
+        [sheet.large(), sheet.small(rows: 186)],
+        "Those counts aren't among the choices for size S.",
+      ),
+      ([sheet.small(), sheet.small(rows: 176)], "A size can only be picked once."),
+      ([], "Pick a size first."),
+    ]
+
+    for (picks, message) in refused {
+      expect desk.pia.send(grading(sheet, picks)) fails e and e.message == message
+    }
+
+    expect desk.rows() == ([200], [228])
+    expect signed_in("admin").send(grading_both(sheet)) == 2
+  })
+}
+
+// What the rest of the desk may do while Pia has case 1's screen filled in.
+pub table Interruption       | changes: Str {
+  revise_large               | "size L"
+  report_large               | "size L"
+  report_and_withdraw_large  | "size L"
+  resize_large               | "size L"
+  restyle_large              | "size L"
+  rename_large_and_back      | "size L"
+  redraw_large               | "size L"
+  reopen                     | "request 1"
+  reopen_and_close           | "request 1"
+  revise_medium              | "size M"
+  rename_medium              | "size M"
+  report_and_withdraw_medium | "size M"
+}
+
+pub fn Sleeves.interrupt(self, interruption: Interruption) {
+  match interruption {
+    :revise_large => {
+      _ = @raj.send(Server.versions.revise(@large, 1, counts(108, 240, edge_rows: 24), "Longer"))
+    }
+    :report_large => { _ = @report(@large) }
+    :report_and_withdraw_large => @withdraw(@report(@large))
+    :resize_large => @edit_details(@large, aran("Large"))
+    :restyle_large => @edit_details(@large, Details { ..aran("L"), style: "Guernsey" })
+    :rename_large_and_back => {
+      for size in ["Large", "L"] { @edit_details(@large, aran(size)) }
+    }
+    :redraw_large => @edit_details(@large, Details { ..aran("L"), outline: :body })
+    :reopen | :reopen_and_close => {
+      @di.send(reopening(@di, 2, 53.0))
+      if interruption is :reopen_and_close { @pass(1) }
+    }
+    :revise_medium => { _ = @raj.send(revision(@medium, 2, 188)) }
+    :rename_medium => @edit_details(@medium, aran("Medium"))
+    :report_and_withdraw_medium => @withdraw(@report(@medium))
+  }
+}
+
+pub fn overtaken(changes: Str) -> Text {
+  "There's been a change to {changes} since you looked, so nothing was issued."
+}
+
+test "case 5: a change since the screen was shown stops a grading, unless that size isn't picked"
+    with scenarios {
+  play(() => {
+    (desk, interruption) = (passed_sleeve(), each(Interruption.all))
+    sheet = desk.sheet()
+    desk.interrupt(interruption)
+    expect desk.pia.send(grading_both(sheet)) fails e
+      and e.message == overtaken(interruption.changes)
+    expect desk.rows().0 == [200]
+
+    desk.cy.send(Server.requests.comment(1, "A comment is no change"))
+    expect (desk.pia.post_call(grading(sheet, [sheet.small()])).status() == 200)
+      == (interruption.changes == "size L")
+  })
+}
+
+test "a refusal names everything that has changed" with scenarios {
+  play(() => {
+    desk = passed_sleeve()
+    late = grading_both(desk.sheet())
+    _ = desk.raj.send(late)
+    desk.interrupt(:reopen)
+    expect desk.pia.send(late) fails e and e.message == overtaken("request 1 and size S and size L")
+  })
+}
+
+test "case 5: of two gradings and a revision that are sent at once, only one is issued" (
+  lags: [Lag; 3],
+) with scenarios {
+  set_time_limit(2m)
+  play(() => {
+    desk = passed_sleeve()
+    both = grading_both(desk.sheet())
+    by_hand = Server.versions.revise(desk.large, 1, counts(108, 240, edge_rows: 24), "Longer")
+    winner = only_winner(race(lags, i => match i {
+      0 => desk.pia.post_call(both)
+      1 => desk.raj.post_call(both)
+      else => desk.raj.post_call(by_hand)
+    }))
+
+    expect desk.rows() == if winner == 2 { ([200], [240, 228]) } else { ([188, 200], [216, 228]) }
+  })
+}
+
+test "a grading is issued whole and once, even if the server crashes or its disk fails"
+    with scenarios {
+  play(() => {
+    desk = passed_sleeve()
+    (same_call, both) = (desk.pia.with_header("idempotency-key", "k1"), grading_both(desk.sheet()))
+    _ = simulate(() => same_call.post_call(both))
+    (small, large) = desk.rows()
+    expect small.size == large.size
+    expect same_call.send(both) == 2
+    kill()
+    start([])
+    expect desk.rows() == ([188, 200], [216, 228])
+  })
 }

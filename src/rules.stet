@@ -132,6 +132,7 @@ pub fn origins_are_true(before: State, after: State) -> Bool {
       :first => key.1 == 1
       :revised => key.1 > 1 and not version.note.is_blank()
       :corrected(number) => step_taken(before, after, number) == :issue
+      :graded(_) => key.1 > 1
     }
   })
 }

@@ -6,7 +6,7 @@ import server/store
 import ../share/counts { Program }
 import ../share/notes { Note }
 import ../share/panel_details { Details, label_key }
-import ../share/samples { Sample, VersionNumber }
+import ../share/samples { Dimensions, Sample, VersionNumber }
 import ./roles { Role }
 import ./rules
 import ./workflow { Status, Step }
@@ -42,8 +42,11 @@ pub data Change { was: Details, became: Details, author_id: Text, at: Moment }
 // were knitted for it.
 pub data Basis { request: Int, revision: Int, sample: Sample, knitted: Program }
 
+// `intended` is the size that the graded panel is meant to be.
+pub data Grade { basis: Basis, intended: Dimensions }
+
 // Why a version was issued.
-pub type Origin = first | revised | corrected(request: Int)
+pub type Origin = first | revised | corrected(request: Int) | graded(Grade)
 
 pub data Version {
   program: Program,

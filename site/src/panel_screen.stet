@@ -165,6 +165,9 @@ view Reason(version: ShownVersion) {
       :first => "First version"
       :revised => "Revised by hand"
       :corrected(request) => <a href="/requests/{request}">"Corrected for request {request}"</a>
+      :graded(grade) => <a href="/requests/{grade.basis.request}">
+        "Graded from request {grade.basis.request}"
+      </a>
     }
     if not version.note.is_blank() { <small class="note">{version.note}</small> }
   </div>
