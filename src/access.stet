@@ -99,6 +99,11 @@ pub fn passed_by(db: State, user: User, panel_id: Str) -> Int? {
     .last_where(((_, saved)) => saved.status is :closed and saved.sample.version == current)?.0
 }
 
+// Counts the steps of all of a panel's requests.
+pub fn steps_taken(db: State, _user: User, panel_id: Str) -> Int {
+  db.requests.all_with_key(it => it.panel, panel_id).to_list().sum(((_, saved)) => saved.revision)
+}
+
 // Returns a request's steps, oldest first.
 pub fn history(db: State, _user: User, number: Int) -> List<Entry> {
   db.history.all().under(number).values()

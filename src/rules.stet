@@ -4,7 +4,7 @@ import ../share/counts { Program }
 import ../share/panel_details { Details, label_key }
 import ../share/scaling
 import ./roles { Role }
-import ./state { Entry, State }
+import ./state { Basis, Entry, State }
 import ./workflow { Step }
 
 pub fn only_names(before: State, after: State, user_id: Str) -> Bool {
@@ -132,7 +132,7 @@ pub fn origins_are_true(before: State, after: State) -> Bool {
       :first => key.1 == 1
       :revised => key.1 > 1 and not version.note.is_blank()
       :corrected(number) => step_taken(before, after, number) == :issue
-      :graded(_) => key.1 > 1
+      :graded(_) => key.1 > 1  // The rules on grading test the rest.
     }
   })
 }
@@ -141,6 +141,77 @@ pub fn origins_are_true(before: State, after: State) -> Bool {
 fn step_taken(before: State, after: State, number: Int) -> Step? {
   key = (number, (try after.requests.get(number)).revision)
   if before.history.has(key) { none } else { after.history.get(key)?.step }
+}
+
+pub fn grades_from_passed_samples(before: State, after: State) -> Bool {
+  after.versions.all_changes(before.versions, (_, _, new_version) => {
+    some(:graded(grade)) = new_version?.origin else return true
+    Basis { request: number, revision, sample, knitted } = grade.basis
+    request = before.requests.get(number) else return false
+    panel = before.panels.get(request.panel_id) else return false
+    next_change = before.changes.get((request.panel_id, (request.changes_before else 0) + 1))
+    request.status is :closed
+      and request.revision == revision
+      and request.sample == sample
+      and before.versions.get((request.panel_id, sample.version))?.program == knitted
+      and panel.current == sample.version
+      and is_latest(before, number, request.panel_id)
+      and label_key((next_change?.was else panel.details).yarn) == label_key(panel.details.yarn)
+  })
+}
+
+// This doesn't use the mutation's own tests of two panels, so it would notice a slip in them.
+pub fn grades_like_sizes(before: State, after: State) -> Bool {
+  after.versions.all_changes(before.versions, (key, _, new_version) => {
+    version = new_version else return true
+    :graded(grade) = version.origin else return true
+    (panel_id, number) = key
+    Basis { request, sample, knitted, .. } = grade.basis
+    sampled_id = before.requests.get(request)?.panel_id else return false
+    sampled = before.panels.get(sampled_id)?.details else return false
+    own = before.panels.get(panel_id)?.details else return false
+    replaced = before.versions.get((panel_id, number - 1))?.program else return false
+    Program { stitches, rows } = version.program
+    panel_id != sampled_id
+      and label_key(own.style) == label_key(sampled.style)
+      and label_key(own.name) == label_key(sampled.name)
+      and label_key(own.yarn) == label_key(sampled.yarn)
+      and stitches.pattern.repeat == knitted.stitches.pattern.repeat
+      and rows.pattern.repeat == knitted.rows.pattern.repeat
+      and scaling.graded(knitted, sample, replaced, grade.intended, stitches.total, rows.total)
+        == version.program
+  })
+}
+
+// A size's own sample says more about it than another size's can.
+pub fn grading_spares_sampled_sizes(before: State, after: State) -> Bool {
+  after.versions.all_changes(before.versions, (key, _, new_version) => {
+    (panel_id, number) = key
+    new_version?.origin is not some(:graded(_)) or may_be_graded(before, panel_id, number - 1)
+  })
+}
+
+// Whether a panel has no open request, nor a closed one that passed this version.
+pub spec fn is_unsampled(db: State, id: Str, version: Int) -> Bool {
+  every number: Int {
+    if db.requests.row(number) is some(own) and own.panel_id == id {
+      own.status is :withdrawn or (own.status is :closed and own.sample.version != version)
+    }
+  }
+}
+
+fn may_be_graded(db: State, panel_id: Str, version: Int) -> Bool {
+  claim result == is_unsampled(db, panel_id, version)
+
+  db.requests.all_with_key(it => it.panel, panel_id).to_list().all(((_, own)) => {
+    own.status is :withdrawn or (own.status is :closed and own.sample.version != version)
+  })
+}
+
+pub fn grading_takes_no_step(before: State, after: State) -> Bool {
+  after.versions.all_changes(before.versions, (_, _, new_version) => {
+    new_version?.origin is not some(:graded(_))
+  }) or after.requests.all_changes(before.requests, (_, _, _) => false)
 }
 
 pub fn versions_differ(before: State, after: State) -> Bool {
@@ -191,12 +262,15 @@ pub fn opens_one_at_a_time(before: State, after: State) -> Bool {
 pub fn reopens_only_latest(before: State, after: State) -> Bool {
   after.requests.all_changes(before.requests, (number, old_request, _) => {
     request = old_request else return true
-    request.status != :closed
-      or before.requests
-        .all_with_key(it => it.panel, request.panel_id)
-        .to_list()
-        .all(((other, saved)) => other <= number or saved.status is :withdrawn)
+    request.status != :closed or is_latest(before, number, request.panel_id)
   })
+}
+
+fn is_latest(db: State, number: Int, panel_id: Str) -> Bool {
+  db.requests
+    .all_with_key(it => it.panel, panel_id)
+    .to_list()
+    .all(((other, saved)) => other <= number or saved.status is :withdrawn)
 }
 
 pub fn closes_on_current(before: State, after: State) -> Bool {

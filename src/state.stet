@@ -183,10 +183,34 @@ pub State is saved_state.Stored {
     proved require kept_scaling
 
     kept_origins = tx.keeps_rule(
-      "a version is its panel's first, a revision that says why, or the answer to a request",
+      "a version is its panel's first, a revision that says why, a request's answer, or graded",
       rules.origins_are_true(before, after),
     )
     proved require kept_origins
+
+    kept_basis = tx.keeps_rule(
+      "a size is graded from a passed sample that still stands",
+      rules.grades_from_passed_samples(before, after),
+    )
+    proved require kept_basis
+
+    kept_grades = tx.keeps_rule(
+      "a graded version is one of the choices for another size in the same yarn and repeats",
+      rules.grades_like_sizes(before, after),
+    )
+    proved require kept_grades
+
+    kept_own_samples = tx.keeps_rule(
+      "grading never replaces a version that was passed, or whose panel has an open request",
+      rules.grading_spares_sampled_sizes(before, after),
+    )
+    proved require kept_own_samples
+
+    kept_grading_apart = tx.keeps_rule(
+      "grading opens no request, and isn't a step",
+      rules.grading_takes_no_step(before, after),
+    )
+    proved require kept_grading_apart
 
     kept_difference = tx.keeps_rule(
       "a version differs from the one that it follows",

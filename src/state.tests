@@ -1,6 +1,6 @@
 // These tests break each rule on purpose. The mutations never do, so nothing else would notice if a
 // rule were weakened or removed.
-import ../share/samples { Dimensions }
+import ../share/counts { Count, Pattern }
 import ./checking { sample_of }
 import ./panels { sleeve, sleeve_counts }
 import ./versions
@@ -306,7 +306,7 @@ test "a request can't be answered by the correction from an earlier round" {
 }
 
 const false_origin =
-  "a version is its panel's first, a revision that says why, or the answer to a request"
+  "a version is its panel's first, a revision that says why, a request's answer, or graded"
 
 test "a version is only a correction if its request takes the step that issues it" {
   correction = version_with(188, :corrected(1))
@@ -677,4 +677,144 @@ test "after 200 steps a request can only be closed or withdrawn, and commented o
 
     expect broken_rule(to_knit, :admin, db => force_comment(edit db)) == ""
   }
+}
+
+// ## Grading
+
+// Request 1 has passed the sleeve's version 2, whose 200 rows came out at 50 cm. The L has 236.
+fn with_passed_sample() -> State {
+  var db = after_steps([:report, :send_back])
+  force_step(edit db, :close, sample_of(2, 50.0))
+  db.panels.put("large", Panel { details: sleeve("L"), current: 1 })
+  db.versions.put(("large", 1), version_with(236, :first))
+  db
+}
+
+fn passed_basis() -> Basis {
+  Basis { request: 1, revision: 3, sample: sample_of(2, 50.0), knitted: version_with(200).program }
+}
+
+// At 54 cm, that scales to between 212 and 224 rows.
+fn force_grade(edit db: State, rows: Int = 212, basis: Basis = passed_basis(), id: Str = "large") {
+  panel = db.panels.get(id) else panic("there's no such panel")
+  grade = Grade { basis, intended: Dimensions { width: 40.0, length: 54.0 } }
+  db.panels.put(id, Panel { ..panel, current: panel.current + 1 })
+  db.versions.put((id, panel.current + 1), version_with(rows, :graded(grade)))
+}
+
+fn broken_by_grading(before: State) -> Text {
+  broken_rule(before, :programmer, db => force_grade(edit db))
+}
+
+const unpassed = "a size is graded from a passed sample that still stands"
+
+test "a graded version says truly what it came from" {
+  (before, basis) = (with_passed_sample(), passed_basis())
+  for (saved, broken) in [
+    (basis, ""),
+    (Basis { ..basis, request: 2 }, unpassed),
+    (Basis { ..basis, revision: 2 }, unpassed),
+    (Basis { ..basis, sample: sample_of(2, 50.1) }, unpassed),
+    (Basis { ..basis, knitted: version_with(212).program }, unpassed),
+  ] {
+    expect broken_rule(before, :programmer, db => force_grade(edit db, basis: saved)) == broken
+  }
+}
+
+test "a size isn't graded from a sample that no longer stands" {
+  var before = with_passed_sample()
+  match each(0..4) {
+    0 => {
+      _ = before.requests.update(1, request => { request.status = each(:to_knit, :withdrawn) })
+    }
+    1 => force_version(edit before, 3, version_with(188))
+    2 => force_step(edit before, :report, number: 2)
+    else => {
+      force_details(edit before, "sleeve", Details { ..sleeve(), yarn: "Cotton" })
+      force_details(edit before, "large", Details { ..sleeve("L"), yarn: "Cotton" })
+    }
+  }
+
+  expect broken_by_grading(before) == unpassed
+}
+
+const misgraded =
+  "a graded version is one of the choices for another size in the same yarn and repeats"
+
+test "a graded version is one of the choices, with its own panel's pattern" {
+  for (rows, broken) in [(212, ""), (224, ""), (200, misgraded), (248, misgraded)] {
+    expect broken_rule(with_passed_sample(), :programmer, db => force_grade(edit db, rows: rows))
+      == broken
+  }
+
+  var before = with_passed_sample()
+  _ = before.versions.update(("large", 1), version => {
+    version.program.rows = Count { total: 240, pattern: Pattern { repeat: 12, edge: 24 } }
+  })
+
+  expect broken_by_grading(before) == misgraded
+}
+
+test "only another size in the same yarn and repeats is graded" {
+  for (details, broken) in [
+    (Details { ..sleeve("L"), style: "ARAN CREW", name: "sleeve", yarn: "lambs wool" }, ""),
+    (Details { ..sleeve("L"), style: "Guernsey" }, misgraded),
+    (Details { ..sleeve("L"), name: "Back" }, misgraded),
+    (Details { ..sleeve("L"), yarn: "Cotton" }, misgraded),
+  ] {
+    var before = with_passed_sample()
+    force_details(edit before, "large", details)
+    expect broken_by_grading(before) == broken
+  }
+
+  expect broken_rule(with_passed_sample(), :programmer, db => force_grade(edit db, id: "sleeve"))
+    == misgraded
+
+  // 100 stitches and 212 rows would still be choices with these repeats.
+  var finer = with_passed_sample()
+  is_stitches = each(true, false)
+  _ = finer.versions.update(("large", 1), version => halve_repeat(edit version, is_stitches))
+  expect broken_rule(finer, :programmer, db => {
+    force_grade(edit db)
+    _ = db.versions.update(("large", 2), version => halve_repeat(edit version, is_stitches))
+  }) == misgraded
+}
+
+fn halve_repeat(edit version: Version, is_stitches: Bool) {
+  edit count = if is_stitches { version.program.stitches } else { version.program.rows }
+  count = Count { ..count, pattern: Pattern { ..count.pattern, repeat: count.pattern.repeat / 2 } }
+}
+
+test "grading never replaces a version that was passed, or whose panel has an open request" {
+  rule = "grading never replaces a version that was passed, or whose panel has an open request"
+  for (status, version, broken) in [
+    (Status.closed, 2, rule),
+    (Status.to_correct, 1, rule),
+    (Status.to_knit, 1, rule),
+    (Status.closed, 1, ""),
+    (Status.withdrawn, 2, ""),
+  ] {
+    var before = with_passed_sample()
+    force_grade(edit before, rows: 224)
+    request = before.requests.get(1) else panic("it has been passed")
+    before.requests.put(2, Request {
+      ..request,
+      panel_id: "large",
+      status,
+      sample: sample_of(version),
+    })
+
+    expect broken_by_grading(before) == broken
+  }
+}
+
+test "grading opens no request, and isn't a step" {
+  expect broken_rule(with_passed_sample(), :admin, db => {
+    force_grade(edit db)
+    if each(true, false) {
+      force_step(edit db, :reopen)
+    } else {
+      force_step(edit db, :report, number: 2)
+    }
+  }) == "grading opens no request, and isn't a step"
 }
