@@ -61,6 +61,11 @@ pub fn versions(db: State, _user: User, panel_id: Str) -> List<(Int, Version)> {
   db.versions.all().under(panel_id).reversed().map(row => (row.key().1, row.value()))
 }
 
+// Returns the panel and number of each version that was graded from a request, in that order.
+pub fn graded_from(db: State, _user: User, request: Int) -> List<(Text, Int)> {
+  db.versions.all_with_key(it => it.graded_from, request).keys()
+}
+
 // Returns a panel's changes, newest first.
 pub fn changes(db: State, _user: User, panel_id: Str) -> List<Change> {
   db.changes.all().under(panel_id).reversed().values()

@@ -1,6 +1,5 @@
 // Gives a style's other sizes their next versions, scaled from the one size whose sample passed.
 import calls
-import extra/text_order
 import server/backend { Tx, User }
 import ../share/counts { Program, Total }
 import ../share/notes { Note }
@@ -8,6 +7,7 @@ import ../share/panel_details { Details, label_key }
 import ../share/samples { Dimensions }
 import ../share/scaling
 import ./access
+import ./graded
 import ./rules
 import ./state { Basis, Grade, Origin, Request, State }
 import ./steps
@@ -50,12 +50,8 @@ export query sheet(user: User, db: State, number: Int) -> Sheet {
     basis,
     sampled,
     refusal: refusal(db, user, number, request),
-    sizes: sizes.sorted_by(size => size_order(size.program, size.standing.details)),
+    sizes: sizes.sorted_by(size => graded.size_order(size.program, size.standing.details)),
   }
-}
-
-fn size_order(program: Program, details: Details) -> (Int, Int, Text) {
-  (program.stitches.total, program.rows.total, text_order.sort_key(details.size))
 }
 
 fn basis_of(db: State, user: User, number: Int, request: Request) -> Basis {

@@ -86,14 +86,27 @@ pub fn Sleeves.pass(self, number: Int) {
   @di.send(Server.checking.close(seen, knitted, "It looks right"))
 }
 
-fn Sheet.pick(self, size: Str, width: Span, length: Span, stitches: Total, rows: Total) -> Pick {
-  found = @sizes.first_where(it => it.standing.details.size == size) else panic("it isn't listed")
+pub fn for_size(
+  sheet: Sheet,
+  size: Str,
+  width: Span,
+  length: Span,
+  stitches: Total,
+  rows: Total,
+) -> Pick {
+  found =
+    sheet.sizes.first_where(it => it.standing.details.size == size) else panic("it isn't listed")
   Pick { seen: found.standing, intended: Dimensions { width, length }, stitches, rows }
 }
 
 // These two are case 1's.
-fn Sheet.small(self, rows: Total = 188) -> Pick { @pick("S", 37.0, 46.5, 92, rows) }
-fn Sheet.large(self, rows: Total = 216) -> Pick { @pick("L", 46.0, 52.5, 116, rows) }
+pub fn for_small(sheet: Sheet, rows: Total = 188) -> Pick {
+  for_size(sheet, "S", 37.0, 46.5, 92, rows)
+}
+
+pub fn for_large(sheet: Sheet, rows: Total = 216) -> Pick {
+  for_size(sheet, "L", 46.0, 52.5, 116, rows)
+}
 
 pub fn grading(sheet: Sheet, picks: List<Pick>, note: Str = "") -> ExportCall<Int> {
   seen = SeenRequest {
@@ -106,7 +119,7 @@ pub fn grading(sheet: Sheet, picks: List<Pick>, note: Str = "") -> ExportCall<In
 }
 
 pub fn grading_both(sheet: Sheet) -> ExportCall<Int> {
-  grading(sheet, [sheet.small(), sheet.large()])
+  grading(sheet, [for_small(sheet), for_large(sheet)])
 }
 
 // Gives the rows of each version of the S and of the L, newest first.
@@ -209,7 +222,7 @@ fn Sleeves.expect_refusal(self, reason: Str?) {
   sheet = @sheet()
   expect sheet.refusal == reason
   if reason is some(message) {
-    expect @pia.send(grading(sheet, [sheet.small()])) fails e and e.message == message
+    expect @pia.send(grading(sheet, [for_small(sheet)])) fails e and e.message == message
   }
 }
 
@@ -286,12 +299,13 @@ test "case 1: a grading gives each size its next version, and leaves the request
   play(() => {
     desk = passed_sleeve()
     sheet = desk.sheet()
-    expect desk.pia.send(grading(sheet, [sheet.small(), sheet.large()], note: "As the M")) == 2
+    expect desk.pia.send(grading(sheet, [for_small(sheet), for_large(sheet)], note: "As the M"))
+      == 2
     kill()
     start([])
     for (id, typed, pick) in [
-      (copy desk.small, counts(92, 188), sheet.small()),
-      (copy desk.large, counts(116, 216, edge_rows: 24), sheet.large()),
+      (copy desk.small, counts(92, 188), for_small(sheet)),
+      (copy desk.large, counts(116, 216, edge_rows: 24), for_large(sheet)),
     ] {
       version = desk.cy.send(Server.panels.one(id)).current
       expect version.number == 2 and version.program == versions.checked(typed)
@@ -320,7 +334,7 @@ test "case 2: a size that keeps its counts gets no version, and that can't be al
     sheet = desk.sheet()
     expect desk.raj.send(grading_both(sheet)) fails e
       and e.message == "Every size that's picked already has those counts."
-    expect desk.raj.send(grading(sheet, [sheet.small(), sheet.large(rows: 204)])) == 1
+    expect desk.raj.send(grading(sheet, [for_small(sheet), for_large(sheet, rows: 204)])) == 1
     expect desk.rows() == ([188, 200], [204, 216, 228])
   })
 }
@@ -338,25 +352,27 @@ test "case 4: one size that can't be graded stops them all" with scenarios {
       // That's so even if it would have kept its counts.
       for stitches in [size.program.stitches.total, 92] {
         expect desk.pia.send(grading(sheet, [
-          sheet.small(),
-          sheet.pick(name, 37.0, 46.5, stitches, rows),
+          for_small(sheet),
+          for_size(sheet, name, 37.0, 46.5, stitches, rows),
         ])) fails e and e.message == "Size {name} can't be graded. {reason}"
       }
     }
 
     of_back = PanelStanding {
-      ..sheet.small().seen,
+      ..for_small(sheet).seen,
       id: back,
       details: Details { ..aran("S"), name: "Back" },
     }
 
     for seen in [of_back, copy sheet.sampled] {
-      expect desk.pia.send(grading(sheet, [sheet.small(), Pick { ..sheet.small(), seen }])) fails e
-        and e.message == "{seen.details.title()} isn't another size of Aran · Sleeve · M."
+      expect desk.pia.send(grading(sheet, [
+        for_small(sheet),
+        Pick { ..for_small(sheet), seen },
+      ])) fails e and e.message == "{seen.details.title()} isn't another size of Aran · Sleeve · M."
     }
 
     expect desk.rows() == ([200], [228])
-    expect desk.pia.send(grading(sheet, [sheet.pick("4XL", 56.0, 56.0, 140, 224)])) == 1
+    expect desk.pia.send(grading(sheet, [for_size(sheet, "4XL", 56.0, 56.0, 140, 224)])) == 1
   })
 }
 
@@ -369,14 +385,14 @@ test "case 4: a grading is a programmer's, and takes one of the choices for each
       and e.message == "Only a programmer can do that."
     refused: [(List<Pick>, Str)] = [
       (
-        [sheet.large(), sheet.small(rows: 164)],
+        [for_large(sheet), for_small(sheet, rows: 164)],
         "Those counts aren't among the choices for size S.",
       ),
       (
-        [sheet.large(), sheet.small(rows: 186)],
+        [for_large(sheet), for_small(sheet, rows: 186)],
         "Those counts aren't among the choices for size S.",
       ),
-      ([sheet.small(), sheet.small(rows: 176)], "A size can only be picked once."),
+      ([for_small(sheet), for_small(sheet, rows: 176)], "A size can only be picked once."),
       ([], "Pick a size first."),
     ]
 
@@ -443,7 +459,7 @@ test "case 5: a change since the screen was shown stops a grading, unless that s
     expect desk.rows().0 == [200]
 
     desk.cy.send(Server.requests.comment(1, "A comment is no change"))
-    expect (desk.pia.post_call(grading(sheet, [sheet.small()])).status() == 200)
+    expect (desk.pia.post_call(grading(sheet, [for_small(sheet)])).status() == 200)
       == (interruption.changes == "size L")
   })
 }

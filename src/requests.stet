@@ -5,6 +5,7 @@ import ../share/notes { Note }
 import ../share/samples { Sample }
 import ./access
 import ./account
+import ./graded { GradedSize }
 import ./panels { ShownPanel }
 import ./state { Comment, Entry, Request, State }
 import ./steps { Standing }
@@ -44,6 +45,7 @@ pub data ShownRequest {
   superseded_by: Int?,
   step_limit: Text?,
   comment_limit: Text?,
+  graded: List<GradedSize>,
   history: List<ShownEntry>,
 }
 
@@ -63,6 +65,7 @@ export query one(user: User, db: State, number: Int) -> ShownRequest {
     superseded_by: steps.superseded_by(db, user, number, request),
     step_limit: steps.limit_reached(request),
     comment_limit: comment_limit_reached(db, number),
+    graded: graded.sizes_given(db, user, number),
     history: shown_history(db, user, number),
   }
 }

@@ -56,6 +56,14 @@ pub data Version {
   issued_at: Moment,
 }
 
+pub data VersionIndexes { graded_from: store.Index<Int> }
+
+pub VersionIndexes is store.Indexes<(Text, Int), Version> {
+  fn add_keys(edit self, _key: (Text, Int), version: Version) {
+    if version.origin is :graded(grade) { @graded_from.add(grade.basis.request) }
+  }
+}
+
 // `sample` is the latest, and `revision` counts the steps that it has been through.
 pub data Request {
   panel_id: Text,
@@ -102,7 +110,8 @@ pub type State {
   // By user id. Show these to others, and not email addresses.
   pub names: store.Table<Text, UserName, store.InMemory, NameIndexes> = store.Table(),
   pub panels: store.Table<Text, Panel, store.InMemory, PanelIndexes> = store.Table(),  // by id
-  pub versions: store.Table<(Text, Int), Version> = store.Table(),  // by panel and number
+  // By panel and number.
+  pub versions: store.Table<(Text, Int), Version, store.InMemory, VersionIndexes> = store.Table(),
   pub changes: store.Table<(Text, Int), Change> = store.Table(),  // by panel and number, from 1
   // By number, from 1. Only `save_step` writes these two, so that main.stet can limit who does.
   pub readonly requests: store.Table<Int, Request, store.InMemory, RequestIndexes> = store.Table(),

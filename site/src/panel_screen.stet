@@ -8,6 +8,7 @@ import ../../src/account
 import ../../src/desk { RequestRow }
 import ../../src/panels { ShownChange }
 import ../../src/versions { ShownVersion }
+import ./graded_versions { GradedFrom }
 import ./layout { Heading, Shell }
 import ./program_cards { ProgramCards, TicketLink }
 import ./status_badge { StatusBadge }
@@ -45,6 +46,7 @@ view PanelScreen(id: Text) at "/panels/{id}" in Shell {
       <TicketLink panel_id={id} number={@panel.current.number}/>
     </div>
     <ProgramCards program={@panel.current.program}/>
+    <GradedFrom version={@panel.current}/>
   </section>
   <section>
     <h2>"Versions"</h2>
@@ -165,9 +167,7 @@ view Reason(version: ShownVersion) {
       :first => "First version"
       :revised => "Revised by hand"
       :corrected(request) => <a href="/requests/{request}">"Corrected for request {request}"</a>
-      :graded(grade) => <a href="/requests/{grade.basis.request}">
-        "Graded from request {grade.basis.request}"
-      </a>
+      :graded(_) => <GradedFrom version={version}/>
     }
     if not version.note.is_blank() { <small class="note">{version.note}</small> }
   </div>

@@ -5,6 +5,7 @@ import ../../share/scaling
 import ../../src/checking
 import ../../src/requests { FormerTitle, ShownRequest }
 import ./correction_card { CorrectionCard }
+import ./graded_versions { GradedSizes }
 import ./layout { Heading, Shell }
 import ./program_cards { ProgramCards, TicketLink }
 import ./reason_dialog { ReasonDialog }
@@ -40,6 +41,7 @@ view RequestScreen(number: Int) at "/requests/{number}" in Shell {
         :closed => <Closed request={@request}/>
         :withdrawn => <p class="alert">"This request was withdrawn."</p>
       }
+      if not @request.graded.is_empty() { <GradedSizes given={@request.graded}/> }
     </div>
     <SampleCard sample={@request.sample} outline={@panel.details.outline}/>
     <History request={@request}/>

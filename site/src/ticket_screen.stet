@@ -4,6 +4,7 @@ import icons { Icon }
 import locale
 import ../../src/panels
 import ../../src/versions
+import ./graded_versions { GradedFrom }
 import ./layout { Heading, Shell }
 import ./program_cards { ProgramCards }
 
@@ -30,6 +31,7 @@ view TicketScreen(id: Text, number: Int) at "/panels/{id}/versions/{number}" in 
       </p>
     }
     <ProgramCards program={@version.program}/>
+    <GradedFrom version={@version}/>
     <p class="muted">"Issued by {@version.author} on {locale.moment_date(@version.issued_at)}."</p>
     if not @version.note.is_blank() { <p class="note">{@version.note}</p> }
     <div class="blanks">

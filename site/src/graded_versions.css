@@ -1,0 +1,1 @@
+.graded-from small { display: block; color: var(--muted-foreground) }

@@ -1,0 +1,27 @@
+// What the desk shows of the versions that have been graded.
+import extra/text_order
+import server/backend { User }
+import ../share/counts { Program }
+import ../share/panel_details { Details }
+import ./access
+import ./state { State }
+import ./versions { ShownVersion }
+
+pub fn size_order(program: Program, details: Details) -> (Int, Int, Text) {
+  (program.stitches.total, program.rows.total, text_order.sort_key(details.size))
+}
+
+pub data GradedSize { key panel_id: Text, details: Details, version: ShownVersion }
+
+// Returns the latest version that a request gave each size, smallest size first.
+pub fn sizes_given(db: State, user: User, request: Int) -> List<GradedSize> {
+  var latest = Map<Text, Int>()
+  for (panel_id, number) in access.graded_from(db, user, request) { latest[panel_id] = number }
+  latest
+    .map((panel_id, number) => GradedSize {
+      panel_id,
+      details: access.panel(db, user, panel_id).details,
+      version: versions.shown(db, number, access.version(db, user, panel_id, number)),
+    })
+    .sorted_by(size => size_order(size.version.program, size.details))
+}
