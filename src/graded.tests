@@ -1,8 +1,11 @@
 // What the desk shows after a grading. The numbered cases are the ticket's.
 import test_tabs { css }
 import server/scenarios { kill, start }
-import ./grading { Sleeves, aran, for_large, grading, grading_both, passed_sleeve }
+import ./checking { closing, reopening }
+import ./correcting { issuing }
+import ./grading { Sleeves, aran, for_large, for_small, grading, grading_both, passed_sleeve }
 import ./main { play }
+import ./panels
 import ./requests
 import ./versions { revision }
 
@@ -57,5 +60,80 @@ test "case 2: a request lists the latest version that it gave each size, whateve
     tab.click("Aran · Sleeve · Small, version 2")
     expect tab.texts(css(".ticket .graded-from")) == [from_request_1]
     expect desk.cy.send(Server.requests.one(desk.report(desk.large))).graded.is_empty()
+  })
+}
+
+// ## When the sample is overtaken
+
+// Gives the sizes that warn, having checked that each one's screen and ticket agree.
+fn warned(desk: Sleeves) -> Text {
+  var sizes = ""
+  for (size, id) in [("S", copy desk.small), ("M", copy desk.medium), ("L", copy desk.large)] {
+    warning = "The size that this version was graded from has been sampled again since."
+    tab = desk.cy.open_tab("/panels/{id}")
+    is_warning = tab.is_visible(warning)
+    tab.click("Knitting ticket")
+    expect tab.is_visible(warning) == is_warning
+    tab.close()
+    if is_warning { sizes.add(size) }
+  }
+
+  sizes
+}
+
+test "case 7: graded sizes warn from a reopening until they're graded again"
+    with scenarios, test_tabs {
+  play(() => {
+    desk = after_case_1()
+    expect warned(desk) == ""
+    desk.di.send(reopening(desk.di, 2, 53.0))
+    expect warned(desk) == "SL" and desk.rows() == ([188, 200], [216, 228])
+    _ = desk.pia.send(issuing(desk.pia, 188))
+    desk.di.send(closing(desk.di, 3, 49.8))
+    expect warned(desk) == "SL"
+    tab = desk.cy.open_tab("/panels/{desk.small}/versions/2")
+    expect tab.texts(css(".graded-from")) == [from_request_1]
+
+    sheet = desk.sheet()
+    _ = desk.pia.send(grading(sheet, [for_small(sheet, rows: 176)]))
+    expect warned(desk) == "L"
+    tab.visit("/panels/{desk.large}/versions/1")
+    expect tab.texts(css(".alert")) == ["This is an old version. The current one is 2."]
+  })
+}
+
+test "a later request warns unless it's withdrawn, and a reopening warns even then"
+    with scenarios, test_tabs {
+  play(() => {
+    desk = after_case_1()
+    later = desk.report(desk.medium)
+    expect warned(desk) == "SL"
+    desk.withdraw(later)
+    expect warned(desk) == ""
+
+    // A new version isn't a new sample.
+    desk.interrupt(:revise_medium)
+    expect warned(desk) == ""
+    if each(true, false) {
+      desk.pass(desk.report(desk.medium))
+    } else {
+      desk.interrupt(:reopen)
+      desk.withdraw(1)
+    }
+
+    expect warned(desk) == "SL"
+  })
+}
+
+test "a graded version stops warning once it's passed or replaced" with scenarios, test_tabs {
+  play(() => {
+    desk = after_case_1()
+    desk.interrupt(:reopen_and_close)
+    own = desk.report(desk.large)
+    expect warned(desk) == "SL"
+    desk.pass(own)
+    expect warned(desk) == "S"
+    _ = desk.raj.send(revision(desk.small, 2, 176))
+    expect warned(desk) == ""
   })
 }

@@ -9,6 +9,7 @@ import ../share/panel_details { Details }
 import ../share/typed_counts { TypedProgram }
 import ./access
 import ./account
+import ./graded
 import ./search { Search }
 import ./state { Change, Panel, State, Version }
 import ./versions { ShownVersion }
@@ -33,11 +34,12 @@ fn listed(db: State, user: User, id: Str, panel: Panel) -> PanelRow {
   PanelRow { id, details: panel.details, current: panel.current, program }
 }
 
-// `versions` has them all, newest first.
+// `versions` has them all, newest first. `is_overtaken` warns of a current one that was graded.
 pub data ShownPanel {
   id: Text,
   details: Details,
   current: ShownVersion,
+  is_overtaken: Bool,
   versions: List<ShownVersion>,
 }
 
@@ -49,6 +51,7 @@ pub fn shown(db: State, user: User, id: Str) -> ShownPanel {
     id,
     details: panel.details,
     current: versions.shown(db, panel.current, access.version(db, user, id, panel.current)),
+    is_overtaken: graded.is_overtaken(db, user, id),
     versions: access.versions(db, user, id)
       .map(((number, saved)) => versions.shown(db, number, saved)),
   }

@@ -8,7 +8,7 @@ import ../../src/account
 import ../../src/desk { RequestRow }
 import ../../src/panels { ShownChange }
 import ../../src/versions { ShownVersion }
-import ./graded_versions { GradedFrom }
+import ./graded_versions { GradedFrom, OvertakenWarning }
 import ./layout { Heading, Shell }
 import ./program_cards { ProgramCards, TicketLink }
 import ./status_badge { StatusBadge }
@@ -45,6 +45,7 @@ view PanelScreen(id: Text) at "/panels/{id}" in Shell {
       <h2>"Version {@panel.current.number} is current"</h2>
       <TicketLink panel_id={id} number={@panel.current.number}/>
     </div>
+    if @panel.is_overtaken { <OvertakenWarning/> }
     <ProgramCards program={@panel.current.program}/>
     <GradedFrom version={@panel.current}/>
   </section>

@@ -4,7 +4,7 @@ import icons { Icon }
 import locale
 import ../../src/panels
 import ../../src/versions
-import ./graded_versions { GradedFrom }
+import ./graded_versions { GradedFrom, OvertakenWarning }
 import ./layout { Heading, Shell }
 import ./program_cards { ProgramCards }
 
@@ -29,6 +29,8 @@ view TicketScreen(id: Text, number: Int) at "/panels/{id}/versions/{number}" in 
       <p class="alert warning">
         "This is an old version. The current one is {@panel.current.number}."
       </p>
+    } else if @panel.is_overtaken {
+      <OvertakenWarning/>
     }
     <ProgramCards program={@version.program}/>
     <GradedFrom version={@version}/>
