@@ -4,7 +4,7 @@ import calls
 import server/backend { Tx, User }
 import ../share/counts { Program }
 import ./roles { Job }
-import ./state { Change, Comment, Entry, Panel, Request, State, Version }
+import ./state { Change, Comment, Entry, Grade, Panel, Request, State, Version }
 
 pub fn does(user: User, job: Job) -> Bool { roles.with_rank(user.role).does(job) }
 
@@ -59,6 +59,15 @@ pub fn current_program(db: State, user: User, panel_id: Str) -> Program {
 // Returns a panel's versions with their numbers, newest first.
 pub fn versions(db: State, _user: User, panel_id: Str) -> List<(Int, Version)> {
   db.versions.all().under(panel_id).reversed().map(row => (row.key().1, row.value()))
+}
+
+// Returns the number and grade of a panel's newest graded version.
+pub fn last_graded(db: State, _user: User, panel_id: Str) -> (Int, Grade)? {
+  for row in db.versions.all().under(panel_id).reversed() {
+    if row.value().origin is :graded(grade) { return (row.key().1, grade) }
+  }
+
+  none
 }
 
 // Returns the panel and number of each version that was graded from a request, in that order.

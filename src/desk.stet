@@ -6,6 +6,7 @@ import ../share/panel_details { Details }
 import ../share/samples { Sample }
 import ./access
 import ./account
+import ./graded { Target }
 import ./search { Search }
 import ./state { Request, State }
 import ./workflow { Status }
@@ -77,4 +78,9 @@ export query list(user: User, db: State, query: Query) -> ServerPage<RequestRow>
 // Gives the newest first.
 export query of_panel(user: User, db: State, panel_id: Text) -> List<RequestRow> {
   access.requests_of(db, user, panel_id).map(((number, saved)) => listed(db, user, number, saved))
+}
+
+// Gives what a new report of this panel starts with.
+export query target_of(user: User, db: State, panel_id: Text) -> Target? {
+  graded.latest_target(db, user, panel_id)
 }

@@ -1,8 +1,9 @@
-// What the desk shows of the versions that have been graded.
+// What follows from the versions that have been graded.
 import extra/text_order
 import server/backend { User }
 import ../share/counts { Program }
 import ../share/panel_details { Details }
+import ../share/samples { Dimensions, Tolerance }
 import ./access
 import ./state { State }
 import ./steps
@@ -39,4 +40,22 @@ pub fn is_overtaken(db: State, user: User, panel_id: Str) -> Bool {
   // It was closed then, so any step since began with a reopening.
   request.revision != grade.basis.revision
     or steps.superseded_by(db, user, number, request) is not none
+}
+
+pub data Target { intended: Dimensions, tolerance: Tolerance }
+
+// Returns the size that a panel was last meant to be, by a request or by a graded version. Each
+// step names the version that was current, which tells what came first even if the clock doesn't.
+pub fn latest_target(db: State, user: User, panel_id: Str) -> Target? {
+  last_graded = access.last_graded(db, user, panel_id)
+  for (number, request) in access.requests_of(db, user, panel_id) {
+    if last_graded is some((version, _)) and access.last_entry(db, user, number).current < version {
+      continue
+    }
+
+    return Target { intended: request.sample.intended, tolerance: request.sample.tolerance }
+  }
+
+  (_, grade) = try last_graded
+  Target { intended: grade.intended, tolerance: grade.basis.sample.tolerance }
 }

@@ -1,11 +1,12 @@
 // What the desk shows after a grading. The numbered cases are the ticket's.
 import test_tabs { css }
 import server/scenarios { kill, start }
-import ./checking { closing, reopening }
+import ../share/samples { Measurement }
+import ./checking { as_seen, closing, reopening }
 import ./correcting { issuing }
+import ./desk
 import ./grading { Sleeves, aran, for_large, for_small, grading, grading_both, passed_sleeve }
 import ./main { play }
-import ./panels
 import ./requests
 import ./versions { revision }
 
@@ -135,5 +136,64 @@ test "a graded version stops warning once it's passed or replaced" with scenario
     expect warned(desk) == "S"
     _ = desk.raj.send(revision(desk.small, 2, 176))
     expect warned(desk) == ""
+  })
+}
+
+// ## The intended size
+
+const target_fields = ["Intended width, cm", "Intended length, cm", "Tolerance, ± cm"]
+
+test "case 8: a sample of a graded version is reported and corrected like any other"
+    with scenarios, test_tabs {
+  play(() => {
+    desk = after_case_1()
+    tab = desk.cy.open_tab("/panels/{desk.small}/report")
+    expect target_fields.map(it => tab.value(it)) == ["37.0", "46.5", "1.0"]
+    tab.type("Version that was knitted", "2")
+    tab.type("Measured width, cm", "37")
+    tab.type("Measured length, cm", "50")
+    tab.click("Send to the programmers")
+
+    correcting = desk.pia.open_tab("/requests/2")
+    expect correcting.texts(css(".length .sum")) == ["188 rows × 46.5 ÷ 50.0 = 174.8"]
+    expect correcting.texts(css(".length .total strong")) == ["164", "176", "188"]
+    correcting.click("Issue version 3: 92 × 176")
+    knitted = Measurement { version: 3, measured: Dimensions { width: 37.0, length: 46.8 } }
+    desk.di.send(Server.checking.close(as_seen(desk.di, 2), knitted, ""))
+    expect desk.sheet().sizes[0].refusal == "Request 2 passed its current version."
+  })
+}
+
+// Gives what the S's next report starts with, having checked that a grading starts with that size.
+fn small_target(desk: Sleeves) -> Text? {
+  target = desk.cy.send(Server.desk.target_of(desk.small))
+  expect desk.sheet().sizes[0].intended == target?.intended
+  target.map(it => "{it.intended.width} × {it.intended.length} ± {it.tolerance}")
+}
+
+test "a panel's intended size is the latest, from a request or from a graded version"
+    with scenarios {
+  play(() => {
+    desk = passed_sleeve(tolerance: 2.0)
+    (requested, graded) = ("40.0 × 49.0 ± 1.0", "37.0 × 46.5 ± 2.0")
+    expect small_target(desk) is none
+    desk.pass(desk.report(desk.small))
+    desk.withdraw(desk.report(desk.small))
+    _ = desk.raj.send(revision(desk.small, 1, 212))
+    expect small_target(desk) == requested
+    _ = desk.pia.send(grading_both(desk.sheet()))
+    expect small_target(desk) == graded
+    _ = desk.raj.send(revision(desk.small, 3, 176))
+    expect small_target(desk) == graded
+
+    // Either a new request or one that's reopened comes after the grading.
+    if each(true, false) {
+      desk.withdraw(desk.report(desk.small))
+    } else {
+      knitted = Measurement { version: 4, measured: Dimensions { width: 37.0, length: 44.0 } }
+      desk.di.send(Server.checking.reopen(as_seen(desk.di, 2), knitted, ""))
+    }
+
+    expect small_target(desk) == requested
   })
 }

@@ -30,8 +30,14 @@ fn standing(db: State, user: User, id: Str) -> PanelStanding {
   }
 }
 
-// `program` is its current one, and `refusal` says why it can't be graded.
-pub data OtherSize { standing: PanelStanding, program: Program, refusal: Text? }
+// `program` is its current one, `intended` is its latest, and `refusal` says why it can't be
+// graded.
+pub data OtherSize {
+  standing: PanelStanding,
+  program: Program,
+  intended: Dimensions?,
+  refusal: Text?,
+}
 
 // `sampled` is the request's own panel, and `refusal` says why nothing can be graded from it.
 pub data Sheet { basis: Basis, sampled: PanelStanding, refusal: Text?, sizes: List<OtherSize> }
@@ -43,6 +49,7 @@ export query sheet(user: User, db: State, number: Int) -> Sheet {
   sizes = access.other_sizes(db, user, request.panel_id).map(id => OtherSize {
     standing: standing(db, user, id),
     program: access.current_program(db, user, id),
+    intended: graded.latest_target(db, user, id)?.intended,
     refusal: size_refusal(db, user, id, sampled.details, basis.knitted),
   })
 

@@ -22,7 +22,9 @@ pub view GradedFrom(version: ShownVersion) {
 }
 
 pub view OvertakenWarning() {
-  <p class="alert warning">"The size that this version was graded from has been sampled again since."</p>
+  <p class="alert warning">
+    "The size that this version was graded from has been sampled again since."
+  </p>
 }
 
 pub view GradedSizes(given: List<GradedSize>) {

@@ -9,6 +9,7 @@ import ../../share/panel_details { Outline }
 import ../../share/samples { Sample }
 import ../../src/checking
 import ../../src/desk
+import ../../src/graded { Target }
 import ../../src/panels
 import ../../src/requests { ShownRequest }
 import ./layout { Heading, NoteField, Shell }
@@ -44,18 +45,19 @@ view ChoosePanel() at "/report" in Shell {
   </div>
 }
 
-// A panel's intended size seldom changes, so it comes from the panel's last request.
-fn prefill(edit draft: Draft<Sample>, current: Int, last: Sample?) {
+// A panel's intended size seldom changes, so it comes from its last request or graded version.
+fn prefill(edit draft: Draft<Sample>, current: Int, last: Target?) {
   if current == 1 { draft.version.set(1) }
   draft.tolerance.set(last?.tolerance else 1.0)
-  if last is some(sample) { draft.intended.set(sample.intended) }
+  if last is some(target) { draft.intended.set(target.intended) }
 }
 
 view Report(id: Text) at "/panels/{id}/report" in Shell {
   live panel = await Server.panels.one(id)
   live earlier = await Server.desk.of_panel(id)
-  var draft = Draft<Sample>.blank()
-    .preset((edit new) => prefill(edit new, @panel.current.number, @earlier.first()?.sample))
+  live target = await Server.desk.target_of(id)
+  var draft =
+    Draft<Sample>.blank().preset((edit new) => prefill(edit new, @panel.current.number, @target))
 
   <Heading
     title="Report a sample"
