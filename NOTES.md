@@ -125,6 +125,7 @@ Grading:
 - The current count is suggested if it has a tick. Otherwise it's the nearer choice, and the larger
   of two that are equally near.
 - Each size starts unpicked, with its latest intended size. Typing in it or choosing a count picks it.
+  What's entered there isn't kept through a reload.
 - A picked size whose counts stay the same gets no version, and its intended size isn't saved. If
   that's all of them, or a size is sent twice, the grading is refused.
 - A panel has changed if it has a new version, if any request of its own has taken a step, or if its

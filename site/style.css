@@ -46,6 +46,10 @@ legend { font-weight: 600 }
 .readings dd { margin: 0 }
 .readings dt + dd { font-size: 1.05rem; font-weight: 600 }
 
+/* The grading table. On a phone each row is a card, where the choices need a line of their own. */
+.grading td:has(.counts) { flex: 1 1 19rem; vertical-align: top }
+.grading td:has(.refusal)::before { display: none }
+
 /* Signing in */
 .welcome { display: flex; flex-wrap: wrap; place-content: center; align-items: center; gap: 2rem 5rem; min-height: 100dvh; padding: 1.5rem }
 .welcome > :first-child { max-width: 26rem }

@@ -34,8 +34,8 @@ test "case 1: a graded version's screen and ticket say where it came from"
     expect tab.texts(css(".ticket .graded-from")) == [from_request_1]
     tab.click("Graded from request 1")
     expect tab.texts(css(".graded-sizes li")) == [
-      "Aran · Sleeve · S, version 2 Intended 37.0 × 46.5 cm, expected 36.8 × 47.0 cm 92 stitches × 188 rows",
-      "Aran · Sleeve · L, version 2 Intended 46.0 × 52.5 cm, expected 46.4 × 54.0 cm 116 stitches × 216 rows",
+      "Aran · Sleeve · S, version 2 92 stitches × 188 rows Intended 37.0 × 46.5 cm, expected 36.8 × 47.0 cm",
+      "Aran · Sleeve · L, version 2 116 stitches × 216 rows Intended 46.0 × 52.5 cm, expected 46.4 × 54.0 cm",
     ]
 
     tab.visit("/panels/{desk.small}/versions/1")

@@ -42,6 +42,7 @@ pub data ShownRequest {
   sample: Sample,
   knitted: ShownVersion,
   allowed: List<Step>,
+  offers_grading: Bool,
   superseded_by: Int?,
   step_limit: Text?,
   comment_limit: Text?,
@@ -62,6 +63,7 @@ export query one(user: User, db: State, number: Int) -> ShownRequest {
     allowed: Step.all.filter(
       step => access.does(user, step.job) and steps.refusal(db, user, number, request, step) is none
     ),
+    offers_grading: request.status is :closed and access.does(user, :programming),
     superseded_by: steps.superseded_by(db, user, number, request),
     step_limit: steps.limit_reached(request),
     comment_limit: comment_limit_reached(db, number),

@@ -5,6 +5,7 @@ import site
 import ./layout { Layout }
 import ./account_screen
 import ./desk_screen
+import ./grading_screen
 import ./panel_forms
 import ./panel_screen
 import ./panels_screen

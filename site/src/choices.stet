@@ -5,6 +5,11 @@ import ../../share/scaling { Scaling }
 import ./tape { Tape }
 import ./wording
 
+// The figures may change meanwhile, and what was picked may then not be on offer.
+pub fn chosen_of(offered: Scaling, picked: Total?) -> Total {
+  if picked is some(total) and offered.offers(total) { total } else { offered.suggested() }
+}
+
 // If `chosen` is none, they're only for reading.
 pub view Choices(scaling: Scaling, direction: Direction, chosen: Total?, on.choose: Total) {
   live reading = scaling.reading

@@ -5,7 +5,7 @@ import ../../share/counts { Direction, Total }
 import ../../share/scaling { Scaling }
 import ../../src/correcting
 import ../../src/requests { ShownRequest }
-import ./choices { Choices }
+import ./choices { Choices, chosen_of }
 import ./layout { NoteField }
 import ./reason_dialog { ReasonDialog }
 import ./request_history { LastNote }
@@ -13,11 +13,6 @@ import ./wording
 
 fn scaling_of(request: ShownRequest, direction: Direction) -> Scaling {
   scaling.of(request.knitted.program, request.sample, direction)
-}
-
-// A checker may change the figures meanwhile, and what was picked may then not be on offer.
-fn choice(offered: Scaling, picked: Total?) -> Total {
-  if picked is some(total) and offered.offers(total) { total } else { offered.suggested() }
 }
 
 pub view CorrectionCard(request: ShownRequest) {
@@ -28,8 +23,8 @@ pub view CorrectionCard(request: ShownRequest) {
 
   live width = scaling_of(request, :width)
   live length = scaling_of(request, :length)
-  live stitches = choice(@width, @picked_stitches)
-  live rows = choice(@length, @picked_rows)
+  live stitches = chosen_of(@width, @picked_stitches)
+  live rows = chosen_of(@length, @picked_rows)
   live current = request.panel.current.number
   live is_outdated = request.sample.version != @current
   live is_unchanged = @stitches == @width.current.total and @rows == @length.current.total

@@ -38,9 +38,9 @@ pub view GradedSizes(given: List<GradedSize>) {
             <a href="/panels/{size.panel_id}/versions/{version.number}">
               "{size.details.title()}, version {version.number}"
             </a>
+            <small>{wording.totals(version.program)}</small>
             if sizes(version) is some(line) { <small>{line}</small> }
           </div>
-          <span>{wording.totals(version.program)}</span>
         </li>
       }
     </ul>

@@ -30,6 +30,9 @@ view RequestScreen(number: Int) at "/requests/{number}" in Shell {
     if @request.allowed.has(:remeasure) {
       <a class="button" href="/requests/{number}/measure">"Change the figures"</a>
     }
+    if @request.offers_grading {
+      <a class="button primary" href="/requests/{number}/grade">"Grade the other sizes"</a>
+    }
   </Heading>
   <div class="work">
     <div class="stack">

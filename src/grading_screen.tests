@@ -1,0 +1,225 @@
+// The grading screen, as programmers use it. The numbered cases are the ticket's.
+import test_tabs { BrowserTab, css }
+import server/scenarios { wait }
+import ./account { signed_in }
+import ./checking { closing, desk_with_long_sleeve, reopening }
+import ./correcting { issuing }
+import ./grading { Interruption, Sleeves, grading_both, overtaken, passed_sleeve }
+import ./main { play }
+import ./panels
+
+const press = "Issue the picked sizes"
+
+fn type_intended(tab: BrowserTab, size: Str, width: Str, length: Str) {
+  tab.type("Intended width of {size}, cm", width)
+  tab.type("Intended length of {size}, cm", length)
+}
+
+fn intended(tab: BrowserTab, size: Str) -> List<Text> {
+  ["width", "length"].map(direction => tab.value("Intended {direction} of {size}, cm"))
+}
+
+fn summary(tab: BrowserTab) -> List<Text> { tab.texts(css(".summary li")) }
+
+fn case_1_filled_in(desk: Sleeves) -> BrowserTab {
+  tab = desk.pia.open_tab("/requests/1/grade")
+  type_intended(tab, "S", "37.0", "46.5")
+  type_intended(tab, "L", "46", "52,5")
+  tab
+}
+
+test "only a closed request offers grading, and only to programmers and admins"
+    with scenarios, test_tabs {
+  play(() => {
+    (desk, offer) = (desk_with_long_sleeve(), "Grade the other sizes")
+    _ = desk.pia.send(issuing(desk.pia, 200))
+    expect not desk.pia.open_tab("/requests/1").is_visible(offer)
+    desk.cy.send(closing(desk.cy, 2, 50.0))
+    expect not desk.cy.open_tab("/requests/1").is_visible(offer)
+    expect desk.cy.open_tab("/requests/1/grade").is_visible("Only a programmer can do that.")
+    for person in [copy desk.pia, signed_in("admin")] {
+      tab = person.open_tab("/requests/1")
+      tab.click(offer)
+      expect tab.is_visible("This panel has no other sizes.") and not tab.is_visible(press)
+    }
+  })
+}
+
+test "case 1: a programmer enters two sizes, and issues the suggestions" with scenarios, test_tabs {
+  play(() => {
+    desk = passed_sleeve()
+    tab = desk.pia.open_tab("/requests/1/grade")
+    expect tab.texts(css(".basis")) == [
+      "Version 2, with 100 stitches × 200 rows, was passed at 40.0 × 50.0 cm. A tick is within ±1.0 cm.",
+    ]
+    expect tab.texts(css(".size")) == ["S v1: 92 × 200", "L v1: 108 × 228"]
+    expect intended(tab, "S") + intended(tab, "L") == ["", "", "", ""] and tab.is_disabled(press)
+    type_intended(tab, "S", "37.0", "46.5")
+    tab.press_in("Intended length of S, cm", "enter")
+    type_intended(tab, "L", "46.0", "52.5")
+    expect tab.texts(css(".counts > *")) == [
+      "Scaled: 92.5",
+      "92 36.8 cm Suggested Current",
+      "100 40.0 cm (outside tolerance)",
+      "Scaled: 186.0",
+      "176 44.0 cm (outside tolerance)",
+      "188 47.0 cm Suggested",
+      "200 50.0 cm (outside tolerance) Current",
+      "Scaled: 115.0",
+      "108 43.2 cm (outside tolerance) Current",
+      "116 46.4 cm Suggested",
+      "Scaled: 210.0",
+      "204 51.0 cm (outside tolerance)",
+      "216 54.0 cm (outside tolerance) Suggested",
+      "228 57.0 cm (outside tolerance) Current",
+    ]
+    expect tab.texts(css(".outcome.success")) == ["36.8 cm", "47.0 cm", "46.4 cm"]
+    expect tab.is_checked("188 rows for S") and tab.is_checked("216 rows for L")
+    expect summary(tab) == ["S: version 2, 92 × 188", "L: version 2, 116 × 216"]
+
+    tab.type("Note for each new version", "As the M")
+    tab.set_network(:lost_reply(1))
+    tab.click(press)
+    wait(45s)
+    expect tab.texts(css(".graded-sizes small + small")) == [
+      "Intended 37.0 × 46.5 cm, expected 36.8 × 47.0 cm",
+      "Intended 46.0 × 52.5 cm, expected 46.4 × 54.0 cm",
+    ]
+    expect desk.rows() == ([188, 200], [216, 228])
+    expect desk.cy.send(Server.panels.one(desk.large)).current.note == "As the M"
+  })
+}
+
+test "case 2: the screen starts from the last grading, and shortens nothing twice"
+    with scenarios, test_tabs {
+  play(() => {
+    desk = passed_sleeve()
+    _ = desk.pia.send(grading_both(desk.sheet()))
+    tab = desk.raj.open_tab("/requests/1/grade")
+    expect intended(tab, "S") + intended(tab, "L") == ["37.0", "46.5", "46.0", "52.5"]
+    expect tab.texts(css(".count:has(.badge.primary) b")) == ["92", "188", "116", "216"]
+    for size in ["S", "L"] { tab.click("Grade {size}") }
+    tab.click(press)
+    expect tab.is_visible("Every size that's picked already has those counts.")
+    tab.click("204 rows for L")
+    expect summary(tab) == ["S: stays at version 2", "L: version 3, 116 × 204"]
+    tab.click(press)
+    expect desk.rows() == ([188, 200], [204, 216, 228])
+  })
+}
+
+test "case 3: ticks go by the request's tolerance, and a choice that's gone isn't kept"
+    with scenarios, test_tabs {
+  play(() => {
+    tab = passed_sleeve(tolerance: 2.0).pia.open_tab("/requests/1/grade")
+    type_intended(tab, "S", "37.0", "48.0")
+    expect tab.texts(css(".length > *"))
+      == ["Scaled: 192.0", "188 47.0 cm", "200 50.0 cm Suggested Current"]
+    tab.click("188 rows for S")
+    type_intended(tab, "S", "1.0", "1.0")
+    expect tab.texts(css(".count b")) == ["12", "92", "32", "200"]
+    expect summary(tab) == ["S: version 2, 12 × 32"]
+  })
+}
+
+test "nothing is issued while a picked size has no proper intended size" with scenarios, test_tabs {
+  play(() => {
+    desk = passed_sleeve()
+    tab = case_1_filled_in(desk)
+    typed = each("", "52.55", "0", "1000", "long")
+    tab.type("Intended length of L, cm", typed)
+    expect summary(tab)[1]
+        == "L: needs a width and length from 0.1 to 999.9 cm, to one decimal place"
+      and tab.is_disabled(press)
+    expect intended(tab, "L") == ["46", typed]
+    tab.click("Grade L")
+    tab.click(press)
+    expect desk.rows() == ([188, 200], [228])
+  })
+}
+
+test "cases 4 and 6: the screen says why a size, or the whole request, can't be graded"
+    with scenarios, test_tabs {
+  play(() => {
+    desk = passed_sleeve()
+    desk.add_odd_sizes()
+    tab = desk.pia.open_tab("/requests/1/grade")
+    sizes: List<Text> = ["XS", "S", "L", "XL", "2XL", "3XL", "4XL"]
+    expect tab.texts(css(".size b")) == sizes
+    expect sizes.filter(size => not tab.is_disabled("Grade {size}")) == ["S", "L", "4XL"]
+    expect tab.texts(css(".refusal")) == desk.sheet().sizes.filter_map(size => size.refusal)
+
+    desk.interrupt(:revise_medium)
+    wait(15s)
+    expect tab.is_visible("Version 2 was passed, but version 3 has replaced it.")
+    expect not tab.is_visible("Grade S") and not tab.is_visible(press)
+  })
+}
+
+test "case 5: every press is refused after a change, until the programmer has seen it"
+    with scenarios, test_tabs {
+  play(() => {
+    (desk, interruption) = (passed_sleeve(), each(Interruption.all))
+    tab = case_1_filled_in(desk)
+    desk.interrupt(interruption)
+    if each(true, false) { wait(15s) }  // for the screen to hear of it
+    for _ in 0..2 {
+      tab.click(press)
+      expect tab.is_visible(overtaken(interruption.changes)) and desk.rows().0 == [200]
+    }
+
+    wait(15s)
+    expect tab.has_text(
+      css(".alert"),
+      "There's been a change to {interruption.changes}, which isn't shown yet.",
+    )
+    tab.click("Show the latest")
+    if desk.sheet().refusal is some(reason) {
+      expect tab.is_visible(reason)
+      return
+    }
+
+    is_large_lost = interruption is :report_large | :restyle_large
+    expect summary(tab).size == if is_large_lost { 1 } else { 2 }
+    tab.click(press)
+    expect desk.rows().0.size == 2 and (desk.rows().1 == [228]) == is_large_lost
+  })
+}
+
+test "case 5: a change to a size that isn't picked is shown, and stops nothing"
+    with scenarios, test_tabs {
+  play(() => {
+    desk = passed_sleeve()
+    tab = case_1_filled_in(desk)
+    is_unpicked_first = each(true, false)
+    if is_unpicked_first { tab.click("Grade L") }
+    desk.interrupt(:revise_large)
+    wait(15s)
+    if not is_unpicked_first { tab.click("Grade L") }
+    expect tab.texts(css(".size"))[1] == "L v2: 108 × 240" and tab.count(css(".alert")) == 0
+    tab.click(press)
+    expect desk.rows() == ([188, 200], [240, 228])
+  })
+}
+
+test "case 7: a request that has been closed again grades from its new sample"
+    with scenarios, test_tabs {
+  play(() => {
+    desk = passed_sleeve()
+    _ = desk.pia.send(grading_both(desk.sheet()))
+    desk.di.send(reopening(desk.di, 2, 53.0))
+    _ = desk.pia.send(issuing(desk.pia, 188))
+    desk.di.send(closing(desk.di, 3, 49.8))
+    tab = desk.pia.open_tab("/requests/1/grade")
+    tab.click("Grade S")
+    expect tab.texts(css(".length > *"))[..4] == [
+      "Scaled: 175.5",
+      "164 43.4 cm (outside tolerance)",
+      "176 46.6 cm Suggested",
+      "188 49.8 cm (outside tolerance) Current",
+    ]
+
+    tab.click(press)
+    expect desk.rows() == ([176, 188, 200], [216, 228])
+  })
+}
