@@ -12,7 +12,7 @@ import ./main { Lag, only_winner, play, race }
 import ./panels { NewPanel, sleeve_counts }
 import ./people { checker, programmer }
 import ./requests
-import ./state { force_details, with_older_request }
+import ./state { force_details, with_long_request, with_older_request }
 import ./versions { revision }
 
 pub fn aran(size: Str) -> Details {
@@ -292,6 +292,11 @@ test "a request that's older than the record of changes goes by the earliest yar
   }
 }
 
+test "a request's limit of 200 steps doesn't stop a grading, which isn't one" {
+  (db, user) = (with_long_request(250), backend.fake_user("ann"))
+  expect refusal(db, user, 1, Request { ..access.request(db, user, 1), status: :closed }) is none
+}
+
 // ## Issuing
 
 test "case 1: a grading gives each size its next version, and leaves the request alone"
@@ -504,5 +509,26 @@ test "a grading is issued whole and once, even if the server crashes or its disk
     kill()
     start([])
     expect desk.rows() == ([188, 200], [216, 228])
+  })
+}
+
+test "a grading and a report that arrive at once end as if they had taken turns" (lags: [Lag; 2])
+    with scenarios {
+  set_time_limit(2m)
+  play(() => {
+    desk = passed_sleeve()
+    both = grading_both(desk.sheet())
+    replies = race(lags, i => if i == 0 {
+      desk.pia.post_call(both)
+    } else {
+      desk.cy.post_call(reporting(desk.large))
+    })
+
+    expect replies[1].status() == 200
+
+    // A report names the version that was current, which tells which came first.
+    is_graded = desk.cy.send(Server.requests.one(2)).history[0].current == 2
+    expect replies[0].status() == if is_graded { 200 } else { 400 }
+    expect desk.rows() == if is_graded { ([188, 200], [216, 228]) } else { ([200], [228]) }
   })
 }
