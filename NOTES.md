@@ -79,7 +79,8 @@ Requests:
   choice, and the larger of two that are equally near.
 - A sample that's exactly the intended size can't be sent for correction.
 - A version has to differ from the one that it follows.
-- A call of over 64 KiB is refused. No form comes near that.
+- A call of over 64 KiB is refused. Only a grading could reach that, at about 250 picked sizes, or
+  fewer if their names are long.
 - A programmer can also revise a panel by hand, as when its pattern changes, and has to say why.
 - Any checker may close a request, whoever reported it.
 - Closing on a sample that's outside tolerance takes a reason. So does withdrawing a request, or
