@@ -231,6 +231,7 @@ spec fn may_succeed(
     and rules.is_unsampled(db, id, panel.current)
 }
 
+// The claims say just which rows change, which is what the proofs of `State.rules` go by.
 fn add_all(edit db: State, tx: Tx, user: User, next: Map<Text, Successor>, note: Note) {
   claim if succeeds {
     every id, successor in next { is_added(old db, db, tx, id, successor) }
