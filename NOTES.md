@@ -1,18 +1,14 @@
 # Notes
 
 ## Open questions
-- **Does a pass still count once its request has been reopened and then withdrawn?** For now it
-  doesn't, since that request is no longer closed. So a grading may replace that version.
-- **Should a tie go to the count that has a tick?** If a size's edges differ from the sample's, both
-  choices can be exactly half a millimeter outside tolerance, and rounding then ticks only the
-  smaller. The larger is still suggested, as the ticket says.
-- **Should grading again clear a size's warning when its counts stay the same?** For now it doesn't,
-  since that size gets no new version. It warns until it's passed or gets one.
+- **Should “It's right” pass a version that has been replaced?** The ticket says that it passes the
+  version that the checker chose, but a request is only ever closed on a sample of the current one.
+  For now that rule stands, so the press is refused, and says who issued the newer version.
 
 ## Rules that always hold
 Who may do what:
 - Only people whom an admin has invited can see anything. They all see every panel and request.
-- Only a **checker** enters a measurement, or closes, reopens or withdraws a request.
+- Only a **checker** enters a measurement, passes a sample, or closes, reopens or withdraws a request.
 - Only a **programmer** adds or renames a panel, issues or grades a version, or sends one to be
   knitted.
 - An **admin** may do both jobs. Only an admin invites people, gives roles or sees email addresses.
@@ -52,8 +48,10 @@ Requests:
 - A sample is always of a version that its panel has.
 - A panel has at most one open request.
 - A closed request is never reopened past a later one for its panel that wasn't withdrawn.
-- A request is only closed after it has been sent for knitting, on a sample of the panel's current
-  version.
+- A request is only closed on a sample of the panel's current version. Either it has been sent for
+  knitting, or its first step passes that sample straight away.
+- A sample is only passed straight away if both its width and its length are within tolerance, and
+  its panel has no open request.
 - Every step of a request is in its history, under the name of whoever took it, and the history is
   never rewritten. It has no step that the request didn't take.
 - A request takes at most 200 comments. Once it has 200 steps, it can only be closed or withdrawn.
@@ -78,13 +76,18 @@ Requests:
 - The desk suggests keeping a count whose size is within tolerance. Otherwise it suggests the nearer
   choice, and the larger of two that are equally near.
 - A sample that's exactly the intended size can't be sent for correction.
+- The report form offers “It's right” whenever both sizes are within tolerance, and its note is
+  optional. Enter in a field still sends the sample to the programmers.
+- A sample that's passed straight away is a new request with the next number. It's already closed,
+  has one step, and is from then on like any closed request. So it's its panel's latest, even if an
+  earlier one passed the same version.
 - A version has to differ from the one that it follows.
 - A call of over 64 KiB is refused. Only a grading could reach that, at about 250 picked sizes, or
   fewer if their names are long.
 - A programmer can also revise a panel by hand, as when its pattern changes, and has to say why.
 - Any checker may close a request, whoever reported it.
-- Closing on a sample that's outside tolerance takes a reason. So does withdrawing a request, or
-  sending it for knitting with no correction.
+- Closing an open request on a sample that's outside tolerance takes a reason. So does withdrawing a
+  request, or sending it for knitting with no correction.
 - The verdict on a new sample follows its figures, unless the checker has pressed the other one.
 - A checker can replace a sample's figures until a programmer has answered. If the request takes a
   step or its panel gets a new version meanwhile, they have to open the form again.
@@ -119,12 +122,16 @@ Grading:
   changes, the earliest yarn on record stands for the one that it was reported in.
 - The screen lists every other panel of the same style and name, by current stitches, then rows,
   then size. One that can't be graded gives the first reason of these: its yarn differs, a repeat
-  differs, it has an open request, or a request that's closed now passed its current version.
+  differs, it has an open request, or a request that's closed now passed its current version. So
+  a pass that was reopened and then withdrawn no longer counts.
 - The scaled count is the passed version's count × the size's intended size ÷ the passed sample's
   measured size. The choices are the nearest workable counts below and above that, with the size's
   own edges, and its current count. Their ticks go by the request's tolerance.
 - The current count is suggested if it has a tick. Otherwise it's the nearer choice, and the larger
-  of two that are equally near.
+  of two that are equally near, even if rounding only ticks the smaller.
+- A size that can be graded gets a warning for its width or length if its current count's expected
+  size, as rounded, differs from the intended size by more than a quarter of the intended size. That
+  shows once it has both intended figures, whether or not it's picked, and it can still be issued.
 - Each size starts unpicked, with its latest intended size. Typing in it or choosing a count picks it.
   What's entered there isn't kept through a reload.
 - A picked size whose counts stay the same gets no version, and its intended size isn't saved. If
@@ -140,4 +147,5 @@ Grading:
   has become of either.
 - A graded version that's current and hasn't been passed warns, on its panel's screen and its ticket,
   if its request has been reopened since, or that request's panel has a later one that wasn't
-  withdrawn. Closing or withdrawing the reopened request doesn't clear that.
+  withdrawn. Closing or withdrawing the reopened request doesn't clear that, and nor does grading
+  again to the same counts.
