@@ -7,6 +7,7 @@ import ./access
 import ./state { Request, State }
 import ./steps { Standing }
 import ./versions
+import ./workflow { Step }
 
 // Opens a request, and returns its number.
 export mutation report(
@@ -17,29 +18,72 @@ export mutation report(
   sample: Sample,
   note: Note,
 ) -> Int {
-  claim if succeeds {
-    (old db).requests.row(result) is none
-      and db.requests.row(result) is some(saved)
-      and saved.panel_id == panel_id
-      and saved.sample == sample
-      and steps.has_taken(db, result, :report, note)
-  }
+  claim if succeeds { was_added(old db, db, result, panel_id, sample) }
+  claim if succeeds { steps.has_taken(db, result, :report, note) }
 
   access.permit(tx, :checking)
   check_needs_correcting(db, user, panel_id, sample)
   check_none_is_open(db, user, panel_id)
+  add_request(edit db, tx, user, panel_id, :report, sample, note)
+}
+
+// Passes a sample straight away, as a request that's already closed, and returns its number.
+export mutation pass(
+  user: User,
+  edit db: State,
+  edit tx: Tx,
+  panel_id: Text,
+  sample: Sample,
+  note: Note,
+) -> Int {
+  claim if succeeds { was_added(old db, db, result, panel_id, sample) }
+  claim if succeeds { steps.has_taken(db, result, :pass, note) }
+
+  access.permit(tx, :checking)
+  check_none_is_open(db, user, panel_id)
+  versions.check_is_current(db, user, panel_id, sample.version)
+  if not sample.is_within_tolerance() {
+    fail calls.invalid("It's outside tolerance, so it has to go to the programmers.")
+  }
+
+  add_request(edit db, tx, user, panel_id, :pass, sample, note)
+}
+
+spec fn was_added(
+  before: State,
+  after: State,
+  number: Int,
+  panel_id: Text,
+  sample: Sample,
+) -> Bool {
+  before.requests.row(number) is none
+    and after.requests.row(number) is some(saved)
+    and saved.panel_id == panel_id
+    and saved.sample == sample
+}
+
+// Saves a new request as its first step leaves it, and returns its number.
+fn add_request(
+  edit db: State,
+  tx: Tx,
+  user: User,
+  panel_id: Str,
+  step: Step,
+  sample: Sample,
+  note: Note,
+) -> Int {
   number = db.requests.size() + 1
   if db.requests.has(number) { panic("requests are numbered in order, and never removed") }
   request = Request {
     panel_id,
-    status: :to_correct,
+    status: step.leads_to,
     sample,
     revision: 0,
     changed_at: tx.now,
     changes_before: db.changes.count_under(panel_id),
   }
 
-  steps.record(edit db, tx, user, number, request, :report, sample, note)
+  steps.record(edit db, tx, user, number, request, step, sample, note)
   number
 }
 

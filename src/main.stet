@@ -18,9 +18,9 @@ import ./state { database }
 import ./steps
 
 // No mutation, including any that's added later, records a decision unless `steps.decide` has found
-// the request as it was seen. Only a report has nothing to see.
+// the request as it was seen. Only a new request has nothing to see.
 claim before steps.record(_, _, _, number, _, step, _, _) {
-  step is :report or any steps.decide(_, _, _, seen, decided) returned _ {
+  step is :report | :pass or any steps.decide(_, _, _, seen, decided) returned _ {
     seen.value.number == number and decided == step
   }
 }

@@ -32,7 +32,7 @@ pub data ShownEntry {
 pub type FormerTitle = reported_as(Text) | earliest_known(Text)
 
 // `knitted` is the version that the sample is of, `allowed` has the steps that this user can take
-// now, and `history` starts with the report. `superseded_by` keeps it from being reopened.
+// now, and `history` is oldest first. `superseded_by` keeps it from being reopened.
 // `step_limit` and `comment_limit` say so once it has reached either.
 pub data ShownRequest {
   standing: Standing,

@@ -277,8 +277,19 @@ pub fn closes_on_current(before: State, after: State) -> Bool {
   after.requests.all_changes(before.requests, (_, old_request, new_request) => {
     request = new_request else return true
     request.status != :closed
-      or (old_request?.status == :to_knit
+      or ((old_request is none or old_request?.status == :to_knit)
         and after.panels.get(request.panel_id)?.current == request.sample.version)
+  })
+}
+
+// No programmer sees a request that starts out closed, so no reason can stand in for its figures.
+// This doesn't go by its step, so it would notice a slip in the tables in workflow.stet.
+pub fn passes_only_good_samples(before: State, after: State) -> Bool {
+  after.requests.all_changes(before.requests, (_, old_request, new_request) => {
+    (none, some(request)) = (old_request, new_request) else return true
+    request.status != :closed
+      or (request.sample.is_within_tolerance()
+        and after.requests.count_by(it => it.open, request.panel_id) == 0)
   })
 }
 
@@ -287,9 +298,9 @@ pub fn steps_keep_figures(before: State, after: State) -> Bool {
   after.history.all_changes(before.history, (key, _, new_entry) => {
     entry = new_entry else return true
     Entry { step, sample, .. } = entry
-    previous = before.requests.get(key.0)?.sample else return step is :report
+    previous = before.requests.get(key.0)?.sample else return step is :report | :pass
     match step {
-      :report | :remeasure => true
+      :report | :pass | :remeasure => true
       :close | :reopen =>
         sample.intended == previous.intended and sample.tolerance == previous.tolerance
       :issue | :send_back | :withdraw => sample == previous
@@ -304,6 +315,7 @@ pub fn steps_have_reasons(before: State, after: State) -> Bool {
     match step {
       :report | :remeasure | :reopen => sample.measured != sample.intended
       :issue => true
+      :pass => sample.is_within_tolerance()
       :close => sample.is_within_tolerance() or not note.is_blank()
       :send_back | :withdraw => not note.is_blank()
     }

@@ -253,10 +253,16 @@ pub State is saved_state.Stored {
     proved require kept_signing_in
 
     kept_closing = tx.keeps_rule(
-      "a request is only closed after knitting, on a sample of the current version",
+      "a request is only closed at once or after knitting, on a sample of the current version",
       rules.closes_on_current(before, after),
     )
     proved require kept_closing
+
+    kept_passing = tx.keeps_rule(
+      "a sample is only passed straight away within tolerance, while its panel has no open request",
+      rules.passes_only_good_samples(before, after),
+    )
+    proved require kept_passing
 
     kept_history = tx.keeps_rule(
       "the history is signed, and never rewritten",

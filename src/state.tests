@@ -182,6 +182,7 @@ test "only someone who is signed in takes a step or comments" {
   rule = "only someone who is signed in takes a step or comments"
   for (before, step) in [
     (with_two_versions(), Step.report),
+    (with_two_versions(), Step.pass),
     (after_steps([:report]), Step.remeasure),
     (after_steps([:report]), Step.withdraw),
     (after_steps([:report, :send_back]), Step.close),
@@ -226,11 +227,56 @@ test "a correction is scaled from the version that was knitted" {
   expect broken_rule(knitted_earlier, :admin, db => force_version(edit db, 3, correction)) == rule
 }
 
-test "a request is only closed after knitting, on a sample of the current version" {
+const closed_on_old =
+  "a request is only closed at once or after knitting, on a sample of the current version"
+
+test "a request that was sent for knitting is only closed on a sample of the current version" {
   before = after_steps([:report, :send_back])
   expect broken_rule(before, :checker, db => force_step(edit db, :close, sample_of(2))) == ""
   expect broken_rule(before, :checker, db => force_step(edit db, :close, sample_of(1)))
-    == "a request is only closed after knitting, on a sample of the current version"
+    == closed_on_old
+}
+
+test "only a checker or an admin passes a sample straight away, under their own name" {
+  (before, good) = (with_two_versions(), sample_of(2, 49.0))
+  for (role, broken) in [(Role.checker, ""), (Role.admin, ""), (Role.programmer, out_of_turn)] {
+    expect broken_rule(before, role, db => force_step(edit db, :pass, good)) == broken
+  }
+
+  expect broken_by("bo", before, :checker, db => force_step(edit db, :pass, good))
+    == "the history is signed, and never rewritten"
+}
+
+const bad_pass =
+  "a sample is only passed straight away within tolerance, while its panel has no open request"
+
+// Each of these steps has a note.
+test "only a good sample of the current version is passed straight away, whatever the reason" {
+  for (sample, broken) in [
+    (sample_of(2, length: 50.0, width: 39.0), ""),
+    (sample_of(2, length: 48.0, width: 41.0), ""),
+    (sample_of(2, length: 50.1), bad_pass),
+    (sample_of(2, length: 47.9), bad_pass),
+    (sample_of(2, length: 49.0, width: 41.1), bad_pass),
+    (sample_of(2, length: 49.0, width: 38.9), bad_pass),
+    (sample_of(1, length: 49.0), closed_on_old),
+  ] {
+    expect broken_rule(with_two_versions(), :admin, db => force_step(edit db, :pass, sample))
+      == broken
+  }
+}
+
+test "a pass is always a new request, and waits until its panel has none open" {
+  good = sample_of(2, 49.0)
+  for (before, broken) in [
+    (after_steps([:report]), bad_pass),
+    (after_steps([:report, :send_back]), bad_pass),
+    (after_steps([:report, :send_back, :close]), ""),
+    (after_steps([:report, :withdraw]), ""),
+  ] {
+    expect broken_rule(before, :admin, db => force_step(edit db, :pass, good, number: 2)) == broken
+    expect broken_rule(before, :admin, db => force_step(edit db, :pass, good)) == out_of_turn
+  }
 }
 
 test "a request can't be answered by a revision that's passed off as its correction" {

@@ -9,6 +9,7 @@ fn deed(entry: ShownEntry) -> Text {
   knitted = entry.sample.version
   match entry.step {
     :report => "reported a sample of version {knitted}"
+    :pass => "passed a sample of version {knitted} straight away"
     :remeasure => "changed the figures, for a sample of version {knitted}"
     :issue => "issued version {entry.current}"
     :send_back => "sent version {entry.current} to be knitted, with no correction"
@@ -21,7 +22,7 @@ fn deed(entry: ShownEntry) -> Text {
 fn figures(entry: ShownEntry, versions: [ShownVersion]) -> Text? {
   sample = entry.sample
   match entry.step {
-    :report | :remeasure | :close | :reopen => "{wording.faults(sample)}: {wording.size(sample.measured)} against {wording.size(sample.intended)}, ±{sample.tolerance} cm"
+    :report | :pass | :remeasure | :close | :reopen => "{wording.faults(sample)}: {wording.size(sample.measured)} against {wording.size(sample.intended)}, ±{sample.tolerance} cm"
     :issue | :send_back =>
       wording.totals((try versions.first_where(version => version.number == entry.current)).program)
     :withdraw => none

@@ -2,7 +2,7 @@ import ../../share/samples { Dimensions, Sample }
 
 test "a step that enters a sample shows any figure that differs" (sample: Sample, other: Sample) {
   entry = ShownEntry {
-    step: each(:report, :remeasure, :close, :reopen),
+    step: each(:report, :pass, :remeasure, :close, :reopen),
     sample,
     current: 1,
     note: "",
