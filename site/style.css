@@ -40,6 +40,7 @@ legend { font-weight: 600 }
   .work { grid-template-columns: minmax(0, 1fr) }
   .work > aside { position: static; grid-area: auto }
 }
+footer .pass { order: -1 } /* so that it doesn't appear where the other button was */
 .result .segmented { justify-self: start }
 .readings { display: grid; grid-template-columns: 1fr 1fr; gap: 1rem; margin: 0; padding-top: .875rem; border-top: 1px solid var(--border) }
 .readings dt { color: var(--muted-foreground) }

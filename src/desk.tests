@@ -36,7 +36,7 @@ fn busy_desk() -> TestClient {
   cy
 }
 
-fn tray(tab: BrowserTab, title: Str) -> List<Text> {
+pub fn tray(tab: BrowserTab, title: Str) -> List<Text> {
   tab.texts(css("[aria-label='{title}'] :is(.badge, b, .summary)"))
 }
 

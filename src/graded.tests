@@ -1,6 +1,6 @@
 // What the desk shows after a grading. The numbered cases are the ticket's.
 import test_tabs { css }
-import server/scenarios { kill, start }
+import server/scenarios { TestClient, kill, start }
 import ../share/samples { Measurement }
 import ./checking { as_seen, closing, reopening }
 import ./correcting { issuing }
@@ -66,17 +66,22 @@ test "case 2: a request lists the latest version that it gave each size, whateve
 
 // ## When the sample is overtaken
 
-// Gives the sizes that warn, having checked that each one's screen and ticket agree.
+// Says whether a panel warns, having checked that its screen and its ticket agree.
+pub fn warns(by: TestClient, id: Str) -> Bool {
+  warning = "The size that this version was graded from has been sampled again since."
+  tab = by.open_tab("/panels/{id}")
+  is_warning = tab.is_visible(warning)
+  tab.click("Knitting ticket")
+  expect tab.is_visible(warning) == is_warning
+  tab.close()
+  is_warning
+}
+
+// Gives the sizes that warn.
 fn warned(desk: Sleeves) -> Text {
   var sizes = ""
   for (size, id) in [("S", copy desk.small), ("M", copy desk.medium), ("L", copy desk.large)] {
-    warning = "The size that this version was graded from has been sampled again since."
-    tab = desk.cy.open_tab("/panels/{id}")
-    is_warning = tab.is_visible(warning)
-    tab.click("Knitting ticket")
-    expect tab.is_visible(warning) == is_warning
-    tab.close()
-    if is_warning { sizes.add(size) }
+    if warns(desk.cy, id) { sizes.add(size) }
   }
 
   sizes

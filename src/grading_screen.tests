@@ -10,7 +10,7 @@ import ./panels
 
 const press = "Issue the picked sizes"
 
-fn type_intended(tab: BrowserTab, size: Str, width: Str, length: Str) {
+pub fn type_intended(tab: BrowserTab, size: Str, width: Str, length: Str) {
   tab.type("Intended width of {size}, cm", width)
   tab.type("Intended length of {size}, cm", length)
 }

@@ -1,15 +1,18 @@
 // Passing a sample that's right first time. The numbered cases are that ticket's.
 import calls { ExportCall }
-import server/scenarios { TestClient, kill, start }
+import test_tabs { BrowserTab, css }
+import server/scenarios { TestClient, kill, start, wait }
 import ../share/samples { Dimensions, Measurement, Sample, Span, Tolerance }
 import ./account { signed_in }
 import ./checking { as_seen, closing, reopening, reporting }
 import ./correcting { row_counts }
-import ./desk
+import ./desk { tray }
+import ./graded { warns }
 import ./grading { add_size, aran, counts, for_small, grading }
+import ./grading_screen { type_intended }
 import ./main { play }
 import ./people { checker, programmer }
-import ./requests
+import ./requests { type_size }
 import ./versions { revision }
 
 // Pia is a programmer, and Cy and Di are checkers. The rest are the panels' ids.
@@ -139,5 +142,168 @@ test "only a panel's current version is passed" with scenarios {
     expect cy.send(passing(medium)) fails e
       and e.message == "pia has issued version 2, so version 1 is out of date."
     expect cy.send(passing(medium, second)) == 1
+  })
+}
+
+// ## The screens
+
+const its_right = "It's right"
+const send_it = "Send to the programmers"
+
+// Fills in the M's report form, against 40 by 53 cm.
+fn measuring(by: TestClient, panel_id: Str, width: Str, length: Str) -> BrowserTab {
+  tab = by.open_tab("/panels/{panel_id}/report")
+  type_size(tab, "Measured", width, length)
+  type_size(tab, "Intended", "40.0", "53.0")
+  tab
+}
+
+fn intended(tab: BrowserTab) -> List<Text> {
+  ["Intended width, cm", "Intended length, cm"].map(it => tab.value(it))
+}
+
+test "case 1: a checker finds a panel, and says once that its sample is right"
+    with scenarios, test_tabs {
+  play(() => {
+    Unsampled { cy, medium, .. } = two_sizes()
+    tab = cy.open_tab("/")
+    tab.click("Report a sample")
+    expect tab.texts(css("h1")) == ["Which panel is the sample of?"]
+    tab.type("Find a panel", "m")
+    wait(1s)
+    tab.press("enter")
+    expect not tab.is_visible(its_right)
+    type_size(tab, "Measured", "40.0", "53.0")
+    type_size(tab, "Intended", "40.0", "53.0")
+    tab.click(send_it)
+    expect tab.is_visible("That's exactly the intended size, so there's nothing to correct.")
+
+    tab.set_network(each(:ok, :lost_request(1), :lost_reply(1), :repeat(5s)))
+    tab.click(its_right)
+    wait(45s)
+    expect tab.address() == "/requests/1" and tab.is_visible("Version 1 was knitted and passed.")
+    expect tab.texts(css("ol p")) == [
+      "cy passed a sample of version 1 straight away",
+      "Within tolerance: 40.0 × 53.0 cm against 40.0 × 53.0 cm, ±1.0 cm",
+    ]
+
+    tab.visit("/")
+    expect tray(tab, "Lately closed") == ["Aran · Sleeve · M", "Version 1 passed"]
+    expect tray(tab, "To correct") + tray(tab, "To knit") == ["0", "0"]
+    tab.visit("/panels/{medium}")
+    expect tab.texts(css(".list li")) == ["Request 1 Within tolerance, from version 1 Closed"]
+    tab.click("Report a sample")
+    expect intended(tab) == ["40.0", "53.0"] and tab.value("Measured length, cm") == ""
+  })
+}
+
+test "case 2: the form only offers a pass while both sizes are within tolerance"
+    with scenarios, test_tabs {
+  play(() => {
+    Unsampled { cy, medium, .. } = two_sizes()
+    tab = measuring(cy, medium, "", "")
+    for (width, length, tolerance, is_offered) in [
+      ("41.1", "53.0", "1.0", false),
+      ("40.0", "51.9", "1.0", false),
+      ("40.0", "53.0", "0", true),
+      ("40.0", "53.1", "0", false),
+      ("40.0", "53.0", "", false),
+      ("40.0", "", "1.0", false),
+      ("41.0", "52.0", "1.0", true),
+    ] {
+      type_size(tab, "Measured", width, length)
+      tab.type("Tolerance, ± cm", tolerance)
+      expect tab.is_visible(its_right) == is_offered and tab.is_visible(send_it)
+    }
+
+    tab.type("Note for the programmer", "Washed once")
+    tab.click(its_right)
+    expect tab.texts(css("ol p"))[1..]
+      == ["Within tolerance: 41.0 × 52.0 cm against 40.0 × 53.0 cm, ±1.0 cm", "Washed once"]
+  })
+}
+
+test "case 3: a good sample still goes to the programmers, by its button or by Enter"
+    with scenarios, test_tabs {
+  play(() => {
+    Unsampled { cy, di, medium, .. } = two_sizes()
+    (tab, other) = (measuring(cy, medium, "40.0", "53.5"), measuring(di, medium, "40.0", "53.0"))
+    if each(true, false) {
+      tab.click(send_it)
+    } else {
+      tab.press_in("Measured length, cm", "enter")
+    }
+
+    other.click(its_right)
+    expect other.is_visible("Request 1 is already open for this panel.")
+    expect cy.send(Server.desk.of_panel(medium)).map(row => row.status) == [:to_correct]
+  })
+}
+
+test "a version that's issued while the form is open isn't passed in place of the knitted one"
+    with scenarios, test_tabs {
+  play(() => {
+    Unsampled { pia, cy, medium, .. } = two_sizes()
+    tab = measuring(cy, medium, "40.0", "53.0")
+    _ = pia.send(revision(medium, 1, 200))
+    if each(true, false) { wait(15s) }  // for the screen to hear of it
+    for _ in 0..2 { tab.click(its_right) }
+    tab.type("Version that was knitted", "1")
+    tab.click(its_right)
+    expect tab.is_visible("pia has issued version 2, so version 1 is out of date.")
+    expect cy.send(Server.desk.of_panel(medium)).is_empty()
+  })
+}
+
+// Cy passes the S's version 2 at 37.0 × 47.0, as request 2.
+fn pass_small(desk: Unsampled) {
+  tab = desk.cy.open_tab("/panels/{desk.small}/report")
+  expect intended(tab) == ["37.0", "46.5"]
+  type_size(tab, "Measured", "37.0", "47.0")
+  tab.click(its_right)
+  expect tab.count(css(".field-error")) == 1  // The version hasn't been chosen.
+  tab.type("Version that was knitted", "2")
+  tab.click(its_right)
+  expect tab.address() == "/requests/2" and tab.is_visible("Version 2 was knitted and passed.")
+}
+
+test "case 4: another size is graded from a pass, and is then passed itself"
+    with scenarios, test_tabs {
+  play(() => {
+    desk = after_case_1()
+    tab = desk.pia.open_tab("/requests/1")
+    tab.click("Grade the other sizes")
+    type_intended(tab, "S", "37.0", "46.5")
+    expect tab.texts(css(".scaled")) == ["Scaled: 92.5", "Scaled: 186.0"]
+    tab.click("Issue the picked sizes")
+    expect tab.is_visible("92 stitches × 188 rows")
+
+    pass_small(desk)
+    tab.visit("/requests/1/grade")
+    expect tab.is_visible("Request 2 passed its current version.") and tab.is_disabled("Grade S")
+  })
+}
+
+test "case 5: reopening a pass warns of the sizes that were graded from it, until they're passed"
+    with scenarios, test_tabs {
+  play(() => {
+    desk = after_case_1()
+    sheet = desk.pia.send(Server.grading.sheet(1))
+    _ = desk.pia.send(grading(sheet, [for_small(sheet)]))
+    expect not warns(desk.cy, desk.small)
+
+    tab = desk.di.open_tab("/requests/1")
+    tab.click("Reopen it with a later sample")
+    tab.type("Version that was knitted", "1")
+    type_size(tab, "Measured", "40.0", "56.0")
+    tab.click("Reopen the request")
+    expect steps_of(desk.di, 1) == ["cy pass", "di reopen"]
+    office = desk.pia.open_tab("/requests/1")
+    expect office.texts(css(".length .sum")) == ["212 rows × 53.0 ÷ 56.0 = 200.6"]
+    expect office.texts(css(".length .total strong")) == ["200", "212"]
+    expect warns(desk.cy, desk.small)
+
+    pass_small(desk)
+    expect not warns(desk.cy, desk.small)
   })
 }

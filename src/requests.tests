@@ -16,7 +16,7 @@ import ./requests
 import ./state { force_details, with_long_request, with_older_request }
 import ./versions { revision }
 
-fn type_size(tab: BrowserTab, kind: Str, width: Str, length: Str) {
+pub fn type_size(tab: BrowserTab, kind: Str, width: Str, length: Str) {
   tab.type("{kind} width, cm", width)
   tab.type("{kind} length, cm", length)
 }

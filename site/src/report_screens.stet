@@ -1,10 +1,11 @@
-// The screens where a checker reports a sample, or replaces its figures.
+// The screens where a checker reports or passes a sample, or replaces its figures.
 import calls
 import editing { Draft }
 import icons { Icon }
 import router
 import extra/data_table { Query }
 import widgets/combobox
+import ../../share/notes { Note }
 import ../../share/panel_details { Outline }
 import ../../share/samples { Sample }
 import ../../src/checking
@@ -22,7 +23,7 @@ view ChoosePanel() at "/report" in Shell {
   var search = ""
   live found = Server.panels.list(Query { search: @search, page_size: most_offered })
 
-  <Heading title="Which panel came out wrong?" back="/" back_to="Desk"/>
+  <Heading title="Which panel is the sample of?" back="/" back_to="Desk"/>
   <div class="card stack long-form picker">
     <combobox.Combobox
       aria-label="Find a panel"
@@ -52,12 +53,30 @@ fn prefill(edit draft: Draft<Sample>, current: Int, last: Target?) {
   if last is some(target) { draft.intended.set(target.intended) }
 }
 
+// This doesn't wait for the version, which makes no difference to it.
+fn is_good(draft: Draft<Sample>) -> Bool {
+  var figures = copy draft
+  figures.version.set(1)
+  figures.value()?.is_within_tolerance() else false
+}
+
 view Report(id: Text) at "/panels/{id}/report" in Shell {
   live panel = await Server.panels.one(id)
   live earlier = await Server.desk.of_panel(id)
   live target = await Server.desk.target_of(id)
   var draft =
     Draft<Sample>.blank().preset((edit new) => prefill(edit new, @panel.current.number, @target))
+
+  // `is_right` comes from the button that was pressed.
+  fn send(sample: Sample, note: Note, is_right: Bool) {
+    number = if is_right {
+      await Server.checking.pass(id, sample, note)
+    } else {
+      await Server.checking.report(id, sample, note)
+    }
+
+    router.push("/requests/{number}")
+  }
 
   <Heading
     title="Report a sample"
@@ -74,18 +93,14 @@ view Report(id: Text) at "/panels/{id}/report" in Shell {
     </p>
   }
   <div class="work">
-    <form
-      class="card"
-      edits={edit @draft}
-      key={id}
-      on.submit={
-        number = await Server.checking.report(id, form)
-        router.push("/requests/{number}")
-      }
-    >
+    <form class="card" edits={edit @draft} key={id} on.submit={await send(form)}>
       <SampleFields sample={edit @draft} versions={@panel.versions}/>
       <NoteField label="Note for the programmer" placeholder="Optional, such as how it was washed"/>
-      <footer><button class="primary">"Send to the programmers"</button></footer>
+      // Enter presses the first of these, so it never passes a sample.
+      <footer>
+        <button class="primary" name="is_right" value="false">"Send to the programmers"</button>
+        if is_good(@draft) { <button class="pass" name="is_right" value="true">"It's right"</button> }
+      </footer>
     </form>
     <Preview sample={@draft.value()} outline={@panel.details.outline}/>
   </div>
