@@ -65,8 +65,10 @@ pub fn Reading.accepts(self, size: Cm) -> Bool {
   @intended - @tolerance <= size <= @intended + @tolerance
 }
 
+pub fn Reading.is_suspect(self) -> Bool { @is_far_from(@measured) }
+
 // Tension seldom drifts by a quarter, so that's more likely a slip of the tape or the keyboard.
-pub fn Reading.is_suspect(self) -> Bool { @excess().abs() * 4 > @intended }
+pub fn Reading.is_far_from(self, size: Cm) -> Bool { (size - @intended).abs() * 4 > @intended }
 
 test "a size is suspect once it's more than a quarter out, either way" {
   sizes: [Span] = [29.9, 30.0, 50.0, 50.1]

@@ -154,6 +154,14 @@ pub fn Scaling.would_pass(self, total: Total) -> Bool {
   @reading.accepts(@expected(total))
 }
 
+// Whether the intended size is so far from what the current count makes that it may be mistyped.
+pub fn Scaling.is_suspect(self) -> Bool {
+  spec intended = @reading.intended.units
+  claim result == not (3 * intended <= 4 * @expected(@current.total).units <= 5 * intended)
+
+  @reading.is_far_from(@expected(@current.total))
+}
+
 // Nothing is shortened twice. Once a suggestion has been issued, that sample suggests keeping it.
 pub proof fn suggestion_is_kept(scaling: Scaling) {
   claim Scaling {

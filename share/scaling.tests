@@ -171,6 +171,21 @@ test "a tiny size is offered one repeat, or its current count" {
   ]
 }
 
+test "an intended size is suspect by the current count's rounded size, however large or small" {
+  cases: [(Total, Span, Span, Bool)] = [
+    (200, 50.0, 40.0, false),
+    (200, 50.0, 39.9, true),
+    (1_999, 500.0, 40.0, false),  // 50.025 cm is shown as 50.0.
+    (1, 999.9, 999.9, true),      // No sample could measure this, or the next.
+    (9_999, 0.1, 0.1, true),
+  ]
+
+  for (knitted, measured, intended, is_suspect) in cases {
+    reading = Reading { measured, intended, tolerance: 99.9 }
+    expect Scaling { knitted, reading, current: sleeve_of(92, 200).rows }.is_suspect() == is_suspect
+  }
+}
+
 test "a tie goes to the larger count, even where rounding only ticks the smaller" {
   // Each row is 0.25 cm, so 195 and 197 are both 0.25 cm from 49.0.
   size = Scaling {

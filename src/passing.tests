@@ -307,3 +307,34 @@ test "case 5: reopening a pass warns of the sizes that were graded from it, unti
     expect not warns(desk.cy, desk.small)
   })
 }
+
+test "case 7: the grading screen warns of a size that's more than a quarter out, and still issues it"
+    with scenarios, test_tabs {
+  play(() => {
+    desk = after_case_1()
+    _ = add_size(desk.pia, aran("L"), counts(108, 224))
+    tab = desk.pia.open_tab("/requests/1/grade")
+    wide = "That width is more than a quarter out from the current 36.8 cm. Check the figures."
+    long = "That length is more than a quarter out from the current 50.0 cm. Check the figures."
+    cases: List<(Text, Text, List<Text>)> = [
+      ("37.0", "39.9", [long]),
+      ("37.0", "40.0", []),
+      ("37.0", "46.5", []),
+      ("37.0", "66.6", []),
+      ("37.0", "66.7", [long]),
+      ("20.0", "46.5", [wide]),
+      ("20.0", "5.5", [wide, long]),
+      ("37.0", "5.5", [long]),
+    ]
+
+    type_intended(tab, "L", "43.0", "56.0")
+    for (width, length, warnings) in cases {
+      type_intended(tab, "S", width, length)
+      expect tab.texts(css(".alert")) == warnings
+      expect tab.texts(css("tr:has([aria-label='Grade S']) .alert")) == warnings
+    }
+
+    tab.click("Issue the picked sizes")
+    expect tab.is_visible("92 stitches × 32 rows") and row_counts(desk.cy, desk.small) == [32, 200]
+  })
+}

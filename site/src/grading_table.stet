@@ -127,6 +127,13 @@ view Cell(row: SizeRow, field: Str, on.enter: Entry) {
         value={row.entry.length}
         on.input={on.enter(Entry { ..@picked, length: value })}
       />
+      for direction in Direction.all {
+        if row.scaled(direction) is some(offered) and offered.is_suspect() {
+          <p class="alert warning">
+            "That {direction.name} is more than a quarter out from the current {offered.expected(offered.current.total)} cm. Check the figures."
+          </p>
+        }
+      }
     </div>
     ("stitches", none) => <Offered
       row={row}

@@ -99,7 +99,9 @@ view Report(id: Text) at "/panels/{id}/report" in Shell {
       // Enter presses the first of these, so it never passes a sample.
       <footer>
         <button class="primary" name="is_right" value="false">"Send to the programmers"</button>
-        if is_good(@draft) { <button class="pass" name="is_right" value="true">"It's right"</button> }
+        if is_good(@draft) {
+          <button class="pass" name="is_right" value="true">"It's right"</button>
+        }
       </footer>
     </form>
     <Preview sample={@draft.value()} outline={@panel.details.outline}/>
