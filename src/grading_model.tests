@@ -3,7 +3,7 @@
 // here.
 import server/scenarios { Reply }
 import ../share/panel_details { Details }
-import ../share/samples { Dimensions, Measurement, Span }
+import ../share/samples { Dimensions, Measurement, Sample, Span }
 import ./checking { as_seen, reporting, sample_of }
 import ./correcting { row_counts }
 import ./desk
@@ -180,8 +180,8 @@ type Millimeters = Int where 440 <= it <= 560
 data Wish { choice: Choice?, intended: Millimeters }
 data Attempt { wishes: [Wish; 2], is_old_request: Bool, is_old_screen: Bool }
 
-// `advance` reports a size, or passes the sample that's open.
-type Deed = advance | reopen | withdraw | revise | change_yarn
+// `advance` reports a size, or passes the sample that's open. `pass` passes one straight away.
+type Deed = advance | pass | reopen | withdraw | revise | change_yarn
 
 // Each deed is followed by a press, from a screen that was opened before it or after.
 data Action { press: Attempt, deed: Deed, fit: Fit, measured: Millimeters }
@@ -254,6 +254,14 @@ fn Model.perform(edit self, desk: Sleeves, action: Action) {
         was_cotton,
       })
 
+      @panels[Int(fit)].intended = 490
+    }
+    (:pass, _, false) => {
+      // This tolerance takes in every length that's generated.
+      sample = Sample { ..sample_of(current).followed_by(knitted), tolerance: 7.0 }
+      _ = desk.cy.send(Server.checking.pass(id, sample, ""))
+      was_cotton = @panels[Int(fit)].is_cotton
+      @requests.push(PlainRequest { fit, stage: :closed, version: current, measured, was_cotton })
       @panels[Int(fit)].intended = 490
     }
     (:reopen, some(i), false) => {

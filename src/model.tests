@@ -17,7 +17,7 @@ import ./workflow { Status }
 
 // ## The model
 
-type Deed = report | remeasure | issue | send_back | close | reopen | withdraw | revise
+type Deed = report | pass | remeasure | issue | send_back | close | reopen | withdraw | revise
 
 table Person | shown: Str {
   cy         | "cy"
@@ -53,6 +53,10 @@ fn Model.allows(self, call: Call) -> Bool {
   (current, has_note, length) = (@rows.size, call.note != "", call.sample.measured.length)
   needs_correcting = call.sample.version <= current and length != 49.0
   if call.deed is :report { return needs_correcting and not @has_open_request() }
+  if call.deed is :pass {
+    return call.sample.version == current and 48.0 <= length <= 50.0 and not @has_open_request()
+  }
+
   if call.deed is :revise {
     return call.sample.version == current and call.rows != @rows[current - 1] and has_note
   }
@@ -86,8 +90,9 @@ fn Model.apply(edit self, call: Call) -> Bool {
   if call.deed is :revise { return true }
 
   line: Text = "{call.by.shown} {call.deed.name}"
-  if call.deed is :report {
-    @requests.push(PlainRequest { status: :to_correct, sample: call.sample, history: [line] })
+  if call.deed is :report | :pass {
+    status: Status = if call.deed is :pass { :closed } else { :to_correct }
+    @requests.push(PlainRequest { status, sample: call.sample, history: [line] })
     return true
   }
 
@@ -174,6 +179,7 @@ fn Factory.send(self, call: Call) -> Reply {
   knitted = Measurement { version: sample.version, measured: sample.measured }
   match deed {
     :report => client.post_call(Server.checking.report(@panel_id, sample, note))
+    :pass => client.post_call(Server.checking.pass(@panel_id, sample, note))
     :remeasure => client.post_call(Server.checking.remeasure(decision, sample, note))
     :issue => client.post_call(Server.correcting.issue(decision, 100, rows, note))
     :send_back => client.post_call(Server.correcting.send_back(decision, note))
@@ -239,6 +245,17 @@ test "the server agrees with the model about a request that another has followed
     on_earlier =
       Deed.all.reversed().map(deed => Action { deed, twist: :earlier_request, length: :long })
     _ = open_factory().work_through(plain([:report, :issue, :close]) + plain(later) + on_earlier)
+  })
+}
+
+test "the server agrees with the model about every pass, and what may follow it" with scenarios {
+  play(() => {
+    factory = open_factory()
+    earlier = plain([:report, :issue, each(Deed.close, :withdraw, :reopen, :revise)])
+    passes =
+      Twist.all.flat_map(twist => Length.all.map(length => Action { deed: :pass, twist, length }))
+    on_earlier = Action { deed: :reopen, twist: :earlier_request, length: :long }
+    _ = factory.work_through(earlier + passes + [on_earlier] + plain(Deed.all.reversed()))
   })
 }
 

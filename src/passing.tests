@@ -10,7 +10,7 @@ import ./desk { tray }
 import ./graded { warns }
 import ./grading { add_size, aran, counts, for_small, grading }
 import ./grading_screen { type_intended }
-import ./main { play }
+import ./main { Lag, only_winner, play, race }
 import ./people { checker, programmer }
 import ./requests { type_size }
 import ./versions { revision }
@@ -142,6 +142,35 @@ test "only a panel's current version is passed" with scenarios {
     expect cy.send(passing(medium)) fails e
       and e.message == "pia has issued version 2, so version 1 is out of date."
     expect cy.send(passing(medium, second)) == 1
+  })
+}
+
+test "of a pass and a grading of one size that arrive at once, only one goes through" (
+  lags: [Lag; 2],
+) with scenarios {
+  set_time_limit(2m)
+  play(() => {
+    Unsampled { pia, cy, small, .. } = after_case_1()
+    sheet = pia.send(Server.grading.sheet(1))
+    size = Dimensions { width: 37.0, length: 50.0 }
+    winner = only_winner(race(lags, i => if i == 0 {
+      cy.post_call(passing(small, Sample { ..spot_on, measured: size, intended: size }))
+    } else {
+      pia.post_call(grading(sheet, [for_small(sheet)]))
+    }))
+
+    expect (cy.send(Server.desk.of_panel(small)).size, row_counts(cy, small))
+      == if winner == 0 { (1, [200]) } else { (0, [188, 200]) }
+  })
+}
+
+test "a pass is saved once, even if the server crashes or its disk fails" with scenarios {
+  play(() => {
+    Unsampled { cy, medium, .. } = two_sizes()
+    same_call = cy.with_header("idempotency-key", "k1")
+    _ = simulate(() => same_call.post_call(passing(medium)))
+    expect same_call.send(passing(medium)) == 1
+    expect cy.send(Server.desk.of_panel(medium)).size == 1 and steps_of(cy, 1) == ["cy pass"]
   })
 }
 
