@@ -1,6 +1,6 @@
 # The Sleeve Came Out Long
 
-A correction desk for a knitwear factory. A checker reports that a sample panel came out the wrong size. The desk scales its counts from the version that was knitted, and offers the nearest that still fit the pattern. A programmer issues one as the next version, and a checker knits that and closes or reopens the request. Once a sample has passed, a programmer can grade the style's other sizes from it. NOTES.md has the rules.
+A correction desk for a knitwear factory. A checker reports that a sample panel came out the wrong size. The desk scales its counts from the version that was knitted, and offers the nearest that still fit the pattern. A programmer issues one as the next version, and a checker knits that and closes or reopens the request. A sample that's right first time can be passed straight away. Once a sample has passed, a programmer can grade the style's other sizes from it. NOTES.md has the rules.
 
     ADMIN_EMAIL=you@example.com ADMIN_PASSWORD=a-long-password stet run --watch
 
@@ -19,6 +19,7 @@ Open http://127.0.0.1:8081, sign in, and add a panel. An admin can do both jobs,
 - The suggestion keeps a count that's within tolerance, and is otherwise the nearest workable one, and the larger in a tie. It never lengthens a panel that came out long, or would at the sample's tension, or shortens a short one, and likewise for width. Once it has been issued, the same sample and intended size suggest keeping it, so nothing is shortened twice.
 - The scaled count, each choice's or graded version's expected size and the forecast for a new version are the exact figures, rounded to the nearest tenth. There's a forecast just when the counts are new and the pattern isn't.
 - A choice gets a tick just when its expected size is within tolerance. A correction's suggestion never has a cross while another workable count would have a tick. A grading's only can in an exact tie, for a size whose edges differ from the sample's.
+- A size's intended width or length is suspect just when its current count's expected size differs from it by more than a quarter of it. That the grading screen then warns is only tested.
 
 It shows these for every mutation, including any that's added later, and they're also checked on each write:
 - A correction has the pattern of the version that was knitted, uses counts that its request's sample offers, and directly follows that version. It's only saved together with its request's `issue` step, and that step only with a new correction.
@@ -27,15 +28,16 @@ It shows these for every mutation, including any that's added later, and they're
 - Grading never replaces a version that a closed request passed, or one whose panel has an open request. It adds no request and changes none.
 - Version 1 is its panel's first, and no other is. A revision by hand says why, and only has to fit its own pattern.
 - A version has at most one successor, differs from the one before, and is never changed or removed.
-- Only a programmer or an admin changes a panel, issues a version or sends one to be knitted. Only a checker or an admin enters a measurement, or closes, reopens or withdraws a request. Only someone who is signed in takes a step or comments. Only an admin sets someone else's name.
+- Only a programmer or an admin changes a panel, issues a version or sends one to be knitted. Only a checker or an admin enters a measurement, passes a sample, or closes, reopens or withdraws a request. Only someone who is signed in takes a step or comments. Only an admin sets someone else's name.
 - Nobody is given a name that someone else has, though they may respell the one that they have. Which names count as the same is only tested.
 - Every change to a panel's style, name, size or yarn adds one line to its record, with the caller, the time, and the details before and after. Nothing else adds one, and none is ever changed or removed. A request keeps count of the lines that came before its report. Finding its former title from that is only tested.
 - A sample is of a version that its panel has, and one that's exactly the intended size isn't sent for correction. A request isn't opened or reopened while its panel has another open.
 - A closed request isn't reopened once its panel has a higher-numbered one that wasn't withdrawn.
-- A request is only closed after it was sent for knitting, on a sample of the current version. A withdrawn one never changes again.
+- A request is only closed on a sample of the current version, and either after it was sent for knitting or by its first step. A withdrawn one never changes again.
+- A sample is only passed straight away if both its width and its length are within tolerance, whatever its note says, and its panel has no open request.
 - No comment is added to a request that has 200. Once it has 200 steps, it only takes one that closes or withdraws it.
 - Closing or reopening keeps the intended size and the tolerance. Answering or withdrawing keeps the whole sample.
-- Passing a sample that's outside tolerance takes a note that isn't blank, and so do withdrawing and sending back.
+- Closing an open request on a sample that's outside tolerance takes a note that isn't blank, and so do withdrawing and sending back.
 - Every change to a request adds one step to its history, and nothing else adds one. The step has the next number, the caller's name, the time, the request's sample and the panel's current version. No step or comment is ever changed or removed.
 
 It shows these of the mutations that there are today, whenever one succeeds:
@@ -57,9 +59,9 @@ The proofs stop here:
 ## What's only tested
 - That the server accepts each step and revision that it should, and shows the result. src/model.tests compares it with a plain model, on generated calls.
 - That the server accepts each grading that it should, lists the right sizes in order with the right reasons, and names what has changed in a refusal. Likewise a panel's latest intended size, a request's list of graded versions, and the warning that a sample has been overtaken. src/grading_model.tests compares most of that with a plain model.
-- That steps, revisions, gradings, edits, comments and new names which arrive at once end as if they had taken turns. The gate runs each of nine races many times, with generated timing.
+- That steps, revisions, gradings, edits, comments and new names which arrive at once end as if they had taken turns. The gate runs each of ten races many times, with generated timing.
 - That a refused reopening names the right request, that an admin from the settings gets the first free name, and that a screen doesn't offer what a limit would refuse.
-- That a lost reply or a crash doesn't issue a version twice, or only part of a grading.
+- That a lost reply or a crash doesn't issue a version or pass a sample twice, or issue only part of a grading.
 - That a late edit of a panel's details is refused, that a change stops the next press on a screen that was already open, that the grading screen sends what it showed, and that a form never mixes one sample's figures with another's.
 - That a visitor or someone who has left can see nothing, and that only an admin manages people or sees email addresses. Everyone at the desk sees all of its other data, so no table is private.
 - Everything on the page, including the drawings and the searches, that it shows the proved figures in the right places, and that it sends the version and the verdict that the checker chose.
