@@ -13,48 +13,70 @@ Open http://127.0.0.1:8081, sign in, and add a panel. An admin can do both jobs,
 - Names, of people and of panels, are compared without their capitals, spacing or invisible characters. Letters that only look alike, such as a Latin C and a Cyrillic С, count as different.
 
 ## What's proved
-`stet prove` shows these of the arithmetic, for every input:
-- Every count that's offered is one or more whole repeats plus its edge.
+`stet prove` shows the rules below. A count is *workable* if it's one or more whole repeats plus its edge, up to 9,999. The *scaled* count is the knitted count × the intended size ÷ the measured size.
+
+### The arithmetic
+These hold for every input.
+- Every count that's offered is workable.
 - The choices are exactly the nearest workable counts below and above the scaled one, and the count that was knitted, or in a grading the size's current count. They come smallest first, and none comes twice.
-- The suggestion keeps a count that's within tolerance, and is otherwise the nearest workable one, and the larger in a tie. It never lengthens a panel that came out long, or would at the sample's tension, or shortens a short one, and likewise for width. Once it has been issued, the same sample and intended size suggest keeping it, so nothing is shortened twice.
-- The scaled count, each choice's or graded version's expected size and the forecast for a new version are the exact figures, rounded to the nearest tenth. There's a forecast just when the counts are new and the pattern isn't.
-- A choice gets a tick just when its expected size is within tolerance. A correction's suggestion never has a cross while another workable count would have a tick. A grading's only can in an exact tie, for a size whose edges differ from the sample's.
-- A size's intended width or length is suspect just when its current count's expected size differs from it by more than a quarter of it. That the grading screen then warns is only tested.
+- The suggestion keeps a count that's within tolerance. Otherwise it's the nearest workable one, and the larger in a tie. It never lengthens a panel that's too long or shortens one that's too short, and likewise for width.
+- Once a size has been graded to the suggestion, the same sample and intended size suggest keeping it. So it isn't shortened twice.
+- Scaled counts and expected sizes are the exact figures, rounded to the nearest tenth. A version that's sent to be knitted has an expected size just when it has the sample's pattern and different counts.
+- A choice gets a tick just when its expected size is within tolerance. The suggestion has a tick if any workable count would. The one exception is an exact tie, in grading a size whose edges differ from the sample's.
+- The grading screen's test for a mistyped size is true just when the current count's expected size differs from the intended size by more than a quarter of the intended size.
 
-It shows these for every mutation, including any that's added later, and they're also checked on each write:
-- A correction has the pattern of the version that was knitted, uses counts that its request's sample offers, and directly follows that version. It's only saved together with its request's `issue` step, and that step only with a new correction.
-- A graded version keeps its own panel's repeats and edges, and uses counts that are offered for its intended size. What it saves of its request, the sample and the version that was knitted is true. That request is closed, its passed version is current, its panel has no later request that wasn't withdrawn, and its yarn is the one that the record gives for its report.
-- A size is only graded from another panel that has its style, name, yarn and repeats. Which names count as the same is only tested.
-- Grading never replaces a version that a closed request passed, or one whose panel has an open request. It adds no request and changes none.
-- Version 1 is its panel's first, and no other is. A revision by hand says why, and only has to fit its own pattern.
+### Every change that's saved
+These hold for every call that saves something, including any that's added later. They're also checked on each write.
+
+Who may do what:
+- Only a programmer or an admin changes a panel, issues a version or sends one to be knitted.
+- Only a checker or an admin enters a measurement, passes a sample, or closes, reopens or withdraws a request.
+- Only someone who is signed in takes a step or comments.
+- Only an admin sets someone else's name. Nobody is given a name that someone else has, though they may respell their own.
+
+Versions:
 - A version has at most one successor, differs from the one before, and is never changed or removed.
-- Only a programmer or an admin changes a panel, issues a version or sends one to be knitted. Only a checker or an admin enters a measurement, passes a sample, or closes, reopens or withdraws a request. Only someone who is signed in takes a step or comments. Only an admin sets someone else's name.
-- Nobody is given a name that someone else has, though they may respell the one that they have. Which names count as the same is only tested.
-- Every change to a panel's style, name, size or yarn adds one line to its record, with the caller, the time, and the details before and after. Nothing else adds one, and none is ever changed or removed. A request keeps count of the lines that came before its report. Finding its former title from that is only tested.
-- A sample is of a version that its panel has, and one that's exactly the intended size isn't sent for correction. A request isn't opened or reopened while its panel has another open.
-- A closed request isn't reopened once its panel has a higher-numbered one that wasn't withdrawn.
-- A request is only closed on a sample of the current version, and either after it was sent for knitting or by its first step. A withdrawn one never changes again.
-- A sample is only passed straight away if both its width and its length are within tolerance, whatever its note says, and its panel has no open request.
-- No comment is added to a request that has 200. Once it has 200 steps, it only takes one that closes or withdraws it.
-- Closing or reopening keeps the intended size and the tolerance. Answering or withdrawing keeps the whole sample.
-- Closing an open request on a sample that's outside tolerance takes a note that isn't blank, and so do withdrawing and sending back.
-- Every change to a request adds one step to its history, and nothing else adds one. The step has the next number, the caller's name, the time, the request's sample and the panel's current version. No step or comment is ever changed or removed.
+- A correction directly follows the version that was knitted, keeps its pattern, and uses counts that the request's sample offers. It's always saved together with the step that says it was issued, and that step never without it.
+- Only version 1 is recorded as a panel's first. A revision by hand says why, and only has to fit its own pattern.
 
-It shows these of the mutations that there are today, whenever one succeeds:
-- Nobody replaces the figures, issues, sends back, closes, reopens or withdraws if the request has taken a step, or its panel has a new version, since the screen that they sent. A new mutation is held to this too, since only `steps.record` can save a step, unless another way to write those tables is added to src/state.stet itself.
+Grading:
+- A graded version keeps its own panel's repeats and edges, and uses counts that are offered for its intended size. It truly records the request, the sample and the counts that it came from.
+- A size is only graded from another panel that has its style, name, yarn and repeats.
+- The request that it's graded from is closed, on a version that's still current, and its panel has no later request that wasn't withdrawn. By the record, that panel has the yarn that it had when the request was reported. The yarn of a later sample in that request isn't checked.
+- Grading never replaces a version whose panel has an open request, or one that was passed by a request that's still closed. It adds no request and changes none.
+
+Requests:
+- A sample is of a version that its panel has. One that's exactly the intended size isn't sent for correction.
+- A request isn't opened or reopened while its panel has another open. A closed one isn't reopened once its panel has a later one that wasn't withdrawn. A withdrawn one never changes again.
+- A request is only closed on a sample of the current version. Either it was sent for knitting first, or the sample is passed straight away.
+- A sample is only passed straight away if both its width and its length are within tolerance, whatever its note says, and its panel has no open request.
+- Closing or reopening keeps the intended size and the tolerance. Answering or withdrawing keeps the whole sample.
+- It takes a note that isn't blank to close a request outside tolerance, to withdraw one, or to send one back with no correction.
+- A request that has 200 comments takes no more. Once it has 200 steps, it can only be closed or withdrawn.
+
+The record:
+- Every change to a request adds the next step to its history, and nothing else adds one. The step has the account that took it, the time, the sample and the panel's current version.
+- Every change to a panel's style, name, size or yarn adds a line to its record, and nothing else adds one. The line has the account that made it, the time, and the details before and after. A request remembers which lines came before its report.
+- No step, comment or line is ever changed or removed.
+
+### Today's calls
+These hold whenever one of the calls that there are today succeeds.
+- Nobody replaces a request's figures, answers it, or closes, reopens or withdraws it from a screen that's out of date. That means that the request has since taken a step, or its panel has a new version. A change of the panel's name or yarn doesn't count. A new call is held to this too, unless src/state.stet is given another way to save a step.
 - A correction or a revision follows the very version that it started from, which was still current. So the second of two programmers is refused.
-- A grading leaves every picked size with the counts that were chosen for it, and no other panel changed. Each new version names the request, and the intended size that was sent.
-- Nothing is graded if the request has taken a step since the screen that was sent, or if its panel or a picked size has another version, other details, or more steps or recorded changes.
+- A grading leaves every picked size with the counts that were chosen for it, and changes no other panel. Each new version names the request, and the intended size that was entered.
+- Nothing is graded from a screen that's out of date. That means that the request's panel or a picked size has since had a new version, an edit of its details, or a step in any of its requests.
 - A new panel's or version's counts, a sample's figures and a step's note are saved as they were sent.
 
-The proofs stop here:
+### Where the proofs stop
+- “Within tolerance” goes by the intended size and the tolerance that the checker typed. Nothing holds those to the panel's earlier ones, and a tolerance can be as wide as 99.9 cm.
+- Which names or yarns count as the same is only tested, and a few invisible characters get past it. REVIEWS.md has them.
+- The proofs don't show that a good call is accepted, or that a screen shows what was saved or worked out. So its warnings, a request's former title and the name beside a step are only tested. That name is the one that the account has now.
+- The rules are about changes. They don't look at what was already saved, as by an earlier release.
 - They take the word of Stet's libraries for what a table does, that changes happen one at a time, that a refused one saves nothing, and who is calling.
-- The rules are about changes. They don't look at rows that were already saved, as by an earlier release.
-- They don't show that a good call is accepted, or that a query or the page shows what was saved or worked out.
 
 ## What's checked as it runs
 - A count that doesn't fit its pattern can't be made, sent or saved, since that's a condition of its type.
-- No panel is given another's name. A rule checks that on each write. Which names count as the same is only tested.
+- No panel is given another's name. A rule checks that on each write.
 
 ## What's only tested
 - That the server accepts each step and revision that it should, and shows the result. src/model.tests compares it with a plain model, on generated calls.
