@@ -54,6 +54,37 @@ pub fn passed_sleeve(tolerance: Tolerance = 1.0) -> Sleeves {
   Sleeves { pia, raj: programmer("raj"), cy, di, small, medium, large }
 }
 
+// Request 1 has passed the M's version 1, which is 100 × 212, at 40.0 × 53.0 cm. Requests 2 and 3
+// were withdrawn, and left the S meant to be 37.0 × 46.5 cm, and the L 43.0 × 59.0.
+pub fn sized_sleeves() -> Sleeves {
+  (pia, raj, cy, di) = (programmer("pia"), programmer("raj"), checker("cy"), checker("di"))
+  small = add_size(pia, aran("S"), counts(92, 200))
+  medium = add_size(pia, aran("M"), counts(100, 212))
+  large = add_size(pia, aran("L"), counts(108, 224))
+  _ = cy.send(Server.checking.pass(medium, spot_on(1, 40.0, 53.0), ""))
+  desk = Sleeves { pia, raj, cy, di, small, medium, large }
+  desk.set_intended(desk.small, 37.0, 46.5)
+  desk.set_intended(desk.large, 43.0, 59.0)
+  desk
+}
+
+pub fn spot_on(version: Int, width: Span, length: Span) -> Sample {
+  size = Dimensions { width, length }
+  Sample { version, measured: size, intended: size, tolerance: 1.0 }
+}
+
+// Gives a panel an intended size, by a request that's withdrawn with no correction.
+pub fn Sleeves.set_intended(self, id: Str, width: Span, length: Span) {
+  sample = Sample { ..sample_of(1, 99.0), intended: Dimensions { width, length } }
+  @withdraw(@cy.send(reporting(id, sample)))
+}
+
+// Has Raj grade the S from request 1, with the 92 stitches that it has.
+pub fn Sleeves.grade_small(self, width: Span, length: Span, rows: Total) {
+  sheet = @sheet()
+  _ = @raj.send(grading(sheet, [for_size(sheet, "S", width, length, 92, rows)]))
+}
+
 pub fn add_size(
   by: TestClient,
   details: Details,

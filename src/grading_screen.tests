@@ -4,7 +4,7 @@ import server/scenarios { wait }
 import ./account { signed_in }
 import ./checking { closing, desk_with_long_sleeve, reopening }
 import ./correcting { issuing }
-import ./grading { Interruption, Sleeves, grading_both, overtaken, passed_sleeve }
+import ./grading { Interruption, Sleeves, grading_both, overtaken, passed_sleeve, sized_sleeves }
 import ./main { play }
 import ./panels
 
@@ -221,5 +221,49 @@ test "case 7: a request that has been closed again grades from its new sample"
 
     tab.click(press)
     expect desk.rows() == ([176, 188, 200], [216, 228])
+  })
+}
+
+// ## What a row keeps
+
+test "a size that was only ticked takes in a colleague's grading, and doesn't undo it"
+    with scenarios, test_tabs {
+  play(() => {
+    (desk, is_left_ticked) = (sized_sleeves(), each(false, true))
+    tab = desk.pia.open_tab("/requests/1/grade")
+    tab.click("Grade S")
+    if not is_left_ticked { tab.click("Grade S") }
+    desk.grade_small(37.0, 53.0, 212)
+    wait(15s)
+    if is_left_ticked {
+      expect tab.has_text(css(".alert"), "There's been a change to size S, which isn't shown yet.")
+      expect tab.texts(css(".size"))[0] == "S v1: 92 × 200"
+      expect intended(tab, "S") == ["37.0", "46.5"]
+      tab.click("Show the latest")
+    } else {
+      tab.click("Grade S")
+    }
+
+    expect tab.texts(css(".size"))[0] == "S v2: 92 × 212"
+    expect intended(tab, "S") == ["37.0", "53.0"]
+    expect summary(tab) == ["S: stays at version 2"]
+  })
+}
+
+test "a row that takes in a colleague's grading keeps what was typed, and forgets what was chosen"
+    with scenarios, test_tabs {
+  play(() => {
+    desk = sized_sleeves()
+    tab = desk.pia.open_tab("/requests/1/grade")
+    tab.type("Intended width of S, cm", "38.0")
+    tab.click("176 rows for S")
+    tab.click("Grade S")
+    desk.grade_small(37.0, 45.5, 188)
+    wait(15s)
+    expect intended(tab, "S") == ["38.0", "45.5"]
+    expect tab.texts(css("tbody tr:first-child .length b")) == ["176", "188"]
+    expect tab.is_checked("188 rows for S")
+    tab.click("Grade S")
+    expect summary(tab) == ["S: stays at version 2"]
   })
 }
