@@ -37,6 +37,8 @@ Grading:
 - A grading issues all of its versions or none, and no version ever gets two successors.
 - Nothing is graded if the request, its panel or a picked size has changed since the programmer saw
   it.
+- A grading only uses an intended size that the programmer typed, or that was the size's latest when
+  they saw it.
 - Grading opens no request, and isn't a step.
 - A graded version keeps its request, the sample that it came from, and its intended size.
 
@@ -134,6 +136,9 @@ Grading:
   shows once it has both intended figures, whether or not it's picked, and it can still be issued.
 - Each size starts unpicked, with its latest intended size. Typing in it or choosing a count picks it.
   What's entered there isn't kept through a reload.
+- A width or length that the programmer hasn't typed is the size's latest, as of the version that its
+  row shows. What they typed stays, even while that size can't be graded. A row that takes in a new
+  version or intended size forgets the counts that they chose, even if they typed both figures.
 - A picked size whose counts stay the same gets no version, and its intended size isn't saved. If
   that's all of them, or a size is sent twice, the grading is refused.
 - A panel has changed if it has a new version, if any request of its own has taken a step, or if its

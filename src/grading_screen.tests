@@ -267,3 +267,18 @@ test "a row that takes in a colleague's grading keeps what was typed, and forget
     expect summary(tab) == ["S: stays at version 2"]
   })
 }
+
+test "what was typed outlasts a time when its size can't be graded" with scenarios, test_tabs {
+  play(() => {
+    desk = sized_sleeves()
+    tab = desk.pia.open_tab("/requests/1/grade")
+    tab.type("Intended width of S, cm", "38.0")
+    number = desk.report(desk.small)
+    wait(15s)
+    tab.click("Show the latest")
+    expect tab.is_visible("Request {number} is open for it.")
+    desk.withdraw(number)
+    wait(15s)
+    expect intended(tab, "S") == ["38.0", "49.0"] and not tab.is_checked("Grade S")
+  })
+}

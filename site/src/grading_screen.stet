@@ -2,7 +2,7 @@
 import router
 import widgets/toasts
 import ../../share/notes { Note }
-import ../../src/grading { SeenRequest, Sheet }
+import ../../src/grading { OtherSize, SeenRequest, Sheet }
 import ./grading_table { Entry, GradingTable, SizeRow }
 import ./layout { Heading, NoteField, Shell }
 import ./wording
@@ -39,12 +39,20 @@ fn changes(shown: Sheet, latest: Sheet, picked: [SizeRow]) -> List<Text> {
   changed
 }
 
+fn listed(sheet: Sheet, id: Str) -> read OtherSize? {
+  sheet.sizes.first_where(size => size.standing.id == id)
+}
+
 view Grading(latest: Sheet) {
   var shown = latest
   var entries = Map<Text, Entry>()  // by panel, for those that the programmer has touched
 
-  live rows =
-    @shown.sizes.map(size => grading_table.row(@shown.basis, size, @entries.get(size.standing.id)))
+  live rows = @shown.sizes.map(size => SizeRow {
+    basis: @shown.basis,
+    size,
+    entry: @entries.get(size.standing.id) else Entry {},
+  })
+
   live picked = @rows.filter(row => row.entry.is_picked and row.size.refusal is none)
   live changed = changes(@shown, latest, @picked)
 
@@ -53,15 +61,29 @@ view Grading(latest: Sheet) {
     run while @changed.is_empty()
     restart on latest
 
+    take_in_latest()
+  }
+
+  // Counts that were chosen for one version and intended size could undo a colleague's next.
+  fn take_in_latest() {
+    for id, edit entry in @entries {
+      (was, now) = (listed(@shown, id), listed(latest, id))
+      if was?.standing.current != now?.standing.current or was?.intended != now?.intended {
+        entry = Entry { ..entry, stitches: none, rows: none }
+      }
+    }
+
     @shown = latest
   }
 
+  // A size that can no longer be graded only keeps what was typed.
   fn show_latest() {
-    @shown = latest
-    @entries.retain((id, _) => {
-      latest.refusal is none
-        and latest.sizes.any(size => size.standing.id == id and size.refusal is none)
-    })
+    take_in_latest()
+    for id, edit entry in @entries {
+      if not (latest.refusal is none and listed(latest, id) is some(size) and size.refusal is none) {
+        entry = Entry { width: entry.width, length: entry.length }
+      }
+    }
   }
 
   fn issue(note: Note) {

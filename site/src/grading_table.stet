@@ -11,12 +11,13 @@ import ../../src/state { Basis }
 import ./choices { chosen_of }
 import ./wording
 
-// What the programmer has entered for one size. A count is none until they've chosen one. The sizes
-// are kept as typed, since a field that held a Span would keep its last one beside a slip.
+// What the programmer has entered for one size. Each figure is none until they've typed or chosen
+// it. The sizes are kept as typed, since a field that held a Span would keep its last one beside a
+// slip.
 pub data Entry {
   is_picked: Bool = false,
-  width: Text,
-  length: Text,
+  width: Text? = none,
+  length: Text? = none,
   stitches: Total? = none,
   rows: Total? = none,
 }
@@ -25,14 +26,9 @@ pub data SizeRow { basis: Basis, size: OtherSize, entry: Entry }
 
 pub SizeRow is fields.Fields
 
-pub fn row(basis: Basis, size: OtherSize, entered: Entry?) -> SizeRow {
-  entry = entered else Entry {
-    width: size.intended?.width.text() else "",
-    length: size.intended?.length.text() else "",
-  }
-
-  SizeRow { basis, size, entry }
-}
+// These give what its two fields show, which is the size's latest until they're typed in.
+fn SizeRow.width(self) -> Text { @entry.width else @size.intended?.width.text() else "" }
+fn SizeRow.length(self) -> Text { @entry.length else @size.intended?.length.text() else "" }
 
 // Some phones only have a comma on their decimal keypad.
 fn span(typed: Str) -> Span? { Span.of(try Cm.read(typed.trim().replace(",", "."))) }
@@ -40,7 +36,7 @@ fn span(typed: Str) -> Span? { Span.of(try Cm.read(typed.trim().replace(",", "."
 fn is_slip(typed: Str) -> Bool { not typed.is_blank() and span(typed) is none }
 
 fn SizeRow.intended(self) -> Dimensions? {
-  Dimensions { width: try span(@entry.width), length: try span(@entry.length) }
+  Dimensions { width: try span(@width()), length: try span(@length()) }
 }
 
 fn SizeRow.scaled(self, direction: Direction) -> Scaling? {
@@ -114,8 +110,8 @@ view Cell(row: SizeRow, field: Str, on.enter: Entry) {
         inputmode="decimal"
         aria-label="Intended width of {@name}, cm"
         placeholder="Width"
-        aria-invalid={is_slip(row.entry.width)}
-        value={row.entry.width}
+        aria-invalid={is_slip(row.width())}
+        value={row.width()}
         on.input={on.enter(Entry { ..@picked, width: value })}
       />
       "×"
@@ -123,8 +119,8 @@ view Cell(row: SizeRow, field: Str, on.enter: Entry) {
         inputmode="decimal"
         aria-label="Intended length of {@name}, cm"
         placeholder="Length"
-        aria-invalid={is_slip(row.entry.length)}
-        value={row.entry.length}
+        aria-invalid={is_slip(row.length())}
+        value={row.length()}
         on.input={on.enter(Entry { ..@picked, length: value })}
       />
       for direction in Direction.all {
