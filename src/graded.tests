@@ -1,13 +1,16 @@
 // What the desk shows after a grading. The numbered cases are the ticket's.
 import test_tabs { css }
-import server/scenarios { TestClient, kill, start }
+import server/scenarios { TestClient, kill, start, wait }
 import ../share/samples { Measurement }
 import ./checking { as_seen, closing, reopening }
 import ./correcting { issuing }
 import ./desk
-import ./grading { Sleeves, aran, for_large, for_small, grading, grading_both, passed_sleeve }
+import ./grading {
+  counts, sized_sleeves, spot_on, Sleeves, aran, for_large, for_small, grading, grading_both,
+  passed_sleeve,
+}
 import ./main { play }
-import ./requests
+import ./requests { type_size }
 import ./versions { revision }
 
 // The S's version 2 is 92 × 188, and the L's is 116 × 216.
@@ -200,5 +203,44 @@ test "a panel's intended size is the latest, from a request or from a graded ver
     }
 
     expect small_target(desk) == requested
+  })
+}
+
+// ## Reopening
+
+const graded_since = """
+  This panel has been graded since this request was closed, so it can't be reopened. Report the sample afresh.
+  """
+
+// Request 4 passed the S's version 1 at 37.0 × 50.0 cm. Its version 2 was revised to 92 × 212.
+fn with_small_passed() -> Sleeves {
+  desk = sized_sleeves()
+  expect desk.cy.send(Server.checking.pass(desk.small, spot_on(1, 37.0, 50.0), "")) == 4
+  _ = desk.pia.send(Server.versions.revise(desk.small, 1, counts(92, 212), "A new spec sheet"))
+  desk
+}
+
+test "a request that was closed before its panel was graded can't be reopened to undo that"
+    with scenarios, test_tabs {
+  play(() => {
+    (desk, offer) = (with_small_passed(), "Reopen it with a later sample")
+    tab = desk.di.open_tab("/requests/4")
+    expect tab.is_visible(offer) and not tab.is_visible(graded_since)
+    desk.grade_small(37.0, 46.5, 188)
+
+    knitted = Measurement { version: 3, measured: Dimensions { width: 37.0, length: 47.0 } }
+    expect desk.di.send(Server.checking.reopen(as_seen(desk.di, 4), knitted, "")) fails e
+      and e.message == graded_since
+    expect desk.di.send(Server.requests.one(4)).history.size == 1
+    wait(15s)
+    expect not tab.is_visible(offer) and tab.is_visible(graded_since)
+
+    tab.click("Report the sample afresh.")
+    expect target_fields.map(it => tab.value(it)) == ["37.0", "46.5", "1.0"]
+    tab.type("Version that was knitted", "3")
+    type_size(tab, "Measured", "37", "47")
+    tab.click("It's right")
+    expect tab.address() == "/requests/5" and tab.is_visible(offer)
+    desk.di.send(reopening(desk.di, 1, 56.0))
   })
 }
