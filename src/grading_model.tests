@@ -36,6 +36,7 @@ data PlainPanel {
 
 type Stage = open | closed | withdrawn
 
+// `is_graded_since` is whether its size has been graded since it ended.
 data PlainRequest {
   fit: Fit,
   stage: Stage,
@@ -43,6 +44,7 @@ data PlainRequest {
   measured: Int,
   was_cotton: Bool,
   reopenings: Int = 0,
+  is_graded_since: Bool = false,
 }
 
 // This is where the ticket's cases start.
@@ -78,6 +80,11 @@ fn Model.is_passed(self, fit: Fit) -> Bool {
 
 fn Model.is_followed(self, index: Int) -> Bool {
   @requests[index + 1..].any(it => it.fit == @requests[index].fit and it.stage != :withdrawn)
+}
+
+fn Model.may_reopen(self, index: Int) -> Bool {
+  request = @requests[index]
+  request.stage is :closed and not @is_followed(index) and not request.is_graded_since
 }
 
 fn Model.may_grade_from(self, index: Int) -> Bool {
@@ -137,6 +144,9 @@ fn Model.grade(edit self, press: Press) -> Bool {
     panel.versions.push(PlainVersion { rows: pick.rows, grade })
     panel.intended = pick.intended
     panel.changes += 1
+    for edit own in @requests {
+      if own.fit == pick.fit { own.is_graded_since = true }
+    }
   }
 
   not new.is_empty()
@@ -158,6 +168,7 @@ fn Model.screens(self) -> List<Text> {
     })
 
     lines.push(request_line(@may_grade_from(i), others.map(fit => @may_grade(i, fit)), given))
+    lines.push("offers reopening {@may_reopen(i)}")
   }
 
   lines
@@ -265,7 +276,9 @@ fn Model.perform(edit self, desk: Sleeves, action: Action) {
       @panels[Int(fit)].intended = 490
     }
     (:reopen, some(i), false) => {
-      desk.di.send(Server.checking.reopen(as_seen(desk.di, i + 1), knitted, ""))
+      reply = desk.di.post_call(Server.checking.reopen(as_seen(desk.di, i + 1), knitted, ""))
+      expect was_accepted(reply) == @may_reopen(i)
+      if not @may_reopen(i) { return }
       reopenings = @requests[i].reopenings + 1
       @requests[i] = PlainRequest {
         ..@requests[i],
@@ -319,11 +332,12 @@ fn screens(desk: Sleeves, requests: Int) -> List<Text> {
 
   for number in 1..=requests {
     sheet = desk.sheet(number: number)
-    given = desk.cy.send(Server.requests.one(number)).graded
-      .map(it => "{it.details.size} v{it.version.number}")
+    request = desk.cy.send(Server.requests.one(number))
+    given = request.graded.map(it => "{it.details.size} v{it.version.number}")
     lines.push(
       request_line(sheet.refusal is none, sheet.sizes.map(it => it.refusal is none), given)
     )
+    lines.push("offers reopening {request.allowed.has(:reopen)}")
   }
 
   lines

@@ -266,6 +266,18 @@ pub fn reopens_only_latest(before: State, after: State) -> Bool {
   })
 }
 
+// It could undo a later grading too. A request is closed on its panel's current version, so any
+// higher one came after that.
+pub fn reopens_only_ungraded(before: State, after: State) -> Bool {
+  after.requests.all_changes(before.requests, (_, old_request, _) => {
+    request = old_request else return true
+    request.status != :closed
+      or before.versions.all().under(request.panel_id).to_list().all(((key, version)) => {
+        key.1 <= request.sample.version or version.origin is not :graded(_)
+      })
+  })
+}
+
 fn is_latest(db: State, number: Int, panel_id: Str) -> Bool {
   db.requests
     .all_with_key(it => it.panel, panel_id)

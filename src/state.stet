@@ -312,6 +312,12 @@ pub State is saved_state.Stored {
     )
     proved require kept_latest
 
+    kept_gradings = tx.keeps_rule(
+      "a closed request isn't reopened past a later grading of its panel",
+      rules.reopens_only_ungraded(before, after),
+    )
+    proved require kept_gradings
+
     kept_titles = tx.keeps_rule(
       "a request remembers which of its panel's changes came before it",
       rules.requests_keep_their_place(before, after),

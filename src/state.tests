@@ -864,3 +864,34 @@ test "grading opens no request, and isn't a step" {
     }
   }) == "grading opens no request, and isn't a step"
 }
+
+// Gives the sleeve its next version, as if it had been graded from another size.
+fn force_own_grade(edit db: State) { force_grade(edit db, id: "sleeve") }
+
+test "a closed request isn't reopened past a later grading of its panel" {
+  rule = "a closed request isn't reopened past a later grading of its panel"
+  var before = with_passed_sample()
+  force_grade(edit before)  // Another panel's grading is no reason, and nor is a revision.
+  force_version(edit before, 3, version_with(188))
+  expect broken_rule(before, :checker, db => force_step(edit db, :reopen)) == ""
+
+  force_own_grade(edit before)
+  if each(true, false) { force_version(edit before, 5, version_with(176)) }
+  expect broken_rule(before, :checker, db => force_step(edit db, :reopen, sample_of(4))) == rule
+}
+
+// Request 1 was closed, its sleeve was graded to version 3, and an earlier release reopened it.
+pub fn with_reopening_past_grading() -> State {
+  var db = with_passed_sample()
+  force_own_grade(edit db)
+  force_step(edit db, :reopen, sample_of(3))
+  db
+}
+
+test "a request that an earlier release reopened past a grading goes on as before" {
+  var before = with_reopening_past_grading()
+  for step in [Step.send_back, :reopen, :send_back, :close, :reopen, :withdraw] {
+    expect broken_rule(before, :admin, db => force_step(edit db, step, sample_of(3))) == ""
+    force_step(edit before, step, sample_of(3))
+  }
+}
