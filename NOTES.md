@@ -50,6 +50,7 @@ Requests:
 - A sample is always of a version that its panel has.
 - A panel has at most one open request.
 - A closed request is never reopened past a later one for its panel that wasn't withdrawn.
+- A closed request is never reopened past a later grading of its panel.
 - A request is only closed on a sample of the panel's current version. Either it has been sent for
   knitting, or its first step passes that sample straight away.
 - A sample is only passed straight away if both its width and its length are within tolerance, and
@@ -108,6 +109,9 @@ Requests:
 - A closed request can be reopened, until its panel has a higher-numbered one that wasn't withdrawn.
   The refusal and its screen then name the highest. One that's already open goes on as usual, and a
   withdrawn one can't be reopened.
+- Nor can a closed request be reopened once its panel has been given a graded version since, even if
+  that has been replaced. The refusal and its screen say to report the sample afresh. If there's a
+  later request too, the screen gives both reasons, and the refusal names that request.
 - In a search, a word that's a panel's size, such as “m”, only matches a whole word.
 - A panel can't be given another's style, name and size, whatever their capitals, spacing or
   invisible characters. Two that already match can still be used, until someone renames one.

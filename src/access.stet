@@ -70,6 +70,14 @@ pub fn last_graded(db: State, _user: User, panel_id: Str) -> (Int, Grade)? {
   none
 }
 
+// Whether any of a panel's versions that came after this one was graded.
+pub fn is_graded_after(db: State, _user: User, panel_id: Str, number: Int) -> Bool {
+  db.versions.all()
+    .under(panel_id)
+    .to_list()
+    .any(((key, saved)) => key.1 > number and saved.origin is :graded(_))
+}
+
 // Returns the panel and number of each version that was graded from a request, in that order.
 pub fn graded_from(db: State, _user: User, request: Int) -> List<(Text, Int)> {
   db.versions.all_with_key(it => it.graded_from, request).keys()

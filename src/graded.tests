@@ -9,8 +9,9 @@ import ./grading {
   counts, sized_sleeves, spot_on, Sleeves, aran, for_large, for_small, grading, grading_both,
   passed_sleeve,
 }
-import ./main { play }
+import ./main { Lag, only_winner, play, race }
 import ./requests { type_size }
+import ./state { with_reopening_past_grading }
 import ./versions { revision }
 
 // The S's version 2 is 92 × 188, and the L's is 116 × 216.
@@ -194,16 +195,18 @@ test "a panel's intended size is the latest, from a request or from a graded ver
     _ = desk.raj.send(revision(desk.small, 3, 176))
     expect small_target(desk) == graded
 
-    // Either a new request or one that's reopened comes after the grading.
-    if each(true, false) {
-      desk.withdraw(desk.report(desk.small))
-    } else {
-      knitted = Measurement { version: 4, measured: Dimensions { width: 37.0, length: 44.0 } }
-      desk.di.send(Server.checking.reopen(as_seen(desk.di, 2), knitted, ""))
-    }
-
+    knitted = Measurement { version: 4, measured: Dimensions { width: 37.0, length: 44.0 } }
+    expect desk.di.send(Server.checking.reopen(as_seen(desk.di, 2), knitted, "")) fails e
+      and e.message == graded_since
+    expect small_target(desk) == graded
+    desk.withdraw(desk.report(desk.small))
     expect small_target(desk) == requested
   })
+}
+
+test "a request that an earlier release reopened past a grading gives the intended size" {
+  target = latest_target(with_reopening_past_grading(), backend.fake_user("ann"), "sleeve")
+  expect target?.intended == Dimensions { width: 40.0, length: 49.0 }
 }
 
 // ## Reopening
@@ -242,5 +245,24 @@ test "a request that was closed before its panel was graded can't be reopened to
     tab.click("It's right")
     expect tab.address() == "/requests/5" and tab.is_visible(offer)
     desk.di.send(reopening(desk.di, 1, 56.0))
+  })
+}
+
+test "of a grading and a reopening that arrive at once, only one is taken" (lags: [Lag; 2])
+    with scenarios {
+  set_time_limit(2m)
+  play(() => {
+    desk = with_small_passed()
+    sheet = desk.sheet()
+    knitted = Measurement { version: 2, measured: Dimensions { width: 37.0, length: 53.0 } }
+    reopen = Server.checking.reopen(as_seen(desk.di, 4), knitted, "")
+    winner = only_winner(race(lags, i => if i == 0 {
+      desk.pia.post_call(grading(sheet, [for_small(sheet)]))
+    } else {
+      desk.di.post_call(reopen)
+    }))
+
+    expect (desk.rows().0, desk.di.send(Server.requests.one(4)).status)
+      == if winner == 0 { ([188, 212, 200], :closed) } else { ([212, 200], :to_correct) }
   })
 }

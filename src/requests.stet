@@ -32,8 +32,8 @@ pub data ShownEntry {
 pub type FormerTitle = reported_as(Text) | earliest_known(Text)
 
 // `knitted` is the version that the sample is of, `allowed` has the steps that this user can take
-// now, and `history` is oldest first. `superseded_by` keeps it from being reopened.
-// `step_limit` and `comment_limit` say so once it has reached either.
+// now, and `history` is oldest first. `superseded_by` and `is_graded_since` each keep it from being
+// reopened. `step_limit` and `comment_limit` say so once it has reached either.
 pub data ShownRequest {
   standing: Standing,
   status: Status,
@@ -44,6 +44,7 @@ pub data ShownRequest {
   allowed: List<Step>,
   offers_grading: Bool,
   superseded_by: Int?,
+  is_graded_since: Bool,
   step_limit: Text?,
   comment_limit: Text?,
   graded: List<GradedSize>,
@@ -65,6 +66,7 @@ export query one(user: User, db: State, number: Int) -> ShownRequest {
     ),
     offers_grading: request.status is :closed and access.does(user, :programming),
     superseded_by: steps.superseded_by(db, user, number, request),
+    is_graded_since: steps.is_graded_since(db, user, request),
     step_limit: steps.limit_reached(request),
     comment_limit: comment_limit_reached(db, number),
     graded: graded.sizes_given(db, user, number),

@@ -65,6 +65,10 @@ pub fn refusal(db: State, user: User, number: Int, request: Request, step: Step)
     return "Request {later} came later for this panel, so this one can't be reopened."
   }
 
+  if is_graded_since(db, user, request) {
+    return "This panel has been graded since this request was closed, so it can't be reopened. Report the sample afresh."
+  }
+
   if step is :close | :withdraw { none } else { limit_reached(request) }
 }
 
@@ -86,6 +90,13 @@ pub fn superseded_by(db: State, user: User, number: Int, request: Request) -> In
   if request.status is not :closed { return none }
   latest = try access.latest_request(db, user, request.panel_id)
   if latest > number { latest } else { none }
+}
+
+// Whether a closed request's panel has been graded since. Its sample is of the version that was
+// current then.
+pub fn is_graded_since(db: State, user: User, request: Request) -> Bool {
+  request.status is :closed
+    and access.is_graded_after(db, user, request.panel_id, request.sample.version)
 }
 
 fn whose_turn(db: State, user: User, number: Int, request: Request) -> Text {

@@ -80,7 +80,9 @@ view Grading(latest: Sheet) {
   fn show_latest() {
     take_in_latest()
     for id, edit entry in @entries {
-      if not (latest.refusal is none and listed(latest, id) is some(size) and size.refusal is none) {
+      if not (latest.refusal is none
+          and listed(latest, id) is some(size)
+          and size.refusal is none) {
         entry = Entry { width: entry.width, length: entry.length }
       }
     }

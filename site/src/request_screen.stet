@@ -118,6 +118,14 @@ view Closed(request: ShownRequest) {
       </span>
     </p>
   }
+  if request.is_graded_since {
+    <p class="alert">
+      <span>
+        "This panel has been graded since this request was closed, so it can't be reopened. "
+        <a href="/panels/{request.panel.id}/report">"Report the sample afresh."</a>
+      </span>
+    </p>
+  }
   if request.allowed.has(:reopen) {
     <details class="card">
       <summary>"Reopen it with a later sample"</summary>
