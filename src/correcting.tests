@@ -1,6 +1,9 @@
 import calls { ExportCall }
+import test_tabs { css }
 import server/scenarios { TestClient, kill, start }
+import ../share/samples { Dimensions, Sample }
 import ./checking { as_seen, Desk, desk_with_long_sleeve, remeasuring, reporting, sample_of }
+import ./grading { counts, sized_sleeves, spot_on }
 import ./main { Lag, only_winner, play, race }
 import ./panels { add_sleeve }
 import ./people { checker, programmer }
@@ -85,5 +88,58 @@ test "a correction is issued once, even if the server crashes or its disk fails"
     start([])
     expect row_counts(pia, panel_id) == [200, 212]
     expect pia.send(Server.requests.one(1)).history.map(entry => entry.step) == [:report, :issue]
+  })
+}
+
+// ## A correction whose request is withdrawn
+
+// Gives the warnings on a panel's screen, having checked that its current ticket has the same.
+pub fn warnings(by: TestClient, id: Str) -> List<Text> {
+  tab = by.open_tab("/panels/{id}")
+  shown = tab.texts(css(".alert"))
+  tab.click("Knitting ticket")
+  expect tab.texts(css(".ticket .alert")) == shown
+  tab.close()
+  shown
+}
+
+pub fn withdrawal_warning(number: Int) -> Text {
+  "This version is a correction for request {number}, which has been withdrawn. Check it before knitting."
+}
+
+test "a correction warns once its request is withdrawn, until it's replaced or passed"
+    with scenarios, test_tabs {
+  play(() => {
+    desk = sized_sleeves()
+    mistyped = Sample {
+      ..spot_on(1, 43.0, 56.0),
+      measured: Dimensions { width: 43.0, length: 65.0 },
+    }
+
+    expect desk.cy.send(reporting(desk.large, mistyped)) == 4
+    expect desk.pia.send(Server.correcting.issue(as_seen(desk.pia, 4), 108, 188, "")) == 2
+    expect warnings(desk.cy, desk.large) == []
+
+    desk.withdraw(4)
+    for _ in 0..2 {
+      expect warnings(desk.cy, desk.large) == [withdrawal_warning(4)]
+      expect warnings(desk.cy, desk.small) == [] and desk.rows() == ([200], [188, 224])
+      kill()
+      start([])
+    }
+
+    tab = desk.cy.open_tab("/panels/{desk.large}/versions/1")
+    expect tab.texts(css(".alert")) == ["This is an old version. The current one is 2."]
+    tab.visit("/panels/{desk.large}/versions/2")
+    tab.click("request 4")
+    expect tab.is_visible("This request was withdrawn.")
+
+    if each(true, false) {
+      _ = desk.pia.send(Server.versions.revise(desk.large, 2, counts(108, 224), "It was right"))
+    } else {
+      _ = desk.cy.send(Server.checking.pass(desk.large, spot_on(2, 43.0, 47.0), ""))
+    }
+
+    expect warnings(desk.cy, desk.large) == []
   })
 }
