@@ -1,11 +1,12 @@
 // The real server against a plain model of one sleeve, which is written from NOTES.md and shares no
 // code with it. A server that refused everything would keep every rule, but wouldn't match this.
 import calls { Seen }
+import test_tabs
 import server/scenarios { Reply, TestClient }
 import ../share/samples { Measurement, Sample, Span }
 import ./account { signed_in }
 import ./checking { sample_of }
-import ./correcting { row_counts }
+import ./correcting { row_counts, warnings, withdrawal_warning }
 import ./desk
 import ./main { Lag, play, race }
 import ./panels { add_sleeve, sleeve_counts }
@@ -28,8 +29,9 @@ table Person | shown: Str {
 // `history` has a line such as "cy report" for each step.
 data PlainRequest { status: Status, sample: Sample, history: List<Text> }
 
-// `rows` has each version's count. Both lists start with number 1.
-data Model { rows: List<Int> = [212], requests: List<PlainRequest> = [] }
+// `rows` has each version's count. Both lists start with number 1. `answers` is the request that
+// the current version is a correction for.
+data Model { rows: List<Int> = [212], requests: List<PlainRequest> = [], answers: Int? = none }
 
 // `seen` is what the caller's screen shows. A deed uses only the fields it needs.
 data Call { deed: Deed, by: Person, seen: Standing, sample: Sample, rows: Int, note: Text }
@@ -86,7 +88,11 @@ fn Model.allows(self, call: Call) -> Bool {
 // Returns false, and changes nothing, if the call should be refused.
 fn Model.apply(edit self, call: Call) -> Bool {
   if not @allows(call) { return false }
-  if call.deed is :issue | :revise { @rows.push(call.rows) }
+  if call.deed is :issue | :revise {
+    @rows.push(call.rows)
+    @answers = if call.deed is :issue { call.seen.number } else { none }
+  }
+
   if call.deed is :revise { return true }
 
   line: Text = "{call.by.shown} {call.deed.name}"
@@ -107,6 +113,13 @@ fn Model.apply(edit self, call: Call) -> Bool {
   }
 
   true
+}
+
+// Returns the request that the sleeve's screen and ticket should warn of.
+fn Model.warns_of(self) -> Int? {
+  number = try @answers
+  is_passed = @requests.any(it => it.status is :closed and it.sample.version == @rows.size)
+  if @requests[number - 1].status is :withdrawn and not is_passed { number } else { none }
 }
 
 // ## What people try
@@ -207,7 +220,9 @@ fn Factory.shown(self) -> Model {
     PlainRequest { status: request.status, sample: request.sample, history }
   })
 
-  Model { rows: row_counts(cy, @panel_id).reversed(), requests }
+  origin = cy.send(Server.panels.one(@panel_id)).current.origin
+  answers = if origin is :corrected(number) { some(number) } else { none }
+  Model { rows: row_counts(cy, @panel_id).reversed(), requests, answers }
 }
 
 // Takes each action in both the server and a model, and returns the model.
@@ -269,6 +284,40 @@ test "the server agrees with the model on either side of a request's 200th step"
     later =
       plain([:send_back, :close, :reopen, :issue, :reopen, :close, :reopen, :withdraw, :report])
     _ = open_factory().work_through(plain([:report]) + changes + later)
+  })
+}
+
+// A request starts with a report or a reopening, gets an answer, and ends.
+data Round { is_reopening: Bool, is_corrected: Bool, is_withdrawn: Bool, then: Sequel }
+type Sequel = nothing | pass | revise
+
+fn Round.actions(self) -> List<Action> {
+  steps = plain([
+    if @is_reopening { :reopen } else { :report },
+    if @is_corrected { :issue } else { :send_back },
+    if @is_withdrawn { :withdraw } else { :close },
+  ])
+
+  match @then {
+    :nothing => steps
+    :pass => steps + [Action { deed: :pass, twist: :plain, length: :just_in }]
+    :revise => steps + [Action { deed: :revise, twist: :far_count, length: :long }]
+  }
+}
+
+test "a sleeve warns just while it has an unpassed correction for a withdrawn request" (
+  rounds: [Round; 4],
+) with scenarios, test_tabs {
+  set_time_limit(5m)
+  play(() => {
+    factory = open_factory()
+    var model = Model {}
+    for action in rounds.flat_map(round => round.actions()) {
+      call = model.call_for(action)
+      expect was_accepted(factory.send(call)) == model.apply(call)
+      expect warnings(factory.people[0], factory.panel_id)
+        == if model.warns_of() is some(number) { [withdrawal_warning(number)] } else { [] }
+    }
   })
 }
 
