@@ -112,6 +112,9 @@ Requests:
 - Nor can a closed request be reopened once its panel has been given a graded version since, even if
   that has been replaced. The refusal and its screen say to report the sample afresh. If there's a
   later request too, the screen gives both reasons, and the refusal names that request.
+- While a panel's current version is a correction whose request has been withdrawn, and no request
+  that's closed now passed it, its panel's screen and its ticket warn, and name that request. It
+  stays current, and nothing is refused for it.
 - In a search, a word that's a panel's size, such as “m”, only matches a whole word.
 - A panel can't be given another's style, name and size, whatever their capitals, spacing or
   invisible characters. Two that already match can still be used, until someone renames one.

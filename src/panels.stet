@@ -34,12 +34,14 @@ fn listed(db: State, user: User, id: Str, panel: Panel) -> PanelRow {
   PanelRow { id, details: panel.details, current: panel.current, program }
 }
 
-// `versions` has them all, newest first. `is_overtaken` warns of a current one that was graded.
+// `versions` has them all, newest first. `is_overtaken` warns of a current one that was graded, and
+// `withdrawn_request` of one that's a correction.
 pub data ShownPanel {
   id: Text,
   details: Details,
   current: ShownVersion,
   is_overtaken: Bool,
+  withdrawn_request: Int?,
   versions: List<ShownVersion>,
 }
 
@@ -52,9 +54,18 @@ pub fn shown(db: State, user: User, id: Str) -> ShownPanel {
     details: panel.details,
     current: versions.shown(db, panel.current, access.version(db, user, id, panel.current)),
     is_overtaken: graded.is_overtaken(db, user, id),
+    withdrawn_request: withdrawn_request(db, user, id, panel.current),
     versions: access.versions(db, user, id)
       .map(((number, saved)) => versions.shown(db, number, saved)),
   }
+}
+
+// Returns the request that a panel's current version is a correction for, if that has been
+// withdrawn and the version hasn't been passed.
+fn withdrawn_request(db: State, user: User, id: Str, current: Int) -> Int? {
+  :corrected(number) = access.version(db, user, id, current).origin else return none
+  is_withdrawn = access.request(db, user, number).status is :withdrawn
+  if is_withdrawn and access.passed_by(db, user, id) is none { number } else { none }
 }
 
 pub data ShownChange { was: Details, became: Details, author: Text, at: Moment }

@@ -21,12 +21,6 @@ pub view GradedFrom(version: ShownVersion) {
   }
 }
 
-pub view OvertakenWarning() {
-  <p class="alert warning">
-    "The size that this version was graded from has been sampled again since."
-  </p>
-}
-
 pub view GradedSizes(given: List<GradedSize>) {
   <section class="card stack graded-sizes">
     <h2>"Graded from this request"</h2>

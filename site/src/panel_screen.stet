@@ -8,10 +8,11 @@ import ../../src/account
 import ../../src/desk { RequestRow }
 import ../../src/panels { ShownChange }
 import ../../src/versions { ShownVersion }
-import ./graded_versions { GradedFrom, OvertakenWarning }
+import ./graded_versions { GradedFrom }
 import ./layout { Heading, Shell }
 import ./program_cards { ProgramCards, TicketLink }
 import ./status_badge { StatusBadge }
+import ./version_warnings { VersionWarnings }
 import ./wording
 
 view PanelScreen(id: Text) at "/panels/{id}" in Shell {
@@ -45,7 +46,7 @@ view PanelScreen(id: Text) at "/panels/{id}" in Shell {
       <h2>"Version {@panel.current.number} is current"</h2>
       <TicketLink panel_id={id} number={@panel.current.number}/>
     </div>
-    if @panel.is_overtaken { <OvertakenWarning/> }
+    <VersionWarnings panel={@panel}/>
     <ProgramCards program={@panel.current.program}/>
     <GradedFrom version={@panel.current}/>
   </section>

@@ -4,9 +4,10 @@ import icons { Icon }
 import locale
 import ../../src/panels
 import ../../src/versions
-import ./graded_versions { GradedFrom, OvertakenWarning }
+import ./graded_versions { GradedFrom }
 import ./layout { Heading, Shell }
 import ./program_cards { ProgramCards }
+import ./version_warnings { VersionWarnings }
 
 const blanks: List<Text> = ["Knitted by", "Machine", "Measured width, cm", "Measured length, cm"]
 
@@ -29,8 +30,8 @@ view TicketScreen(id: Text, number: Int) at "/panels/{id}/versions/{number}" in 
       <p class="alert warning">
         "This is an old version. The current one is {@panel.current.number}."
       </p>
-    } else if @panel.is_overtaken {
-      <OvertakenWarning/>
+    } else {
+      <VersionWarnings panel={@panel}/>
     }
     <ProgramCards program={@version.program}/>
     <GradedFrom version={@version}/>
