@@ -311,13 +311,16 @@ test "a sleeve warns just while it has an unpassed correction for a withdrawn re
   set_time_limit(5m)
   play(() => {
     factory = open_factory()
+    (cy, id) = (factory.people[0], factory.panel_id)
     var model = Model {}
     for action in rounds.flat_map(round => round.actions()) {
       call = model.call_for(action)
       expect was_accepted(factory.send(call)) == model.apply(call)
-      expect warnings(factory.people[0], factory.panel_id)
-        == if model.warns_of() is some(number) { [withdrawal_warning(number)] } else { [] }
+      expect cy.send(Server.panels.one(id)).withdrawn_request == model.warns_of()
     }
+
+    expect warnings(cy, id)
+      == if model.warns_of() is some(number) { [withdrawal_warning(number)] } else { [] }
   })
 }
 
