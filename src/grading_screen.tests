@@ -282,3 +282,32 @@ test "what was typed outlasts a time when its size can't be graded" with scenari
     expect intended(tab, "S") == ["38.0", "49.0"] and not tab.is_checked("Grade S")
   })
 }
+
+test "a click on the suggested count picks its size" with scenarios, test_tabs {
+  play(() => {
+    desk = sized_sleeves()
+    tab = desk.pia.open_tab("/requests/1/grade")
+    expect tab.is_checked("188 rows for S")
+    tab.click("188 rows for S")
+    expect tab.is_checked("Grade S")
+    tab.click("Grade L")
+    tab.click(press)
+    expect [copy desk.small, copy desk.large]
+        .map(id => desk.cy.send(Server.panels.one(id)).current.program)
+        .map(program => (Int(program.stitches.total), Int(program.rows.total)))
+      == [(92, 188), (108, 236)]
+  })
+}
+
+test "a click on the count that shows as selected replaces an earlier choice"
+    with scenarios, test_tabs {
+  play(() => {
+    tab = sized_sleeves().pia.open_tab("/requests/1/grade")
+    tab.click("176 rows for S")
+    tab.type("Intended length of S, cm", "47.5")
+    expect tab.is_checked("188 rows for S")
+    tab.click("188 rows for S")
+    tab.type("Intended length of S, cm", "46.5")
+    expect summary(tab) == ["S: version 2, 92 × 188"]
+  })
+}

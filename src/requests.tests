@@ -247,6 +247,22 @@ test "the second of two programmers is told that the first got there" with scena
   })
 }
 
+test "in a correction, a click on the count that shows as selected replaces an earlier choice"
+    with scenarios, test_tabs {
+  play(() => {
+    Desk { pia, cy, .. } = desk_with_long_sleeve()
+    tab = pia.open_tab("/requests/1")
+    tab.click("188 rows")
+    cy.send(remeasuring(cy, sample_of(1, 51.5)))
+    wait(15s)
+    expect tab.is_checked("200 rows")
+    tab.click("200 rows")
+    cy.send(remeasuring(cy, sample_of(1, 53.0)))
+    wait(15s)
+    expect tab.is_visible("Issue version 2: 100 × 200")
+  })
+}
+
 test "new figures replace the choices, and stop a press that was meant for the old ones"
     with scenarios, test_tabs {
   play(() => {
