@@ -74,7 +74,7 @@ fn Model.perform(edit self, desk: Sleeves, tab: BrowserTab, action: Action) {
       @length = fit.length
     }
     :choose => {
-      rows = counts_at(tab, ".count:not(:has(:checked))").get(position) else return
+      rows = counts_at(tab, ".count").get(position) else return
       tab.click("{rows} rows for S")
       @rows = rows
     }
