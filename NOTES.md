@@ -78,6 +78,8 @@ Requests:
   it again when replacing a sample's figures.
 - The desk suggests keeping a count whose size is within tolerance. Otherwise it suggests the nearer
   choice, and the larger of two that are equally near.
+- In a correction or a grading, a click on a count replaces the earlier choice, even if that count
+  already showed as selected.
 - A sample that's exactly the intended size can't be sent for correction.
 - The report form offers “It's right” whenever both sizes are within tolerance, and its note is
   optional. Enter in a field still sends the sample to the programmers.
@@ -141,8 +143,8 @@ Grading:
 - A size that can be graded gets a warning for its width or length if its current count's expected
   size, as rounded, differs from the intended size by more than a quarter of the intended size. That
   shows once it has both intended figures, whether or not it's picked, and it can still be issued.
-- Each size starts unpicked, with its latest intended size. Typing in it or choosing a count picks it.
-  What's entered there isn't kept through a reload.
+- Each size starts unpicked, with its latest intended size. Typing in it picks it, and so does a
+  click on any of its counts. What's entered there isn't kept through a reload.
 - A width or length that the programmer hasn't typed is the size's latest, as of the version that its
   row shows. What they typed stays, even while that size can't be graded. A row that takes in a new
   version or intended size forgets the counts that they chose, even if they typed both figures.

@@ -23,13 +23,14 @@ pub view Choices(scaling: Scaling, direction: Direction, chosen: Total?, on.choo
     </legend>
     <div class="options">
       for total in scaling.choices() {
+        // A click on the one that's already selected isn't a change, but it's still a choice.
         <label class="option">
           <input
             type="radio"
             name="choice-{direction.name}"
             aria-label={wording.amount(total, direction)}
             checked={chosen == total}
-            on.change={on.choose(total)}
+            on.click={on.choose(total)}
           />
           <Choice scaling={scaling} direction={direction} total={total}/>
         </label>

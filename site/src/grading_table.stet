@@ -155,13 +155,14 @@ view Offered(row: SizeRow, direction: Direction, chosen: Total?, on.choose: Tota
     <small class="scaled">"Scaled: {offered.scaled().text().with_commas()}"</small>
     for total in offered.choices() {
       is_fine = offered.would_pass(total)
+      // A click on the one that's already selected isn't a change, but it's still a choice.
       <label class="count">
         <input
           type="radio"
           name="choice-{direction.name}-{row.size.standing.id}"
           aria-label="{wording.amount(total, direction)} for {name}"
           checked={chosen == total}
-          on.change={on.choose(total)}
+          on.click={on.choose(total)}
         />
         <b>{total.with_commas()}</b>
         <span class="outcome" class.success={is_fine} class.danger={not is_fine}>
