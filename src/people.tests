@@ -65,7 +65,7 @@ test "an admin can disable another, even the first, but not themselves" with sce
 
 // ## Names
 
-fn renaming(by: TestClient, name: Str) -> ExportCall<UserName> {
+pub fn renaming(by: TestClient, name: Str) -> ExportCall<UserName> {
   Server.account.rename(Edit.of(by.send(Server.account.me()).name, name))
 }
 
@@ -73,7 +73,7 @@ fn names_listed(admin: TestClient) -> List<Text> {
   admin.send(Server.people.list()).map(person => copy person.name).sorted()
 }
 
-const taken = "Someone else already has that name."
+pub const taken = "Someone else already has that name."
 
 test "nobody takes a colleague's name, even once they've left, but may respell their own"
     with scenarios {

@@ -1,0 +1,125 @@
+// Characters that show as nothing aren't writing, in a name, a panel's details or a reason.
+import calls { Edit }
+import test_tabs { css }
+import server/scenarios { Reply }
+import ../share/panel_details { Details }
+import ./account { signed_in }
+import ./checking { as_seen, closing, Desk, desk_with_long_sleeve }
+import ./correcting { issuing }
+import ./grading { add_size, aran, counts, for_size, grading, sized_sleeves }
+import ./main { play }
+import ./panels { NewPanel }
+import ./people { checker, renaming, taken }
+import ./requests
+import ./versions
+
+const blanks: List<Text> = ["\u{fffc}", "\u{200e}", "\u{2800}", "\u{3164}", "\u{200b}"]
+
+fn blank(field: Str) -> Text { "The {field} needs something that can be seen." }
+fn reversed(field: Str) -> Text { "The {field} can't have a right-to-left override (U+202E)." }
+
+test "an invisible character doesn't make a colleague's name a new one" with scenarios {
+  play(() => {
+    (_, di) = (checker("cy"), checker("di"))
+    for name in ["cy\u{fffc}", "cy\u{fff9}", "cy\u{2800}", "cy\u{1}"] {
+      expect di.send(renaming(di, name)) fails e and e.message == taken
+    }
+
+    expect di.send(renaming(di, "\u{202e}yc\u{202c}")) fails e and e.message == reversed("name")
+    for name in ["Zoë", "李"] { expect di.send(renaming(di, name)) == name }
+  })
+}
+
+test "an invisible character makes neither a second M, nor another style or yarn"
+    with scenarios, test_tabs {
+  play(() => {
+    desk = sized_sleeves()
+    twin = NewPanel { details: aran("M\u{fffc}"), program: counts(116, 236) }
+    expect desk.pia.send(Server.panels.add(twin)) fails e
+      and e.message == "There's already a panel called Aran · Sleeve · M."
+
+    pasted = Details { ..aran("XL"), style: "Aran\u{fffc}", yarn: "Lambswool\u{fffc}" }
+    _ = add_size(desk.pia, pasted, counts(116, 236))
+    expect desk.pia.open_tab("/requests/1/grade").texts(css(".size b")) == ["S", "L", "XL"]
+    sheet = desk.sheet()
+    expect desk.pia.send(grading(sheet, [for_size(sheet, "XL", 46.4, 62.0, 116, 248)])) == 1
+  })
+}
+
+// Some blanks don't fit a name's type, so they can only be sent from the page.
+test "a person's name isn't only invisible characters" with scenarios, test_tabs {
+  play(() => {
+    (admin, name) = (signed_in("admin"), each(blanks))
+    tab = admin.open_tab("/account")
+    tab.type("Your name", name)
+    tab.click("Change name")
+    expect tab.count(css(".field-error")) == 1
+    tab.visit("/people")
+    tab.type("Their name", name)
+    tab.type("Their email", "new@example.com")
+    tab.click("Invite")
+    expect tab.count(css(".field-error")) == 1
+    expect admin.send(Server.people.list()).map(it => copy it.name) == ["Admin"]
+  })
+}
+
+fn with_field(details: Details, field: Str, text: Str) -> Details {
+  match field {
+    "style" => Details { ..details, style: text }
+    "name" => Details { ..details, name: text }
+    "size" => Details { ..details, size: text }
+    else => Details { ..details, yarn: text }
+  }
+}
+
+test "a panel isn't given a blank style, name or size, nor any detail that's reversed"
+    with scenarios {
+  play(() => {
+    desk = sized_sleeves()
+    for field in ["style", "name", "size", "yarn"] {
+      var refused: List<(Text, Text)> = [("\u{202e}LX\u{202c}", reversed(field))]
+      if field != "yarn" { refused += blanks.map(text => (copy text, blank(field))) }
+      for (text, message) in refused {
+        added = NewPanel { details: with_field(aran("XL"), field, text), program: counts(116, 236) }
+        expect desk.pia.send(Server.panels.add(added)) fails e and e.message == message
+        edited = Edit.of(aran("S"), with_field(aran("S"), field, text))
+        expect desk.pia.send(Server.panels.update(desk.small, edited)) fails e
+          and e.message == message
+      }
+    }
+
+    // A yarn may be blank.
+    for yarn in blanks { desk.edit_details(desk.small, Details { ..aran("S"), yarn }) }
+  })
+}
+
+type Reason = comment | revise | send_back | withdraw | close
+
+// Gives a desk whose request 1 is ready for a call that takes this reason.
+fn desk_for(reason: Reason) -> Desk {
+  desk = desk_with_long_sleeve()
+  if reason is :close { _ = desk.pia.send(issuing(desk.pia, 200)) }
+  desk
+}
+
+fn give(desk: Desk, reason: Reason, note: Str) -> Reply {
+  Desk { pia, cy, panel_id } = desk
+  match reason {
+    :comment => cy.post_call(Server.requests.comment(1, note))
+    :revise => pia.post_call(Server.versions.revise(panel_id, 1, counts(100, 200), note))
+    :send_back => pia.post_call(Server.correcting.send_back(as_seen(pia), note))
+    :withdraw => cy.post_call(Server.checking.withdraw(as_seen(cy), note))
+    :close => cy.post_call(closing(cy, 2, 62.5, note))
+  }
+}
+
+test "a comment or a required reason isn't only invisible characters" with scenarios {
+  play(() => {
+    reason = each(Reason.all)
+    desk = desk_for(reason)
+    as_empty = give(desk, reason, "")
+    expect as_empty.status() == 400
+    for note in blanks { expect give(desk, reason, note).body == as_empty.body }
+    expect give(desk, reason, "\u{200e}Agreed").status() == 200
+  })
+}
