@@ -1,8 +1,10 @@
 // Characters that show as nothing aren't writing, in a name, a panel's details or a reason.
 import calls { Edit }
 import test_tabs { css }
+import unicode
 import server/scenarios { Reply }
-import ../share/panel_details { Details }
+import ../share/invisible
+import ../share/panel_details { Details, label_key }
 import ./account { signed_in }
 import ./checking { as_seen, closing, Desk, desk_with_long_sleeve }
 import ./correcting { issuing }
@@ -11,6 +13,7 @@ import ./main { play }
 import ./panels { NewPanel }
 import ./people { checker, renaming, taken }
 import ./requests
+import ./search { Search }
 import ./versions
 
 const blanks: List<Text> = ["\u{fffc}", "\u{200e}", "\u{2800}", "\u{3164}", "\u{200b}"]
@@ -122,4 +125,45 @@ test "a comment or a required reason isn't only invisible characters" with scena
     for note in blanks { expect give(desk, reason, note).body == as_empty.body }
     expect give(desk, reason, "\u{200e}Agreed").status() == 200
   })
+}
+
+// ## Every character
+
+// This takes README.md's list from Unicode's ranges, which the code doesn't use.
+fn all_invisible() -> Set<Int> {
+  var codes = Set.of([0xfffc, 0x2800])
+  for property in ["White_Space", "Cc", "Cf", "Default_Ignorable_Code_Point"] {
+    ranges = unicode.property_ranges(property) else panic("Unicode has that property")
+    for range in ranges.chunks(2) {
+      for code in range[0]..=range[1] { codes.add(code) }
+    }
+  }
+
+  codes
+}
+
+test "the invisible characters are just the ones that README.md gives" {
+  codes = all_invisible()
+  for code in 0..=0x10ffff {
+    if Char.of(code) is some(c) { expect invisible.is_invisible(c) == codes.has(code) }
+  }
+}
+
+// The last has it between a letter and its accent.
+test "no invisible character is writing, or makes a difference to a name, wherever it is" {
+  for code in all_invisible() {
+    c = Char(code)
+    expect invisible.is_blank("{c} {c}") and not invisible.is_blank("{c}x")
+    for name in ["{c}Zoë", "Z{c}oë", "Zoë{c}", "Zoe{c}\u{308}"] {
+      expect label_key(name) == label_key("zoë")
+    }
+  }
+}
+
+test "no invisible character hides a size from a search" {
+  for code in all_invisible() {
+    pasted = aran("{Char(code)}M{Char(code)}")
+    expect Search(["aran", "m"], [pasted, aran("M")]).matches(pasted.title())
+    expect not Search(["m"], [pasted]).matches(aran("Medium").title())
+  }
 }

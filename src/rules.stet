@@ -1,6 +1,7 @@
 // The tests behind `State.rules`. Each compares the State before a change with the State after it,
 // and reads only the rows that changed.
 import ../share/counts { Program }
+import ../share/invisible
 import ../share/panel_details { Details, label_key }
 import ../share/scaling
 import ./roles { Role }
@@ -19,6 +20,20 @@ pub fn keeps_people_apart(before: State, after: State) -> Bool {
       or after.names.count_by(it => it.name, label_key(name)) == 1
   })
 }
+
+// This isn't on their types, since what an earlier release saved has to open, and may stay as it is.
+pub fn new_names_are_legible(before: State, after: State) -> Bool {
+  after.names.all_new_values(before.names, name => name, name => is_legible(name))
+    and after.panels.all_changes(before.panels, (_, old_panel, new_panel) => {
+      (was, some(details)) = (old_panel?.details, new_panel?.details) else return true
+      (was?.style == details.style or is_legible(details.style))
+        and (was?.name == details.name or is_legible(details.name))
+        and (was?.size == details.size or is_legible(details.size))
+        and (was?.yarn == details.yarn or not invisible.has_override(details.yarn))
+    })
+}
+
+fn is_legible(name: Str) -> Bool { not invisible.is_blank(name) and not invisible.has_override(name) }
 
 pub fn leaves_panels_alone(before: State, after: State) -> Bool {
   after.panels.all_changes(before.panels, (_, _, _) => false)
@@ -130,7 +145,7 @@ pub fn origins_are_true(before: State, after: State) -> Bool {
     version = new_version else return true
     match version.origin {
       :first => key.1 == 1
-      :revised => key.1 > 1 and not version.note.is_blank()
+      :revised => key.1 > 1 and not invisible.is_blank(version.note)
       :corrected(number) => step_taken(before, after, number) == :issue
       :graded(_) => key.1 > 1  // The rules on grading test the rest.
     }
@@ -328,8 +343,8 @@ pub fn steps_have_reasons(before: State, after: State) -> Bool {
       :report | :remeasure | :reopen => sample.measured != sample.intended
       :issue => true
       :pass => sample.is_within_tolerance()
-      :close => sample.is_within_tolerance() or not note.is_blank()
-      :send_back | :withdraw => not note.is_blank()
+      :close => sample.is_within_tolerance() or not invisible.is_blank(note)
+      :send_back | :withdraw => not invisible.is_blank(note)
     }
   })
 }
@@ -367,6 +382,13 @@ pub fn comments_follow_steps(before: State, after: State) -> Bool {
   after.comments.all_changes(before.comments, (key, _, new_comment) => {
     comment = new_comment else return true
     after.requests.get(key.0)?.revision == comment.revision
+  })
+}
+
+pub fn comments_say_something(before: State, after: State) -> Bool {
+  after.comments.all_changes(before.comments, (_, _, new_comment) => {
+    comment = new_comment else return true
+    not invisible.is_blank(comment.text)
   })
 }
 

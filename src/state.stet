@@ -162,6 +162,12 @@ pub State is saved_state.Stored {
     )
     proved require kept_names_apart
 
+    kept_legible = tx.keeps_rule(
+      "a new name isn't blank, and no new name or yarn has a right-to-left override",
+      rules.new_names_are_legible(before, after),
+    )
+    proved require kept_legible
+
     kept_programming = tx.keeps_rule(
       "only a programmer changes a panel or issues a version",
       role.does(:programming) or rules.leaves_panels_alone(before, after),
@@ -293,6 +299,10 @@ pub State is saved_state.Stored {
       rules.comments_follow_steps(before, after),
     )
     proved require kept_comments
+
+    kept_writing =
+      tx.keeps_rule("a comment isn't blank", rules.comments_say_something(before, after))
+    proved require kept_writing
 
     kept_limits = tx.keeps_rule(
       "a request takes at most 200 comments, and after 200 steps can only be ended",

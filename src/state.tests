@@ -65,6 +65,40 @@ test "namesakes from an earlier release can respell their name or leave it, but 
   }
 }
 
+const illegible = "a new name isn't blank, and no new name or yarn has a right-to-left override"
+
+test "a new name can be read, though one that an earlier release saved may stay" {
+  name = each("\u{fffc}", "\u{2800} \u{1}", "\u{202e}yc")
+  expect broken_rule(State {}, :admin, db => db.names.put("bo", name)) == illegible
+  var before = State {}
+  before.names.put("bo", name)
+  for (new_name, broken) in [(Text(name), ""), ("Bo", ""), ("{name}\u{200e}", illegible)] {
+    expect broken_rule(before, :admin, db => db.names.put("bo", new_name)) == broken
+  }
+}
+
+test "a panel's new details can be read, though one that an earlier release saved may stay" {
+  text = each("\u{fffc}", "\u{202e}LX")
+  for (details, broken) in [
+    (Details { ..sleeve(), style: text }, illegible),
+    (Details { ..sleeve(), name: text }, illegible),
+    (sleeve(text), illegible),
+    (Details { ..sleeve(), yarn: text }, if text == "\u{fffc}" { "" } else { illegible }),
+  ] {
+    var saved = with_two_versions()
+    expect broken_rule(saved, :admin, db => force_details(edit db, "sleeve", details)) == broken
+    expect broken_rule(State {}, :admin, db => {
+      db.panels.put("other", Panel { details, current: 1 })
+      db.versions.put(("other", 1), version_with(212, :first))
+    }) == broken
+
+    force_details(edit saved, "sleeve", details)
+    for edited in [Details { ..details, style: "Guernsey" }, Details { ..details, size: "L" }] {
+      expect broken_rule(saved, :admin, db => force_details(edit db, "sleeve", edited)) == ""
+    }
+  }
+}
+
 fn version_with(rows: Int, origin: Origin = :revised) -> Version {
   program = versions.checked(sleeve_counts(100, rows)) catch _ { panic("those don't fit") }
   Version { program, origin, note: "Roomier", author_id: "ann", issued_at: Moment.epoch() }
@@ -343,6 +377,13 @@ test "a comment follows its request's latest step" {
   }
 }
 
+test "a comment isn't blank" {
+  text = each("", " \n", "\u{200e}\u{fffc}")
+  comment = Comment { text, revision: 1, author_id: "ann", at: Moment.epoch() }
+  expect broken_rule(after_steps([:report]), :checker, db => db.comments.put((1, "a"), comment))
+    == "a comment isn't blank"
+}
+
 test "a request can't be answered by the correction from an earlier round" {
   var before = after_steps([:report])
   force_correction(edit before, 188)
@@ -386,7 +427,7 @@ test "version 1 is its panel's first, and no other is" {
 }
 
 test "a revision says why" {
-  unexplained = Version { ..version_with(188), note: each("", " \n") }
+  unexplained = Version { ..version_with(188), note: each("", " \n", "\u{200e}\u{fffc}") }
   expect broken_rule(with_two_versions(), :admin, db => force_version(edit db, 3, unexplained))
     == false_origin
 }
@@ -436,7 +477,7 @@ const no_reason = "a step has its reason, in its sample or in its note"
 fn force_blank_step(edit db: State, step: Step, sample: Sample = sample_of(2)) {
   force_step(edit db, step, sample)
   revision = db.history.count_under(1)
-  _ = db.history.update((1, revision), entry => { entry.note = " " })
+  _ = db.history.update((1, revision), entry => { entry.note = " \u{200e}\u{fffc}" })
 }
 
 test "a sample that's outside tolerance in either direction is only passed with a reason" {
