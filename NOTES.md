@@ -14,6 +14,11 @@ Who may do what:
 - An **admin** may do both jobs. Only an admin invites people, gives roles or sees email addresses.
 - Nobody is given a name that someone else has.
 
+Writing:
+- No new name, comment or required reason is made only of invisible characters, which README.md
+  lists. Nor is a panel's new style, name or size.
+- No new name or panel detail has a right-to-left override.
+
 Counts and versions:
 - Every count that's offered or saved is a whole number of pattern repeats, at least one, plus the
   fixed edge stitches or rows.
@@ -100,6 +105,10 @@ Requests:
 - People's names are compared as panels' are. Someone who is only invited, or has been disabled,
   still has theirs, and withdrawing an invitation frees it. Anyone may respell their own, and an
   invitation can be sent again. That goes for two people who already match, too.
+- A name or a detail that an earlier release saved may stay as it is, even if it's blank or has a
+  right-to-left override. So only the details that an edit changes are checked, but all of a new
+  panel's are, even if they were copied from another size.
+- A yarn or an optional note may be only invisible characters, and then counts as blank.
 - An admin who's added from the server's settings gets the first free name of “Admin”, “Admin 2”
   and so on.
 - Anyone can comment on any request that has room. A comment can't be edited or removed.
@@ -117,7 +126,8 @@ Requests:
 - While a panel's current version is a correction whose request has been withdrawn, and no request
   that's closed now passed it, its panel's screen and its ticket warn, and name that request. It
   stays current, and nothing is refused for it.
-- In a search, a word that's a panel's size, such as “m”, only matches a whole word.
+- In a search, a word that's a panel's size, such as “m”, only matches a whole word. Invisible
+  characters are left out there too, though spacing still separates words.
 - A panel can't be given another's style, name and size, whatever their capitals, spacing or
   invisible characters. Two that already match can still be used, until someone renames one.
 - A panel's screen lists its changes, newest first, with who, when, and the old and new values. One

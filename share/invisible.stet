@@ -16,3 +16,15 @@ pub fn is_blank(text: Str) -> Bool { removed(text).is_empty() }
 
 // What follows a right-to-left override is drawn backwards, so “yc” would read as “cy”.
 pub fn has_override(text: Str) -> Bool { text.contains("\u{202e}") }
+
+// These say why a `field`, such as "size", can't be given this text. One that's optional may be
+// blank.
+pub fn refusal(field: Str, text: Str) -> Text? {
+  if is_blank(text) { return "The {field} needs something that can be seen." }
+  refusal_if_optional(field, text)
+}
+
+pub fn refusal_if_optional(field: Str, text: Str) -> Text? {
+  if not has_override(text) { return none }
+  "The {field} can't have a right-to-left override (U+202E)."
+}

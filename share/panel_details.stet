@@ -1,6 +1,8 @@
 // What tells one panel from another. A form shows the message that follows each `where`.
 import unicode
+import ./invisible
 
+// `panels.check_legible` asks more of a new one. This has to admit all that's already saved.
 pub type Label = Text
   where not unicode.trim(it).is_empty() and it.char_count() <= 60, "Enter up to 60 characters."
 
@@ -33,9 +35,4 @@ pub fn Details.has_yarn_of(self, other: Details) -> Bool {
 }
 
 // Leaves out capitals, spacing and invisible characters. People's names are compared by this too.
-pub fn label_key(label: Str) -> Text { unicode.words(visible(unicode.name_key(label))).join("") }
-
-// Pasted text can bring characters that show as nothing, such as a zero-width space.
-pub fn visible(text: Str) -> Text {
-  unicode.split_where(text, c => unicode.is_default_ignorable(c)).join("")
-}
+pub fn label_key(label: Str) -> Text { unicode.name_key(invisible.removed(label)) }

@@ -2,6 +2,7 @@
 import calls { Edit }
 import error
 import server/backend { Password, Session, User }
+import ../share/invisible
 import ../share/joining { anyone_may_join }
 import ../share/panel_details { label_key }
 import ./access
@@ -19,6 +20,10 @@ pub fn is_name_taken(db: State, name: Str) -> Bool {
 }
 
 pub fn set_name(edit db: State, user_id: Str, name: UserName) {
+  if db.names.get(user_id) != name and invisible.refusal("name", name) is some(reason) {
+    fail calls.invalid(reason, field: "name")
+  }
+
   is_their_own = db.names.get(user_id) is some(own) and label_key(own) == label_key(name)
   if not is_their_own and is_name_taken(db, name) {
     fail calls.invalid("Someone else already has that name.", field: "name")
@@ -62,7 +67,7 @@ export mutation join(
   account_mail.check_can_send()
   backend.sign_up_with_code(edit session, email, password, code, database, (draft, user) => {
     set_name(edit draft.state, user.id, name) catch _ {
-      fail error.bad_request("That name is taken.")
+      fail error.bad_request("That name is taken, or can't be read.")
     }
   })
 }

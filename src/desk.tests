@@ -122,7 +122,7 @@ test "a call that's far larger than any form's is refused unread, and the longes
     expect cy.post_call(Server.desk.list(Query { filter })).status() == 413
 
     // JSON takes six bytes for a control character, and four for an emoji.
-    note = each("\u{1}", "🧶").repeat(2_000)
+    note = each("\u{1}", "🧶").repeat(1_999) + "🧶"
     cy.send(Server.checking.withdraw(seen(cy, 1), note))
     expect cy.send(Server.requests.one(1)).history.last()?.note == note
   })

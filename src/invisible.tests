@@ -53,15 +53,21 @@ test "an invisible character makes neither a second M, nor another style or yarn
 test "a person's name isn't only invisible characters" with scenarios, test_tabs {
   play(() => {
     (admin, name) = (signed_in("admin"), each(blanks))
+    refusal = if name == "\u{200b}" {
+      "Enter a name of up to 100 characters."
+    } else {
+      blank("name")
+    }
+
     tab = admin.open_tab("/account")
     tab.type("Your name", name)
     tab.click("Change name")
-    expect tab.count(css(".field-error")) == 1
+    expect tab.is_visible(refusal)
     tab.visit("/people")
     tab.type("Their name", name)
     tab.type("Their email", "new@example.com")
     tab.click("Invite")
-    expect tab.count(css(".field-error")) == 1
+    expect tab.is_visible(refusal)
     expect admin.send(Server.people.list()).map(it => copy it.name) == ["Admin"]
   })
 }

@@ -5,6 +5,7 @@ import extra/data_table { Query, ServerPage }
 import extra/text_order
 import server/backend { Tx, User }
 import ../share/counts { Program }
+import ../share/invisible
 import ../share/panel_details { Details }
 import ../share/typed_counts { TypedProgram }
 import ./access
@@ -89,6 +90,7 @@ export mutation add(_user: User, edit db: State, edit tx: Tx, panel: NewPanel) -
 
   access.permit(tx, :programming)
   id = tx.new_id()
+  check_legible(panel.details, none)
   check_name_is_free(db, id, panel.details)
   program = versions.checked(panel.program)
   db.panels.insert(id, Panel { details: panel.details, current: 1 })
@@ -113,6 +115,7 @@ export mutation update(
   access.permit(tx, :programming)
   panel = access.panel(db, user, id)
   details = change.over(panel.details)
+  check_legible(details, panel.details)
   is_renamed = details.labels() != panel.details.labels()
   if is_renamed { check_name_is_free(db, id, details) }
   if is_renamed or details.yarn != panel.details.yarn {
@@ -126,6 +129,18 @@ export mutation update(
 
   db.panels.put(id, Panel { ..panel, details })
   details
+}
+
+// A detail that stays as it `was` isn't checked, since an earlier release may have let it in.
+fn check_legible(details: Details, was: Details?) {
+  if was?.style != details.style { refuse(invisible.refusal("style", details.style)) }
+  if was?.name != details.name { refuse(invisible.refusal("name", details.name)) }
+  if was?.size != details.size { refuse(invisible.refusal("size", details.size)) }
+  if was?.yarn != details.yarn { refuse(invisible.refusal_if_optional("yarn", details.yarn)) }
+}
+
+fn refuse(refusal: Text?) {
+  if refusal is some(reason) { fail calls.invalid(reason) }
 }
 
 fn check_name_is_free(db: State, id: Str, details: Details) {

@@ -170,7 +170,8 @@ test "of two renames and an invitation that want one name at once, only one gets
 
 test "the longest name can be saved, though its key is far longer" with scenarios {
   play(() => {
-    (cy, di, name) = (checker("Cy"), checker("Di"), each("\u{fdfa}", "\u{0}").repeat(100))
+    (cy, di) = (checker("Cy"), checker("Di"))
+    name = each("\u{fdfa}".repeat(100), "\u{0}".repeat(99) + "x")
     expect cy.send(renaming(cy, name)) == name
     start([])
     expect di.send(renaming(di, name)) fails e and e.message == taken

@@ -1,6 +1,7 @@
 // A request as the page shows it, and what people say about it.
 import calls
 import server/backend { Tx, User }
+import ../share/invisible
 import ../share/notes { Note }
 import ../share/samples { Sample }
 import ./access
@@ -109,7 +110,7 @@ export mutation comment(user: User, edit db: State, edit tx: Tx, number: Int, no
   access.check_signed_in(tx)
   revision = access.request(db, user, number).revision
   if comment_limit_reached(db, number) is some(reason) { fail calls.invalid(reason) }
-  if note.is_blank() { fail calls.invalid("Write something first.", field: "note") }
+  if invisible.is_blank(note) { fail calls.invalid("Write something first.", field: "note") }
   db.comments.insert((number, tx.new_id()), Comment {
     text: note,
     revision,

@@ -21,7 +21,8 @@ pub fn keeps_people_apart(before: State, after: State) -> Bool {
   })
 }
 
-// This isn't on their types, since what an earlier release saved has to open, and may stay as it is.
+// This isn't on their types, since what an earlier release saved has to open, and may stay as it
+// is.
 pub fn new_names_are_legible(before: State, after: State) -> Bool {
   after.names.all_new_values(before.names, name => name, name => is_legible(name))
     and after.panels.all_changes(before.panels, (_, old_panel, new_panel) => {
@@ -33,7 +34,9 @@ pub fn new_names_are_legible(before: State, after: State) -> Bool {
     })
 }
 
-fn is_legible(name: Str) -> Bool { not invisible.is_blank(name) and not invisible.has_override(name) }
+fn is_legible(name: Str) -> Bool {
+  not invisible.is_blank(name) and not invisible.has_override(name)
+}
 
 pub fn leaves_panels_alone(before: State, after: State) -> Bool {
   after.panels.all_changes(before.panels, (_, _, _) => false)

@@ -1,6 +1,8 @@
 // Finds panels by the words that someone typed.
 import text_search
-import ../share/panel_details { Details, visible }
+import unicode
+import ../share/invisible
+import ../share/panel_details { Details }
 
 // A word such as "m" or "xl" is part of most names. So one that's any panel's size has to match a
 // whole word, and the rest may match part of one.
@@ -23,3 +25,8 @@ pub fn Search.matches(self, text: Str) -> Bool {
 }
 
 fn fold(text: Str) -> Text { text_search.fold(visible(text)) }
+
+// Spacing of any kind tells one word from the next, so that becomes a plain space.
+fn visible(text: Str) -> Text {
+  unicode.split_where(text, c => c.is_space()).map(word => invisible.removed(word)).join(" ")
+}

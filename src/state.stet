@@ -11,6 +11,7 @@ import ./roles { Role }
 import ./rules
 import ./workflow { Status, Step }
 
+// `account.set_name` asks more of a new one. This has to admit all that's already saved.
 pub type UserName = Text
   where not it.is_blank() and it.char_count() <= 100, "Enter a name of up to 100 characters."
 

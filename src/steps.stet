@@ -2,6 +2,7 @@
 // request together with a line of its history.
 import calls { Seen }
 import server/backend { Tx, User }
+import ../share/invisible
 import ../share/notes { Note }
 import ../share/samples { Sample }
 import ./access
@@ -136,5 +137,5 @@ pub fn record(
 }
 
 pub fn check_has_reason(note: Note, question: Str) {
-  if note.is_blank() { fail calls.invalid(question, field: "note") }
+  if invisible.is_blank(note) { fail calls.invalid(question, field: "note") }
 }

@@ -2,6 +2,7 @@
 import calls
 import server/backend { Tx, User }
 import ../share/counts { Count, Direction, Program }
+import ../share/invisible
 import ../share/notes { Note }
 import ../share/samples { VersionNumber }
 import ../share/typed_counts { TypedCount, TypedProgram }
@@ -52,7 +53,7 @@ export mutation revise(
   access.permit(tx, :programming)
   check_is_current(db, user, panel_id, follows)
   fitted = checked(program)
-  if note.is_blank() { fail calls.invalid("Say why it's changing.", field: "note") }
+  if invisible.is_blank(note) { fail calls.invalid("Say why it's changing.", field: "note") }
   add_successor(edit db, tx, user, panel_id, fitted, :revised, note)
 }
 

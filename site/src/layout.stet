@@ -3,6 +3,7 @@ import avatar { Avatar }
 import icons { Icon }
 import router
 import widgets/toasts
+import ../../share/invisible
 import ../../src/account
 import ./sign_in { SignInAgain }
 
@@ -77,7 +78,7 @@ pub view Heading(title: Str, detail: Str = "", back: Href, back_to: Str, childre
     <hgroup>
       <p><a class="back" href={back}><Icon name={icons.chevron_left}/>{back_to}</a></p>
       <h1>{title}</h1>
-      if not detail.is_blank() { <p>{detail}</p> }
+      if not invisible.is_blank(detail) { <p>{detail}</p> }
     </hgroup>
     <div class="row buttons">children()</div>
   </header>

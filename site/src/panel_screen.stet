@@ -4,6 +4,7 @@ import icons { Icon }
 import locale
 import extra/data_table
 import ../../share/counts { Count, Direction }
+import ../../share/invisible
 import ../../src/account
 import ../../src/desk { RequestRow }
 import ../../src/panels { ShownChange }
@@ -171,6 +172,6 @@ view Reason(version: ShownVersion) {
       :corrected(request) => <a href="/requests/{request}">"Corrected for request {request}"</a>
       :graded(_) => <GradedFrom version={version}/>
     }
-    if not version.note.is_blank() { <small class="note">{version.note}</small> }
+    if not invisible.is_blank(version.note) { <small class="note">{version.note}</small> }
   </div>
 }

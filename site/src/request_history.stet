@@ -1,6 +1,7 @@
 // Everything that has happened to a request, oldest first.
 import avatar { Avatar }
 import widgets/relative_time { RelativeTime }
+import ../../share/invisible
 import ../../src/requests { ShownEntry, ShownRequest }
 import ../../src/versions { ShownVersion }
 import ./wording
@@ -60,7 +61,7 @@ view Item(author: Str, deed: Str, figures: Text? = none, note: Str, at: Moment) 
     <div>
       <p class="deed"><b>{author}</b> " {deed}"</p>
       if figures is some(line) { <p class="figures muted">{line}</p> }
-      if not note.is_blank() { <p class="note">{note}</p> }
+      if not invisible.is_blank(note) { <p class="note">{note}</p> }
     </div>
     <small class="muted"><RelativeTime at={at} is_past={true}/></small>
   </li>
@@ -89,7 +90,7 @@ view CommentForm(number: Int) {
 
 // What was said in handing the request over, for whoever has it now.
 pub view LastNote(request: ShownRequest) {
-  if request.history.last() is some(last) and not last.note.is_blank() {
+  if request.history.last() is some(last) and not invisible.is_blank(last.note) {
     <p class="note"><b>"{last.author}: "</b> {last.note}</p>
   }
 }

@@ -2,6 +2,7 @@
 // time that it's been washed and measured.
 import icons { Icon }
 import locale
+import ../../share/invisible
 import ../../src/panels
 import ../../src/versions
 import ./graded_versions { GradedFrom }
@@ -36,7 +37,7 @@ view TicketScreen(id: Text, number: Int) at "/panels/{id}/versions/{number}" in 
     <ProgramCards program={@version.program}/>
     <GradedFrom version={@version}/>
     <p class="muted">"Issued by {@version.author} on {locale.moment_date(@version.issued_at)}."</p>
-    if not @version.note.is_blank() { <p class="note">{@version.note}</p> }
+    if not invisible.is_blank(@version.note) { <p class="note">{@version.note}</p> }
     <div class="blanks">
       for blank in blanks { <small>{blank}</small> }
     </div>
