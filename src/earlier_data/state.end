@@ -1,0 +1,2 @@
+
+3875808153 26803 46 2 5629
