@@ -1,9 +1,7 @@
 # Notes
 
 ## Open questions
-- **Should “It's right” pass a version that has been replaced?** The ticket says that it passes the
-  version that the checker chose, but a request is only ever closed on a sample of the current one.
-  For now that rule stands, so the press is refused, and says who issued the newer version.
+None.
 
 ## Rules that always hold
 Who may do what:
@@ -88,6 +86,8 @@ Requests:
 - A sample that's exactly the intended size can't be sent for correction.
 - The report form offers “It's right” whenever both sizes are within tolerance, and its note is
   optional. Enter in a field still sends the sample to the programmers.
+- “It's right” never passes a version that has been replaced. The press is refused, and says who
+  issued the newer version.
 - A sample that's passed straight away is a new request with the next number. It's already closed,
   has one step, and is from then on like any closed request. So it's its panel's latest, even if an
   earlier one passed the same version.

@@ -8,9 +8,21 @@ Open http://127.0.0.1:8081, sign in, and add a panel. An admin can do both jobs,
 
 ## Limits
 - A request takes at most 200 comments. Once it has 200 steps, it can only be closed or withdrawn, by the usual rules, and a new one can then be reported. A request that was already past either limit keeps all that it has.
-- A panel's versions and changes can still grow until its screens won't load.
+- A panel's versions, changes and requests have no cap, so they can grow until its screens won't load.
+- A wide tolerance gets no warning, even if it's 10 cm that was typed for 1.0.
+- A pass is only taken back by reopening its request and then withdrawing it. So it can't be taken back once that request can't be reopened.
+- A change of a panel's yarn or title doesn't undo a pass.
+- A disabled admin's invitations still work, even one for a new admin. Delete any that aren't wanted, under People.
 - Edge stitches and rows are scaled at the pattern's tension, so a deep rib makes the expected length a little off. A graded size is taken to knit at the passed sample's tension, even if its edges differ.
-- Names, of people and of panels, are compared without their capitals, spacing or invisible characters. Letters that only look alike, such as a Latin C and a Cyrillic С, count as different.
+
+## Invisible characters
+*Invisible* means spacing, Unicode's control, format and default-ignorable characters, U+FFFC and U+2800.
+- People's names, and panels' styles, names, sizes and yarns, are compared without them, and without their capitals.
+- Text that has nothing else is *blank*. So it's refused as a name, a style, a size, a comment or a required reason.
+- A new name or panel detail is refused if it has a right-to-left override, U+202E.
+- What's already saved still opens and can be used.
+
+Other text can still look alike. A Latin C and a Cyrillic С, for instance, count as different.
 
 ## What's proved
 `stet prove` shows the rules below. A count is *workable* if it's one or more whole repeats plus its edge, up to 9,999. The *scaled* count is the knitted count × the intended size ÷ the measured size.
@@ -34,10 +46,14 @@ Who may do what:
 - Only someone who is signed in takes a step or comments.
 - Only an admin sets someone else's name. Nobody is given a name that someone else has, though they may respell their own.
 
+Writing:
+- A person's new name isn't blank, and nor is a panel's new style, name or size. None of those has a right-to-left override, and nor does a new yarn.
+- A comment isn't blank.
+
 Versions:
 - A version has at most one successor, differs from the one before, and is never changed or removed.
 - A correction directly follows the version that was knitted, keeps its pattern, and uses counts that the request's sample offers. It's always saved together with the step that says it was issued, and that step never without it.
-- Only version 1 is recorded as a panel's first. A revision by hand says why, and only has to fit its own pattern.
+- Only version 1 is recorded as a panel's first. A revision by hand has a note that isn't blank, and only has to fit its own pattern.
 
 Grading:
 - A graded version keeps its own panel's repeats and edges, and uses counts that are offered for its intended size. It truly records the request, the sample and the counts that it came from.
@@ -47,7 +63,7 @@ Grading:
 
 Requests:
 - A sample is of a version that its panel has. One that's exactly the intended size isn't sent for correction.
-- A request isn't opened or reopened while its panel has another open. A closed one isn't reopened once its panel has a later one that wasn't withdrawn. A withdrawn one never changes again.
+- A request isn't opened or reopened while its panel has another open. A closed one isn't reopened once its panel has a later one that wasn't withdrawn, or a graded version after the one that it passed. A withdrawn one never changes again.
 - A request is only closed on a sample of the current version. Either it was sent for knitting first, or the sample is passed straight away.
 - A sample is only passed straight away if both its width and its length are within tolerance, whatever its note says, and its panel has no open request.
 - Closing or reopening keeps the intended size and the tolerance. Answering or withdrawing keeps the whole sample.
@@ -69,7 +85,8 @@ These hold whenever one of the calls that there are today succeeds.
 
 ### Where the proofs stop
 - “Within tolerance” goes by the intended size and the tolerance that the checker typed. Nothing holds those to the panel's earlier ones, and a tolerance can be as wide as 99.9 cm.
-- Which names or yarns count as the same is only tested, and a few invisible characters get past it. REVIEWS.md has them.
+- Which characters are invisible, and so which text is blank and which names or yarns count as the same, is only tested. The test tries every character.
+- The server can't tell whether a grading's intended size was typed. That the page only sends one that was typed, or that was the size's latest when it was shown, is only tested.
 - The proofs don't show that a good call is accepted, or that a screen shows what was saved or worked out. So its warnings, a request's former title and the name beside a step are only tested. That name is the one that the account has now.
 - The rules are about changes. They don't look at what was already saved, as by an earlier release.
 - They take the word of Stet's libraries for what a table does, that changes happen one at a time, that a refused one saves nothing, and who is calling.
@@ -81,8 +98,11 @@ These hold whenever one of the calls that there are today succeeds.
 ## What's only tested
 - That the server accepts each step and revision that it should, and shows the result. src/model.tests compares it with a plain model, on generated calls.
 - That the server accepts each grading that it should, lists the right sizes in order with the right reasons, and names what has changed in a refusal. Likewise a panel's latest intended size, a request's list of graded versions, and the warning that a sample has been overtaken. src/grading_model.tests compares most of that with a plain model.
-- That steps, revisions, gradings, edits, comments and new names which arrive at once end as if they had taken turns. The gate runs each of ten races many times, with generated timing.
-- That a refused reopening names the right request, that an admin from the settings gets the first free name, and that a screen doesn't offer what a limit would refuse.
+- That a row of the grading screen keeps what was typed, follows the rest, forgets its chosen counts after a change, and takes any click on a count. src/grading_row.tests compares it with a plain model.
+- That a correction warns just while its request is withdrawn and it's current and unpassed. src/model.tests has that too.
+- That data which an earlier release saved still opens and can be used, with its blank or matching names. src/earlier_data.tests starts on some.
+- That steps, revisions, gradings, edits, comments and new names which arrive at once end as if they had taken turns. The gate runs each of eleven races many times, with generated timing.
+- That a refused reopening gives the right reason, that an admin from the settings gets the first free name, and that a screen doesn't offer what a limit would refuse.
 - That a lost reply or a crash doesn't issue a version or pass a sample twice, or issue only part of a grading.
 - That a late edit of a panel's details is refused, that a change stops the next press on a screen that was already open, that the grading screen sends what it showed, and that a form never mixes one sample's figures with another's.
 - That a visitor or someone who has left can see nothing, and that only an admin manages people or sees email addresses. Everyone at the desk sees all of its other data, so no table is private.

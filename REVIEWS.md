@@ -1,4 +1,5 @@
 # Reviews
+Each describes the commit that it names. Their bugs have since been fixed and their questions answered, and README.md and NOTES.md say what holds today.
 
 ## 2027-01-09, at 8b87853
 Two bugs, both about names. I found no wrong count, no lost data and no way round a role.
