@@ -14,6 +14,7 @@ Open http://127.0.0.1:8081, sign in, and add a panel. An admin can do both jobs,
 - A change of a panel's yarn or title doesn't undo a pass.
 - A disabled admin's invitations still work, even one for a new admin. Delete any that aren't wanted, under People.
 - Edge stitches and rows are scaled at the pattern's tension, so a deep rib makes the expected length a little off. A graded size is taken to knit at the passed sample's tension, even if its edges differ.
+- A long style with no spaces runs out of its ticket's frame on a phone.
 
 ## Invisible characters
 *Invisible* means spacing, Unicode's control, format and default-ignorable characters, U+FFFC and U+2800.
