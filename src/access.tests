@@ -1,11 +1,11 @@
 import server/access_test { Customer }
 import server/scenarios { anonymous }
 import server/two_worlds
-import ./account { joined, signed_in }
 import ./checking { reporting }
 import ./main { play }
 import ./panels { add_sleeve }
-import ./people { checker, invited, programmer }
+import ./people
+import ./helpers/accounts { checker, invited, programmer, signed_in }
 
 // This finds each export by itself, and fails if anyone can use one that isn't for them. The whole
 // desk shares its panels and requests, so those are listed here.
@@ -55,7 +55,7 @@ const not_for_visitors = """
 // This is called for each of two users, on one server. If the test can't make an export work, it
 // prints a line to add here, and a release waits for that.
 fn set_up_users(name: Str) -> Customer {
-  (user, signed_out, admin) = (programmer(name), joined("old-{name}"), signed_in("admin"))
+  (user, signed_out, admin) = (programmer(name), checker("old-{name}"), signed_in("admin"))
   expect signed_out.post("/_calls/sign_out", "").status() == 204
   (measurer, (leaver, leaver_id)) = (checker("checker-{name}"), invited("left-{name}", :programmer))
   _ = measurer.send(reporting(add_sleeve(user, name)))

@@ -4,11 +4,12 @@ import server/scenarios { TestClient, anonymous, wait }
 import ../share/samples { Dimensions, Span }
 import ./correcting { issuing, row_counts }
 import ./desk
-import ./main { Lag, only_winner, play, race }
+import ./main { play }
 import ./panels { add_sleeve }
-import ./people { checker, programmer }
-import ./versions { revision }
 import ./requests
+import ./versions { revision }
+import ./helpers/accounts { checker, programmer }
+import ./helpers/races { Lag, only_winner, race }
 
 // The sleeve is meant to be 40 by 49 cm. This one is the right width.
 pub fn sample_of(version: Int, length: Span = 53.0, width: Span = 40.0) -> Sample {

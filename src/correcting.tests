@@ -2,13 +2,14 @@ import calls { ExportCall }
 import test_tabs { css }
 import server/scenarios { TestClient, kill, start }
 import ../share/samples { Dimensions, Sample }
-import ./checking { as_seen, Desk, desk_with_long_sleeve, remeasuring, reporting, sample_of }
+import ./checking { Desk, as_seen, desk_with_long_sleeve, remeasuring, reporting, sample_of }
 import ./grading { counts, sized_sleeves, spot_on }
-import ./main { Lag, only_winner, play, race }
+import ./main { play }
 import ./panels { add_sleeve }
-import ./people { checker, programmer }
-import ./versions { revision }
 import ./requests
+import ./versions { revision }
+import ./helpers/accounts { checker, programmer }
+import ./helpers/races { Lag, only_winner, race }
 
 // Corrects request 1, as this person would see it now.
 pub fn issuing(by: TestClient, rows: Int, stitches: Int = 100) -> ExportCall<VersionNumber> {

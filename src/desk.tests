@@ -3,13 +3,13 @@ import test_tabs { BrowserTab, css }
 import server/scenarios { TestClient, wait }
 import ../share/samples { Measurement }
 import ./checking { reporting, sample_of }
+import ./correcting
 import ./main { play }
 import ./panels { add_sleeve }
-import ./people { checker, programmer }
+import ./requests
 import ./steps { Standing }
 import ./versions { revision }
-import ./requests
-import ./correcting
+import ./helpers/accounts { checker, programmer }
 
 fn seen(by: TestClient, number: Int) -> Seen<Standing> {
   Seen.of(by.send(Server.requests.one(number)).standing)

@@ -9,14 +9,14 @@ import extra/data_table { Query }
 import server/scenarios { wait }
 import ../share/panel_details { Details }
 import ../share/samples { Dimensions, Measurement }
-import ./account { signed_in }
+import ./account
 import ./checking { as_seen, reporting }
 import ./correcting
 import ./grading { aran }
 import ./main { play_on }
 import ./panels
-import ./people { renaming, taken }
 import ./requests
+import ./helpers/accounts { renaming, signed_in, taken }
 
 const state_0: [u8] = embed "earlier_data/state.0"
 const state_1: [u8] = embed "earlier_data/state.1"

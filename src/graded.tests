@@ -6,13 +6,14 @@ import ./checking { as_seen, closing, reopening }
 import ./correcting { issuing }
 import ./desk
 import ./grading {
-  counts, sized_sleeves, spot_on, Sleeves, aran, for_large, for_small, grading, grading_both,
-  passed_sleeve,
+  Sleeves, aran, counts, for_large, for_small, grading, grading_both, passed_sleeve, sized_sleeves,
+  spot_on,
 }
-import ./main { Lag, only_winner, play, race }
+import ./main { play }
 import ./requests { type_size }
 import ./state { with_reopening_past_grading }
 import ./versions { revision }
+import ./helpers/races { Lag, only_winner, race }
 
 // The S's version 2 is 92 × 188, and the L's is 116 × 216.
 fn after_case_1() -> Sleeves {

@@ -1,19 +1,19 @@
 // The numbered cases are the ticket's.
 import calls { Edit, ExportCall }
 import server/scenarios { TestClient, kill, start }
-import ../share/counts { Edge, Repeat, Total }
-import ../share/samples { Dimensions, Measurement, Sample, Span, Tolerance }
+import ../share/counts { Edge, Repeat }
+import ../share/samples { Measurement, Sample, Span, Tolerance }
 import ../share/typed_counts { TypedCount, TypedProgram }
-import ./account { signed_in }
 import ./checking { as_seen, closing, reopening, reporting, sample_of }
 import ./correcting { issuing, row_counts }
 import ./desk
-import ./main { Lag, only_winner, play, race }
+import ./main { play }
 import ./panels { NewPanel, sleeve_counts }
-import ./people { checker, programmer }
 import ./requests
 import ./state { force_details, with_long_request, with_older_request }
 import ./versions { revision }
+import ./helpers/accounts { checker, programmer, signed_in }
+import ./helpers/races { Lag, only_winner, race }
 
 pub fn aran(size: Str) -> Details {
   Details { style: "Aran", name: "Sleeve", size, yarn: "Lambswool", outline: :sleeve }

@@ -5,16 +5,16 @@ import unicode
 import server/scenarios { Reply }
 import ../share/invisible
 import ../share/panel_details { Details, label_key }
-import ./account { signed_in }
-import ./checking { as_seen, closing, Desk, desk_with_long_sleeve }
+import ./checking { Desk, as_seen, closing, desk_with_long_sleeve }
 import ./correcting { issuing }
 import ./grading { add_size, aran, counts, for_size, grading, sized_sleeves }
 import ./main { play }
 import ./panels { NewPanel }
-import ./people { checker, renaming, taken }
+import ./people
 import ./requests
 import ./search { Search }
 import ./versions
+import ./helpers/accounts { checker, renaming, signed_in, taken }
 
 const blanks: List<Text> = ["\u{fffc}", "\u{200e}", "\u{2800}", "\u{3164}", "\u{200b}"]
 

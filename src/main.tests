@@ -1,7 +1,7 @@
-// Scenes run the real main on a simulated network, disk and clock.
-import tasks
-import server/scenarios { Reply, wait }
-import ./account { joined }  // so that stet eval has it
+// Scenes run the real main on a simulated network, disk and clock. Only this file can reach main,
+// so `play` is here. The rest of what tests share is in helpers/.
+import server/scenarios
+import ./helpers/accounts { checker, programmer }  // so that stet eval has them
 
 // Starts the server and runs a scene. Put any settings that the server needs here, as in "LIMIT=5".
 pub fn play(scene: fn()) { play_on([], scene) }
@@ -17,24 +17,4 @@ pub fn play_on(files: [(Str, [u8])], scene: fn()) {
   ]
 
   scenarios.run(main, settings: settings, files: files, scene)
-}
-
-// How late a caller starts, in milliseconds. A save takes a few, so most of these overlap.
-pub type Lag = Int where 0 <= it <= 6
-
-// Has each caller `send` at about the same time, and returns their replies. A scene is too long for
-// `simulate` to try many orders of it, so a race takes its lags as generated parameters. It's then
-// run hundreds of times, each in another order.
-pub fn race(lags: [Lag], send: concurrent fn(Int) -> Reply) -> List<Reply> {
-  simulate(only: [], () => tasks.map_index(lags.size, i => {
-    if lags[i] > 0 { wait(1ms * lags[i]) }
-    send(i)
-  }))
-}
-
-// Returns the one caller who succeeded. The rest have to be refused, and not fail on a broken rule.
-pub fn only_winner(replies: [Reply]) -> Int {
-  statuses = replies.map(reply => reply.status())
-  expect statuses.sorted() == [200] + List.filled(replies.size - 1, 400)
-  statuses.find(200) else panic("one of them succeeded")
 }

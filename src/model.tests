@@ -4,17 +4,17 @@ import calls { Seen }
 import test_tabs
 import server/scenarios { Reply, TestClient }
 import ../share/samples { Measurement, Sample, Span }
-import ./account { signed_in }
 import ./checking { sample_of }
 import ./correcting { row_counts, warnings, withdrawal_warning }
 import ./desk
-import ./main { Lag, play, race }
+import ./main { play }
 import ./panels { add_sleeve, sleeve_counts }
-import ./people { checker, programmer }
 import ./requests
 import ./steps { Standing }
 import ./versions
 import ./workflow { Status }
+import ./helpers/accounts { checker, programmer, signed_in }
+import ./helpers/races { Lag, race }
 
 // ## The model
 

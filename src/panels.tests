@@ -3,9 +3,10 @@ import server/scenarios { TestClient, anonymous, kill, start }
 import ../share/counts { Total }
 import ../share/typed_counts { TypedCount }
 import ./checking { as_seen, reporting }
-import ./main { Lag, play, race }
-import ./people { checker, programmer }
+import ./main { play }
 import ./requests
+import ./helpers/accounts { checker, programmer }
+import ./helpers/races { Lag, race }
 
 pub fn sleeve(size: Str = "M") -> Details {
   Details { style: "Aran crew", name: "Sleeve", size, yarn: "Lambswool", outline: :sleeve }

@@ -3,17 +3,17 @@ import calls { ExportCall }
 import test_tabs { BrowserTab, css }
 import server/scenarios { TestClient, kill, start, wait }
 import ../share/samples { Dimensions, Measurement, Sample, Span, Tolerance }
-import ./account { signed_in }
 import ./checking { as_seen, closing, reopening, reporting }
 import ./correcting { row_counts }
 import ./desk { tray }
 import ./graded { warns }
 import ./grading { add_size, aran, counts, for_small, grading }
 import ./grading_screen { type_intended }
-import ./main { Lag, only_winner, play, race }
-import ./people { checker, programmer }
+import ./main { play }
 import ./requests { type_size }
 import ./versions { revision }
+import ./helpers/accounts { checker, programmer, signed_in }
+import ./helpers/races { Lag, only_winner, race }
 
 // Pia is a programmer, and Cy and Di are checkers. The rest are the panels' ids.
 data Unsampled { pia: TestClient, cy: TestClient, di: TestClient, small: Text, medium: Text }

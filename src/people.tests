@@ -1,27 +1,11 @@
-import calls { Edit, ExportCall }
-import test_tabs { css, open_tab }
+import test_tabs { css }
 import server/scenarios { TestClient, anonymous, becomes_true, checkpoint, start }
-import ./account { mailed_code, signed_in }
-import ./main { Lag, only_winner, play, race }
-import ./people
+import ./main { play }
 import ./reset
-import ./roles { Role }
-
-// Returns someone whom the admin has invited, and their account's id.
-pub fn invited(name: Str, role: Role = :checker) -> (TestClient, Text) {
-  (admin, since, login) = (signed_in("admin"), checkpoint(), name.lower_ascii())
-  admin.send(Server.people.invite(name, "{login}@example.com", role))
-  anonymous().send(Server.reset.set_password(mailed_code(login, since), "a-password"))
-  (signed_in(login), id_of(admin, login))
+import ./helpers/accounts {
+  checker, id_of, invited, mailed_code, programmer, renaming, signed_in, taken,
 }
-
-fn id_of(staff: TestClient, name: Str) -> Text {
-  everyone = staff.send(Server.people.list())
-  copy (everyone.first_where(it => it.email == "{name}@example.com") else panic("not listed")).id
-}
-
-pub fn checker(name: Str) -> TestClient { invited(name, :checker).0 }
-pub fn programmer(name: Str) -> TestClient { invited(name, :programmer).0 }
+import ./helpers/races { Lag, only_winner, race }
 
 test "an admin invites a programmer, makes them a checker, and disables them"
     with scenarios, test_tabs {
@@ -65,15 +49,9 @@ test "an admin can disable another, even the first, but not themselves" with sce
 
 // ## Names
 
-pub fn renaming(by: TestClient, name: Str) -> ExportCall<UserName> {
-  Server.account.rename(Edit.of(by.send(Server.account.me()).name, name))
-}
-
 fn names_listed(admin: TestClient) -> List<Text> {
   admin.send(Server.people.list()).map(person => copy person.name).sorted()
 }
-
-pub const taken = "Someone else already has that name."
 
 test "nobody takes a colleague's name, even once they've left, but may respell their own"
     with scenarios {

@@ -5,16 +5,16 @@ import server/saved_state
 import server/scenarios { TestClient, wait }
 import ../share/samples { Dimensions }
 import ./checking {
-  as_seen, closing, Desk, desk_with_long_sleeve, remeasuring, reopening, reporting, sample_of,
+  Desk, as_seen, closing, desk_with_long_sleeve, remeasuring, reopening, reporting, sample_of,
 }
 import ./correcting { issuing, row_counts }
 import ./desk
-import ./main { Lag, only_winner, play, race }
+import ./main { play }
 import ./panels { add_sleeve, sleeve }
-import ./people { checker, programmer }
-import ./requests
 import ./state { force_details, with_long_request, with_older_request }
 import ./versions { revision }
+import ./helpers/accounts { checker, programmer }
+import ./helpers/races { Lag, only_winner, race }
 
 pub fn type_size(tab: BrowserTab, kind: Str, width: Str, length: Str) {
   tab.type("{kind} width, cm", width)

@@ -4,13 +4,13 @@ import test_tabs { BrowserTab, css }
 import server/scenarios { TestClient, wait }
 import ../share/samples { Span }
 import ./checking {
-  as_seen, closing, Desk, desk_with_long_sleeve, remeasuring, reopening, sample_of,
+  Desk, as_seen, closing, desk_with_long_sleeve, remeasuring, reopening, sample_of,
 }
 import ./correcting { issuing }
 import ./main { play }
-import ./people { checker }
 import ./requests
 import ./versions { revision }
+import ./helpers/accounts { checker }
 
 fn steps_taken(by: TestClient) -> List<Step> {
   by.send(Server.requests.one(1)).history.map(entry => entry.step)

@@ -2,9 +2,10 @@ import calls { ExportCall }
 import test_tabs { css }
 import server/scenarios { wait }
 import ./correcting { row_counts }
-import ./main { Lag, only_winner, play, race }
+import ./main { play }
 import ./panels { add_sleeve, sleeve_counts }
-import ./people { checker, programmer }
+import ./helpers/accounts { checker, programmer }
+import ./helpers/races { Lag, only_winner, race }
 
 pub fn revision(panel_id: Str, follows: Int, rows: Int) -> ExportCall<VersionNumber> {
   Server.versions.revise(panel_id, follows, sleeve_counts(100, rows), "A new spec sheet")
