@@ -3,9 +3,9 @@ import server/scenarios { anonymous }
 import server/two_worlds
 import ./checking { reporting }
 import ./main { play }
-import ./panels { add_sleeve }
 import ./people
 import ./helpers/accounts { checker, invited, programmer, signed_in }
+import ./helpers/sleeves { add_sleeve, sleeve }
 
 // This finds each export by itself, and fails if anyone can use one that isn't for them. The whole
 // desk shares its panels and requests, so those are listed here.
@@ -58,7 +58,7 @@ fn set_up_users(name: Str) -> Customer {
   (user, signed_out, admin) = (programmer(name), checker("old-{name}"), signed_in("admin"))
   expect signed_out.post("/_calls/sign_out", "").status() == 204
   (measurer, (leaver, leaver_id)) = (checker("checker-{name}"), invited("left-{name}", :programmer))
-  _ = measurer.send(reporting(add_sleeve(user, name)))
+  _ = measurer.send(reporting(add_sleeve(user, sleeve(name))))
   admin.send(Server.people.set_disabled(leaver_id, true))
 
   var refused = not_for_checkers.map(routes => (copy measurer, copy routes))

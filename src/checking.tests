@@ -2,24 +2,14 @@ import calls { ExportCall }
 import test_tabs { css }
 import server/scenarios { TestClient, anonymous, wait }
 import ../share/samples { Dimensions, Span }
-import ./correcting { issuing, row_counts }
+import ./correcting { issuing }
 import ./desk
 import ./main { play }
-import ./panels { add_sleeve }
 import ./requests
 import ./versions { revision }
 import ./helpers/accounts { checker, programmer }
 import ./helpers/races { Lag, only_winner, race }
-
-// The sleeve is meant to be 40 by 49 cm. This one is the right width.
-pub fn sample_of(version: Int, length: Span = 53.0, width: Span = 40.0) -> Sample {
-  Sample {
-    version,
-    measured: Dimensions { width, length },
-    intended: Dimensions { width: 40.0, length: 49.0 },
-    tolerance: 1.0,
-  }
-}
+import ./helpers/sleeves { add_sleeve, row_counts, sample_of, sleeve }
 
 pub fn reporting(panel_id: Str, sample: Sample = sample_of(1)) -> ExportCall<Int> {
   Server.checking.report(panel_id, sample, "")
@@ -52,7 +42,7 @@ test "a report is of a real version that came out wrong, and comes from a checke
     expect cy.send(reporting(id)) == 1
     expect cy.send(reporting(id)) fails e
       and e.message == "Request 1 is already open for this panel."
-    expect cy.send(reporting(add_sleeve(pia, "L"))) == 2
+    expect cy.send(reporting(add_sleeve(pia, sleeve("L")))) == 2
     expect anonymous().send(Server.requests.one(1)) fails e and e.kind is :signed_out
   })
 }
@@ -189,7 +179,7 @@ fn pass_at_49(desk: Desk, di: TestClient) {
 
 // Request 2 lengthens it to 56 cm, and Di passes version 3.
 fn pass_at_56(desk: Desk, di: TestClient) {
-  longer = Sample { ..sample_of(2, 50.0), intended: Dimensions { width: 40.0, length: 56.0 } }
+  longer = sample_of(2, 50.0, intended: Dimensions { width: 40.0, length: 56.0 })
   _ = desk.cy.send(reporting(desk.panel_id, longer))
   _ = desk.pia.send(Server.correcting.issue(as_seen(desk.pia, number: 2), 100, 224, ""))
   di.send(Server.checking.close(as_seen(di, number: 2), knitted(3, 56.0), ""))
@@ -244,7 +234,7 @@ test "a later request that was withdrawn doesn't stop a reopening" with scenario
   play(() => {
     (desk, di) = (desk_with_long_sleeve(), checker("di"))
     pass_at_49(desk, di)
-    wider = Sample { ..sample_of(2), intended: Dimensions { width: 44.0, length: 56.0 } }
+    wider = sample_of(2, intended: Dimensions { width: 44.0, length: 56.0 })
     _ = di.send(reporting(desk.panel_id, wider))
     di.send(Server.checking.withdraw(as_seen(di, number: 2), "Wrong panel"))
     di.send(reopening(di, 2, 52.0))
@@ -270,7 +260,7 @@ test "the refusal names the panel's highest request that wasn't withdrawn" with 
       )
     }
 
-    expect di.send(reporting(add_sleeve(desk.pia, "L"))) == 5
+    expect di.send(reporting(add_sleeve(desk.pia, sleeve("L")))) == 5
     expect di.send(reopening(di, 3, 52.0)) fails e
       and e.message == "Request 3 came later for this panel, so this one can't be reopened."
     expect [1, 2, 3, 4, 5].map(number => di.send(Server.requests.one(number)).superseded_by)

@@ -1,24 +1,19 @@
 import calls { ExportCall }
 import test_tabs { css }
 import server/scenarios { TestClient, kill, start }
-import ../share/samples { Dimensions, Sample }
-import ./checking { Desk, as_seen, desk_with_long_sleeve, remeasuring, reporting, sample_of }
-import ./grading { counts, sized_sleeves, spot_on }
+import ../share/samples { Dimensions }
+import ./checking { Desk, as_seen, desk_with_long_sleeve, remeasuring, reporting }
+import ./grading { sized_sleeves }
 import ./main { play }
-import ./panels { add_sleeve }
 import ./requests
 import ./versions { revision }
 import ./helpers/accounts { checker, programmer }
 import ./helpers/races { Lag, only_winner, race }
+import ./helpers/sleeves { add_sleeve, row_counts, sample_of, sleeve_counts, spot_on }
 
 // Corrects request 1, as this person would see it now.
 pub fn issuing(by: TestClient, rows: Int, stitches: Int = 100) -> ExportCall<VersionNumber> {
   Server.correcting.issue(as_seen(by), stitches, rows, "")
-}
-
-// Gives each version's rows, newest first.
-pub fn row_counts(by: TestClient, panel_id: Str) -> List<Int> {
-  by.send(Server.panels.one(panel_id)).versions.map(version => Int(version.program.rows.total))
 }
 
 test "a correction is one of the choices, and goes to the checkers" with scenarios {
@@ -112,11 +107,7 @@ test "a correction warns once its request is withdrawn, until it's replaced or p
     with scenarios, test_tabs {
   play(() => {
     desk = sized_sleeves()
-    mistyped = Sample {
-      ..spot_on(1, 43.0, 56.0),
-      measured: Dimensions { width: 43.0, length: 65.0 },
-    }
-
+    mistyped = sample_of(1, 65.0, width: 43.0, intended: Dimensions { width: 43.0, length: 56.0 })
     expect desk.cy.send(reporting(desk.large, mistyped)) == 4
     expect desk.pia.send(Server.correcting.issue(as_seen(desk.pia, 4), 108, 188, "")) == 2
     expect warnings(desk.cy, desk.large) == []
@@ -136,9 +127,11 @@ test "a correction warns once its request is withdrawn, until it's replaced or p
     expect tab.is_visible("This request was withdrawn.")
 
     if each(true, false) {
-      _ = desk.pia.send(Server.versions.revise(desk.large, 2, counts(108, 224), "It was right"))
+      _ = desk.pia.send(
+        Server.versions.revise(desk.large, 2, sleeve_counts(108, 224), "It was right")
+      )
     } else {
-      _ = desk.cy.send(Server.checking.pass(desk.large, spot_on(2, 43.0, 47.0), ""))
+      _ = desk.cy.send(Server.checking.pass(desk.large, spot_on(2, 47.0, width: 43.0), ""))
     }
 
     expect warnings(desk.cy, desk.large) == []

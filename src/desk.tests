@@ -2,14 +2,14 @@ import calls { Seen }
 import test_tabs { BrowserTab, css }
 import server/scenarios { TestClient, wait }
 import ../share/samples { Measurement }
-import ./checking { reporting, sample_of }
+import ./checking { reporting }
 import ./correcting
 import ./main { play }
-import ./panels { add_sleeve }
 import ./requests
 import ./steps { Standing }
 import ./versions { revision }
 import ./helpers/accounts { checker, programmer }
+import ./helpers/sleeves { add_sleeve, sample_of, sleeve }
 
 fn seen(by: TestClient, number: Int) -> Seen<Standing> {
   Seen.of(by.send(Server.requests.one(number)).standing)
@@ -21,7 +21,7 @@ fn busy_desk() -> TestClient {
   (pia, cy) = (programmer("pia"), checker("cy"))
   for size in ["XS", "S", "M", "L", "XL", "XXL"] {
     _ = cy.send(
-      reporting(add_sleeve(pia, size), sample_of(1, if size == "L" { 47.5 } else { 53.0 }))
+      reporting(add_sleeve(pia, sleeve(size)), sample_of(1, if size == "L" { 47.5 } else { 53.0 }))
     )
   }
 
@@ -45,22 +45,22 @@ test "the desk has each open request in its tray, longest waiting first" with sc
     tab = busy_desk().open_tab("/")
     expect tray(tab, "To correct") == [
       "2",
-      "Aran crew · Sleeve · XS",
+      "Aran · Sleeve · XS",
       "4.0 cm too long",
-      "Aran crew · Sleeve · L",
+      "Aran · Sleeve · L",
       "1.5 cm too short",
     ]
     expect tray(tab, "To knit") == [
       "2",
-      "Aran crew · Sleeve · M",
+      "Aran · Sleeve · M",
       "Knit version 2",
-      "Aran crew · Sleeve · S",
+      "Aran · Sleeve · S",
       "Knit version 2",
     ]
-    expect tray(tab, "Lately closed") == ["Aran crew · Sleeve · XL", "Version 2 passed"]
+    expect tray(tab, "Lately closed") == ["Aran · Sleeve · XL", "Version 2 passed"]
     expect tab.has_text(css("[aria-label='To knit']"), "#3 · pia")
     expect tab.texts(css(".mine h2")) == ["To knit"] and not tab.is_visible("Add a panel")
-    tab.click("Request 4: Aran crew · Sleeve · L")
+    tab.click("Request 4: Aran · Sleeve · L")
     expect tab.address() == "/requests/4"
   })
 }
@@ -87,7 +87,7 @@ test "an empty desk says so, and a report arrives without a reload" with scenari
     id = add_sleeve(pia)
     _ = checker("cy").send(reporting(id))
     wait(15s)
-    expect tray(tab, "To correct") == ["1", "Aran crew · Sleeve · M", "4.0 cm too long"]
+    expect tray(tab, "To correct") == ["1", "Aran · Sleeve · M", "4.0 cm too long"]
     _ = pia.send(revision(id, 1, 200))
     wait(15s)
     expect tab.is_visible("A sample of an old version")

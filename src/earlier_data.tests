@@ -12,11 +12,11 @@ import ../share/samples { Dimensions, Measurement }
 import ./account
 import ./checking { as_seen, reporting }
 import ./correcting
-import ./grading { aran }
 import ./main { play_on }
 import ./panels
 import ./requests
 import ./helpers/accounts { renaming, signed_in, taken }
+import ./helpers/sleeves { sleeve }
 
 const state_0: [u8] = embed "earlier_data/state.0"
 const state_1: [u8] = embed "earlier_data/state.1"
@@ -56,8 +56,8 @@ test "panels whose saved sizes match or are blank can be reported on, edited and
     id = rows.first_where(row => row.details.size == size)?.id else panic("it isn't listed")
     expect signed_in("cy").send(reporting(id)) == 5
 
-    cotton = Details { ..aran(size), yarn: "Cotton" }
-    expect pia.send(Server.panels.update(id, Edit.of(aran(size), cotton))) == cotton
+    cotton = Details { ..sleeve(size), yarn: "Cotton" }
+    expect pia.send(Server.panels.update(id, Edit.of(sleeve(size), cotton))) == cotton
     tab = pia.open_tab("/panels/{id}/details")
     tab.type("Size", "XL")
     tab.click("Save")

@@ -6,14 +6,14 @@ import ./checking { as_seen, closing, reopening }
 import ./correcting { issuing }
 import ./desk
 import ./grading {
-  Sleeves, aran, counts, for_large, for_small, grading, grading_both, passed_sleeve, sized_sleeves,
-  spot_on,
+  Sleeves, for_large, for_small, grading, grading_both, passed_sleeve, sized_sleeves,
 }
 import ./main { play }
 import ./requests { type_size }
 import ./state { with_reopening_past_grading }
 import ./versions { revision }
 import ./helpers/races { Lag, only_winner, race }
+import ./helpers/sleeves { edit_details, sleeve, sleeve_counts, spot_on }
 
 // The S's version 2 is 92 × 188, and the L's is 116 × 216.
 fn after_case_1() -> Sleeves {
@@ -58,7 +58,7 @@ test "case 2: a request lists the latest version that it gave each size, whateve
     sheet = desk.sheet()
     _ = desk.raj.send(grading(sheet, [for_large(sheet, rows: 204)]))
     _ = desk.raj.send(revision(desk.small, 2, 176))
-    desk.edit_details(desk.small, aran("Small"))
+    edit_details(desk.raj, desk.small, sleeve("Small"))
     desk.interrupt(:reopen)
     tab.reload()
     expect tab.texts(css(".graded-sizes a"))
@@ -219,8 +219,10 @@ const graded_since = """
 // Request 4 passed the S's version 1 at 37.0 × 50.0 cm. Its version 2 was revised to 92 × 212.
 fn with_small_passed() -> Sleeves {
   desk = sized_sleeves()
-  expect desk.cy.send(Server.checking.pass(desk.small, spot_on(1, 37.0, 50.0), "")) == 4
-  _ = desk.pia.send(Server.versions.revise(desk.small, 1, counts(92, 212), "A new spec sheet"))
+  expect desk.cy.send(Server.checking.pass(desk.small, spot_on(1, 50.0, width: 37.0), "")) == 4
+  _ = desk.pia.send(
+    Server.versions.revise(desk.small, 1, sleeve_counts(92, 212), "A new spec sheet")
+  )
   desk
 }
 

@@ -1,34 +1,20 @@
 // The numbered cases are the ticket's.
-import calls { Edit, ExportCall }
+import calls { ExportCall }
 import server/scenarios { TestClient, kill, start }
-import ../share/counts { Edge, Repeat }
-import ../share/samples { Measurement, Sample, Span, Tolerance }
+import ../share/samples { Measurement, Span, Tolerance }
 import ../share/typed_counts { TypedCount, TypedProgram }
-import ./checking { as_seen, closing, reopening, reporting, sample_of }
-import ./correcting { issuing, row_counts }
+import ./checking { as_seen, closing, reopening, reporting }
+import ./correcting { issuing }
 import ./desk
 import ./main { play }
-import ./panels { NewPanel, sleeve_counts }
+import ./panels
 import ./requests
 import ./state { force_details, with_long_request, with_older_request }
 import ./versions { revision }
 import ./helpers/accounts { checker, programmer, signed_in }
 import ./helpers/races { Lag, only_winner, race }
-
-pub fn aran(size: Str) -> Details {
-  Details { style: "Aran", name: "Sleeve", size, yarn: "Lambswool", outline: :sleeve }
-}
-
-pub fn counts(
-  stitches: Total,
-  rows: Total,
-  edge_rows: Edge = 20,
-  row_repeat: Repeat = 12,
-) -> TypedProgram {
-  TypedProgram {
-    ..sleeve_counts(stitches),
-    rows: TypedCount { total: rows, repeat: row_repeat, edge: edge_rows },
-  }
+import ./helpers/sleeves {
+  add_sleeve, edit_details, row_counts, sample_of, sleeve, sleeve_counts, spot_on,
 }
 
 // Pia and Raj are programmers, and Cy and Di are checkers. The rest are the panels' ids.
@@ -45,10 +31,10 @@ pub data Sleeves {
 // Request 1 has passed the M's version 2, which is 100 × 200, at 40.0 × 50.0 cm.
 pub fn passed_sleeve(tolerance: Tolerance = 1.0) -> Sleeves {
   (pia, cy, di) = (programmer("pia"), checker("cy"), checker("di"))
-  large = add_size(pia, aran("L"), counts(108, 228, edge_rows: 24))
-  medium = add_size(pia, aran("M"), counts(100, 212))
-  small = add_size(pia, aran("S"), counts(92, 200))
-  _ = cy.send(reporting(medium, Sample { ..sample_of(1, 52.0), tolerance }))
+  large = add_sleeve(pia, sleeve("L"), sleeve_counts(108, 228, edge_rows: 24))
+  medium = add_sleeve(pia, sleeve("M"), sleeve_counts(100, 212))
+  small = add_sleeve(pia, sleeve("S"), sleeve_counts(92, 200))
+  _ = cy.send(reporting(medium, sample_of(1, 52.0, tolerance: tolerance)))
   _ = pia.send(issuing(pia, 200))
   di.send(closing(di, 2, 50.0))
   Sleeves { pia, raj: programmer("raj"), cy, di, small, medium, large }
@@ -58,24 +44,19 @@ pub fn passed_sleeve(tolerance: Tolerance = 1.0) -> Sleeves {
 // were withdrawn, and left the S meant to be 37.0 × 46.5 cm, and the L 43.0 × 59.0.
 pub fn sized_sleeves() -> Sleeves {
   (pia, raj, cy, di) = (programmer("pia"), programmer("raj"), checker("cy"), checker("di"))
-  small = add_size(pia, aran("S"), counts(92, 200))
-  medium = add_size(pia, aran("M"), counts(100, 212))
-  large = add_size(pia, aran("L"), counts(108, 224))
-  _ = cy.send(Server.checking.pass(medium, spot_on(1, 40.0, 53.0), ""))
+  small = add_sleeve(pia, sleeve("S"), sleeve_counts(92, 200))
+  medium = add_sleeve(pia, sleeve("M"), sleeve_counts(100, 212))
+  large = add_sleeve(pia, sleeve("L"), sleeve_counts(108, 224))
+  _ = cy.send(Server.checking.pass(medium, spot_on(1), ""))
   desk = Sleeves { pia, raj, cy, di, small, medium, large }
   desk.set_intended(desk.small, 37.0, 46.5)
   desk.set_intended(desk.large, 43.0, 59.0)
   desk
 }
 
-pub fn spot_on(version: Int, width: Span, length: Span) -> Sample {
-  size = Dimensions { width, length }
-  Sample { version, measured: size, intended: size, tolerance: 1.0 }
-}
-
 // Gives a panel an intended size, by a request that's withdrawn with no correction.
 pub fn Sleeves.set_intended(self, id: Str, width: Span, length: Span) {
-  sample = Sample { ..sample_of(1, 99.0), intended: Dimensions { width, length } }
+  sample = sample_of(1, 99.0, intended: Dimensions { width, length })
   @withdraw(@cy.send(reporting(id, sample)))
 }
 
@@ -85,20 +66,7 @@ pub fn Sleeves.grade_small(self, width: Span, length: Span, rows: Total) {
   _ = @raj.send(grading(sheet, [for_size(sheet, "S", width, length, 92, rows)]))
 }
 
-pub fn add_size(
-  by: TestClient,
-  details: Details,
-  program: TypedProgram = counts(116, 236),
-) -> Text {
-  by.send(Server.panels.add(NewPanel { details, program }))
-}
-
 pub fn Sleeves.sheet(self, number: Int = 1) -> Sheet { @pia.send(Server.grading.sheet(number)) }
-
-pub fn Sleeves.edit_details(self, id: Str, details: Details) {
-  saved = @raj.send(Server.panels.one(id)).details
-  _ = @raj.send(Server.panels.update(id, Edit.of(saved, details)))
-}
 
 // Reports the panel's current version, and returns the request's number.
 pub fn Sleeves.report(self, id: Str) -> Int {
@@ -173,7 +141,7 @@ test "the other sizes are listed by stitches, then rows, then size, and only for
     for (size, stitches, rows) in [
       ("A", 100, 248), ("10", 100, 200), ("9", 100, 200), ("Z", 84, 260),
     ] {
-      _ = add_size(desk.pia, aran(size), counts(stitches, rows))
+      _ = add_sleeve(desk.pia, sleeve(size), sleeve_counts(stitches, rows))
     }
 
     _ = desk.raj.send(revision(desk.small, 1, 212))
@@ -186,12 +154,12 @@ test "the other sizes are listed by stitches, then rows, then size, and only for
 
 // Adds case 4's sizes, of which only the 4XL can be graded.
 pub fn Sleeves.add_odd_sizes(self) {
-  _ = add_size(@pia, Details { ..aran("XS"), yarn: "Cotton" }, counts(84, 188))
-  _ = add_size(@pia, aran("XL"), counts(116, 228, row_repeat: 16))
-  _ = @report(add_size(@pia, aran("2XL"), counts(124, 236)))
-  @pass(@report(add_size(@pia, aran("3XL"), counts(132, 236))))
-  respelled = Details { ..aran("4XL"), style: "ARAN", name: "sleeve", yarn: "lambs wool" }
-  _ = add_size(@pia, respelled, counts(140, 236))
+  _ = add_sleeve(@pia, Details { ..sleeve("XS"), yarn: "Cotton" }, sleeve_counts(84, 188))
+  _ = add_sleeve(@pia, sleeve("XL"), sleeve_counts(116, 228, row_repeat: 16))
+  _ = @report(add_sleeve(@pia, sleeve("2XL"), sleeve_counts(124, 236)))
+  @pass(@report(add_sleeve(@pia, sleeve("3XL"), sleeve_counts(132, 236))))
+  respelled = Details { ..sleeve("4XL"), style: "ARAN", name: "sleeve", yarn: "lambs wool" }
+  _ = add_sleeve(@pia, respelled, sleeve_counts(140, 236))
 }
 
 test "case 4: a size that can't be graded is listed with its reason" with scenarios {
@@ -201,7 +169,7 @@ test "case 4: a size that can't be graded is listed with its reason" with scenar
     for (style, name) in [
       ("Aran", "Back"), ("Aran", "Sleeves"), ("Aran crew", "Sleeve"), ("AranS", "leeve"),
     ] {
-      _ = add_size(desk.pia, Details { ..aran("S"), style, name })
+      _ = add_sleeve(desk.pia, Details { ..sleeve("S"), style, name })
     }
 
     expect listed(desk.sheet()) == [
@@ -224,13 +192,13 @@ test "a size gives the first reason that applies" with scenarios {
     _ = desk.report(desk.small)
     expect listed(desk.sheet())[0] == "S: Request 3 is open for it."
     other_repeat = TypedProgram {
-      ..counts(92, 200),
+      ..sleeve_counts(92, 200),
       stitches: TypedCount { total: 92, repeat: 4, edge: 4 },
     }
 
     _ = desk.raj.send(Server.versions.revise(desk.small, 1, other_repeat, "A finer cable"))
     expect listed(desk.sheet())[0] == "S: Its stitch or row repeat differs from the sample's."
-    desk.edit_details(desk.small, Details { ..aran("S"), yarn: "" })
+    edit_details(desk.raj, desk.small, Details { ..sleeve("S"), yarn: "" })
     expect listed(desk.sheet())[0] == "S: Its yarn differs from the sample's."
   })
 }
@@ -285,14 +253,14 @@ test "case 6: nothing is graded while the yarn isn't the one that was reported" 
     changed = "This panel's yarn has changed since request 1 was reported."
     for (yarn, reason) in [("LAMBS WOOL", none), ("Cotton", some(changed)), ("Lambswool", none)] {
       for (id, size) in [(copy desk.small, "S"), (copy desk.medium, "M"), (copy desk.large, "L")] {
-        desk.edit_details(id, Details { ..aran(size), yarn })
+        edit_details(desk.raj, id, Details { ..sleeve(size), yarn })
       }
 
       desk.expect_refusal(reason)
     }
 
     // A change from before the report is no reason.
-    desk.edit_details(desk.medium, Details { ..aran("M"), yarn: "Silk" })
+    edit_details(desk.raj, desk.medium, Details { ..sleeve("M"), yarn: "Silk" })
     desk.pass(desk.report(desk.medium))
     expect desk.sheet(number: 2).refusal is none
   })
@@ -340,8 +308,8 @@ test "case 1: a grading gives each size its next version, and leaves the request
     kill()
     start([])
     for (id, typed, pick) in [
-      (copy desk.small, counts(92, 188), for_small(sheet)),
-      (copy desk.large, counts(116, 216, edge_rows: 24), for_large(sheet)),
+      (copy desk.small, sleeve_counts(92, 188), for_small(sheet)),
+      (copy desk.large, sleeve_counts(116, 216, edge_rows: 24), for_large(sheet)),
     ] {
       version = desk.cy.send(Server.panels.one(id)).current
       expect version.number == 2 and version.program == versions.checked(typed)
@@ -350,7 +318,7 @@ test "case 1: a grading gives each size its next version, and leaves the request
         request: 1,
         revision: 3,
         sample: sample_of(2, 50.0),
-        knitted: versions.checked(counts(100, 200)),
+        knitted: versions.checked(sleeve_counts(100, 200)),
       }
 
       expect version.origin == :graded(Grade { basis, intended: pick.intended })
@@ -379,7 +347,7 @@ test "case 4: one size that can't be graded stops them all" with scenarios {
   play(() => {
     desk = passed_sleeve()
     desk.add_odd_sizes()
-    back = add_size(desk.pia, Details { ..aran("S"), name: "Back" }, counts(92, 200))
+    back = add_sleeve(desk.pia, Details { ..sleeve("S"), name: "Back" }, sleeve_counts(92, 200))
     sheet = desk.sheet()
     for size in sheet.sizes {
       reason = size.refusal else continue
@@ -397,7 +365,7 @@ test "case 4: one size that can't be graded stops them all" with scenarios {
     of_back = PanelStanding {
       ..for_small(sheet).seen,
       id: back,
-      details: Details { ..aran("S"), name: "Back" },
+      details: Details { ..sleeve("S"), name: "Back" },
     }
 
     for seen in [of_back, copy sheet.sampled] {
@@ -460,22 +428,24 @@ pub table Interruption       | changes: Str {
 pub fn Sleeves.interrupt(self, interruption: Interruption) {
   match interruption {
     :revise_large => {
-      _ = @raj.send(Server.versions.revise(@large, 1, counts(108, 240, edge_rows: 24), "Longer"))
+      _ = @raj.send(
+        Server.versions.revise(@large, 1, sleeve_counts(108, 240, edge_rows: 24), "Longer")
+      )
     }
     :report_large => { _ = @report(@large) }
     :report_and_withdraw_large => @withdraw(@report(@large))
-    :resize_large => @edit_details(@large, aran("Large"))
-    :restyle_large => @edit_details(@large, Details { ..aran("L"), style: "Guernsey" })
+    :resize_large => edit_details(@raj, @large, sleeve("Large"))
+    :restyle_large => edit_details(@raj, @large, Details { ..sleeve("L"), style: "Guernsey" })
     :rename_large_and_back => {
-      for size in ["Large", "L"] { @edit_details(@large, aran(size)) }
+      for size in ["Large", "L"] { edit_details(@raj, @large, sleeve(size)) }
     }
-    :redraw_large => @edit_details(@large, Details { ..aran("L"), outline: :body })
+    :redraw_large => edit_details(@raj, @large, Details { ..sleeve("L"), outline: :body })
     :reopen | :reopen_and_close => {
       @di.send(reopening(@di, 2, 53.0))
       if interruption is :reopen_and_close { @pass(1) }
     }
     :revise_medium => { _ = @raj.send(revision(@medium, 2, 188)) }
-    :rename_medium => @edit_details(@medium, aran("Medium"))
+    :rename_medium => edit_details(@raj, @medium, sleeve("Medium"))
     :report_and_withdraw_medium => @withdraw(@report(@medium))
   }
 }
@@ -517,7 +487,8 @@ test "case 5: of two gradings and a revision that are sent at once, only one is 
   play(() => {
     desk = passed_sleeve()
     both = grading_both(desk.sheet())
-    by_hand = Server.versions.revise(desk.large, 1, counts(108, 240, edge_rows: 24), "Longer")
+    by_hand =
+      Server.versions.revise(desk.large, 1, sleeve_counts(108, 240, edge_rows: 24), "Longer")
     winner = only_winner(race(lags, i => match i {
       0 => desk.pia.post_call(both)
       1 => desk.raj.post_call(both)

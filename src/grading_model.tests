@@ -4,14 +4,15 @@
 import server/scenarios { Reply }
 import ../share/panel_details { Details }
 import ../share/samples { Dimensions, Measurement, Sample, Span }
-import ./checking { as_seen, reporting, sample_of }
-import ./correcting { row_counts }
+import ./checking { as_seen, reporting }
+import ./correcting
 import ./desk
-import ./grading { Sheet, Sleeves, aran, counts, for_size, grading, passed_sleeve }
+import ./grading { Sheet, Sleeves, for_size, grading, passed_sleeve }
 import ./main { play }
 import ./panels
 import ./requests
 import ./versions
+import ./helpers/sleeves { edit_details, row_counts, sample_of, sleeve, sleeve_counts }
 
 // ## The model
 
@@ -300,7 +301,7 @@ fn Model.perform(edit self, desk: Sleeves, action: Action) {
         Server.versions.revise(
           id,
           current,
-          counts(fit.stitches, rows, edge_rows: fit.edge),
+          sleeve_counts(fit.stitches, rows, edge_rows: fit.edge),
           "Longer",
         )
       )
@@ -308,8 +309,8 @@ fn Model.perform(edit self, desk: Sleeves, action: Action) {
     }
     (:change_yarn, _, _) => {
       is_cotton = not @panels[Int(fit)].is_cotton
-      desk.edit_details(id, Details {
-        ..aran(fit.size),
+      edit_details(desk.raj, id, Details {
+        ..sleeve(fit.size),
         yarn: if is_cotton { "Cotton" } else { "Lambswool" },
       })
 

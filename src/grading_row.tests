@@ -4,10 +4,11 @@
 import test_tabs { BrowserTab, css }
 import server/scenarios { wait }
 import ../share/samples { Dimensions, Span }
-import ./grading { Sleeves, counts, sized_sleeves }
+import ./grading { Sleeves, sized_sleeves }
 import ./main { play }
 import ./panels
 import ./versions
+import ./helpers/sleeves { sleeve_counts }
 
 // ## The model
 
@@ -91,7 +92,12 @@ fn Model.perform(edit self, desk: Sleeves, tab: BrowserTab, action: Action) {
     :revise => {
       if fit.rows == @saved.rows { return }
       _ = desk.raj.send(
-        Server.versions.revise(desk.small, @saved.version, counts(92, fit.rows), "A new spec sheet")
+        Server.versions.revise(
+          desk.small,
+          @saved.version,
+          sleeve_counts(92, fit.rows),
+          "A new spec sheet",
+        )
       )
       @saved = PlainSize { ..@saved, version: @saved.version + 1, rows: fit.rows }
     }

@@ -7,14 +7,15 @@ import ../share/invisible
 import ../share/panel_details { Details, label_key }
 import ./checking { Desk, as_seen, closing, desk_with_long_sleeve }
 import ./correcting { issuing }
-import ./grading { add_size, aran, counts, for_size, grading, sized_sleeves }
+import ./grading { for_size, grading, sized_sleeves }
 import ./main { play }
-import ./panels { NewPanel }
+import ./panels
 import ./people
 import ./requests
 import ./search { Search }
 import ./versions
 import ./helpers/accounts { checker, renaming, signed_in, taken }
+import ./helpers/sleeves { add_sleeve, edit_details, sleeve, sleeve_counts }
 
 const blanks: List<Text> = ["\u{fffc}", "\u{200e}", "\u{2800}", "\u{3164}", "\u{200b}"]
 
@@ -37,12 +38,11 @@ test "an invisible character makes neither a second M, nor another style or yarn
     with scenarios, test_tabs {
   play(() => {
     desk = sized_sleeves()
-    twin = NewPanel { details: aran("M\u{fffc}"), program: counts(116, 236) }
-    expect desk.pia.send(Server.panels.add(twin)) fails e
+    expect add_sleeve(desk.pia, sleeve("M\u{fffc}")) fails e
       and e.message == "There's already a panel called Aran · Sleeve · M."
 
-    pasted = Details { ..aran("XL"), style: "Aran\u{fffc}", yarn: "Lambswool\u{fffc}" }
-    _ = add_size(desk.pia, pasted, counts(116, 236))
+    pasted = Details { ..sleeve("XL"), style: "Aran\u{fffc}", yarn: "Lambswool\u{fffc}" }
+    _ = add_sleeve(desk.pia, pasted, sleeve_counts(116, 236))
     expect desk.pia.open_tab("/requests/1/grade").texts(css(".size b")) == ["S", "L", "XL"]
     sheet = desk.sheet()
     expect desk.pia.send(grading(sheet, [for_size(sheet, "XL", 46.4, 62.0, 116, 248)])) == 1
@@ -89,16 +89,18 @@ test "a panel isn't given a blank style, name or size, nor any detail that's rev
       var refused: List<(Text, Text)> = [("\u{202e}LX\u{202c}", reversed(field))]
       if field != "yarn" { refused += blanks.map(text => (copy text, blank(field))) }
       for (text, message) in refused {
-        added = NewPanel { details: with_field(aran("XL"), field, text), program: counts(116, 236) }
-        expect desk.pia.send(Server.panels.add(added)) fails e and e.message == message
-        edited = Edit.of(aran("S"), with_field(aran("S"), field, text))
+        added = with_field(sleeve("XL"), field, text)
+        expect add_sleeve(desk.pia, added) fails e and e.message == message
+        edited = Edit.of(sleeve("S"), with_field(sleeve("S"), field, text))
         expect desk.pia.send(Server.panels.update(desk.small, edited)) fails e
           and e.message == message
       }
     }
 
     // A yarn may be blank.
-    for yarn in blanks { desk.edit_details(desk.small, Details { ..aran("S"), yarn }) }
+    for yarn in blanks {
+      edit_details(desk.raj, desk.small, Details { ..sleeve("S"), yarn })
+    }
   })
 }
 
@@ -115,7 +117,7 @@ fn give(desk: Desk, reason: Reason, note: Str) -> Reply {
   Desk { pia, cy, panel_id } = desk
   match reason {
     :comment => cy.post_call(Server.requests.comment(1, note))
-    :revise => pia.post_call(Server.versions.revise(panel_id, 1, counts(100, 200), note))
+    :revise => pia.post_call(Server.versions.revise(panel_id, 1, sleeve_counts(100, 200), note))
     :send_back => pia.post_call(Server.correcting.send_back(as_seen(pia), note))
     :withdraw => cy.post_call(Server.checking.withdraw(as_seen(cy), note))
     :close => cy.post_call(closing(cy, 2, 62.5, note))
@@ -168,8 +170,8 @@ test "no invisible character is writing, or makes a difference to a name, wherev
 
 test "no invisible character hides a size from a search" {
   for code in all_invisible() {
-    pasted = aran("{Char(code)}M{Char(code)}")
-    expect Search(["aran", "m"], [pasted, aran("M")]).matches(pasted.title())
-    expect not Search(["m"], [pasted]).matches(aran("Medium").title())
+    pasted = sleeve("{Char(code)}M{Char(code)}")
+    expect Search(["aran", "m"], [pasted, sleeve("M")]).matches(pasted.title())
+    expect not Search(["m"], [pasted]).matches(sleeve("Medium").title())
   }
 }

@@ -4,17 +4,18 @@ import calls { Seen }
 import test_tabs
 import server/scenarios { Reply, TestClient }
 import ../share/samples { Measurement, Sample, Span }
-import ./checking { sample_of }
-import ./correcting { row_counts, warnings, withdrawal_warning }
+import ./checking
+import ./correcting { warnings, withdrawal_warning }
 import ./desk
 import ./main { play }
-import ./panels { add_sleeve, sleeve_counts }
+import ./panels
 import ./requests
 import ./steps { Standing }
 import ./versions
 import ./workflow { Status }
 import ./helpers/accounts { checker, programmer, signed_in }
 import ./helpers/races { Lag, race }
+import ./helpers/sleeves { add_sleeve, row_counts, sample_of, sleeve_counts }
 
 // ## The model
 

@@ -1,37 +1,15 @@
 import test_tabs { BrowserTab, css }
 import server/scenarios { TestClient, anonymous, kill, start }
-import ../share/counts { Total }
-import ../share/typed_counts { TypedCount }
 import ./checking { as_seen, reporting }
 import ./main { play }
 import ./requests
 import ./helpers/accounts { checker, programmer }
 import ./helpers/races { Lag, race }
-
-pub fn sleeve(size: Str = "M") -> Details {
-  Details { style: "Aran crew", name: "Sleeve", size, yarn: "Lambswool", outline: :sleeve }
-}
-
-// The sleeve has 4 edge stitches and a repeat of 8, and 20 edge rows and a repeat of 12.
-pub fn sleeve_counts(stitches: Total = 100, rows: Total = 212) -> TypedProgram {
-  TypedProgram {
-    stitches: TypedCount { total: stitches, repeat: 8, edge: 4 },
-    rows: TypedCount { total: rows, repeat: 12, edge: 20 },
-  }
-}
-
-pub fn new_sleeve(size: Str = "M") -> NewPanel {
-  NewPanel { details: sleeve(size), program: sleeve_counts() }
-}
-
-pub fn add_sleeve(by: TestClient, size: Str = "M") -> Text {
-  by.send(Server.panels.add(new_sleeve(size)))
-}
+import ./helpers/sleeves { add_sleeve, edit_details, sleeve }
 
 test "only a programmer adds a panel, and a visitor sees none" with scenarios {
   play(() => {
-    expect checker("cy").send(Server.panels.add(new_sleeve())) fails e
-      and e.message == "Only a programmer can do that."
+    expect add_sleeve(checker("cy")) fails e and e.message == "Only a programmer can do that."
     expect anonymous().send(Server.panels.list(Query {})) fails e and e.kind is :signed_out
   })
 }
@@ -39,9 +17,8 @@ test "only a programmer adds a panel, and a visitor sees none" with scenarios {
 test "a panel's name can't be taken twice, however it's typed" with scenarios {
   play(() => {
     pia = programmer("pia")
-    _ = pia.send(Server.panels.add(new_sleeve()))
-    twin = NewPanel { ..new_sleeve(), details: Details { ..sleeve(), style: " ARAN  crew" } }
-    expect pia.send(Server.panels.add(twin)) fails e
+    _ = add_sleeve(pia, Details { ..sleeve(), style: "Aran crew" })
+    expect add_sleeve(pia, Details { ..sleeve(), style: " ARAN  crew" }) fails e
       and e.message == "There's already a panel called Aran crew · Sleeve · M."
   })
 }
@@ -49,19 +26,18 @@ test "a panel's name can't be taken twice, however it's typed" with scenarios {
 test "a space or an invisible character doesn't make a new size" with scenarios {
   play(() => {
     pia = programmer("pia")
-    _ = add_sleeve(pia, "2XL")
-    twin = new_sleeve(each("2 XL", "2XL\u{200b}", "\u{200e}2XL"))
-    expect pia.send(Server.panels.add(twin)) fails e
-      and e.message == "There's already a panel called Aran crew · Sleeve · 2XL."
+    _ = add_sleeve(pia, sleeve("2XL"))
+    twin = sleeve(each("2 XL", "2XL\u{200b}", "\u{200e}2XL"))
+    expect add_sleeve(pia, twin) fails e
+      and e.message == "There's already a panel called Aran · Sleeve · 2XL."
   })
 }
 
 test "a size that was pasted with an invisible character is still found" with scenarios {
   play(() => {
     pia = programmer("pia")
-    guernsey = NewPanel { ..new_sleeve(), details: Details { ..sleeve(), style: "Guernsey" } }
-    _ = pia.send(Server.panels.add(guernsey))
-    id = add_sleeve(pia, each("M\u{200b}", "\u{200e}M"))
+    _ = add_sleeve(pia, Details { ..sleeve(), style: "Guernsey" })
+    id = add_sleeve(pia, sleeve(each("M\u{200b}", "\u{200e}M")))
     expect pia.send(Server.panels.list(Query { search: "aran m" })).rows.map(it => it.id) == [id]
   })
 }
@@ -70,23 +46,23 @@ test "panels are listed by name, and can be searched" with scenarios, test_tabs 
   play(() => {
     (pia, tab) = (programmer("pia"), checker("cy").open_tab("/panels"))
     expect tab.is_visible("No panels have been added yet.")
-    for size in ["XL", "M"] { _ = pia.send(Server.panels.add(new_sleeve(size))) }
+    for size in ["XL", "M"] { _ = add_sleeve(pia, sleeve(size)) }
     tab.reload()
     names = css("tbody td:first-child")
-    expect tab.texts(names) == ["Aran crew · Sleeve · M", "Aran crew · Sleeve · XL"]
+    expect tab.texts(names) == ["Aran · Sleeve · M", "Aran · Sleeve · XL"]
     tab.type("Search panels", "xl aran")
-    expect scenarios.becomes_true(2s, () => tab.texts(names) == ["Aran crew · Sleeve · XL"])
+    expect scenarios.becomes_true(2s, () => tab.texts(names) == ["Aran · Sleeve · XL"])
   })
 }
 
 test "a panel is renamed only by a programmer, and not to another's name" with scenarios {
   play(() => {
     pia = programmer("pia")
-    (id, _) = (add_sleeve(pia), add_sleeve(pia, "L"))
+    (id, _) = (add_sleeve(pia), add_sleeve(pia, sleeve("L")))
     to_small = Server.panels.update(id, Edit.of(sleeve(), sleeve("S")))
     expect checker("cy").send(to_small) fails e and e.kind is :forbidden
     expect pia.send(Server.panels.update(id, Edit.of(sleeve(), sleeve("l")))) fails e
-      and e.message == "There's already a panel called Aran crew · Sleeve · L."
+      and e.message == "There's already a panel called Aran · Sleeve · L."
     _ = pia.send(to_small)
     expect pia.send(Server.panels.one(id)).details.size == "S"
   })
@@ -149,7 +125,7 @@ test "another size starts with the same pattern, and a panel can be renamed"
     tab = pia.open_tab("/panels/{add_sleeve(pia)}")
     tab.click("Add another size")
     expect ["Style", "Size", "Total rows", "Repeat, in rows"].map(it => tab.value(it))
-      == ["Aran crew", "", "", "12"]
+      == ["Aran", "", "", "12"]
     for (label, text) in [("Size", "L"), ("Total stitches", "108"), ("Total rows", "224")] {
       tab.type(label, text)
     }
@@ -160,24 +136,15 @@ test "another size starts with the same pattern, and a panel can be renamed"
     tab.click("Save")
     tab.visit("/panels")
     expect tab.texts(css("tbody td:nth-child(-n+2)")) == [
-      "Aran crew · Sleeve · M", "v1 100 stitches × 212 rows",
-      "Aran crew · Sleeve · XL", "v1 108 stitches × 224 rows",
+      "Aran · Sleeve · M", "v1 100 stitches × 212 rows",
+      "Aran · Sleeve · XL", "v1 108 stitches × 224 rows",
     ]
   })
 }
 
 // ## The record of changes
 
-const aran = Details { style: "Aran", name: "Sleeve", size: "M", yarn: "", outline: :sleeve }
-
-fn add_aran(by: TestClient) -> Text {
-  by.send(Server.panels.add(NewPanel { details: aran, program: sleeve_counts() }))
-}
-
-fn set_details(by: TestClient, id: Str, details: Details) {
-  saved = by.send(Server.panels.one(id)).details
-  _ = by.send(Server.panels.update(id, Edit.of(saved, details)))
-}
+const no_yarn = Details { ..sleeve(), yarn: "" }
 
 fn changes_listed(by: TestClient, id: Str) -> List<Text> {
   by.open_tab("/panels/{id}").texts(css(".changes .change"))
@@ -187,18 +154,18 @@ test "a panel's screen lists who changed its size and yarn, newest first"
     with scenarios, test_tabs {
   play(() => {
     (pia, cy) = (programmer("Pia"), checker("Cy"))
-    id = add_aran(pia)
+    id = add_sleeve(pia, no_yarn)
     _ = cy.send(reporting(id))
-    set_details(pia, id, Details { ..aran, size: "XL" })
-    set_details(pia, id, Details { ..aran, size: "XL", outline: :body })
-    set_details(pia, id, Details { ..aran, size: "XL", outline: :body, yarn: "Merino" })
+    edit_details(pia, id, Details { ..no_yarn, size: "XL" })
+    edit_details(pia, id, Details { ..no_yarn, size: "XL", outline: :body })
+    edit_details(pia, id, Details { ..no_yarn, size: "XL", outline: :body, yarn: "Merino" })
     listed: List<Text> = [
       "Pia changed the yarn from none to “Merino”",
       "Pia changed the size from “M” to “XL”",
     ]
     expect changes_listed(cy, id) == listed
 
-    set_details(pia, id, Details { ..aran, outline: :body, yarn: "Merino" })
+    edit_details(pia, id, Details { ..no_yarn, outline: :body, yarn: "Merino" })
     for _ in 0..2 {
       expect changes_listed(cy, id) == ["Pia changed the size from “XL” to “M”"] + listed
       kill()
@@ -216,7 +183,7 @@ test "a request gives the title that it was reported under, while its panel has 
     with scenarios, test_tabs {
   play(() => {
     (pia, cy) = (programmer("Pia"), checker("Cy"))
-    id = add_aran(pia)
+    id = add_sleeve(pia, no_yarn)
     _ = cy.send(reporting(id))
     cases: List<(Text, List<Text>)> = [
       ("XL", ["Request 1: Aran · Sleeve · XL", "This was reported as “Aran · Sleeve · M”."]),
@@ -224,8 +191,8 @@ test "a request gives the title that it was reported under, while its panel has 
     ]
 
     for (size, expected) in cases {
-      set_details(pia, id, Details { ..aran, size })
-      set_details(pia, id, Details { ..aran, size, outline: :body, yarn: "Merino" })
+      edit_details(pia, id, Details { ..no_yarn, size })
+      edit_details(pia, id, Details { ..no_yarn, size, outline: :body, yarn: "Merino" })
       expect titles(cy, 1) == expected
       kill()
       start([])
@@ -237,21 +204,21 @@ test "a request gives the title that it was reported under, while its panel has 
 test "one edit is one change, with its time, and a refused edit is none" with scenarios, test_tabs {
   play(() => {
     (pia, raj, cy) = (programmer("Pia"), programmer("Raj"), checker("Cy"))
-    (id, other) = (add_aran(pia), add_sleeve(pia))
+    (id, other) = (add_sleeve(pia, no_yarn), add_sleeve(pia, sleeve("XS")))
     for (by, edit_made) in [
-      (copy pia, Edit.of(aran, sleeve())),
-      (copy cy, Edit.of(aran, sleeve("S"))),
+      (copy pia, Edit.of(no_yarn, sleeve("XS"))),
+      (copy cy, Edit.of(no_yarn, sleeve("S"))),
       (copy pia, Edit.of(sleeve("L"), sleeve("S"))),
     ] {
       expect by.send(Server.panels.update(id, edit_made)) fails e and e.kind != :failed
     }
 
-    set_details(pia, id, aran)
+    edit_details(pia, id, no_yarn)
     tab = cy.open_tab("/panels/{id}")
     expect tab.is_visible("No change to its style, name, size or yarn has been recorded.")
 
     scenarios.move_clock(26h)
-    set_details(raj, id, Details { style: "ARAN", name: "Back", size: "L", yarn: "Silk" })
+    edit_details(raj, id, Details { style: "ARAN", name: "Back", size: "L", yarn: "Silk" })
     tab.reload()
     expect tab.texts(css(".changes .change")) == [
       "Raj changed the style from “Aran” to “ARAN”, and the name from “Sleeve” to “Back”, and the size from “M” to “L”, and the yarn from none to “Silk”",
@@ -264,17 +231,17 @@ test "one edit is one change, with its time, and a refused edit is none" with sc
 test "each request keeps its own title, through any changes before and after it" with scenarios {
   play(() => {
     (pia, cy) = (programmer("Pia"), checker("Cy"))
-    id = add_aran(pia)
+    id = add_sleeve(pia, no_yarn)
     var reported = List<Details>()
     for details in [
-      copy aran,
-      Details { ..aran, size: "XL" },
-      Details { ..aran, size: "XL", yarn: "Silk" },
-      Details { ..aran, name: "Back" },
-      Details { ..aran, style: "ARAN" },
-      Details { ..aran, yarn: "Silk" },
+      copy no_yarn,
+      Details { ..no_yarn, size: "XL" },
+      Details { ..no_yarn, size: "XL", yarn: "Silk" },
+      Details { ..no_yarn, name: "Back" },
+      Details { ..no_yarn, style: "ARAN" },
+      Details { ..no_yarn, yarn: "Silk" },
     ] {
-      set_details(pia, id, details)
+      edit_details(pia, id, details)
       number = cy.send(reporting(id))
       cy.send(Server.checking.withdraw(as_seen(cy, number: number), "A new spec sheet"))
       reported.push(details)
@@ -290,19 +257,19 @@ test "two edits and a report that arrive at once leave an unbroken record" (lags
     with scenarios {
   play(() => {
     (programmers, cy) = ([programmer("Pia"), programmer("Raj")], checker("Cy"))
-    id = add_aran(programmers[0])
-    edits = [Details { ..aran, size: "XL" }, Details { ..aran, size: "S" }]
+    id = add_sleeve(programmers[0], no_yarn)
+    edits = [Details { ..no_yarn, size: "XL" }, Details { ..no_yarn, size: "S" }]
     replies = race(lags, i => if i == 2 {
       cy.post_call(reporting(id))
     } else {
-      programmers[i].post_call(Server.panels.update(id, Edit.of(aran, edits[i])))
+      programmers[i].post_call(Server.panels.update(id, Edit.of(no_yarn, edits[i])))
     })
 
     winner = if replies[0].status() == 200 { 0 } else { 1 }
     expect replies[winner].status() == 200 and replies[1 - winner].contains("changed_elsewhere")
     expect cy.send(Server.panels.changes(id)).map(it => (it.author, it.was, it.became))
-      == [(["Pia", "Raj"][winner], aran, edits[winner])]
+      == [(["Pia", "Raj"][winner], no_yarn, edits[winner])]
     former = cy.send(Server.requests.one(1)).former_title
-    expect former is none or former == :reported_as(aran.title())
+    expect former is none or former == :reported_as(no_yarn.title())
   })
 }

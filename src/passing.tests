@@ -4,16 +4,16 @@ import test_tabs { BrowserTab, css }
 import server/scenarios { TestClient, kill, start, wait }
 import ../share/samples { Dimensions, Measurement, Sample, Span, Tolerance }
 import ./checking { as_seen, closing, reopening, reporting }
-import ./correcting { row_counts }
 import ./desk { tray }
 import ./graded { warns }
-import ./grading { add_size, aran, counts, for_small, grading }
+import ./grading { for_small, grading }
 import ./grading_screen { type_intended }
 import ./main { play }
 import ./requests { type_size }
 import ./versions { revision }
 import ./helpers/accounts { checker, programmer, signed_in }
 import ./helpers/races { Lag, only_winner, race }
+import ./helpers/sleeves { add_sleeve, row_counts, sample_of, sleeve, sleeve_counts, spot_on }
 
 // Pia is a programmer, and Cy and Di are checkers. The rest are the panels' ids.
 data Unsampled { pia: TestClient, cy: TestClient, di: TestClient, small: Text, medium: Text }
@@ -21,8 +21,8 @@ data Unsampled { pia: TestClient, cy: TestClient, di: TestClient, small: Text, m
 fn two_sizes() -> Unsampled {
   pia = programmer("pia")
   Unsampled {
-    small: add_size(pia, aran("S"), counts(92, 200)),
-    medium: add_size(pia, aran("M"), counts(100, 212)),
+    small: add_sleeve(pia, sleeve("S"), sleeve_counts(92, 200)),
+    medium: add_sleeve(pia, sleeve("M"), sleeve_counts(100, 212)),
     pia,
     cy: checker("cy"),
     di: checker("di"),
@@ -31,17 +31,10 @@ fn two_sizes() -> Unsampled {
 
 // The M is meant to be 40 by 53 cm.
 fn medium_at(width: Span, length: Span, tolerance: Tolerance = 1.0) -> Sample {
-  Sample {
-    version: 1,
-    measured: Dimensions { width, length },
-    intended: Dimensions { width: 40.0, length: 53.0 },
-    tolerance,
-  }
+  sample_of(1, length, width, intended: spot_on(1).intended, tolerance: tolerance)
 }
 
-const spot_on = medium_at(40.0, 53.0)
-
-fn passing(panel_id: Str, sample: Sample = spot_on, note: Str = "") -> ExportCall<Int> {
+fn passing(panel_id: Str, sample: Sample = spot_on(1), note: Str = "") -> ExportCall<Int> {
   Server.checking.pass(panel_id, sample, note)
 }
 
@@ -60,7 +53,7 @@ test "case 1: a pass is a closed request with one step, and lasts through a rest
     with scenarios {
   play(() => {
     Unsampled { cy, medium, .. } = two_sizes()
-    expect cy.send(reporting(medium, spot_on)) fails e
+    expect cy.send(reporting(medium, spot_on(1))) fails e
       and e.message == "That's exactly the intended size, so there's nothing to correct."
     expect cy.send(passing(medium)) == 1
     if each(false, true) {
@@ -69,13 +62,13 @@ test "case 1: a pass is a closed request with one step, and lasts through a rest
     }
 
     request = cy.send(Server.requests.one(1))
-    expect request.status is :closed and request.sample == spot_on
+    expect request.status is :closed and request.sample == spot_on(1)
     expect steps_of(cy, 1) == ["cy pass"] and request.allowed == [:reopen]
     trays = cy.send(Server.desk.trays())
     expect trays.closed.map(row => row.number) == [1]
     expect trays.to_correct.is_empty() and trays.to_knit.is_empty()
     expect row_counts(cy, medium) == [212]
-    expect cy.send(Server.desk.target_of(medium))?.intended == spot_on.intended
+    expect cy.send(Server.desk.target_of(medium))?.intended == spot_on(1).intended
   })
 }
 
@@ -135,7 +128,7 @@ test "case 6: a second pass is its panel's latest, in place of the first" with s
 test "only a panel's current version is passed" with scenarios {
   play(() => {
     Unsampled { pia, cy, medium, .. } = two_sizes()
-    second = Sample { ..spot_on, version: 2 }
+    second = spot_on(2)
     expect cy.send(passing("no-such-panel")) fails e and e.kind is :not_found
     expect cy.send(passing(medium, second)) fails e and e.message == "That panel has no version 2."
     _ = pia.send(revision(medium, 1, 200))
@@ -152,9 +145,8 @@ test "of a pass and a grading of one size that arrive at once, only one goes thr
   play(() => {
     Unsampled { pia, cy, small, .. } = after_case_1()
     sheet = pia.send(Server.grading.sheet(1))
-    size = Dimensions { width: 37.0, length: 50.0 }
     winner = only_winner(race(lags, i => if i == 0 {
-      cy.post_call(passing(small, Sample { ..spot_on, measured: size, intended: size }))
+      cy.post_call(passing(small, spot_on(1, 50.0, width: 37.0)))
     } else {
       pia.post_call(grading(sheet, [for_small(sheet)]))
     }))
@@ -341,7 +333,7 @@ test "case 7: the grading screen warns of a size that's more than a quarter out,
     with scenarios, test_tabs {
   play(() => {
     desk = after_case_1()
-    _ = add_size(desk.pia, aran("L"), counts(108, 224))
+    _ = add_sleeve(desk.pia, sleeve("L"), sleeve_counts(108, 224))
     tab = desk.pia.open_tab("/requests/1/grade")
     wide = "That width is more than a quarter out from the current 36.8 cm. Check the figures."
     long = "That length is more than a quarter out from the current 50.0 cm. Check the figures."

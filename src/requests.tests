@@ -5,16 +5,16 @@ import server/saved_state
 import server/scenarios { TestClient, wait }
 import ../share/samples { Dimensions }
 import ./checking {
-  Desk, as_seen, closing, desk_with_long_sleeve, remeasuring, reopening, reporting, sample_of,
+  Desk, as_seen, closing, desk_with_long_sleeve, remeasuring, reopening, reporting,
 }
-import ./correcting { issuing, row_counts }
+import ./correcting { issuing }
 import ./desk
 import ./main { play }
-import ./panels { add_sleeve, sleeve }
 import ./state { force_details, with_long_request, with_older_request }
 import ./versions { revision }
 import ./helpers/accounts { checker, programmer }
 import ./helpers/races { Lag, only_winner, race }
+import ./helpers/sleeves { add_sleeve, row_counts, sample_of, sleeve }
 
 pub fn type_size(tab: BrowserTab, kind: Str, width: Str, length: Str) {
   tab.type("{kind} width, cm", width)
@@ -24,7 +24,7 @@ pub fn type_size(tab: BrowserTab, kind: Str, width: Str, length: Str) {
 test "a checker finds a panel and reports its sample" with scenarios, test_tabs {
   play(() => {
     pia = programmer("pia")
-    _ = (add_sleeve(pia), add_sleeve(pia, "XL"))
+    _ = (add_sleeve(pia), add_sleeve(pia, sleeve("XL")))
     tab = checker("cy").open_tab("/report")
     tab.type("Find a panel", "xl")
     wait(1s)
@@ -41,7 +41,7 @@ test "a checker finds a panel and reports its sample" with scenarios, test_tabs 
     tab.set_network(:lost_reply(1))
     tab.click("Send to the programmers")
     wait(45s)
-    expect tab.texts(css("h1")) == ["Request 1: Aran crew · Sleeve · XL"]
+    expect tab.texts(css("h1")) == ["Request 1: Aran · Sleeve · XL"]
     expect tab.texts(css(".readings dd"))
       == ["2.0 cm too narrow", "Outside ±1.0 cm", "4.0 cm too long", "Outside ±1.0 cm"]
     expect tab.texts(css("ol p")) == [
@@ -151,7 +151,7 @@ test "a checker changes the figures, and the drawing follows them to scale"
 test "the history shows that a tolerance was changed" with scenarios, test_tabs {
   play(() => {
     Desk { pia, cy, .. } = desk_with_long_sleeve()
-    cy.send(remeasuring(cy, Sample { ..sample_of(1), tolerance: 3.5 }))
+    cy.send(remeasuring(cy, sample_of(1, tolerance: 3.5)))
     expect pia.open_tab("/requests/1").texts(css(".figures")) == [
       "4.0 cm too long: 40.0 × 53.0 cm against 40.0 × 49.0 cm, ±1.0 cm",
       "4.0 cm too long: 40.0 × 53.0 cm against 40.0 × 49.0 cm, ±3.5 cm",
@@ -164,12 +164,7 @@ test "a report starts from the intended size of the panel's latest request"
   play(() => {
     Desk { cy, panel_id, .. } = desk_with_long_sleeve()
     cy.send(Server.checking.withdraw(as_seen(cy), "A new spec sheet"))
-    longer = Sample {
-      ..sample_of(1),
-      intended: Dimensions { width: 41.0, length: 51.0 },
-      tolerance: 0.5,
-    }
-
+    longer = sample_of(1, intended: Dimensions { width: 41.0, length: 51.0 }, tolerance: 0.5)
     _ = cy.send(reporting(panel_id, longer))
     tab = cy.open_tab("/panels/{panel_id}/report")
     expect ["Intended width, cm", "Intended length, cm", "Tolerance, ± cm"].map(it => tab.value(it))
@@ -505,7 +500,7 @@ test "a request with 200 comments says that it takes no more, but still takes st
     tab.click("Issue version 2: 100 × 200")
     expect tab.is_visible("pia: Steam it lightly") and tab.is_visible(comments_full)
     expect cy.send(Server.requests.comment(1, "Thanks")) fails e and e.message == comments_full
-    expect cy.send(reporting(add_sleeve(pia, "L"))) == 2
+    expect cy.send(reporting(add_sleeve(pia, sleeve("L")))) == 2
     cy.send(Server.requests.comment(2, "This one has room"))
   })
 }
@@ -593,7 +588,7 @@ test "an older request gives its panel's earliest known title, and doesn't guess
   expect one(user, db, 1).former_title is none
   for size in ["XL", "L"] {
     force_details(edit db, "sleeve", sleeve(size))
-    expect one(user, db, 1).former_title == :earliest_known("Aran crew · Sleeve · M")
+    expect one(user, db, 1).former_title == :earliest_known("Aran · Sleeve · M")
   }
 
   force_details(edit db, "sleeve", sleeve("M"))

@@ -1,4 +1,4 @@
-import ./panels { sleeve }
+import ./helpers/sleeves { sleeve }
 
 // Each of these shows as nothing at all, and can come with pasted text.
 const unseen: List<Text> = [

@@ -1,9 +1,8 @@
 // These tests break each rule on purpose. The mutations never do, so nothing else would notice if a
 // rule were weakened or removed.
 import ../share/counts { Count, Pattern }
-import ./checking { sample_of }
-import ./panels { sleeve, sleeve_counts }
 import ./versions
+import ./helpers/sleeves { sample_of, sleeve, sleeve_counts }
 
 // Returns the name of the rule that this edit breaks, or "" if it's allowed. It's made by Ann.
 fn broken_rule(before: State, role: Role, make_edit: fn(edit State)) -> Text {
@@ -557,7 +556,7 @@ test "a panel isn't added or renamed with another's name, whatever its capitals 
   var with_other = with_two_versions()
   with_other.panels.put("other", Panel { details: sleeve("XS"), current: 1 })
   for (details, is_taken) in [
-    (Details { ..sleeve(), style: " ARAN \u{a0}crew" }, true),
+    (Details { ..sleeve(), style: " AR \u{a0}an" }, true),
     (Details { ..sleeve(), name: "sleeve " }, true),
     (Details { ..sleeve(" m"), yarn: "Cotton" }, true),
     (Details { ..sleeve(), style: "Aran vee" }, false),
@@ -656,7 +655,7 @@ const off_record =
 
 test "a change to a panel's style, name, size or yarn is recorded, and no other is" {
   for (details, is_recorded) in [
-    (Details { ..sleeve(), style: "Aran Crew" }, true),
+    (Details { ..sleeve(), style: "ARAN" }, true),
     (Details { ..sleeve(), name: "Back" }, true),
     (sleeve("XL"), true),
     (Details { ..sleeve(), yarn: "" }, true),
@@ -844,7 +843,7 @@ test "a graded version is one of the choices, with its own panel's pattern" {
 
 test "only another size in the same yarn and repeats is graded" {
   for (details, broken) in [
-    (Details { ..sleeve("L"), style: "ARAN CREW", name: "sleeve", yarn: "lambs wool" }, ""),
+    (Details { ..sleeve("L"), style: "ARAN", name: "sleeve", yarn: "lambs wool" }, ""),
     (Details { ..sleeve("L"), style: "Guernsey" }, misgraded),
     (Details { ..sleeve("L"), name: "Back" }, misgraded),
     (Details { ..sleeve("L"), yarn: "Cotton" }, misgraded),

@@ -3,14 +3,13 @@
 import test_tabs { BrowserTab, css }
 import server/scenarios { TestClient, wait }
 import ../share/samples { Span }
-import ./checking {
-  Desk, as_seen, closing, desk_with_long_sleeve, remeasuring, reopening, sample_of,
-}
+import ./checking { Desk, as_seen, closing, desk_with_long_sleeve, remeasuring, reopening }
 import ./correcting { issuing }
 import ./main { play }
 import ./requests
 import ./versions { revision }
 import ./helpers/accounts { checker }
+import ./helpers/sleeves { sample_of }
 
 fn steps_taken(by: TestClient) -> List<Step> {
   by.send(Server.requests.one(1)).history.map(entry => entry.step)

@@ -1,11 +1,11 @@
 import calls { ExportCall }
 import test_tabs { css }
 import server/scenarios { wait }
-import ./correcting { row_counts }
 import ./main { play }
-import ./panels { add_sleeve, sleeve_counts }
+import ./panels
 import ./helpers/accounts { checker, programmer }
 import ./helpers/races { Lag, only_winner, race }
+import ./helpers/sleeves { add_sleeve, row_counts, sleeve_counts }
 
 pub fn revision(panel_id: Str, follows: Int, rows: Int) -> ExportCall<VersionNumber> {
   Server.versions.revise(panel_id, follows, sleeve_counts(100, rows), "A new spec sheet")
