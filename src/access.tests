@@ -1,10 +1,10 @@
 import server/access_test { Customer }
 import server/scenarios { anonymous }
 import server/two_worlds
-import ./checking { reporting }
 import ./main { play }
 import ./people
 import ./helpers/accounts { checker, invited, programmer, signed_in }
+import ./helpers/page_calls { reporting }
 import ./helpers/sleeves { add_sleeve, sleeve }
 
 // This finds each export by itself, and fails if anyone can use one that isn't for them. The whole

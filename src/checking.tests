@@ -1,19 +1,15 @@
-import calls { ExportCall }
 import test_tabs { css }
 import server/scenarios { TestClient, anonymous, wait }
-import ../share/samples { Dimensions, Span }
-import ./correcting { issuing }
+import ../share/samples { Dimensions }
 import ./desk
 import ./main { play }
 import ./requests
-import ./versions { revision }
 import ./helpers/accounts { checker, programmer }
+import ./helpers/page_calls {
+  closing, issuing, remeasuring, reopening, reporting, revising, sending_back, withdrawing,
+}
 import ./helpers/races { Lag, only_winner, race }
 import ./helpers/sleeves { add_sleeve, row_counts, sample_of, sleeve }
-
-pub fn reporting(panel_id: Str, sample: Sample = sample_of(1)) -> ExportCall<Int> {
-  Server.checking.report(panel_id, sample, "")
-}
 
 pub data Desk { pia: TestClient, cy: TestClient, panel_id: Text }
 
@@ -23,11 +19,6 @@ pub fn desk_with_long_sleeve() -> Desk {
   panel_id = add_sleeve(pia)
   _ = cy.send(reporting(panel_id))
   Desk { pia, cy, panel_id }
-}
-
-// A request, as this person would see it now.
-pub fn as_seen(by: TestClient, number: Int = 1) -> Seen<Standing> {
-  Seen.of(by.send(Server.requests.one(number)).standing)
 }
 
 test "a report is of a real version that came out wrong, and comes from a checker" with scenarios {
@@ -57,10 +48,6 @@ test "two checkers report one panel at once, and only one request is opened" (la
   })
 }
 
-pub fn remeasuring(by: TestClient, sample: Sample) -> ExportCall<()> {
-  Server.checking.remeasure(as_seen(by), sample, "")
-}
-
 test "a checker replaces a sample's figures, and the history keeps both" with scenarios {
   play(() => {
     Desk { pia, cy, .. } = desk_with_long_sleeve()
@@ -79,27 +66,14 @@ test "a checker replaces a sample's figures, and the history keeps both" with sc
 test "withdrawing takes a reason, is final, and frees the panel for a new report" with scenarios {
   play(() => {
     Desk { pia, cy, panel_id } = desk_with_long_sleeve()
-    withdrawing = Server.checking.withdraw(as_seen(cy), "Wrong panel")
-    expect pia.send(withdrawing) fails e and e.kind is :forbidden
-    expect cy.send(Server.checking.withdraw(as_seen(cy), "")) fails e
-      and e.message == "Say why it's being withdrawn."
-    cy.send(withdrawing)
-    expect checker("di").send(withdrawing) fails e and e.message == "cy has withdrawn this request."
+    withdrawal = withdrawing(cy, "Wrong panel")
+    expect pia.send(withdrawal) fails e and e.kind is :forbidden
+    expect cy.send(withdrawing(cy, "")) fails e and e.message == "Say why it's being withdrawn."
+    cy.send(withdrawal)
+    expect checker("di").send(withdrawal) fails e and e.message == "cy has withdrawn this request."
     expect cy.send(Server.requests.one(1)).allowed.is_empty()
     expect cy.send(reporting(panel_id)) == 2
   })
-}
-
-fn knitted(version: Int, length: Span) -> Measurement {
-  Measurement { version, measured: Dimensions { width: 40.0, length } }
-}
-
-pub fn closing(by: TestClient, version: Int, length: Span, note: Str = "") -> ExportCall<()> {
-  Server.checking.close(as_seen(by), knitted(version, length), note)
-}
-
-pub fn reopening(by: TestClient, version: Int, length: Span) -> ExportCall<()> {
-  Server.checking.reopen(as_seen(by), knitted(version, length), "")
 }
 
 test "a checker closes a request once the new version has been knitted" with scenarios {
@@ -115,7 +89,7 @@ test "a checker closes a request once the new version has been knitted" with sce
     expect cy.send(closing(cy, 2, 50.1)) fails e
       and e.message == "It's outside tolerance, so say why it's acceptable."
 
-    cy.send(each(closing(cy, 2, 50.0), closing(cy, 2, 50.1, "The buyer agreed")))
+    cy.send(each(closing(cy, 2, 50.0), closing(cy, 2, 50.1, note: "The buyer agreed")))
     expect cy.send(Server.requests.one(1)).status is :closed
   })
 }
@@ -138,7 +112,7 @@ test "a version that was revised while it was being knitted can't be passed" wit
     Desk { pia, cy, panel_id } = desk_with_long_sleeve()
     _ = pia.send(issuing(pia, 200))
     stale = closing(cy, 2, 49.0)
-    _ = pia.send(revision(panel_id, 2, 188))
+    _ = pia.send(revising(panel_id, 2, 188))
     expect cy.send(stale) fails e and e.code == "changed_elsewhere"
     expect cy.send(closing(cy, 2, 49.0)) fails e
       and e.message == "pia has issued version 3, so version 2 is out of date."
@@ -151,7 +125,7 @@ test "a late close doesn't undo a whole round that came after it" with scenarios
     _ = pia.send(issuing(pia, 200))
     late = closing(cy, 2, 49.0)
     cy.send(reopening(cy, 2, 52.0))
-    pia.send(Server.correcting.send_back(as_seen(pia), "The tension was off"))
+    pia.send(sending_back(pia, "The tension was off"))
     expect cy.send(late) fails e and e.code == "changed_elsewhere"
   })
 }
@@ -163,7 +137,7 @@ test "a closed request can be reopened, unless its panel has another" with scena
     cy.send(closing(cy, 2, 49.0))
     _ = cy.send(reporting(panel_id, sample_of(2)))
     expect cy.send(reopening(cy, 2, 52.0)) fails e and e.message == superseded
-    cy.send(Server.checking.withdraw(Seen.of(cy.send(Server.requests.one(2)).standing), "A twin"))
+    cy.send(withdrawing(cy, "A twin", request: 2))
     cy.send(reopening(cy, 2, 52.0))
     expect cy.send(Server.requests.one(1)).status is :to_correct
   })
@@ -181,8 +155,8 @@ fn pass_at_49(desk: Desk, di: TestClient) {
 fn pass_at_56(desk: Desk, di: TestClient) {
   longer = sample_of(2, 50.0, intended: Dimensions { width: 40.0, length: 56.0 })
   _ = desk.cy.send(reporting(desk.panel_id, longer))
-  _ = desk.pia.send(Server.correcting.issue(as_seen(desk.pia, number: 2), 100, 224, ""))
-  di.send(Server.checking.close(as_seen(di, number: 2), knitted(3, 56.0), ""))
+  _ = desk.pia.send(issuing(desk.pia, 224, request: 2))
+  di.send(closing(di, 3, 56.0, request: 2))
 }
 
 const superseded = "Request 2 came later for this panel, so this one can't be reopened."
@@ -198,7 +172,7 @@ test "an old request isn't reopened past a later one, which can be" with scenari
     }
 
     expect di.send(Server.requests.one(1)).history.size == 3
-    di.send(Server.checking.reopen(as_seen(di, number: 2), knitted(3, 59.0), ""))
+    di.send(reopening(di, 3, 59.0, request: 2))
     latest = di.send(Server.requests.one(2))
     expect latest.status is :to_correct
     expect latest.sample.intended == Dimensions { width: 40.0, length: 56.0 }
@@ -236,7 +210,7 @@ test "a later request that was withdrawn doesn't stop a reopening" with scenario
     pass_at_49(desk, di)
     wider = sample_of(2, intended: Dimensions { width: 44.0, length: 56.0 })
     _ = di.send(reporting(desk.panel_id, wider))
-    di.send(Server.checking.withdraw(as_seen(di, number: 2), "Wrong panel"))
+    di.send(withdrawing(di, "Wrong panel", request: 2))
     di.send(reopening(di, 2, 52.0))
     expect di.send(Server.requests.one(1)).sample == sample_of(2, 52.0)
   })
@@ -249,13 +223,12 @@ test "the refusal names the panel's highest request that wasn't withdrawn" with 
     pass_at_56(desk, di)
     for _ in 3..=4 {
       number = di.send(reporting(desk.panel_id, sample_of(3)))
-      desk.pia.send(Server.correcting.send_back(as_seen(di, number: number), "The yarn"))
-      seen = as_seen(di, number: number)
+      desk.pia.send(sending_back(di, "The yarn", request: number))
       di.send(
         if number == 3 {
-          Server.checking.close(seen, knitted(3, 49.0), "")
+          closing(di, 3, 49.0, request: number)
         } else {
-          Server.checking.withdraw(seen, "A twin")
+          withdrawing(di, "A twin", request: number)
         }
       )
     }

@@ -1,20 +1,14 @@
-import calls { ExportCall }
 import test_tabs { css }
 import server/scenarios { TestClient, kill, start }
 import ../share/samples { Dimensions }
-import ./checking { Desk, as_seen, desk_with_long_sleeve, remeasuring, reporting }
+import ./checking { Desk, desk_with_long_sleeve }
 import ./grading { sized_sleeves }
 import ./main { play }
 import ./requests
-import ./versions { revision }
 import ./helpers/accounts { checker, programmer }
+import ./helpers/page_calls { issuing, passing, remeasuring, reporting, revising, sending_back }
 import ./helpers/races { Lag, only_winner, race }
-import ./helpers/sleeves { add_sleeve, row_counts, sample_of, sleeve_counts, spot_on }
-
-// Corrects request 1, as this person would see it now.
-pub fn issuing(by: TestClient, rows: Int, stitches: Int = 100) -> ExportCall<VersionNumber> {
-  Server.correcting.issue(as_seen(by), stitches, rows, "")
-}
+import ./helpers/sleeves { add_sleeve, row_counts, sample_of, spot_on }
 
 test "a correction is one of the choices, and goes to the checkers" with scenarios {
   play(() => {
@@ -38,15 +32,15 @@ test "a sample of a version that has a successor can only be sent back" with sce
   play(() => {
     (pia, cy) = (programmer("pia"), checker("cy"))
     id = add_sleeve(pia)
-    _ = programmer("raj").send(revision(id, 1, 224))
+    _ = programmer("raj").send(revising(id, 1, 224))
     _ = cy.send(reporting(id, sample_of(1)))
     expect pia.send(Server.requests.one(1)).knitted.program.rows.total == 212
     expect pia.send(issuing(pia, 200)) fails e
       and e.message == "raj has issued version 2, so version 1 is out of date."
 
-    sending = Server.correcting.send_back(as_seen(pia), "Try Raj's")
+    sending = sending_back(pia, "Try Raj's")
     expect cy.send(sending) fails e and e.kind is :forbidden
-    expect pia.send(Server.correcting.send_back(as_seen(pia), " ")) fails e and e.field == "note"
+    expect pia.send(sending_back(pia, " ")) fails e and e.field == "note"
     pia.send(sending)
     expect pia.send(Server.requests.one(1)).status is :to_knit and row_counts(pia, id) == [224, 212]
   })
@@ -66,7 +60,7 @@ test "of two corrections and a revision that are sent at once, only one is issue
   play(() => {
     Desk { pia, panel_id, .. } = desk_with_long_sleeve()
     programmers = [programmer("raj"), programmer("sam"), copy pia]
-    attempts = [issuing(pia, 188), issuing(pia, 200), revision(panel_id, 1, 224)]
+    attempts = [issuing(pia, 188), issuing(pia, 200), revising(panel_id, 1, 224)]
     winner = only_winner(race(lags, i => programmers[i].post_call(attempts[i])))
     expect row_counts(pia, panel_id) == [[188, 200, 224][winner], 212]
     expect pia.send(Server.requests.one(1)).status
@@ -109,7 +103,7 @@ test "a correction warns once its request is withdrawn, until it's replaced or p
     desk = sized_sleeves()
     mistyped = sample_of(1, 65.0, width: 43.0, intended: Dimensions { width: 43.0, length: 56.0 })
     expect desk.cy.send(reporting(desk.large, mistyped)) == 4
-    expect desk.pia.send(Server.correcting.issue(as_seen(desk.pia, 4), 108, 188, "")) == 2
+    expect desk.pia.send(issuing(desk.pia, 188, stitches: 108, request: 4)) == 2
     expect warnings(desk.cy, desk.large) == []
 
     desk.withdraw(4)
@@ -127,11 +121,9 @@ test "a correction warns once its request is withdrawn, until it's replaced or p
     expect tab.is_visible("This request was withdrawn.")
 
     if each(true, false) {
-      _ = desk.pia.send(
-        Server.versions.revise(desk.large, 2, sleeve_counts(108, 224), "It was right")
-      )
+      _ = desk.pia.send(revising(desk.large, 2, 224, stitches: 108))
     } else {
-      _ = desk.cy.send(Server.checking.pass(desk.large, spot_on(2, 47.0, width: 43.0), ""))
+      _ = desk.cy.send(passing(desk.large, spot_on(2, 47.0, width: 43.0)))
     }
 
     expect warnings(desk.cy, desk.large) == []

@@ -1,19 +1,10 @@
-import calls { Seen }
 import test_tabs { BrowserTab, css }
 import server/scenarios { TestClient, wait }
-import ../share/samples { Measurement }
-import ./checking { reporting }
-import ./correcting
 import ./main { play }
 import ./requests
-import ./steps { Standing }
-import ./versions { revision }
 import ./helpers/accounts { checker, programmer }
+import ./helpers/page_calls { closing, issuing, reporting, revising, withdrawing }
 import ./helpers/sleeves { add_sleeve, sample_of, sleeve }
-
-fn seen(by: TestClient, number: Int) -> Seen<Standing> {
-  Seen.of(by.send(Server.requests.one(number)).standing)
-}
 
 // There's a request for each size. XS and L are still to correct, M and then S have been corrected,
 // XL is closed, and XXL is withdrawn. Returns a checker.
@@ -27,12 +18,11 @@ fn busy_desk() -> TestClient {
 
   for number in [3, 2, 5] {
     wait(1m)
-    _ = pia.send(Server.correcting.issue(seen(pia, number), 100, 200, ""))
+    _ = pia.send(issuing(pia, 200, request: number))
   }
 
-  knitted = Measurement { version: 2, measured: sample_of(2, 49.5).measured }
-  cy.send(Server.checking.close(seen(cy, 5), knitted, ""))
-  cy.send(Server.checking.withdraw(seen(cy, 6), "Dropped"))
+  cy.send(closing(cy, 2, 49.5, request: 5))
+  cy.send(withdrawing(cy, "Dropped", request: 6))
   cy
 }
 
@@ -68,10 +58,9 @@ test "the desk has each open request in its tray, longest waiting first" with sc
 test "the last request to be closed comes first" with scenarios {
   play(() => {
     cy = busy_desk()
-    knitted = Measurement { version: 2, measured: sample_of(2, 49.5).measured }
     for number in [2, 3] {
       wait(1m)
-      cy.send(Server.checking.close(seen(cy, number), knitted, ""))
+      cy.send(closing(cy, 2, 49.5, request: number))
     }
 
     expect cy.send(Server.desk.trays()).closed.map(row => row.number) == [3, 2, 5]
@@ -88,7 +77,7 @@ test "an empty desk says so, and a report arrives without a reload" with scenari
     _ = checker("cy").send(reporting(id))
     wait(15s)
     expect tray(tab, "To correct") == ["1", "Aran · Sleeve · M", "4.0 cm too long"]
-    _ = pia.send(revision(id, 1, 200))
+    _ = pia.send(revising(id, 1, 200))
     wait(15s)
     expect tab.is_visible("A sample of an old version")
   })
@@ -123,7 +112,7 @@ test "a call that's far larger than any form's is refused unread, and the longes
 
     // JSON takes six bytes for a control character, and four for an emoji.
     note = each("\u{1}", "🧶").repeat(1_999) + "🧶"
-    cy.send(Server.checking.withdraw(seen(cy, 1), note))
+    cy.send(withdrawing(cy, note, request: 1))
     expect cy.send(Server.requests.one(1)).history.last()?.note == note
   })
 }

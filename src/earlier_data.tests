@@ -8,14 +8,12 @@ import test_tabs { css }
 import extra/data_table { Query }
 import server/scenarios { wait }
 import ../share/panel_details { Details }
-import ../share/samples { Dimensions, Measurement }
 import ./account
-import ./checking { as_seen, reporting }
-import ./correcting
 import ./main { play_on }
 import ./panels
 import ./requests
 import ./helpers/accounts { renaming, signed_in, taken }
+import ./helpers/page_calls { as_seen, closing, issuing, reporting, sending_back, withdrawing }
 import ./helpers/sleeves { sleeve }
 
 const state_0: [u8] = embed "earlier_data/state.0"
@@ -72,19 +70,13 @@ test "a request that was saved as reopened past a grading can be answered, close
   play_on_earlier_data(() => {
     (pia, di, ending) = (signed_in("pia"), signed_in("di"), each(Ending.all))
     match ending {
-      :correct_and_close => {
-        _ = pia.send(Server.correcting.issue(as_seen(pia, 4), 92, 200, ""))
-      }
-      :send_back_and_close => pia.send(Server.correcting.send_back(as_seen(pia, 4), "It's graded"))
-      :withdraw => di.send(Server.checking.withdraw(as_seen(di, 4), "It's graded"))
+      :correct_and_close => { _ = pia.send(issuing(pia, 200, stitches: 92, request: 4)) }
+      :send_back_and_close => pia.send(sending_back(pia, "It's graded", request: 4))
+      :withdraw => di.send(withdrawing(di, "It's graded", request: 4))
     }
 
     if ending is not :withdraw {
-      seen = as_seen(di, 4)
-      measured = Dimensions { width: 37.0, length: 50.0 }
-      di.send(
-        Server.checking.close(seen, Measurement { version: seen.value.current, measured }, "")
-      )
+      di.send(closing(di, as_seen(di, 4).value.current, 50.0, width: 37.0, request: 4))
     }
 
     request = di.send(Server.requests.one(4))

@@ -1,19 +1,16 @@
 // What the desk shows after a grading. The numbered cases are the ticket's.
 import test_tabs { css }
 import server/scenarios { TestClient, kill, start, wait }
-import ../share/samples { Measurement }
-import ./checking { as_seen, closing, reopening }
-import ./correcting { issuing }
 import ./desk
-import ./grading {
-  Sleeves, for_large, for_small, grading, grading_both, passed_sleeve, sized_sleeves,
-}
+import ./grading { Sleeves, passed_sleeve, sized_sleeves }
 import ./main { play }
 import ./requests { type_size }
 import ./state { with_reopening_past_grading }
-import ./versions { revision }
+import ./helpers/page_calls {
+  closing, for_large, for_small, grading_both, grading_from, issuing, passing, reopening, revising,
+}
 import ./helpers/races { Lag, only_winner, race }
-import ./helpers/sleeves { edit_details, sleeve, sleeve_counts, spot_on }
+import ./helpers/sleeves { edit_details, sleeve, spot_on }
 
 // The S's version 2 is 92 × 188, and the L's is 116 × 216.
 fn after_case_1() -> Sleeves {
@@ -56,8 +53,8 @@ test "case 2: a request lists the latest version that it gave each size, whateve
     expect tab.count(css(".graded-sizes")) == 0
     _ = desk.pia.send(grading_both(desk.sheet()))
     sheet = desk.sheet()
-    _ = desk.raj.send(grading(sheet, [for_large(sheet, rows: 204)]))
-    _ = desk.raj.send(revision(desk.small, 2, 176))
+    _ = desk.raj.send(grading_from(sheet, [for_large(sheet, rows: 204)]))
+    _ = desk.raj.send(revising(desk.small, 2, 176))
     edit_details(desk.raj, desk.small, sleeve("Small"))
     desk.interrupt(:reopen)
     tab.reload()
@@ -106,7 +103,7 @@ test "case 7: graded sizes warn from a reopening until they're graded again"
     expect tab.texts(css(".graded-from")) == [from_request_1]
 
     sheet = desk.sheet()
-    _ = desk.pia.send(grading(sheet, [for_small(sheet, rows: 176)]))
+    _ = desk.pia.send(grading_from(sheet, [for_small(sheet, rows: 176)]))
     expect warned(desk) == "L"
     tab.visit("/panels/{desk.large}/versions/1")
     expect tab.texts(css(".alert")) == ["This is an old version. The current one is 2."]
@@ -144,7 +141,7 @@ test "a graded version stops warning once it's passed or replaced" with scenario
     expect warned(desk) == "SL"
     desk.pass(own)
     expect warned(desk) == "S"
-    _ = desk.raj.send(revision(desk.small, 2, 176))
+    _ = desk.raj.send(revising(desk.small, 2, 176))
     expect warned(desk) == ""
   })
 }
@@ -168,8 +165,7 @@ test "case 8: a sample of a graded version is reported and corrected like any ot
     expect correcting.texts(css(".length .sum")) == ["188 rows × 46.5 ÷ 50.0 = 174.8"]
     expect correcting.texts(css(".length .total strong")) == ["164", "176", "188"]
     correcting.click("Issue version 3: 92 × 176")
-    knitted = Measurement { version: 3, measured: Dimensions { width: 37.0, length: 46.8 } }
-    desk.di.send(Server.checking.close(as_seen(desk.di, 2), knitted, ""))
+    desk.di.send(closing(desk.di, 3, 46.8, width: 37.0, request: 2))
     expect desk.sheet().sizes[0].refusal == "Request 2 passed its current version."
   })
 }
@@ -189,15 +185,14 @@ test "a panel's intended size is the latest, from a request or from a graded ver
     expect small_target(desk) is none
     desk.pass(desk.report(desk.small))
     desk.withdraw(desk.report(desk.small))
-    _ = desk.raj.send(revision(desk.small, 1, 212))
+    _ = desk.raj.send(revising(desk.small, 1, 212))
     expect small_target(desk) == requested
     _ = desk.pia.send(grading_both(desk.sheet()))
     expect small_target(desk) == graded
-    _ = desk.raj.send(revision(desk.small, 3, 176))
+    _ = desk.raj.send(revising(desk.small, 3, 176))
     expect small_target(desk) == graded
 
-    knitted = Measurement { version: 4, measured: Dimensions { width: 37.0, length: 44.0 } }
-    expect desk.di.send(Server.checking.reopen(as_seen(desk.di, 2), knitted, "")) fails e
+    expect desk.di.send(reopening(desk.di, 4, 44.0, width: 37.0, request: 2)) fails e
       and e.message == graded_since
     expect small_target(desk) == graded
     desk.withdraw(desk.report(desk.small))
@@ -219,10 +214,8 @@ const graded_since = """
 // Request 4 passed the S's version 1 at 37.0 × 50.0 cm. Its version 2 was revised to 92 × 212.
 fn with_small_passed() -> Sleeves {
   desk = sized_sleeves()
-  expect desk.cy.send(Server.checking.pass(desk.small, spot_on(1, 50.0, width: 37.0), "")) == 4
-  _ = desk.pia.send(
-    Server.versions.revise(desk.small, 1, sleeve_counts(92, 212), "A new spec sheet")
-  )
+  expect desk.cy.send(passing(desk.small, spot_on(1, 50.0, width: 37.0))) == 4
+  _ = desk.pia.send(revising(desk.small, 1, 212, stitches: 92))
   desk
 }
 
@@ -234,8 +227,7 @@ test "a request that was closed before its panel was graded can't be reopened to
     expect tab.is_visible(offer) and not tab.is_visible(graded_since)
     desk.grade_small(37.0, 46.5, 188)
 
-    knitted = Measurement { version: 3, measured: Dimensions { width: 37.0, length: 47.0 } }
-    expect desk.di.send(Server.checking.reopen(as_seen(desk.di, 4), knitted, "")) fails e
+    expect desk.di.send(reopening(desk.di, 3, 47.0, width: 37.0, request: 4)) fails e
       and e.message == graded_since
     expect desk.di.send(Server.requests.one(4)).history.size == 1
     wait(15s)
@@ -257,10 +249,9 @@ test "of a grading and a reopening that arrive at once, only one is taken" (lags
   play(() => {
     desk = with_small_passed()
     sheet = desk.sheet()
-    knitted = Measurement { version: 2, measured: Dimensions { width: 37.0, length: 53.0 } }
-    reopen = Server.checking.reopen(as_seen(desk.di, 4), knitted, "")
+    reopen = reopening(desk.di, 2, 53.0, width: 37.0, request: 4)
     winner = only_winner(race(lags, i => if i == 0 {
-      desk.pia.post_call(grading(sheet, [for_small(sheet)]))
+      desk.pia.post_call(grading_from(sheet, [for_small(sheet)]))
     } else {
       desk.di.post_call(reopen)
     }))

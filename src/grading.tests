@@ -1,21 +1,19 @@
 // The numbered cases are the ticket's.
-import calls { ExportCall }
 import server/scenarios { TestClient, kill, start }
-import ../share/samples { Measurement, Span, Tolerance }
+import ../share/samples { Span, Tolerance }
 import ../share/typed_counts { TypedCount, TypedProgram }
-import ./checking { as_seen, closing, reopening, reporting }
-import ./correcting { issuing }
 import ./desk
 import ./main { play }
 import ./panels
 import ./requests
 import ./state { force_details, with_long_request, with_older_request }
-import ./versions { revision }
 import ./helpers/accounts { checker, programmer, signed_in }
-import ./helpers/races { Lag, only_winner, race }
-import ./helpers/sleeves {
-  add_sleeve, edit_details, row_counts, sample_of, sleeve, sleeve_counts, spot_on,
+import ./helpers/page_calls {
+  as_seen, closing, for_large, for_size, for_small, grading_both, grading_from, issuing, passing,
+  reopening, reporting, revising, sending_back, withdrawing,
 }
+import ./helpers/races { Lag, only_winner, race }
+import ./helpers/sleeves { add_sleeve, edit_details, row_counts, sample_of, sleeve, sleeve_counts }
 
 // Pia and Raj are programmers, and Cy and Di are checkers. The rest are the panels' ids.
 pub data Sleeves {
@@ -47,7 +45,7 @@ pub fn sized_sleeves() -> Sleeves {
   small = add_sleeve(pia, sleeve("S"), sleeve_counts(92, 200))
   medium = add_sleeve(pia, sleeve("M"), sleeve_counts(100, 212))
   large = add_sleeve(pia, sleeve("L"), sleeve_counts(108, 224))
-  _ = cy.send(Server.checking.pass(medium, spot_on(1), ""))
+  _ = cy.send(passing(medium))
   desk = Sleeves { pia, raj, cy, di, small, medium, large }
   desk.set_intended(desk.small, 37.0, 46.5)
   desk.set_intended(desk.large, 43.0, 59.0)
@@ -63,7 +61,7 @@ pub fn Sleeves.set_intended(self, id: Str, width: Span, length: Span) {
 // Has Raj grade the S from request 1, with the 92 stitches that it has.
 pub fn Sleeves.grade_small(self, width: Span, length: Span, rows: Total) {
   sheet = @sheet()
-  _ = @raj.send(grading(sheet, [for_size(sheet, "S", width, length, 92, rows)]))
+  _ = @raj.send(grading_from(sheet, [for_size(sheet, "S", width, length, 92, rows)]))
 }
 
 pub fn Sleeves.sheet(self, number: Int = 1) -> Sheet { @pia.send(Server.grading.sheet(number)) }
@@ -74,51 +72,14 @@ pub fn Sleeves.report(self, id: Str) -> Int {
 }
 
 pub fn Sleeves.withdraw(self, number: Int) {
-  @cy.send(Server.checking.withdraw(as_seen(@cy, number), "A slip of the tape"))
+  @cy.send(withdrawing(@cy, "A slip of the tape", request: number))
 }
 
 // Has an open request's current version knitted again, and passed.
 pub fn Sleeves.pass(self, number: Int) {
-  @pia.send(Server.correcting.send_back(as_seen(@pia, number), "Knit it again"))
-  seen = as_seen(@di, number)
-  knitted = Measurement { version: seen.value.current, measured: sample_of(1).intended }
-  @di.send(Server.checking.close(seen, knitted, "It looks right"))
-}
-
-pub fn for_size(
-  sheet: Sheet,
-  size: Str,
-  width: Span,
-  length: Span,
-  stitches: Total,
-  rows: Total,
-) -> Pick {
-  found =
-    sheet.sizes.first_where(it => it.standing.details.size == size) else panic("it isn't listed")
-  Pick { seen: found.standing, intended: Dimensions { width, length }, stitches, rows }
-}
-
-// These two are case 1's.
-pub fn for_small(sheet: Sheet, rows: Total = 188) -> Pick {
-  for_size(sheet, "S", 37.0, 46.5, 92, rows)
-}
-
-pub fn for_large(sheet: Sheet, rows: Total = 216) -> Pick {
-  for_size(sheet, "L", 46.0, 52.5, 116, rows)
-}
-
-pub fn grading(sheet: Sheet, picks: List<Pick>, note: Str = "") -> ExportCall<Int> {
-  seen = SeenRequest {
-    number: sheet.basis.request,
-    revision: sheet.basis.revision,
-    panel: sheet.sampled,
-  }
-
-  Server.grading.issue(seen, picks, note)
-}
-
-pub fn grading_both(sheet: Sheet) -> ExportCall<Int> {
-  grading(sheet, [for_small(sheet), for_large(sheet)])
+  @pia.send(sending_back(@pia, "Knit it again", request: number))
+  current = as_seen(@di, number).value.current
+  @di.send(closing(@di, current, 49.0, note: "It looks right", request: number))
 }
 
 // Gives the rows of each version of the S and of the L, newest first.
@@ -144,7 +105,7 @@ test "the other sizes are listed by stitches, then rows, then size, and only for
       _ = add_sleeve(desk.pia, sleeve(size), sleeve_counts(stitches, rows))
     }
 
-    _ = desk.raj.send(revision(desk.small, 1, 212))
+    _ = desk.raj.send(revising(desk.small, 1, 212))
     expect desk.sheet().sizes.map(it => Text(it.standing.details.size))
       == ["Z", "9", "10", "S", "A", "L"]
     expect desk.cy.send(Server.grading.sheet(1)) fails e
@@ -209,7 +170,7 @@ test "a pass outlasts a later request that's withdrawn, but not a new version" w
     desk.pass(desk.report(desk.small))
     desk.withdraw(desk.report(desk.small))
     expect listed(desk.sheet())[0] == "S: Request 2 passed its current version."
-    _ = desk.raj.send(revision(desk.small, 1, 212))
+    _ = desk.raj.send(revising(desk.small, 1, 212))
     expect listed(desk.sheet())[0] == "S: yes"
   })
 }
@@ -221,7 +182,7 @@ fn Sleeves.expect_refusal(self, reason: Str?) {
   sheet = @sheet()
   expect sheet.refusal == reason
   if reason is some(message) {
-    expect @pia.send(grading(sheet, [for_small(sheet)])) fails e and e.message == message
+    expect @pia.send(grading_from(sheet, [for_small(sheet)])) fails e and e.message == message
   }
 }
 
@@ -229,7 +190,7 @@ test "case 6: nothing is graded once the passed version has been replaced" with 
   play(() => {
     desk = passed_sleeve()
     desk.expect_refusal(none)
-    _ = desk.raj.send(revision(desk.medium, 2, 188))
+    _ = desk.raj.send(revising(desk.medium, 2, 188))
     desk.expect_refusal("Version 2 was passed, but version 3 has replaced it.")
   })
 }
@@ -272,7 +233,7 @@ test "nothing is graded from a request that isn't closed" with scenarios {
     reason = "Request 1 isn't closed, so it has no passed sample to grade from."
     desk.di.send(reopening(desk.di, 2, 53.0))
     desk.expect_refusal(reason)
-    desk.pia.send(Server.correcting.send_back(as_seen(desk.pia), "Knit it again"))
+    desk.pia.send(sending_back(desk.pia, "Knit it again"))
     desk.expect_refusal(reason)
     desk.withdraw(1)
     desk.expect_refusal(reason)
@@ -303,8 +264,9 @@ test "case 1: a grading gives each size its next version, and leaves the request
   play(() => {
     desk = passed_sleeve()
     sheet = desk.sheet()
-    expect desk.pia.send(grading(sheet, [for_small(sheet), for_large(sheet)], note: "As the M"))
-      == 2
+    expect desk.pia.send(
+      grading_from(sheet, [for_small(sheet), for_large(sheet)], note: "As the M")
+    ) == 2
     kill()
     start([])
     for (id, typed, pick) in [
@@ -338,7 +300,7 @@ test "case 2: a size that keeps its counts gets no version, and that can't be al
     sheet = desk.sheet()
     expect desk.raj.send(grading_both(sheet)) fails e
       and e.message == "Every size that's picked already has those counts."
-    expect desk.raj.send(grading(sheet, [for_small(sheet), for_large(sheet, rows: 204)])) == 1
+    expect desk.raj.send(grading_from(sheet, [for_small(sheet), for_large(sheet, rows: 204)])) == 1
     expect desk.rows() == ([188, 200], [204, 216, 228])
   })
 }
@@ -355,7 +317,7 @@ test "case 4: one size that can't be graded stops them all" with scenarios {
 
       // That's so even if it would have kept its counts.
       for stitches in [size.program.stitches.total, 92] {
-        expect desk.pia.send(grading(sheet, [
+        expect desk.pia.send(grading_from(sheet, [
           for_small(sheet),
           for_size(sheet, name, 37.0, 46.5, stitches, rows),
         ])) fails e and e.message == "Size {name} can't be graded. {reason}"
@@ -369,14 +331,14 @@ test "case 4: one size that can't be graded stops them all" with scenarios {
     }
 
     for seen in [of_back, copy sheet.sampled] {
-      expect desk.pia.send(grading(sheet, [
+      expect desk.pia.send(grading_from(sheet, [
         for_small(sheet),
         Pick { ..for_small(sheet), seen },
       ])) fails e and e.message == "{seen.details.title()} isn't another size of Aran · Sleeve · M."
     }
 
     expect desk.rows() == ([200], [228])
-    expect desk.pia.send(grading(sheet, [for_size(sheet, "4XL", 56.0, 56.0, 140, 224)])) == 1
+    expect desk.pia.send(grading_from(sheet, [for_size(sheet, "4XL", 56.0, 56.0, 140, 224)])) == 1
   })
 }
 
@@ -401,7 +363,7 @@ test "case 4: a grading is a programmer's, and takes one of the choices for each
     ]
 
     for (picks, message) in refused {
-      expect desk.pia.send(grading(sheet, picks)) fails e and e.message == message
+      expect desk.pia.send(grading_from(sheet, picks)) fails e and e.message == message
     }
 
     expect desk.rows() == ([200], [228])
@@ -428,9 +390,7 @@ pub table Interruption       | changes: Str {
 pub fn Sleeves.interrupt(self, interruption: Interruption) {
   match interruption {
     :revise_large => {
-      _ = @raj.send(
-        Server.versions.revise(@large, 1, sleeve_counts(108, 240, edge_rows: 24), "Longer")
-      )
+      _ = @raj.send(revising(@large, 1, 240, stitches: 108, edge_rows: 24))
     }
     :report_large => { _ = @report(@large) }
     :report_and_withdraw_large => @withdraw(@report(@large))
@@ -444,7 +404,7 @@ pub fn Sleeves.interrupt(self, interruption: Interruption) {
       @di.send(reopening(@di, 2, 53.0))
       if interruption is :reopen_and_close { @pass(1) }
     }
-    :revise_medium => { _ = @raj.send(revision(@medium, 2, 188)) }
+    :revise_medium => { _ = @raj.send(revising(@medium, 2, 188)) }
     :rename_medium => edit_details(@raj, @medium, sleeve("Medium"))
     :report_and_withdraw_medium => @withdraw(@report(@medium))
   }
@@ -465,7 +425,7 @@ test "case 5: a change since the screen was shown stops a grading, unless that s
     expect desk.rows().0 == [200]
 
     desk.cy.send(Server.requests.comment(1, "A comment is no change"))
-    expect (desk.pia.post_call(grading(sheet, [for_small(sheet)])).status() == 200)
+    expect (desk.pia.post_call(grading_from(sheet, [for_small(sheet)])).status() == 200)
       == (interruption.changes == "size L")
   })
 }
@@ -487,8 +447,7 @@ test "case 5: of two gradings and a revision that are sent at once, only one is 
   play(() => {
     desk = passed_sleeve()
     both = grading_both(desk.sheet())
-    by_hand =
-      Server.versions.revise(desk.large, 1, sleeve_counts(108, 240, edge_rows: 24), "Longer")
+    by_hand = revising(desk.large, 1, 240, stitches: 108, edge_rows: 24)
     winner = only_winner(race(lags, i => match i {
       0 => desk.pia.post_call(both)
       1 => desk.raj.post_call(both)

@@ -3,16 +3,16 @@
 // here.
 import server/scenarios { Reply }
 import ../share/panel_details { Details }
-import ../share/samples { Dimensions, Measurement, Sample, Span }
-import ./checking { as_seen, reporting }
-import ./correcting
+import ../share/samples { Span }
 import ./desk
-import ./grading { Sheet, Sleeves, for_size, grading, passed_sleeve }
+import ./grading { Sheet, Sleeves, passed_sleeve }
 import ./main { play }
 import ./panels
 import ./requests
-import ./versions
-import ./helpers/sleeves { edit_details, row_counts, sample_of, sleeve, sleeve_counts }
+import ./helpers/page_calls {
+  closing, for_size, grading_from, passing, reopening, reporting, revising, sending_back,
+}
+import ./helpers/sleeves { edit_details, row_counts, sample_of, sleeve }
 
 // ## The model
 
@@ -231,7 +231,7 @@ fn send(desk: Sleeves, sheet: Sheet, press: Press) -> Reply {
   picks = press.picks.map(
     it => for_size(sheet, it.fit.size, 40.0, cm(it.intended), it.fit.stitches, it.rows)
   )
-  desk.pia.post_call(grading(sheet, picks))
+  desk.pia.post_call(grading_from(sheet, picks))
 }
 
 // A 500 would mean that the mutation had left it to `State.rules` to stop the call.
@@ -244,15 +244,11 @@ fn was_accepted(reply: Reply) -> Bool {
 fn Model.perform(edit self, desk: Sleeves, action: Action) {
   Action { deed, fit, measured, .. } = action
   (id, current, last) = (id_of(desk, fit), @current(fit), @last_request(fit))
-  knitted = Measurement {
-    version: current,
-    measured: Dimensions { width: 41.0, length: cm(measured) },
-  }
-
+  (width, length) = (cm(410), cm(measured))
   match (deed, last, @is_open(fit)) {
     (:advance, some(i), true) => {
-      desk.pia.send(Server.correcting.send_back(as_seen(desk.pia, i + 1), "Knit it again"))
-      desk.di.send(Server.checking.close(as_seen(desk.di, i + 1), knitted, "It will do"))
+      desk.pia.send(sending_back(desk.pia, "Knit it again", request: i + 1))
+      desk.di.send(closing(desk.di, current, length, width, note: "It will do", request: i + 1))
       @requests[i] = PlainRequest { ..@requests[i], stage: :closed, version: current, measured }
     }
     (:advance, _, _) => {
@@ -270,14 +266,14 @@ fn Model.perform(edit self, desk: Sleeves, action: Action) {
     }
     (:pass, _, false) => {
       // This tolerance takes in every length that's generated.
-      sample = Sample { ..sample_of(current).followed_by(knitted), tolerance: 7.0 }
-      _ = desk.cy.send(Server.checking.pass(id, sample, ""))
+      sample = sample_of(current, length, width, tolerance: 7.0)
+      _ = desk.cy.send(passing(id, sample))
       was_cotton = @panels[Int(fit)].is_cotton
       @requests.push(PlainRequest { fit, stage: :closed, version: current, measured, was_cotton })
       @panels[Int(fit)].intended = 490
     }
     (:reopen, some(i), false) => {
-      reply = desk.di.post_call(Server.checking.reopen(as_seen(desk.di, i + 1), knitted, ""))
+      reply = desk.di.post_call(reopening(desk.di, current, length, width, request: i + 1))
       expect was_accepted(reply) == @may_reopen(i)
       if not @may_reopen(i) { return }
       reopenings = @requests[i].reopenings + 1
@@ -297,14 +293,7 @@ fn Model.perform(edit self, desk: Sleeves, action: Action) {
     }
     (:revise, _, _) => {
       rows = @rows(fit) + 12
-      _ = desk.raj.send(
-        Server.versions.revise(
-          id,
-          current,
-          sleeve_counts(fit.stitches, rows, edge_rows: fit.edge),
-          "Longer",
-        )
-      )
+      _ = desk.raj.send(revising(id, current, rows, stitches: fit.stitches, edge_rows: fit.edge))
       @panels[Int(fit)].versions.push(PlainVersion { rows })
     }
     (:change_yarn, _, _) => {

@@ -7,8 +7,7 @@ import ../share/samples { Dimensions, Span }
 import ./grading { Sleeves, sized_sleeves }
 import ./main { play }
 import ./panels
-import ./versions
-import ./helpers/sleeves { sleeve_counts }
+import ./helpers/page_calls { revising }
 
 // ## The model
 
@@ -91,14 +90,7 @@ fn Model.perform(edit self, desk: Sleeves, tab: BrowserTab, action: Action) {
     }
     :revise => {
       if fit.rows == @saved.rows { return }
-      _ = desk.raj.send(
-        Server.versions.revise(
-          desk.small,
-          @saved.version,
-          sleeve_counts(92, fit.rows),
-          "A new spec sheet",
-        )
-      )
+      _ = desk.raj.send(revising(desk.small, @saved.version, fit.rows, stitches: 92))
       @saved = PlainSize { ..@saved, version: @saved.version + 1, rows: fit.rows }
     }
     :resize => {

@@ -1,12 +1,12 @@
 // The grading screen, as programmers use it. The numbered cases are the ticket's.
 import test_tabs { BrowserTab, css }
 import server/scenarios { wait }
-import ./checking { closing, desk_with_long_sleeve, reopening }
-import ./correcting { issuing }
-import ./grading { Interruption, Sleeves, grading_both, overtaken, passed_sleeve, sized_sleeves }
+import ./checking { desk_with_long_sleeve }
+import ./grading { Interruption, Sleeves, overtaken, passed_sleeve, sized_sleeves }
 import ./main { play }
 import ./panels
 import ./helpers/accounts { signed_in }
+import ./helpers/page_calls { closing, grading_both, issuing, reopening }
 
 const press = "Issue the picked sizes"
 

@@ -5,16 +5,17 @@ import unicode
 import server/scenarios { Reply }
 import ../share/invisible
 import ../share/panel_details { Details, label_key }
-import ./checking { Desk, as_seen, closing, desk_with_long_sleeve }
-import ./correcting { issuing }
-import ./grading { for_size, grading, sized_sleeves }
+import ./checking { Desk, desk_with_long_sleeve }
+import ./grading { sized_sleeves }
 import ./main { play }
 import ./panels
 import ./people
 import ./requests
 import ./search { Search }
-import ./versions
 import ./helpers/accounts { checker, renaming, signed_in, taken }
+import ./helpers/page_calls {
+  closing, for_size, grading_from, issuing, revising, sending_back, withdrawing,
+}
 import ./helpers/sleeves { add_sleeve, edit_details, sleeve, sleeve_counts }
 
 const blanks: List<Text> = ["\u{fffc}", "\u{200e}", "\u{2800}", "\u{3164}", "\u{200b}"]
@@ -45,7 +46,7 @@ test "an invisible character makes neither a second M, nor another style or yarn
     _ = add_sleeve(desk.pia, pasted, sleeve_counts(116, 236))
     expect desk.pia.open_tab("/requests/1/grade").texts(css(".size b")) == ["S", "L", "XL"]
     sheet = desk.sheet()
-    expect desk.pia.send(grading(sheet, [for_size(sheet, "XL", 46.4, 62.0, 116, 248)])) == 1
+    expect desk.pia.send(grading_from(sheet, [for_size(sheet, "XL", 46.4, 62.0, 116, 248)])) == 1
   })
 }
 
@@ -117,10 +118,10 @@ fn give(desk: Desk, reason: Reason, note: Str) -> Reply {
   Desk { pia, cy, panel_id } = desk
   match reason {
     :comment => cy.post_call(Server.requests.comment(1, note))
-    :revise => pia.post_call(Server.versions.revise(panel_id, 1, sleeve_counts(100, 200), note))
-    :send_back => pia.post_call(Server.correcting.send_back(as_seen(pia), note))
-    :withdraw => cy.post_call(Server.checking.withdraw(as_seen(cy), note))
-    :close => cy.post_call(closing(cy, 2, 62.5, note))
+    :revise => pia.post_call(revising(panel_id, 1, 200, note: note))
+    :send_back => pia.post_call(sending_back(pia, note))
+    :withdraw => cy.post_call(withdrawing(cy, note))
+    :close => cy.post_call(closing(cy, 2, 62.5, note: note))
   }
 }
 

@@ -1,9 +1,9 @@
 import test_tabs { BrowserTab, css }
 import server/scenarios { TestClient, anonymous, kill, start }
-import ./checking { as_seen, reporting }
 import ./main { play }
 import ./requests
 import ./helpers/accounts { checker, programmer }
+import ./helpers/page_calls { reporting, withdrawing }
 import ./helpers/races { Lag, race }
 import ./helpers/sleeves { add_sleeve, edit_details, sleeve }
 
@@ -243,7 +243,7 @@ test "each request keeps its own title, through any changes before and after it"
     ] {
       edit_details(pia, id, details)
       number = cy.send(reporting(id))
-      cy.send(Server.checking.withdraw(as_seen(cy, number: number), "A new spec sheet"))
+      cy.send(withdrawing(cy, "A new spec sheet", request: number))
       reported.push(details)
       for i, then in reported {
         expect cy.send(Server.requests.one(i + 1)).former_title

@@ -1,19 +1,21 @@
 // Passing a sample that's right first time. The numbered cases are that ticket's.
-import calls { ExportCall }
 import test_tabs { BrowserTab, css }
 import server/scenarios { TestClient, kill, start, wait }
-import ../share/samples { Dimensions, Measurement, Sample, Span, Tolerance }
-import ./checking { as_seen, closing, reopening, reporting }
+import ../share/samples { Sample, Span, Tolerance }
 import ./desk { tray }
 import ./graded { warns }
-import ./grading { for_small, grading }
+import ./grading
 import ./grading_screen { type_intended }
 import ./main { play }
 import ./requests { type_size }
-import ./versions { revision }
 import ./helpers/accounts { checker, programmer, signed_in }
+import ./helpers/page_calls {
+  closing, for_small, grading_from, passing, reopening, reporting, revising, withdrawing,
+}
 import ./helpers/races { Lag, only_winner, race }
-import ./helpers/sleeves { add_sleeve, row_counts, sample_of, sleeve, sleeve_counts, spot_on }
+import ./helpers/sleeves {
+  add_sleeve, row_counts, sample_of, sleeve, sleeve_counts, spot_on, steps_of,
+}
 
 // Pia is a programmer, and Cy and Di are checkers. The rest are the panels' ids.
 data Unsampled { pia: TestClient, cy: TestClient, di: TestClient, small: Text, medium: Text }
@@ -34,19 +36,10 @@ fn medium_at(width: Span, length: Span, tolerance: Tolerance = 1.0) -> Sample {
   sample_of(1, length, width, intended: spot_on(1).intended, tolerance: tolerance)
 }
 
-fn passing(panel_id: Str, sample: Sample = spot_on(1), note: Str = "") -> ExportCall<Int> {
-  Server.checking.pass(panel_id, sample, note)
-}
-
 fn after_case_1() -> Unsampled {
   desk = two_sizes()
   _ = desk.cy.send(passing(desk.medium))
   desk
-}
-
-// Gives a line such as "cy pass" for each step.
-fn steps_of(by: TestClient, number: Int) -> List<Text> {
-  by.send(Server.requests.one(number)).history.map(it => "{it.author} {it.step.name}")
 }
 
 test "case 1: a pass is a closed request with one step, and lasts through a restart"
@@ -63,7 +56,7 @@ test "case 1: a pass is a closed request with one step, and lasts through a rest
 
     request = cy.send(Server.requests.one(1))
     expect request.status is :closed and request.sample == spot_on(1)
-    expect steps_of(cy, 1) == ["cy pass"] and request.allowed == [:reopen]
+    expect steps_of(cy) == ["cy pass"] and request.allowed == [:reopen]
     trays = cy.send(Server.desk.trays())
     expect trays.closed.map(row => row.number) == [1]
     expect trays.to_correct.is_empty() and trays.to_knit.is_empty()
@@ -100,7 +93,7 @@ test "case 3: a pass waits for an open request, and is a checker's or an admin's
     expect di.send(passing(medium)) fails e
       and e.message == "Request 1 is already open for this panel."
 
-    cy.send(Server.checking.withdraw(as_seen(cy), "It was fine"))
+    cy.send(withdrawing(cy, "It was fine"))
     expect pia.send(passing(medium)) fails e and e.message == "Only a sample checker can do that."
     expect signed_in("admin").send(passing(medium)) == 2
     expect steps_of(cy, 2) == ["Admin pass"]
@@ -114,13 +107,12 @@ test "case 6: a second pass is its panel's latest, in place of the first" with s
     expect di.send(reopening(di, 1, 56.0)) fails e
       and e.message == "Request 2 came later for this panel, so this one can't be reopened."
     first = pia.send(Server.grading.sheet(1))
-    expect pia.send(grading(first, [for_small(first)])) fails e
+    expect pia.send(grading_from(first, [for_small(first)])) fails e
       and e.message == "Request 2 came later for this panel, so this one can't be graded from."
 
     second = pia.send(Server.grading.sheet(2))
-    expect pia.send(grading(second, [for_small(second)])) == 1
-    knitted = Measurement { version: 1, measured: Dimensions { width: 40.0, length: 56.0 } }
-    di.send(Server.checking.reopen(as_seen(di, 2), knitted, ""))
+    expect pia.send(grading_from(second, [for_small(second)])) == 1
+    di.send(reopening(di, 1, 56.0, request: 2))
     expect steps_of(di, 2) == ["di pass", "di reopen"]
   })
 }
@@ -131,7 +123,7 @@ test "only a panel's current version is passed" with scenarios {
     second = spot_on(2)
     expect cy.send(passing("no-such-panel")) fails e and e.kind is :not_found
     expect cy.send(passing(medium, second)) fails e and e.message == "That panel has no version 2."
-    _ = pia.send(revision(medium, 1, 200))
+    _ = pia.send(revising(medium, 1, 200))
     expect cy.send(passing(medium)) fails e
       and e.message == "pia has issued version 2, so version 1 is out of date."
     expect cy.send(passing(medium, second)) == 1
@@ -148,7 +140,7 @@ test "of a pass and a grading of one size that arrive at once, only one goes thr
     winner = only_winner(race(lags, i => if i == 0 {
       cy.post_call(passing(small, spot_on(1, 50.0, width: 37.0)))
     } else {
-      pia.post_call(grading(sheet, [for_small(sheet)]))
+      pia.post_call(grading_from(sheet, [for_small(sheet)]))
     }))
 
     expect (cy.send(Server.desk.of_panel(small)).size, row_counts(cy, small))
@@ -162,7 +154,7 @@ test "a pass is saved once, even if the server crashes or its disk fails" with s
     same_call = cy.with_header("idempotency-key", "k1")
     _ = simulate(() => same_call.post_call(passing(medium)))
     expect same_call.send(passing(medium)) == 1
-    expect cy.send(Server.desk.of_panel(medium)).size == 1 and steps_of(cy, 1) == ["cy pass"]
+    expect cy.send(Server.desk.of_panel(medium)).size == 1 and steps_of(cy) == ["cy pass"]
   })
 }
 
@@ -266,7 +258,7 @@ test "a version that's issued while the form is open isn't passed in place of th
   play(() => {
     Unsampled { pia, cy, medium, .. } = two_sizes()
     tab = measuring(cy, medium, "40.0", "53.0")
-    _ = pia.send(revision(medium, 1, 200))
+    _ = pia.send(revising(medium, 1, 200))
     if each(true, false) { wait(15s) }  // for the screen to hear of it
     for _ in 0..2 { tab.click(its_right) }
     tab.type("Version that was knitted", "1")
@@ -310,7 +302,7 @@ test "case 5: reopening a pass warns of the sizes that were graded from it, unti
   play(() => {
     desk = after_case_1()
     sheet = desk.pia.send(Server.grading.sheet(1))
-    _ = desk.pia.send(grading(sheet, [for_small(sheet)]))
+    _ = desk.pia.send(grading_from(sheet, [for_small(sheet)]))
     expect not warns(desk.cy, desk.small)
 
     tab = desk.di.open_tab("/requests/1")
@@ -318,7 +310,7 @@ test "case 5: reopening a pass warns of the sizes that were graded from it, unti
     tab.type("Version that was knitted", "1")
     type_size(tab, "Measured", "40.0", "56.0")
     tab.click("Reopen the request")
-    expect steps_of(desk.di, 1) == ["cy pass", "di reopen"]
+    expect steps_of(desk.di) == ["cy pass", "di reopen"]
     office = desk.pia.open_tab("/requests/1")
     expect office.texts(css(".length .sum")) == ["212 rows × 53.0 ÷ 56.0 = 200.6"]
     expect office.texts(css(".length .total strong")) == ["200", "212"]

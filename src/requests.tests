@@ -4,15 +4,14 @@ import test_tabs { BrowserTab, css }
 import server/saved_state
 import server/scenarios { TestClient, wait }
 import ../share/samples { Dimensions }
-import ./checking {
-  Desk, as_seen, closing, desk_with_long_sleeve, remeasuring, reopening, reporting,
-}
-import ./correcting { issuing }
+import ./checking { Desk, desk_with_long_sleeve }
 import ./desk
 import ./main { play }
 import ./state { force_details, with_long_request, with_older_request }
-import ./versions { revision }
 import ./helpers/accounts { checker, programmer }
+import ./helpers/page_calls {
+  closing, issuing, remeasuring, reopening, reporting, revising, sending_back, withdrawing,
+}
 import ./helpers/races { Lag, only_winner, race }
 import ./helpers/sleeves { add_sleeve, row_counts, sample_of, sleeve }
 
@@ -56,7 +55,7 @@ test "a report has to say which version was knitted, if there's a choice"
     with scenarios, test_tabs {
   play(() => {
     Desk { pia, cy, panel_id } = desk_with_long_sleeve()
-    _ = pia.send(revision(panel_id, 1, 200))
+    _ = pia.send(revising(panel_id, 1, 200))
     tab = cy.open_tab("/panels/{panel_id}")
     expect tab.texts(css(".list li")) == ["Request 1 4.0 cm too long, from version 1 To correct"]
     tab.visit("/panels/{panel_id}/report")
@@ -71,7 +70,7 @@ test "a measurement that's added to an open request isn't taken to be of the sam
   play(() => {
     (pia, cy) = (programmer("pia"), checker("cy"))
     id = add_sleeve(pia)
-    _ = pia.send(revision(id, 1, 176))
+    _ = pia.send(revising(id, 1, 176))
     _ = cy.send(reporting(id, sample_of(2, 45.0)))
 
     // Di has a sample of version 1, and is sent to the request that's open.
@@ -95,15 +94,11 @@ test "no form saves a sample of a panel that has two versions until it's told wh
   play(() => {
     Desk { pia, cy, panel_id } = desk_with_long_sleeve()
     (kind, arrival) = (each(SampleForm.all), each(Arrival.all))
-    if kind is :report {
-      cy.send(Server.checking.withdraw(as_seen(cy), "A new spec sheet"))
-    }
+    if kind is :report { cy.send(withdrawing(cy, "A new spec sheet")) }
 
-    if kind is :close | :reopen {
-      pia.send(Server.correcting.send_back(as_seen(pia), "The yarn"))
-    }
+    if kind is :close | :reopen { pia.send(sending_back(pia, "The yarn")) }
 
-    second_version = revision(panel_id, 1, 200)
+    second_version = revising(panel_id, 1, 200)
     if arrival is :before_opening { _ = pia.send(second_version) }
     tab = cy.open_tab(match kind {
       :report => Text("/panels/{panel_id}/report")
@@ -163,7 +158,7 @@ test "a report starts from the intended size of the panel's latest request"
     with scenarios, test_tabs {
   play(() => {
     Desk { cy, panel_id, .. } = desk_with_long_sleeve()
-    cy.send(Server.checking.withdraw(as_seen(cy), "A new spec sheet"))
+    cy.send(withdrawing(cy, "A new spec sheet"))
     longer = sample_of(1, intended: Dimensions { width: 41.0, length: 51.0 }, tolerance: 0.5)
     _ = cy.send(reporting(panel_id, longer))
     tab = cy.open_tab("/panels/{panel_id}/report")
@@ -277,7 +272,7 @@ test "an old version's sample is scaled from that version, and is sent back"
     with scenarios, test_tabs {
   play(() => {
     Desk { pia, panel_id, .. } = desk_with_long_sleeve()
-    _ = programmer("raj").send(revision(panel_id, 1, 176))
+    _ = programmer("raj").send(revising(panel_id, 1, 176))
     tab = pia.open_tab("/requests/1")
     expect tab.texts(css(".length .sum")) == ["212 rows × 49.0 ÷ 53.0 = 196.0"]
     expect tab.has_text(
@@ -299,7 +294,7 @@ test "a checker reopens a short sample, and closes the next one" with scenarios,
   play(() => {
     Desk { pia, cy, .. } = desk_with_long_sleeve()
     tab = cy.open_tab("/requests/1")
-    _ = pia.send(Server.correcting.issue(as_seen(pia), 100, 188, "Steam it lightly"))
+    _ = pia.send(issuing(pia, 188, note: "Steam it lightly"))
     wait(15s)
     expect tab.is_visible("pia: Steam it lightly")
     expect tab.is_visible("Knit version 2") and tab.is_visible("14 repeats of 12 + 20 edge rows")
@@ -342,7 +337,7 @@ test "a checker is warned if the version that they were sent is replaced"
   play(() => {
     Desk { pia, cy, panel_id } = desk_with_long_sleeve()
     _ = pia.send(issuing(pia, 200))
-    _ = pia.send(revision(panel_id, 2, 188))
+    _ = pia.send(revising(panel_id, 2, 188))
     tab = cy.open_tab("/requests/1")
     expect tab.is_visible("Knit version 3") and tab.texts(css(".count strong")) == ["100", "188"]
     expect tab.texts(css(".alert"))
@@ -561,8 +556,7 @@ test "a request that's still with the programmers at step 200 can only be withdr
     change_figures(cy, 199)
     full = steps_full("can only be withdrawn")
     expect pia.send(issuing(pia, 200)) fails e and e.message == full
-    expect pia.send(Server.correcting.send_back(as_seen(pia), "The yarn")) fails e
-      and e.message == full
+    expect pia.send(sending_back(pia, "The yarn")) fails e and e.message == full
     expect cy.send(remeasuring(cy, sample_of(1, 51.0))) fails e and e.message == full
     expect cy.send(closing(cy, 1, 49.0)) fails e and e.kind is :invalid
     expect row_counts(pia, panel_id) == [212]

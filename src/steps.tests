@@ -3,17 +3,14 @@
 import test_tabs { BrowserTab, css }
 import server/scenarios { TestClient, wait }
 import ../share/samples { Span }
-import ./checking { Desk, as_seen, closing, desk_with_long_sleeve, remeasuring, reopening }
-import ./correcting { issuing }
+import ./checking { Desk, desk_with_long_sleeve }
 import ./main { play }
 import ./requests
-import ./versions { revision }
 import ./helpers/accounts { checker }
-import ./helpers/sleeves { sample_of }
-
-fn steps_taken(by: TestClient) -> List<Step> {
-  by.send(Server.requests.one(1)).history.map(entry => entry.step)
+import ./helpers/page_calls {
+  closing, issuing, remeasuring, reopening, revising, sending_back, withdrawing,
 }
+import ./helpers/sleeves { sample_of, steps_of }
 
 fn measure_again(by: TestClient, sample: Sample = sample_of(1, 51.0)) {
   by.send(remeasuring(by, sample))
@@ -22,11 +19,11 @@ fn measure_again(by: TestClient, sample: Sample = sample_of(1, 51.0)) {
 test "a request isn't withdrawn by someone who hasn't seen its correction" with scenarios {
   play(() => {
     Desk { pia, cy, .. } = desk_with_long_sleeve()
-    late = Server.checking.withdraw(as_seen(cy), "Nobody is answering")
+    late = withdrawing(cy, "Nobody is answering")
     _ = pia.send(issuing(pia, 200))
     expect cy.send(late) fails e and e.code == "changed_elsewhere"
-    cy.send(Server.checking.withdraw(as_seen(cy), "The style was dropped"))
-    expect steps_taken(cy) == [:report, :issue, :withdraw]
+    cy.send(withdrawing(cy, "The style was dropped"))
+    expect steps_of(cy) == ["cy report", "pia issue", "cy withdraw"]
   })
 }
 
@@ -38,7 +35,7 @@ test "a request isn't reopened by someone who hasn't seen it closed" with scenar
     cy.send(closing(cy, 2, 49.0))
     expect cy.send(late) fails e and e.code == "changed_elsewhere"
     cy.send(reopening(cy, 2, 52.0))
-    expect steps_taken(cy) == [:report, :issue, :close, :reopen]
+    expect steps_of(cy) == ["cy report", "pia issue", "cy close", "cy reopen"]
   })
 }
 
@@ -46,11 +43,11 @@ test "a request isn't sent back by someone who hasn't seen its new figures or it
     with scenarios {
   play(() => {
     Desk { pia, cy, panel_id } = desk_with_long_sleeve()
-    late = Server.correcting.send_back(as_seen(pia), "The tension was off")
-    if each(true, false) { measure_again(cy) } else { _ = pia.send(revision(panel_id, 1, 200)) }
+    late = sending_back(pia, "The tension was off")
+    if each(true, false) { measure_again(cy) } else { _ = pia.send(revising(panel_id, 1, 200)) }
     expect pia.send(late) fails e and e.code == "changed_elsewhere"
-    pia.send(Server.correcting.send_back(as_seen(pia), "The tension was off"))
-    expect steps_taken(cy).count(step => step is :send_back) == 1
+    pia.send(sending_back(pia, "The tension was off"))
+    expect steps_of(cy).count(step => step.ends_with("send_back")) == 1
   })
 }
 
@@ -61,13 +58,13 @@ test "a change stops the first press in a dialog that was already open" with sce
   play(() => {
     Desk { pia, cy, .. } = desk_with_long_sleeve()
     (person, opener, question, accept, step) = each(
-      (copy cy, "Withdraw", "Why isn't it needed?", "Withdraw it for good", Step.withdraw),
+      (copy cy, "Withdraw", "Why isn't it needed?", "Withdraw it for good", "cy withdraw"),
       (
         copy pia,
         "Send version 1 to be knitted",
         "Why is there no correction?",
         "Send to the checkers",
-        Step.send_back,
+        "pia send_back",
       ),
     )
 
@@ -77,9 +74,10 @@ test "a change stops the first press in a dialog that was already open" with sce
     measure_again(cy)
     wait(15s)
     tab.click(accept)
-    expect tab.has_text(css("body"), "changed since") and steps_taken(cy) == [:report, :remeasure]
+    expect tab.has_text(css("body"), "changed since")
+      and steps_of(cy) == ["cy report", "cy remeasure"]
     tab.click(accept)
-    expect steps_taken(cy) == [:report, :remeasure, step]
+    expect steps_of(cy) == ["cy report", "cy remeasure", step]
   })
 }
 
@@ -108,12 +106,12 @@ test "a new version stops the first press of a checker who was entering a result
     tab.type("Version that was knitted", "2")
     tab.type("Measured width, cm", "40")
     tab.type("Measured length, cm", "52")
-    _ = pia.send(revision(panel_id, 2, 188))
+    _ = pia.send(revising(panel_id, 2, 188))
     wait(15s)
     tab.click("Reopen the request")
-    expect tab.has_text(css("body"), "changed since") and steps_taken(cy) == [:report, :issue]
+    expect tab.has_text(css("body"), "changed since") and steps_of(cy) == ["cy report", "pia issue"]
     tab.click("Reopen the request")
-    expect steps_taken(cy) == [:report, :issue, :reopen]
+    expect steps_of(cy) == ["cy report", "pia issue", "cy reopen"]
   })
 }
 
@@ -136,7 +134,7 @@ test "figures that were typed for one sample aren't saved on the next" with scen
     if next.version == 2 {
       _ = pia.send(issuing(pia, 188))
     } else {
-      pia.send(Server.correcting.send_back(as_seen(pia), "The tension was off"))
+      pia.send(sending_back(pia, "The tension was off"))
     }
 
     di.send(reopening(di, next.version, next.measured.length))
@@ -153,7 +151,7 @@ test "an overtaken form keeps its typing, and leads to one for the new figures"
     tab = cy.open_tab("/requests/1/measure")
     tab.type("Measured width, cm", "36")
     length = each(Span(51.0), Span(53.0))
-    if length == 51.0 { measure_again(cy) } else { _ = pia.send(revision(panel_id, 1, 200)) }
+    if length == 51.0 { measure_again(cy) } else { _ = pia.send(revising(panel_id, 1, 200)) }
     wait(15s)
     expect tab.is_disabled("Save the new figures") and tab.value("Measured width, cm") == "36"
     tab.click("See what's new")
@@ -174,11 +172,11 @@ fn interrupt(desk: Desk, di: TestClient, interruption: Interruption) {
   (sample, current) = (request.sample, request.standing.current)
   length = if sample.measured.length == 53.0 { Span(52.0) } else { Span(53.0) }
   if interruption is :other_version | :next_round {
-    _ = desk.pia.send(revision(desk.panel_id, current, 212 + 12 * current))
+    _ = desk.pia.send(revising(desk.panel_id, current, 212 + 12 * current))
   }
 
   if interruption is :same_figures_again | :next_round {
-    desk.pia.send(Server.correcting.send_back(as_seen(desk.pia), "Knit it again"))
+    desk.pia.send(sending_back(desk.pia, "Knit it again"))
   }
 
   match interruption {

@@ -1,21 +1,17 @@
-import calls { ExportCall }
 import test_tabs { css }
 import server/scenarios { wait }
 import ./main { play }
 import ./panels
 import ./helpers/accounts { checker, programmer }
+import ./helpers/page_calls { revising }
 import ./helpers/races { Lag, only_winner, race }
-import ./helpers/sleeves { add_sleeve, row_counts, sleeve_counts }
-
-pub fn revision(panel_id: Str, follows: Int, rows: Int) -> ExportCall<VersionNumber> {
-  Server.versions.revise(panel_id, follows, sleeve_counts(100, rows), "A new spec sheet")
-}
+import ./helpers/sleeves { add_sleeve, row_counts }
 
 test "a revision becomes the current version, and the old one is kept" with scenarios {
   play(() => {
     pia = programmer("pia")
     id = add_sleeve(pia)
-    expect programmer("raj").send(revision(id, 1, 200)) == 2
+    expect programmer("raj").send(revising(id, 1, 200)) == 2
     panel = pia.send(Server.panels.one(id))
     expect panel.current.number == 2
     expect panel.versions.map(it => "{it.number} {it.author} {it.program.rows.total}")
@@ -27,16 +23,16 @@ test "a revision has to fit the pattern, change something and say why" with scen
   play(() => {
     pia = programmer("pia")
     id = add_sleeve(pia)
-    expect pia.send(revision(id, 1, 196)) fails e
+    expect pia.send(revising(id, 1, 196)) fails e
       and e.message == "The pattern doesn't fit 196 rows. Try 188 or 200."
-    expect pia.send(revision(id, 1, 20)) fails e
+    expect pia.send(revising(id, 1, 20)) fails e
       and e.message == "The pattern doesn't fit 20 rows. Try 32."
-    expect pia.send(revision(id, 1, 212)) fails e
+    expect pia.send(revising(id, 1, 212)) fails e
       and e.message == "Those are the same counts as version 1."
-    expect pia.send(Server.versions.revise(id, 1, sleeve_counts(108), " ")) fails e
+    expect pia.send(revising(id, 1, 212, stitches: 108, note: " ")) fails e
       and e.message == "Say why it's changing."
-    expect pia.send(revision(id, 2, 200)) fails e and e.message == "That panel has no version 2."
-    expect checker("cy").send(revision(id, 1, 200)) fails e and e.kind is :forbidden
+    expect pia.send(revising(id, 2, 200)) fails e and e.message == "That panel has no version 2."
+    expect checker("cy").send(revising(id, 1, 200)) fails e and e.kind is :forbidden
   })
 }
 
@@ -44,8 +40,8 @@ test "a programmer who started from an old version is told who got there first" 
   play(() => {
     (pia, raj) = (programmer("pia"), programmer("raj"))
     id = add_sleeve(pia)
-    _ = pia.send(revision(id, 1, 200))
-    expect raj.send(revision(id, 1, 188)) fails e
+    _ = pia.send(revising(id, 1, 200))
+    expect raj.send(revising(id, 1, 188)) fails e
       and e.message == "pia has issued version 2, so version 1 is out of date."
   })
 }
@@ -55,7 +51,7 @@ test "three programmers revise one version at once, and only one succeeds" (lags
   play(() => {
     programmers = ["pia", "raj", "sam"].map(name => programmer(name))
     id = add_sleeve(programmers[0])
-    winner = only_winner(race(lags, i => programmers[i].post_call(revision(id, 1, 176 + 12 * i))))
+    winner = only_winner(race(lags, i => programmers[i].post_call(revising(id, 1, 176 + 12 * i))))
     expect row_counts(programmers[0], id) == [176 + 12 * winner, 212]
   })
 }
@@ -69,7 +65,7 @@ test "a form that a colleague has overtaken is refused, and offers their version
     tab.click("Revise by hand")
     tab.type("Total stitches", "108")
     tab.type("Why it's changing", "Roomier")
-    _ = pia.send(revision(id, 1, 200))
+    _ = pia.send(revising(id, 1, 200))
     wait(15s)
     tab.click("Issue version 2")
     expect tab.is_visible("pia has issued version 2, so version 1 is out of date.")
@@ -92,7 +88,7 @@ test "a ticket has its own version's counts, and says if that's an old one"
   play(() => {
     pia = programmer("pia")
     id = add_sleeve(pia)
-    _ = pia.send(revision(id, 1, 200))
+    _ = pia.send(revising(id, 1, 200))
     tab = checker("cy").open_tab("/panels/{id}")
     tab.click("Knitting ticket")
     expect tab.texts(css(".ticket strong")) == ["v2", "100", "200"]

@@ -6,6 +6,7 @@ import ../../share/panel_details { Details }
 import ../../share/samples { Dimensions, Sample, Span, Tolerance }
 import ../../share/typed_counts { TypedCount, TypedProgram }
 import ../panels { NewPanel }
+import ../requests
 
 pub fn sleeve(size: Str = "M") -> Details {
   Details { style: "Aran", name: "Sleeve", size, yarn: "Lambswool", outline: :sleeve }
@@ -57,4 +58,9 @@ pub fn sample_of(
 // This one is just the size that it's meant to be.
 pub fn spot_on(version: Int, length: Span = 53.0, width: Span = 40.0) -> Sample {
   sample_of(version, length, width, intended: Dimensions { width, length })
+}
+
+// Gives a line such as "cy pass" for each of a request's steps.
+pub fn steps_of(by: TestClient, request: Int = 1) -> List<Text> {
+  by.send(Server.requests.one(request)).history.map(it => "{it.author} {it.step.name}")
 }
