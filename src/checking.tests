@@ -1,25 +1,16 @@
 import test_tabs { css }
-import server/scenarios { TestClient, anonymous, wait }
+import server/scenarios { anonymous, wait }
 import ../share/samples { Dimensions }
 import ./desk
 import ./main { play }
 import ./requests
 import ./helpers/accounts { checker, programmer }
+import ./helpers/desks { Desk, desk_with_long_sleeve }
 import ./helpers/page_calls {
   closing, issuing, remeasuring, reopening, reporting, revising, sending_back, withdrawing,
 }
 import ./helpers/races { Lag, only_winner, race }
 import ./helpers/sleeves { add_sleeve, row_counts, sample_of, sleeve }
-
-pub data Desk { pia: TestClient, cy: TestClient, panel_id: Text }
-
-// Pia is a programmer and Cy is a checker. Cy has reported a long sleeve, which is request 1.
-pub fn desk_with_long_sleeve() -> Desk {
-  (pia, cy) = (programmer("pia"), checker("cy"))
-  panel_id = add_sleeve(pia)
-  _ = cy.send(reporting(panel_id))
-  Desk { pia, cy, panel_id }
-}
 
 test "a report is of a real version that came out wrong, and comes from a checker" with scenarios {
   play(() => {
@@ -50,10 +41,10 @@ test "two checkers report one panel at once, and only one request is opened" (la
 
 test "a checker replaces a sample's figures, and the history keeps both" with scenarios {
   play(() => {
-    Desk { pia, cy, .. } = desk_with_long_sleeve()
+    Desk { pia, cy, di, .. } = desk_with_long_sleeve()
     (measuring, late) = (remeasuring(cy, sample_of(1, 52.0)), remeasuring(cy, sample_of(1, 54.0)))
     expect pia.send(measuring) fails e and e.kind is :forbidden
-    checker("di").send(measuring)
+    di.send(measuring)
     expect cy.send(late) fails e and e.code == "changed_elsewhere"
 
     request = pia.send(Server.requests.one(1))
@@ -65,14 +56,14 @@ test "a checker replaces a sample's figures, and the history keeps both" with sc
 
 test "withdrawing takes a reason, is final, and frees the panel for a new report" with scenarios {
   play(() => {
-    Desk { pia, cy, panel_id } = desk_with_long_sleeve()
+    Desk { pia, cy, di, medium, .. } = desk_with_long_sleeve()
     withdrawal = withdrawing(cy, "Wrong panel")
     expect pia.send(withdrawal) fails e and e.kind is :forbidden
     expect cy.send(withdrawing(cy, "")) fails e and e.message == "Say why it's being withdrawn."
     cy.send(withdrawal)
-    expect checker("di").send(withdrawal) fails e and e.message == "cy has withdrawn this request."
+    expect di.send(withdrawal) fails e and e.message == "cy has withdrawn this request."
     expect cy.send(Server.requests.one(1)).allowed.is_empty()
-    expect cy.send(reporting(panel_id)) == 2
+    expect cy.send(reporting(medium)) == 2
   })
 }
 
@@ -96,23 +87,23 @@ test "a checker closes a request once the new version has been knitted" with sce
 
 test "a second correction is scaled from the second sample's version" with scenarios {
   play(() => {
-    Desk { pia, cy, panel_id } = desk_with_long_sleeve()
+    Desk { pia, cy, medium, .. } = desk_with_long_sleeve()
     _ = pia.send(issuing(pia, 188))
     cy.send(reopening(cy, 2, 45.0))
 
     // 188 × 49 ÷ 45 is about 205. From version 1 it would be 231, between 224 and 236.
     expect pia.send(issuing(pia, each(224, 236))) fails e and e.kind is :invalid
     expect pia.send(issuing(pia, 200)) == 3
-    expect row_counts(pia, panel_id) == [200, 188, 212]
+    expect row_counts(pia, medium) == [200, 188, 212]
   })
 }
 
 test "a version that was revised while it was being knitted can't be passed" with scenarios {
   play(() => {
-    Desk { pia, cy, panel_id } = desk_with_long_sleeve()
+    Desk { pia, cy, medium, .. } = desk_with_long_sleeve()
     _ = pia.send(issuing(pia, 200))
     stale = closing(cy, 2, 49.0)
-    _ = pia.send(revising(panel_id, 2, 188))
+    _ = pia.send(revising(medium, 2, 188))
     expect cy.send(stale) fails e and e.code == "changed_elsewhere"
     expect cy.send(closing(cy, 2, 49.0)) fails e
       and e.message == "pia has issued version 3, so version 2 is out of date."
@@ -132,10 +123,10 @@ test "a late close doesn't undo a whole round that came after it" with scenarios
 
 test "a closed request can be reopened, unless its panel has another" with scenarios {
   play(() => {
-    Desk { pia, cy, panel_id } = desk_with_long_sleeve()
+    Desk { pia, cy, medium, .. } = desk_with_long_sleeve()
     _ = pia.send(issuing(pia, 200))
     cy.send(closing(cy, 2, 49.0))
-    _ = cy.send(reporting(panel_id, sample_of(2)))
+    _ = cy.send(reporting(medium, sample_of(2)))
     expect cy.send(reopening(cy, 2, 52.0)) fails e and e.message == superseded
     cy.send(withdrawing(cy, "A twin", request: 2))
     cy.send(reopening(cy, 2, 52.0))
@@ -146,34 +137,34 @@ test "a closed request can be reopened, unless its panel has another" with scena
 // ## Reopening an old request
 
 // Request 1 shortens the sleeve to 49 cm, and Di passes version 2.
-fn pass_at_49(desk: Desk, di: TestClient) {
+fn pass_at_49(desk: Desk) {
   _ = desk.pia.send(issuing(desk.pia, 200))
-  di.send(closing(di, 2, 50.0))
+  desk.di.send(closing(desk.di, 2, 50.0))
 }
 
 // Request 2 lengthens it to 56 cm, and Di passes version 3.
-fn pass_at_56(desk: Desk, di: TestClient) {
+fn pass_at_56(desk: Desk) {
   longer = sample_of(2, 50.0, intended: Dimensions { width: 40.0, length: 56.0 })
-  _ = desk.cy.send(reporting(desk.panel_id, longer))
+  _ = desk.cy.send(reporting(desk.medium, longer))
   _ = desk.pia.send(issuing(desk.pia, 224, request: 2))
-  di.send(closing(di, 3, 56.0, request: 2))
+  desk.di.send(closing(desk.di, 3, 56.0, request: 2))
 }
 
 const superseded = "Request 2 came later for this panel, so this one can't be reopened."
 
 test "an old request isn't reopened past a later one, which can be" with scenarios {
   play(() => {
-    (desk, di) = (desk_with_long_sleeve(), checker("di"))
-    pass_at_49(desk, di)
-    from_old_form = reopening(di, 3, 56.0)
-    pass_at_56(desk, di)
-    for attempt in [reopening(di, 3, 56.0), from_old_form] {
-      expect di.send(attempt) fails e and e.message == superseded
+    desk = desk_with_long_sleeve()
+    pass_at_49(desk)
+    from_old_form = reopening(desk.di, 3, 56.0)
+    pass_at_56(desk)
+    for attempt in [reopening(desk.di, 3, 56.0), from_old_form] {
+      expect desk.di.send(attempt) fails e and e.message == superseded
     }
 
-    expect di.send(Server.requests.one(1)).history.size == 3
-    di.send(reopening(di, 3, 59.0, request: 2))
-    latest = di.send(Server.requests.one(2))
+    expect desk.di.send(Server.requests.one(1)).history.size == 3
+    desk.di.send(reopening(desk.di, 3, 59.0, request: 2))
+    latest = desk.di.send(Server.requests.one(2))
     expect latest.status is :to_correct
     expect latest.sample.intended == Dimensions { width: 40.0, length: 56.0 }
   })
@@ -182,8 +173,8 @@ test "an old request isn't reopened past a later one, which can be" with scenari
 test "an old request's screen links to the later one, in place of its form"
     with scenarios, test_tabs {
   play(() => {
-    (desk, di) = (desk_with_long_sleeve(), checker("di"))
-    pass_at_49(desk, di)
+    desk = desk_with_long_sleeve()
+    pass_at_49(desk)
     tab = desk.cy.open_tab("/requests/1")
     tab.click("Reopen it with a later sample")
     tab.type("Version that was knitted", "2")
@@ -191,10 +182,10 @@ test "an old request's screen links to the later one, in place of its form"
     tab.type("Measured length, cm", "56")
     tab.set_network(:late_request(5s))
     tab.click("Reopen the request")
-    pass_at_56(desk, di)
+    pass_at_56(desk)
     wait(10s)
     expect tab.has_text(css("body"), superseded)
-    expect di.send(Server.requests.one(1)).history.size == 3
+    expect desk.di.send(Server.requests.one(1)).history.size == 3
 
     tab.set_network(:ok)
     tab.reload()
@@ -206,37 +197,37 @@ test "an old request's screen links to the later one, in place of its form"
 
 test "a later request that was withdrawn doesn't stop a reopening" with scenarios {
   play(() => {
-    (desk, di) = (desk_with_long_sleeve(), checker("di"))
-    pass_at_49(desk, di)
+    desk = desk_with_long_sleeve()
+    pass_at_49(desk)
     wider = sample_of(2, intended: Dimensions { width: 44.0, length: 56.0 })
-    _ = di.send(reporting(desk.panel_id, wider))
-    di.send(withdrawing(di, "Wrong panel", request: 2))
-    di.send(reopening(di, 2, 52.0))
-    expect di.send(Server.requests.one(1)).sample == sample_of(2, 52.0)
+    _ = desk.di.send(reporting(desk.medium, wider))
+    desk.di.send(withdrawing(desk.di, "Wrong panel", request: 2))
+    desk.di.send(reopening(desk.di, 2, 52.0))
+    expect desk.di.send(Server.requests.one(1)).sample == sample_of(2, 52.0)
   })
 }
 
 test "the refusal names the panel's highest request that wasn't withdrawn" with scenarios {
   play(() => {
-    (desk, di) = (desk_with_long_sleeve(), checker("di"))
-    pass_at_49(desk, di)
-    pass_at_56(desk, di)
+    desk = desk_with_long_sleeve()
+    pass_at_49(desk)
+    pass_at_56(desk)
     for _ in 3..=4 {
-      number = di.send(reporting(desk.panel_id, sample_of(3)))
-      desk.pia.send(sending_back(di, "The yarn", request: number))
-      di.send(
+      number = desk.di.send(reporting(desk.medium, sample_of(3)))
+      desk.pia.send(sending_back(desk.di, "The yarn", request: number))
+      desk.di.send(
         if number == 3 {
-          closing(di, 3, 49.0, request: number)
+          closing(desk.di, 3, 49.0, request: number)
         } else {
-          withdrawing(di, "A twin", request: number)
+          withdrawing(desk.di, "A twin", request: number)
         }
       )
     }
 
-    expect di.send(reporting(add_sleeve(desk.pia, sleeve("L")))) == 5
-    expect di.send(reopening(di, 3, 52.0)) fails e
+    expect desk.di.send(reporting(desk.large)) == 5
+    expect desk.di.send(reopening(desk.di, 3, 52.0)) fails e
       and e.message == "Request 3 came later for this panel, so this one can't be reopened."
-    expect [1, 2, 3, 4, 5].map(number => di.send(Server.requests.one(number)).superseded_by)
+    expect [1, 2, 3, 4, 5].map(number => desk.di.send(Server.requests.one(number)).superseded_by)
       == [3, 3, none, none, none]
   })
 }

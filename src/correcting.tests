@@ -1,18 +1,17 @@
 import test_tabs { css }
 import server/scenarios { TestClient, kill, start }
 import ../share/samples { Dimensions }
-import ./checking { Desk, desk_with_long_sleeve }
-import ./grading { sized_sleeves }
 import ./main { play }
 import ./requests
 import ./helpers/accounts { checker, programmer }
+import ./helpers/desks { Desk, desk_with_intended_sizes, desk_with_long_sleeve }
 import ./helpers/page_calls { issuing, passing, remeasuring, reporting, revising, sending_back }
 import ./helpers/races { Lag, only_winner, race }
 import ./helpers/sleeves { add_sleeve, row_counts, sample_of, spot_on }
 
 test "a correction is one of the choices, and goes to the checkers" with scenarios {
   play(() => {
-    Desk { pia, cy, panel_id } = desk_with_long_sleeve()
+    Desk { pia, cy, medium, .. } = desk_with_long_sleeve()
     expect cy.send(issuing(cy, 200)) fails e and e.message == "Only a programmer can do that."
     for rows in [196, 176] {
       expect pia.send(issuing(pia, rows)) fails e
@@ -22,7 +21,7 @@ test "a correction is one of the choices, and goes to the checkers" with scenari
     expect pia.send(issuing(pia, 212)) fails e
       and e.message == "Those are the same counts as version 1."
     expect pia.send(issuing(pia, 200)) == 2
-    expect row_counts(pia, panel_id) == [200, 212]
+    expect row_counts(pia, medium) == [200, 212]
     expect cy.send(Server.requests.one(1)).allowed == [:close, :reopen, :withdraw]
     expect pia.send(Server.requests.one(1)).allowed.is_empty()
   })
@@ -58,11 +57,11 @@ test "a correction isn't issued from figures that have since been replaced" with
 test "of two corrections and a revision that are sent at once, only one is issued" (lags: [Lag; 3])
     with scenarios {
   play(() => {
-    Desk { pia, panel_id, .. } = desk_with_long_sleeve()
-    programmers = [programmer("raj"), programmer("sam"), copy pia]
-    attempts = [issuing(pia, 188), issuing(pia, 200), revising(panel_id, 1, 224)]
+    Desk { pia, raj, medium, .. } = desk_with_long_sleeve()
+    programmers = [copy raj, programmer("sam"), copy pia]
+    attempts = [issuing(pia, 188), issuing(pia, 200), revising(medium, 1, 224)]
     winner = only_winner(race(lags, i => programmers[i].post_call(attempts[i])))
-    expect row_counts(pia, panel_id) == [[188, 200, 224][winner], 212]
+    expect row_counts(pia, medium) == [[188, 200, 224][winner], 212]
     expect pia.send(Server.requests.one(1)).status
       == if winner == 2 { :to_correct } else { :to_knit }
   })
@@ -70,13 +69,13 @@ test "of two corrections and a revision that are sent at once, only one is issue
 
 test "a correction is issued once, even if the server crashes or its disk fails" with scenarios {
   play(() => {
-    Desk { pia, panel_id, .. } = desk_with_long_sleeve()
+    Desk { pia, medium, .. } = desk_with_long_sleeve()
     (same_call, correction) = (pia.with_header("idempotency-key", "k1"), issuing(pia, 200))
     _ = simulate(() => same_call.post_call(correction))
     expect same_call.send(correction) == 2
     kill()
     start([])
-    expect row_counts(pia, panel_id) == [200, 212]
+    expect row_counts(pia, medium) == [200, 212]
     expect pia.send(Server.requests.one(1)).history.map(entry => entry.step) == [:report, :issue]
   })
 }
@@ -100,7 +99,7 @@ pub fn withdrawal_warning(number: Int) -> Text {
 test "a correction warns once its request is withdrawn, until it's replaced or passed"
     with scenarios, test_tabs {
   play(() => {
-    desk = sized_sleeves()
+    desk = desk_with_intended_sizes()
     mistyped = sample_of(1, 65.0, width: 43.0, intended: Dimensions { width: 43.0, length: 56.0 })
     expect desk.cy.send(reporting(desk.large, mistyped)) == 4
     expect desk.pia.send(issuing(desk.pia, 188, stitches: 108, request: 4)) == 2

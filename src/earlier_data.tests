@@ -1,7 +1,8 @@
 // earlier_data/ is a data folder that a scene saved at commit 47ae78c, so it has what's refused
 // now.
 // - Cy, Di and Eve are named "cy", "cy<FFFC>" and "<FFFC>". Pia is a programmer.
-// - Beside `sized_sleeves` there are sizes "M<FFFC>" and "<200B>", and some reasons are "<200E>".
+// - Beside `desk_with_intended_sizes` there are sizes "M<FFFC>" and "<200B>", and some reasons are
+//   "<200E>".
 // - Request 4 passed the S, which was then graded to version 3, and Di reopened it at 37.0 × 47.0.
 import calls { Edit }
 import test_tabs { css }

@@ -2,29 +2,24 @@
 import test_tabs { css }
 import server/scenarios { TestClient, kill, start, wait }
 import ./desk
-import ./grading { Sleeves, passed_sleeve, sized_sleeves }
 import ./main { play }
 import ./requests { type_size }
 import ./state { with_reopening_past_grading }
+import ./helpers/desks {
+  Desk, desk_with_closed_request, desk_with_graded_sizes, desk_with_intended_sizes,
+}
 import ./helpers/page_calls {
   closing, for_large, for_small, grading_both, grading_from, issuing, passing, reopening, revising,
 }
 import ./helpers/races { Lag, only_winner, race }
 import ./helpers/sleeves { edit_details, sleeve, spot_on }
 
-// The S's version 2 is 92 × 188, and the L's is 116 × 216.
-fn after_case_1() -> Sleeves {
-  desk = passed_sleeve()
-  _ = desk.pia.send(grading_both(desk.sheet()))
-  desk
-}
-
 const from_request_1 = "Graded from request 1 Intended 37.0 × 46.5 cm, expected 36.8 × 47.0 cm"
 
 test "case 1: a graded version's screen and ticket say where it came from"
     with scenarios, test_tabs {
   play(() => {
-    desk = after_case_1()
+    desk = desk_with_graded_sizes()
     kill()
     start([])
     tab = desk.cy.open_tab("/panels/{desk.small}")
@@ -48,7 +43,7 @@ test "case 1: a graded version's screen and ticket say where it came from"
 test "case 2: a request lists the latest version that it gave each size, whatever came later"
     with scenarios, test_tabs {
   play(() => {
-    desk = passed_sleeve()
+    desk = desk_with_closed_request()
     tab = desk.cy.open_tab("/requests/1")
     expect tab.count(css(".graded-sizes")) == 0
     _ = desk.pia.send(grading_both(desk.sheet()))
@@ -80,7 +75,7 @@ pub fn warns(by: TestClient, id: Str) -> Bool {
 }
 
 // Gives the sizes that warn.
-fn warned(desk: Sleeves) -> Text {
+fn warned(desk: Desk) -> Text {
   var sizes = ""
   for (size, id) in [("S", copy desk.small), ("M", copy desk.medium), ("L", copy desk.large)] {
     if warns(desk.cy, id) { sizes.add(size) }
@@ -92,7 +87,7 @@ fn warned(desk: Sleeves) -> Text {
 test "case 7: graded sizes warn from a reopening until they're graded again"
     with scenarios, test_tabs {
   play(() => {
-    desk = after_case_1()
+    desk = desk_with_graded_sizes()
     expect warned(desk) == ""
     desk.di.send(reopening(desk.di, 2, 53.0))
     expect warned(desk) == "SL" and desk.rows() == ([188, 200], [216, 228])
@@ -113,7 +108,7 @@ test "case 7: graded sizes warn from a reopening until they're graded again"
 test "a later request warns unless it's withdrawn, and a reopening warns even then"
     with scenarios, test_tabs {
   play(() => {
-    desk = after_case_1()
+    desk = desk_with_graded_sizes()
     later = desk.report(desk.medium)
     expect warned(desk) == "SL"
     desk.withdraw(later)
@@ -135,7 +130,7 @@ test "a later request warns unless it's withdrawn, and a reopening warns even th
 
 test "a graded version stops warning once it's passed or replaced" with scenarios, test_tabs {
   play(() => {
-    desk = after_case_1()
+    desk = desk_with_graded_sizes()
     desk.interrupt(:reopen_and_close)
     own = desk.report(desk.large)
     expect warned(desk) == "SL"
@@ -153,7 +148,7 @@ const target_fields = ["Intended width, cm", "Intended length, cm", "Tolerance, 
 test "case 8: a sample of a graded version is reported and corrected like any other"
     with scenarios, test_tabs {
   play(() => {
-    desk = after_case_1()
+    desk = desk_with_graded_sizes()
     tab = desk.cy.open_tab("/panels/{desk.small}/report")
     expect target_fields.map(it => tab.value(it)) == ["37.0", "46.5", "1.0"]
     tab.type("Version that was knitted", "2")
@@ -171,7 +166,7 @@ test "case 8: a sample of a graded version is reported and corrected like any ot
 }
 
 // Gives what the S's next report starts with, having checked that a grading starts with that size.
-fn small_target(desk: Sleeves) -> Text? {
+fn small_target(desk: Desk) -> Text? {
   target = desk.cy.send(Server.desk.target_of(desk.small))
   expect desk.sheet().sizes[0].intended == target?.intended
   target.map(it => "{it.intended.width} × {it.intended.length} ± {it.tolerance}")
@@ -180,7 +175,7 @@ fn small_target(desk: Sleeves) -> Text? {
 test "a panel's intended size is the latest, from a request or from a graded version"
     with scenarios {
   play(() => {
-    desk = passed_sleeve(tolerance: 2.0)
+    desk = desk_with_closed_request(tolerance: 2.0)
     (requested, graded) = ("40.0 × 49.0 ± 1.0", "37.0 × 46.5 ± 2.0")
     expect small_target(desk) is none
     desk.pass(desk.report(desk.small))
@@ -212,8 +207,8 @@ const graded_since = """
   """
 
 // Request 4 passed the S's version 1 at 37.0 × 50.0 cm. Its version 2 was revised to 92 × 212.
-fn with_small_passed() -> Sleeves {
-  desk = sized_sleeves()
+fn with_small_passed() -> Desk {
+  desk = desk_with_intended_sizes()
   expect desk.cy.send(passing(desk.small, spot_on(1, 50.0, width: 37.0))) == 4
   _ = desk.pia.send(revising(desk.small, 1, 212, stitches: 92))
   desk

@@ -1,91 +1,19 @@
 // The numbered cases are the ticket's.
-import server/scenarios { TestClient, kill, start }
-import ../share/samples { Span, Tolerance }
+import server/scenarios { kill, start }
 import ../share/typed_counts { TypedCount, TypedProgram }
 import ./desk
 import ./main { play }
 import ./panels
 import ./requests
 import ./state { force_details, with_long_request, with_older_request }
-import ./helpers/accounts { checker, programmer, signed_in }
+import ./helpers/accounts { signed_in }
+import ./helpers/desks { Desk, Interruption, desk_with_closed_request, refusal_for_change }
 import ./helpers/page_calls {
-  as_seen, closing, for_large, for_size, for_small, grading_both, grading_from, issuing, passing,
-  reopening, reporting, revising, sending_back, withdrawing,
+  for_large, for_size, for_small, grading_both, grading_from, reopening, reporting, revising,
+  sending_back,
 }
 import ./helpers/races { Lag, only_winner, race }
-import ./helpers/sleeves { add_sleeve, edit_details, row_counts, sample_of, sleeve, sleeve_counts }
-
-// Pia and Raj are programmers, and Cy and Di are checkers. The rest are the panels' ids.
-pub data Sleeves {
-  pia: TestClient,
-  raj: TestClient,
-  cy: TestClient,
-  di: TestClient,
-  small: Text,
-  medium: Text,
-  large: Text,
-}
-
-// Request 1 has passed the M's version 2, which is 100 × 200, at 40.0 × 50.0 cm.
-pub fn passed_sleeve(tolerance: Tolerance = 1.0) -> Sleeves {
-  (pia, cy, di) = (programmer("pia"), checker("cy"), checker("di"))
-  large = add_sleeve(pia, sleeve("L"), sleeve_counts(108, 228, edge_rows: 24))
-  medium = add_sleeve(pia, sleeve("M"), sleeve_counts(100, 212))
-  small = add_sleeve(pia, sleeve("S"), sleeve_counts(92, 200))
-  _ = cy.send(reporting(medium, sample_of(1, 52.0, tolerance: tolerance)))
-  _ = pia.send(issuing(pia, 200))
-  di.send(closing(di, 2, 50.0))
-  Sleeves { pia, raj: programmer("raj"), cy, di, small, medium, large }
-}
-
-// Request 1 has passed the M's version 1, which is 100 × 212, at 40.0 × 53.0 cm. Requests 2 and 3
-// were withdrawn, and left the S meant to be 37.0 × 46.5 cm, and the L 43.0 × 59.0.
-pub fn sized_sleeves() -> Sleeves {
-  (pia, raj, cy, di) = (programmer("pia"), programmer("raj"), checker("cy"), checker("di"))
-  small = add_sleeve(pia, sleeve("S"), sleeve_counts(92, 200))
-  medium = add_sleeve(pia, sleeve("M"), sleeve_counts(100, 212))
-  large = add_sleeve(pia, sleeve("L"), sleeve_counts(108, 224))
-  _ = cy.send(passing(medium))
-  desk = Sleeves { pia, raj, cy, di, small, medium, large }
-  desk.set_intended(desk.small, 37.0, 46.5)
-  desk.set_intended(desk.large, 43.0, 59.0)
-  desk
-}
-
-// Gives a panel an intended size, by a request that's withdrawn with no correction.
-pub fn Sleeves.set_intended(self, id: Str, width: Span, length: Span) {
-  sample = sample_of(1, 99.0, intended: Dimensions { width, length })
-  @withdraw(@cy.send(reporting(id, sample)))
-}
-
-// Has Raj grade the S from request 1, with the 92 stitches that it has.
-pub fn Sleeves.grade_small(self, width: Span, length: Span, rows: Total) {
-  sheet = @sheet()
-  _ = @raj.send(grading_from(sheet, [for_size(sheet, "S", width, length, 92, rows)]))
-}
-
-pub fn Sleeves.sheet(self, number: Int = 1) -> Sheet { @pia.send(Server.grading.sheet(number)) }
-
-// Reports the panel's current version, and returns the request's number.
-pub fn Sleeves.report(self, id: Str) -> Int {
-  @cy.send(reporting(id, sample_of(@cy.send(Server.panels.one(id)).current.number)))
-}
-
-pub fn Sleeves.withdraw(self, number: Int) {
-  @cy.send(withdrawing(@cy, "A slip of the tape", request: number))
-}
-
-// Has an open request's current version knitted again, and passed.
-pub fn Sleeves.pass(self, number: Int) {
-  @pia.send(sending_back(@pia, "Knit it again", request: number))
-  current = as_seen(@di, number).value.current
-  @di.send(closing(@di, current, 49.0, note: "It looks right", request: number))
-}
-
-// Gives the rows of each version of the S and of the L, newest first.
-pub fn Sleeves.rows(self) -> (List<Int>, List<Int>) {
-  (row_counts(@cy, @small), row_counts(@cy, @large))
-}
+import ./helpers/sleeves { add_sleeve, edit_details, sample_of, sleeve, sleeve_counts }
 
 // Gives each size, and why it can't be graded.
 fn listed(sheet: Sheet) -> List<Text> {
@@ -97,7 +25,7 @@ fn listed(sheet: Sheet) -> List<Text> {
 test "the other sizes are listed by stitches, then rows, then size, and only for programmers"
     with scenarios {
   play(() => {
-    desk = passed_sleeve()
+    desk = desk_with_closed_request()
     expect listed(desk.sheet()) == ["S: yes", "L: yes"]
     for (size, stitches, rows) in [
       ("A", 100, 248), ("10", 100, 200), ("9", 100, 200), ("Z", 84, 260),
@@ -113,19 +41,9 @@ test "the other sizes are listed by stitches, then rows, then size, and only for
   })
 }
 
-// Adds case 4's sizes, of which only the 4XL can be graded.
-pub fn Sleeves.add_odd_sizes(self) {
-  _ = add_sleeve(@pia, Details { ..sleeve("XS"), yarn: "Cotton" }, sleeve_counts(84, 188))
-  _ = add_sleeve(@pia, sleeve("XL"), sleeve_counts(116, 228, row_repeat: 16))
-  _ = @report(add_sleeve(@pia, sleeve("2XL"), sleeve_counts(124, 236)))
-  @pass(@report(add_sleeve(@pia, sleeve("3XL"), sleeve_counts(132, 236))))
-  respelled = Details { ..sleeve("4XL"), style: "ARAN", name: "sleeve", yarn: "lambs wool" }
-  _ = add_sleeve(@pia, respelled, sleeve_counts(140, 236))
-}
-
 test "case 4: a size that can't be graded is listed with its reason" with scenarios {
   play(() => {
-    desk = passed_sleeve()
+    desk = desk_with_closed_request()
     desk.add_odd_sizes()
     for (style, name) in [
       ("Aran", "Back"), ("Aran", "Sleeves"), ("Aran crew", "Sleeve"), ("AranS", "leeve"),
@@ -147,7 +65,7 @@ test "case 4: a size that can't be graded is listed with its reason" with scenar
 
 test "a size gives the first reason that applies" with scenarios {
   play(() => {
-    desk = passed_sleeve()
+    desk = desk_with_closed_request()
     desk.pass(desk.report(desk.small))
     expect listed(desk.sheet())[0] == "S: Request 2 passed its current version."
     _ = desk.report(desk.small)
@@ -166,7 +84,7 @@ test "a size gives the first reason that applies" with scenarios {
 
 test "a pass outlasts a later request that's withdrawn, but not a new version" with scenarios {
   play(() => {
-    desk = passed_sleeve()
+    desk = desk_with_closed_request()
     desk.pass(desk.report(desk.small))
     desk.withdraw(desk.report(desk.small))
     expect listed(desk.sheet())[0] == "S: Request 2 passed its current version."
@@ -178,7 +96,7 @@ test "a pass outlasts a later request that's withdrawn, but not a new version" w
 // ## When
 
 // The screen has to give the reason, and a press has to be refused for it.
-fn Sleeves.expect_refusal(self, reason: Str?) {
+fn Desk.expect_refusal(self, reason: Str?) {
   sheet = @sheet()
   expect sheet.refusal == reason
   if reason is some(message) {
@@ -188,7 +106,7 @@ fn Sleeves.expect_refusal(self, reason: Str?) {
 
 test "case 6: nothing is graded once the passed version has been replaced" with scenarios {
   play(() => {
-    desk = passed_sleeve()
+    desk = desk_with_closed_request()
     desk.expect_refusal(none)
     _ = desk.raj.send(revising(desk.medium, 2, 188))
     desk.expect_refusal("Version 2 was passed, but version 3 has replaced it.")
@@ -197,7 +115,7 @@ test "case 6: nothing is graded once the passed version has been replaced" with 
 
 test "case 6: nothing is graded past a later request, unless that's withdrawn" with scenarios {
   play(() => {
-    desk = passed_sleeve()
+    desk = desk_with_closed_request()
     _ = desk.report(desk.medium)
     desk.expect_refusal("Request 2 came later for this panel, so this one can't be graded from.")
     desk.withdraw(2)
@@ -210,7 +128,7 @@ test "case 6: nothing is graded past a later request, unless that's withdrawn" w
 
 test "case 6: nothing is graded while the yarn isn't the one that was reported" with scenarios {
   play(() => {
-    desk = passed_sleeve()
+    desk = desk_with_closed_request()
     changed = "This panel's yarn has changed since request 1 was reported."
     for (yarn, reason) in [("LAMBS WOOL", none), ("Cotton", some(changed)), ("Lambswool", none)] {
       for (id, size) in [(copy desk.small, "S"), (copy desk.medium, "M"), (copy desk.large, "L")] {
@@ -229,7 +147,7 @@ test "case 6: nothing is graded while the yarn isn't the one that was reported" 
 
 test "nothing is graded from a request that isn't closed" with scenarios {
   play(() => {
-    desk = passed_sleeve()
+    desk = desk_with_closed_request()
     reason = "Request 1 isn't closed, so it has no passed sample to grade from."
     desk.di.send(reopening(desk.di, 2, 53.0))
     desk.expect_refusal(reason)
@@ -262,7 +180,7 @@ test "a request's limit of 200 steps doesn't stop a grading, which isn't one" {
 test "case 1: a grading gives each size its next version, and leaves the request alone"
     with scenarios {
   play(() => {
-    desk = passed_sleeve()
+    desk = desk_with_closed_request()
     sheet = desk.sheet()
     expect desk.pia.send(
       grading_from(sheet, [for_small(sheet), for_large(sheet)], note: "As the M")
@@ -295,7 +213,7 @@ test "case 1: a grading gives each size its next version, and leaves the request
 test "case 2: a size that keeps its counts gets no version, and that can't be all of them"
     with scenarios {
   play(() => {
-    desk = passed_sleeve()
+    desk = desk_with_closed_request()
     _ = desk.pia.send(grading_both(desk.sheet()))
     sheet = desk.sheet()
     expect desk.raj.send(grading_both(sheet)) fails e
@@ -307,7 +225,7 @@ test "case 2: a size that keeps its counts gets no version, and that can't be al
 
 test "case 4: one size that can't be graded stops them all" with scenarios {
   play(() => {
-    desk = passed_sleeve()
+    desk = desk_with_closed_request()
     desk.add_odd_sizes()
     back = add_sleeve(desk.pia, Details { ..sleeve("S"), name: "Back" }, sleeve_counts(92, 200))
     sheet = desk.sheet()
@@ -345,7 +263,7 @@ test "case 4: one size that can't be graded stops them all" with scenarios {
 test "case 4: a grading is a programmer's, and takes one of the choices for each size"
     with scenarios {
   play(() => {
-    desk = passed_sleeve()
+    desk = desk_with_closed_request()
     sheet = desk.sheet()
     expect desk.cy.send(grading_both(sheet)) fails e
       and e.message == "Only a programmer can do that."
@@ -371,57 +289,14 @@ test "case 4: a grading is a programmer's, and takes one of the choices for each
   })
 }
 
-// What the rest of the desk may do while Pia has case 1's screen filled in.
-pub table Interruption       | changes: Str {
-  revise_large               | "size L"
-  report_large               | "size L"
-  report_and_withdraw_large  | "size L"
-  resize_large               | "size L"
-  restyle_large              | "size L"
-  rename_large_and_back      | "size L"
-  redraw_large               | "size L"
-  reopen                     | "request 1"
-  reopen_and_close           | "request 1"
-  revise_medium              | "size M"
-  rename_medium              | "size M"
-  report_and_withdraw_medium | "size M"
-}
-
-pub fn Sleeves.interrupt(self, interruption: Interruption) {
-  match interruption {
-    :revise_large => {
-      _ = @raj.send(revising(@large, 1, 240, stitches: 108, edge_rows: 24))
-    }
-    :report_large => { _ = @report(@large) }
-    :report_and_withdraw_large => @withdraw(@report(@large))
-    :resize_large => edit_details(@raj, @large, sleeve("Large"))
-    :restyle_large => edit_details(@raj, @large, Details { ..sleeve("L"), style: "Guernsey" })
-    :rename_large_and_back => {
-      for size in ["Large", "L"] { edit_details(@raj, @large, sleeve(size)) }
-    }
-    :redraw_large => edit_details(@raj, @large, Details { ..sleeve("L"), outline: :body })
-    :reopen | :reopen_and_close => {
-      @di.send(reopening(@di, 2, 53.0))
-      if interruption is :reopen_and_close { @pass(1) }
-    }
-    :revise_medium => { _ = @raj.send(revising(@medium, 2, 188)) }
-    :rename_medium => edit_details(@raj, @medium, sleeve("Medium"))
-    :report_and_withdraw_medium => @withdraw(@report(@medium))
-  }
-}
-
-pub fn overtaken(changes: Str) -> Text {
-  "There's been a change to {changes} since you looked, so nothing was issued."
-}
-
 test "case 5: a change since the screen was shown stops a grading, unless that size isn't picked"
     with scenarios {
   play(() => {
-    (desk, interruption) = (passed_sleeve(), each(Interruption.all))
+    (desk, interruption) = (desk_with_closed_request(), each(Interruption.all))
     sheet = desk.sheet()
     desk.interrupt(interruption)
     expect desk.pia.send(grading_both(sheet)) fails e
-      and e.message == overtaken(interruption.changes)
+      and e.message == refusal_for_change(interruption.changes)
     expect desk.rows().0 == [200]
 
     desk.cy.send(Server.requests.comment(1, "A comment is no change"))
@@ -432,11 +307,12 @@ test "case 5: a change since the screen was shown stops a grading, unless that s
 
 test "a refusal names everything that has changed" with scenarios {
   play(() => {
-    desk = passed_sleeve()
+    desk = desk_with_closed_request()
     late = grading_both(desk.sheet())
     _ = desk.raj.send(late)
     desk.interrupt(:reopen)
-    expect desk.pia.send(late) fails e and e.message == overtaken("request 1 and size S and size L")
+    expect desk.pia.send(late) fails e
+      and e.message == refusal_for_change("request 1 and size S and size L")
   })
 }
 
@@ -445,7 +321,7 @@ test "case 5: of two gradings and a revision that are sent at once, only one is 
 ) with scenarios {
   set_time_limit(2m)
   play(() => {
-    desk = passed_sleeve()
+    desk = desk_with_closed_request()
     both = grading_both(desk.sheet())
     by_hand = revising(desk.large, 1, 240, stitches: 108, edge_rows: 24)
     winner = only_winner(race(lags, i => match i {
@@ -461,7 +337,7 @@ test "case 5: of two gradings and a revision that are sent at once, only one is 
 test "a grading is issued whole and once, even if the server crashes or its disk fails"
     with scenarios {
   play(() => {
-    desk = passed_sleeve()
+    desk = desk_with_closed_request()
     (same_call, both) = (desk.pia.with_header("idempotency-key", "k1"), grading_both(desk.sheet()))
     _ = simulate(() => same_call.post_call(both))
     (small, large) = desk.rows()
@@ -477,7 +353,7 @@ test "a grading and a report that arrive at once end as if they had taken turns"
     with scenarios {
   set_time_limit(2m)
   play(() => {
-    desk = passed_sleeve()
+    desk = desk_with_closed_request()
     both = grading_both(desk.sheet())
     replies = race(lags, i => if i == 0 {
       desk.pia.post_call(both)

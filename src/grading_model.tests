@@ -5,10 +5,11 @@ import server/scenarios { Reply }
 import ../share/panel_details { Details }
 import ../share/samples { Span }
 import ./desk
-import ./grading { Sheet, Sleeves, passed_sleeve }
+import ./grading { Sheet }
 import ./main { play }
 import ./panels
 import ./requests
+import ./helpers/desks { Desk, desk_with_closed_request }
 import ./helpers/page_calls {
   closing, for_size, grading_from, passing, reopening, reporting, revising, sending_back,
 }
@@ -220,14 +221,14 @@ fn Model.press_for(self, attempt: Attempt) -> Press {
 
 // ## The server
 
-fn id_of(desk: Sleeves, fit: Fit) -> Text {
+fn id_of(desk: Desk, fit: Fit) -> Text {
   [copy desk.small, copy desk.medium, copy desk.large][Int(fit)]
 }
 
 fn cm(millimeters: Int) -> Span { Span.units(millimeters) }
 
 // The stitches always stay as they are, which is a choice whatever the width.
-fn send(desk: Sleeves, sheet: Sheet, press: Press) -> Reply {
+fn send(desk: Desk, sheet: Sheet, press: Press) -> Reply {
   picks = press.picks.map(
     it => for_size(sheet, it.fit.size, 40.0, cm(it.intended), it.fit.stitches, it.rows)
   )
@@ -241,7 +242,7 @@ fn was_accepted(reply: Reply) -> Bool {
 }
 
 // Does the deed in both the server and the model, unless the workflow has no place for it.
-fn Model.perform(edit self, desk: Sleeves, action: Action) {
+fn Model.perform(edit self, desk: Desk, action: Action) {
   Action { deed, fit, measured, .. } = action
   (id, current, last) = (id_of(desk, fit), @current(fit), @last_request(fit))
   (width, length) = (cm(410), cm(measured))
@@ -312,7 +313,7 @@ fn Model.perform(edit self, desk: Sleeves, action: Action) {
 }
 
 // Returns what the server shows, in the model's terms.
-fn screens(desk: Sleeves, requests: Int) -> List<Text> {
+fn screens(desk: Desk, requests: Int) -> List<Text> {
   var lines = List<Text>()
   for id in Fit.all.map(fit => id_of(desk, fit)) {
     warns = desk.cy.send(Server.panels.one(id)).is_overtaken
@@ -337,7 +338,7 @@ test "the server grades just what a plain model does, and shows the same" (actio
     with scenarios {
   set_time_limit(5m)
   play(() => {
-    desk = passed_sleeve()
+    desk = desk_with_closed_request()
     var model = Model {}
     for action in actions {
       is_late = action.press.is_old_screen

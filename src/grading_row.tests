@@ -4,9 +4,9 @@
 import test_tabs { BrowserTab, css }
 import server/scenarios { wait }
 import ../share/samples { Dimensions, Span }
-import ./grading { Sleeves, sized_sleeves }
 import ./main { play }
 import ./panels
+import ./helpers/desks { Desk, desk_with_intended_sizes }
 import ./helpers/page_calls { revising }
 
 // ## The model
@@ -57,7 +57,7 @@ fn counts_at(tab: BrowserTab, selector: Str) -> List<Int> {
 }
 
 // Does the deed in both the app and the model, unless there's no place for it.
-fn Model.perform(edit self, desk: Sleeves, tab: BrowserTab, action: Action) {
+fn Model.perform(edit self, desk: Desk, tab: BrowserTab, action: Action) {
   Action { deed, fit, position } = action
   size = Dimensions { width: fit.width, length: fit.length }
   match deed {
@@ -124,7 +124,7 @@ test "a row shows and issues only what Pia entered, or else the size's latest" (
 ) with scenarios, test_tabs {
   set_time_limit(5m)
   play(() => {
-    desk = sized_sleeves()
+    desk = desk_with_intended_sizes()
     tab = desk.pia.open_tab("/requests/1/grade")
     first = PlainSize { intended: Dimensions { width: 37.0, length: 46.5 } }
     var model = Model { saved: first, shown: first }

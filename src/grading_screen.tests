@@ -1,12 +1,16 @@
 // The grading screen, as programmers use it. The numbered cases are the ticket's.
 import test_tabs { BrowserTab, css }
 import server/scenarios { wait }
-import ./checking { desk_with_long_sleeve }
-import ./grading { Interruption, Sleeves, overtaken, passed_sleeve, sized_sleeves }
+import ../share/panel_details { Details }
 import ./main { play }
 import ./panels
 import ./helpers/accounts { signed_in }
+import ./helpers/desks {
+  Desk, Interruption, desk_with_closed_request, desk_with_intended_sizes, desk_with_long_sleeve,
+  refusal_for_change,
+}
 import ./helpers/page_calls { closing, grading_both, issuing, reopening }
+import ./helpers/sleeves { edit_details, sleeve }
 
 const press = "Issue the picked sizes"
 
@@ -21,7 +25,7 @@ fn intended(tab: BrowserTab, size: Str) -> List<Text> {
 
 fn summary(tab: BrowserTab) -> List<Text> { tab.texts(css(".summary li")) }
 
-fn case_1_filled_in(desk: Sleeves) -> BrowserTab {
+fn case_1_filled_in(desk: Desk) -> BrowserTab {
   tab = desk.pia.open_tab("/requests/1/grade")
   type_intended(tab, "S", "37.0", "46.5")
   type_intended(tab, "L", "46", "52,5")
@@ -32,6 +36,7 @@ test "only a closed request offers grading, and only to programmers and admins"
     with scenarios, test_tabs {
   play(() => {
     (desk, offer) = (desk_with_long_sleeve(), "Grade the other sizes")
+    edit_details(desk.pia, desk.medium, Details { ..sleeve(), style: "Guernsey" })
     _ = desk.pia.send(issuing(desk.pia, 200))
     expect not desk.pia.open_tab("/requests/1").is_visible(offer)
     desk.cy.send(closing(desk.cy, 2, 50.0))
@@ -47,7 +52,7 @@ test "only a closed request offers grading, and only to programmers and admins"
 
 test "case 1: a programmer enters two sizes, and issues the suggestions" with scenarios, test_tabs {
   play(() => {
-    desk = passed_sleeve()
+    desk = desk_with_closed_request()
     tab = desk.pia.open_tab("/requests/1/grade")
     expect tab.texts(css(".basis")) == [
       "Version 2, with 100 stitches × 200 rows, was passed at 40.0 × 50.0 cm. A tick is within ±1.0 cm.",
@@ -93,7 +98,7 @@ test "case 1: a programmer enters two sizes, and issues the suggestions" with sc
 test "case 2: the screen starts from the last grading, and shortens nothing twice"
     with scenarios, test_tabs {
   play(() => {
-    desk = passed_sleeve()
+    desk = desk_with_closed_request()
     _ = desk.pia.send(grading_both(desk.sheet()))
     tab = desk.raj.open_tab("/requests/1/grade")
     expect intended(tab, "S") + intended(tab, "L") == ["37.0", "46.5", "46.0", "52.5"]
@@ -111,7 +116,7 @@ test "case 2: the screen starts from the last grading, and shortens nothing twic
 test "case 3: ticks go by the request's tolerance, and a choice that's gone isn't kept"
     with scenarios, test_tabs {
   play(() => {
-    tab = passed_sleeve(tolerance: 2.0).pia.open_tab("/requests/1/grade")
+    tab = desk_with_closed_request(tolerance: 2.0).pia.open_tab("/requests/1/grade")
     type_intended(tab, "S", "37.0", "48.0")
     expect tab.texts(css(".length > *"))
       == ["Scaled: 192.0", "188 47.0 cm", "200 50.0 cm Suggested Current"]
@@ -124,7 +129,7 @@ test "case 3: ticks go by the request's tolerance, and a choice that's gone isn'
 
 test "nothing is issued while a picked size has no proper intended size" with scenarios, test_tabs {
   play(() => {
-    desk = passed_sleeve()
+    desk = desk_with_closed_request()
     tab = case_1_filled_in(desk)
     typed = each("", "52.55", "0", "1000", "long")
     tab.type("Intended length of L, cm", typed)
@@ -141,7 +146,7 @@ test "nothing is issued while a picked size has no proper intended size" with sc
 test "cases 4 and 6: the screen says why a size, or the whole request, can't be graded"
     with scenarios, test_tabs {
   play(() => {
-    desk = passed_sleeve()
+    desk = desk_with_closed_request()
     desk.add_odd_sizes()
     tab = desk.pia.open_tab("/requests/1/grade")
     sizes: List<Text> = ["XS", "S", "L", "XL", "2XL", "3XL", "4XL"]
@@ -159,13 +164,13 @@ test "cases 4 and 6: the screen says why a size, or the whole request, can't be 
 test "case 5: every press is refused after a change, until the programmer has seen it"
     with scenarios, test_tabs {
   play(() => {
-    (desk, interruption) = (passed_sleeve(), each(Interruption.all))
+    (desk, interruption) = (desk_with_closed_request(), each(Interruption.all))
     tab = case_1_filled_in(desk)
     desk.interrupt(interruption)
     if each(true, false) { wait(15s) }  // for the screen to hear of it
     for _ in 0..2 {
       tab.click(press)
-      expect tab.is_visible(overtaken(interruption.changes)) and desk.rows().0 == [200]
+      expect tab.is_visible(refusal_for_change(interruption.changes)) and desk.rows().0 == [200]
     }
 
     wait(15s)
@@ -189,7 +194,7 @@ test "case 5: every press is refused after a change, until the programmer has se
 test "case 5: a change to a size that isn't picked is shown, and stops nothing"
     with scenarios, test_tabs {
   play(() => {
-    desk = passed_sleeve()
+    desk = desk_with_closed_request()
     tab = case_1_filled_in(desk)
     is_unpicked_first = each(true, false)
     if is_unpicked_first { tab.click("Grade L") }
@@ -205,7 +210,7 @@ test "case 5: a change to a size that isn't picked is shown, and stops nothing"
 test "case 7: a request that has been closed again grades from its new sample"
     with scenarios, test_tabs {
   play(() => {
-    desk = passed_sleeve()
+    desk = desk_with_closed_request()
     _ = desk.pia.send(grading_both(desk.sheet()))
     desk.di.send(reopening(desk.di, 2, 53.0))
     _ = desk.pia.send(issuing(desk.pia, 188))
@@ -229,7 +234,7 @@ test "case 7: a request that has been closed again grades from its new sample"
 test "a size that was only ticked takes in a colleague's grading, and doesn't undo it"
     with scenarios, test_tabs {
   play(() => {
-    (desk, is_left_ticked) = (sized_sleeves(), each(false, true))
+    (desk, is_left_ticked) = (desk_with_intended_sizes(), each(false, true))
     tab = desk.pia.open_tab("/requests/1/grade")
     tab.click("Grade S")
     if not is_left_ticked { tab.click("Grade S") }
@@ -253,7 +258,7 @@ test "a size that was only ticked takes in a colleague's grading, and doesn't un
 test "a row that takes in a colleague's grading keeps what was typed, and forgets what was chosen"
     with scenarios, test_tabs {
   play(() => {
-    desk = sized_sleeves()
+    desk = desk_with_intended_sizes()
     tab = desk.pia.open_tab("/requests/1/grade")
     tab.type("Intended width of S, cm", "38.0")
     tab.click("176 rows for S")
@@ -270,7 +275,7 @@ test "a row that takes in a colleague's grading keeps what was typed, and forget
 
 test "what was typed outlasts a time when its size can't be graded" with scenarios, test_tabs {
   play(() => {
-    desk = sized_sleeves()
+    desk = desk_with_intended_sizes()
     tab = desk.pia.open_tab("/requests/1/grade")
     tab.type("Intended width of S, cm", "38.0")
     number = desk.report(desk.small)
@@ -285,7 +290,7 @@ test "what was typed outlasts a time when its size can't be graded" with scenari
 
 test "a click on the suggested count picks its size" with scenarios, test_tabs {
   play(() => {
-    desk = sized_sleeves()
+    desk = desk_with_intended_sizes()
     tab = desk.pia.open_tab("/requests/1/grade")
     expect tab.is_checked("188 rows for S")
     tab.click("188 rows for S")
@@ -302,7 +307,7 @@ test "a click on the suggested count picks its size" with scenarios, test_tabs {
 test "a click on the count that shows as selected replaces an earlier choice"
     with scenarios, test_tabs {
   play(() => {
-    tab = sized_sleeves().pia.open_tab("/requests/1/grade")
+    tab = desk_with_intended_sizes().pia.open_tab("/requests/1/grade")
     tab.click("176 rows for S")
     tab.type("Intended length of S, cm", "47.5")
     expect tab.is_checked("188 rows for S")

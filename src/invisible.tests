@@ -5,14 +5,13 @@ import unicode
 import server/scenarios { Reply }
 import ../share/invisible
 import ../share/panel_details { Details, label_key }
-import ./checking { Desk, desk_with_long_sleeve }
-import ./grading { sized_sleeves }
 import ./main { play }
 import ./panels
 import ./people
 import ./requests
 import ./search { Search }
 import ./helpers/accounts { checker, renaming, signed_in, taken }
+import ./helpers/desks { Desk, desk_with_intended_sizes, desk_with_long_sleeve }
 import ./helpers/page_calls {
   closing, for_size, grading_from, issuing, revising, sending_back, withdrawing,
 }
@@ -38,7 +37,7 @@ test "an invisible character doesn't make a colleague's name a new one" with sce
 test "an invisible character makes neither a second M, nor another style or yarn"
     with scenarios, test_tabs {
   play(() => {
-    desk = sized_sleeves()
+    desk = desk_with_intended_sizes()
     expect add_sleeve(desk.pia, sleeve("M\u{fffc}")) fails e
       and e.message == "There's already a panel called Aran · Sleeve · M."
 
@@ -85,7 +84,7 @@ fn with_field(details: Details, field: Str, text: Str) -> Details {
 test "a panel isn't given a blank style, name or size, nor any detail that's reversed"
     with scenarios {
   play(() => {
-    desk = sized_sleeves()
+    desk = desk_with_intended_sizes()
     for field in ["style", "name", "size", "yarn"] {
       var refused: List<(Text, Text)> = [("\u{202e}LX\u{202c}", reversed(field))]
       if field != "yarn" { refused += blanks.map(text => (copy text, blank(field))) }
@@ -115,10 +114,10 @@ fn desk_for(reason: Reason) -> Desk {
 }
 
 fn give(desk: Desk, reason: Reason, note: Str) -> Reply {
-  Desk { pia, cy, panel_id } = desk
+  Desk { pia, cy, medium, .. } = desk
   match reason {
     :comment => cy.post_call(Server.requests.comment(1, note))
-    :revise => pia.post_call(revising(panel_id, 1, 200, note: note))
+    :revise => pia.post_call(revising(medium, 1, 200, note: note))
     :send_back => pia.post_call(sending_back(pia, note))
     :withdraw => cy.post_call(withdrawing(cy, note))
     :close => cy.post_call(closing(cy, 2, 62.5, note: note))

@@ -8,44 +8,23 @@ import ./grading
 import ./grading_screen { type_intended }
 import ./main { play }
 import ./requests { type_size }
-import ./helpers/accounts { checker, programmer, signed_in }
+import ./helpers/accounts { signed_in }
+import ./helpers/desks { Desk, desk_with_pass, new_desk }
 import ./helpers/page_calls {
   closing, for_small, grading_from, passing, reopening, reporting, revising, withdrawing,
 }
 import ./helpers/races { Lag, only_winner, race }
-import ./helpers/sleeves {
-  add_sleeve, row_counts, sample_of, sleeve, sleeve_counts, spot_on, steps_of,
-}
-
-// Pia is a programmer, and Cy and Di are checkers. The rest are the panels' ids.
-data Unsampled { pia: TestClient, cy: TestClient, di: TestClient, small: Text, medium: Text }
-
-fn two_sizes() -> Unsampled {
-  pia = programmer("pia")
-  Unsampled {
-    small: add_sleeve(pia, sleeve("S"), sleeve_counts(92, 200)),
-    medium: add_sleeve(pia, sleeve("M"), sleeve_counts(100, 212)),
-    pia,
-    cy: checker("cy"),
-    di: checker("di"),
-  }
-}
+import ./helpers/sleeves { row_counts, sample_of, spot_on, steps_of }
 
 // The M is meant to be 40 by 53 cm.
 fn medium_at(width: Span, length: Span, tolerance: Tolerance = 1.0) -> Sample {
   sample_of(1, length, width, intended: spot_on(1).intended, tolerance: tolerance)
 }
 
-fn after_case_1() -> Unsampled {
-  desk = two_sizes()
-  _ = desk.cy.send(passing(desk.medium))
-  desk
-}
-
 test "case 1: a pass is a closed request with one step, and lasts through a restart"
     with scenarios {
   play(() => {
-    Unsampled { cy, medium, .. } = two_sizes()
+    Desk { cy, medium, .. } = new_desk()
     expect cy.send(reporting(medium, spot_on(1))) fails e
       and e.message == "That's exactly the intended size, so there's nothing to correct."
     expect cy.send(passing(medium)) == 1
@@ -67,7 +46,7 @@ test "case 1: a pass is a closed request with one step, and lasts through a rest
 
 test "case 2: a sample that's outside tolerance isn't passed, even with a reason" with scenarios {
   play(() => {
-    Unsampled { cy, medium, .. } = two_sizes()
+    Desk { cy, medium, .. } = new_desk()
     for sample in [
       medium_at(41.1, 53.0),
       medium_at(40.0, 51.9),
@@ -85,7 +64,7 @@ test "case 2: a sample that's outside tolerance isn't passed, even with a reason
 
 test "case 3: a pass waits for an open request, and is a checker's or an admin's" with scenarios {
   play(() => {
-    Unsampled { pia, cy, di, medium, .. } = two_sizes()
+    Desk { pia, cy, di, medium, .. } = new_desk()
     expect cy.send(reporting(medium, medium_at(40.0, 53.5))) == 1
     expect cy.send(Server.desk.trays()).to_correct.map(row => row.number) == [1]
     expect cy.send(closing(cy, 1, 53.5)) fails e
@@ -102,7 +81,7 @@ test "case 3: a pass waits for an open request, and is a checker's or an admin's
 
 test "case 6: a second pass is its panel's latest, in place of the first" with scenarios {
   play(() => {
-    Unsampled { pia, di, medium, .. } = after_case_1()
+    Desk { pia, di, medium, .. } = desk_with_pass()
     expect di.send(passing(medium, medium_at(40.0, 53.4))) == 2
     expect di.send(reopening(di, 1, 56.0)) fails e
       and e.message == "Request 2 came later for this panel, so this one can't be reopened."
@@ -119,7 +98,7 @@ test "case 6: a second pass is its panel's latest, in place of the first" with s
 
 test "only a panel's current version is passed" with scenarios {
   play(() => {
-    Unsampled { pia, cy, medium, .. } = two_sizes()
+    Desk { pia, cy, medium, .. } = new_desk()
     second = spot_on(2)
     expect cy.send(passing("no-such-panel")) fails e and e.kind is :not_found
     expect cy.send(passing(medium, second)) fails e and e.message == "That panel has no version 2."
@@ -135,7 +114,7 @@ test "of a pass and a grading of one size that arrive at once, only one goes thr
 ) with scenarios {
   set_time_limit(2m)
   play(() => {
-    Unsampled { pia, cy, small, .. } = after_case_1()
+    Desk { pia, cy, small, .. } = desk_with_pass()
     sheet = pia.send(Server.grading.sheet(1))
     winner = only_winner(race(lags, i => if i == 0 {
       cy.post_call(passing(small, spot_on(1, 50.0, width: 37.0)))
@@ -150,7 +129,7 @@ test "of a pass and a grading of one size that arrive at once, only one goes thr
 
 test "a pass is saved once, even if the server crashes or its disk fails" with scenarios {
   play(() => {
-    Unsampled { cy, medium, .. } = two_sizes()
+    Desk { cy, medium, .. } = new_desk()
     same_call = cy.with_header("idempotency-key", "k1")
     _ = simulate(() => same_call.post_call(passing(medium)))
     expect same_call.send(passing(medium)) == 1
@@ -178,7 +157,7 @@ fn intended(tab: BrowserTab) -> List<Text> {
 test "case 1: a checker finds a panel, and says once that its sample is right"
     with scenarios, test_tabs {
   play(() => {
-    Unsampled { cy, medium, .. } = two_sizes()
+    Desk { cy, medium, .. } = new_desk()
     tab = cy.open_tab("/")
     tab.click("Report a sample")
     expect tab.texts(css("h1")) == ["Which panel is the sample of?"]
@@ -213,7 +192,7 @@ test "case 1: a checker finds a panel, and says once that its sample is right"
 test "case 2: the form only offers a pass while both sizes are within tolerance"
     with scenarios, test_tabs {
   play(() => {
-    Unsampled { cy, medium, .. } = two_sizes()
+    Desk { cy, medium, .. } = new_desk()
     tab = measuring(cy, medium, "", "")
     for (width, length, tolerance, is_offered) in [
       ("41.1", "53.0", "1.0", false),
@@ -239,7 +218,7 @@ test "case 2: the form only offers a pass while both sizes are within tolerance"
 test "case 3: a good sample still goes to the programmers, by its button or by Enter"
     with scenarios, test_tabs {
   play(() => {
-    Unsampled { cy, di, medium, .. } = two_sizes()
+    Desk { cy, di, medium, .. } = new_desk()
     (tab, other) = (measuring(cy, medium, "40.0", "53.5"), measuring(di, medium, "40.0", "53.0"))
     if each(true, false) {
       tab.click(send_it)
@@ -256,7 +235,7 @@ test "case 3: a good sample still goes to the programmers, by its button or by E
 test "a version that's issued while the form is open isn't passed in place of the knitted one"
     with scenarios, test_tabs {
   play(() => {
-    Unsampled { pia, cy, medium, .. } = two_sizes()
+    Desk { pia, cy, medium, .. } = new_desk()
     tab = measuring(cy, medium, "40.0", "53.0")
     _ = pia.send(revising(medium, 1, 200))
     if each(true, false) { wait(15s) }  // for the screen to hear of it
@@ -269,7 +248,7 @@ test "a version that's issued while the form is open isn't passed in place of th
 }
 
 // Cy passes the S's version 2 at 37.0 × 47.0, as request 2.
-fn pass_small(desk: Unsampled) {
+fn pass_small(desk: Desk) {
   tab = desk.cy.open_tab("/panels/{desk.small}/report")
   expect intended(tab) == ["37.0", "46.5"]
   type_size(tab, "Measured", "37.0", "47.0")
@@ -283,7 +262,7 @@ fn pass_small(desk: Unsampled) {
 test "case 4: another size is graded from a pass, and is then passed itself"
     with scenarios, test_tabs {
   play(() => {
-    desk = after_case_1()
+    desk = desk_with_pass()
     tab = desk.pia.open_tab("/requests/1")
     tab.click("Grade the other sizes")
     type_intended(tab, "S", "37.0", "46.5")
@@ -300,8 +279,8 @@ test "case 4: another size is graded from a pass, and is then passed itself"
 test "case 5: reopening a pass warns of the sizes that were graded from it, until they're passed"
     with scenarios, test_tabs {
   play(() => {
-    desk = after_case_1()
-    sheet = desk.pia.send(Server.grading.sheet(1))
+    desk = desk_with_pass()
+    sheet = desk.sheet()
     _ = desk.pia.send(grading_from(sheet, [for_small(sheet)]))
     expect not warns(desk.cy, desk.small)
 
@@ -324,8 +303,7 @@ test "case 5: reopening a pass warns of the sizes that were graded from it, unti
 test "case 7: the grading screen warns of a size that's more than a quarter out, and still issues it"
     with scenarios, test_tabs {
   play(() => {
-    desk = after_case_1()
-    _ = add_sleeve(desk.pia, sleeve("L"), sleeve_counts(108, 224))
+    desk = desk_with_pass()
     tab = desk.pia.open_tab("/requests/1/grade")
     wide = "That width is more than a quarter out from the current 36.8 cm. Check the figures."
     long = "That length is more than a quarter out from the current 50.0 cm. Check the figures."

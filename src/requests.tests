@@ -4,11 +4,12 @@ import test_tabs { BrowserTab, css }
 import server/saved_state
 import server/scenarios { TestClient, wait }
 import ../share/samples { Dimensions }
-import ./checking { Desk, desk_with_long_sleeve }
+import ./checking
 import ./desk
 import ./main { play }
 import ./state { force_details, with_long_request, with_older_request }
 import ./helpers/accounts { checker, programmer }
+import ./helpers/desks { Desk, desk_with_long_sleeve }
 import ./helpers/page_calls {
   closing, issuing, remeasuring, reopening, reporting, revising, sending_back, withdrawing,
 }
@@ -54,11 +55,11 @@ test "a checker finds a panel and reports its sample" with scenarios, test_tabs 
 test "a report has to say which version was knitted, if there's a choice"
     with scenarios, test_tabs {
   play(() => {
-    Desk { pia, cy, panel_id } = desk_with_long_sleeve()
-    _ = pia.send(revising(panel_id, 1, 200))
-    tab = cy.open_tab("/panels/{panel_id}")
+    Desk { pia, cy, medium, .. } = desk_with_long_sleeve()
+    _ = pia.send(revising(medium, 1, 200))
+    tab = cy.open_tab("/panels/{medium}")
     expect tab.texts(css(".list li")) == ["Request 1 4.0 cm too long, from version 1 To correct"]
-    tab.visit("/panels/{panel_id}/report")
+    tab.visit("/panels/{medium}/report")
     expect tab.value("Version that was knitted") == ""
       and tab.value("Intended length, cm") == "49.0"
     expect tab.has_text(css(".alert"), "Request 1 is already open for this panel.")
@@ -92,16 +93,16 @@ type Arrival = before_opening | before_typing | while_typing
 test "no form saves a sample of a panel that has two versions until it's told which was knitted"
     with scenarios, test_tabs {
   play(() => {
-    Desk { pia, cy, panel_id } = desk_with_long_sleeve()
+    Desk { pia, cy, medium, .. } = desk_with_long_sleeve()
     (kind, arrival) = (each(SampleForm.all), each(Arrival.all))
     if kind is :report { cy.send(withdrawing(cy, "A new spec sheet")) }
 
     if kind is :close | :reopen { pia.send(sending_back(pia, "The yarn")) }
 
-    second_version = revising(panel_id, 1, 200)
+    second_version = revising(medium, 1, 200)
     if arrival is :before_opening { _ = pia.send(second_version) }
     tab = cy.open_tab(match kind {
-      :report => Text("/panels/{panel_id}/report")
+      :report => Text("/panels/{medium}/report")
       :remeasure => "/requests/1/measure"
       :close | :reopen => "/requests/1"
     })
@@ -111,12 +112,12 @@ test "no form saves a sample of a panel that has two versions until it's told wh
     type_size(tab, "Measured", "40", if kind is :close { "49" } else { "52" })
     if arrival is :while_typing { _ = pia.send(second_version) }
     wait(15s)
-    saved = cy.send(Server.desk.of_panel(panel_id))
+    saved = cy.send(Server.desk.of_panel(medium))
     for _ in 0..2 {
       if tab.is_visible("Measured length, cm") { tab.press_in("Measured length, cm", "enter") }
     }
 
-    expect cy.send(Server.desk.of_panel(panel_id)) == saved
+    expect cy.send(Server.desk.of_panel(medium)) == saved
   })
 }
 
@@ -157,11 +158,11 @@ test "the history shows that a tolerance was changed" with scenarios, test_tabs 
 test "a report starts from the intended size of the panel's latest request"
     with scenarios, test_tabs {
   play(() => {
-    Desk { cy, panel_id, .. } = desk_with_long_sleeve()
+    Desk { cy, medium, .. } = desk_with_long_sleeve()
     cy.send(withdrawing(cy, "A new spec sheet"))
     longer = sample_of(1, intended: Dimensions { width: 41.0, length: 51.0 }, tolerance: 0.5)
-    _ = cy.send(reporting(panel_id, longer))
-    tab = cy.open_tab("/panels/{panel_id}/report")
+    _ = cy.send(reporting(medium, longer))
+    tab = cy.open_tab("/panels/{medium}/report")
     expect ["Intended width, cm", "Intended length, cm", "Tolerance, ± cm"].map(it => tab.value(it))
       == ["41.0", "51.0", "0.5"]
   })
@@ -226,14 +227,14 @@ test "a programmer sees the choices on either side, and issues one" with scenari
 
 test "the second of two programmers is told that the first got there" with scenarios, test_tabs {
   play(() => {
-    Desk { pia, panel_id, .. } = desk_with_long_sleeve()
-    tab = programmer("raj").open_tab("/requests/1")
+    Desk { pia, raj, medium, .. } = desk_with_long_sleeve()
+    tab = raj.open_tab("/requests/1")
     tab.set_network(:late_request(2s))
     tab.click("Issue version 2: 100 × 200")
     _ = pia.send(issuing(pia, 188))
     wait(10s)
     expect tab.has_text(css("body"), "pia has already sent version 2 to be knitted.")
-    expect row_counts(pia, panel_id) == [188, 212]
+    expect row_counts(pia, medium) == [188, 212]
   })
 }
 
@@ -256,23 +257,23 @@ test "in a correction, a click on the count that shows as selected replaces an e
 test "new figures replace the choices, and stop a press that was meant for the old ones"
     with scenarios, test_tabs {
   play(() => {
-    Desk { pia, cy, panel_id } = desk_with_long_sleeve()
+    Desk { pia, cy, medium, .. } = desk_with_long_sleeve()
     tab = pia.open_tab("/requests/1")
     tab.click("188 rows")
     cy.send(remeasuring(cy, sample_of(1, 45.0)))
     wait(15s)
     tab.click("Issue version 2: 100 × 236")
-    expect tab.has_text(css("body"), "changed since") and row_counts(pia, panel_id) == [212]
+    expect tab.has_text(css("body"), "changed since") and row_counts(pia, medium) == [212]
     tab.click("Issue version 2: 100 × 236")
-    expect row_counts(pia, panel_id) == [236, 212]
+    expect row_counts(pia, medium) == [236, 212]
   })
 }
 
 test "an old version's sample is scaled from that version, and is sent back"
     with scenarios, test_tabs {
   play(() => {
-    Desk { pia, panel_id, .. } = desk_with_long_sleeve()
-    _ = programmer("raj").send(revising(panel_id, 1, 176))
+    Desk { pia, raj, medium, .. } = desk_with_long_sleeve()
+    _ = raj.send(revising(medium, 1, 176))
     tab = pia.open_tab("/requests/1")
     expect tab.texts(css(".length .sum")) == ["212 rows × 49.0 ÷ 53.0 = 196.0"]
     expect tab.has_text(
@@ -335,9 +336,9 @@ test "a checker reopens a short sample, and closes the next one" with scenarios,
 test "a checker is warned if the version that they were sent is replaced"
     with scenarios, test_tabs {
   play(() => {
-    Desk { pia, cy, panel_id } = desk_with_long_sleeve()
+    Desk { pia, cy, medium, .. } = desk_with_long_sleeve()
     _ = pia.send(issuing(pia, 200))
-    _ = pia.send(revising(panel_id, 2, 188))
+    _ = pia.send(revising(medium, 2, 188))
     tab = cy.open_tab("/requests/1")
     expect tab.is_visible("Knit version 3") and tab.texts(css(".count strong")) == ["100", "188"]
     expect tab.texts(css(".alert"))
@@ -469,7 +470,8 @@ test "of two comments that are posted at once, only one can be the 200th" (lags:
     with scenarios {
   set_time_limit(5m)
   play(() => {
-    checkers = [desk_with_long_sleeve().cy, checker("di")]
+    Desk { cy, di, .. } = desk_with_long_sleeve()
+    checkers = [cy, di]
     post_comments(checkers[0], 199)
     replies = race(lags, i => checkers[i].post_call(Server.requests.comment(1, "Last word")))
     winner = only_winner(replies)
@@ -482,7 +484,7 @@ test "of two comments that are posted at once, only one can be the 200th" (lags:
 test "a request with 200 comments says that it takes no more, but still takes steps"
     with scenarios, test_tabs {
   play(() => {
-    Desk { pia, cy, .. } = desk_with_long_sleeve()
+    Desk { pia, cy, large, .. } = desk_with_long_sleeve()
     post_comments(cy, 199)
     tab = pia.open_tab("/requests/1")
     expect not tab.is_visible(comments_full)
@@ -495,7 +497,7 @@ test "a request with 200 comments says that it takes no more, but still takes st
     tab.click("Issue version 2: 100 × 200")
     expect tab.is_visible("pia: Steam it lightly") and tab.is_visible(comments_full)
     expect cy.send(Server.requests.comment(1, "Thanks")) fails e and e.message == comments_full
-    expect cy.send(reporting(add_sleeve(pia, sleeve("L")))) == 2
+    expect cy.send(reporting(large)) == 2
     cy.send(Server.requests.comment(2, "This one has room"))
   })
 }
@@ -516,7 +518,7 @@ fn steps_full(ending: Str) -> Text {
 test "a request that's corrected at step 200 can be closed, and never reopened"
     with scenarios, test_tabs {
   play(() => {
-    Desk { pia, cy, panel_id } = desk_with_long_sleeve()
+    Desk { pia, cy, medium, .. } = desk_with_long_sleeve()
     change_figures(cy, 198)
     expect pia.send(issuing(pia, 200)) == 2
     only_ends = steps_full("can only be closed or withdrawn")
@@ -545,21 +547,21 @@ test "a request that's corrected at step 200 can be closed, and never reopened"
     expect tab.count(css(".deed")) == 201 and not tab.is_visible("Reopen it with a later sample")
     expect cy.send(reopening(cy, 2, 52.0)) fails e and e.message == stays_closed
     cy.send(Server.requests.comment(1, "See the next request"))
-    expect cy.send(reporting(panel_id, sample_of(2))) == 2
+    expect cy.send(reporting(medium, sample_of(2))) == 2
   })
 }
 
 test "a request that's still with the programmers at step 200 can only be withdrawn"
     with scenarios, test_tabs {
   play(() => {
-    Desk { pia, cy, panel_id } = desk_with_long_sleeve()
+    Desk { pia, cy, medium, .. } = desk_with_long_sleeve()
     change_figures(cy, 199)
     full = steps_full("can only be withdrawn")
     expect pia.send(issuing(pia, 200)) fails e and e.message == full
     expect pia.send(sending_back(pia, "The yarn")) fails e and e.message == full
     expect cy.send(remeasuring(cy, sample_of(1, 51.0))) fails e and e.message == full
     expect cy.send(closing(cy, 1, 49.0)) fails e and e.kind is :invalid
-    expect row_counts(pia, panel_id) == [212]
+    expect row_counts(pia, medium) == [212]
 
     office = pia.open_tab("/requests/1")
     expect office.texts(css(".alert")) == [full] and office.texts(css("main button")) == ["Post"]

@@ -3,10 +3,9 @@
 import test_tabs { BrowserTab, css }
 import server/scenarios { TestClient, wait }
 import ../share/samples { Span }
-import ./checking { Desk, desk_with_long_sleeve }
 import ./main { play }
 import ./requests
-import ./helpers/accounts { checker }
+import ./helpers/desks { Desk, desk_with_long_sleeve }
 import ./helpers/page_calls {
   closing, issuing, remeasuring, reopening, revising, sending_back, withdrawing,
 }
@@ -42,9 +41,9 @@ test "a request isn't reopened by someone who hasn't seen it closed" with scenar
 test "a request isn't sent back by someone who hasn't seen its new figures or its new version"
     with scenarios {
   play(() => {
-    Desk { pia, cy, panel_id } = desk_with_long_sleeve()
+    Desk { pia, cy, medium, .. } = desk_with_long_sleeve()
     late = sending_back(pia, "The tension was off")
-    if each(true, false) { measure_again(cy) } else { _ = pia.send(revising(panel_id, 1, 200)) }
+    if each(true, false) { measure_again(cy) } else { _ = pia.send(revising(medium, 1, 200)) }
     expect pia.send(late) fails e and e.code == "changed_elsewhere"
     pia.send(sending_back(pia, "The tension was off"))
     expect steps_of(cy).count(step => step.ends_with("send_back")) == 1
@@ -100,13 +99,13 @@ test "a withdrawal from a screen that's older than the correction leaves it to b
 test "a new version stops the first press of a checker who was entering a result"
     with scenarios, test_tabs {
   play(() => {
-    Desk { pia, cy, panel_id } = desk_with_long_sleeve()
+    Desk { pia, cy, medium, .. } = desk_with_long_sleeve()
     _ = pia.send(issuing(pia, 200))
     tab = cy.open_tab("/requests/1")
     tab.type("Version that was knitted", "2")
     tab.type("Measured width, cm", "40")
     tab.type("Measured length, cm", "52")
-    _ = pia.send(revising(panel_id, 2, 188))
+    _ = pia.send(revising(medium, 2, 188))
     wait(15s)
     tab.click("Reopen the request")
     expect tab.has_text(css("body"), "changed since") and steps_of(cy) == ["cy report", "pia issue"]
@@ -125,8 +124,8 @@ fn insist_on_saving(tab: BrowserTab) {
 
 test "figures that were typed for one sample aren't saved on the next" with scenarios, test_tabs {
   play(() => {
-    Desk { pia, cy, .. } = desk_with_long_sleeve()
-    (di, tab) = (checker("di"), cy.open_tab("/requests/1/measure"))
+    Desk { pia, cy, di, .. } = desk_with_long_sleeve()
+    tab = cy.open_tab("/requests/1/measure")
     tab.type("Measured width, cm", "36")
 
     // The next sample is of a new version, or else it happens to measure just what the first did.
@@ -147,11 +146,11 @@ test "figures that were typed for one sample aren't saved on the next" with scen
 test "an overtaken form keeps its typing, and leads to one for the new figures"
     with scenarios, test_tabs {
   play(() => {
-    Desk { pia, cy, panel_id } = desk_with_long_sleeve()
+    Desk { pia, cy, medium, .. } = desk_with_long_sleeve()
     tab = cy.open_tab("/requests/1/measure")
     tab.type("Measured width, cm", "36")
     length = each(Span(51.0), Span(53.0))
-    if length == 51.0 { measure_again(cy) } else { _ = pia.send(revising(panel_id, 1, 200)) }
+    if length == 51.0 { measure_again(cy) } else { _ = pia.send(revising(medium, 1, 200)) }
     wait(15s)
     expect tab.is_disabled("Save the new figures") and tab.value("Measured width, cm") == "36"
     tab.click("See what's new")
@@ -167,12 +166,12 @@ test "an overtaken form keeps its typing, and leads to one for the new figures"
 // What the rest of the desk may do to a request that's waiting for the programmers.
 type Interruption = comment | other_length | other_version | same_figures_again | next_round
 
-fn interrupt(desk: Desk, di: TestClient, interruption: Interruption) {
-  request = di.send(Server.requests.one(1))
+fn interrupt(desk: Desk, interruption: Interruption) {
+  request = desk.di.send(Server.requests.one(1))
   (sample, current) = (request.sample, request.standing.current)
   length = if sample.measured.length == 53.0 { Span(52.0) } else { Span(53.0) }
   if interruption is :other_version | :next_round {
-    _ = desk.pia.send(revising(desk.panel_id, current, 212 + 12 * current))
+    _ = desk.pia.send(revising(desk.medium, current, 212 + 12 * current))
   }
 
   if interruption is :same_figures_again | :next_round {
@@ -180,27 +179,27 @@ fn interrupt(desk: Desk, di: TestClient, interruption: Interruption) {
   }
 
   match interruption {
-    :comment => di.send(Server.requests.comment(1, "Was it washed?"))
-    :other_length => measure_again(di, sample: sample_of(sample.version, length))
-    :other_version => measure_again(di, sample: sample_of(current + 1, length))
-    :same_figures_again => di.send(reopening(di, sample.version, sample.measured.length))
-    :next_round => di.send(reopening(di, current + 1, length))
+    :comment => desk.di.send(Server.requests.comment(1, "Was it washed?"))
+    :other_length => measure_again(desk.di, sample: sample_of(sample.version, length))
+    :other_version => measure_again(desk.di, sample: sample_of(current + 1, length))
+    :same_figures_again => desk.di.send(reopening(desk.di, sample.version, sample.measured.length))
+    :next_round => desk.di.send(reopening(desk.di, current + 1, length))
   }
 }
 
 test "new figures are saved just when the request has taken no step since their form was opened"
     with scenarios, test_tabs {
   play(() => {
-    (desk, di) = (desk_with_long_sleeve(), checker("di"))
+    desk = desk_with_long_sleeve()
     tab = desk.cy.open_tab("/requests/1/measure")
     tab.type("Measured width, cm", "36")
     interruptions = [each(Interruption.all), each(Interruption.all)]
-    for interruption in interruptions { interrupt(desk, di, interruption) }
-    latest = di.send(Server.requests.one(1)).sample
+    for interruption in interruptions { interrupt(desk, interruption) }
+    latest = desk.di.send(Server.requests.one(1)).sample
     if each(true, false) { wait(15s) }  // for the screen to hear of them
     insist_on_saving(tab)
     is_untouched = interruptions.all(it => it is :comment)
-    expect di.send(Server.requests.one(1)).sample
+    expect desk.di.send(Server.requests.one(1)).sample
       == if is_untouched { sample_of(1, width: 36.0) } else { latest }
   })
 }
