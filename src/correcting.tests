@@ -1,5 +1,5 @@
 import test_tabs { css }
-import server/scenarios { TestClient, kill, start }
+import server/scenarios { kill, start }
 import ../share/samples { Dimensions }
 import ./main { play }
 import ./requests
@@ -7,6 +7,7 @@ import ./helpers/accounts { checker, programmer }
 import ./helpers/desks { Desk, desk_with_intended_sizes, desk_with_long_sleeve }
 import ./helpers/page_calls { issuing, passing, remeasuring, reporting, revising, sending_back }
 import ./helpers/races { Lag, only_winner, race }
+import ./helpers/screens { warnings, withdrawal_warning }
 import ./helpers/sleeves { add_sleeve, row_counts, sample_of, spot_on }
 
 test "a correction is one of the choices, and goes to the checkers" with scenarios {
@@ -81,20 +82,6 @@ test "a correction is issued once, even if the server crashes or its disk fails"
 }
 
 // ## A correction whose request is withdrawn
-
-// Gives the warnings on a panel's screen, having checked that its current ticket has the same.
-pub fn warnings(by: TestClient, id: Str) -> List<Text> {
-  tab = by.open_tab("/panels/{id}")
-  shown = tab.texts(css(".alert"))
-  tab.click("Knitting ticket")
-  expect tab.texts(css(".ticket .alert")) == shown
-  tab.close()
-  shown
-}
-
-pub fn withdrawal_warning(number: Int) -> Text {
-  "This version is a correction for request {number}, which has been withdrawn. Check it before knitting."
-}
 
 test "a correction warns once its request is withdrawn, until it's replaced or passed"
     with scenarios, test_tabs {

@@ -1,9 +1,10 @@
-import test_tabs { BrowserTab, css }
+import test_tabs { css }
 import server/scenarios { TestClient, wait }
 import ./main { play }
 import ./requests
 import ./helpers/accounts { checker, programmer }
 import ./helpers/page_calls { closing, issuing, reporting, revising, withdrawing }
+import ./helpers/screens { tray }
 import ./helpers/sleeves { add_sleeve, sample_of, sleeve }
 
 // There's a request for each size. XS and L are still to correct, M and then S have been corrected,
@@ -24,10 +25,6 @@ fn busy_desk() -> TestClient {
   cy.send(closing(cy, 2, 49.5, request: 5))
   cy.send(withdrawing(cy, "Dropped", request: 6))
   cy
-}
-
-pub fn tray(tab: BrowserTab, title: Str) -> List<Text> {
-  tab.texts(css("[aria-label='{title}'] :is(.badge, b, .summary)"))
 }
 
 test "the desk has each open request in its tray, longest waiting first" with scenarios, test_tabs {

@@ -1,9 +1,9 @@
 // What the desk shows after a grading. The numbered cases are the ticket's.
 import test_tabs { css }
-import server/scenarios { TestClient, kill, start, wait }
+import server/scenarios { kill, start, wait }
 import ./desk
 import ./main { play }
-import ./requests { type_size }
+import ./requests
 import ./state { with_reopening_past_grading }
 import ./helpers/desks {
   Desk, desk_with_closed_request, desk_with_graded_sizes, desk_with_intended_sizes,
@@ -12,6 +12,7 @@ import ./helpers/page_calls {
   closing, for_large, for_small, grading_both, grading_from, issuing, passing, reopening, revising,
 }
 import ./helpers/races { Lag, only_winner, race }
+import ./helpers/screens { sampled_again, target_shown, type_size, warnings }
 import ./helpers/sleeves { edit_details, sleeve, spot_on }
 
 const from_request_1 = "Graded from request 1 Intended 37.0 × 46.5 cm, expected 36.8 × 47.0 cm"
@@ -63,22 +64,14 @@ test "case 2: a request lists the latest version that it gave each size, whateve
 
 // ## When the sample is overtaken
 
-// Says whether a panel warns, having checked that its screen and its ticket agree.
-pub fn warns(by: TestClient, id: Str) -> Bool {
-  warning = "The size that this version was graded from has been sampled again since."
-  tab = by.open_tab("/panels/{id}")
-  is_warning = tab.is_visible(warning)
-  tab.click("Knitting ticket")
-  expect tab.is_visible(warning) == is_warning
-  tab.close()
-  is_warning
-}
-
-// Gives the sizes that warn.
+// Gives the sizes that warn, which has to be because the M has been sampled again.
 fn warned(desk: Desk) -> Text {
   var sizes = ""
   for (size, id) in [("S", copy desk.small), ("M", copy desk.medium), ("L", copy desk.large)] {
-    if warns(desk.cy, id) { sizes.add(size) }
+    shown = warnings(desk.cy, id)
+    if shown.is_empty() { continue }
+    expect shown == [sampled_again]
+    sizes.add(size)
   }
 
   sizes
@@ -143,14 +136,12 @@ test "a graded version stops warning once it's passed or replaced" with scenario
 
 // ## The intended size
 
-const target_fields = ["Intended width, cm", "Intended length, cm", "Tolerance, ± cm"]
-
 test "case 8: a sample of a graded version is reported and corrected like any other"
     with scenarios, test_tabs {
   play(() => {
     desk = desk_with_graded_sizes()
     tab = desk.cy.open_tab("/panels/{desk.small}/report")
-    expect target_fields.map(it => tab.value(it)) == ["37.0", "46.5", "1.0"]
+    expect target_shown(tab) == ["37.0", "46.5", "1.0"]
     tab.type("Version that was knitted", "2")
     tab.type("Measured width, cm", "37")
     tab.type("Measured length, cm", "50")
@@ -229,7 +220,7 @@ test "a request that was closed before its panel was graded can't be reopened to
     expect not tab.is_visible(offer) and tab.is_visible(graded_since)
 
     tab.click("Report the sample afresh.")
-    expect target_fields.map(it => tab.value(it)) == ["37.0", "46.5", "1.0"]
+    expect target_shown(tab) == ["37.0", "46.5", "1.0"]
     tab.type("Version that was knitted", "3")
     type_size(tab, "Measured", "37", "47")
     tab.click("It's right")

@@ -10,14 +10,10 @@ import ./helpers/desks {
   refusal_for_change,
 }
 import ./helpers/page_calls { closing, grading_both, issuing, reopening }
+import ./helpers/screens { type_intended }
 import ./helpers/sleeves { edit_details, sleeve }
 
 const press = "Issue the picked sizes"
-
-pub fn type_intended(tab: BrowserTab, size: Str, width: Str, length: Str) {
-  tab.type("Intended width of {size}, cm", width)
-  tab.type("Intended length of {size}, cm", length)
-}
 
 fn intended(tab: BrowserTab, size: Str) -> List<Text> {
   ["width", "length"].map(direction => tab.value("Intended {direction} of {size}, cm"))

@@ -5,7 +5,7 @@ import test_tabs
 import server/scenarios { Reply, TestClient }
 import ../share/samples { Measurement, Sample, Span }
 import ./checking
-import ./correcting { warnings, withdrawal_warning }
+import ./correcting
 import ./desk
 import ./main { play }
 import ./panels
@@ -15,6 +15,7 @@ import ./versions
 import ./workflow { Status }
 import ./helpers/accounts { checker, programmer, signed_in }
 import ./helpers/races { Lag, race }
+import ./helpers/screens { warnings, withdrawal_warning }
 import ./helpers/sleeves { add_sleeve, row_counts, sample_of, sleeve_counts }
 
 // ## The model

@@ -2,18 +2,19 @@
 import test_tabs { BrowserTab, css }
 import server/scenarios { TestClient, kill, start, wait }
 import ../share/samples { Sample, Span, Tolerance }
-import ./desk { tray }
-import ./graded { warns }
+import ./desk
 import ./grading
-import ./grading_screen { type_intended }
 import ./main { play }
-import ./requests { type_size }
+import ./requests
 import ./helpers/accounts { signed_in }
 import ./helpers/desks { Desk, desk_with_pass, new_desk }
 import ./helpers/page_calls {
   closing, for_small, grading_from, passing, reopening, reporting, revising, withdrawing,
 }
 import ./helpers/races { Lag, only_winner, race }
+import ./helpers/screens {
+  pass_graded_small, sampled_again, target_shown, tray, type_intended, type_size, warnings,
+}
 import ./helpers/sleeves { row_counts, sample_of, spot_on, steps_of }
 
 // The M is meant to be 40 by 53 cm.
@@ -150,10 +151,6 @@ fn measuring(by: TestClient, panel_id: Str, width: Str, length: Str) -> BrowserT
   tab
 }
 
-fn intended(tab: BrowserTab) -> List<Text> {
-  ["Intended width, cm", "Intended length, cm"].map(it => tab.value(it))
-}
-
 test "case 1: a checker finds a panel, and says once that its sample is right"
     with scenarios, test_tabs {
   play(() => {
@@ -185,7 +182,7 @@ test "case 1: a checker finds a panel, and says once that its sample is right"
     tab.visit("/panels/{medium}")
     expect tab.texts(css(".list li")) == ["Request 1 Within tolerance, from version 1 Closed"]
     tab.click("Report a sample")
-    expect intended(tab) == ["40.0", "53.0"] and tab.value("Measured length, cm") == ""
+    expect target_shown(tab) == ["40.0", "53.0", "1.0"] and tab.value("Measured length, cm") == ""
   })
 }
 
@@ -247,18 +244,6 @@ test "a version that's issued while the form is open isn't passed in place of th
   })
 }
 
-// Cy passes the S's version 2 at 37.0 × 47.0, as request 2.
-fn pass_small(desk: Desk) {
-  tab = desk.cy.open_tab("/panels/{desk.small}/report")
-  expect intended(tab) == ["37.0", "46.5"]
-  type_size(tab, "Measured", "37.0", "47.0")
-  tab.click(its_right)
-  expect tab.count(css(".field-error")) == 1  // The version hasn't been chosen.
-  tab.type("Version that was knitted", "2")
-  tab.click(its_right)
-  expect tab.address() == "/requests/2" and tab.is_visible("Version 2 was knitted and passed.")
-}
-
 test "case 4: another size is graded from a pass, and is then passed itself"
     with scenarios, test_tabs {
   play(() => {
@@ -270,7 +255,7 @@ test "case 4: another size is graded from a pass, and is then passed itself"
     tab.click("Issue the picked sizes")
     expect tab.is_visible("92 stitches × 188 rows")
 
-    pass_small(desk)
+    pass_graded_small(desk)
     tab.visit("/requests/1/grade")
     expect tab.is_visible("Request 2 passed its current version.") and tab.is_disabled("Grade S")
   })
@@ -282,7 +267,7 @@ test "case 5: reopening a pass warns of the sizes that were graded from it, unti
     desk = desk_with_pass()
     sheet = desk.sheet()
     _ = desk.pia.send(grading_from(sheet, [for_small(sheet)]))
-    expect not warns(desk.cy, desk.small)
+    expect warnings(desk.cy, desk.small) == []
 
     tab = desk.di.open_tab("/requests/1")
     tab.click("Reopen it with a later sample")
@@ -293,10 +278,10 @@ test "case 5: reopening a pass warns of the sizes that were graded from it, unti
     office = desk.pia.open_tab("/requests/1")
     expect office.texts(css(".length .sum")) == ["212 rows × 53.0 ÷ 56.0 = 200.6"]
     expect office.texts(css(".length .total strong")) == ["200", "212"]
-    expect warns(desk.cy, desk.small)
+    expect warnings(desk.cy, desk.small) == [sampled_again]
 
-    pass_small(desk)
-    expect not warns(desk.cy, desk.small)
+    pass_graded_small(desk)
+    expect warnings(desk.cy, desk.small) == []
   })
 }
 
@@ -319,10 +304,10 @@ test "case 7: the grading screen warns of a size that's more than a quarter out,
     ]
 
     type_intended(tab, "L", "43.0", "56.0")
-    for (width, length, warnings) in cases {
+    for (width, length, expected) in cases {
       type_intended(tab, "S", width, length)
-      expect tab.texts(css(".alert")) == warnings
-      expect tab.texts(css("tr:has([aria-label='Grade S']) .alert")) == warnings
+      expect tab.texts(css(".alert")) == expected
+      expect tab.texts(css("tr:has([aria-label='Grade S']) .alert")) == expected
     }
 
     tab.click("Issue the picked sizes")

@@ -1,6 +1,6 @@
 // A request's screens, as checkers and programmers use them.
 import calls { Seen }
-import test_tabs { BrowserTab, css }
+import test_tabs { css }
 import server/saved_state
 import server/scenarios { TestClient, wait }
 import ../share/samples { Dimensions }
@@ -14,12 +14,8 @@ import ./helpers/page_calls {
   closing, issuing, remeasuring, reopening, reporting, revising, sending_back, withdrawing,
 }
 import ./helpers/races { Lag, only_winner, race }
+import ./helpers/screens { target_shown, type_size }
 import ./helpers/sleeves { add_sleeve, row_counts, sample_of, sleeve }
-
-pub fn type_size(tab: BrowserTab, kind: Str, width: Str, length: Str) {
-  tab.type("{kind} width, cm", width)
-  tab.type("{kind} length, cm", length)
-}
 
 test "a checker finds a panel and reports its sample" with scenarios, test_tabs {
   play(() => {
@@ -163,8 +159,7 @@ test "a report starts from the intended size of the panel's latest request"
     longer = sample_of(1, intended: Dimensions { width: 41.0, length: 51.0 }, tolerance: 0.5)
     _ = cy.send(reporting(medium, longer))
     tab = cy.open_tab("/panels/{medium}/report")
-    expect ["Intended width, cm", "Intended length, cm", "Tolerance, ± cm"].map(it => tab.value(it))
-      == ["41.0", "51.0", "0.5"]
+    expect target_shown(tab) == ["41.0", "51.0", "0.5"]
   })
 }
 
