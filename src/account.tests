@@ -1,8 +1,8 @@
 import test_tabs { css, open_tab }
 import server/scenarios { Reply, anonymous, checkpoint }
 import ./main { play }
-import ./state { with_namesakes }
 import ./helpers/accounts { checker, mailed_code, signed_in }
+import ./helpers/forced_states { with_namesakes }
 import ./helpers/screens { sign_in_by_form }
 
 fn post_join(name: Str, code: Text?) -> Reply {

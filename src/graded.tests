@@ -4,10 +4,10 @@ import server/scenarios { kill, start, wait }
 import ./desk
 import ./main { play }
 import ./requests
-import ./state { with_reopening_past_grading }
 import ./helpers/desks {
   Desk, desk_with_closed_request, desk_with_graded_sizes, desk_with_intended_sizes,
 }
+import ./helpers/forced_states { with_reopening_past_grading }
 import ./helpers/page_calls {
   closing, for_large, for_small, grading_both, grading_from, issuing, passing, reopening, revising,
 }

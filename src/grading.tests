@@ -5,9 +5,9 @@ import ./desk
 import ./main { play }
 import ./panels
 import ./requests
-import ./state { force_details, with_long_request, with_older_request }
 import ./helpers/accounts { signed_in }
 import ./helpers/desks { Desk, Interruption, desk_with_closed_request, refusal_for_change }
+import ./helpers/forced_states { force_details, with_long_request, with_older_request }
 import ./helpers/page_calls {
   for_large, for_size, for_small, grading_both, grading_from, reopening, reporting, revising,
   sending_back,

@@ -7,9 +7,9 @@ import ../share/samples { Dimensions }
 import ./checking
 import ./desk
 import ./main { play }
-import ./state { force_details, with_long_request, with_older_request }
 import ./helpers/accounts { checker, programmer }
 import ./helpers/desks { Desk, desk_with_long_sleeve }
+import ./helpers/forced_states { force_details, with_long_request, with_older_request }
 import ./helpers/page_calls {
   closing, issuing, remeasuring, reopening, reporting, revising, sending_back, withdrawing,
 }

@@ -1,8 +1,15 @@
 // These tests break each rule on purpose. The mutations never do, so nothing else would notice if a
 // rule were weakened or removed.
 import ../share/counts { Count, Pattern }
-import ./versions
-import ./helpers/sleeves { sample_of, sleeve, sleeve_counts }
+import ./helpers/forced_states {
+  after_steps, entry_for, force_comment, force_correction, force_details, force_grade,
+  force_own_grade, force_step, force_version, passed_basis, version_with, with_long_request,
+  with_namesakes, with_passed_sample, with_reopening_past_grading, with_two_versions,
+}
+import ./helpers/sleeves { sample_of, sleeve }
+
+// Only this module can build a State, so helpers/forced_states.tests starts from this one.
+pub fn empty_state() -> State { State {} }
 
 // Returns the name of the rule that this edit breaks, or "" if it's allowed. It's made by Ann.
 fn broken_rule(before: State, role: Role, make_edit: fn(edit State)) -> Text {
@@ -43,13 +50,6 @@ test "nobody is given a name that someone else has, however it's spelled" {
     db.names.put(id, "Eve")
     db.names.put("cy", "eve")
   }) == namesake
-}
-
-// Ann and Bo have one name, which an earlier release allowed.
-pub fn with_namesakes() -> State {
-  var db = State {}
-  for (id, name) in [("ann", "Cy"), ("bo", "cy"), ("di", "Di")] { db.names.put(id, name) }
-  db
 }
 
 test "namesakes from an earlier release can respell their name or leave it, but not be joined" {
@@ -98,32 +98,6 @@ test "a panel's new details can be read, though one that an earlier release save
   }
 }
 
-fn version_with(rows: Int, origin: Origin = :revised) -> Version {
-  program = versions.checked(sleeve_counts(100, rows)) catch _ { panic("those don't fit") }
-  Version { program, origin, note: "Roomier", author_id: "ann", issued_at: Moment.epoch() }
-}
-
-// Saves a version of the sleeve as its current one, with none of the mutations' checks.
-fn force_version(edit db: State, number: Int, version: Version) {
-  db.panels.put("sleeve", Panel { details: sleeve(), current: number })
-  db.versions.put(("sleeve", number), version)
-}
-
-fn with_two_versions() -> State {
-  var db = State {}
-  force_version(edit db, 1, version_with(212, :first))
-  force_version(edit db, 2, version_with(200))
-  db
-}
-
-// Changes a panel's details, and records that, with none of the mutations' checks.
-pub fn force_details(edit db: State, id: Str, details: Details) {
-  panel = db.panels.get(id) else panic("there's no such panel")
-  change = Change { was: panel.details, became: details, author_id: "ann", at: Moment.epoch() }
-  db.changes.put((id, db.changes.count_under(id) + 1), change)
-  db.panels.put(id, Panel { ..panel, details })
-}
-
 test "only a programmer changes a panel or issues a version" {
   (before, rule) = (with_two_versions(), "only a programmer changes a panel or issues a version")
   expect broken_rule(before, :programmer, db => force_details(edit db, "sleeve", sleeve("L"))) == ""
@@ -149,38 +123,6 @@ test "a version has only one successor" {
   moved = Panel { details: sleeve(), current: each(1, 3) }
   expect broken_rule(before, :admin, db => db.panels.put("sleeve", moved)) == rule
   expect broken_rule(before, :admin, db => db.panels.remove("sleeve")) == rule
-}
-
-fn entry_for(step: Step, sample: Sample) -> Entry {
-  Entry { step, sample, current: 2, note: "It was the yarn", author_id: "ann", at: Moment.epoch() }
-}
-
-// Takes a request through a step, with none of the mutations' checks.
-fn force_step(edit db: State, step: Step, sample: Sample = sample_of(2), number: Int = 1) {
-  revision = (db.requests.get(number)?.revision else 0) + 1
-  db.requests.put(number, Request {
-    panel_id: "sleeve",
-    status: step.leads_to,
-    sample,
-    revision,
-    changed_at: Moment.epoch(),
-    changes_before: 0,
-  })
-
-  current = db.panels.get("sleeve")?.current else panic("there's no sleeve")
-  db.history.put((number, revision), Entry { ..entry_for(step, sample), current })
-}
-
-// Answers request 1 with version 3.
-fn force_correction(edit db: State, rows: Int) {
-  force_version(edit db, 3, version_with(rows, :corrected(1)))
-  force_step(edit db, :issue)
-}
-
-fn after_steps(steps: [Step]) -> State {
-  var db = with_two_versions()
-  for step in steps { force_step(edit db, step) }
-  db
 }
 
 test "a sample is of a version that its panel has" {
@@ -707,36 +649,13 @@ test "a request remembers which of its panel's changes came before it" {
   force_details(edit reported, "sleeve", sleeve("L"))
   for (before, step, right) in [(renamed, Step.report, 1), (reported, Step.withdraw, 0)] {
     for count in [none, some(0), some(1), some(2)] {
-      expect broken_rule(before, :checker, db => {
-        force_step(edit db, step)
-        _ = db.requests.update(1, request => { request.changes_before = count })
-      }) == if count == right { "" } else { rule }
+      expect broken_rule(before, :checker, db => force_step(edit db, step, changes_before: count))
+        == if count == right { "" } else { rule }
     }
   }
 }
 
-// A sleeve whose request 1 was reported before changes were recorded.
-pub fn with_older_request() -> State {
-  var db = after_steps([:report])
-  _ = db.requests.update(1, request => { request.changes_before = none })
-  db
-}
-
 const too_large = "a request takes at most 200 comments, and after 200 steps can only be ended"
-
-fn force_comment(edit db: State) {
-  revision = db.history.count_under(1)
-  comment = Comment { text: "Fine by me", revision, author_id: "ann", at: Moment.epoch() }
-  db.comments.put((1, "{db.comments.size().zero_pad(3)}"), comment)
-}
-
-// Request 1 is with the programmers, unless `last` has answered it. An earlier release may have let
-// it have any number of steps and comments.
-pub fn with_long_request(steps: Int, comments: Int = 0, last: Step = :remeasure) -> State {
-  var db = after_steps([Step.report] + List.filled(steps - 2, Step.remeasure) + [last])
-  for _ in 0..comments { force_comment(edit db) }
-  db
-}
 
 test "a request takes at most 200 comments, which never stop a step" {
   for (comments, broken) in [(199, ""), (200, too_large), (250, too_large)] {
@@ -766,27 +685,6 @@ test "after 200 steps a request can only be closed or withdrawn, and commented o
 }
 
 // ## Grading
-
-// Request 1 has passed the sleeve's version 2, whose 200 rows came out at 50 cm. The L has 236.
-fn with_passed_sample() -> State {
-  var db = after_steps([:report, :send_back])
-  force_step(edit db, :close, sample_of(2, 50.0))
-  db.panels.put("large", Panel { details: sleeve("L"), current: 1 })
-  db.versions.put(("large", 1), version_with(236, :first))
-  db
-}
-
-fn passed_basis() -> Basis {
-  Basis { request: 1, revision: 3, sample: sample_of(2, 50.0), knitted: version_with(200).program }
-}
-
-// At 54 cm, that scales to between 212 and 224 rows.
-fn force_grade(edit db: State, rows: Int = 212, basis: Basis = passed_basis(), id: Str = "large") {
-  panel = db.panels.get(id) else panic("there's no such panel")
-  grade = Grade { basis, intended: Dimensions { width: 40.0, length: 54.0 } }
-  db.panels.put(id, Panel { ..panel, current: panel.current + 1 })
-  db.versions.put((id, panel.current + 1), version_with(rows, :graded(grade)))
-}
 
 fn broken_by_grading(before: State) -> Text {
   broken_rule(before, :programmer, db => force_grade(edit db))
@@ -905,9 +803,6 @@ test "grading opens no request, and isn't a step" {
   }) == "grading opens no request, and isn't a step"
 }
 
-// Gives the sleeve its next version, as if it had been graded from another size.
-fn force_own_grade(edit db: State) { force_grade(edit db, id: "sleeve") }
-
 test "a closed request isn't reopened past a later grading of its panel" {
   rule = "a closed request isn't reopened past a later grading of its panel"
   var before = with_passed_sample()
@@ -918,14 +813,6 @@ test "a closed request isn't reopened past a later grading of its panel" {
   force_own_grade(edit before)
   if each(true, false) { force_version(edit before, 5, version_with(176)) }
   expect broken_rule(before, :checker, db => force_step(edit db, :reopen, sample_of(4))) == rule
-}
-
-// Request 1 was closed, its sleeve was graded to version 3, and an earlier release reopened it.
-pub fn with_reopening_past_grading() -> State {
-  var db = with_passed_sample()
-  force_own_grade(edit db)
-  force_step(edit db, :reopen, sample_of(3))
-  db
 }
 
 test "a request that an earlier release reopened past a grading goes on as before" {
