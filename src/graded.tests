@@ -1,4 +1,4 @@
-// What the desk shows after a grading. The numbered cases are the ticket's.
+// What the desk shows after a grading.
 import test_tabs { css }
 import server/scenarios { kill, start, wait }
 import ./desk
@@ -17,8 +17,7 @@ import ./helpers/sleeves { edit_details, sleeve, spot_on }
 
 const from_request_1 = "Graded from request 1 Intended 37.0 × 46.5 cm, expected 36.8 × 47.0 cm"
 
-test "case 1: a graded version's screen and ticket say where it came from"
-    with scenarios, test_tabs {
+test "a graded version's screen and ticket say where it came from" with scenarios, test_tabs {
   play(() => {
     desk = desk_with_graded_sizes()
     kill()
@@ -41,7 +40,7 @@ test "case 1: a graded version's screen and ticket say where it came from"
   })
 }
 
-test "case 2: a request lists the latest version that it gave each size, whatever came later"
+test "a request lists the latest version that it gave each size, whatever came later"
     with scenarios, test_tabs {
   play(() => {
     desk = desk_with_closed_request()
@@ -77,8 +76,7 @@ fn warned(desk: Desk) -> Text {
   sizes
 }
 
-test "case 7: graded sizes warn from a reopening until they're graded again"
-    with scenarios, test_tabs {
+test "graded sizes warn from a reopening until they're graded again" with scenarios, test_tabs {
   play(() => {
     desk = desk_with_graded_sizes()
     expect warned(desk) == ""
@@ -136,7 +134,7 @@ test "a graded version stops warning once it's passed or replaced" with scenario
 
 // ## The intended size
 
-test "case 8: a sample of a graded version is reported and corrected like any other"
+test "a sample of a graded version is reported and corrected like any other"
     with scenarios, test_tabs {
   play(() => {
     desk = desk_with_graded_sizes()

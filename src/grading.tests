@@ -1,4 +1,4 @@
-// The numbered cases are the ticket's.
+// Grading, as the server decides it. grading_screen.tests has its screen.
 import server/scenarios { kill, start }
 import ../share/typed_counts { TypedCount, TypedProgram }
 import ./desk
@@ -41,7 +41,7 @@ test "the other sizes are listed by stitches, then rows, then size, and only for
   })
 }
 
-test "case 4: a size that can't be graded is listed with its reason" with scenarios {
+test "a size that can't be graded is listed with its reason" with scenarios {
   play(() => {
     desk = desk_with_closed_request()
     desk.add_odd_sizes()
@@ -104,7 +104,7 @@ fn Desk.expect_refusal(self, reason: Str?) {
   }
 }
 
-test "case 6: nothing is graded once the passed version has been replaced" with scenarios {
+test "nothing is graded once the passed version has been replaced" with scenarios {
   play(() => {
     desk = desk_with_closed_request()
     desk.expect_refusal(none)
@@ -113,7 +113,7 @@ test "case 6: nothing is graded once the passed version has been replaced" with 
   })
 }
 
-test "case 6: nothing is graded past a later request, unless that's withdrawn" with scenarios {
+test "nothing is graded past a later request, unless that's withdrawn" with scenarios {
   play(() => {
     desk = desk_with_closed_request()
     _ = desk.report(desk.medium)
@@ -126,7 +126,7 @@ test "case 6: nothing is graded past a later request, unless that's withdrawn" w
   })
 }
 
-test "case 6: nothing is graded while the yarn isn't the one that was reported" with scenarios {
+test "nothing is graded while the yarn isn't the one that was reported" with scenarios {
   play(() => {
     desk = desk_with_closed_request()
     changed = "This panel's yarn has changed since request 1 was reported."
@@ -177,8 +177,7 @@ test "a request's limit of 200 steps doesn't stop a grading, which isn't one" {
 
 // ## Issuing
 
-test "case 1: a grading gives each size its next version, and leaves the request alone"
-    with scenarios {
+test "a grading gives each size its next version, and leaves the request alone" with scenarios {
   play(() => {
     desk = desk_with_closed_request()
     sheet = desk.sheet()
@@ -210,8 +209,7 @@ test "case 1: a grading gives each size its next version, and leaves the request
   })
 }
 
-test "case 2: a size that keeps its counts gets no version, and that can't be all of them"
-    with scenarios {
+test "a size that keeps its counts gets no version, and that can't be all of them" with scenarios {
   play(() => {
     desk = desk_with_closed_request()
     _ = desk.pia.send(grading_both(desk.sheet()))
@@ -223,7 +221,7 @@ test "case 2: a size that keeps its counts gets no version, and that can't be al
   })
 }
 
-test "case 4: one size that can't be graded stops them all" with scenarios {
+test "one picked size that can't be graded stops the whole grading" with scenarios {
   play(() => {
     desk = desk_with_closed_request()
     desk.add_odd_sizes()
@@ -260,8 +258,7 @@ test "case 4: one size that can't be graded stops them all" with scenarios {
   })
 }
 
-test "case 4: a grading is a programmer's, and takes one of the choices for each size"
-    with scenarios {
+test "a grading is a programmer's, and takes one of the choices for each size" with scenarios {
   play(() => {
     desk = desk_with_closed_request()
     sheet = desk.sheet()
@@ -289,7 +286,7 @@ test "case 4: a grading is a programmer's, and takes one of the choices for each
   })
 }
 
-test "case 5: a change since the screen was shown stops a grading, unless that size isn't picked"
+test "a change since the screen was shown stops a grading, unless that size isn't picked"
     with scenarios {
   play(() => {
     (desk, interruption) = (desk_with_closed_request(), each(Interruption.all))
@@ -316,9 +313,8 @@ test "a refusal names everything that has changed" with scenarios {
   })
 }
 
-test "case 5: of two gradings and a revision that are sent at once, only one is issued" (
-  lags: [Lag; 3],
-) with scenarios {
+test "of two gradings and a revision that are sent at once, only one is issued" (lags: [Lag; 3])
+    with scenarios {
   set_time_limit(2m)
   play(() => {
     desk = desk_with_closed_request()

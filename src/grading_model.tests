@@ -1,4 +1,4 @@
-// The real server against a plain model of three sizes, which is written from the ticket's words
+// The real server against a plain model of three sizes, which is written from NOTES.md
 // and shares no code with it. model.tests has a request's own steps, so only proper ones are taken
 // here.
 import server/scenarios { Reply }
@@ -49,7 +49,7 @@ data PlainRequest {
   is_graded_since: Bool = false,
 }
 
-// This is where the ticket's cases start.
+// This starts as `desk_with_closed_request` does.
 data Model {
   panels: List<PlainPanel> = [
     PlainPanel { versions: [PlainVersion { rows: 200 }] },

@@ -1,4 +1,4 @@
-// The grading screen, as programmers use it. The numbered cases are the ticket's.
+// The grading screen, as programmers use it.
 import test_tabs { BrowserTab, css }
 import server/scenarios { wait }
 import ../share/panel_details { Details }
@@ -21,7 +21,8 @@ fn intended(tab: BrowserTab, size: Str) -> List<Text> {
 
 fn summary(tab: BrowserTab) -> List<Text> { tab.texts(css(".summary li")) }
 
-fn case_1_filled_in(desk: Desk) -> BrowserTab {
+// Opens Pia's screen, and types the intended sizes that `grading_both` has.
+fn with_both_typed(desk: Desk) -> BrowserTab {
   tab = desk.pia.open_tab("/requests/1/grade")
   type_intended(tab, "S", "37.0", "46.5")
   type_intended(tab, "L", "46", "52,5")
@@ -46,7 +47,8 @@ test "only a closed request offers grading, and only to programmers and admins"
   })
 }
 
-test "case 1: a programmer enters two sizes, and issues the suggestions" with scenarios, test_tabs {
+test "a programmer enters two intended sizes, and issues the suggested counts"
+    with scenarios, test_tabs {
   play(() => {
     desk = desk_with_closed_request()
     tab = desk.pia.open_tab("/requests/1/grade")
@@ -91,7 +93,7 @@ test "case 1: a programmer enters two sizes, and issues the suggestions" with sc
   })
 }
 
-test "case 2: the screen starts from the last grading, and shortens nothing twice"
+test "the screen starts from the last grading, and shortens nothing twice"
     with scenarios, test_tabs {
   play(() => {
     desk = desk_with_closed_request()
@@ -109,7 +111,7 @@ test "case 2: the screen starts from the last grading, and shortens nothing twic
   })
 }
 
-test "case 3: ticks go by the request's tolerance, and a choice that's gone isn't kept"
+test "ticks go by the request's tolerance, and a choice that's gone isn't kept"
     with scenarios, test_tabs {
   play(() => {
     tab = desk_with_closed_request(tolerance: 2.0).pia.open_tab("/requests/1/grade")
@@ -126,7 +128,7 @@ test "case 3: ticks go by the request's tolerance, and a choice that's gone isn'
 test "nothing is issued while a picked size has no proper intended size" with scenarios, test_tabs {
   play(() => {
     desk = desk_with_closed_request()
-    tab = case_1_filled_in(desk)
+    tab = with_both_typed(desk)
     typed = each("", "52.55", "0", "1000", "long")
     tab.type("Intended length of L, cm", typed)
     expect summary(tab)[1]
@@ -139,8 +141,7 @@ test "nothing is issued while a picked size has no proper intended size" with sc
   })
 }
 
-test "cases 4 and 6: the screen says why a size, or the whole request, can't be graded"
-    with scenarios, test_tabs {
+test "the screen says why a size, or the whole request, can't be graded" with scenarios, test_tabs {
   play(() => {
     desk = desk_with_closed_request()
     desk.add_odd_sizes()
@@ -157,11 +158,11 @@ test "cases 4 and 6: the screen says why a size, or the whole request, can't be 
   })
 }
 
-test "case 5: every press is refused after a change, until the programmer has seen it"
+test "every press is refused after a change, until the programmer has seen it"
     with scenarios, test_tabs {
   play(() => {
     (desk, interruption) = (desk_with_closed_request(), each(Interruption.all))
-    tab = case_1_filled_in(desk)
+    tab = with_both_typed(desk)
     desk.interrupt(interruption)
     if each(true, false) { wait(15s) }  // for the screen to hear of it
     for _ in 0..2 {
@@ -187,11 +188,10 @@ test "case 5: every press is refused after a change, until the programmer has se
   })
 }
 
-test "case 5: a change to a size that isn't picked is shown, and stops nothing"
-    with scenarios, test_tabs {
+test "a change to a size that isn't picked is shown, and stops nothing" with scenarios, test_tabs {
   play(() => {
     desk = desk_with_closed_request()
-    tab = case_1_filled_in(desk)
+    tab = with_both_typed(desk)
     is_unpicked_first = each(true, false)
     if is_unpicked_first { tab.click("Grade L") }
     desk.interrupt(:revise_large)
@@ -203,8 +203,7 @@ test "case 5: a change to a size that isn't picked is shown, and stops nothing"
   })
 }
 
-test "case 7: a request that has been closed again grades from its new sample"
-    with scenarios, test_tabs {
+test "a request that has been closed again grades from its new sample" with scenarios, test_tabs {
   play(() => {
     desk = desk_with_closed_request()
     _ = desk.pia.send(grading_both(desk.sheet()))

@@ -1,4 +1,4 @@
-// Passing a sample that's right first time. The numbered cases are that ticket's.
+// Passing a sample that's right first time.
 import test_tabs { BrowserTab, css }
 import server/scenarios { TestClient, kill, start, wait }
 import ../share/samples { Sample, Span, Tolerance }
@@ -22,8 +22,7 @@ fn medium_at(width: Span, length: Span, tolerance: Tolerance = 1.0) -> Sample {
   sample_of(1, length, width, intended: spot_on(1).intended, tolerance: tolerance)
 }
 
-test "case 1: a pass is a closed request with one step, and lasts through a restart"
-    with scenarios {
+test "a pass is a closed request with one step, and lasts through a restart" with scenarios {
   play(() => {
     Desk { cy, medium, .. } = new_desk()
     expect cy.send(reporting(medium, spot_on(1))) fails e
@@ -45,7 +44,7 @@ test "case 1: a pass is a closed request with one step, and lasts through a rest
   })
 }
 
-test "case 2: a sample that's outside tolerance isn't passed, even with a reason" with scenarios {
+test "a sample that's outside tolerance isn't passed, even with a reason" with scenarios {
   play(() => {
     Desk { cy, medium, .. } = new_desk()
     for sample in [
@@ -63,7 +62,7 @@ test "case 2: a sample that's outside tolerance isn't passed, even with a reason
   })
 }
 
-test "case 3: a pass waits for an open request, and is a checker's or an admin's" with scenarios {
+test "a pass waits for an open request, and is a checker's or an admin's" with scenarios {
   play(() => {
     Desk { pia, cy, di, medium, .. } = new_desk()
     expect cy.send(reporting(medium, medium_at(40.0, 53.5))) == 1
@@ -80,7 +79,7 @@ test "case 3: a pass waits for an open request, and is a checker's or an admin's
   })
 }
 
-test "case 6: a second pass is its panel's latest, in place of the first" with scenarios {
+test "a second pass is its panel's latest, in place of the first" with scenarios {
   play(() => {
     Desk { pia, di, medium, .. } = desk_with_pass()
     expect di.send(passing(medium, medium_at(40.0, 53.4))) == 2
@@ -151,8 +150,7 @@ fn measuring(by: TestClient, panel_id: Str, width: Str, length: Str) -> BrowserT
   tab
 }
 
-test "case 1: a checker finds a panel, and says once that its sample is right"
-    with scenarios, test_tabs {
+test "a checker finds a panel, and says once that its sample is right" with scenarios, test_tabs {
   play(() => {
     Desk { cy, medium, .. } = new_desk()
     tab = cy.open_tab("/")
@@ -186,8 +184,7 @@ test "case 1: a checker finds a panel, and says once that its sample is right"
   })
 }
 
-test "case 2: the form only offers a pass while both sizes are within tolerance"
-    with scenarios, test_tabs {
+test "the form only offers a pass while both sizes are within tolerance" with scenarios, test_tabs {
   play(() => {
     Desk { cy, medium, .. } = new_desk()
     tab = measuring(cy, medium, "", "")
@@ -212,7 +209,7 @@ test "case 2: the form only offers a pass while both sizes are within tolerance"
   })
 }
 
-test "case 3: a good sample still goes to the programmers, by its button or by Enter"
+test "a good sample still goes to the programmers, by its button or by Enter"
     with scenarios, test_tabs {
   play(() => {
     Desk { cy, di, medium, .. } = new_desk()
@@ -244,8 +241,7 @@ test "a version that's issued while the form is open isn't passed in place of th
   })
 }
 
-test "case 4: another size is graded from a pass, and is then passed itself"
-    with scenarios, test_tabs {
+test "another size is graded from a pass, and is then passed itself" with scenarios, test_tabs {
   play(() => {
     desk = desk_with_pass()
     tab = desk.pia.open_tab("/requests/1")
@@ -261,7 +257,7 @@ test "case 4: another size is graded from a pass, and is then passed itself"
   })
 }
 
-test "case 5: reopening a pass warns of the sizes that were graded from it, until they're passed"
+test "reopening a pass warns of the sizes that were graded from it, until they're passed"
     with scenarios, test_tabs {
   play(() => {
     desk = desk_with_pass()
@@ -285,7 +281,7 @@ test "case 5: reopening a pass warns of the sizes that were graded from it, unti
   })
 }
 
-test "case 7: the grading screen warns of a size that's more than a quarter out, and still issues it"
+test "the grading screen warns of a size that's more than a quarter out, and still issues it"
     with scenarios, test_tabs {
   play(() => {
     desk = desk_with_pass()
