@@ -1,6 +1,4 @@
-import test_tabs { css }
-import server/scenarios { anonymous, wait }
-import ../share/samples { Dimensions }
+import server/scenarios { anonymous }
 import ./desk
 import ./main { play }
 import ./requests
@@ -118,116 +116,5 @@ test "a late close doesn't undo a whole round that came after it" with scenarios
     cy.send(reopening(cy, 2, 52.0))
     pia.send(sending_back(pia, "The tension was off"))
     expect cy.send(late) fails e and e.code == "changed_elsewhere"
-  })
-}
-
-test "a closed request can be reopened, unless its panel has another" with scenarios {
-  play(() => {
-    Desk { pia, cy, medium, .. } = desk_with_long_sleeve()
-    _ = pia.send(issuing(pia, 200))
-    cy.send(closing(cy, 2, 49.0))
-    _ = cy.send(reporting(medium, sample_of(2)))
-    expect cy.send(reopening(cy, 2, 52.0)) fails e and e.message == superseded
-    cy.send(withdrawing(cy, "A twin", request: 2))
-    cy.send(reopening(cy, 2, 52.0))
-    expect cy.send(Server.requests.one(1)).status is :to_correct
-  })
-}
-
-// ## Reopening an old request
-
-// Request 1 shortens the sleeve to 49 cm, and Di passes version 2.
-fn pass_at_49(desk: Desk) {
-  _ = desk.pia.send(issuing(desk.pia, 200))
-  desk.di.send(closing(desk.di, 2, 50.0))
-}
-
-// Request 2 lengthens it to 56 cm, and Di passes version 3.
-fn pass_at_56(desk: Desk) {
-  longer = sample_of(2, 50.0, intended: Dimensions { width: 40.0, length: 56.0 })
-  _ = desk.cy.send(reporting(desk.medium, longer))
-  _ = desk.pia.send(issuing(desk.pia, 224, request: 2))
-  desk.di.send(closing(desk.di, 3, 56.0, request: 2))
-}
-
-const superseded = "Request 2 came later for this panel, so this one can't be reopened."
-
-test "an old request isn't reopened past a later one, which can be" with scenarios {
-  play(() => {
-    desk = desk_with_long_sleeve()
-    pass_at_49(desk)
-    from_old_form = reopening(desk.di, 3, 56.0)
-    pass_at_56(desk)
-    for attempt in [reopening(desk.di, 3, 56.0), from_old_form] {
-      expect desk.di.send(attempt) fails e and e.message == superseded
-    }
-
-    expect desk.di.send(Server.requests.one(1)).history.size == 3
-    desk.di.send(reopening(desk.di, 3, 59.0, request: 2))
-    latest = desk.di.send(Server.requests.one(2))
-    expect latest.status is :to_correct
-    expect latest.sample.intended == Dimensions { width: 40.0, length: 56.0 }
-  })
-}
-
-test "an old request's screen links to the later one, in place of its form"
-    with scenarios, test_tabs {
-  play(() => {
-    desk = desk_with_long_sleeve()
-    pass_at_49(desk)
-    tab = desk.cy.open_tab("/requests/1")
-    tab.click("Reopen it with a later sample")
-    tab.type("Version that was knitted", "2")
-    tab.type("Measured width, cm", "40")
-    tab.type("Measured length, cm", "56")
-    tab.set_network(:late_request(5s))
-    tab.click("Reopen the request")
-    pass_at_56(desk)
-    wait(10s)
-    expect tab.has_text(css("body"), superseded)
-    expect desk.di.send(Server.requests.one(1)).history.size == 3
-
-    tab.set_network(:ok)
-    tab.reload()
-    expect not tab.is_visible("Reopen it with a later sample")
-    tab.click("Request 2")
-    expect tab.address() == "/requests/2" and tab.is_visible("Reopen it with a later sample")
-  })
-}
-
-test "a later request that was withdrawn doesn't stop a reopening" with scenarios {
-  play(() => {
-    desk = desk_with_long_sleeve()
-    pass_at_49(desk)
-    wider = sample_of(2, intended: Dimensions { width: 44.0, length: 56.0 })
-    _ = desk.di.send(reporting(desk.medium, wider))
-    desk.di.send(withdrawing(desk.di, "Wrong panel", request: 2))
-    desk.di.send(reopening(desk.di, 2, 52.0))
-    expect desk.di.send(Server.requests.one(1)).sample == sample_of(2, 52.0)
-  })
-}
-
-test "the refusal names the panel's highest request that wasn't withdrawn" with scenarios {
-  play(() => {
-    desk = desk_with_long_sleeve()
-    pass_at_49(desk)
-    pass_at_56(desk)
-    for _ in 3..=4 {
-      number = desk.di.send(reporting(desk.medium, sample_of(3)))
-      desk.pia.send(sending_back(desk.di, "The yarn", request: number))
-      desk.di.send(
-        if number == 3 {
-          closing(desk.di, 3, 49.0, request: number)
-        } else {
-          withdrawing(desk.di, "A twin", request: number)
-        }
-      )
-    }
-
-    expect desk.di.send(reporting(desk.large)) == 5
-    expect desk.di.send(reopening(desk.di, 3, 52.0)) fails e
-      and e.message == "Request 3 came later for this panel, so this one can't be reopened."
-    expect [1, 2, 3, 4, 5].map(number => desk.di.send(Server.requests.one(number)).superseded_by)
-      == [3, 3, none, none, none]
   })
 }

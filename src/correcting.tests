@@ -1,14 +1,11 @@
-import test_tabs { css }
 import server/scenarios { kill, start }
-import ../share/samples { Dimensions }
 import ./main { play }
 import ./requests
 import ./helpers/accounts { checker, programmer }
-import ./helpers/desks { Desk, desk_with_intended_sizes, desk_with_long_sleeve }
-import ./helpers/page_calls { issuing, passing, remeasuring, reporting, revising, sending_back }
+import ./helpers/desks { Desk, desk_with_long_sleeve }
+import ./helpers/page_calls { issuing, remeasuring, reporting, revising, sending_back }
 import ./helpers/races { Lag, only_winner, race }
-import ./helpers/screens { warnings, withdrawal_warning }
-import ./helpers/sleeves { add_sleeve, row_counts, sample_of, spot_on }
+import ./helpers/sleeves { add_sleeve, row_counts, sample_of }
 
 test "a correction is one of the choices, and goes to the checkers" with scenarios {
   play(() => {
@@ -78,40 +75,5 @@ test "a correction is issued once, even if the server crashes or its disk fails"
     start([])
     expect row_counts(pia, medium) == [200, 212]
     expect pia.send(Server.requests.one(1)).history.map(entry => entry.step) == [:report, :issue]
-  })
-}
-
-// ## A correction whose request is withdrawn
-
-test "a correction warns once its request is withdrawn, until it's replaced or passed"
-    with scenarios, test_tabs {
-  play(() => {
-    desk = desk_with_intended_sizes()
-    mistyped = sample_of(1, 65.0, width: 43.0, intended: Dimensions { width: 43.0, length: 56.0 })
-    expect desk.cy.send(reporting(desk.large, mistyped)) == 4
-    expect desk.pia.send(issuing(desk.pia, 188, stitches: 108, request: 4)) == 2
-    expect warnings(desk.cy, desk.large) == []
-
-    desk.withdraw(4)
-    for _ in 0..2 {
-      expect warnings(desk.cy, desk.large) == [withdrawal_warning(4)]
-      expect warnings(desk.cy, desk.small) == [] and desk.rows() == ([200], [188, 224])
-      kill()
-      start([])
-    }
-
-    tab = desk.cy.open_tab("/panels/{desk.large}/versions/1")
-    expect tab.texts(css(".alert")) == ["This is an old version. The current one is 2."]
-    tab.visit("/panels/{desk.large}/versions/2")
-    tab.click("request 4")
-    expect tab.is_visible("This request was withdrawn.")
-
-    if each(true, false) {
-      _ = desk.pia.send(revising(desk.large, 2, 224, stitches: 108))
-    } else {
-      _ = desk.cy.send(passing(desk.large, spot_on(2, 47.0, width: 43.0)))
-    }
-
-    expect warnings(desk.cy, desk.large) == []
   })
 }

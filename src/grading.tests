@@ -1,4 +1,6 @@
-// Grading, as the server decides it. grading_screen.tests has its screen.
+// What may be graded, what a grading issues, and what it leaves behind. grading_screen.tests has
+// the screen where it's done.
+import test_tabs { css }
 import server/scenarios { kill, start }
 import ../share/typed_counts { TypedCount, TypedProgram }
 import ./desk
@@ -6,13 +8,16 @@ import ./main { play }
 import ./panels
 import ./requests
 import ./helpers/accounts { signed_in }
-import ./helpers/desks { Desk, Interruption, desk_with_closed_request, refusal_for_change }
+import ./helpers/desks {
+  Desk, Interruption, desk_with_closed_request, desk_with_graded_sizes, refusal_for_change,
+}
 import ./helpers/forced_states { force_details, with_long_request, with_older_request }
 import ./helpers/page_calls {
-  for_large, for_size, for_small, grading_both, grading_from, reopening, reporting, revising,
-  sending_back,
+  closing, for_large, for_size, for_small, grading_both, grading_from, reopening, reporting,
+  revising, sending_back,
 }
 import ./helpers/races { Lag, only_winner, race }
+import ./helpers/screens { from_request_1, target_shown }
 import ./helpers/sleeves { add_sleeve, edit_details, sample_of, sleeve, sleeve_counts }
 
 // Gives each size, and why it can't be graded.
@@ -363,5 +368,71 @@ test "a grading and a report that arrive at once end as if they had taken turns"
     is_graded = desk.cy.send(Server.requests.one(2)).history[0].current == 2
     expect replies[0].status() == if is_graded { 200 } else { 400 }
     expect desk.rows() == if is_graded { ([188, 200], [216, 228]) } else { ([200], [228]) }
+  })
+}
+
+// ## Afterwards
+
+test "a graded version's screen and ticket say where it came from" with scenarios, test_tabs {
+  play(() => {
+    desk = desk_with_graded_sizes()
+    kill()
+    start([])
+    tab = desk.cy.open_tab("/panels/{desk.small}")
+
+    // That's under the current version, and in its row of the table.
+    expect tab.texts(css(".graded-from")) == [from_request_1, from_request_1]
+    tab.click("Knitting ticket")
+    expect tab.texts(css(".ticket strong")) == ["v2", "92", "188"]
+    expect tab.texts(css(".ticket .graded-from")) == [from_request_1]
+    tab.click("Graded from request 1")
+    expect tab.texts(css(".graded-sizes li")) == [
+      "Aran · Sleeve · S, version 2 92 stitches × 188 rows Intended 37.0 × 46.5 cm, expected 36.8 × 47.0 cm",
+      "Aran · Sleeve · L, version 2 116 stitches × 216 rows Intended 46.0 × 52.5 cm, expected 46.4 × 54.0 cm",
+    ]
+
+    tab.visit("/panels/{desk.small}/versions/1")
+    expect tab.count(css(".graded-from")) == 0
+  })
+}
+
+test "a request lists the latest version that it gave each size, whatever came later"
+    with scenarios, test_tabs {
+  play(() => {
+    desk = desk_with_closed_request()
+    tab = desk.cy.open_tab("/requests/1")
+    expect tab.count(css(".graded-sizes")) == 0
+    _ = desk.pia.send(grading_both(desk.sheet()))
+    sheet = desk.sheet()
+    _ = desk.raj.send(grading_from(sheet, [for_large(sheet, rows: 204)]))
+    _ = desk.raj.send(revising(desk.small, 2, 176))
+    edit_details(desk.raj, desk.small, sleeve("Small"))
+    desk.interrupt(:reopen)
+    tab.reload()
+    expect tab.texts(css(".graded-sizes a"))
+      == ["Aran · Sleeve · Small, version 2", "Aran · Sleeve · L, version 3"]
+    tab.click("Aran · Sleeve · Small, version 2")
+    expect tab.texts(css(".ticket .graded-from")) == [from_request_1]
+    expect desk.cy.send(Server.requests.one(desk.report(desk.large))).graded.is_empty()
+  })
+}
+
+test "a sample of a graded version is reported and corrected like any other"
+    with scenarios, test_tabs {
+  play(() => {
+    desk = desk_with_graded_sizes()
+    tab = desk.cy.open_tab("/panels/{desk.small}/report")
+    expect target_shown(tab) == ["37.0", "46.5", "1.0"]
+    tab.type("Version that was knitted", "2")
+    tab.type("Measured width, cm", "37")
+    tab.type("Measured length, cm", "50")
+    tab.click("Send to the programmers")
+
+    correcting = desk.pia.open_tab("/requests/2")
+    expect correcting.texts(css(".length .sum")) == ["188 rows × 46.5 ÷ 50.0 = 174.8"]
+    expect correcting.texts(css(".length .total strong")) == ["164", "176", "188"]
+    correcting.click("Issue version 3: 92 × 176")
+    desk.di.send(closing(desk.di, 3, 46.8, width: 37.0, request: 2))
+    expect desk.sheet().sizes[0].refusal == "Request 2 passed its current version."
   })
 }

@@ -7,11 +7,11 @@ import ./panels
 import ./helpers/accounts { signed_in }
 import ./helpers/desks {
   Desk, Interruption, desk_with_closed_request, desk_with_intended_sizes, desk_with_long_sleeve,
-  refusal_for_change,
+  desk_with_pass, refusal_for_change,
 }
 import ./helpers/page_calls { closing, grading_both, issuing, reopening }
 import ./helpers/screens { type_intended }
-import ./helpers/sleeves { edit_details, sleeve }
+import ./helpers/sleeves { edit_details, row_counts, sleeve }
 
 const press = "Issue the picked sizes"
 
@@ -138,6 +138,36 @@ test "nothing is issued while a picked size has no proper intended size" with sc
     tab.click("Grade L")
     tab.click(press)
     expect desk.rows() == ([188, 200], [228])
+  })
+}
+
+test "the screen warns of a size that's more than a quarter out, and still issues it"
+    with scenarios, test_tabs {
+  play(() => {
+    desk = desk_with_pass()
+    tab = desk.pia.open_tab("/requests/1/grade")
+    wide = "That width is more than a quarter out from the current 36.8 cm. Check the figures."
+    long = "That length is more than a quarter out from the current 50.0 cm. Check the figures."
+    cases: List<(Text, Text, List<Text>)> = [
+      ("37.0", "39.9", [long]),
+      ("37.0", "40.0", []),
+      ("37.0", "46.5", []),
+      ("37.0", "66.6", []),
+      ("37.0", "66.7", [long]),
+      ("20.0", "46.5", [wide]),
+      ("20.0", "5.5", [wide, long]),
+      ("37.0", "5.5", [long]),
+    ]
+
+    type_intended(tab, "L", "43.0", "56.0")
+    for (width, length, expected) in cases {
+      type_intended(tab, "S", width, length)
+      expect tab.texts(css(".alert")) == expected
+      expect tab.texts(css("tr:has([aria-label='Grade S']) .alert")) == expected
+    }
+
+    tab.click("Issue the picked sizes")
+    expect tab.is_visible("92 stitches × 32 rows") and row_counts(desk.cy, desk.small) == [32, 200]
   })
 }
 

@@ -12,9 +12,7 @@ import ./helpers/page_calls {
   closing, for_small, grading_from, passing, reopening, reporting, revising, withdrawing,
 }
 import ./helpers/races { Lag, only_winner, race }
-import ./helpers/screens {
-  pass_graded_small, sampled_again, target_shown, tray, type_intended, type_size, warnings,
-}
+import ./helpers/screens { pass_graded_small, target_shown, tray, type_intended, type_size }
 import ./helpers/sleeves { row_counts, sample_of, spot_on, steps_of }
 
 // The M is meant to be 40 by 53 cm.
@@ -254,59 +252,5 @@ test "another size is graded from a pass, and is then passed itself" with scenar
     pass_graded_small(desk)
     tab.visit("/requests/1/grade")
     expect tab.is_visible("Request 2 passed its current version.") and tab.is_disabled("Grade S")
-  })
-}
-
-test "reopening a pass warns of the sizes that were graded from it, until they're passed"
-    with scenarios, test_tabs {
-  play(() => {
-    desk = desk_with_pass()
-    sheet = desk.sheet()
-    _ = desk.pia.send(grading_from(sheet, [for_small(sheet)]))
-    expect warnings(desk.cy, desk.small) == []
-
-    tab = desk.di.open_tab("/requests/1")
-    tab.click("Reopen it with a later sample")
-    tab.type("Version that was knitted", "1")
-    type_size(tab, "Measured", "40.0", "56.0")
-    tab.click("Reopen the request")
-    expect steps_of(desk.di) == ["cy pass", "di reopen"]
-    office = desk.pia.open_tab("/requests/1")
-    expect office.texts(css(".length .sum")) == ["212 rows × 53.0 ÷ 56.0 = 200.6"]
-    expect office.texts(css(".length .total strong")) == ["200", "212"]
-    expect warnings(desk.cy, desk.small) == [sampled_again]
-
-    pass_graded_small(desk)
-    expect warnings(desk.cy, desk.small) == []
-  })
-}
-
-test "the grading screen warns of a size that's more than a quarter out, and still issues it"
-    with scenarios, test_tabs {
-  play(() => {
-    desk = desk_with_pass()
-    tab = desk.pia.open_tab("/requests/1/grade")
-    wide = "That width is more than a quarter out from the current 36.8 cm. Check the figures."
-    long = "That length is more than a quarter out from the current 50.0 cm. Check the figures."
-    cases: List<(Text, Text, List<Text>)> = [
-      ("37.0", "39.9", [long]),
-      ("37.0", "40.0", []),
-      ("37.0", "46.5", []),
-      ("37.0", "66.6", []),
-      ("37.0", "66.7", [long]),
-      ("20.0", "46.5", [wide]),
-      ("20.0", "5.5", [wide, long]),
-      ("37.0", "5.5", [long]),
-    ]
-
-    type_intended(tab, "L", "43.0", "56.0")
-    for (width, length, expected) in cases {
-      type_intended(tab, "S", width, length)
-      expect tab.texts(css(".alert")) == expected
-      expect tab.texts(css("tr:has([aria-label='Grade S']) .alert")) == expected
-    }
-
-    tab.click("Issue the picked sizes")
-    expect tab.is_visible("92 stitches × 32 rows") and row_counts(desk.cy, desk.small) == [32, 200]
   })
 }

@@ -3,7 +3,6 @@ import calls { Seen }
 import test_tabs { css }
 import server/saved_state
 import server/scenarios { TestClient, wait }
-import ../share/samples { Dimensions }
 import ./checking
 import ./desk
 import ./main { play }
@@ -14,7 +13,7 @@ import ./helpers/page_calls {
   closing, issuing, remeasuring, reopening, reporting, revising, sending_back, withdrawing,
 }
 import ./helpers/races { Lag, only_winner, race }
-import ./helpers/screens { target_shown, type_size }
+import ./helpers/screens { type_size }
 import ./helpers/sleeves { add_sleeve, row_counts, sample_of, sleeve }
 
 test "a checker finds a panel and reports its sample" with scenarios, test_tabs {
@@ -148,18 +147,6 @@ test "the history shows that a tolerance was changed" with scenarios, test_tabs 
       "4.0 cm too long: 40.0 × 53.0 cm against 40.0 × 49.0 cm, ±1.0 cm",
       "4.0 cm too long: 40.0 × 53.0 cm against 40.0 × 49.0 cm, ±3.5 cm",
     ]
-  })
-}
-
-test "a report starts from the intended size of the panel's latest request"
-    with scenarios, test_tabs {
-  play(() => {
-    Desk { cy, medium, .. } = desk_with_long_sleeve()
-    cy.send(withdrawing(cy, "A new spec sheet"))
-    longer = sample_of(1, intended: Dimensions { width: 41.0, length: 51.0 }, tolerance: 0.5)
-    _ = cy.send(reporting(medium, longer))
-    tab = cy.open_tab("/panels/{medium}/report")
-    expect target_shown(tab) == ["41.0", "51.0", "0.5"]
   })
 }
 

@@ -29,6 +29,9 @@ pub fn type_intended(tab: BrowserTab, size: Str, width: Str, length: Str) {
   tab.type("Intended length of {size}, cm", length)
 }
 
+// Where the S's version 2 came from, on `desk_with_graded_sizes`.
+pub const from_request_1 = "Graded from request 1 Intended 37.0 × 46.5 cm, expected 36.8 × 47.0 cm"
+
 // Cy passes the S's version 2 on the page, at 37.0 × 47.0 cm, as request 2.
 pub fn pass_graded_small(desk: Desk) {
   tab = desk.cy.open_tab("/panels/{desk.small}/report")
@@ -41,7 +44,7 @@ pub fn pass_graded_small(desk: Desk) {
   expect tab.address() == "/requests/2" and tab.is_visible("Version 2 was knitted and passed.")
 }
 
-// ## Warnings
+// ## What they warn of
 
 // Gives the warnings on a panel's screen, having checked that its current ticket has the same.
 pub fn warnings(by: TestClient, id: Str) -> List<Text> {
@@ -58,3 +61,7 @@ pub fn withdrawal_warning(number: Int) -> Text {
 }
 
 pub const sampled_again = "The size that this version was graded from has been sampled again since."
+
+pub const graded_since = """
+  This panel has been graded since this request was closed, so it can't be reopened. Report the sample afresh.
+  """
