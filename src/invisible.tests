@@ -1,7 +1,10 @@
 // Characters that show as nothing aren't writing, in a name, a panel's details or a reason.
+// state.tests breaks the rules about them on purpose, and the rest of their tests are here.
 import calls { Edit }
 import test_tabs { css }
+import text_search
 import unicode
+import extra/data_table { Query }
 import server/scenarios { Reply }
 import ../share/invisible
 import ../share/panel_details { Details, label_key }
@@ -10,7 +13,7 @@ import ./panels
 import ./people
 import ./requests
 import ./search { Search }
-import ./helpers/accounts { checker, renaming, signed_in, taken }
+import ./helpers/accounts { checker, invited, programmer, renaming, signed_in, taken }
 import ./helpers/desks { Desk, desk_with_intended_sizes, desk_with_long_sleeve }
 import ./helpers/page_calls {
   closing, for_size, grading_from, issuing, revising, sending_back, withdrawing,
@@ -22,15 +25,31 @@ const blanks: List<Text> = ["\u{fffc}", "\u{200e}", "\u{2800}", "\u{3164}", "\u{
 fn blank(field: Str) -> Text { "The {field} needs something that can be seen." }
 fn reversed(field: Str) -> Text { "The {field} can't have a right-to-left override (U+202E)." }
 
+// ## Names that only differ by them
+
 test "an invisible character doesn't make a colleague's name a new one" with scenarios {
   play(() => {
-    (_, di) = (checker("cy"), checker("di"))
-    for name in ["cy\u{fffc}", "cy\u{fff9}", "cy\u{2800}", "cy\u{1}"] {
+    ((_, cy_id), di) = (invited("cy"), checker("di"))
+    if each(false, true) {
+      signed_in("admin").send(Server.people.set_disabled(cy_id, true))
+    }
+
+    for name in ["cy\u{fffc}", "cy\u{fff9}", "cy\u{2800}", "cy\u{1}", "C\u{200b}y"] {
       expect di.send(renaming(di, name)) fails e and e.message == taken
     }
 
     expect di.send(renaming(di, "\u{202e}yc\u{202c}")) fails e and e.message == reversed("name")
     for name in ["Zoë", "李"] { expect di.send(renaming(di, name)) == name }
+  })
+}
+
+test "a space or an invisible character doesn't make a new size" with scenarios {
+  play(() => {
+    pia = programmer("pia")
+    _ = add_sleeve(pia, sleeve("2XL"))
+    twin = sleeve(each("2 XL", "2XL\u{200b}", "\u{200e}2XL"))
+    expect add_sleeve(pia, twin) fails e
+      and e.message == "There's already a panel called Aran · Sleeve · 2XL."
   })
 }
 
@@ -48,6 +67,70 @@ test "an invisible character makes neither a second M, nor another style or yarn
     expect desk.pia.send(grading_from(sheet, [for_size(sheet, "XL", 46.4, 62.0, 116, 248)])) == 1
   })
 }
+
+// Each of these shows as nothing at all, and can come with pasted text.
+const unseen: List<Text> = [
+  "\u{ad}",
+  "\u{200b}",
+  "\u{200d}",
+  "\u{200e}",
+  "\u{202c}",
+  "\u{2060}",
+  "\u{fe0f}",
+  "\u{feff}",
+]
+
+const spaces: List<Text> = [" ", "\t", "\u{a0}", "\u{2009}", "\u{3000}"]
+
+const guernsey = Details { style: "Guernsey", name: "Back", size: "2XL", yarn: "" }
+
+// Returns each of the Details that putting `extra` somewhere in the style, name or size gives.
+fn with_anywhere(extra: Str) -> List<Details> {
+  var all = List<Details>()
+  for field, label in [guernsey.style, guernsey.name, guernsey.size] {
+    for at in 0..=label.size {
+      changed: Text = "{label[..at]}{extra}{label[at..]}"
+      all.push(match field {
+        0 => Details { ..guernsey, style: changed }
+        1 => Details { ..guernsey, name: changed }
+        else => Details { ..guernsey, size: changed }
+      })
+    }
+  }
+
+  all
+}
+
+test "a panel's name only changes by a character that can be seen" {
+  for details in (unseen + spaces).flat_map(extra => with_anywhere(extra)) {
+    expect details.name_key() == guernsey.name_key()
+  }
+
+  for details in ["2", "x", "/", "+", "é", "袖"].flat_map(extra => with_anywhere(extra)) {
+    expect details.name_key() != guernsey.name_key()
+  }
+}
+
+// ## Searches
+
+test "a size that was pasted with an invisible character is still found" with scenarios {
+  play(() => {
+    pia = programmer("pia")
+    _ = add_sleeve(pia, Details { ..sleeve(), style: "Guernsey" })
+    id = add_sleeve(pia, sleeve(each("M\u{200b}", "\u{200e}M")))
+    expect pia.send(Server.panels.list(Query { search: "aran m" })).rows.map(it => it.id) == [id]
+  })
+}
+
+test "a search goes by the characters that can be seen" {
+  for details in unseen.flat_map(extra => with_anywhere(extra)) {
+    expect Search(["guernsey", "back", "2xl"], [guernsey, details]).matches(details.title())
+    expect not Search(["2xl"], [details]).matches(sleeve("12XL").title())
+    expect Search([text_search.fold(details.size)], [guernsey]).matches(guernsey.title())
+  }
+}
+
+// ## Text that has nothing else
 
 // Some blanks don't fit a name's type, so they can only be sent from the page.
 test "a person's name isn't only invisible characters" with scenarios, test_tabs {

@@ -23,25 +23,6 @@ test "a panel's name can't be taken twice, however it's typed" with scenarios {
   })
 }
 
-test "a space or an invisible character doesn't make a new size" with scenarios {
-  play(() => {
-    pia = programmer("pia")
-    _ = add_sleeve(pia, sleeve("2XL"))
-    twin = sleeve(each("2 XL", "2XL\u{200b}", "\u{200e}2XL"))
-    expect add_sleeve(pia, twin) fails e
-      and e.message == "There's already a panel called Aran · Sleeve · 2XL."
-  })
-}
-
-test "a size that was pasted with an invisible character is still found" with scenarios {
-  play(() => {
-    pia = programmer("pia")
-    _ = add_sleeve(pia, Details { ..sleeve(), style: "Guernsey" })
-    id = add_sleeve(pia, sleeve(each("M\u{200b}", "\u{200e}M")))
-    expect pia.send(Server.panels.list(Query { search: "aran m" })).rows.map(it => it.id) == [id]
-  })
-}
-
 test "panels are listed by name, and can be searched" with scenarios, test_tabs {
   play(() => {
     (pia, tab) = (programmer("pia"), checker("cy").open_tab("/panels"))
