@@ -3,7 +3,8 @@ import server/scenarios { TestClient, wait }
 import ./main { play }
 import ./requests
 import ./helpers/accounts { checker, programmer }
-import ./helpers/page_calls { closing, issuing, reporting, revising, withdrawing }
+import ./helpers/desks { desk_with_intended_sizes }
+import ./helpers/page_calls { closing, issuing, passing, reporting, revising, withdrawing }
 import ./helpers/screens { tray }
 import ./helpers/sleeves { add_sleeve, sample_of, sleeve }
 
@@ -61,6 +62,19 @@ test "the last request to be closed comes first" with scenarios {
     }
 
     expect cy.send(Server.desk.trays()).closed.map(row => row.number) == [3, 2, 5]
+  })
+}
+
+test "only the last five requests to be closed are on the desk" with scenarios, test_tabs {
+  play(() => {
+    desk = desk_with_intended_sizes()
+    for number in 4..=8 {
+      wait(1m)
+      expect desk.cy.send(passing(desk.medium)) == number
+    }
+
+    lines = desk.cy.open_tab("/").texts(css("[aria-label='Lately closed'] small"))
+    expect lines.map(line => Text(line.cut(' ').0)) == ["#8", "#7", "#6", "#5", "#4"]
   })
 }
 

@@ -9,7 +9,7 @@ import ./helpers/desks {
   Desk, Interruption, desk_with_closed_request, desk_with_intended_sizes, desk_with_long_sleeve,
   desk_with_pass, refusal_for_change,
 }
-import ./helpers/page_calls { closing, grading_both, issuing, reopening }
+import ./helpers/page_calls { closing, grading_both, issuing, reopening, revising }
 import ./helpers/screens { type_intended }
 import ./helpers/sleeves { edit_details, row_counts, sleeve }
 
@@ -218,6 +218,26 @@ test "every press is refused after a change, until the programmer has seen it"
   })
 }
 
+test "renamed sizes go by the names that the programmer saw, until the latest is shown"
+    with scenarios, test_tabs {
+  play(() => {
+    desk = desk_with_intended_sizes()
+    tab = desk.pia.open_tab("/requests/1/grade")
+    for size in ["S", "L"] { tab.click("Grade {size}") }
+    edit_details(desk.raj, desk.medium, sleeve("Medium"))
+    edit_details(desk.raj, desk.large, sleeve("Large"))
+    wait(15s)
+    expect tab.has_text(
+      css(".alert"),
+      "There's been a change to size M and size L, which isn't shown yet.",
+    )
+    tab.click(press)
+    expect tab.is_visible(refusal_for_change("size M and size L"))
+    tab.click("Show the latest")
+    expect summary(tab) == ["S: version 2, 92 × 188", "Large: version 2, 108 × 236"]
+  })
+}
+
 test "a change to a size that isn't picked is shown, and stops nothing" with scenarios, test_tabs {
   play(() => {
     desk = desk_with_closed_request()
@@ -295,6 +315,21 @@ test "a row that takes in a colleague's grading keeps what was typed, and forget
     expect tab.is_checked("188 rows for S")
     tab.click("Grade S")
     expect summary(tab) == ["S: stays at version 2"]
+  })
+}
+
+test "a row that takes in a colleague's revision forgets the stitches that were chosen"
+    with scenarios, test_tabs {
+  play(() => {
+    desk = desk_with_intended_sizes()
+    tab = desk.pia.open_tab("/requests/1/grade")
+    tab.click("100 stitches for S")
+    expect summary(tab) == ["S: version 2, 100 × 188"]
+    tab.click("Grade S")
+    _ = desk.raj.send(revising(desk.small, 1, 212, stitches: 92))
+    wait(15s)
+    tab.click("Grade S")
+    expect summary(tab) == ["S: version 3, 92 × 188"]
   })
 }
 

@@ -1,10 +1,11 @@
-import test_tabs { BrowserTab, css }
+import test_tabs { css }
 import server/scenarios { TestClient, anonymous, kill, start }
 import ./main { play }
 import ./requests
 import ./helpers/accounts { checker, programmer }
 import ./helpers/page_calls { reporting, withdrawing }
 import ./helpers/races { Lag, race }
+import ./helpers/screens { type_count }
 import ./helpers/sleeves { add_sleeve, edit_details, sleeve }
 
 test "only a programmer adds a panel, and a visitor sees none" with scenarios {
@@ -59,12 +60,6 @@ test "a panel keeps its name through a change of yarn, which a late edit doesn't
       and e.code == "changed_elsewhere"
     expect pia.send(Server.panels.one(id)).details == cotton
   })
-}
-
-fn type_count(tab: BrowserTab, units: Str, total: Int, repeat: Int, edge: Int) {
-  tab.type("Total {units}", "{total}")
-  tab.type("Repeat, in {units}", "{repeat}")
-  tab.type("Edge {units}, in all", "{edge}")
 }
 
 test "a programmer adds a panel, once its counts fit the pattern" with scenarios, test_tabs {

@@ -175,3 +175,23 @@ test "of a grading and a reopening that arrive at once, only one is taken" (lags
       == if winner == 0 { ([188, 212, 200], :closed) } else { ([212, 200], :to_correct) }
   })
 }
+
+// ## Both
+
+test "a screen gives both reasons with their links, and a refusal only the later request"
+    with scenarios, test_tabs {
+  play(() => {
+    desk = with_small_passed()
+    desk.grade_small(37.0, 46.5, 188)
+    expect desk.cy.send(passing(desk.small, spot_on(3, 47.0, width: 37.0))) == 5
+    later = "Request 5 came later for this panel, so this one can't be reopened."
+    tab = desk.di.open_tab("/requests/4")
+    expect not tab.is_visible("Reopen it with a later sample")
+    expect tab.texts(css(".alert")) == ["Version 1 was knitted and passed.", later, graded_since]
+    expect tab.texts(css(".alert a")) == ["Request 5", "Report the sample afresh."]
+    expect tab.attribute("Request 5", "href") == "/requests/5"
+    expect tab.attribute("Report the sample afresh.", "href") == "/panels/{desk.small}/report"
+    expect desk.di.send(reopening(desk.di, 3, 50.0, width: 37.0, request: 4)) fails e
+      and e.message == later
+  })
+}

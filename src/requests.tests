@@ -3,11 +3,13 @@ import calls { Seen }
 import test_tabs { css }
 import server/saved_state
 import server/scenarios { TestClient, wait }
+import ../share/panel_details { Details }
+import ../share/samples { Dimensions }
 import ./checking
 import ./desk
 import ./main { play }
 import ./helpers/accounts { checker, programmer }
-import ./helpers/desks { Desk, desk_with_long_sleeve }
+import ./helpers/desks { Desk, desk_with_intended_sizes, desk_with_long_sleeve }
 import ./helpers/forced_states { force_details, with_long_request, with_older_request }
 import ./helpers/page_calls {
   closing, issuing, remeasuring, reopening, reporting, revising, sending_back, withdrawing,
@@ -44,6 +46,24 @@ test "a checker finds a panel and reports its sample" with scenarios, test_tabs 
       "2.0 cm too narrow and 4.0 cm too long: 38.0 × 53.0 cm against 40.0 × 49.0 cm, ±1.0 cm",
       "Washed once",
     ]
+  })
+}
+
+test "a checker is offered twelve panels at most, and told how many more there are"
+    with scenarios, test_tabs {
+  play(() => {
+    desk = desk_with_intended_sizes()
+    for size in 1..=11 {
+      _ = add_sleeve(desk.pia, Details { ..sleeve("{size}"), style: "Guernsey" })
+    }
+
+    (tab, offered) = (desk.cy.open_tab("/"), css("[role=option] > span"))
+    tab.click("Report a sample")
+    expect tab.count(offered) == 12 and tab.is_visible("Keep typing to find one of the other 2.")
+    tab.type("Find a panel", "aran")
+    wait(1s)
+    expect tab.texts(offered) == ["Aran · Sleeve · L", "Aran · Sleeve · M", "Aran · Sleeve · S"]
+    expect not tab.has_text(css(".picker"), "Keep typing")
   })
 }
 
@@ -204,6 +224,26 @@ test "a programmer sees the choices on either side, and issues one" with scenari
     wait(45s)
     expect tab.is_visible("pia issued version 2") and tab.is_visible("108 stitches × 188 rows")
     expect row_counts(pia, id) == [188, 212]
+  })
+}
+
+test "a scaled count that fits the pattern is marked as exact, and a blank note isn't shown"
+    with scenarios, test_tabs {
+  play(() => {
+    desk = desk_with_intended_sizes()
+    long = sample_of(1, 50.0, width: 37.0, intended: Dimensions { width: 37.0, length: 47.0 })
+    expect desk.cy.send(reporting(desk.small, long, note: "\u{200e}")) == 4
+    tab = desk.pia.open_tab("/requests/4")
+    expect tab.texts(css(".length .sum")) == ["200 rows × 47.0 ÷ 50.0 = 188.0"]
+    expect tab.texts(css(".length :is(.kind, .total strong, .outcome)")) == [
+      "Exact Suggested",
+      "188",
+      "47.0 cm · Spot on",
+      "No change",
+      "200",
+      "50.0 cm · 3.0 cm too long (outside tolerance)",
+    ]
+    expect tab.count(css(".note")) == 0
   })
 }
 

@@ -141,3 +141,20 @@ test "reopening a pass warns of the sizes that were graded from it, until they'r
     expect warnings(desk.cy, desk.small) == []
   })
 }
+
+// ## One after the other
+
+test "a panel only has its current version's warning" with scenarios, test_tabs {
+  play(() => {
+    desk = desk_with_intended_sizes()
+    long = sample_of(1, 53.0, width: 37.0, intended: Dimensions { width: 37.0, length: 46.5 })
+    expect desk.cy.send(reporting(desk.small, long)) == 4
+    _ = desk.pia.send(issuing(desk.pia, 176, stitches: 92, request: 4))
+    desk.withdraw(4)
+    expect warnings(desk.cy, desk.small) == [withdrawal_warning(4)]
+    desk.grade_small(37.0, 46.5, 188)
+    expect warnings(desk.cy, desk.small) == []
+    _ = desk.cy.send(passing(desk.medium))
+    expect warnings(desk.cy, desk.small) == [sampled_again]
+  })
+}

@@ -13,6 +13,13 @@ pub fn tray(tab: BrowserTab, title: Str) -> List<Text> {
   tab.texts(css("[aria-label='{title}'] :is(.badge, b, .summary)"))
 }
 
+// Fills in one direction of a panel's counts.
+pub fn type_count(tab: BrowserTab, units: Str, total: Int, repeat: Int, edge: Int) {
+  tab.type("Total {units}", "{total}")
+  tab.type("Repeat, in {units}", "{repeat}")
+  tab.type("Edge {units}, in all", "{edge}")
+}
+
 pub fn type_size(tab: BrowserTab, kind: Str, width: Str, length: Str) {
   tab.type("{kind} width, cm", width)
   tab.type("{kind} length, cm", length)
