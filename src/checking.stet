@@ -4,6 +4,7 @@ import server/backend { Tx, User }
 import ../share/notes { Note }
 import ../share/samples { Measurement, Sample }
 import ./access
+import ./lookup
 import ./state { Request, State }
 import ./steps { Standing }
 import ./versions
@@ -175,14 +176,14 @@ spec fn has_measurement(db: State, number: Int, knitted: Measurement) -> Bool {
 }
 
 fn check_needs_correcting(db: State, user: User, panel_id: Str, sample: Sample) {
-  _ = access.version(db, user, panel_id, sample.version)
+  _ = lookup.version(db, user, panel_id, sample.version)
   if sample.measured == sample.intended {
     fail calls.invalid("That's exactly the intended size, so there's nothing to correct.")
   }
 }
 
 fn check_none_is_open(db: State, user: User, panel_id: Str) {
-  if access.open_request(db, user, panel_id) is some(number) {
+  if lookup.open_request(db, user, panel_id) is some(number) {
     fail calls.invalid("Request {number} is already open for this panel.")
   }
 }

@@ -5,7 +5,7 @@ import ../share/counts { Total }
 import ../share/notes { Note }
 import ../share/samples { VersionNumber }
 import ../share/scaling
-import ./access
+import ./lookup
 import ./state { State }
 import ./steps { Standing }
 import ./versions
@@ -36,7 +36,7 @@ export mutation issue(
   request = steps.decide(db, tx, user, seen, :issue)
   (panel_id, sample) = (request.panel_id, request.sample)
   versions.check_is_current(db, user, panel_id, sample.version)
-  knitted = access.version(db, user, panel_id, sample.version).program
+  knitted = lookup.version(db, user, panel_id, sample.version).program
   program = scaling.corrected(knitted, sample, stitches, rows)
     else fail calls.invalid("Those counts aren't among the choices for this sample.")
 

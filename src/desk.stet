@@ -4,9 +4,9 @@ import extra/data_table { Query, ServerPage }
 import server/backend { User }
 import ../share/panel_details { Details }
 import ../share/samples { Sample }
-import ./access
 import ./account
 import ./graded { Target }
+import ./lookup
 import ./search { Search }
 import ./state { Request, State }
 import ./workflow { Status }
@@ -26,7 +26,7 @@ pub data RequestRow {
 pub RequestRow is fields.Fields
 
 fn listed(db: State, user: User, number: Int, request: Request) -> RequestRow {
-  panel = access.panel(db, user, request.panel_id)
+  panel = lookup.panel(db, user, request.panel_id)
   RequestRow {
     number,
     panel: panel.details,
@@ -34,7 +34,7 @@ fn listed(db: State, user: User, number: Int, request: Request) -> RequestRow {
     is_open: request.status.is_open(),
     sample: request.sample,
     current: panel.current,
-    changed_by: account.name_of(db, access.last_entry(db, user, number).author_id),
+    changed_by: account.name_of(db, lookup.last_entry(db, user, number).author_id),
     changed_at: request.changed_at,
   }
 }
@@ -46,9 +46,9 @@ const closed_shown = 5
 
 export query trays(user: User, db: State) -> Trays {
   var open =
-    access.open_requests(db, user).map(((number, saved)) => listed(db, user, number, saved))
+    lookup.open_requests(db, user).map(((number, saved)) => listed(db, user, number, saved))
   open.sort_by(row => (row.changed_at, row.number))
-  closed = access.latest_closed(db, user, closed_shown)
+  closed = lookup.latest_closed(db, user, closed_shown)
   Trays {
     to_correct: open.filter(row => row.status is :to_correct),
     to_knit: open.filter(row => row.status is :to_knit),
@@ -60,10 +60,10 @@ export query list(user: User, db: State, query: Query) -> ServerPage<RequestRow>
   ticked = query.filter_values("status")
   statuses = Status.all.filter(status => ticked.is_empty() or ticked.has(status.name))
   wanted =
-    Search(query.search_words(), access.all_panels(db, user).map(((_, panel)) => panel.details))
-  var found = access.all_requests(db, user)
+    Search(query.search_words(), lookup.all_panels(db, user).map(((_, panel)) => panel.details))
+  var found = lookup.all_requests(db, user)
   found.retain(((number, request)) => {
-    title = access.panel(db, user, request.panel_id).details.title()
+    title = lookup.panel(db, user, request.panel_id).details.title()
     statuses.has(request.status) and wanted.matches("#{number} {number} {title}")
   })
 
@@ -77,7 +77,7 @@ export query list(user: User, db: State, query: Query) -> ServerPage<RequestRow>
 
 // Gives the newest first.
 export query of_panel(user: User, db: State, panel_id: Text) -> List<RequestRow> {
-  access.requests_of(db, user, panel_id).map(((number, saved)) => listed(db, user, number, saved))
+  lookup.requests_of(db, user, panel_id).map(((number, saved)) => listed(db, user, number, saved))
 }
 
 // Gives what a new report of this panel starts with.

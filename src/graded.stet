@@ -4,7 +4,7 @@ import server/backend { User }
 import ../share/counts { Program }
 import ../share/panel_details { Details }
 import ../share/samples { Dimensions, Tolerance }
-import ./access
+import ./lookup
 import ./state { State }
 import ./steps
 import ./versions { ShownVersion }
@@ -18,12 +18,12 @@ pub data GradedSize { key panel_id: Text, details: Details, version: ShownVersio
 // Returns the latest version that a request gave each size, smallest size first.
 pub fn sizes_given(db: State, user: User, request: Int) -> List<GradedSize> {
   var latest = Map<Text, Int>()
-  for (panel_id, number) in access.graded_from(db, user, request) { latest[panel_id] = number }
+  for (panel_id, number) in lookup.graded_from(db, user, request) { latest[panel_id] = number }
   latest
     .map((panel_id, number) => GradedSize {
       panel_id,
-      details: access.panel(db, user, panel_id).details,
-      version: versions.shown(db, number, access.version(db, user, panel_id, number)),
+      details: lookup.panel(db, user, panel_id).details,
+      version: versions.shown(db, number, lookup.version(db, user, panel_id, number)),
     })
     .sorted_by(size => size_order(size.version.program, size.details))
 }
@@ -31,11 +31,11 @@ pub fn sizes_given(db: State, user: User, request: Int) -> List<GradedSize> {
 // Whether a panel's current version was graded from a size that has been sampled again since, and
 // hasn't been passed itself.
 pub fn is_overtaken(db: State, user: User, panel_id: Str) -> Bool {
-  current = access.panel(db, user, panel_id).current
-  :graded(grade) = access.version(db, user, panel_id, current).origin else return false
-  if access.passed_by(db, user, panel_id) is not none { return false }
+  current = lookup.panel(db, user, panel_id).current
+  :graded(grade) = lookup.version(db, user, panel_id, current).origin else return false
+  if lookup.passed_by(db, user, panel_id) is not none { return false }
   number = grade.basis.request
-  request = access.request(db, user, number)
+  request = lookup.request(db, user, number)
 
   // It was closed then, so any step since began with a reopening.
   request.revision != grade.basis.revision
@@ -47,9 +47,9 @@ pub data Target { intended: Dimensions, tolerance: Tolerance }
 // Returns the size that a panel was last meant to be, by a request or by a graded version. Each
 // step names the version that was current, which tells what came first even if the clock doesn't.
 pub fn latest_target(db: State, user: User, panel_id: Str) -> Target? {
-  last_graded = access.last_graded(db, user, panel_id)
-  for (number, request) in access.requests_of(db, user, panel_id) {
-    if last_graded is some((version, _)) and access.last_entry(db, user, number).current < version {
+  last_graded = lookup.last_graded(db, user, panel_id)
+  for (number, request) in lookup.requests_of(db, user, panel_id) {
+    if last_graded is some((version, _)) and lookup.last_entry(db, user, number).current < version {
       continue
     }
 

@@ -8,6 +8,7 @@ import ../share/samples { Dimensions }
 import ../share/scaling
 import ./access
 import ./graded
+import ./lookup
 import ./rules
 import ./state { Basis, Grade, Origin, Request, State }
 import ./steps
@@ -20,12 +21,12 @@ pub data PanelStanding { id: Text, details: Details, current: Int, steps: Int, e
 fn standing(db: State, user: User, id: Str) -> PanelStanding {
   claim if succeeds { result.id == id and is_as_seen(db, result) }
 
-  panel = access.panel(db, user, id)
+  panel = lookup.panel(db, user, id)
   PanelStanding {
     id,
     details: panel.details,
     current: panel.current,
-    steps: access.steps_taken(db, user, id),
+    steps: lookup.steps_taken(db, user, id),
     edits: db.changes.count_under(id),
   }
 }
@@ -44,11 +45,11 @@ pub data Sheet { basis: Basis, sampled: PanelStanding, refusal: Text?, sizes: Li
 
 export query sheet(user: User, db: State, number: Int) -> Sheet {
   access.check_does(user, :programming)
-  request = access.request(db, user, number)
+  request = lookup.request(db, user, number)
   (basis, sampled) = (basis_of(db, user, number, request), standing(db, user, request.panel_id))
-  sizes = access.other_sizes(db, user, request.panel_id).map(id => OtherSize {
+  sizes = lookup.other_sizes(db, user, request.panel_id).map(id => OtherSize {
     standing: standing(db, user, id),
-    program: access.current_program(db, user, id),
+    program: lookup.current_program(db, user, id),
     intended: graded.latest_target(db, user, id)?.intended,
     refusal: size_refusal(db, user, id, sampled.details, basis.knitted),
   })
@@ -66,7 +67,7 @@ fn basis_of(db: State, user: User, number: Int, request: Request) -> Basis {
     request: number,
     revision: request.revision,
     sample: request.sample,
-    knitted: access.version(db, user, request.panel_id, request.sample.version).program,
+    knitted: lookup.version(db, user, request.panel_id, request.sample.version).program,
   }
 }
 
@@ -76,7 +77,7 @@ fn refusal(db: State, user: User, number: Int, request: Request) -> Text? {
     return "Request {number} isn't closed, so it has no passed sample to grade from."
   }
 
-  (panel, passed) = (access.panel(db, user, request.panel_id), request.sample.version)
+  (panel, passed) = (lookup.panel(db, user, request.panel_id), request.sample.version)
   if panel.current != passed {
     return "Version {passed} was passed, but version {panel.current} has replaced it."
   }
@@ -85,7 +86,7 @@ fn refusal(db: State, user: User, number: Int, request: Request) -> Text? {
     return "Request {later} came later for this panel, so this one can't be graded from."
   }
 
-  if access.first_change_since(db, user, request) is some(change)
+  if lookup.first_change_since(db, user, request) is some(change)
       and not change.was.has_yarn_of(panel.details) {
     return "This panel's yarn has changed since request {number} was reported."
   }
@@ -103,16 +104,16 @@ fn size_refusal(db: State, user: User, id: Str, sampled: Details, knitted: Progr
       and rules.is_unsampled(db, id, panel.current)
   }
 
-  if not access.panel(db, user, id).details.has_yarn_of(sampled) {
+  if not lookup.panel(db, user, id).details.has_yarn_of(sampled) {
     return "Its yarn differs from the sample's."
   }
 
-  if not access.current_program(db, user, id).has_repeats_of(knitted) {
+  if not lookup.current_program(db, user, id).has_repeats_of(knitted) {
     return "Its stitch or row repeat differs from the sample's."
   }
 
-  if access.open_request(db, user, id) is some(open) { return "Request {open} is open for it." }
-  "Request {try access.passed_by(db, user, id)} passed its current version."
+  if lookup.open_request(db, user, id) is some(open) { return "Request {open} is open for it." }
+  "Request {try lookup.passed_by(db, user, id)} passed its current version."
 }
 
 // A request and its own panel, as the programmer saw them.
@@ -154,7 +155,7 @@ export mutation issue(
 
   access.permit(tx, :programming)
   if picks.is_empty() { fail calls.invalid("Pick a size first.") }
-  request = access.request(db, user, seen.number)
+  request = lookup.request(db, user, seen.number)
   check_unchanged(db, user, request, seen, picks)
   if refusal(db, user, seen.number, request) is some(reason) { fail calls.invalid(reason) }
 
@@ -348,7 +349,7 @@ fn checked(db: State, user: User, sampled_id: Str, basis: Basis, pick: Pick) -> 
 
   id = pick.seen.id
   (details, sampled) =
-    (access.panel(db, user, id).details, access.panel(db, user, sampled_id).details)
+    (lookup.panel(db, user, id).details, lookup.panel(db, user, sampled_id).details)
   if id == sampled_id or not details.is_size_of(sampled) {
     fail calls.invalid("{details.title()} isn't another size of {sampled.title()}.")
   }
@@ -357,7 +358,7 @@ fn checked(db: State, user: User, sampled_id: Str, basis: Basis, pick: Pick) -> 
     fail calls.invalid("Size {details.size} can't be graded. {reason}")
   }
 
-  replaces = access.current_program(db, user, id)
+  replaces = lookup.current_program(db, user, id)
   program = scaling.graded(
     basis.knitted, basis.sample, replaces, pick.intended, pick.stitches, pick.rows,
   ) else fail calls.invalid("Those counts aren't among the choices for size {details.size}.")

@@ -166,8 +166,8 @@ test "nothing is graded from a request that isn't closed" with scenarios {
 test "a request that's older than the record of changes goes by the earliest yarn on record" {
   var db = with_older_request()
   user = backend.fake_user("ann")
-  request = Request { ..access.request(db, user, 1), status: :closed }
-  details = access.panel(db, user, "sleeve").details
+  request = Request { ..lookup.request(db, user, 1), status: :closed }
+  details = lookup.panel(db, user, "sleeve").details
   expect refusal(db, user, 1, request) is none
   for yarn in ["Cotton", "Silk", "Lambswool"] {
     force_details(edit db, "sleeve", Details { ..details, yarn })
@@ -177,7 +177,7 @@ test "a request that's older than the record of changes goes by the earliest yar
 
 test "a request's limit of 200 steps doesn't stop a grading, which isn't one" {
   (db, user) = (with_long_request(250), backend.fake_user("ann"))
-  expect refusal(db, user, 1, Request { ..access.request(db, user, 1), status: :closed }) is none
+  expect refusal(db, user, 1, Request { ..lookup.request(db, user, 1), status: :closed }) is none
 }
 
 // ## Issuing

@@ -11,6 +11,7 @@ import ../share/typed_counts { TypedProgram }
 import ./access
 import ./account
 import ./graded
+import ./lookup
 import ./search { Search }
 import ./state { Change, Panel, State, Version }
 import ./versions { ShownVersion }
@@ -20,7 +21,7 @@ pub data PanelRow { key id: Text, details: Details, current: Int, program: Progr
 pub PanelRow is fields.Fields
 
 export query list(user: User, db: State, query: Query) -> ServerPage<PanelRow> {
-  var found = access.all_panels(db, user)
+  var found = lookup.all_panels(db, user)
   wanted = Search(query.search_words(), found.map(((_, panel)) => panel.details))
   found.retain(((_, panel)) => wanted.matches("{panel.details.title()} {panel.details.yarn}"))
   text_order.sort_by(edit found, ((_, panel)) => panel.details.title())
@@ -31,7 +32,7 @@ export query list(user: User, db: State, query: Query) -> ServerPage<PanelRow> {
 }
 
 fn listed(db: State, user: User, id: Str, panel: Panel) -> PanelRow {
-  program = access.version(db, user, id, panel.current).program
+  program = lookup.version(db, user, id, panel.current).program
   PanelRow { id, details: panel.details, current: panel.current, program }
 }
 
@@ -49,14 +50,14 @@ pub data ShownPanel {
 export query one(user: User, db: State, id: Text) -> ShownPanel { shown(db, user, id) }
 
 pub fn shown(db: State, user: User, id: Str) -> ShownPanel {
-  panel = access.panel(db, user, id)
+  panel = lookup.panel(db, user, id)
   ShownPanel {
     id,
     details: panel.details,
-    current: versions.shown(db, panel.current, access.version(db, user, id, panel.current)),
+    current: versions.shown(db, panel.current, lookup.version(db, user, id, panel.current)),
     is_overtaken: graded.is_overtaken(db, user, id),
     withdrawn_request: withdrawn_request(db, user, id, panel.current),
-    versions: access.versions(db, user, id)
+    versions: lookup.versions(db, user, id)
       .map(((number, saved)) => versions.shown(db, number, saved)),
   }
 }
@@ -64,16 +65,16 @@ pub fn shown(db: State, user: User, id: Str) -> ShownPanel {
 // Returns the request that a panel's current version is a correction for, if that has been
 // withdrawn and the version hasn't been passed.
 fn withdrawn_request(db: State, user: User, id: Str, current: Int) -> Int? {
-  :corrected(number) = access.version(db, user, id, current).origin else return none
-  is_withdrawn = access.request(db, user, number).status is :withdrawn
-  if is_withdrawn and access.passed_by(db, user, id) is none { number } else { none }
+  :corrected(number) = lookup.version(db, user, id, current).origin else return none
+  is_withdrawn = lookup.request(db, user, number).status is :withdrawn
+  if is_withdrawn and lookup.passed_by(db, user, id) is none { number } else { none }
 }
 
 pub data ShownChange { was: Details, became: Details, author: Text, at: Moment }
 
 // Gives the newest first. They aren't in `ShownPanel`, since a request's screen loads that too.
 export query changes(user: User, db: State, id: Text) -> List<ShownChange> {
-  access.changes(db, user, id).map(change => {
+  lookup.changes(db, user, id).map(change => {
     Change { was, became, author_id, at } = change
     ShownChange { was, became, author: account.name_of(db, author_id), at }
   })
@@ -113,7 +114,7 @@ export mutation update(
   change: Edit<Details>,
 ) -> Details {
   access.permit(tx, :programming)
-  panel = access.panel(db, user, id)
+  panel = lookup.panel(db, user, id)
   details = change.over(panel.details)
   check_legible(details, panel.details)
   is_renamed = details.labels() != panel.details.labels()

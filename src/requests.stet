@@ -7,6 +7,7 @@ import ../share/samples { Sample }
 import ./access
 import ./account
 import ./graded { GradedSize }
+import ./lookup
 import ./panels { ShownPanel }
 import ./state { Comment, Entry, Request, State }
 import ./steps { Standing }
@@ -53,8 +54,8 @@ pub data ShownRequest {
 }
 
 export query one(user: User, db: State, number: Int) -> ShownRequest {
-  request = access.request(db, user, number)
-  knitted = access.version(db, user, request.panel_id, request.sample.version)
+  request = lookup.request(db, user, number)
+  knitted = lookup.version(db, user, request.panel_id, request.sample.version)
   ShownRequest {
     standing: steps.standing(db, user, number),
     status: request.status,
@@ -77,16 +78,16 @@ export query one(user: User, db: State, number: Int) -> ShownRequest {
 
 // Returns none while the panel has the style, name and size that it had then.
 fn former_title(db: State, user: User, request: Request) -> FormerTitle? {
-  next = try access.first_change_since(db, user, request)
-  if next.was.labels() == access.panel(db, user, request.panel_id).details.labels() { return none }
+  next = try lookup.first_change_since(db, user, request)
+  if next.was.labels() == lookup.panel(db, user, request.panel_id).details.labels() { return none }
   title = next.was.title()
   if request.changes_before is none { :earliest_known(title) } else { :reported_as(title) }
 }
 
 fn shown_history(db: State, user: User, number: Int) -> List<ShownEntry> {
-  comments = access.comments(db, user, number)
+  comments = lookup.comments(db, user, number)
   var history = List<ShownEntry>()
-  for i, entry in access.history(db, user, number) {
+  for i, entry in lookup.history(db, user, number) {
     Entry { step, sample, current, note, author_id, at } = entry
     replies = comments.filter(it => it.revision == i + 1).map(it => shown_comment(db, it))
     author = account.name_of(db, author_id)
@@ -108,7 +109,7 @@ fn comment_limit_reached(db: State, number: Int) -> Text? {
 // Anyone at the desk may comment. That isn't a step, so it doesn't stop someone who is deciding.
 export mutation comment(user: User, edit db: State, edit tx: Tx, number: Int, note: Note) {
   access.check_signed_in(tx)
-  revision = access.request(db, user, number).revision
+  revision = lookup.request(db, user, number).revision
   if comment_limit_reached(db, number) is some(reason) { fail calls.invalid(reason) }
   if invisible.is_blank(note) { fail calls.invalid("Write something first.", field: "note") }
   db.comments.insert((number, tx.new_id()), Comment {

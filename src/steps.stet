@@ -7,6 +7,7 @@ import ../share/notes { Note }
 import ../share/samples { Sample }
 import ./access
 import ./account
+import ./lookup
 import ./state { Entry, Request, State }
 import ./workflow { Step }
 
@@ -17,11 +18,11 @@ const most_steps = 200
 pub data Standing { number: Int, revision: Int, current: Int }
 
 pub fn standing(db: State, user: User, number: Int) -> Standing {
-  request = access.request(db, user, number)
+  request = lookup.request(db, user, number)
   Standing {
     number,
     revision: request.revision,
-    current: access.panel(db, user, request.panel_id).current,
+    current: lookup.panel(db, user, request.panel_id).current,
   }
 }
 
@@ -48,7 +49,7 @@ pub fn decide(db: State, tx: Tx, user: User, seen: Seen<Standing>, step: Step) -
 
   access.permit(tx, step.job)
   number = seen.value.number
-  request = access.request(db, user, number)
+  request = lookup.request(db, user, number)
   if refusal(db, user, number, request, step) is some(reason) { fail calls.invalid(reason) }
   seen.check_unchanged(standing(db, user, number))
   request
@@ -89,7 +90,7 @@ pub fn limit_reached(request: Request) -> Text? {
 // Returns the later request that keeps a closed one from being reopened.
 pub fn superseded_by(db: State, user: User, number: Int, request: Request) -> Int? {
   if request.status is not :closed { return none }
-  latest = try access.latest_request(db, user, request.panel_id)
+  latest = try lookup.latest_request(db, user, request.panel_id)
   if latest > number { latest } else { none }
 }
 
@@ -97,11 +98,11 @@ pub fn superseded_by(db: State, user: User, number: Int, request: Request) -> In
 // current then.
 pub fn is_graded_since(db: State, user: User, request: Request) -> Bool {
   request.status is :closed
-    and access.is_graded_after(db, user, request.panel_id, request.sample.version)
+    and lookup.is_graded_after(db, user, request.panel_id, request.sample.version)
 }
 
 fn whose_turn(db: State, user: User, number: Int, request: Request) -> Text {
-  last = access.last_entry(db, user, number)
+  last = lookup.last_entry(db, user, number)
   author = account.name_of(db, last.author_id)
   match request.status {
     :to_correct => "{author} has sent this request to the programmers, who haven't answered yet."
@@ -122,7 +123,7 @@ pub fn record(
   sample: Sample,
   note: Note,
 ) {
-  current = access.panel(db, user, request.panel_id).current
+  current = lookup.panel(db, user, request.panel_id).current
   db.save_step(
     number,
     Request {

@@ -8,6 +8,7 @@ import ../share/samples { VersionNumber }
 import ../share/typed_counts { TypedCount, TypedProgram }
 import ./access
 import ./account
+import ./lookup
 import ./state { Origin, Panel, State, Version }
 
 pub data ShownVersion {
@@ -31,7 +32,7 @@ pub fn shown(db: State, number: Int, version: Version) -> ShownVersion {
 }
 
 export query one(user: User, db: State, panel_id: Text, number: Int) -> ShownVersion {
-  shown(db, number, access.version(db, user, panel_id, number))
+  shown(db, number, lookup.version(db, user, panel_id, number))
 }
 
 // Issues a version by hand. `follows` is the one that the programmer started from.
@@ -79,10 +80,10 @@ spec fn is_as_typed(count: Count, typed: TypedCount) -> Bool {
 
 // This is what stops the second of two programmers who both started from one version.
 pub fn check_is_current(db: State, user: User, panel_id: Str, number: VersionNumber) {
-  _ = access.version(db, user, panel_id, number)
-  current = access.panel(db, user, panel_id).current
+  _ = lookup.version(db, user, panel_id, number)
+  current = lookup.panel(db, user, panel_id).current
   if number == current { return }
-  author = account.name_of(db, access.version(db, user, panel_id, current).author_id)
+  author = account.name_of(db, lookup.version(db, user, panel_id, current).author_id)
   fail calls.invalid("{author} has issued version {current}, so version {number} is out of date.")
 }
 
@@ -96,8 +97,8 @@ pub fn add_successor(
   origin: Origin,
   note: Note,
 ) -> VersionNumber {
-  panel = access.panel(db, user, panel_id)
-  if program == access.version(db, user, panel_id, panel.current).program {
+  panel = lookup.panel(db, user, panel_id)
+  if program == lookup.version(db, user, panel_id, panel.current).program {
     fail calls.invalid("Those are the same counts as version {panel.current}.")
   }
 

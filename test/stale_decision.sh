@@ -12,11 +12,11 @@ expect_refused() {
 
 export mutation drop(user: User, edit db: State, edit tx: Tx, number: Int, note: Note) {
   access.permit(tx, :checking)
-  request = access.request(db, user, number)
+  request = lookup.request(db, user, number)
   if not request.status.is_open() { fail calls.invalid("It has ended.") }
   steps.check_has_reason(note, "Say why.")
   (revision, sample) = (request.revision + 1, request.sample)
-  current = access.panel(db, user, request.panel_id).current
+  current = lookup.panel(db, user, request.panel_id).current
   withdrawn = Request { ..request, status: :withdrawn, revision, changed_at: tx.now }
   entry = state.Entry { step: :withdraw, sample, current, note, author_id: tx.user_id, at: tx.now }
   $1
