@@ -31,8 +31,7 @@ pub fn sizes_given(db: State, user: User, request: Int) -> List<GradedSize> {
 // Whether a panel's current version was graded from a size that has been sampled again since, and
 // hasn't been passed itself.
 pub fn is_overtaken(db: State, user: User, panel_id: Str) -> Bool {
-  current = lookup.panel(db, user, panel_id).current
-  :graded(grade) = lookup.version(db, user, panel_id, current).origin else return false
+  :graded(grade) = lookup.current_version(db, user, panel_id).origin else return false
   if lookup.passed_by(db, user, panel_id) is not none { return false }
   number = grade.basis.request
   request = lookup.request(db, user, number)

@@ -39,8 +39,12 @@ pub fn version(db: State, _user: User, panel_id: Str, number: Int) -> Version {
     else fail calls.not_found("That panel has no version {number}.")
 }
 
+pub fn current_version(db: State, user: User, panel_id: Str) -> Version {
+  version(db, user, panel_id, panel(db, user, panel_id).current)
+}
+
 pub fn current_program(db: State, user: User, panel_id: Str) -> Program {
-  version(db, user, panel_id, panel(db, user, panel_id).current).program
+  current_version(db, user, panel_id).program
 }
 
 // Returns a panel's versions with their numbers, newest first.
@@ -48,21 +52,20 @@ pub fn versions(db: State, _user: User, panel_id: Str) -> List<(Int, Version)> {
   db.versions.all().under(panel_id).reversed().map(row => (row.key().1, row.value()))
 }
 
-// Returns the number and grade of a panel's newest graded version.
-pub fn last_graded(db: State, _user: User, panel_id: Str) -> (Int, Grade)? {
-  for row in db.versions.all().under(panel_id).reversed() {
+// Returns the number and grade of a panel's newest graded version, of those that come `after` one.
+pub fn last_graded(db: State, _user: User, panel_id: Str, after: Int = 0) -> (Int, Grade)? {
+  // The rule on reopening past a grading is proved from this.
+  claim if result is none {
+    every number: Int {
+      number <= after or db.versions.row((panel_id, number))?.origin is not some(:graded(_))
+    }
+  }
+
+  for row in db.versions.all().under(panel_id).after((panel_id, after)).reversed() {
     if row.value().origin is :graded(grade) { return (row.key().1, grade) }
   }
 
   none
-}
-
-// Whether any of a panel's versions that came after this one was graded.
-pub fn is_graded_after(db: State, _user: User, panel_id: Str, number: Int) -> Bool {
-  db.versions.all()
-    .under(panel_id)
-    .to_list()
-    .any(((key, saved)) => key.1 > number and saved.origin is :graded(_))
 }
 
 // Returns the panel and number of each version that was graded from a request, in that order.

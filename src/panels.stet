@@ -32,7 +32,7 @@ export query list(user: User, db: State, query: Query) -> ServerPage<PanelRow> {
 }
 
 fn listed(db: State, user: User, id: Str, panel: Panel) -> PanelRow {
-  program = lookup.version(db, user, id, panel.current).program
+  program = lookup.current_program(db, user, id)
   PanelRow { id, details: panel.details, current: panel.current, program }
 }
 
@@ -54,9 +54,9 @@ pub fn shown(db: State, user: User, id: Str) -> ShownPanel {
   ShownPanel {
     id,
     details: panel.details,
-    current: versions.shown(db, panel.current, lookup.version(db, user, id, panel.current)),
+    current: versions.shown(db, panel.current, lookup.current_version(db, user, id)),
     is_overtaken: graded.is_overtaken(db, user, id),
-    withdrawn_request: withdrawn_request(db, user, id, panel.current),
+    withdrawn_request: withdrawn_request(db, user, id),
     versions: lookup.versions(db, user, id)
       .map(((number, saved)) => versions.shown(db, number, saved)),
   }
@@ -64,8 +64,8 @@ pub fn shown(db: State, user: User, id: Str) -> ShownPanel {
 
 // Returns the request that a panel's current version is a correction for, if that has been
 // withdrawn and the version hasn't been passed.
-fn withdrawn_request(db: State, user: User, id: Str, current: Int) -> Int? {
-  :corrected(number) = lookup.version(db, user, id, current).origin else return none
+fn withdrawn_request(db: State, user: User, id: Str) -> Int? {
+  :corrected(number) = lookup.current_version(db, user, id).origin else return none
   is_withdrawn = lookup.request(db, user, number).status is :withdrawn
   if is_withdrawn and lookup.passed_by(db, user, id) is none { number } else { none }
 }

@@ -98,7 +98,7 @@ pub fn superseded_by(db: State, user: User, number: Int, request: Request) -> In
 // current then.
 pub fn is_graded_since(db: State, user: User, request: Request) -> Bool {
   request.status is :closed
-    and lookup.is_graded_after(db, user, request.panel_id, request.sample.version)
+    and lookup.last_graded(db, user, request.panel_id, after: request.sample.version) is not none
 }
 
 fn whose_turn(db: State, user: User, number: Int, request: Request) -> Text {

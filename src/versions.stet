@@ -83,7 +83,7 @@ pub fn check_is_current(db: State, user: User, panel_id: Str, number: VersionNum
   _ = lookup.version(db, user, panel_id, number)
   current = lookup.panel(db, user, panel_id).current
   if number == current { return }
-  author = account.name_of(db, lookup.version(db, user, panel_id, current).author_id)
+  author = account.name_of(db, lookup.current_version(db, user, panel_id).author_id)
   fail calls.invalid("{author} has issued version {current}, so version {number} is out of date.")
 }
 
@@ -98,7 +98,7 @@ pub fn add_successor(
   note: Note,
 ) -> VersionNumber {
   panel = lookup.panel(db, user, panel_id)
-  if program == lookup.version(db, user, panel_id, panel.current).program {
+  if program == lookup.current_program(db, user, panel_id) {
     fail calls.invalid("Those are the same counts as version {panel.current}.")
   }
 
