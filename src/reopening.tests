@@ -119,8 +119,8 @@ test "the refusal names the panel's highest request that wasn't withdrawn" with 
     expect desk.di.send(reporting(desk.large)) == 5
     expect desk.di.send(reopening(desk.di, 3, 52.0)) fails e
       and e.message == "Request 3 came later for this panel, so this one can't be reopened."
-    expect [1, 2, 3, 4, 5].map(number => desk.di.send(Server.requests.one(number)).superseded_by)
-      == [3, 3, none, none, none]
+    expect [1, 2, 3, 4, 5].map(number => desk.di.send(Server.requests.one(number)).obstacles)
+      == [[:later_request(3)], [:later_request(3)], [], [], []]
   })
 }
 

@@ -3,6 +3,7 @@ import calls
 import server/backend { Tx, User }
 import ../share/invisible
 import ../share/notes { Note }
+import ../share/obstacles { Obstacle }
 import ../share/samples { Sample }
 import ./access
 import ./account
@@ -34,7 +35,7 @@ pub data ShownEntry {
 pub type FormerTitle = reported_as(Text) | earliest_known(Text)
 
 // `knitted` is the version that the sample is of, `allowed` has the steps that this user can take
-// now, and `history` is oldest first. `superseded_by` and `is_graded_since` each keep it from being
+// now, and `history` is oldest first. `obstacles` keep it from being
 // reopened. `step_limit` and `comment_limit` say so once it has reached either.
 pub data ShownRequest {
   standing: Standing,
@@ -45,8 +46,7 @@ pub data ShownRequest {
   knitted: ShownVersion,
   allowed: List<Step>,
   offers_grading: Bool,
-  superseded_by: Int?,
-  is_graded_since: Bool,
+  obstacles: List<Obstacle>,
   step_limit: Text?,
   comment_limit: Text?,
   graded: List<GradedSize>,
@@ -67,8 +67,7 @@ export query one(user: User, db: State, number: Int) -> ShownRequest {
       step => access.does(user, step.job) and steps.refusal(db, user, number, request, step) is none
     ),
     offers_grading: request.status is :closed and access.does(user, :programming),
-    superseded_by: steps.superseded_by(db, user, number, request),
-    is_graded_since: steps.is_graded_since(db, user, request),
+    obstacles: steps.obstacles_to_reopening(db, user, number, request),
     step_limit: steps.limit_reached(request),
     comment_limit: comment_limit_reached(db, number),
     graded: graded.sizes_given(db, user, number),

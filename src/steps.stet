@@ -4,6 +4,7 @@ import calls { Seen }
 import server/backend { Tx, User }
 import ../share/invisible
 import ../share/notes { Note }
+import ../share/obstacles { Obstacle }
 import ../share/samples { Sample }
 import ./access
 import ./account
@@ -63,12 +64,8 @@ pub fn refusal(db: State, user: User, number: Int, request: Request, step: Step)
   }
 
   if not step.may_follow(request.status) { return whose_turn(db, user, number, request) }
-  if superseded_by(db, user, number, request) is some(later) {
-    return "Request {later} came later for this panel, so this one can't be reopened."
-  }
-
-  if is_graded_since(db, user, request) {
-    return "This panel has been graded since this request was closed, so it can't be reopened. Report the sample afresh."
+  if obstacles_to_reopening(db, user, number, request).first() is some(obstacle) {
+    return obstacle.refusal()
   }
 
   if step is :close | :withdraw { none } else { limit_reached(request) }
@@ -87,18 +84,30 @@ pub fn limit_reached(request: Request) -> Text? {
   "This request has reached its limit of {most_steps} steps, so it {outcome}."
 }
 
-// Returns the later request that keeps a closed one from being reopened.
+// Returns all that keeps a closed request from being reopened. A refusal only gives the first.
+pub fn obstacles_to_reopening(
+  db: State,
+  user: User,
+  number: Int,
+  request: Request,
+) -> List<Obstacle> {
+  var found = List<Obstacle>()
+  if request.status is not :closed { return found }
+  if superseded_by(db, user, number, request) is some(later) { found.push(:later_request(later)) }
+
+  // Its sample is of the version that was current when it was closed.
+  if lookup.last_graded(db, user, request.panel_id, after: request.sample.version) is not none {
+    found.push(:later_grading)
+  }
+
+  found
+}
+
+// Returns the highest later request of a closed one's panel, of those that weren't withdrawn.
 pub fn superseded_by(db: State, user: User, number: Int, request: Request) -> Int? {
   if request.status is not :closed { return none }
   latest = try lookup.latest_request(db, user, request.panel_id)
   if latest > number { latest } else { none }
-}
-
-// Whether a closed request's panel has been graded since. Its sample is of the version that was
-// current then.
-pub fn is_graded_since(db: State, user: User, request: Request) -> Bool {
-  request.status is :closed
-    and lookup.last_graded(db, user, request.panel_id, after: request.sample.version) is not none
 }
 
 fn whose_turn(db: State, user: User, number: Int, request: Request) -> Text {

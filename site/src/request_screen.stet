@@ -1,6 +1,7 @@
 // One request: its latest sample, what can be done about it now, and how it got here.
 import calls
 import icons { Icon }
+import ../../share/obstacles { Obstacle, Wording }
 import ../../share/scaling
 import ../../src/checking
 import ../../src/requests { FormerTitle, ShownRequest }
@@ -110,21 +111,8 @@ view Closed(request: ShownRequest) {
     <Icon name={icons.circle_check}/>
     <span>"Version {request.sample.version} was knitted and passed."</span>
   </p>
-  if request.superseded_by is some(later) {
-    <p class="alert">
-      <span>
-        <a href="/requests/{later}">"Request {later}"</a>
-        " came later for this panel, so this one can't be reopened."
-      </span>
-    </p>
-  }
-  if request.is_graded_since {
-    <p class="alert">
-      <span>
-        "This panel has been graded since this request was closed, so it can't be reopened. "
-        <a href="/panels/{request.panel.id}/report">"Report the sample afresh."</a>
-      </span>
-    </p>
+  for i, obstacle in request.obstacles key i {
+    <ObstacleNotice obstacle={obstacle} panel_id={request.panel.id}/>
   }
   if request.allowed.has(:reopen) {
     <details class="card">
@@ -132,6 +120,16 @@ view Closed(request: ShownRequest) {
       <ResultForm request={request}/>
     </details>
   }
+}
+
+view ObstacleNotice(obstacle: Obstacle, panel_id: Str) {
+  Wording { before, link, after } = obstacle.wording()
+  address: Href = match obstacle {
+    :later_request(number) => "/requests/{number}"
+    :later_grading => "/panels/{panel_id}/report"
+  }
+
+  <p class="alert"><span>{before} <a href={address}>{link}</a> {after}</span></p>
 }
 
 view WithdrawButton(request: ShownRequest) {
