@@ -6,7 +6,6 @@ import ../share/panel_details { Details }
 import ../share/samples { Dimensions, Tolerance }
 import ./lookup
 import ./state { State }
-import ./steps
 import ./versions { ShownVersion }
 
 pub fn size_order(program: Program, details: Details) -> (Int, Int, Text) {
@@ -26,19 +25,6 @@ pub fn sizes_given(db: State, user: User, request: Int) -> List<GradedSize> {
       version: versions.shown(db, number, lookup.version(db, user, panel_id, number)),
     })
     .sorted_by(size => size_order(size.version.program, size.details))
-}
-
-// Whether a panel's current version was graded from a size that has been sampled again since, and
-// hasn't been passed itself.
-pub fn is_overtaken(db: State, user: User, panel_id: Str) -> Bool {
-  :graded(grade) = lookup.current_version(db, user, panel_id).origin else return false
-  if lookup.passed_by(db, user, panel_id) is not none { return false }
-  number = grade.basis.request
-  request = lookup.request(db, user, number)
-
-  // It was closed then, so any step since began with a reopening.
-  request.revision != grade.basis.revision
-    or steps.superseded_by(db, user, number, request) is not none
 }
 
 pub data Target { intended: Dimensions, tolerance: Tolerance }

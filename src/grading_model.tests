@@ -316,7 +316,7 @@ fn Model.perform(edit self, desk: Desk, action: Action) {
 fn screens(desk: Desk, requests: Int) -> List<Text> {
   var lines = List<Text>()
   for id in Fit.all.map(fit => id_of(desk, fit)) {
-    warns = desk.cy.send(Server.panels.one(id)).is_overtaken
+    warns = desk.cy.send(Server.panels.one(id)).warning == :source_sampled_again
     intended = desk.cy.send(Server.desk.target_of(id))?.intended.length.units
     lines.push(panel_line(row_counts(desk.cy, id).reversed(), warns, intended))
   }

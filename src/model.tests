@@ -318,7 +318,8 @@ test "a sleeve warns just while it has an unpassed correction for a withdrawn re
     for action in rounds.flat_map(round => round.actions()) {
       call = model.call_for(action)
       expect was_accepted(factory.send(call)) == model.apply(call)
-      expect cy.send(Server.panels.one(id)).withdrawn_request == model.warns_of()
+      expect cy.send(Server.panels.one(id)).warning
+        == if model.warns_of() is some(number) { some(:request_withdrawn(number)) } else { none }
     }
 
     expect warnings(cy, id)

@@ -10,11 +10,11 @@ import ../share/panel_details { Details }
 import ../share/typed_counts { TypedProgram }
 import ./access
 import ./account
-import ./graded
 import ./lookup
 import ./search { Search }
 import ./state { Change, Panel, State, Version }
 import ./versions { ShownVersion }
+import ./warnings { Warning }
 
 pub data PanelRow { key id: Text, details: Details, current: Int, program: Program }
 
@@ -36,14 +36,12 @@ fn listed(db: State, user: User, id: Str, panel: Panel) -> PanelRow {
   PanelRow { id, details: panel.details, current: panel.current, program }
 }
 
-// `versions` has them all, newest first. `is_overtaken` warns of a current one that was graded, and
-// `withdrawn_request` of one that's a correction.
+// `versions` has them all, newest first. `warning` is about the current one.
 pub data ShownPanel {
   id: Text,
   details: Details,
   current: ShownVersion,
-  is_overtaken: Bool,
-  withdrawn_request: Int?,
+  warning: Warning?,
   versions: List<ShownVersion>,
 }
 
@@ -55,19 +53,10 @@ pub fn shown(db: State, user: User, id: Str) -> ShownPanel {
     id,
     details: panel.details,
     current: versions.shown(db, panel.current, lookup.current_version(db, user, id)),
-    is_overtaken: graded.is_overtaken(db, user, id),
-    withdrawn_request: withdrawn_request(db, user, id),
+    warning: warnings.of_panel(db, user, id),
     versions: lookup.versions(db, user, id)
       .map(((number, saved)) => versions.shown(db, number, saved)),
   }
-}
-
-// Returns the request that a panel's current version is a correction for, if that has been
-// withdrawn and the version hasn't been passed.
-fn withdrawn_request(db: State, user: User, id: Str) -> Int? {
-  :corrected(number) = lookup.current_version(db, user, id).origin else return none
-  is_withdrawn = lookup.request(db, user, number).status is :withdrawn
-  if is_withdrawn and lookup.passed_by(db, user, id) is none { number } else { none }
 }
 
 pub data ShownChange { was: Details, became: Details, author: Text, at: Moment }

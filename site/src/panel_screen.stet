@@ -13,7 +13,7 @@ import ./graded_versions { GradedFrom }
 import ./layout { Heading, Shell }
 import ./program_cards { ProgramCards, TicketLink }
 import ./status_badge { StatusBadge }
-import ./version_warnings { VersionWarnings }
+import ./version_warning { VersionWarning }
 import ./wording
 
 view PanelScreen(id: Text) at "/panels/{id}" in Shell {
@@ -47,7 +47,7 @@ view PanelScreen(id: Text) at "/panels/{id}" in Shell {
       <h2>"Version {@panel.current.number} is current"</h2>
       <TicketLink panel_id={id} number={@panel.current.number}/>
     </div>
-    <VersionWarnings panel={@panel}/>
+    <VersionWarning warning={@panel.warning}/>
     <ProgramCards program={@panel.current.program}/>
     <GradedFrom version={@panel.current}/>
   </section>

@@ -8,7 +8,7 @@ import ../../src/versions
 import ./graded_versions { GradedFrom }
 import ./layout { Heading, Shell }
 import ./program_cards { ProgramCards }
-import ./version_warnings { VersionWarnings }
+import ./version_warning { VersionWarning }
 
 const blanks: List<Text> = ["Knitted by", "Machine", "Measured width, cm", "Measured length, cm"]
 
@@ -32,7 +32,7 @@ view TicketScreen(id: Text, number: Int) at "/panels/{id}/versions/{number}" in 
         "This is an old version. The current one is {@panel.current.number}."
       </p>
     } else {
-      <VersionWarnings panel={@panel}/>
+      <VersionWarning warning={@panel.warning}/>
     }
     <ProgramCards program={@version.program}/>
     <GradedFrom version={@version}/>
