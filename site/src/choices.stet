@@ -1,14 +1,9 @@
 // The counts that a sample leads to in one direction, with the sum that gave them.
-import icons { Icon }
 import ../../share/counts { Count, Direction, Total }
 import ../../share/scaling { Scaling }
+import ./count_choice { CountRadio, Outcome }
 import ./tape { Tape }
 import ./wording
-
-// The figures may change meanwhile, and what was picked may then not be on offer.
-pub fn chosen_of(offered: Scaling, picked: Total?) -> Total {
-  if picked is some(total) and offered.offers(total) { total } else { offered.suggested() }
-}
 
 // If `chosen` is none, they're only for reading.
 pub view Choices(scaling: Scaling, direction: Direction, chosen: Total?, on.choose: Total) {
@@ -23,14 +18,13 @@ pub view Choices(scaling: Scaling, direction: Direction, chosen: Total?, on.choo
     </legend>
     <div class="options">
       for total in scaling.choices() {
-        // A click on the one that's already selected isn't a change, but it's still a choice.
         <label class="option">
-          <input
-            type="radio"
+          <CountRadio
             name="choice-{direction.name}"
             aria-label={wording.amount(total, direction)}
-            checked={chosen == total}
-            on.click={on.choose(total)}
+            total={total}
+            chosen={chosen}
+            on.choose={on.choose(value)}
           />
           <Choice scaling={scaling} direction={direction} total={total}/>
         </label>
@@ -55,9 +49,8 @@ fn kind(scaling: Scaling, total: Total) -> Str {
 }
 
 view Choice(scaling: Scaling, direction: Direction, total: Total) {
-  expected = scaling.expected(total)
+  excess = scaling.expected(total) - scaling.reading.intended
   change = total - scaling.current.total
-  is_fine = scaling.would_pass(total)
 
   <span class="kind">
     {kind(scaling, total)}
@@ -69,9 +62,5 @@ view Choice(scaling: Scaling, direction: Direction, total: Total) {
     if change == 0 { " (as knitted)" } else { " ({wording.signed(change)})" }
   </span>
   <small>{wording.make_up(Count { ..scaling.current, total }, direction)}</small>
-  <span class="outcome" class.success={is_fine} class.danger={not is_fine}>
-    <Icon name={if is_fine { icons.check } else { icons.x }}/>
-    "{expected} cm · {wording.miss(expected - scaling.reading.intended, direction)}"
-    if not is_fine { <span class="sr-only">" (outside tolerance)"</span> }
-  </span>
+  <Outcome scaling={scaling} total={total} remark=" · {wording.miss(excess, direction)}"/>
 }

@@ -5,7 +5,8 @@ import ../../share/counts { Direction, Total }
 import ../../share/scaling { Scaling }
 import ../../src/correcting
 import ../../src/requests { ShownRequest }
-import ./choices { Choices, chosen_of }
+import ./choices { Choices }
+import ./count_choice { chosen_of }
 import ./layout { NoteField }
 import ./reason_dialog { ReasonDialog }
 import ./request_history { LastNote }

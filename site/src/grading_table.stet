@@ -1,14 +1,13 @@
 // A row for each size that could be graded, with its intended size and the counts that it's
 // offered.
 import fields
-import icons { Icon }
 import extra/data_table
 import ../../share/counts { Direction, Total }
 import ../../share/samples { Cm, Dimensions, Span }
 import ../../share/scaling { Scaling }
 import ../../src/grading { OtherSize, Pick }
 import ../../src/state { Basis }
-import ./choices { chosen_of }
+import ./count_choice { CountRadio, Outcome, chosen_of }
 import ./wording
 
 // What the programmer has entered for one size. Each figure is none until they've typed or chosen
@@ -154,22 +153,16 @@ view Offered(row: SizeRow, direction: Direction, chosen: Total?, on.choose: Tota
   <div class="counts {direction.name}" role="radiogroup" aria-label="{direction.label} of {name}">
     <small class="scaled">"Scaled: {offered.scaled().text().with_commas()}"</small>
     for total in offered.choices() {
-      is_fine = offered.would_pass(total)
-      // A click on the one that's already selected isn't a change, but it's still a choice.
       <label class="count">
-        <input
-          type="radio"
+        <CountRadio
           name="choice-{direction.name}-{row.size.standing.id}"
           aria-label="{wording.amount(total, direction)} for {name}"
-          checked={chosen == total}
-          on.click={on.choose(total)}
+          total={total}
+          chosen={chosen}
+          on.choose={on.choose(value)}
         />
         <b>{total.with_commas()}</b>
-        <span class="outcome" class.success={is_fine} class.danger={not is_fine}>
-          <Icon name={if is_fine { icons.check } else { icons.x }}/>
-          "{offered.expected(total)} cm"
-          if not is_fine { <span class="sr-only">" (outside tolerance)"</span> }
-        </span>
+        <Outcome scaling={offered} total={total}/>
         if total == offered.suggested() { <span class="badge primary">"Suggested"</span> }
         if total == offered.current.total { <span class="badge">"Current"</span> }
       </label>
