@@ -5,10 +5,10 @@ import server/backend { User }
 import ../share/panel_details { Details }
 import ../share/samples { Sample }
 import ./account
-import ./graded { Target }
 import ./lookup
 import ./search { Search }
 import ./state { Request, State }
+import ./targets { Target }
 import ./workflow { Status }
 
 // `changed_by` took its last step, and `current` is its panel's version.
@@ -82,5 +82,5 @@ export query of_panel(user: User, db: State, panel_id: Text) -> List<RequestRow>
 
 // Gives what a new report of this panel starts with.
 export query target_of(user: User, db: State, panel_id: Text) -> Target? {
-  graded.latest_target(db, user, panel_id)
+  targets.latest(db, user, panel_id)
 }

@@ -7,7 +7,7 @@ import ../share/obstacles { Obstacle }
 import ../share/samples { Sample }
 import ./access
 import ./account
-import ./graded { GradedSize }
+import ./grading { GradedSize }
 import ./lookup
 import ./panels { ShownPanel }
 import ./state { Comment, Entry, Request, State }
@@ -70,7 +70,7 @@ export query one(user: User, db: State, number: Int) -> ShownRequest {
     obstacles: steps.obstacles_to_reopening(db, user, number, request),
     step_limit: steps.limit_reached(request),
     comment_limit: comment_limit_reached(db, number),
-    graded: graded.sizes_given(db, user, number),
+    graded: grading.sizes_given(db, user, number),
     history: shown_history(db, user, number),
   }
 }

@@ -1,10 +1,8 @@
-// A panel's latest intended size, which its next report or grading starts with.
 import test_tabs
 import server/backend
 import server/scenarios
 import ../share/samples { Dimensions }
 import ./desk
-import ./graded
 import ./main { play }
 import ./helpers/desks { Desk, desk_with_closed_request, desk_with_long_sleeve }
 import ./helpers/forced_states { with_reopening_past_grading }
@@ -55,6 +53,6 @@ test "a panel's intended size is the latest, from a request or from a graded ver
 }
 
 test "a request that an earlier release reopened past a grading gives the intended size" {
-  target = graded.latest_target(with_reopening_past_grading(), backend.fake_user("ann"), "sleeve")
+  target = latest(with_reopening_past_grading(), backend.fake_user("ann"), "sleeve")
   expect target?.intended == Dimensions { width: 40.0, length: 49.0 }
 }

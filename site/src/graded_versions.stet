@@ -1,6 +1,6 @@
 // Says where a graded version came from, and lists those that came from a request.
 import ../../share/scaling
-import ../../src/graded { GradedSize }
+import ../../src/grading { GradedSize }
 import ../../src/versions { ShownVersion }
 import ./wording
 

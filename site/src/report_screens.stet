@@ -10,9 +10,9 @@ import ../../share/panel_details { Outline }
 import ../../share/samples { Sample }
 import ../../src/checking
 import ../../src/desk
-import ../../src/graded { Target }
 import ../../src/panels
 import ../../src/requests { ShownRequest }
+import ../../src/targets { Target }
 import ./layout { Heading, NoteField, Shell }
 import ./sample_card { SampleCard }
 import ./sample_fields { SampleFields }
