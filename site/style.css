@@ -64,4 +64,3 @@ footer .pass { order: -1 } /* so that it doesn't appear where the other button w
 .sign-in-again[open] { display: grid; gap: 1rem }
 .sign-in-again > .row { order: -1 }
 .sign-in-again::backdrop { background: var(--background) }
-fieldset[name=code] { display: contents }

@@ -1,12 +1,9 @@
-// Joining, signing in, and a user's own account.
+// Signing in, and a user's own account.
 import calls { Edit }
-import error
 import server/backend { Password, Session, User }
 import ../share/invisible
-import ../share/joining { anyone_may_join }
 import ../share/panel_details { label_key }
 import ./access
-import ./account_mail
 import ./roles { Role }
 import ./state { database, State }
 
@@ -50,12 +47,9 @@ export mutation rename(user: User, edit db: State, name: Edit<UserName>) -> User
   new_name
 }
 
-// The page calls this twice: the first call mails a code, and the second brings it. Without that, a
-// stranger could take someone's address, and be given their records by staff who go by it. The
-// function that's passed last runs in the transaction that adds the user. It can refuse them or
-// save rows.
+// People only join by invitation. The page never calls this, but a stranger who does is told why.
 export mutation join(
-  edit session: Session,
+  edit _session: Session,
   name: UserName,
   email: Text,
   password: Password,
@@ -63,13 +57,8 @@ export mutation join(
 ) by anyone {
   safe to repeat
 
-  if not anyone_may_join { fail calls.forbidden("You need an invitation to join.") }
-  account_mail.check_can_send()
-  backend.sign_up_with_code(edit session, email, password, code, database, (draft, user) => {
-    set_name(edit draft.state, user.id, name) catch _ {
-      fail error.bad_request("That name is taken, or can't be read.")
-    }
-  })
+  _ = (name, email, password, code)
+  fail calls.forbidden("You need an invitation to join.")
 }
 
 export mutation sign_in(edit session: Session, email: Text, password: Password) by anyone {

@@ -1,7 +1,5 @@
 import test_tabs
-import server/backend
 import server/scenarios
-import ../share/samples { Dimensions }
 import ./desk
 import ./main { play }
 import ./helpers/desks { Desk, desk_with_closed_request, desk_with_long_sleeve }
