@@ -1,6 +1,6 @@
 // What tells one panel from another. A form shows the message that follows each `where`.
 import unicode
-import ./invisible
+import ./spelling
 
 // `panels.check_legible` asks more of a new one. This has to admit all that's already saved.
 pub type Label = Text
@@ -21,18 +21,16 @@ pub fn Details.title(self) -> Text { "{@style} · {@name} · {@size}" }
 
 // Two panels that have the same key would be mistaken for each other.
 pub fn Details.name_key(self) -> (Text, Text, Text) {
-  (label_key(@style), label_key(@name), label_key(@size))
+  (spelling.key(@style), spelling.key(@name), spelling.key(@size))
 }
 
 pub fn Details.labels(self) -> (Text, Text, Text) { (@style, @name, @size) }
 
 pub fn Details.is_size_of(self, other: Details) -> Bool {
-  label_key(@style) == label_key(other.style) and label_key(@name) == label_key(other.name)
+  spelling.key(@style) == spelling.key(other.style)
+    and spelling.key(@name) == spelling.key(other.name)
 }
 
 pub fn Details.has_yarn_of(self, other: Details) -> Bool {
-  label_key(@yarn) == label_key(other.yarn)
+  spelling.key(@yarn) == spelling.key(other.yarn)
 }
-
-// Leaves out capitals, spacing and invisible characters. People's names are compared by this too.
-pub fn label_key(label: Str) -> Text { unicode.name_key(invisible.removed(label)) }

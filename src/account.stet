@@ -2,7 +2,7 @@
 import calls { Edit }
 import server/backend { Password, Session, User }
 import ../share/invisible
-import ../share/panel_details { label_key }
+import ../share/spelling
 import ./access
 import ./roles { Role }
 import ./state { database, State }
@@ -13,7 +13,7 @@ pub fn name_of(db: State, user_id: Str) -> Text { db.names.get(user_id) else "" 
 
 // Someone who is only invited, or has been disabled, still has their name.
 pub fn is_name_taken(db: State, name: Str) -> Bool {
-  db.names.count_by(it => it.name, label_key(name)) > 0
+  db.names.count_by(it => it.name, spelling.key(name)) > 0
 }
 
 pub fn set_name(edit db: State, user_id: Str, name: UserName) {
@@ -21,7 +21,7 @@ pub fn set_name(edit db: State, user_id: Str, name: UserName) {
     fail calls.invalid(reason, field: "name")
   }
 
-  is_their_own = db.names.get(user_id) is some(own) and label_key(own) == label_key(name)
+  is_their_own = db.names.get(user_id) is some(own) and spelling.key(own) == spelling.key(name)
   if not is_their_own and is_name_taken(db, name) {
     fail calls.invalid("Someone else already has that name.", field: "name")
   }

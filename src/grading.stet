@@ -5,9 +5,10 @@ import extra/text_order
 import server/backend { Tx, User }
 import ../share/counts { Program, Total }
 import ../share/notes { Note }
-import ../share/panel_details { Details, label_key }
+import ../share/panel_details { Details }
 import ../share/samples { Dimensions }
 import ../share/scaling
+import ../share/spelling
 import ./access
 import ./lookup
 import ./rules
@@ -71,7 +72,7 @@ fn refusal(db: State, user: User, number: Int, request: Request) -> Text? {
 fn size_refusal(db: State, user: User, id: Str, sampled: Details, knitted: Program) -> Text? {
   claim if succeeds and result is none {
     db.panels.row(id) is some(panel)
-      and label_key(panel.details.yarn) == label_key(sampled.yarn)
+      and spelling.key(panel.details.yarn) == spelling.key(sampled.yarn)
       and db.versions.row((id, panel.current)) is some(version)
       and version.program.has_repeats_of(knitted)
       and rules.is_unsampled(db, id, panel.current)

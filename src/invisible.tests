@@ -7,7 +7,8 @@ import unicode
 import extra/data_table { Query }
 import server/scenarios { Reply }
 import ../share/invisible
-import ../share/panel_details { Details, label_key }
+import ../share/panel_details { Details }
+import ../share/spelling
 import ./main { play }
 import ./panels
 import ./people
@@ -246,7 +247,7 @@ test "no invisible character is writing, or makes a difference to a name, wherev
     c = Char(code)
     expect invisible.is_blank("{c} {c}") and not invisible.is_blank("{c}x")
     for name in ["{c}Zoë", "Z{c}oë", "Zoë{c}", "Zoe{c}\u{308}"] {
-      expect label_key(name) == label_key("zoë")
+      expect spelling.key(name) == spelling.key("zoë")
     }
   }
 }

@@ -2,8 +2,9 @@
 // and reads only the rows that changed.
 import ../share/counts { Program }
 import ../share/invisible
-import ../share/panel_details { Details, label_key }
+import ../share/panel_details { Details }
 import ../share/scaling
+import ../share/spelling
 import ./roles { Role }
 import ./state { Basis, Entry, State }
 import ./workflow { Step }
@@ -16,8 +17,8 @@ pub fn only_names(before: State, after: State, user_id: Str) -> Bool {
 pub fn keeps_people_apart(before: State, after: State) -> Bool {
   after.names.all_changes(before.names, (_, old_name, new_name) => {
     name = new_name else return true
-    (old_name is some(previous) and label_key(previous) == label_key(name))
-      or after.names.count_by(it => it.name, label_key(name)) == 1
+    (old_name is some(previous) and spelling.key(previous) == spelling.key(name))
+      or after.names.count_by(it => it.name, spelling.key(name)) == 1
   })
 }
 
@@ -174,7 +175,8 @@ pub fn grades_from_passed_samples(before: State, after: State) -> Bool {
       and before.versions.get((request.panel_id, sample.version))?.program == knitted
       and panel.current == sample.version
       and is_latest(before, number, request.panel_id)
-      and label_key((next_change?.was else panel.details).yarn) == label_key(panel.details.yarn)
+      and spelling.key((next_change?.was else panel.details).yarn)
+        == spelling.key(panel.details.yarn)
   })
 }
 
@@ -191,9 +193,9 @@ pub fn grades_like_sizes(before: State, after: State) -> Bool {
     replaced = before.versions.get((panel_id, number - 1))?.program else return false
     Program { stitches, rows } = version.program
     panel_id != sampled_id
-      and label_key(own.style) == label_key(sampled.style)
-      and label_key(own.name) == label_key(sampled.name)
-      and label_key(own.yarn) == label_key(sampled.yarn)
+      and spelling.key(own.style) == spelling.key(sampled.style)
+      and spelling.key(own.name) == spelling.key(sampled.name)
+      and spelling.key(own.yarn) == spelling.key(sampled.yarn)
       and stitches.pattern.repeat == knitted.stitches.pattern.repeat
       and rows.pattern.repeat == knitted.rows.pattern.repeat
       and scaling.graded(knitted, sample, replaced, grade.intended, stitches.total, rows.total)

@@ -5,8 +5,9 @@ import server/saved_state
 import server/store
 import ../share/counts { Program }
 import ../share/notes { Note }
-import ../share/panel_details { Details, label_key }
+import ../share/panel_details { Details }
 import ../share/samples { Dimensions, Sample, VersionNumber }
+import ../share/spelling
 import ./roles { Role }
 import ./rules
 import ./workflow { Status, Step }
@@ -20,9 +21,9 @@ pub data NameIndexes { name: store.Index<Text> }
 pub NameIndexes is store.Indexes<Text, UserName> {
   // With `add_unique`, the server wouldn't start on namesakes that an earlier release let in.
   fn add_keys(edit self, _id: Text, name: UserName) {
-    claim @name.has(label_key(name))
+    claim @name.has(spelling.key(name))
 
-    @name.add(label_key(name))
+    @name.add(spelling.key(name))
   }
 }
 

@@ -38,9 +38,9 @@ spec fn may_succeed(
   db.panels.row(id) is some(panel)
     and db.panels.row(sampled_id) is some(sampled)
     and id != sampled_id
-    and label_key(panel.details.style) == label_key(sampled.details.style)
-    and label_key(panel.details.name) == label_key(sampled.details.name)
-    and label_key(panel.details.yarn) == label_key(sampled.details.yarn)
+    and spelling.key(panel.details.style) == spelling.key(sampled.details.style)
+    and spelling.key(panel.details.name) == spelling.key(sampled.details.name)
+    and spelling.key(panel.details.yarn) == spelling.key(sampled.details.yarn)
     and db.versions.row((id, panel.current))?.program == replaces
     and program.has_repeats_of(basis.knitted)
     and grade.basis == basis
