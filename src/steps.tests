@@ -143,7 +143,7 @@ test "figures that were typed for one sample aren't saved on the next" with scen
   })
 }
 
-test "an overtaken form keeps its typing, and leads to one for the new figures"
+test "a form that's out of date keeps its typing, and leads to one for the new figures"
     with scenarios, test_tabs {
   play(() => {
     Desk { pia, cy, medium, .. } = desk_with_long_sleeve()
@@ -164,21 +164,21 @@ test "an overtaken form keeps its typing, and leads to one for the new figures"
 }
 
 // What the rest of the desk may do to a request that's waiting for the programmers.
-type Interruption = comment | other_length | other_version | same_figures_again | next_round
+type Deed = comment | other_length | other_version | same_figures_again | next_round
 
-fn interrupt(desk: Desk, interruption: Interruption) {
+fn do_meanwhile(desk: Desk, deed: Deed) {
   request = desk.di.send(Server.requests.one(1))
   (sample, current) = (request.sample, request.standing.current)
   length = if sample.measured.length == 53.0 { Span(52.0) } else { Span(53.0) }
-  if interruption is :other_version | :next_round {
+  if deed is :other_version | :next_round {
     _ = desk.pia.send(revising(desk.medium, current, 212 + 12 * current))
   }
 
-  if interruption is :same_figures_again | :next_round {
+  if deed is :same_figures_again | :next_round {
     desk.pia.send(sending_back(desk.pia, "Knit it again"))
   }
 
-  match interruption {
+  match deed {
     :comment => desk.di.send(Server.requests.comment(1, "Was it washed?"))
     :other_length => measure_again(desk.di, sample: sample_of(sample.version, length))
     :other_version => measure_again(desk.di, sample: sample_of(current + 1, length))
@@ -193,12 +193,12 @@ test "new figures are saved just when the request has taken no step since their 
     desk = desk_with_long_sleeve()
     tab = desk.cy.open_tab("/requests/1/measure")
     tab.type("Measured width, cm", "36")
-    interruptions = [each(Interruption.all), each(Interruption.all)]
-    for interruption in interruptions { interrupt(desk, interruption) }
+    deeds = [each(Deed.all), each(Deed.all)]
+    for deed in deeds { do_meanwhile(desk, deed) }
     latest = desk.di.send(Server.requests.one(1)).sample
     if each(true, false) { wait(15s) }  // for the screen to hear of them
     insist_on_saving(tab)
-    is_untouched = interruptions.all(it => it is :comment)
+    is_untouched = deeds.all(it => it is :comment)
     expect desk.di.send(Server.requests.one(1)).sample
       == if is_untouched { sample_of(1, width: 36.0) } else { latest }
   })

@@ -56,7 +56,7 @@ test "three programmers revise one version at once, and only one succeeds" (lags
   })
 }
 
-test "a form that a colleague has overtaken is refused, and offers their version"
+test "a form that's out of date is refused, and offers the colleague's version"
     with scenarios, test_tabs {
   play(() => {
     (pia, raj) = (programmer("pia"), programmer("raj"))

@@ -3,7 +3,7 @@ import router
 import widgets/toasts
 import ../../share/notes { Note }
 import ../../src/grading { OtherSize, SeenRequest, Sheet }
-import ./grading_table { Entry, GradingTable, SizeRow }
+import ./grading_table { GradingTable, RowInput, SizeRow }
 import ./layout { Heading, NoteField, Shell }
 import ./wording
 
@@ -45,15 +45,15 @@ fn listed(sheet: Sheet, id: Str) -> read OtherSize? {
 
 view Grading(latest: Sheet) {
   var shown = latest
-  var entries = Map<Text, Entry>()  // by panel, for those that the programmer has touched
+  var inputs = Map<Text, RowInput>()  // by panel, for those that the programmer has touched
 
   live rows = @shown.sizes.map(size => SizeRow {
     basis: @shown.basis,
     size,
-    entry: @entries.get(size.standing.id) else Entry {},
+    input: @inputs.get(size.standing.id) else RowInput {},
   })
 
-  live picked = @rows.filter(row => row.entry.is_picked and row.size.refusal is none)
+  live picked = @rows.filter(row => row.input.is_picked and row.size.refusal is none)
   live changed = changes(@shown, latest, @picked)
 
   // If this took in a change to what's picked, one press could issue counts that nobody had read.
@@ -66,10 +66,10 @@ view Grading(latest: Sheet) {
 
   // Counts that were chosen for one version and intended size could undo a colleague's next.
   fn take_in_latest() {
-    for id, edit entry in @entries {
+    for id, edit input in @inputs {
       (was, now) = (listed(@shown, id), listed(latest, id))
       if was?.standing.current != now?.standing.current or was?.intended != now?.intended {
-        entry = Entry { ..entry, stitches: none, rows: none }
+        input = RowInput { ..input, stitches: none, rows: none }
       }
     }
 
@@ -79,11 +79,11 @@ view Grading(latest: Sheet) {
   // A size that can no longer be graded only keeps what was typed.
   fn show_latest() {
     take_in_latest()
-    for id, edit entry in @entries {
+    for id, edit input in @inputs {
       if not (latest.refusal is none
           and listed(latest, id) is some(size)
           and size.refusal is none) {
-        entry = Entry { width: entry.width, length: entry.length }
+        input = RowInput { width: input.width, length: input.length }
       }
     }
   }
@@ -110,7 +110,7 @@ view Grading(latest: Sheet) {
     </p>
 
     // These fields are outside the form, so that Enter in one of them doesn't issue anything.
-    <GradingTable rows={@rows} on.enter={@entries[value.0] = value.1}/>
+    <GradingTable rows={@rows} on.enter={@inputs[value.0] = value.1}/>
     if not @rows.is_empty() {
       <form class="card long-form" on.submit={await issue(form)}>
         <NoteField label="Note for each new version" placeholder="Optional"/>

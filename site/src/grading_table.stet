@@ -13,7 +13,7 @@ import ./wording
 // What the programmer has entered for one size. Each figure is none until they've typed or chosen
 // it. The sizes are kept as typed, since a field that held a Span would keep its last one beside a
 // slip.
-pub data Entry {
+pub data RowInput {
   is_picked: Bool = false,
   width: Text? = none,
   length: Text? = none,
@@ -21,13 +21,13 @@ pub data Entry {
   rows: Total? = none,
 }
 
-pub data SizeRow { basis: Basis, size: OtherSize, entry: Entry }
+pub data SizeRow { basis: Basis, size: OtherSize, input: RowInput }
 
 pub SizeRow is fields.Fields
 
 // These give what its two fields show, which is the size's latest until they're typed in.
-fn SizeRow.width(self) -> Text { @entry.width else @size.intended?.width.text() else "" }
-fn SizeRow.length(self) -> Text { @entry.length else @size.intended?.length.text() else "" }
+fn SizeRow.width(self) -> Text { @input.width else @size.intended?.width.text() else "" }
+fn SizeRow.length(self) -> Text { @input.length else @size.intended?.length.text() else "" }
 
 // Some phones only have a comma on their decimal keypad.
 fn span(typed: Str) -> Span? { Span.of(try Cm.read(typed.trim().replace(",", "."))) }
@@ -47,8 +47,8 @@ pub fn SizeRow.pick(self) -> Pick? {
   Pick {
     seen: @size.standing,
     intended: try @intended(),
-    stitches: chosen_of(try @scaled(:width), @entry.stitches),
-    rows: chosen_of(try @scaled(:length), @entry.rows),
+    stitches: chosen_of(try @scaled(:width), @input.stitches),
+    rows: chosen_of(try @scaled(:length), @input.rows),
   }
 }
 
@@ -65,8 +65,8 @@ const columns = [
   data_table.column("rows", "Rows", sortable: false, has_data: false),
 ]
 
-// `on.enter` is given a panel's id and its new entry.
-pub view GradingTable(rows: List<SizeRow>, on.enter: (Text, Entry)) {
+// `on.enter` is given a panel's id and its new input.
+pub view GradingTable(rows: List<SizeRow>, on.enter: (Text, RowInput)) {
   live table = data_table.table(rows, row => row.size.standing.id, columns)
 
   <data_table.Table
@@ -82,9 +82,9 @@ pub view GradingTable(rows: List<SizeRow>, on.enter: (Text, Entry)) {
   if @table.page_count > 1 { <data_table.Footer table={@table}/> }
 }
 
-view Cell(row: SizeRow, field: Str, on.enter: Entry) {
+view Cell(row: SizeRow, field: Str, on.enter: RowInput) {
   // Whoever types in a size or chooses one of its counts means to grade it.
-  live picked = Entry { ..row.entry, is_picked: true }
+  live picked = RowInput { ..row.input, is_picked: true }
   live name = row.size.standing.details.size
 
   match (field, row.size.refusal) {
@@ -92,9 +92,9 @@ view Cell(row: SizeRow, field: Str, on.enter: Entry) {
       <input
         type="checkbox"
         aria-label="Grade {@name}"
-        checked={row.entry.is_picked and row.size.refusal is none}
+        checked={row.input.is_picked and row.size.refusal is none}
         disabled={row.size.refusal is not none}
-        on.change={on.enter(Entry { ..row.entry, is_picked: checked })}
+        on.change={on.enter(RowInput { ..row.input, is_picked: checked })}
       />
       <span>
         <b>{@name}</b>
@@ -111,7 +111,7 @@ view Cell(row: SizeRow, field: Str, on.enter: Entry) {
         placeholder="Width"
         aria-invalid={is_slip(row.width())}
         value={row.width()}
-        on.input={on.enter(Entry { ..@picked, width: value })}
+        on.input={on.enter(RowInput { ..@picked, width: value })}
       />
       "×"
       <input
@@ -120,7 +120,7 @@ view Cell(row: SizeRow, field: Str, on.enter: Entry) {
         placeholder="Length"
         aria-invalid={is_slip(row.length())}
         value={row.length()}
-        on.input={on.enter(Entry { ..@picked, length: value })}
+        on.input={on.enter(RowInput { ..@picked, length: value })}
       />
       for direction in Direction.all {
         if row.scaled(direction) is some(offered) and offered.is_suspect() {
@@ -134,13 +134,13 @@ view Cell(row: SizeRow, field: Str, on.enter: Entry) {
       row={row}
       direction={:width}
       chosen={row.pick()?.stitches}
-      on.choose={on.enter(Entry { ..@picked, stitches: value })}
+      on.choose={on.enter(RowInput { ..@picked, stitches: value })}
     />
     ("rows", none) => <Offered
       row={row}
       direction={:length}
       chosen={row.pick()?.rows}
-      on.choose={on.enter(Entry { ..@picked, rows: value })}
+      on.choose={on.enter(RowInput { ..@picked, rows: value })}
     />
     else => {}
   }

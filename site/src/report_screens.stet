@@ -137,9 +137,9 @@ view FiguresForm(request: ShownRequest) {
   var draft = Draft<Sample>.blank().preset((edit new) => fill_from(edit new, @opened))
   live decision = calls.deciding_on(@opened.standing)
   live number = request.standing.number
-  live is_overtaken = request.standing != @opened.standing
+  live is_out_of_date = request.standing != @opened.standing
 
-  if @is_overtaken {
+  if @is_out_of_date {
     <p class="alert warning" role="alert">
       <span>
         "This request has changed since you opened the form, so these figures can't be saved. "
@@ -160,7 +160,7 @@ view FiguresForm(request: ShownRequest) {
       <SampleFields sample={edit @draft} versions={request.panel.versions}/>
       <NoteField label="Note for the programmer" placeholder="Optional"/>
       <footer>
-        <button class="primary" disabled={@is_overtaken}>"Save the new figures"</button>
+        <button class="primary" disabled={@is_out_of_date}>"Save the new figures"</button>
       </footer>
     </form>
     <Preview sample={@draft.value()} outline={request.panel.details.outline}/>
