@@ -1,5 +1,5 @@
 // The tests behind `State.rules`. Each compares the State before a change with the State after it,
-// and reads only the rows that changed.
+// and reads only the rows that changed. They're in the order that `State.rules` uses them.
 import ../share/counts { Program }
 import ../share/invisible
 import ../share/panel_details { Details }
@@ -8,6 +8,8 @@ import ../share/spelling
 import ./roles { Role }
 import ./state { Basis, Entry, State }
 import ./workflow { Step }
+
+// ## Names
 
 pub fn only_names(before: State, after: State, user_id: Str) -> Bool {
   after.names.all_changes(before.names, (id, _, _) => id == user_id)
@@ -39,22 +41,11 @@ fn is_legible(name: Str) -> Bool {
   not invisible.is_blank(name) and not invisible.has_override(name)
 }
 
+// ## Panels
+
 pub fn leaves_panels_alone(before: State, after: State) -> Bool {
   after.panels.all_changes(before.panels, (_, _, _) => false)
     and after.versions.all_changes(before.versions, (_, _, _) => false)
-}
-
-pub fn leaves_requests_alone(before: State, after: State) -> Bool {
-  after.requests.all_changes(before.requests, (_, _, _) => false)
-    and after.comments.all_changes(before.comments, (_, _, _) => false)
-}
-
-pub fn takes_free_names(before: State, after: State) -> Bool {
-  after.panels.all_changes(before.panels, (_, old_panel, new_panel) => {
-    details = new_panel?.details else return true
-    old_panel?.details.labels() == details.labels()
-      or after.panels.count_by(it => it.name, details.name_key()) == 1
-  })
 }
 
 pub fn records_panel_changes(before: State, after: State) -> Bool {
@@ -84,14 +75,15 @@ fn only_outline_differs(was: Details, became: Details) -> Bool {
   Details { ..was, outline: became.outline } == became
 }
 
-// The title that a request was reported under is read from its panel's next change.
-pub fn requests_keep_their_place(before: State, after: State) -> Bool {
-  after.requests.all_changes(before.requests, (_, old_request, new_request) => {
-    request = new_request else return true
-    if old_request is some(previous) { return request.changes_before == previous.changes_before }
-    request.changes_before == before.changes.count_under(request.panel_id)
+pub fn takes_free_names(before: State, after: State) -> Bool {
+  after.panels.all_changes(before.panels, (_, old_panel, new_panel) => {
+    details = new_panel?.details else return true
+    old_panel?.details.labels() == details.labels()
+      or after.panels.count_by(it => it.name, details.name_key()) == 1
   })
 }
+
+// ## Versions
 
 pub fn only_adds_versions(before: State, after: State, user_id: Str) -> Bool {
   after.versions.all_changes(before.versions, (_, old_version, new_version) => {
@@ -161,6 +153,15 @@ fn step_taken(before: State, after: State, number: Int) -> Step? {
   key = (number, (try after.requests.get(number)).revision)
   if before.history.has(key) { none } else { after.history.get(key)?.step }
 }
+
+pub fn versions_differ(before: State, after: State) -> Bool {
+  after.versions.all_changes(before.versions, (key, _, new_version) => {
+    (panel_id, number) = key
+    number <= 1 or after.versions.get((panel_id, number - 1))?.program != new_version?.program
+  })
+}
+
+// ## Grading
 
 pub fn grades_from_passed_samples(before: State, after: State) -> Bool {
   after.versions.all_changes(before.versions, (_, _, new_version) => {
@@ -234,20 +235,7 @@ pub fn grading_takes_no_step(before: State, after: State) -> Bool {
   }) or after.requests.all_changes(before.requests, (_, _, _) => false)
 }
 
-pub fn versions_differ(before: State, after: State) -> Bool {
-  after.versions.all_changes(before.versions, (key, _, new_version) => {
-    (panel_id, number) = key
-    number <= 1 or after.versions.get((panel_id, number - 1))?.program != new_version?.program
-  })
-}
-
-pub fn samples_have_versions(before: State, after: State) -> Bool {
-  after.requests.all_new_values(
-    before.requests,
-    request => (request.panel_id, Int(request.sample.version)),
-    key => after.versions.has(key),
-  )
-}
+// ## Steps and their history
 
 pub fn only_takes_steps(before: State, after: State, role: Role) -> Bool {
   after.requests.all_changes(before.requests, (number, old_request, new_request) => {
@@ -269,6 +257,41 @@ pub fn leaves_samples_alone(before: State, after: State) -> Bool {
   })
 }
 
+pub fn leaves_requests_alone(before: State, after: State) -> Bool {
+  after.requests.all_changes(before.requests, (_, _, _) => false)
+    and after.comments.all_changes(before.comments, (_, _, _) => false)
+}
+
+pub fn only_adds_history(before: State, after: State, user_id: Str) -> Bool {
+  only_adds_steps = after.history.all_changes(before.history, (_, old_entry, new_entry) => {
+    old_entry is none and new_entry?.author_id == user_id
+  })
+
+  only_adds_comments = after.comments.all_changes(
+    before.comments,
+    (_, old_comment, new_comment) => { old_comment is none and new_comment?.author_id == user_id },
+  )
+
+  only_adds_steps and only_adds_comments
+}
+
+// `only_takes_steps` gives each change to a request a new step. This is the other way round: a new
+// step has to raise its request's revision by one, so it's the very step that was tested there.
+pub fn only_records_what_happened(before: State, after: State, now: Moment) -> Bool {
+  after.history.all_changes(before.history, (key, _, new_entry) => {
+    entry = new_entry else return true
+    (number, revision) = key
+    request = after.requests.get(number) else return false
+    revision == (before.requests.get(number)?.revision else 0) + 1
+      and request.revision == revision
+      and after.panels.get(request.panel_id)?.current == entry.current
+      and entry.at == now
+      and request.changed_at == now
+  })
+}
+
+// ## Opening, closing and reopening
+
 pub fn opens_one_at_a_time(before: State, after: State) -> Bool {
   after.requests.all_changes(before.requests, (_, old_request, new_request) => {
     request = new_request else return true
@@ -278,31 +301,13 @@ pub fn opens_one_at_a_time(before: State, after: State) -> Bool {
   })
 }
 
-// A request keeps its intended size, so an old one could undo a later one's correction.
-pub fn reopens_only_latest(before: State, after: State) -> Bool {
-  after.requests.all_changes(before.requests, (number, old_request, _) => {
-    request = old_request else return true
-    request.status != :closed or is_latest(before, number, request.panel_id)
+// The title that a request was reported under is read from its panel's next change.
+pub fn requests_keep_their_place(before: State, after: State) -> Bool {
+  after.requests.all_changes(before.requests, (_, old_request, new_request) => {
+    request = new_request else return true
+    if old_request is some(previous) { return request.changes_before == previous.changes_before }
+    request.changes_before == before.changes.count_under(request.panel_id)
   })
-}
-
-// It could undo a later grading too. A request is closed on its panel's current version, so any
-// higher one came after that.
-pub fn reopens_only_ungraded(before: State, after: State) -> Bool {
-  after.requests.all_changes(before.requests, (_, old_request, _) => {
-    request = old_request else return true
-    request.status != :closed
-      or before.versions.all().under(request.panel_id).to_list().all(((key, version)) => {
-        key.1 <= request.sample.version or version.origin is not :graded(_)
-      })
-  })
-}
-
-fn is_latest(db: State, number: Int, panel_id: Str) -> Bool {
-  db.requests
-    .all_with_key(it => it.panel, panel_id)
-    .to_list()
-    .all(((other, saved)) => other <= number or saved.status is :withdrawn)
 }
 
 pub fn closes_on_current(before: State, after: State) -> Bool {
@@ -323,6 +328,43 @@ pub fn passes_only_good_samples(before: State, after: State) -> Bool {
       or (request.sample.is_within_tolerance()
         and after.requests.count_by(it => it.open, request.panel_id) == 0)
   })
+}
+
+// A request keeps its intended size, so an old one could undo a later one's correction.
+pub fn reopens_only_latest(before: State, after: State) -> Bool {
+  after.requests.all_changes(before.requests, (number, old_request, _) => {
+    request = old_request else return true
+    request.status != :closed or is_latest(before, number, request.panel_id)
+  })
+}
+
+fn is_latest(db: State, number: Int, panel_id: Str) -> Bool {
+  db.requests
+    .all_with_key(it => it.panel, panel_id)
+    .to_list()
+    .all(((other, saved)) => other <= number or saved.status is :withdrawn)
+}
+
+// It could undo a later grading too. A request is closed on its panel's current version, so any
+// higher one came after that.
+pub fn reopens_only_ungraded(before: State, after: State) -> Bool {
+  after.requests.all_changes(before.requests, (_, old_request, _) => {
+    request = old_request else return true
+    request.status != :closed
+      or before.versions.all().under(request.panel_id).to_list().all(((key, version)) => {
+        key.1 <= request.sample.version or version.origin is not :graded(_)
+      })
+  })
+}
+
+// ## Samples and reasons
+
+pub fn samples_have_versions(before: State, after: State) -> Bool {
+  after.requests.all_new_values(
+    before.requests,
+    request => (request.panel_id, Int(request.sample.version)),
+    key => after.versions.has(key),
+  )
 }
 
 // Otherwise a close could widen the tolerance, or move the intended size, until its sample passed.
@@ -354,33 +396,7 @@ pub fn steps_have_reasons(before: State, after: State) -> Bool {
   })
 }
 
-pub fn only_adds_history(before: State, after: State, user_id: Str) -> Bool {
-  only_adds_steps = after.history.all_changes(before.history, (_, old_entry, new_entry) => {
-    old_entry is none and new_entry?.author_id == user_id
-  })
-
-  only_adds_comments = after.comments.all_changes(
-    before.comments,
-    (_, old_comment, new_comment) => { old_comment is none and new_comment?.author_id == user_id },
-  )
-
-  only_adds_steps and only_adds_comments
-}
-
-// `only_takes_steps` gives each change to a request a new step. This is the other way round: a new
-// step has to raise its request's revision by one, so it's the very step that was tested there.
-pub fn only_records_what_happened(before: State, after: State, now: Moment) -> Bool {
-  after.history.all_changes(before.history, (key, _, new_entry) => {
-    entry = new_entry else return true
-    (number, revision) = key
-    request = after.requests.get(number) else return false
-    revision == (before.requests.get(number)?.revision else 0) + 1
-      and request.revision == revision
-      and after.panels.get(request.panel_id)?.current == entry.current
-      and entry.at == now
-      and request.changed_at == now
-  })
-}
+// ## Comments and limits
 
 // A comment is shown under the step that it names, so one that named no step would never be seen.
 pub fn comments_follow_steps(before: State, after: State) -> Bool {

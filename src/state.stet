@@ -146,17 +146,20 @@ pub State is saved_state.Stored {
 
   // This runs after every change, and nothing is saved if a rule is broken. Each `proved require`
   // has `stet prove` show that no mutation can break that rule, including any that's added later.
+  // rules.stet and state.tests have the rules under the same headings, and in the same order.
   fn rules(before: State, after: State, edit tx: saved_state.Tx) {
     // A new table won't compile until it's listed here, as a reminder to give it a rule.
     State { names: _, panels: _, versions: _, changes: _, requests: _, history: _, comments: _ } =
       after
     role = roles.with_rank(tx.role)
 
-    kept_names = tx.keeps_rule(
+    // ## Names
+
+    kept_own_names = tx.keeps_rule(
       "only an admin sets someone else's name",
       role is :admin or rules.only_names(before, after, tx.user_id),
     )
-    proved require kept_names
+    proved require kept_own_names
 
     kept_names_apart = tx.keeps_rule(
       "nobody is given a name that someone else has",
@@ -164,153 +167,120 @@ pub State is saved_state.Stored {
     )
     proved require kept_names_apart
 
-    kept_legible = tx.keeps_rule(
+    kept_names_legible = tx.keeps_rule(
       "a new name isn't blank, and no new name or yarn has a right-to-left override",
       rules.new_names_are_legible(before, after),
     )
-    proved require kept_legible
+    proved require kept_names_legible
 
-    kept_programming = tx.keeps_rule(
+    // ## Panels
+
+    kept_programmers_job = tx.keeps_rule(
       "only a programmer changes a panel or issues a version",
       role.does(:programming) or rules.leaves_panels_alone(before, after),
     )
-    proved require kept_programming
+    proved require kept_programmers_job
 
-    kept_changes = tx.keeps_rule(
+    kept_changes_on_record = tx.keeps_rule(
       "a change to a panel's style, name, size or yarn is on record, which is never rewritten",
       rules.records_panel_changes(before, after)
         and rules.only_adds_true_changes(before, after, tx.user_id, tx.now),
     )
-    proved require kept_changes
+    proved require kept_changes_on_record
 
-    kept_versions = tx.keeps_rule(
+    // This one is checked on each write, but isn't proved.
+    tx.guard_rule("a panel isn't given another's name", rules.takes_free_names(before, after))
+
+    // ## Versions
+
+    kept_versions_fixed = tx.keeps_rule(
       "a version is signed by its author, and never changed or removed",
       rules.only_adds_versions(before, after, tx.user_id),
     )
-    proved require kept_versions
+    proved require kept_versions_fixed
 
-    kept_succession =
+    kept_one_successor =
       tx.keeps_rule("a version has only one successor", rules.keeps_succession(before, after))
-    proved require kept_succession
+    proved require kept_one_successor
 
-    kept_scaling = tx.keeps_rule(
+    kept_scaled_from_knitted = tx.keeps_rule(
       "a correction is scaled from the version that was knitted",
       rules.scales_from_knitted(before, after) and rules.issues_only_corrections(before, after),
     )
-    proved require kept_scaling
+    proved require kept_scaled_from_knitted
 
-    kept_origins = tx.keeps_rule(
+    kept_origins_true = tx.keeps_rule(
       "a version is its panel's first, a revision that says why, a request's answer, or graded",
       rules.origins_are_true(before, after),
     )
-    proved require kept_origins
+    proved require kept_origins_true
 
-    kept_basis = tx.keeps_rule(
-      "a size is graded from a passed sample that still stands",
-      rules.grades_from_passed_samples(before, after),
-    )
-    proved require kept_basis
-
-    kept_grades = tx.keeps_rule(
-      "a graded version is one of the choices for another size in the same yarn and repeats",
-      rules.grades_like_sizes(before, after),
-    )
-    proved require kept_grades
-
-    kept_own_samples = tx.keeps_rule(
-      "grading never replaces a version that was passed, or whose panel has an open request",
-      rules.grading_spares_sampled_sizes(before, after),
-    )
-    proved require kept_own_samples
-
-    kept_grading_apart = tx.keeps_rule(
-      "grading opens no request, and isn't a step",
-      rules.grading_takes_no_step(before, after),
-    )
-    proved require kept_grading_apart
-
-    kept_difference = tx.keeps_rule(
+    kept_versions_different = tx.keeps_rule(
       "a version differs from the one that it follows",
       rules.versions_differ(before, after),
     )
-    proved require kept_difference
+    proved require kept_versions_different
 
-    kept_samples = tx.keeps_rule(
-      "a sample is of a version that its panel has",
-      rules.samples_have_versions(before, after),
+    // ## Grading
+
+    kept_graded_from_a_pass = tx.keeps_rule(
+      "a size is graded from a passed sample that still stands",
+      rules.grades_from_passed_samples(before, after),
     )
-    proved require kept_samples
+    proved require kept_graded_from_a_pass
 
-    kept_steps = tx.keeps_rule(
+    kept_graded_counts_offered = tx.keeps_rule(
+      "a graded version is one of the choices for another size in the same yarn and repeats",
+      rules.grades_like_sizes(before, after),
+    )
+    proved require kept_graded_counts_offered
+
+    kept_sampled_sizes_ungraded = tx.keeps_rule(
+      "grading never replaces a version that was passed, or whose panel has an open request",
+      rules.grading_spares_sampled_sizes(before, after),
+    )
+    proved require kept_sampled_sizes_ungraded
+
+    kept_no_step_in_grading = tx.keeps_rule(
+      "grading opens no request, and isn't a step",
+      rules.grading_takes_no_step(before, after),
+    )
+    proved require kept_no_step_in_grading
+
+    // ## Steps and their history
+
+    kept_steps_in_turn = tx.keeps_rule(
       "a request only changes by a recorded step, in its turn and by someone whose job it is",
       rules.only_takes_steps(before, after, role),
     )
-    proved require kept_steps
+    proved require kept_steps_in_turn
 
-    kept_checking = tx.keeps_rule(
+    kept_checkers_job = tx.keeps_rule(
       "only a checker enters a measurement or ends a request",
       role.does(:checking) or rules.leaves_samples_alone(before, after),
     )
-    proved require kept_checking
+    proved require kept_checkers_job
 
     // A visitor's change, or a job's, has rank 0, so the rules above take it for a checker's.
-    kept_signing_in = tx.keeps_rule(
+    kept_signed_in = tx.keeps_rule(
       "only someone who is signed in takes a step or comments",
       tx.caller_id != "" or rules.leaves_requests_alone(before, after),
     )
-    proved require kept_signing_in
+    proved require kept_signed_in
 
-    kept_closing = tx.keeps_rule(
-      "a request is only closed at once or after knitting, on a sample of the current version",
-      rules.closes_on_current(before, after),
-    )
-    proved require kept_closing
-
-    kept_passing = tx.keeps_rule(
-      "a sample is only passed straight away within tolerance, while its panel has no open request",
-      rules.passes_only_good_samples(before, after),
-    )
-    proved require kept_passing
-
-    kept_history = tx.keeps_rule(
+    kept_history_fixed = tx.keeps_rule(
       "the history is signed, and never rewritten",
       rules.only_adds_history(before, after, tx.user_id),
     )
-    proved require kept_history
+    proved require kept_history_fixed
 
-    kept_record = tx.keeps_rule(
+    kept_history_true = tx.keeps_rule(
       "a step in the history is the next one that its request took",
       rules.only_records_what_happened(before, after, tx.now),
     )
-    proved require kept_record
+    proved require kept_history_true
 
-    kept_figures = tx.keeps_rule(
-      "a step only changes the figures that it's there to enter",
-      rules.steps_keep_figures(before, after),
-    )
-    proved require kept_figures
-
-    kept_reasons = tx.keeps_rule(
-      "a step has its reason, in its sample or in its note",
-      rules.steps_have_reasons(before, after),
-    )
-    proved require kept_reasons
-
-    kept_comments = tx.keeps_rule(
-      "a comment follows its request's latest step",
-      rules.comments_follow_steps(before, after),
-    )
-    proved require kept_comments
-
-    kept_writing =
-      tx.keeps_rule("a comment isn't blank", rules.comments_say_something(before, after))
-    proved require kept_writing
-
-    kept_limits = tx.keeps_rule(
-      "a request takes at most 200 comments, and after 200 steps can only be ended",
-      rules.requests_stay_small(before, after),
-    )
-    proved require kept_limits
+    // ## Opening, closing and reopening
 
     kept_one_open = tx.keeps_rule(
       "a panel has at most one open request",
@@ -318,24 +288,72 @@ pub State is saved_state.Stored {
     )
     proved require kept_one_open
 
-    kept_latest = tx.keeps_rule(
-      "a closed request isn't reopened past a later one that wasn't withdrawn",
-      rules.reopens_only_latest(before, after),
-    )
-    proved require kept_latest
-
-    kept_gradings = tx.keeps_rule(
-      "a closed request isn't reopened past a later grading of its panel",
-      rules.reopens_only_ungraded(before, after),
-    )
-    proved require kept_gradings
-
-    kept_titles = tx.keeps_rule(
+    kept_place_among_changes = tx.keeps_rule(
       "a request remembers which of its panel's changes came before it",
       rules.requests_keep_their_place(before, after),
     )
-    proved require kept_titles
+    proved require kept_place_among_changes
 
-    tx.guard_rule("a panel isn't given another's name", rules.takes_free_names(before, after))
+    kept_closed_on_current = tx.keeps_rule(
+      "a request is only closed at once or after knitting, on a sample of the current version",
+      rules.closes_on_current(before, after),
+    )
+    proved require kept_closed_on_current
+
+    kept_only_good_passes = tx.keeps_rule(
+      "a sample is only passed straight away within tolerance, while its panel has no open request",
+      rules.passes_only_good_samples(before, after),
+    )
+    proved require kept_only_good_passes
+
+    kept_no_reopening_past_request = tx.keeps_rule(
+      "a closed request isn't reopened past a later one that wasn't withdrawn",
+      rules.reopens_only_latest(before, after),
+    )
+    proved require kept_no_reopening_past_request
+
+    kept_no_reopening_past_grading = tx.keeps_rule(
+      "a closed request isn't reopened past a later grading of its panel",
+      rules.reopens_only_ungraded(before, after),
+    )
+    proved require kept_no_reopening_past_grading
+
+    // ## Samples and reasons
+
+    kept_samples_of_versions = tx.keeps_rule(
+      "a sample is of a version that its panel has",
+      rules.samples_have_versions(before, after),
+    )
+    proved require kept_samples_of_versions
+
+    kept_other_figures = tx.keeps_rule(
+      "a step only changes the figures that it's there to enter",
+      rules.steps_keep_figures(before, after),
+    )
+    proved require kept_other_figures
+
+    kept_reasons_given = tx.keeps_rule(
+      "a step has its reason, in its sample or in its note",
+      rules.steps_have_reasons(before, after),
+    )
+    proved require kept_reasons_given
+
+    // ## Comments and limits
+
+    kept_comments_in_place = tx.keeps_rule(
+      "a comment follows its request's latest step",
+      rules.comments_follow_steps(before, after),
+    )
+    proved require kept_comments_in_place
+
+    kept_comments_not_blank =
+      tx.keeps_rule("a comment isn't blank", rules.comments_say_something(before, after))
+    proved require kept_comments_not_blank
+
+    kept_limits_of_200 = tx.keeps_rule(
+      "a request takes at most 200 comments, and after 200 steps can only be ended",
+      rules.requests_stay_small(before, after),
+    )
+    proved require kept_limits_of_200
   }
 }
