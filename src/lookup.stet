@@ -56,9 +56,10 @@ pub fn versions(db: State, _user: User, panel_id: Str) -> List<(Int, Version)> {
 pub fn last_graded(db: State, _user: User, panel_id: Str, after: Int = 0) -> (Int, Grade)? {
   // The rule on reopening past a grading is proved from this.
   claim if result is none {
-    every number: Int {
-      number <= after or db.versions.row((panel_id, number))?.origin is not some(:graded(_))
-    }
+    db.versions.all()
+      .under(panel_id)
+      .to_list()
+      .all(((key, saved)) => { key.1 <= after or saved.origin is not :graded(_) })
   }
 
   for row in db.versions.all().under(panel_id).after((panel_id, after)).reversed() {
