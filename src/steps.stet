@@ -64,10 +64,8 @@ pub fn refusal(db: State, user: User, number: Int, request: Request, step: Step)
   }
 
   if not step.may_follow(request.status) { return whose_turn(db, user, number, request) }
-  if obstacles_to_reopening(db, user, number, request).first() is some(obstacle) {
-    return obstacle.refusal()
-  }
-
+  if later_request(db, user, number, request) is some(obstacle) { return obstacle.refusal() }
+  if later_grading(db, user, request) is some(obstacle) { return obstacle.refusal() }
   if step is :close | :withdraw { none } else { limit_reached(request) }
 }
 
@@ -84,23 +82,25 @@ pub fn limit_reached(request: Request) -> Text? {
   "This request has reached its limit of {most_steps} steps, so it {outcome}."
 }
 
-// Returns all that keeps a closed request from being reopened. A refusal only gives the first.
+// Returns all that keeps a closed request from being reopened. `refusal` stops at the first.
 pub fn obstacles_to_reopening(
   db: State,
   user: User,
   number: Int,
   request: Request,
 ) -> List<Obstacle> {
-  var found = List<Obstacle>()
-  if request.status is not :closed { return found }
-  if superseded_by(db, user, number, request) is some(later) { found.push(:later_request(later)) }
+  [later_request(db, user, number, request), later_grading(db, user, request)].filter_map(it => it)
+}
 
-  // Its sample is of the version that was current when it was closed.
-  if lookup.last_graded(db, user, request.panel_id, after: request.sample.version) is not none {
-    found.push(:later_grading)
-  }
+fn later_request(db: State, user: User, number: Int, request: Request) -> Obstacle? {
+  :later_request(try superseded_by(db, user, number, request))
+}
 
-  found
+// A closed request's sample is of the version that was current when it was closed.
+fn later_grading(db: State, user: User, request: Request) -> Obstacle? {
+  if request.status is not :closed { return none }
+  _ = try lookup.last_graded(db, user, request.panel_id, after: request.sample.version)
+  :later_grading
 }
 
 // Returns the highest later request of a closed one's panel, of those that weren't withdrawn.
