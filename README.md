@@ -1,10 +1,36 @@
 # The Sleeve Came Out Long
 
-A correction desk for a knitwear factory. A checker reports that a sample panel came out the wrong size. The desk scales its counts from the version that was knitted, and offers the nearest that still fit the pattern. A programmer issues one as the next version, and a checker knits that and closes or reopens the request. A sample that's right first time can be passed straight away. Once a sample has passed, a programmer can grade the style's other sizes from it. NOTES.md has the rules.
+This is a correction desk for a knitwear factory. When a knitted sample comes out the wrong size, the desk turns its measurements into new stitch and row counts that still fit the pattern. It's a web app that several people sign in to. *Checkers* measure the samples, *programmers* decide the counts, and an *admin* can do both jobs.
+
+## The desk's words
+- A **panel** is one piece of a garment in one size, such as “Aran · Sleeve · M”. Those three parts are its style, its name and its size.
+- A **version** is one set of counts for knitting a panel. Stitches make its width, and rows make its length. A panel's versions are numbered from 1, and the newest is *current*.
+- A count is **workable** if it's one or more whole repeats of the pattern plus the fixed edge stitches or rows, up to 9,999.
+- A **request** follows a panel from a checker's measurement to a sample that's right. A programmer answers it, usually with a *correction*, which is the panel's next version. A checker has that knitted, and either closes the request, which *passes* that version, or reopens it. Each of those is a *step* in its history. A checker can also withdraw a request, or pass a good sample straight away.
+- **Grading** gives a panel's other sizes their next versions, worked out from the one size whose sample has passed.
+
+## Correcting a sleeve
+You need Stet, and Node 22.15 or later. Start the server from this folder:
 
     ADMIN_EMAIL=you@example.com ADMIN_PASSWORD=a-long-password stet run --watch
 
-Open http://127.0.0.1:8081, sign in, and add a panel. An admin can do both jobs, and invites checkers and programmers under People. `stet run` prints the invitations in place of mailing them, and so does a built server if you set SMTP=log. Any admin can demote or disable another. You need Node 22.15 or later.
+1. Open http://127.0.0.1:8081, and sign in with that address and password. You're the admin, so you can do all that follows alone.
+2. Press **Add a panel**. Enter Aran as the style, Sleeve as the panel and M as the size. Give it 100 stitches, with a repeat of 8 and 4 edge stitches, and 212 rows, with a repeat of 12 and 20 edge rows. Press **Add panel**, and those counts become version 1.
+3. Press **Report a sample**. Enter a measured width of 40.0 and length of 53.0, and an intended width of 40.0 and length of 49.0. Leave the tolerance at 1.0, and press **Send to the programmers**. That opens request 1.
+4. The width is right, so it keeps its 100 stitches. For the length, the desk shows “212 rows × 49.0 ÷ 53.0 = 196.0”. That *scaled* count isn't workable, so it offers these:
+
+   | Rows | Marked as | Should come out at |
+   |-|-|-|
+   | 188 | Nearest below | 47.0 cm |
+   | 200 | Nearest above, Suggested | 50.0 cm |
+   | 212 | No change | 53.0 cm |
+
+   Only 200 is within tolerance, so it has a tick where the others have a cross. Press **Issue version 2: 100 × 200**.
+5. Suppose that version 2 has now been knitted. Under “How did it come out?”, choose version 2, and enter a measured width of 40.0 and length of 49.8. Press **Close the request**, and the screen says “Version 2 was knitted and passed.”
+
+To try grading, add another size from the panel's screen, and press **Grade the other sizes** on the closed request. To bring in checkers and programmers, invite them under **People**. `stet run` prints the invitations in place of mailing them, and so does a built server if you set SMTP=log. Any admin can demote or disable another.
+
+NOTES.md has the desk's rules in full.
 
 ## Limits
 - A request takes at most 200 comments. Once it has 200 steps, it can only be closed or withdrawn, by the usual rules, and a new one can then be reported. A request that was already past either limit keeps all that it has.
@@ -26,96 +52,44 @@ Open http://127.0.0.1:8081, sign in, and add a panel. An admin can do both jobs,
 Other text can still look alike. A Latin C and a Cyrillic С, for instance, count as different.
 
 ## What's proved
-`stet prove` shows the rules below. A count is *workable* if it's one or more whole repeats plus its edge, up to 9,999. The *scaled* count is the knitted count × the intended size ÷ the measured size.
+`stet prove` checks these for every possible input.
 
-### The arithmetic
-These hold for every input.
-- Every count that's offered is workable.
-- The choices are exactly the nearest workable counts below and above the scaled one, and the count that was knitted, or in a grading the size's current count. They come smallest first, and none comes twice.
-- The suggestion keeps a count that's within tolerance. Otherwise it's the nearest workable one, and the larger in a tie. It never lengthens a panel that's too long or shortens one that's too short, and likewise for width.
-- Once a size has been graded to the suggestion, the same sample and intended size suggest keeping it. So it isn't shortened twice.
-- Scaled counts and expected sizes are the exact figures, rounded to the nearest tenth. A version that's sent to be knitted has an expected size just when it has the sample's pattern and different counts.
-- A choice gets a tick just when its expected size is within tolerance. The suggestion has a tick if any workable count would. The one exception is an exact tie, in grading a size whose edges differ from the sample's.
-- The grading screen's test for a mistyped size is true just when the current count's expected size differs from the intended size by more than a quarter of the intended size.
+**The arithmetic is right.** The choices are exactly the nearest workable counts below and above the scaled one, and the count that's being replaced. The desk suggests keeping that count if it should come out within tolerance. Otherwise it suggests the nearest workable count, or the larger in a tie. So it never lengthens a panel that's too long, or shortens one twice from the same sample. Scaled counts and expected sizes are the exact figures rounded to a tenth, and a choice has a tick just when its expected size is within tolerance. The suggestion has a tick if any workable count would, except in an exact tie when grading a size whose edges differ from the sample's.
 
-### Every change that's saved
-These hold for every call that saves something, including any that's added later. They're also checked on each write.
+**No call can save a change that breaks one of these rules,** including any call that's added later. They're the rules in src/state.stet, and they're also checked on each write.
+- Only a programmer or an admin changes a panel or answers a request. Only a checker or an admin enters a measurement or ends a request, and a visitor can't take a step or comment.
+- A version has at most one successor, and is never changed or removed. A correction directly follows the version that was knitted, and uses counts that its sample offers.
+- A size is only graded from a passed sample that still stands, of another panel with the same style, name, yarn and repeats, and to counts that are offered for it. Grading never replaces a version that has been passed, or whose panel has an open request. The yarn that's checked is the one that the request was reported in, and not that of a later sample.
+- A panel isn't given a second open request. A request is only closed on a sample of the current version, which has to be within tolerance or come with a reason. It isn't reopened past a later request that wasn't withdrawn, or past a later grading.
+- Every step, and every change to a panel's style, name, size or yarn, is recorded with its author and its time. No step, comment or recorded change is ever rewritten, and a request keeps to its limits of 200.
+- Nobody is given someone else's name. No new name, comment or required reason is blank, and no new name or panel detail has a right-to-left override.
 
-Who may do what:
-- Only a programmer or an admin changes a panel, issues a version or sends one to be knitted.
-- Only a checker or an admin enters a measurement, passes a sample, or closes, reopens or withdraws a request.
-- Only someone who is signed in takes a step or comments.
-- Only an admin sets someone else's name. Nobody is given a name that someone else has, though they may respell their own.
+**Today's calls save what was sent, and only from a screen that's up to date.** Nobody decides on a request or grades a size from a screen that's out of date, and the second of two programmers who start from one version is refused. Counts, measurements and a step's note are saved as they were entered. A grading gives each picked size the counts that were chosen for it, and changes no other panel.
 
-Writing:
-- A person's new name isn't blank, and nor is a panel's new style, name or size. None of those has a right-to-left override, and nor does a new yarn.
-- A comment isn't blank.
+Two more rules aren't proved in that way, but are checked as the desk runs. A count that doesn't fit its pattern can't be made, sent or saved, and no panel is given another's name.
 
-Versions:
-- A version has at most one successor, differs from the one before, and is never changed or removed.
-- A correction directly follows the version that was knitted, keeps its pattern, and uses counts that the request's sample offers. It's always saved together with the step that says it was issued, and that step never without it.
-- Only version 1 is recorded as a panel's first. A revision by hand has a note that isn't blank, and only has to fit its own pattern.
-
-Grading:
-- A graded version keeps its own panel's repeats and edges, and uses counts that are offered for its intended size. It truly records the request, the sample and the counts that it came from.
-- A size is only graded from another panel that has its style, name, yarn and repeats.
-- The request that it's graded from is closed, on a version that's still current, and its panel has no later request that wasn't withdrawn. By the record, that panel has the yarn that it had when the request was reported. The yarn of a later sample in that request isn't checked.
-- Grading never replaces a version whose panel has an open request, or one that was passed by a request that's still closed. It adds no request and changes none.
-
-Requests:
-- A sample is of a version that its panel has. One that's exactly the intended size isn't sent for correction.
-- A request isn't opened or reopened while its panel has another open. A closed one isn't reopened once its panel has a later one that wasn't withdrawn, or a graded version after the one that it passed. A withdrawn one never changes again.
-- A request is only closed on a sample of the current version. Either it was sent for knitting first, or the sample is passed straight away.
-- A sample is only passed straight away if both its width and its length are within tolerance, whatever its note says, and its panel has no open request.
-- Closing or reopening keeps the intended size and the tolerance. Answering or withdrawing keeps the whole sample.
-- It takes a note that isn't blank to close a request outside tolerance, to withdraw one, or to send one back with no correction.
-- A request that has 200 comments takes no more. Once it has 200 steps, it can only be closed or withdrawn.
-
-The record:
-- Every change to a request adds the next step to its history, and nothing else adds one. The step has the account that took it, the time, the sample and the panel's current version.
-- Every change to a panel's style, name, size or yarn adds a line to its record, and nothing else adds one. The line has the account that made it, the time, and the details before and after. A request remembers which lines came before its report.
-- No step, comment or line is ever changed or removed.
-
-### Today's calls
-These hold whenever one of the calls that there are today succeeds.
-- Nobody replaces a request's figures, answers it, or closes, reopens or withdraws it from a screen that's out of date. That means that the request has since taken a step, or its panel has a new version. A change of the panel's name or yarn doesn't count. A new call is held to this too, unless src/state.stet is given another way to save a step.
-- A correction or a revision follows the very version that it started from, which was still current. So the second of two programmers is refused.
-- A grading leaves every picked size with the counts that were chosen for it, and changes no other panel. Each new version names the request, and the intended size that was entered.
-- Nothing is graded from a screen that's out of date. That means that the request's panel or a picked size has since had a new version, an edit of its details, or a step in any of its requests.
-- A new panel's or version's counts, a sample's figures and a step's note are saved as they were sent.
-
-### Where the proofs stop
+## Where the proofs stop
 - “Within tolerance” goes by the intended size and the tolerance that the checker typed. Nothing holds those to the panel's earlier ones, and a tolerance can be as wide as 99.9 cm.
 - Which characters are invisible, and so which text is blank and which names or yarns count as the same, is only tested. The test tries every character.
 - The server can't tell whether a grading's intended size was typed. That the page only sends one that was typed, or that was the size's latest when it was shown, is only tested.
 - The proofs don't show that a good call is accepted, or that a screen shows what was saved or worked out. So its warnings, a request's former title and the name beside a step are only tested. That name is the one that the account has now.
+- A screen counts as out of date once its request has taken a step or its panel has a new version. An edit of a panel's details only counts for a grading, as does a step in another of its requests.
 - The rules are about changes. They don't look at what was already saved, as by an earlier release.
-- They take the word of Stet's libraries for what a table does, that changes happen one at a time, that a refused one saves nothing, and who is calling.
-
-## What's checked as it runs
-- A count that doesn't fit its pattern can't be made, sent or saved, since that's a condition of its type.
-- No panel is given another's name. A rule checks that on each write.
+- The proofs take the word of Stet's libraries for what a table does, that changes happen one at a time, that a refused one saves nothing, and who is calling.
+- Nothing can check that a checker picked the version that was really knitted. So the page never guesses it when there's a choice, and each version has a ticket to print and pin to its sample.
 
 ## What's only tested
-- That the server accepts each step and revision that it should, and shows the result. src/model.tests compares it with a plain model, on generated calls.
-- That the server accepts each grading that it should, lists the right sizes in order with the right reasons, and names what has changed in a refusal. Likewise a panel's latest intended size, a request's list of graded versions, and the warning that a sample has been overtaken. src/grading_model.tests compares most of that with a plain model.
-- That a row of the grading screen keeps what was typed, follows the rest, forgets its chosen counts after a change, and takes any click on a count. src/grading_row.tests compares it with a plain model.
-- That a correction warns just while its request is withdrawn and it's current and unpassed. src/model.tests has that too.
-- That data which an earlier release saved still opens and can be used, with its blank or matching names. src/earlier_data.tests starts on some.
-- That steps, revisions, gradings, edits, comments and new names which arrive at once end as if they had taken turns. The gate runs each of eleven races many times, with generated timing.
-- That a refused reopening gives the right reason, that an admin from the settings gets the first free name, and that a screen doesn't offer what a limit would refuse.
-- That a lost reply or a crash doesn't issue a version or pass a sample twice, or issue only part of a grading.
-- That a late edit of a panel's details is refused, that a change stops the next press on a screen that was already open, that the grading screen sends what it showed, and that a form never mixes one sample's figures with another's.
-- That a visitor or someone who has left can see nothing, and that only an admin manages people or sees email addresses. Everyone at the desk sees all of its other data, so no table is private.
-- Everything on the page, including the drawings and the searches, that it shows the proved figures in the right places, and that it sends the version and the verdict that the checker chose.
-- That the rules themselves refuse a bad change. src/state.tests breaks each on purpose, and test/stale_decision.sh checks that a mutation which goes round `steps.record` doesn't compile.
-
-Nothing can check that a checker picked the version that was really knitted. So the page never guesses it when there's a choice, and each version has a ticket to print and pin to its sample.
+- The server accepts the steps, revisions and gradings that it should, and shows the results, the warnings and each panel's latest intended size. The tests compare most of that with plain models, on generated calls. A third model covers what a row of the grading screen keeps and forgets.
+- Calls that arrive at once end as if they had taken turns. The tests run each of eleven races many times, with generated timing.
+- A lost reply or a crash doesn't issue a version or pass a sample twice, or issue only part of a grading.
+- A refusal gives the right reason, and a late edit of a panel's details is refused. A screen doesn't offer what a limit would refuse, and a form never mixes one sample's figures with another's.
+- A visitor or someone who has left can see nothing, and only an admin manages people or sees email addresses. Everyone at the desk sees all of its other data.
+- Data that an earlier release saved still opens and can be used.
+- The page shows the proved figures in the right places, and sends what the person chose. Its drawings and searches are only tested too, and so is the example above.
+- The rules themselves refuse a bad change. src/state.tests breaks each on purpose, and test/stale_decision.sh checks that a call which skips the test for an out-of-date screen can't be added.
 
 ## The code
-- share/ has the arithmetic, which both sides use. Start at scaling.stet.
-- src/ is the server. state.stet has the data, rules.stet what every change has to obey, workflow.stet a request's steps, grading.stet the other sizes, and access.stet who may do what. The .tests files beside them play the real page against the real server.
-- site/src/ is the page, which starts in app.stet.
+The arithmetic is in share/, where scaling.stet is the place to start. The server is in src/, beside the tests, which play the real page against it. The page is in site/src/. AGENTS.md says where things are, and how to change them.
 
 The page uses Stet's look, data_table, combobox, dialog, toasts, icons, avatar and relative_time. It leaves out diff_view, which compares text where versions differ by a few numbers and a panel's changes by a word or two, and zoomable, since a drawing has no detail that isn't also given in figures.
 
